@@ -1,0 +1,58 @@
+// These tests run the real main on a simulated network and clock.
+import server/scenarios { checkpoint, send_sigterm, udp_connect_to, write_bytes }
+import ./wire { FromCaller, FromServer, Ticket, Token }
+
+with scenarios
+
+const ticket = Ticket(77)
+
+fn with_server(scene: fn()) {
+  scenarios.run(main, settings: ["serve", "--listen", "0.0.0.0:8090"], scene)
+}
+
+// Sends the bytes, unless there are none, and returns the next message that arrives in time.
+fn exchange(caller: Str, datagram: [u8], limit: Duration = 100ms) -> FromServer? {
+  udp_connect_to(caller, 8090)
+  reply = write_bytes(caller, datagram, limit).bytes()
+  if reply.is_empty() { return none }
+  FromServer.decode(reply).1 catch _ { panic("the server's datagram is malformed") }
+}
+
+fn send(caller: Str, message: FromCaller) -> FromServer? {
+  exchange(caller, message.encode(ticket))
+}
+
+fn listen(caller: Str, limit: Duration) -> FromServer? { exchange(caller, [], limit) }
+
+fn token_of(caller: Str) -> Token {
+  some(:challenge(token)) = send(caller, :request(Token(0), "")) else panic("no challenge")
+  token
+}
+
+test "a request that may be forged gets one reply, which is no larger" {
+  with_server(() => {
+    token = token_of("ann")
+    expect FromServer.challenge(token).encode(ticket).size
+      <= FromCaller.request(token, "").encode(ticket).size
+    expect send("forger", :request(token, "spain.pdf")) is some(:challenge(_))
+    expect listen("forger", 2s) is none
+    expect send("ann", :request(token, "mars.pdf")) == :refusal(:not_found)
+  })
+}
+
+test "a datagram that isn't a request gets no reply" {
+  with_server(() => {
+    expect exchange("ann", "hello") is none
+    expect exchange("ann", FromServer.refusal(:busy).encode(ticket)) is none
+    expect send("ann", :ack(wire.Ack { block: 0, sent: 0, received: 0 })) is none
+    expect send("ann", :goodbye) is none
+  })
+}
+
+test "the server stops when it's told to" {
+  with_server(() => {
+    since = checkpoint()
+    send_sigterm()
+    expect since.exit_codes() == [0]
+  })
+}

@@ -1,0 +1,132 @@
+// The datagrams that callers and the server exchange. PROTOCOL.md has their layout.
+import crc
+import cursor { Cursor }
+
+pub const block_size = 1200
+
+// What a block's datagram holds beside the block. The whole fits any IPv6 path.
+pub const block_overhead = 25
+pub const max_datagram_size = block_size + block_overhead
+
+// A random number that a caller picks for one download, and that's in all of its datagrams.
+pub type Ticket = distinct u64
+
+// Proof that a caller can receive datagrams at the address that it writes from.
+pub type Token = distinct u64
+
+// A reading of some clock, in microseconds. It wraps around every 71 minutes.
+pub type Stamp = u32
+
+pub data Offer { size: Size, digest: [u8; 32] }
+
+// `sent` is the block's own stamp, and `received` is by the caller's clock.
+pub data Ack { block: Size, sent: Stamp, received: Stamp }
+
+pub table Refusal | code: u8 | message: Str {
+  not_found       | 1        | "there's no such file"
+  unreadable      | 2        | "the server couldn't read the file"
+  busy            | 3        | "the server is busy"
+}
+
+pub type FromCaller = request(token: Token, name: Text) | ack(Ack) | goodbye
+
+pub type FromServer =
+  | challenge(Token)
+  | preparing
+  | offer(Offer)
+  | block(number: Size, sent: Stamp, bytes: List<u8>)
+  | refusal(Refusal)
+
+pub data Malformed {}
+
+pub fn stamp(time: Duration) -> Stamp { u32.wrap(time.micros()) }
+
+pub fn block_count(file_size: Size) -> Size { file_size.ceil_div(block_size) }
+
+// How many of a file's bytes are in this block.
+pub fn size_of_block(file_size: Size, number: Size) -> Size {
+  require number < block_count(file_size)
+
+  min(block_size, file_size - number * block_size)
+}
+
+pub fn FromCaller.encode(self, ticket: Ticket) -> List<u8> {
+  match self {
+    :request(token, name) => frame('R', ticket, concat([u64(token).be_bytes(), name]))
+    :ack(Ack { block, sent, received }) =>
+      frame('A', ticket, concat([u64(block).be_bytes(), sent.be_bytes(), received.be_bytes()]))
+    :goodbye => frame('G', ticket, [])
+  }
+}
+
+pub fn FromServer.encode(self, ticket: Ticket) -> List<u8> {
+  match self {
+    :challenge(token) => frame('c', ticket, u64(token).be_bytes())
+    :preparing => frame('p', ticket, [])
+    :offer(Offer { size, digest }) => frame('o', ticket, concat([u64(size).be_bytes(), digest]))
+    :block(number, sent, bytes) =>
+      frame('b', ticket, concat([u64(number).be_bytes(), sent.be_bytes(), bytes]))
+    :refusal(refusal) => frame('r', ticket, [refusal.code])
+  }
+}
+
+pub fn FromCaller.decode(datagram: [u8]) -> (Ticket, FromCaller) {
+  var fields = cursor.new(checked_contents(datagram))
+  kind = fields.u8()
+  ticket = Ticket(fields.be64())
+  message: FromCaller = match kind {
+    'R' => {
+      token = Token(fields.be64())
+      :request(token, fields.bytes(fields.remaining()).utf8() else fail Malformed {})
+    }
+    'A' => :ack(Ack { block: read_size(edit fields), sent: fields.be32(), received: fields.be32() })
+    'G' => :goodbye
+    else => fail Malformed {}
+  }
+
+  if not fields.is_at_end() { fail Malformed {} }
+  (ticket, message)
+}
+
+pub fn FromServer.decode(datagram: [u8]) -> (Ticket, FromServer) {
+  var fields = cursor.new(checked_contents(datagram))
+  kind = fields.u8()
+  ticket = Ticket(fields.be64())
+  message: FromServer = match kind {
+    'c' => :challenge(Token(fields.be64()))
+    'p' => :preparing
+    'o' => {
+      size = read_size(edit fields)
+      var digest = [u8(0); 32]
+      for edit byte in digest { byte = fields.u8() }
+      :offer(Offer { size, digest })
+    }
+    'b' => :block(read_size(edit fields), fields.be32(), fields.bytes(fields.remaining()))
+    'r' => {
+      code = fields.u8()
+      :refusal(Refusal.all.first_where(refusal => refusal.code == code) else fail Malformed {})
+    }
+    else => fail Malformed {}
+  }
+
+  if not fields.is_at_end() { fail Malformed {} }
+  (ticket, message)
+}
+
+fn frame(kind: u8, ticket: Ticket, body: [u8]) -> List<u8> {
+  var datagram: List<u8> = [kind]
+  datagram.reserve(body.size + 12)
+  datagram.put_be64(u64(ticket))
+  datagram.extend(body)
+  datagram.put_be32(crc.crc32c(0, datagram))
+  datagram
+}
+
+// UDP's own checksum is weak and optional. With this one, a damaged block is just a lost one.
+fn checked_contents(datagram: [u8]) -> [u8] {
+  contents = datagram.slice(0, datagram.size - 4) else fail Malformed {}
+  if datagram.be32(contents.size) != crc.crc32c(0, contents) { fail Malformed {} }
+  contents
+}
+
+fn read_size(edit fields: Cursor) -> Size { Size.of(fields.be64()) else fail Malformed {} }

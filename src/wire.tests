@@ -1,0 +1,34 @@
+test "a caller's datagram reads back" (ticket: Ticket, message: FromCaller) {
+  expect FromCaller.decode(message.encode(ticket)) == (ticket, message)
+}
+
+test "the server's datagram reads back" (ticket: Ticket, message: FromServer) {
+  expect FromServer.decode(message.encode(ticket)) == (ticket, message)
+}
+
+test "neither side answers its own kind" (ticket: Ticket, call: FromCaller, reply: FromServer) {
+  expect FromServer.decode(call.encode(ticket)) fails
+  expect FromCaller.decode(reply.encode(ticket)) fails
+}
+
+test "a datagram with a flipped bit, or that's cut short, is rejected" {
+  var datagram = FromServer.block(7, 9, "brochure").encode(Ticket(1))
+  at = each(0..datagram.size)
+  expect FromServer.decode(datagram[..at]) fails
+  datagram[at] ^= 4
+  expect FromServer.decode(datagram) fails
+}
+
+test "whatever has a good checksum reads as just what was sent" (kind: u8, body: List<u8>) {
+  datagram = frame(kind, Ticket(1), body)
+  expect (FromCaller.decode(datagram).1.encode(Ticket(1)) catch _ { datagram }) == datagram
+  expect (FromServer.decode(datagram).1.encode(Ticket(1)) catch _ { datagram }) == datagram
+}
+
+test "a full block makes the largest datagram" {
+  block = FromServer.block(0, 0, List.filled(block_size, u8(0)))
+  expect block.encode(Ticket(1)).size == max_datagram_size
+}
+
+expect [0, 1, 1200, 1201].map(size => block_count(size)) == [0, 1, 1, 2]
+expect size_of_block(2401, 1) == 1200 and size_of_block(2401, 2) == 1
