@@ -1,4 +1,5 @@
 import cli
+import io
 import net
 import serving
 import tasks
@@ -10,6 +11,7 @@ type Command is cli.Cli =
 
 data Serve {
   listen: net.Address,  // where callers reach the server, over UDP
+  root: cli.File,       // the folder to serve
 }
 
 // The exit code is 2 for a bad option, and 1 for any other failure.
@@ -20,8 +22,10 @@ fn main() {
 }
 
 fn serve(options: Serve) {
+  root = options.root.path()
+  _ = io.Folder.open_to_read(root)  // A mistyped folder is reported now, and not to each caller.
   _serving = serving.begin()
   socket = net.listen_udp(options.listen.host, options.listen.port)
   Console.line("serving files on {options.listen}")
-  tasks.cancel_when(() => server.run(socket), () => { _ = Signal.wait_for_term() })
+  tasks.cancel_when(() => server.run(socket, root), () => { _ = Signal.wait_for_term() })
 }

@@ -1,4 +1,5 @@
 // These tests run the real main on a simulated network and clock.
+import sha256
 import server/scenarios { checkpoint, send_sigterm, udp_connect_to, write_bytes }
 import ./wire { FromCaller, FromServer, Ticket, Token }
 
@@ -6,8 +7,16 @@ with scenarios
 
 const ticket = Ticket(77)
 
+// This is two full blocks and a short one.
+const spain: Text = "{"a".repeat(1200)}{"b".repeat(1200)}end"
+
 fn with_server(scene: fn()) {
-  scenarios.run(main, settings: ["serve", "--listen", "0.0.0.0:8090"], scene)
+  scenarios.run(
+    main,
+    settings: ["serve", "--listen", "0.0.0.0:8090", "--root", "files"],
+    files: [("files/spain.pdf", spain), ("files/asia/empty.pdf", ""), ("secret", "x")],
+    scene,
+  )
 }
 
 // Sends the bytes, unless there are none, and returns the next message that arrives in time.
@@ -37,6 +46,27 @@ test "a request that may be forged gets one reply, which is no larger" {
     expect send("forger", :request(token, "spain.pdf")) is some(:challenge(_))
     expect listen("forger", 2s) is none
     expect send("ann", :request(token, "mars.pdf")) == :refusal(:not_found)
+  })
+}
+
+fn request(caller: Str, name: Str) -> FromServer? { send(caller, :request(token_of(caller), name)) }
+
+test "a file is offered with its size and digest" {
+  with_server(() => {
+    expect request("ann", "spain.pdf")
+      == :offer(wire.Offer { size: 2403, digest: sha256.sha256(spain) })
+    expect request("bo", "asia/empty.pdf")
+      == :offer(wire.Offer { size: 0, digest: sha256.sha256("") })
+  })
+}
+
+test "only files inside the folder are offered" {
+  with_server(() => {
+    for name in [
+      "../secret", "/secret", "asia/../../secret", "asia", "", ".", "spain.pdf/x", "a\0",
+    ] {
+      expect request("ann", name) == :refusal(:not_found)
+    }
   })
 }
 

@@ -1,0 +1,117 @@
+// The files on offer. Each is kept open with its digest, so that a download carries on with the
+// edition that it began with when a new one is renamed over it.
+import io
+import sha256 { Sha256 }
+import system
+import ./wire { Offer, Refusal }
+
+// Digests are worked out a little at a time, so that a large file doesn't hold up the pacing.
+const digest_step = 1 << 20
+
+// A file can change without its size or time changing, so a digest isn't trusted for ever.
+const digest_lifetime = 5m
+const max_unread_editions = 256
+
+pub type EditionId = distinct Int
+
+type Digest = partial(hash: Sha256, done: Size) | whole(offer: Offer, expires: Duration)
+
+type Edition { file: io.File, stat: system.Stat, digest: Digest, readers: Int = 0 }
+
+pub type Catalog { root: Path, editions: Map<EditionId, Edition> = Map(), opened: Int = 0 }
+
+pub fn Catalog.new(root: Path) -> Catalog { Catalog { root } }
+
+// Returns none if the file's digest isn't ready yet.
+pub fn Catalog.look_up(edit self, name: Str, now: Duration) -> (EditionId, Offer)? fails Refusal {
+  path = @root.inside(system.decode_file_name(name.bytes)) else fail :not_found
+  file = io.open(path) catch e { fail refusal_for(e) }
+  stat = file.stat() catch e { fail refusal_for(e) }
+  if stat.kind is not :file { fail :not_found }
+
+  id = @find(stat, now) else @add(Edition { file, stat, digest: :partial(Sha256(), 0) })
+  if stat.size <= digest_step {
+    @edition(id).digest_more(now) catch e { fail refusal_for(e) }
+  }
+
+  :whole(offer, _) = @edition(id).digest else return none
+  (id, offer)
+}
+
+// An edition stays open from this call until the matching `stop_reading`.
+pub fn Catalog.start_reading(edit self, id: EditionId) { @edition(id).readers += 1 }
+
+pub fn Catalog.stop_reading(edit self, id: EditionId) { @edition(id).readers -= 1 }
+
+pub fn Catalog.read_block(self, id: EditionId, number: Size) -> List<u8> fails io.Error {
+  @edition(id).read(number * wire.block_size, wire.block_size)
+}
+
+pub fn Catalog.is_preparing(self) -> Bool {
+  @editions.any((_, edition) => edition.digest is :partial(_, _))
+}
+
+// Works on the unfinished digest of the smallest file, and closes the files that nobody needs.
+pub fn Catalog.maintain(edit self, now: Duration) {
+  @editions.retain((_, edition) => edition.readers > 0 or not edition.has_expired(now))
+
+  unfinished = @editions.keys().filter(id => @edition(id).digest is :partial(_, _))
+  id = unfinished.min_by(each => @edition(each).stat.size) else return
+  @edition(id).digest_more(now) catch e {
+    Log.line("couldn't work out a digest: {e}")
+    _ = @editions.swap_remove(id)
+  }
+}
+
+fn Catalog.edition(self, id: EditionId) -> edit Edition {
+  @editions.get(id) else panic("an edition stays open while its id is in use")
+}
+
+fn Catalog.find(self, stat: system.Stat, now: Duration) -> EditionId? {
+  for id, edition in @editions {
+    if edition.stat == stat and not edition.has_expired(now) { return id }
+  }
+
+  none
+}
+
+fn Catalog.add(edit self, take edition: Edition) -> EditionId {
+  unread = @editions.keys().filter(id => @edition(id).readers == 0)
+  if unread.size >= max_unread_editions and unread.min_by(id => Int(id)) is some(oldest) {
+    _ = @editions.swap_remove(oldest)
+  }
+
+  @opened += 1
+  @editions[EditionId(@opened)] = edition
+  EditionId(@opened)
+}
+
+fn Edition.has_expired(self, now: Duration) -> Bool {
+  @digest is :whole(_, expires) and now >= expires
+}
+
+// Returns `size` bytes, or as many as the file had left when it was opened.
+fn Edition.read(self, at: Int, size: Int) -> List<u8> fails io.Error {
+  @file.read_exact(at, min(size, @stat.size - at)) else fail @file.error(:changed)
+}
+
+fn Edition.digest_more(edit self, now: Duration) fails io.Error {
+  :partial(hash_so_far, done) = @digest else return
+  var hash = copy hash_so_far
+  bytes = @read(done, digest_step)
+  hash.add(bytes)
+  size = done + bytes.size
+  @digest = if size < @stat.size {
+    :partial(hash, size)
+  } else {
+    :whole(Offer { size, digest: hash.digest() }, now + digest_lifetime)
+  }
+}
+
+fn refusal_for(error: io.Error) -> Refusal {
+  match error.reason {
+    :missing | :not_folder | :is_folder | :not_file | :invalid | :link => :not_found
+    :too_many | :busy => :busy
+    else => :unreadable
+  }
+}
