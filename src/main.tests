@@ -1,6 +1,6 @@
 // These tests run the real main on a simulated network and clock.
 import sha256
-import server/scenarios { checkpoint, send_sigterm, udp_connect_to, write_bytes }
+import server/scenarios { checkpoint, send_sigterm, udp_connect_to, write_bytes, write_file }
 import ./wire { FromCaller, FromServer, Ticket, Token }
 
 with scenarios
@@ -57,6 +57,47 @@ test "a file is offered with its size and digest" {
       == :offer(wire.Offer { size: 2403, digest: sha256.sha256(spain) })
     expect request("bo", "asia/empty.pdf")
       == :offer(wire.Offer { size: 0, digest: sha256.sha256("") })
+  })
+}
+
+// Returns the next block's number and text, and the acknowledgment for it.
+fn next_block(caller: Str) -> (Size, Text, FromCaller) {
+  some(:block(block, sent, bytes)) = listen(caller, 2s) else panic("no block came")
+  (block, bytes.utf8_lossy(), :ack(wire.Ack { block, sent, received: 0 }))
+}
+
+test "a block is sent until its own caller acknowledges it" {
+  with_server(() => {
+    write_file("files/note", "hello")
+    expect request("ann", "note") is some(:offer(_))
+    (number, text, ack) = next_block("ann")
+    expect number == 0 and text == "hello"
+
+    expect send("stranger", ack) is none and send("stranger", :goodbye) is none
+    expect exchange("ann", ack.encode(Ticket(78))) is none
+    expect next_block("ann").1 == "hello"
+    expect send("ann", ack) is none and listen("ann", 5s) is none
+  })
+}
+
+test "a repeated request doesn't start a second download, and a goodbye ends the first" {
+  with_server(() => {
+    write_file("files/note", "hello")
+    again: FromCaller = :request(token_of("ann"), "note")
+    offer = send("ann", again)
+    _ = next_block("ann")
+    expect send("ann", again) == offer and listen("ann", 500ms) is none
+    expect send("ann", :goodbye) is none and listen("ann", 5s) is none
+  })
+}
+
+test "a caller that has gone is given up" {
+  with_server(() => {
+    write_file("files/note", "hello")
+    expect request("ann", "note") is some(:offer(_))
+    var blocks = 0
+    while listen("ann", 5s) is some(:block(_, _, _)) { blocks += 1 }
+    expect blocks == 30
   })
 }
 

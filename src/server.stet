@@ -1,13 +1,21 @@
 // The server's loop, which connects the socket to the rules.
+import addr
 import net
 import tasks
-import ./catalog { Catalog }
+import ./catalog { Catalog, EditionId }
+import ./dispatcher { Dispatcher }
+import ./download { DownloadId }
 import ./tokens { Issuer }
-import ./wire { FromCaller, FromServer, Ticket, Token }
+import ./wire { FromCaller, FromServer, Offer, Ticket, Token }
 
 // The server listens for this long between rounds of its other work.
 const turn = 2ms
 const idle_turn = 10s
+
+const max_downloads = 2048
+
+// Many shops may be behind one address, so this is generous.
+const max_downloads_per_address = 1024
 
 pub data SocketFailed {}
 
@@ -18,11 +26,24 @@ SocketFailed is Shown {
 // The ticket alone isn't enough to tell downloads apart, since callers choose it.
 data Caller { peer: net.Peer, ticket: Ticket }
 
-fn Caller.address(self) -> Text {
-  "{@peer.endpoint() else panic("a UDP sender has an address")}"
+fn Caller.endpoint(self) -> addr.Endpoint {
+  @peer.endpoint() else panic("a UDP sender has an address")
 }
 
-type Server { socket: read net.Socket, started: MonotonicTime, issuer: Issuer, catalog: Catalog }
+fn Caller.address(self) -> Text { "{@endpoint()}" }
+
+// What the socket's side knows of a download.
+data Transfer { caller: Caller, edition: EditionId, offer: Offer }
+
+type Server {
+  socket: read net.Socket,
+  started: MonotonicTime,
+  issuer: Issuer,
+  catalog: Catalog,
+  dispatcher: Dispatcher = Dispatcher(),
+  transfers: Map<DownloadId, Transfer> = Map(),
+  by_caller: Map<Caller, DownloadId> = Map(),
+}
 
 // Serves the files in `root` until it's canceled.
 pub fn run(socket: net.Socket, root: Path) {
@@ -35,13 +56,15 @@ pub fn run(socket: net.Socket, root: Path) {
 
   while not tasks.is_canceled() {
     server.receive_for_a_turn()
+    for id in server.dispatcher.finished(server.now()) { server.end(id) }
+    server.send_blocks()
     server.catalog.maintain(server.now())
   }
 }
 
 fn Server.now(self) -> Duration { Clock.monotonic() - @started }
 
-fn Server.has_work(self) -> Bool { @catalog.is_preparing() }
+fn Server.has_work(self) -> Bool { not @transfers.is_empty() or @catalog.is_preparing() }
 
 // Handles what arrives during one turn. A server with no work waits longer for the first datagram.
 fn Server.receive_for_a_turn(edit self) {
@@ -70,7 +93,8 @@ fn Server.handle(edit self, peer: net.Peer, datagram: [u8]) {
   caller = Caller { peer, ticket }
   match message {
     :request(token, name) => @reply(caller, @answer(caller, token, name))
-    :ack(_) | :goodbye => {}
+    :ack(ack) => @dispatcher.acknowledge(@by_caller.get(caller) else return, ack, @now())
+    :goodbye => @end(@by_caller.get(caller) else return)
   }
 }
 
@@ -80,9 +104,48 @@ fn Server.answer(edit self, caller: Caller, token: Token, name: Str) -> FromServ
     return :challenge(@issuer.issue(caller.address(), now))
   }
 
+  // The caller asks again if the offer was lost.
+  if @by_caller.get(caller) is some(id) { return :offer(@transfers[id].offer) }
+  if not @has_room_for(caller) { return :refusal(:busy) }
+
   found = @catalog.look_up(name, now) catch refusal { return :refusal(refusal) }
-  (_, offer) = found else return :preparing
+  (edition, offer) = found else return :preparing
+  @start(Transfer { caller, edition, offer })
   :offer(offer)
+}
+
+fn Server.has_room_for(self, caller: Caller) -> Bool {
+  neighbors = @by_caller.count((other, _) => other.endpoint().address == caller.endpoint().address)
+  @by_caller.size < max_downloads and neighbors < max_downloads_per_address
+}
+
+fn Server.start(edit self, transfer: Transfer) {
+  id = @dispatcher.start(wire.block_count(transfer.offer.size), @now())
+  @catalog.start_reading(transfer.edition)
+  @by_caller[transfer.caller] = id
+  @transfers[id] = transfer
+}
+
+fn Server.end(edit self, id: DownloadId) {
+  transfer = @transfers.swap_remove(id) else panic("a download ends once")
+  @by_caller.swap_remove(transfer.caller)
+  @catalog.stop_reading(transfer.edition)
+  @dispatcher.end(id)
+}
+
+fn Server.send_blocks(edit self) {
+  for parcel in @dispatcher.dispatch(@now()) {
+    // The download has ended if an earlier block of this turn couldn't be read.
+    transfer = @transfers.get(parcel.to) else continue
+    bytes = @catalog.read_block(transfer.edition, parcel.block) catch e {
+      Log.line("couldn't send a file to {transfer.caller.address()}: {e}")
+      @reply(transfer.caller, :refusal(:unreadable))
+      @end(parcel.to)
+      continue
+    }
+
+    @reply(transfer.caller, :block(parcel.block, wire.stamp(@now()), bytes))
+  }
 }
 
 // A datagram that can't be sent is like one that's lost, and the protocol recovers from those.

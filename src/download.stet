@@ -1,0 +1,51 @@
+// One caller's download: which block goes next, and when a block counts as lost.
+import ./ledger { Ledger }
+import ./wire { Ack }
+
+// A caller that acknowledges nothing for this long has gone.
+pub const silence_limit = 30s
+
+pub type DownloadId = distinct Int
+
+pub type Download {
+  pub readonly ledger: Ledger,
+  round_trip: Duration = 400ms,  // smoothed, and at first a guess
+  last_sent: Duration = 0s,
+  newest_delivered: Duration = 0s,  // when the newest block that's known to have arrived was sent
+  waiting_since: Duration? = none,  // when the first block went out after the latest acknowledgment
+}
+
+pub fn Download.new(block_count: Size) -> Download { Download { ledger: Ledger(block_count) } }
+
+// Returns the block to send now, if there is one, and records that it was sent.
+pub fn Download.send_next(edit self, now: Duration) -> Size? {
+  claim every block: Size { @ledger.owes(block) == (old @ledger).owes(block) }
+
+  // A silent caller gets one block for each timeout, and leaves its share to the rest of its group.
+  if @silence(now) > @timeout() and now - @last_sent < @timeout() { return none }
+
+  // A block is lost if one that was sent well after it has arrived, or if it's long overdue.
+  reordering = @round_trip / 4 + 5ms
+  block = try @ledger.send_next(max(@newest_delivered - reordering, now - @timeout()), now)
+  @last_sent = now
+  @waiting_since = @waiting_since else now
+  block
+}
+
+pub fn Download.acknowledge(edit self, ack: Ack, now: Duration) {
+  claim every block: Size {
+    block == ack.block or @ledger.owes(block) == (old @ledger).owes(block)
+  }
+
+  round_trip = Int(wire.stamp(now) -% ack.sent) * 1us
+  if round_trip > silence_limit or not @ledger.acknowledge(ack.block) { return }
+  @waiting_since = none
+  @newest_delivered = max(@newest_delivered, now - round_trip)
+  @round_trip += (round_trip - @round_trip) / 8
+}
+
+pub fn Download.is_abandoned(self, now: Duration) -> Bool { @silence(now) >= silence_limit }
+
+fn Download.silence(self, now: Duration) -> Duration { now - (@waiting_since else now) }
+
+fn Download.timeout(self) -> Duration { @round_trip * 2 + 200ms }
