@@ -1,23 +1,39 @@
 import cli
+import codec
 import io
 import net
 import serving
+import settings
 import tasks
+import ./fetch
 import ./server
+import ./wire
 
 // Serves files over UDP, and paces callers that share a line as one sender.
 type Command is cli.Cli =
-  | serve(Serve)  // run the server
+  | serve(Serve)                  // run the server
+  | fetch(name: FileName, Fetch)  // download a file, check it and save it
 
 data Serve {
   listen: net.Address,  // where callers reach the server, over UDP
   root: cli.File,       // the folder to serve
 }
 
+type FileName = Text where it.size <= wire.max_name_size, "is too long"
+
+data Fetch {
+  from: settings.Peer,  // the server's HOST:PORT
+  out: cli.File,        // where to save the file
+}
+
 // The exit code is 2 for a bad option, and 1 for any other failure.
 fn main() {
   match cli.read<Command>("shareline") {
     :serve(options) => serve(options)
+    :fetch(name, options) => {
+      offer = fetch.fetch(options.from, name, options.out.path())
+      Console.print("saved {offer.size} bytes with SHA-256 {codec.hex(offer.digest)}")
+    }
   }
 }
 

@@ -1,6 +1,10 @@
 // These tests run the real main on a simulated network and clock.
 import sha256
-import server/scenarios { checkpoint, send_sigterm, udp_connect_to, write_bytes, write_file }
+import tasks
+import server/scenarios {
+  CommandResult, checkpoint, heal_network, host, kill, main_host, partition, start, wait,
+  send_sigterm, udp_connect_to, write_bytes, write_file,
+}
 import ./wire { FromCaller, FromServer, Ticket, Token }
 
 with scenarios
@@ -125,5 +129,86 @@ test "the server stops when it's told to" {
     since = checkpoint()
     send_sigterm()
     expect since.exit_codes() == [0]
+  })
+}
+
+fn fetch_at(machine: Str, name: Str) -> CommandResult {
+  host(machine).run_command("fetch {name} --from server:8090 --out copy")
+}
+
+// Every block of this is different.
+fn brochure(blocks: Int) -> Text {
+  List.filled_by(blocks, block => "{block.zero_pad(6)}".repeat(200)).join("")
+}
+
+test "a file is fetched, checked and saved" {
+  with_server(() => {
+    expect fetch_at("ann", "spain.pdf").exit_code == 0 and host("ann").read_file("copy") == spain
+    expect fetch_at("ann", "asia/empty.pdf").stdout
+      == "saved 0 bytes with SHA-256 e3b0c44298fc1c149afbf4c8996fb92427ae41e4649b934ca495991b7852b855\n"
+    expect host("ann").read_file("copy") == ""
+  })
+}
+
+test "a fetch that fails says why, and keeps the old copy" {
+  with_server(() => {
+    host("ann").write_file("copy", "old")
+    missing = fetch_at("ann", "mars.pdf")
+    expect missing.exit_code == 1 and missing.stderr.contains("there's no such file")
+    expect fetch_at("ann", "x".repeat(1201)).exit_code == 2
+
+    kill()
+    silent = fetch_at("ann", "spain.pdf")
+    expect silent.exit_code == 1 and silent.stderr.contains("the server didn't answer")
+    expect host("ann").read_file("copy") == "old"
+  })
+}
+
+// Fetches a file of 60 blocks, and calls `meanwhile` partway through.
+fn fetch_during(meanwhile: concurrent fn()) -> CommandResult {
+  write_file("files/long", brochure(60))
+  (fetched, _) = tasks.all(
+    () => fetch_at("ann", "long"),
+    () => {
+      wait(300ms)
+      meanwhile()
+    },
+  )
+  fetched
+}
+
+test "a download outlasts a restart of the server, or a cut in the line" {
+  with_server(() => {
+    restarts = each(true, false)
+    fetched = fetch_during(() => {
+      if restarts { kill() } else { partition([host("ann")]) }
+      wait(3s)
+      if restarts { start([]) } else { heal_network() }
+    })
+
+    expect fetched.exit_code == 0 and host("ann").read_file("copy") == brochure(60)
+  })
+}
+
+test "a file that's overwritten or cut short during its download isn't saved" {
+  with_server(() => {
+    (contents, reason) =
+      each(("x".repeat(72_000), "doesn't match its digest"), ("x", "couldn't read"))
+    fetched =
+      fetch_during(() => main_host().edit_disk(disk => disk.files["files/long"] = contents.bytes))
+    expect fetched.exit_code == 1 and fetched.stderr.contains(reason)
+    expect host("ann").read_file("copy") is none
+  })
+}
+
+test "whatever fails, callers that fetch at once get the whole file or none of it" {
+  with_server(() => {
+    machines = ["ann", "bo"]
+    results = simulate(() => tasks.map(machines, machine => fetch_at(machine, "spain.pdf")))
+    for at, machine in machines {
+      saved = host(machine).read_file("copy")
+      expect saved == spain or (saved is none and results[at].exit_code != 0)
+      expect fetch_at(machine, "spain.pdf").exit_code == 0
+    }
   })
 }

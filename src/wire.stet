@@ -7,6 +7,7 @@ pub const block_size = 1200
 // What a block's datagram holds beside the block. The whole fits any IPv6 path.
 pub const block_overhead = 25
 pub const max_datagram_size = block_size + block_overhead
+pub const max_name_size = block_size
 
 // A random number that a caller picks for one download, and that's in all of its datagrams.
 pub type Ticket = distinct u64
@@ -22,7 +23,7 @@ pub data Offer { size: Size, digest: [u8; 32] }
 // `sent` is the block's own stamp, and `received` is by the caller's clock.
 pub data Ack { block: Size, sent: Stamp, received: Stamp }
 
-pub table Refusal | code: u8 | message: Str {
+pub table Refusal | code: u8 | message: LogLine {
   not_found       | 1        | "there's no such file"
   unreadable      | 2        | "the server couldn't read the file"
   busy            | 3        | "the server is busy"
