@@ -17,7 +17,7 @@ pub fn Dispatcher.start(edit self, block_count: Size, now: Duration) -> Download
   @started += 1
   id = DownloadId(@started)
   @groups.add(id, now)
-  @downloads[id] = Download(block_count)
+  @downloads[id] = Download(block_count, now)
   id
 }
 

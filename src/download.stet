@@ -1,5 +1,7 @@
 // One caller's download: which block goes next, and when a block counts as lost.
+import ./caller_clock { CallerClock }
 import ./ledger { Ledger }
+import ./meter { Meter }
 import ./wire { Ack }
 
 // A caller that acknowledges nothing for this long has gone.
@@ -9,13 +11,17 @@ pub type DownloadId = distinct Int
 
 pub type Download {
   pub readonly ledger: Ledger,
+  pub meter: Meter,
+  clock: CallerClock = CallerClock(),
   round_trip: Duration = 400ms,  // smoothed, and at first a guess
   last_sent: Duration = 0s,
   newest_delivered: Duration = 0s,  // when the newest block that's known to have arrived was sent
   waiting_since: Duration? = none,  // when the first block went out after the latest acknowledgment
 }
 
-pub fn Download.new(block_count: Size) -> Download { Download { ledger: Ledger(block_count) } }
+pub fn Download.new(block_count: Size, now: Duration) -> Download {
+  Download { ledger: Ledger(block_count), meter: Meter(now) }
+}
 
 // Returns the block to send now, if there is one, and records that it was sent.
 pub fn Download.send_next(edit self, now: Duration) -> Size? {
@@ -26,7 +32,9 @@ pub fn Download.send_next(edit self, now: Duration) -> Size? {
 
   // A block is lost if one that was sent well after it has arrived, or if it's long overdue.
   reordering = @round_trip / 4 + 5ms
+  first_unsent = @ledger.first_unsent
   block = try @ledger.send_next(max(@newest_delivered - reordering, now - @timeout()), now)
+  if block < first_unsent { @meter.note_resend() }
   @last_sent = now
   @waiting_since = @waiting_since else now
   block
@@ -42,6 +50,7 @@ pub fn Download.acknowledge(edit self, ack: Ack, now: Duration) {
   @waiting_since = none
   @newest_delivered = max(@newest_delivered, now - round_trip)
   @round_trip += (round_trip - @round_trip) / 8
+  @meter.note_delivery(@clock.extra_delay(ack.sent, ack.received), round_trip, now)
 }
 
 pub fn Download.is_abandoned(self, now: Duration) -> Bool { @silence(now) >= silence_limit }

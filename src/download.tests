@@ -1,7 +1,7 @@
 fn ack(block: Size, sent: Duration) -> Ack { Ack { block, sent: wire.stamp(sent), received: 0 } }
 
 test "a block that's overtaken by a little isn't lost, but one that's overtaken by a lot is" {
-  var download = Download(3)
+  var download = Download(3, 0s)
   for at in [1000ms, 1010ms, 1200ms] { _ = download.send_next(at) }
   download.acknowledge(ack(1, 1010ms), 1250ms)
   expect download.send_next(1250ms) is none
@@ -10,7 +10,7 @@ test "a block that's overtaken by a little isn't lost, but one that's overtaken 
 }
 
 test "a silent caller gets a block a second, and is then given up" {
-  var download = Download(10_000), blocks = 0
+  var download = Download(10_000, 0s), blocks = 0
   for turn in 0..=100 { expect download.send_next(10ms * turn) == turn }
   for turn in 101..3000 {
     if download.send_next(10ms * turn) is not none { blocks += 1 }
@@ -22,7 +22,7 @@ test "a silent caller gets a block a second, and is then given up" {
 
 test "the round trip is right when the server's stamp wraps around" {
   sent = (1 << 32) * 1us - 100ms
-  var download = Download(1)
+  var download = Download(1, 0s)
   _ = download.send_next(sent)
   download.acknowledge(ack(0, sent), sent + 400ms)
   expect download.ledger.is_complete() and download.round_trip == 400ms

@@ -1,9 +1,7 @@
 // Which group each download is in, and each group's allowance.
-import ./allowance { Allowance, Rate }
+import ./allowance { Allowance }
 import ./download { DownloadId }
-
-// Twenty blocks a second.
-pub const first_rate: Rate = 24_500
+import ./meter
 
 pub type GroupId = distinct Int
 
@@ -24,7 +22,7 @@ pub fn Groups.new() -> Groups { Groups {} }
 // A new download starts in a group of its own.
 pub fn Groups.add(edit self, id: DownloadId, now: Duration) {
   @formed += 1
-  @by_id[GroupId(@formed)] = Group { allowance: Allowance(first_rate, now) }
+  @by_id[GroupId(@formed)] = Group { allowance: Allowance(meter.first_rate, now) }
   @seats[id] = Seat { group: GroupId(@formed) }
 }
 

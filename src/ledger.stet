@@ -5,7 +5,7 @@ const max_queued = 8192
 
 pub type Ledger {
   pub readonly count: Size,
-  first_unsent: Size = 0,
+  pub readonly first_unsent: Size = 0,
   unacknowledged: Map<Size, Duration> = Map(),  // when each was last sent
 
   // The blocks in the order that they were last sent. An acknowledged one stays until it's first.

@@ -1,0 +1,39 @@
+// The only code that reads a caller's stamps. The caller's clock may show any time at all, so a
+// delay is measured from the first one, and the difference between the clocks cancels out.
+import ./wire { Stamp }
+
+pub type CallerClock { first_gap: Stamp? = none }
+
+pub fn CallerClock.new() -> CallerClock { CallerClock {} }
+
+// Returns how much longer this block took to arrive than the first one did.
+pub fn CallerClock.extra_delay(edit self, sent: Stamp, received: Stamp) -> Duration {
+  gap = received -% sent
+  first_gap = @first_gap else gap
+  @first_gap = first_gap
+  Int(i32.wrap(gap -% first_gap)) * 1us
+}
+
+// Two callers whose clocks differ by a constant show the same delays, whatever their blocks' times.
+pub fn offset_changes_nothing(blocks: [(Stamp, Stamp)], offset: Stamp) -> Bool {
+  claim result
+
+  var clock = CallerClock(), other = CallerClock()
+  for (sent, received) in blocks {
+    invariant other.first_gap == clock.first_gap.map(gap => gap +% offset)
+
+    if clock.extra_delay(sent, received) != other.extra_delay(sent, received +% offset) {
+      return false
+    }
+  }
+
+  true
+}
+
+test "delays are right when either clock wraps around" {
+  var clock = CallerClock()
+  last = u32.max_value()
+  expect clock.extra_delay(last - 999, last - 499) == 0ms
+  expect clock.extra_delay(last, 3499) == 3ms
+  expect clock.extra_delay(1000, 1200) == -300us
+}

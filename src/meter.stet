@@ -1,0 +1,95 @@
+// What one download's acknowledgments say about its line: how fast it delivers, and how long its
+// queue is.
+import ./wire
+
+// Twenty blocks a second.
+pub const first_rate = 24_500
+
+// A queue that's shorter than this can't be told from none.
+pub const slight_queue = 4ms
+
+// The lowest delay is forgotten after one or two of these, in case the route has changed.
+const floor_period = 30s
+
+pub data Reading {
+  delivered: Int = first_rate / 2,  // bytes a second, smoothed
+  resent: Int = 0,                  // likewise
+  queue: Duration = 0s,
+  round_trip: Duration = 0s,  // with no queue
+  is_starting: Bool = true,   // until the download first meets a queue or a loss
+}
+
+pub type Meter {
+  pub readonly reading: Reading = Reading {},
+  one_way: Floor = Floor {},
+  round_trip: Floor = Floor {},
+
+  // These cover the time since the last reading.
+  since: Duration,
+  delivered_blocks: Int = 0,
+  resent_blocks: Int = 0,
+  shortest_queue: Duration? = none,
+}
+
+pub fn Meter.new(now: Duration) -> Meter { Meter { since: now } }
+
+pub fn Meter.note_delivery(edit self, extra_delay: Duration, round_trip: Duration, now: Duration) {
+  // The round trip also counts queues on the way back, and the one-way delay also counts a clock
+  // that drifts or jumps. A queue on the way out shows in both.
+  queue = min(@one_way.excess(extra_delay, now), @round_trip.excess(round_trip, now))
+  @shortest_queue = min(@shortest_queue else queue, queue)
+  @delivered_blocks += 1
+}
+
+pub fn Meter.note_resend(edit self) { @resent_blocks += 1 }
+
+pub fn Meter.take_reading(edit self, now: Duration) {
+  elapsed = now - @since
+
+  // Until the first acknowledgment there's nothing to go by.
+  if elapsed <= 0s or @round_trip.lowest() is not some(_) { return }
+  queue = @shortest_queue else @reading.queue
+  @reading = Reading {
+    delivered: smoothed(@reading.delivered, @delivered_blocks, elapsed),
+    resent: smoothed(@reading.resent, @resent_blocks, elapsed),
+    queue,
+    round_trip: @round_trip.lowest() else panic("a block was delivered"),
+    is_starting: @reading.is_starting and queue < slight_queue * 3 and @resent_blocks == 0,
+  }
+
+  @skip_reading(now)
+}
+
+// Drops what has been noted since the last reading.
+pub fn Meter.skip_reading(edit self, now: Duration) {
+  @since = now
+  @delivered_blocks = 0
+  @resent_blocks = 0
+  @shortest_queue = none
+}
+
+// Averages a rate over the last 300 ms or so.
+fn smoothed(rate: Int, blocks: Int, elapsed: Duration) -> Int {
+  memory = 250ms
+  (rate * memory.micros() + blocks * wire.max_datagram_size * 1_000_000)
+    / (memory + elapsed).micros()
+}
+
+// The lowest delay of this period and the one before, which is taken to be that of an empty queue.
+type Floor { period: Int = 0, current: Duration? = none, previous: Duration? = none }
+
+// Records a delay, and returns how far it is above the floor.
+fn Floor.excess(edit self, delay: Duration, now: Duration) -> Duration {
+  if now / floor_period != @period {
+    self = Floor { period: now / floor_period, previous: @current }
+  }
+
+  lowest = min(@current else delay, delay)
+  @current = lowest
+  delay - min(lowest, @previous else lowest)
+}
+
+fn Floor.lowest(self) -> Duration? {
+  current = try @current
+  min(current, @previous else current)
+}
