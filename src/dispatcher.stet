@@ -1,7 +1,11 @@
 // Decides what's sent to whom, and when. It uses no ports, and times count from the server's start.
+import random { Rng }
 import ./download { Download, DownloadId }
 import ./groups { Groups }
+import ./steering
 import ./wire { Ack }
+
+const steering_interval = 100ms
 
 pub data Parcel { to: DownloadId, block: Size }
 
@@ -9,9 +13,11 @@ pub type Dispatcher {
   pub readonly downloads: Map<DownloadId, Download> = Map(),
   pub readonly groups: Groups = Groups(),
   started: Int = 0,
+  rng: Rng,
+  steer_at: Duration = 0s,
 }
 
-pub fn Dispatcher.new() -> Dispatcher { Dispatcher {} }
+pub fn Dispatcher.new(seed: Int) -> Dispatcher { Dispatcher { rng: random.new(seed) } }
 
 pub fn Dispatcher.start(edit self, block_count: Size, now: Duration) -> DownloadId {
   @started += 1
@@ -35,6 +41,19 @@ pub fn Dispatcher.finished(self, now: Duration) -> List<DownloadId> {
   @downloads.filter_map((id, download) => {
     if download.ledger.is_complete() or download.is_abandoned(now) { id } else { none }
   })
+}
+
+// Brings the allowances up to date with what has been measured. Call it at every turn.
+pub fn Dispatcher.adjust(edit self, now: Duration) {
+  if now < @steer_at { return }
+  @steer_at = now + steering_interval
+  for group, members in @groups.rosters() {
+    for id in members { @downloads[id].meter.take_reading(now) }
+    readings = members.map(id => @downloads[id].meter.reading)
+    wandering = @groups.wandering_aim(group, edit @rng, now)
+    aim = if steering.needs_draining(readings) { steering.draining_aim } else { wandering }
+    @groups.set_rate(group, steering.next_rate(readings, aim), now)
+  }
 }
 
 // Returns the blocks to send now, and charges each to its download's group.

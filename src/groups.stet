@@ -1,11 +1,17 @@
 // Which group each download is in, and each group's allowance.
-import ./allowance { Allowance }
+import random { Rng }
+import ./allowance { Allowance, Rate }
 import ./download { DownloadId }
 import ./meter
+import ./steering { Aim }
 
 pub type GroupId = distinct Int
 
-pub type Group { pub readonly allowance: Allowance, turns: Size = 0 }
+pub type Group {
+  pub readonly allowance: Allowance,
+  aim: Aim = Aim { queue: 0s, until: 0s },
+  turns: Size = 0,
+}
 
 pub data Seat { group: GroupId }
 
@@ -36,6 +42,16 @@ pub fn Groups.rosters(self) -> Map<GroupId, List<DownloadId>> {
   var rosters = Map<GroupId, List<DownloadId>>()
   for id, seat in @seats { rosters.get_or_insert(seat.group, []).push(id) }
   rosters
+}
+
+pub fn Groups.wandering_aim(edit self, id: GroupId, edit rng: Rng, now: Duration) -> Duration {
+  edit group = @by_id[id]
+  if now >= group.aim.until { group.aim = Aim.pick(edit rng, now) }
+  group.aim.queue
+}
+
+pub fn Groups.set_rate(edit self, id: GroupId, rate: Rate, now: Duration) {
+  @by_id[id].allowance.set_rate(rate, now)
 }
 
 pub fn Groups.earn(edit self, now: Duration) {

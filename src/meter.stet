@@ -15,6 +15,7 @@ pub data Reading {
   delivered: Int = first_rate / 2,  // bytes a second, smoothed
   resent: Int = 0,                  // likewise
   queue: Duration = 0s,
+  queued_for: Duration = 0s,  // since the queue was last empty
   round_trip: Duration = 0s,  // with no queue
   is_starting: Bool = true,   // until the download first meets a queue or a loss
 }
@@ -53,6 +54,7 @@ pub fn Meter.take_reading(edit self, now: Duration) {
     delivered: smoothed(@reading.delivered, @delivered_blocks, elapsed),
     resent: smoothed(@reading.resent, @resent_blocks, elapsed),
     queue,
+    queued_for: if queue < slight_queue { 0s } else { @reading.queued_for + elapsed },
     round_trip: @round_trip.lowest() else panic("a block was delivered"),
     is_starting: @reading.is_starting and queue < slight_queue * 3 and @resent_blocks == 0,
   }

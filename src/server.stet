@@ -40,7 +40,7 @@ type Server {
   started: MonotonicTime,
   issuer: Issuer,
   catalog: Catalog,
-  dispatcher: Dispatcher = Dispatcher(),
+  dispatcher: Dispatcher,
   transfers: Map<DownloadId, Transfer> = Map(),
   by_caller: Map<Caller, DownloadId> = Map(),
 }
@@ -52,11 +52,13 @@ pub fn run(socket: net.Socket, root: Path) {
     started: Clock.monotonic(),
     issuer: Issuer(),
     catalog: Catalog(root),
+    dispatcher: Dispatcher(seed: Random.below(1 << 62)),
   }
 
   while not tasks.is_canceled() {
     server.receive_for_a_turn()
     for id in server.dispatcher.finished(server.now()) { server.end(id) }
+    server.dispatcher.adjust(server.now())
     server.send_blocks()
     server.catalog.maintain(server.now())
   }

@@ -1,0 +1,71 @@
+// Works out a group's allowance. Sending a little more than the line delivers lengthens its queue,
+// and sending a little less shortens it, so the allowance steers the queue toward an aim.
+import random { Rng }
+import ./allowance { Rate }
+import ./meter { Reading }
+import ./wire
+
+// Five blocks a second for each member, so that there are always delays to compare.
+pub const min_rate_each = 5 * wire.max_datagram_size
+
+// This is short enough for the shop's other work to go on beside the downloads.
+pub const highest_aim = 60ms
+
+pub const draining_aim = -60ms
+
+pub data Aim { queue: Duration, until: Duration }
+
+// Each group's aim wanders at random, which gives each line rises and falls of its own.
+pub fn Aim.pick(edit rng: Rng, now: Duration) -> Aim {
+  Aim { queue: rng.between(0, highest_aim.ms()) * 1ms, until: now + rng.between(300, 900) * 1ms }
+}
+
+// A queue that never empties comes to look like part of the route, and another would be built on
+// top of it. So it's drained every 12 seconds. All the groups on a line last saw it empty at the
+// same time, so they drain it together, even if they aren't yet known to share it.
+pub fn needs_draining(members: [Reading]) -> Bool {
+  require not members.is_empty()
+
+  median(members.map(member => member.queued_for)).seconds() % 12 == 11
+}
+
+// `members` has a reading for each of the group's members.
+pub fn next_rate(members: [Reading], aim: Duration) -> Rate {
+  require not members.is_empty()
+
+  // The median keeps one member's odd delays from steering the others.
+  queue = median(members.map(member => member.queue))
+  round_trip = median(members.map(member => member.round_trip))
+  delivered = members.sum(member => member.delivered)
+  is_losing = members.sum(member => member.resent) > delivered / 25
+
+  // With no queue, there's no telling how much room the line has, so the allowance grows faster.
+  has_room = queue < meter.slight_queue and aim > queue + meter.slight_queue and not is_losing
+  shortfall = if has_room { 90ms } else { aim - queue }
+
+  // The later its effects are seen, the gentler the steering has to be, or it would swing.
+  response_time = 300ms + round_trip * 2
+  is_starting = members.all(member => member.is_starting)
+  per_mille = if is_starting { 2500 } else { max(1000 + shortfall * 1000 / response_time, 500) }
+
+  // Half a block a second more for each member lets a starved group win its share back.
+  rate = delivered * per_mille / 1000 + members.size * wire.max_datagram_size / 2
+  Rate(min(max(rate, members.size * min_rate_each), allowance.max_rate))
+}
+
+fn median(times: [Duration]) -> Duration { times.sorted()[times.size / 2] }
+
+fn reading(queue: Duration) -> Reading {
+  Reading { delivered: 1_000_000, queue, round_trip: 50ms, is_starting: false }
+}
+
+test "the allowance is above what's delivered if the queue is short, and below if it's long" {
+  expect next_rate([reading(20ms)], 40ms) == 1_050_612
+  expect next_rate([reading(60ms)], 40ms) == 950_612
+  expect next_rate([reading(1h)], 40ms) == 500_612
+}
+
+test "one member can't hold back a group by reporting long delays" {
+  honest = next_rate([reading(20ms), reading(20ms), reading(20ms)], 40ms)
+  expect next_rate([reading(20ms), reading(20s), reading(20ms)], 40ms) == honest
+}
