@@ -6,12 +6,12 @@ pub type CallerClock { first_gap: Stamp? = none }
 
 pub fn CallerClock.new() -> CallerClock { CallerClock {} }
 
-// Returns how much longer this block took to arrive than the first one did.
-pub fn CallerClock.extra_delay(edit self, sent: Stamp, received: Stamp) -> Duration {
+// Returns how many microseconds longer this block took to arrive than the first one did.
+pub fn CallerClock.extra_delay(edit self, sent: Stamp, received: Stamp) -> i32 {
   gap = received -% sent
   first_gap = @first_gap else gap
   @first_gap = first_gap
-  Int(i32.wrap(gap -% first_gap)) * 1us
+  i32.wrap(gap -% first_gap)
 }
 
 // Two callers whose clocks differ by a constant show the same delays, whatever their blocks' times.
@@ -33,7 +33,7 @@ pub fn offset_changes_nothing(blocks: [(Stamp, Stamp)], offset: Stamp) -> Bool {
 test "delays are right when either clock wraps around" {
   var clock = CallerClock()
   last = u32.max_value()
-  expect clock.extra_delay(last - 999, last - 499) == 0ms
-  expect clock.extra_delay(last, 3499) == 3ms
-  expect clock.extra_delay(1000, 1200) == -300us
+  expect clock.extra_delay(last - 999, last - 499) == 0
+  expect clock.extra_delay(last, 3499) == 3000
+  expect clock.extra_delay(1000, 1200) == -300
 }

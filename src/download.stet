@@ -2,6 +2,7 @@
 import ./caller_clock { CallerClock }
 import ./ledger { Ledger }
 import ./meter { Meter }
+import ./trace { Trace }
 import ./wire { Ack }
 
 // A caller that acknowledges nothing for this long has gone.
@@ -12,6 +13,7 @@ pub type DownloadId = distinct Int
 pub type Download {
   pub readonly ledger: Ledger,
   pub meter: Meter,
+  pub readonly trace: Trace = Trace(),
   clock: CallerClock = CallerClock(),
   round_trip: Duration = 400ms,  // smoothed, and at first a guess
   last_sent: Duration = 0s,
@@ -50,7 +52,9 @@ pub fn Download.acknowledge(edit self, ack: Ack, now: Duration) {
   @waiting_since = none
   @newest_delivered = max(@newest_delivered, now - round_trip)
   @round_trip += (round_trip - @round_trip) / 8
-  @meter.note_delivery(@clock.extra_delay(ack.sent, ack.received), round_trip, now)
+  extra_delay = @clock.extra_delay(ack.sent, ack.received)
+  @meter.note_delivery(Int(extra_delay) * 1us, round_trip, now)
+  @trace.record(now - round_trip, extra_delay)
 }
 
 pub fn Download.is_abandoned(self, now: Duration) -> Bool { @silence(now) >= silence_limit }
