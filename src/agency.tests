@@ -124,3 +124,15 @@ fn Agency.carry(edit self, to: DownloadId, block: Size) {
   ack = Ack { block, sent: wire.stamp(@now), received: wire.stamp(arrival) +% adviser.clock }
   @replies.push(Reply { at: arrival + line.distance, to, ack }, is_sooner)
 }
+
+// The numbers of the downloads in each group, in order.
+pub fn Agency.groups(self) -> List<List<Int>> {
+  @dispatcher.groups.rosters().map((_, members) => members.map(id => Int(id)).sorted()).sorted()
+}
+
+// Whether some group has members on different lines.
+pub fn Agency.has_mixed_group(self) -> Bool {
+  @dispatcher.groups.rosters().any((_, members) => {
+    members.any(id => @adviser(id).line != @adviser(members[0]).line)
+  })
+}

@@ -1,7 +1,10 @@
 // Decides what's sent to whom, and when. It uses no ports, and times count from the server's start.
 import random { Rng }
+import ./allowance { Rate }
+import ./detective { Detective }
 import ./download { Download, DownloadId }
-import ./groups { Groups }
+import ./groups { GroupId, Groups }
+import ./pause { Phase }
 import ./steering
 import ./wire { Ack }
 
@@ -12,6 +15,8 @@ pub data Parcel { to: DownloadId, block: Size }
 pub type Dispatcher {
   pub readonly downloads: Map<DownloadId, Download> = Map(),
   pub readonly groups: Groups = Groups(),
+  pub readonly paused: Set<DownloadId> = Set(),
+  detective: Detective = Detective(),
   started: Int = 0,
   rng: Rng,
   steer_at: Duration = 0s,
@@ -22,7 +27,7 @@ pub fn Dispatcher.new(seed: Int) -> Dispatcher { Dispatcher { rng: random.new(se
 pub fn Dispatcher.start(edit self, block_count: Size, now: Duration) -> DownloadId {
   @started += 1
   id = DownloadId(@started)
-  @groups.add(id, now)
+  @groups.isolate(id, now)
   @downloads[id] = Download(block_count, now)
   id
 }
@@ -43,17 +48,45 @@ pub fn Dispatcher.finished(self, now: Duration) -> List<DownloadId> {
   })
 }
 
-// Brings the allowances up to date with what has been measured. Call it at every turn.
+// Brings the groups and their allowances up to date with what has been measured. Call it at every
+// turn.
 pub fn Dispatcher.adjust(edit self, now: Duration) {
   if now < @steer_at { return }
-  @steer_at = now + steering_interval
+  @steer_at = now.round_down(steering_interval) + steering_interval
+  @detective.review(@downloads, edit @groups, edit @rng, now)
+  @paused = @detective.paused(now)
+  phases = @detective.phases(now)
   for group, members in @groups.rosters() {
-    for id in members { @downloads[id].meter.take_reading(now) }
-    readings = members.map(id => @downloads[id].meter.reading)
-    wandering = @groups.wandering_aim(group, edit @rng, now)
-    aim = if steering.needs_draining(readings) { steering.draining_aim } else { wandering }
-    @groups.set_rate(group, steering.next_rate(readings, aim), now)
+    rate = @steer(group, members, phases.get(members[0]), now)
+    @groups.set_rate(group, rate, now)
   }
+}
+
+// Returns a group's next rate. `phase` is that of its trial, if it's in one.
+fn Dispatcher.steer(
+  edit self,
+  group: GroupId,
+  members: [DownloadId],
+  phase: Phase?,
+  now: Duration,
+) -> Rate {
+  is_held = phase is some(:holding | :pausing)
+  for id in members {
+    edit meter = @downloads[id].meter
+    if is_held { meter.skip_reading(now) } else { meter.take_reading(now) }
+  }
+
+  // A paused download's share goes unused. If the others took it up, the queue wouldn't fall.
+  readings = members.filter(id => not @paused.has(id)).map(id => @downloads[id].meter.reading)
+  if is_held { return steering.held_rate(readings) }
+
+  aim = if phase is some(:filling) {
+    steering.filling_aim(readings)
+  } else {
+    steering.usual_aim(readings, @groups.wander(group, edit @rng, now))
+  }
+
+  steering.next_rate(readings, aim)
 }
 
 // Returns the blocks to send now, and charges each to its download's group.
@@ -63,7 +96,7 @@ pub fn Dispatcher.dispatch(edit self, now: Duration) -> List<Parcel> {
   for group, members in @groups.rosters() {
     var passes = 0  // how many members in a row had nothing to send
     while passes < members.size and @groups.next_in_turn(group, members) is some(id) {
-      if @downloads[id].send_next(now) is some(block) {
+      if not @paused.has(id) and @downloads[id].send_next(now) is some(block) {
         @groups.charge(id)
         parcels.push(Parcel { to: id, block })
         passes = 0

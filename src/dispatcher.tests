@@ -44,3 +44,99 @@ test "every block arrives over a very bad line" {
   agency.run(1m)
   expect agency.dispatcher.downloads.is_empty() and agency.dispatcher.groups.by_id.is_empty()
 }
+
+// Three shops with the same kind of line, whose advisers all start at once. Their delays rise
+// together at first, so only the pauses can tell them apart.
+fn three_shops(line: Line, seed: Int = 1, blocks: Size = 10_000_000) -> Agency {
+  var agency = Agency(List.filled(3, line), seed)
+  for shop, advisers in [3, 4, 1] { agency.start(shop, advisers, blocks) }
+  agency
+}
+
+const by_shop: List<List<Int>> = [[1, 2, 3], [4, 5, 6, 7], [8]]
+
+fn Agency.run_unmixed(edit self, time: Duration) {
+  for _ in 0..time / 100ms {
+    @run(100ms)
+    expect not @has_mixed_group()
+  }
+}
+
+test "advisers are grouped by shop, and never with another shop" {
+  line = each(
+    Line { kilobits: 1_000 },
+    Line { kilobits: 8_000 },
+    Line { kilobits: 4_000, distance: 150ms },
+    Line { kilobits: 4_000, buffer: 20ms },
+    Line { kilobits: 4_000, buffer: 3s },
+    Line { kilobits: 4_000, jitter: 15ms },
+    Line { kilobits: 4_000, loss: 0.02 },
+  )
+  var agency = three_shops(line, seed: each(1..=5))
+  agency.run_unmixed(40s)
+  expect agency.groups() == by_shop
+}
+
+test "forty shops that start at once are told apart" {
+  set_time_limit(120s)
+  var agency = Agency(List.filled(40, Line { kilobits: 2_000 }), seed: each(10, 13, 35))
+  for shop in 0..40 { agency.start(shop, 4) }
+  agency.run_unmixed(40s)
+  expect agency.groups().size == 40
+}
+
+test "sixty advisers on one line become one group" {
+  var agency = Agency([Line { kilobits: 20_000 }])
+  agency.start(0, 60)
+  agency.run(30s)
+  expect agency.groups().size == 1
+}
+
+test "a latecomer joins its shop's group, whose members get equal shares of a full line" {
+  var agency = Agency([Line { kilobits: 8_000 }])
+  agency.start(0, 2)
+  agency.run(10s)
+  agency.start(0, 1)
+  agency.run(15s)
+  expect agency.groups() == [[1, 2, 3]]
+
+  before = agency.advisers.map(adviser => adviser.sent)
+  expect agency.run_and_measure(0, 5s) >= 95
+  shares = List.filled_by(3, at => agency.advisers[at].sent - before[at]).sorted()
+  expect shares[2] - shares[0] <= 1
+}
+
+test "callers with steady delays stay apart, even on one line" {
+  // This line drops what it can't carry at once, so it never has a queue to speak of.
+  var agency = Agency(List.filled(2, Line { kilobits: 10_000, buffer: 2ms, jitter: 0ms }))
+  for shop in 0..2 { agency.start(shop, 2) }
+  for _ in 0..30 {
+    agency.run(1s)
+    expect agency.groups() == [[1], [2], [3], [4]]
+  }
+}
+
+test "the advisers' clocks change nothing" {
+  var agency = three_shops(Line { kilobits: 2_000 }), other = three_shops(Line { kilobits: 2_000 })
+
+  // Some of these clocks wrap around during the run.
+  for at, edit adviser in other.advisers { adviser.clock = u32.wrap(-3_000_000 * at) }
+  for _ in 0..250 {
+    agency.run(100ms)
+    other.run(100ms)
+    expect agency.dispatcher.groups.seats == other.dispatcher.groups.seats
+    expect agency.advisers.map(adviser => adviser.sent)
+      == other.advisers.map(adviser => adviser.sent)
+  }
+
+  expect agency.groups() == by_shop
+}
+
+test "downloads that end at any point of a trial leave the others to finish" {
+  var agency = three_shops(Line { kilobits: 2_000, loss: 0.01 }, blocks: 800)
+  agency.run(200ms * each(10..30))
+  leaver = agency.dispatcher.paused.keys().first() else DownloadId(2)
+  agency.dispatcher.end(leaver)
+  agency.run(40s)
+  expect agency.advisers.all(adviser => adviser.id == leaver or adviser.received.size == 800)
+}

@@ -2,18 +2,14 @@
 import random { Rng }
 import ./allowance { Allowance, Rate }
 import ./download { DownloadId }
-import ./meter
-import ./steering { Aim }
+import ./pause { Evidence }
+import ./steering { Wander }
 
 pub type GroupId = distinct Int
 
-pub type Group {
-  pub readonly allowance: Allowance,
-  aim: Aim = Aim { queue: 0s, until: 0s },
-  turns: Size = 0,
-}
+pub type Group { pub readonly allowance: Allowance, wander: Wander = Wander {}, turns: Size = 0 }
 
-pub data Seat { group: GroupId }
+pub data Seat { group: GroupId, evidence: Evidence? = none }
 
 pub type Groups {
   pub readonly seats: Map<DownloadId, Seat> = Map(),
@@ -22,19 +18,56 @@ pub type Groups {
 }
   // Every download has an allowance to be sent from.
   claim every _, seat in @seats { @by_id.has(seat.group) }
+  claim every _, seat in @seats { Int(seat.group) <= @formed }
+
+  // A download is only ever in company on evidence about itself.
+  claim every id, seat in @seats {
+    every other, other_seat in @seats {
+      if other != id and other_seat.group == seat.group { seat.evidence is not none }
+    }
+  }
+  claim every id, seat in @seats {
+    if seat.evidence is some(evidence) { evidence.paused == id or evidence.helped == id }
+  }
 
 pub fn Groups.new() -> Groups { Groups {} }
 
-// A new download starts in a group of its own.
-pub fn Groups.add(edit self, id: DownloadId, now: Duration) {
-  @formed += 1
-  @by_id[GroupId(@formed)] = Group { allowance: Allowance(meter.first_rate, now) }
-  @seats[id] = Seat { group: GroupId(@formed) }
+// Puts a download in a new group of its own, which is also how each one starts.
+pub fn Groups.isolate(edit self, id: DownloadId, now: Duration) {
+  group = @form(now)
+  @seats[id] = Seat { group }
+  @drop_empty()
+}
+
+// Moves these downloads to one new group. Anyone who's left in their old groups stays there.
+pub fn Groups.gather(edit self, members: Map<DownloadId, Evidence>, now: Duration) {
+  require members.all((id, evidence) => evidence.paused == id or evidence.helped == id)
+
+  group = @form(now)
+  for id, evidence in members { @seats[id] = Seat { group, evidence } }
+  @drop_empty()
 }
 
 pub fn Groups.remove(edit self, id: DownloadId) {
-  left = @seats.swap_remove(id) else return
-  if not @seats.any((_, seat) => seat.group == left.group) { @by_id.swap_remove(left.group) }
+  @seats.swap_remove(id)
+  @drop_empty()
+}
+
+// A new group has no credit, and no rate until it's first steered.
+fn Groups.form(edit self, now: Duration) -> GroupId {
+  @formed += 1
+  @by_id[GroupId(@formed)] = Group { allowance: Allowance(0, now) }
+  GroupId(@formed)
+}
+
+fn Groups.drop_empty(edit self) {
+  occupied = Set.of(@seats.map((_, seat) => seat.group))
+  @by_id.retain((id, _) => occupied.has(id))
+}
+
+// Why a download that isn't alone is in its group.
+pub fn Groups.evidence(self, id: DownloadId) -> Evidence {
+  @seats[id].evidence else panic("a download that isn't alone has evidence")
 }
 
 // The members of each group.
@@ -44,10 +77,10 @@ pub fn Groups.rosters(self) -> Map<GroupId, List<DownloadId>> {
   rosters
 }
 
-pub fn Groups.wandering_aim(edit self, id: GroupId, edit rng: Rng, now: Duration) -> Duration {
+pub fn Groups.wander(edit self, id: GroupId, edit rng: Rng, now: Duration) -> Wander {
   edit group = @by_id[id]
-  if now >= group.aim.until { group.aim = Aim.pick(edit rng, now) }
-  group.aim.queue
+  if now >= group.wander.until { group.wander = Wander.pick(edit rng, now) }
+  group.wander
 }
 
 pub fn Groups.set_rate(edit self, id: GroupId, rate: Rate, now: Duration) {

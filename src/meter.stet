@@ -2,8 +2,8 @@
 // queue is.
 import ./wire
 
-// Twenty blocks a second.
-pub const first_rate = 24_500
+// With nothing to go by, a line is taken to deliver eight blocks a second.
+const first_guess = 8 * wire.max_datagram_size
 
 // A queue that's shorter than this can't be told from none.
 pub const slight_queue = 4ms
@@ -12,9 +12,10 @@ pub const slight_queue = 4ms
 const floor_period = 30s
 
 pub data Reading {
-  delivered: Int = first_rate / 2,  // bytes a second, smoothed
-  resent: Int = 0,                  // likewise
+  delivered: Int = first_guess,  // bytes a second, smoothed
+  resent: Int = 0,               // likewise
   queue: Duration = 0s,
+  longest_queue: Duration = 0s,
   queued_for: Duration = 0s,  // since the queue was last empty
   round_trip: Duration = 0s,  // with no queue
   is_starting: Bool = true,   // until the download first meets a queue or a loss
@@ -54,6 +55,7 @@ pub fn Meter.take_reading(edit self, now: Duration) {
     delivered: smoothed(@reading.delivered, @delivered_blocks, elapsed),
     resent: smoothed(@reading.resent, @resent_blocks, elapsed),
     queue,
+    longest_queue: max(@reading.longest_queue, queue),
     queued_for: if queue < slight_queue { 0s } else { @reading.queued_for + elapsed },
     round_trip: @round_trip.lowest() else panic("a block was delivered"),
     is_starting: @reading.is_starting and queue < slight_queue * 3 and @resent_blocks == 0,

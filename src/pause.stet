@@ -43,6 +43,9 @@ pub fn Pause.phase(self, now: Duration) -> Phase {
 // The slot after the last one that's weighed.
 pub fn Pause.end(self) -> Int { @until + measured_slots }
 
+// Whether either pause came during the other, or during its measurements.
+pub fn Pause.overlaps(self, other: Pause) -> Bool { @from < other.end() and other.from < @end() }
+
 pub fn Pause.length(self) -> Duration { trace.slot_length * (@until - @from) }
 
 // Why two downloads are taken to share a line. Only `weigh` makes one.
@@ -77,6 +80,9 @@ pub fn Pause.weigh(self, paused_levels: [Level?], other: DownloadId, levels: [Le
     return :unclear
   }
 
+  // A queue that was falling anyway wasn't helped by the pause.
+  if @drift(levels) > helped_fall / 2 { return :unclear }
+
   :alike(match_percent) = likeness.compare(paused_levels, levels) else return :unclear
   :helped(Evidence {
     paused: @paused,
@@ -89,9 +95,22 @@ pub fn Pause.weigh(self, paused_levels: [Level?], other: DownloadId, levels: [Le
 }
 
 fn Pause.fall(self, levels: [Level?]) -> Int? {
+  (before, after) = @sides(levels)
+  (try mean(before)) - (try mean(after))
+}
+
+// The fall that there would have been with no pause, going by the slopes on each side of it.
+fn Pause.drift(self, levels: [Level?]) -> Int {
+  (before, after) = @sides(levels)
+  slopes = [before, after].filter_map(side => some(Int(try side[0]) - Int(try side[1])))
+  (slopes.max() else 0) * (@until - @from + measured_slots)
+}
+
+// The levels just before the pause, and those just after it.
+fn Pause.sides(self, levels: [Level?]) -> ([Level?], [Level?]) {
   after = levels.size - measured_slots
   before = after - (@until - @from) - measured_slots
-  (try mean(levels[before..before + measured_slots])) - (try mean(levels[after..]))
+  (levels[before..before + measured_slots], levels[after..])
 }
 
 fn mean(levels: [Level?]) -> Int? {

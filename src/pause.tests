@@ -26,6 +26,13 @@ test "a fall of another size, or none for the paused caller, shows nothing" {
   expect pause.weigh(levels(40ms), bo, List.filled<Level?>(weighed_slots, none)) == :unclear
 }
 
+test "a queue that was falling anyway wasn't helped" {
+  var sliding = levels(40ms)
+  for at, ms in [65, 55, 42, 25, 15] { sliding[15 + at] = Level(ms * 1000) }
+  expect likeness.compare(levels(40ms), sliding) is :alike(_)
+  expect pause.weigh(levels(40ms), bo, sliding) == :unclear
+}
+
 test "a download with a smaller share is paused for longer, up to a limit" {
   lengths = [500, 100, 10, 0].map(rate => Pause.plan(ann, rate, 1000, 0s).length())
   expect lengths == [200ms, 800ms, 1600ms, 1600ms]

@@ -9,23 +9,33 @@ import ./wire
 pub const min_rate_each = 5 * wire.max_datagram_size
 
 // This is short enough for the shop's other work to go on beside the downloads.
-pub const highest_aim = 60ms
-
-pub const draining_aim = -60ms
-
-pub data Aim { queue: Duration, until: Duration }
+const highest_aim = 70ms
+const lowest_ceiling = 12ms
+const draining_aim = -60ms
 
 // Each group's aim wanders at random, which gives each line rises and falls of its own.
-pub fn Aim.pick(edit rng: Rng, now: Duration) -> Aim {
-  Aim { queue: rng.between(0, highest_aim.ms()) * 1ms, until: now + rng.between(300, 900) * 1ms }
+pub data Wander { percent: Int = 0, until: Duration = 0s }
+
+pub fn Wander.pick(edit rng: Rng, now: Duration) -> Wander {
+  Wander { percent: rng.between(0, 100), until: now + rng.between(300, 900) * 1ms }
+}
+
+pub fn usual_aim(members: [Reading], wander: Wander) -> Duration {
+  if needs_draining(members) { draining_aim } else { ceiling(members) * wander.percent / 100 }
+}
+
+// A long queue that doesn't overflow, so that a pause has something to take away.
+pub fn filling_aim(members: [Reading]) -> Duration { ceiling(members) * 7 / 10 }
+
+// A line's buffer may be short, and then aiming far above it would only lose blocks.
+fn ceiling(members: [Reading]) -> Duration {
+  (median(members.map(member => member.longest_queue)) * 5 / 4).clamp(lowest_ceiling, highest_aim)
 }
 
 // A queue that never empties comes to look like part of the route, and another would be built on
 // top of it. So it's drained every 12 seconds. All the groups on a line last saw it empty at the
 // same time, so they drain it together, even if they aren't yet known to share it.
-pub fn needs_draining(members: [Reading]) -> Bool {
-  require not members.is_empty()
-
+fn needs_draining(members: [Reading]) -> Bool {
   median(members.map(member => member.queued_for)).seconds() % 12 == 11
 }
 
@@ -40,8 +50,9 @@ pub fn next_rate(members: [Reading], aim: Duration) -> Rate {
   is_losing = members.sum(member => member.resent) > delivered / 25
 
   // With no queue, there's no telling how much room the line has, so the allowance grows faster.
-  has_room = queue < meter.slight_queue and aim > queue + meter.slight_queue and not is_losing
-  shortfall = if has_room { 90ms } else { aim - queue }
+  // Losses may be noise or a policer, so they slow that growth without stopping it.
+  has_room = queue < meter.slight_queue and aim > queue + meter.slight_queue
+  shortfall = if not has_room { aim - queue } else if is_losing { 35ms } else { 90ms }
 
   // The later its effects are seen, the gentler the steering has to be, or it would swing.
   response_time = 300ms + round_trip * 2
@@ -50,7 +61,16 @@ pub fn next_rate(members: [Reading], aim: Duration) -> Rate {
 
   // Half a block a second more for each member lets a starved group win its share back.
   rate = delivered * per_mille / 1000 + members.size * wire.max_datagram_size / 2
-  Rate(min(max(rate, members.size * min_rate_each), allowance.max_rate))
+  within_limits(rate, members.size)
+}
+
+// The rate that should leave the queue as it is. It allows for blocks that are lost on the way.
+pub fn held_rate(members: [Reading]) -> Rate {
+  within_limits(members.sum(member => member.delivered + member.resent), members.size)
+}
+
+fn within_limits(rate: Int, members: Size) -> Rate {
+  Rate(min(max(rate, members * min_rate_each), allowance.max_rate))
 }
 
 fn median(times: [Duration]) -> Duration { times.sorted()[times.size / 2] }

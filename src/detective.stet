@@ -1,0 +1,207 @@
+// Works out the groups. Matching delays make some groups suspects, and a trial with a pause
+// decides. This module only reads the downloads, so it can't disturb their blocks.
+import random { Rng }
+import ./download { Download, DownloadId }
+import ./groups { GroupId, Groups }
+import ./likeness
+import ./pause { Evidence, Finding, Pause, Phase }
+import ./trace { Level }
+
+// A group is compared with the others this often, except while it rests after a trial.
+const comparison_interval = 1s
+const rest = 2s
+
+// A group with no suspects still has a trial this often, to check that it should stay together.
+const audit_interval = 20s
+
+// This bounds how long a review holds up the sending. The rest are left for the next one.
+const max_compared_at_once = 32
+
+// Groups that match this much worse than the best are left for a later trial.
+const match_margin = 15
+
+// The newest slots aren't compared, since their acknowledgments are still on the way.
+const unsettled_slots = 1
+
+type Downloads = Map<DownloadId, Download>
+
+// `suspects` has every member of the groups that take part, including the one that's paused.
+data Trial { pause: Pause, suspects: List<DownloadId> }
+
+data Schedule { compare_at: Duration, audit_at: Duration }
+
+// A group as a review sees it. Its first member's delays stand for all of them.
+data Profile { id: GroupId, members: List<DownloadId>, levels: List<Level?>, is_on_trial: Bool }
+
+pub type Detective {
+  trials: List<Trial> = [],
+  pauses: List<Pause> = [],  // those of the open trials and the recent ones
+  schedules: Map<GroupId, Schedule> = Map(),
+}
+
+pub fn Detective.new() -> Detective { Detective {} }
+
+// The phase of the trial that each suspect is in.
+pub fn Detective.phases(self, now: Duration) -> Map<DownloadId, Phase> {
+  var phases = Map<DownloadId, Phase>()
+  for trial in @trials {
+    for id in trial.suspects { phases[id] = trial.pause.phase(now) }
+  }
+
+  phases
+}
+
+// The downloads that are to be sent nothing for now.
+pub fn Detective.paused(self, now: Duration) -> Set<DownloadId> {
+  Set.of(
+    @trials.filter(trial => trial.pause.phase(now) is :pausing).map(trial => trial.pause.paused)
+  )
+}
+
+// Regroups by the trials that are over, and opens new ones.
+pub fn Detective.review(
+  edit self,
+  downloads: Downloads,
+  edit groups: Groups,
+  edit rng: Rng,
+  now: Duration,
+) {
+  @trials.retain(trial => downloads.has(trial.pause.paused))
+  @pauses.retain(
+    each => downloads.has(each.paused) and trace.slot_at(now) < each.end() + pause.weighed_slots
+  )
+  for edit trial in @trials { trial.suspects.retain(id => downloads.has(id)) }
+
+  for trial in @trials.filter(each => each.pause.phase(now) is :over) {
+    @regroup(trial, downloads, edit groups, now)
+    for id in trial.suspects {
+      @schedules[groups.seats[id].group] = Schedule {
+        compare_at: now + rest,
+        audit_at: now + audit_interval,
+      }
+    }
+  }
+
+  @trials.retain(trial => trial.pause.phase(now) is not :over)
+  @open_trials(downloads, groups, edit rng, now)
+}
+
+// Forms a group from the paused download and those that the pause helped.
+fn Detective.regroup(self, trial: Trial, downloads: Downloads, edit groups: Groups, now: Duration) {
+  paused = trial.pause.paused
+  var members = Map<DownloadId, Evidence>()
+  for id in trial.suspects {
+    if id == paused { continue }
+    match @finding(trial.pause, id, downloads) {
+      :helped(evidence) => {
+        members[id] = evidence
+        members[paused] = evidence
+      }
+      :not_helped => {}
+
+      // Without news, those that were with the paused download stay with it.
+      :unclear => if groups.seats[id].group == groups.seats[paused].group {
+        members[id] = groups.evidence(id)
+      }
+    }
+  }
+
+  if members.is_empty() { return groups.isolate(paused, now) }
+  if not members.has(paused) { members[paused] = groups.evidence(paused) }
+  groups.gather(members, now)
+}
+
+fn Detective.finding(self, tried: Pause, suspect: DownloadId, downloads: Downloads) -> Finding {
+  levels = recent_levels(downloads[suspect], tried.end())
+  finding = tried.weigh(recent_levels(downloads[tried.paused], tried.end()), suspect, levels)
+  :helped(evidence) = finding else return finding
+
+  // Trials run side by side, so the suspect may have been helped by another one's pause.
+  has_rival = @pauses.any(rival => {
+    rival.paused != tried.paused
+      and rival.overlaps(tried)
+      and likeness.compare(recent_levels(downloads[rival.paused], tried.end()), levels)
+        is :alike(percent)
+      and percent >= evidence.match_percent
+  })
+
+  if has_rival { :unclear } else { finding }
+}
+
+fn Detective.open_trials(
+  edit self,
+  downloads: Downloads,
+  groups: Groups,
+  edit rng: Rng,
+  now: Duration,
+) {
+  @schedules.retain((id, _) => groups.by_id.has(id))
+  on_trial = @phases(now)
+  var profiles = groups.rosters().map((id, members) => Profile {
+    id,
+    members,
+    levels: recent_levels(downloads[members[0]], trace.slot_at(now) - unsettled_slots),
+    is_on_trial: on_trial.has(members[0]),
+  })
+
+  for profile in profiles {
+    _ = @schedules.get_or_insert(profile.id, Schedule {
+      compare_at: now + rest,
+      audit_at: now + audit_interval,
+    })
+  }
+
+  profiles.sort_by(profile => @schedules[profile.id].compare_at)
+  var compared = 0
+  for at in 0..profiles.size {
+    edit schedule = @schedules[profiles[at].id]
+    if compared == max_compared_at_once or now < schedule.compare_at { break }
+    if profiles[at].is_on_trial { continue }
+    compared += 1
+    schedule.compare_at = now + comparison_interval
+
+    others = suspected_with(profiles, at) else continue
+    needs_audit = profiles[at].members.size > 1 and now >= schedule.audit_at
+    if others.is_empty() and not needs_audit { continue }
+
+    involved = [at] + others
+    for each in involved { profiles[each].is_on_trial = true }
+    trial = plan_trial(involved.flat_map(each => profiles[each].members), downloads, edit rng, now)
+    @pauses.push(trial.pause)
+    @trials.push(trial)
+  }
+}
+
+// Returns the positions of the groups whose delays match those of the one at `at`. Returns none if
+// one of them is in a trial, since two pauses on one line could be mistaken for each other.
+fn suspected_with(profiles: [Profile], at: Int) -> List<Int>? {
+  var matches = List<(Int, Int)>()
+  for other, profile in profiles {
+    if other != at and likeness.compare(profiles[at].levels, profile.levels) is :alike(percent) {
+      matches.push((other, percent))
+    }
+  }
+
+  best = matches.map(((_, percent)) => percent).max() else return []
+  suspects =
+    matches.filter(((_, percent)) => percent >= best - match_margin).map(((other, _)) => other)
+  if suspects.any(other => profiles[other].is_on_trial) { none } else { suspects }
+}
+
+// Pauses one of the faster downloads, since their pauses show best. Which one is left to chance, so
+// that an odd one can't spoil every trial.
+fn plan_trial(
+  take suspects: List<DownloadId>,
+  downloads: Downloads,
+  edit rng: Rng,
+  now: Duration,
+) -> Trial {
+  rates = suspects.map(id => downloads[id].meter.reading.delivered)
+  weighted = rates.map(rate => rate * rng.between(75, 100))
+  at = weighted.find_max_by(rate => rate) else panic("a trial has suspects")
+  Trial { pause: Pause.plan(suspects[at], rates[at], rates.sum(), now), suspects }
+}
+
+fn recent_levels(download: Download, until: Int) -> List<Level?> {
+  download.trace.levels(until - pause.weighed_slots, until)
+}
