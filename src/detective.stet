@@ -58,7 +58,7 @@ pub fn Detective.paused(self, now: Duration) -> Set<DownloadId> {
   )
 }
 
-// Regroups by the trials that are over, and opens new ones.
+// Regroups by the trials that are over, parts the strays from their groups, and opens new ones.
 pub fn Detective.review(
   edit self,
   downloads: Downloads,
@@ -83,6 +83,7 @@ pub fn Detective.review(
   }
 
   @trials.retain(trial => trial.pause.phase(now) is not :over)
+  @part_strays(downloads, edit groups, now)
   @open_trials(downloads, groups, edit rng, now)
 }
 
@@ -128,6 +129,25 @@ fn Detective.finding(self, tried: Pause, suspect: DownloadId, downloads: Downloa
   if has_rival { :unclear } else { finding }
 }
 
+// Takes a member out of its group if its delays have gone their own way. This doesn't wait for a
+// trial, since the group's allowance may be flooding the member's line.
+fn Detective.part_strays(self, downloads: Downloads, edit groups: Groups, now: Duration) {
+  on_trial = @phases(now)
+  for group, members in groups.rosters() {
+    is_due = @schedules.get(group) is some(schedule) and now >= schedule.compare_at
+    if not is_due or on_trial.has(members[0]) { continue }
+
+    first = settled_levels(downloads[members[0]], now)
+    strays =
+      members.filter(id => likeness.compare(first, settled_levels(downloads[id], now)) is :unlike)
+    if strays.size * 2 > members.size {
+      groups.isolate(members[0], now)
+    } else {
+      for id in strays { groups.isolate(id, now) }
+    }
+  }
+}
+
 fn Detective.open_trials(
   edit self,
   downloads: Downloads,
@@ -140,7 +160,7 @@ fn Detective.open_trials(
   var profiles = groups.rosters().map((id, members) => Profile {
     id,
     members,
-    levels: recent_levels(downloads[members[0]], trace.slot_at(now) - unsettled_slots),
+    levels: settled_levels(downloads[members[0]], now),
     is_on_trial: on_trial.has(members[0]),
   })
 
@@ -200,6 +220,10 @@ fn plan_trial(
   weighted = rates.map(rate => rate * rng.between(75, 100))
   at = weighted.find_max_by(rate => rate) else panic("a trial has suspects")
   Trial { pause: Pause.plan(suspects[at], rates[at], rates.sum(), now), suspects }
+}
+
+fn settled_levels(download: Download, now: Duration) -> List<Level?> {
+  recent_levels(download, trace.slot_at(now) - unsettled_slots)
 }
 
 fn recent_levels(download: Download, until: Int) -> List<Level?> {

@@ -140,3 +140,38 @@ test "downloads that end at any point of a trial leave the others to finish" {
   agency.run(40s)
   expect agency.advisers.all(adviser => adviser.id == leaver or adviser.received.size == 800)
 }
+
+test "an adviser who moves to another line soon leaves the group, and the rest stay together" {
+  var agency = Agency([Line { kilobits: 8_000 }, Line { kilobits: each(300, 50_000) }])
+  agency.start(0, 4)
+  agency.run(10s)
+  expect agency.groups() == [[1, 2, 3, 4]]
+
+  mover = each(1, 3)
+  agency.advisers[mover - 1].line = 1
+  agency.run(6s)
+  expect agency.groups() == [[mover], [1, 2, 3, 4].filter(id => id != mover)].sorted()
+}
+
+test "a pause splits a group whose halves are on twin lines, though their delays still match" {
+  var agency = Agency(List.filled(2, Line { kilobits: 8_000 }))
+  agency.start(0, 4)
+  agency.run(10s)
+  for at in [2, 3] { agency.advisers[at].line = 1 }
+  for edit line in agency.lines { line.kilobits = 4_000 }
+  agency.lines[1].free_at = agency.lines[0].free_at
+
+  agency.run(10s)
+  expect agency.groups() == [[1, 2, 3, 4]]
+  agency.run(15s)
+  expect agency.groups() == [[1, 2], [3, 4]]
+}
+
+test "a group that's right stays together" {
+  var agency = three_shops(Line { kilobits: 2_000, jitter: 5ms })
+  agency.run(20s)
+  for _ in 0..300 {
+    agency.run(1s)
+    expect agency.groups() == by_shop
+  }
+}
