@@ -21,6 +21,20 @@ pub type Dispatcher {
   rng: Rng,
   steer_at: Duration = 0s,
 }
+  // No download is left without a group to send it.
+  claim every id, _ in @downloads { @groups.seats.has(id) }
+
+// Whether `new` has all of the downloads, and each is owed just what it was.
+spec fn owes_the_same(was: Map<DownloadId, Download>, new: Map<DownloadId, Download>) -> Bool {
+  every id, download in was {
+    new.has(id) and every block: Size { new[id].ledger.owes(block) == download.ledger.owes(block) }
+  }
+}
+
+// Whether `new` has all of the downloads, with their ledgers untouched.
+spec fn keeps_ledgers(was: Map<DownloadId, Download>, new: Map<DownloadId, Download>) -> Bool {
+  every id, download in was { new.has(id) and identical(new[id].ledger, download.ledger) }
+}
 
 pub fn Dispatcher.new(seed: Int) -> Dispatcher { Dispatcher { rng: random.new(seed) } }
 
@@ -51,6 +65,8 @@ pub fn Dispatcher.finished(self, now: Duration) -> List<DownloadId> {
 // Brings the groups and their allowances up to date with what has been measured. Call it at every
 // turn.
 pub fn Dispatcher.adjust(edit self, now: Duration) {
+  claim keeps_ledgers(old @downloads, @downloads)
+
   if now < @steer_at { return }
   @steer_at = now.round_down(steering_interval) + steering_interval
   @detective.review(@downloads, edit @groups, edit @rng, now)
@@ -70,6 +86,8 @@ fn Dispatcher.steer(
   phase: Phase?,
   now: Duration,
 ) -> Rate {
+  claim keeps_ledgers(old @downloads, @downloads)
+
   is_held = phase is some(:holding | :pausing)
   for id in members {
     edit meter = @downloads[id].meter
@@ -91,6 +109,12 @@ fn Dispatcher.steer(
 
 // Returns the blocks to send now, and charges each to its download's group.
 pub fn Dispatcher.dispatch(edit self, now: Duration) -> List<Parcel> {
+  claim owes_the_same(old @downloads, @downloads)
+  claim every group: GroupId {
+    @groups.charged(group)
+      == (old @groups).charged(group) + result.count(parcel => @groups.includes(group, parcel.to))
+  }
+
   var parcels = List<Parcel>()
   @groups.earn(now)
   for group, members in @groups.rosters() {

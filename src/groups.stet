@@ -34,6 +34,8 @@ pub fn Groups.new() -> Groups { Groups {} }
 
 // Puts a download in a new group of its own, which is also how each one starts.
 pub fn Groups.isolate(edit self, id: DownloadId, now: Duration) {
+  claim @seats.has(id) and every kept, _ in old @seats { @seats.has(kept) }
+
   group = @form(now)
   @seats[id] = Seat { group }
   @drop_empty()
@@ -42,9 +44,17 @@ pub fn Groups.isolate(edit self, id: DownloadId, now: Duration) {
 // Moves these downloads to one new group. Anyone who's left in their old groups stays there.
 pub fn Groups.gather(edit self, members: Map<DownloadId, Evidence>, now: Duration) {
   require members.all((id, evidence) => evidence.paused == id or evidence.helped == id)
+  claim every id, _ in old @seats { @seats.has(id) }
 
   group = @form(now)
-  for id, evidence in members { @seats[id] = Seat { group, evidence } }
+  for id, evidence in members {
+    invariant @by_id.has(group) and Int(group) <= @formed
+    invariant every _, seat in @seats { seat.group != group or seat.evidence is not none }
+    invariant every kept, _ in old @seats { @seats.has(kept) }
+
+    @seats[id] = Seat { group, evidence }
+  }
+
   @drop_empty()
 }
 
@@ -88,7 +98,18 @@ pub fn Groups.set_rate(edit self, id: GroupId, rate: Rate, now: Duration) {
 }
 
 pub fn Groups.earn(edit self, now: Duration) {
+  claim every id: GroupId { @charged(id) == (old self).charged(id) }
+
   for _, edit group in @by_id { group.allowance.earn(now) }
+}
+
+pub spec fn Groups.includes(self, group: GroupId, id: DownloadId) -> Bool {
+  @seats.get(id) is some(seat) and seat.group == group
+}
+
+// How many blocks a group has been charged for.
+pub spec fn Groups.charged(self, id: GroupId) -> Int {
+  if @by_id.get(id) is some(group) { group.allowance.account.blocks } else { 0 }
 }
 
 // Whether the allowance of this download's group covers another block.
@@ -98,12 +119,17 @@ pub fn Groups.can_afford(self, id: DownloadId) -> Bool {
 
 pub fn Groups.charge(edit self, id: DownloadId) {
   require @can_afford(id)
+  claim every group: GroupId {
+    @charged(group) == (old self).charged(group) + if group == @seats[id].group { 1 } else { 0 }
+  }
 
   @by_id[@seats[id].group].allowance.charge_a_block()
 }
 
 // The members take turns, so that they share the allowance equally. Returns none if it's used up.
 pub fn Groups.next_in_turn(edit self, id: GroupId, members: [DownloadId]) -> DownloadId? {
+  claim every each: GroupId { @charged(each) == (old self).charged(each) }
+
   edit group = @by_id[id]
   if members.is_empty() or not group.allowance.covers_a_block() { return none }
   group.turns = (group.turns + 1) % members.size
