@@ -95,7 +95,7 @@ fn Agency.take_turn(edit self) {
     @dispatcher.end(id)
   }
 
-  @dispatcher.adjust(@now)
+  _ = @dispatcher.adjust(@now)
   for parcel in @dispatcher.dispatch(@now) {
     edit budget = @budgets.get_or_insert(@dispatcher.groups.seats[parcel.to].group, 0)
     budget -= datagram_size * 1_000_000

@@ -28,6 +28,9 @@ type Downloads = Map<DownloadId, Download>
 // `suspects` has every member of the groups that take part, including the one that's paused.
 data Trial { pause: Pause, suspects: List<DownloadId> }
 
+// What a trial showed of each suspect but the paused one.
+pub data Verdict { pause: Pause, findings: List<(DownloadId, Finding)> }
+
 data Schedule { compare_at: Duration, audit_at: Duration }
 
 // A group as a review sees it. Its first member's delays stand for all of them.
@@ -65,15 +68,18 @@ pub fn Detective.review(
   edit groups: Groups,
   edit rng: Rng,
   now: Duration,
-) {
+) -> List<Verdict> {
   @trials.retain(trial => downloads.has(trial.pause.paused))
   @pauses.retain(
     each => downloads.has(each.paused) and trace.slot_at(now) < each.end() + pause.weighed_slots
   )
   for edit trial in @trials { trial.suspects.retain(id => downloads.has(id)) }
 
+  var verdicts = List<Verdict>()
   for trial in @trials.filter(each => each.pause.phase(now) is :over) {
-    @regroup(trial, downloads, edit groups, now)
+    verdict = @judge(trial, downloads)
+    regroup(verdict, edit groups, now)
+    verdicts.push(verdict)
     for id in trial.suspects {
       @schedules[groups.seats[id].group] = Schedule {
         compare_at: now + rest,
@@ -85,15 +91,15 @@ pub fn Detective.review(
   @trials.retain(trial => trial.pause.phase(now) is not :over)
   @part_strays(downloads, edit groups, now)
   @open_trials(downloads, groups, edit rng, now)
+  verdicts
 }
 
 // Forms a group from the paused download and those that the pause helped.
-fn Detective.regroup(self, trial: Trial, downloads: Downloads, edit groups: Groups, now: Duration) {
-  paused = trial.pause.paused
+fn regroup(verdict: Verdict, edit groups: Groups, now: Duration) {
+  paused = verdict.pause.paused
   var members = Map<DownloadId, Evidence>()
-  for id in trial.suspects {
-    if id == paused { continue }
-    match @finding(trial.pause, id, downloads) {
+  for (id, finding) in verdict.findings {
+    match finding {
       :helped(evidence) => {
         members[id] = evidence
         members[paused] = evidence
@@ -110,6 +116,14 @@ fn Detective.regroup(self, trial: Trial, downloads: Downloads, edit groups: Grou
   if members.is_empty() { return groups.isolate(paused, now) }
   if not members.has(paused) { members[paused] = groups.evidence(paused) }
   groups.gather(members, now)
+}
+
+fn Detective.judge(self, trial: Trial, downloads: Downloads) -> Verdict {
+  others = trial.suspects.filter(id => id != trial.pause.paused)
+  Verdict {
+    pause: trial.pause,
+    findings: others.map(id => (id, @finding(trial.pause, id, downloads))),
+  }
 }
 
 fn Detective.finding(self, tried: Pause, suspect: DownloadId, downloads: Downloads) -> Finding {

@@ -1,7 +1,7 @@
 // Decides what's sent to whom, and when. It uses no ports, and times count from the server's start.
 import random { Rng }
 import ./allowance { Rate }
-import ./detective { Detective }
+import ./detective { Detective, Verdict }
 import ./download { Download, DownloadId }
 import ./groups { GroupId, Groups }
 import ./pause { Phase }
@@ -63,19 +63,21 @@ pub fn Dispatcher.finished(self, now: Duration) -> List<DownloadId> {
 }
 
 // Brings the groups and their allowances up to date with what has been measured. Call it at every
-// turn.
-pub fn Dispatcher.adjust(edit self, now: Duration) {
+// turn. Returns the verdicts of the trials that have just ended.
+pub fn Dispatcher.adjust(edit self, now: Duration) -> List<Verdict> {
   claim keeps_ledgers(old @downloads, @downloads)
 
-  if now < @steer_at { return }
+  if now < @steer_at { return [] }
   @steer_at = now.round_down(steering_interval) + steering_interval
-  @detective.review(@downloads, edit @groups, edit @rng, now)
+  verdicts = @detective.review(@downloads, edit @groups, edit @rng, now)
   @paused = @detective.paused(now)
   phases = @detective.phases(now)
   for group, members in @groups.rosters() {
     rate = @steer(group, members, phases.get(members[0]), now)
     @groups.set_rate(group, rate, now)
   }
+
+  verdicts
 }
 
 // Returns a group's next rate. `phase` is that of its trial, if it's in one.

@@ -5,7 +5,9 @@ import net
 import serving
 import settings
 import tasks
+import ./desk
 import ./fetch
+import ./report { Board }
 import ./server
 import ./wire
 
@@ -17,6 +19,8 @@ type Command is cli.Cli =
 data Serve {
   listen: net.Address,  // where callers reach the server, over UDP
   root: cli.File,       // the folder to serve
+  // where the support desk signs in, over HTTP, with a name and token from DESK_TOKENS
+  desk: net.Address?,
 }
 
 type FileName = Text where it.size <= wire.max_name_size, "is too long"
@@ -43,5 +47,10 @@ fn serve(options: Serve) {
   _serving = serving.begin()
   socket = net.listen_udp(options.listen.host, options.listen.port)
   Console.line("serving files on {options.listen}")
-  tasks.cancel_when(() => server.run(socket, root), () => { _ = Signal.wait_for_term() })
+  with Board = report.Latest {} {
+    _ = tasks.all(
+      () => tasks.cancel_when(() => server.run(socket, root), () => { _ = Signal.wait_for_term() }),
+      () => if options.desk is some(address) { desk.serve(address) },
+    )
+  }
 }

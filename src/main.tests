@@ -2,14 +2,15 @@
 import sha256
 import tasks
 import server/scenarios {
-  CommandResult, checkpoint, heal_network, host, kill, main_host, partition, start, wait,
-  send_sigterm, udp_connect_to, write_bytes, write_file,
+  CommandResult, TestClient, anonymous, checkpoint, heal_network, host, kill, main_host, partition,
+  start, wait, send_sigterm, udp_connect_to, write_bytes, write_file,
 }
 import ./wire { FromCaller, FromServer, Ticket, Token }
 
 with scenarios
 
 const ticket = Ticket(77)
+const desk_token = "0123456789abcdef0123"
 
 // This is two full blocks and a short one.
 const spain: Text = "{"a".repeat(1200)}{"b".repeat(1200)}end"
@@ -17,7 +18,13 @@ const spain: Text = "{"a".repeat(1200)}{"b".repeat(1200)}end"
 fn with_server(scene: fn()) {
   scenarios.run(
     main,
-    settings: ["serve", "--listen", "0.0.0.0:8090", "--root", "files"],
+    settings: [
+      "DESK_TOKENS=desk:{desk_token}",
+      "serve",
+      "--listen=0.0.0.0:8090",
+      "--root=files",
+      "--desk=127.0.0.1:8090",
+    ],
     files: [("files/spain.pdf", spain), ("files/asia/empty.pdf", ""), ("secret", "x")],
     scene,
   )
@@ -210,5 +217,24 @@ test "whatever fails, callers that fetch at once get the whole file or none of i
       expect saved == spain or (saved is none and results[at].exit_code != 0)
       expect fetch_at(machine, "spain.pdf").exit_code == 0
     }
+  })
+}
+
+fn desk_user(token: Str = desk_token) -> TestClient {
+  anonymous().with_header("authorization", "Basic {codec.base64("desk:{token}")}")
+}
+
+test "the desk sees a download while it lasts, and nobody else does" {
+  with_server(() => {
+    expect request("ann", "spain.pdf") is some(:offer(_))
+    wait(1s)
+    groups = desk_user().get("/groups.json")
+    expect groups.int_at("groups.size") == 1 and groups.int_at("groups.0.members.size") == 1
+    expect groups.text_at("groups.0.members.0.who.file") == "spain.pdf"
+    expect anonymous().get("/groups.json").status() == 401
+    expect desk_user(token: "guess").get("/groups.json").status() == 401
+
+    _ = send("ann", :goodbye)
+    expect desk_user().get("/groups.json").int_at("groups.size") == 0
   })
 }

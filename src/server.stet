@@ -3,14 +3,19 @@ import addr
 import net
 import tasks
 import ./catalog { Catalog, EditionId }
+import ./detective { Verdict }
 import ./dispatcher { Dispatcher }
 import ./download { DownloadId }
+import ./report { Board, Who }
 import ./tokens { Issuer }
 import ./wire { FromCaller, FromServer, Offer, Ticket, Token }
 
 // The server listens for this long between rounds of its other work.
 const turn = 2ms
 const idle_turn = 10s
+
+const report_interval = 500ms
+const pauses_shown = 50
 
 const max_downloads = 2048
 
@@ -33,7 +38,7 @@ fn Caller.endpoint(self) -> addr.Endpoint {
 fn Caller.address(self) -> Text { "{@endpoint()}" }
 
 // What the socket's side knows of a download.
-data Transfer { caller: Caller, edition: EditionId, offer: Offer }
+data Transfer { caller: Caller, name: Text, edition: EditionId, offer: Offer }
 
 type Server {
   socket: read net.Socket,
@@ -43,6 +48,8 @@ type Server {
   dispatcher: Dispatcher,
   transfers: Map<DownloadId, Transfer> = Map(),
   by_caller: Map<Caller, DownloadId> = Map(),
+  recent_pauses: Deque<report.PauseView> = Deque(),
+  report_at: Duration = 0s,
 }
 
 // Serves the files in `root` until it's canceled.
@@ -58,9 +65,10 @@ pub fn run(socket: net.Socket, root: Path) {
   while not tasks.is_canceled() {
     server.receive_for_a_turn()
     for id in server.dispatcher.finished(server.now()) { server.end(id) }
-    server.dispatcher.adjust(server.now())
+    for verdict in server.dispatcher.adjust(server.now()) { server.note(verdict) }
     server.send_blocks()
     server.catalog.maintain(server.now())
+    server.publish()
   }
 }
 
@@ -112,7 +120,7 @@ fn Server.answer(edit self, caller: Caller, token: Token, name: Str) -> FromServ
 
   found = @catalog.look_up(name, now) catch refusal { return :refusal(refusal) }
   (edition, offer) = found else return :preparing
-  @start(Transfer { caller, edition, offer })
+  @start(Transfer { caller, name, edition, offer })
   :offer(offer)
 }
 
@@ -148,6 +156,28 @@ fn Server.send_blocks(edit self) {
 
     @reply(transfer.caller, :block(parcel.block, wire.stamp(@now()), bytes))
   }
+}
+
+fn Server.who(self, id: DownloadId) -> Who {
+  Who { download: Int(id), address: @transfers[id].caller.address(), file: @transfers[id].name }
+}
+
+fn Server.note(edit self, verdict: Verdict) {
+  view = report.view_pause(verdict, Clock.now(), id => @who(id))
+  Log.line(
+    "pausing {view.paused.address} helped {view.helped.size} of {verdict.findings.size} suspects"
+  )
+  @recent_pauses.push_front(view)
+  if @recent_pauses.size > pauses_shown { @recent_pauses.pop_back() }
+}
+
+// Gives the support desk a new report. An idle server does so at once, as its next turn is far off.
+fn Server.publish(edit self) {
+  now = @now()
+  if now < @report_at and @has_work() { return }
+  @report_at = now + report_interval
+  groups = report.view_groups(@dispatcher, now, id => @who(id))
+  Board.publish(Frozen.of(report.Report { groups, recent_pauses: @recent_pauses.into_list() }))
 }
 
 // A datagram that can't be sent is like one that's lost, and the protocol recovers from those.
