@@ -231,8 +231,12 @@ test "the desk sees a download while it lasts, and nobody else does" {
     groups = desk_user().get("/groups.json")
     expect groups.int_at("groups.size") == 1 and groups.int_at("groups.0.members.size") == 1
     expect groups.text_at("groups.0.members.0.who.file") == "spain.pdf"
-    expect anonymous().get("/groups.json").status() == 401
-    expect desk_user(token: "guess").get("/groups.json").status() == 401
+    expect desk_user().get("/").contains("1 download in 1 group")
+    for path in ["/", "/groups.json"] {
+      expect anonymous().get(path).status() == 401
+      expect anonymous().get(path).header("www-authenticate").starts_with("Basic")
+      expect desk_user(token: "guess").get(path).status() == 401
+    }
 
     _ = send("ann", :goodbye)
     expect desk_user().get("/groups.json").int_at("groups.size") == 0
