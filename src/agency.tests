@@ -25,6 +25,7 @@ pub data Adviser {
   line: Int,
   clock: u32,
   blocks: Size,
+  is_asleep: Bool = false,
   sent: Int = 0,
   received: Set<Size> = Set(),
   last_arrival: Duration = 0s,
@@ -91,7 +92,7 @@ fn Agency.take_turn(edit self) {
   }
 
   for id in @dispatcher.finished(@now) {
-    expect @adviser(id).received.size == @adviser(id).blocks
+    expect @adviser(id).is_asleep or @adviser(id).received.size == @adviser(id).blocks
     @dispatcher.end(id)
   }
 
@@ -117,6 +118,7 @@ fn Agency.carry(edit self, to: DownloadId, block: Size) {
   line.free_at = max(line.free_at, @now) + datagram_size * 8 * 1ms / line.kilobits
   jitter = @rng.below(line.jitter.micros() + 1) * 1us
   arrival = max(line.free_at + line.distance + jitter, adviser.last_arrival)
+  if adviser.is_asleep { return }
   adviser.last_arrival = arrival
   adviser.received.add(block)
   if @rng.chance(line.loss) { return }

@@ -97,7 +97,8 @@ fn Dispatcher.steer(
   }
 
   // A paused download's share goes unused. If the others took it up, the queue wouldn't fall.
-  readings = members.filter(id => not @paused.has(id)).map(id => @downloads[id].meter.reading)
+  unpaused = members.filter(id => not @paused.has(id))
+  readings = steering.still_heard(unpaused.map(id => @downloads[id].meter.reading))
   if is_held { return steering.held_rate(readings) }
 
   aim = if phase is some(:filling) {

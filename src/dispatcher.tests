@@ -175,3 +175,16 @@ test "a group that's right stays together" {
     expect agency.groups() == by_shop
   }
 }
+
+test "a member that falls silent doesn't hold back the rest of its group" {
+  var agency = Agency([Line { kilobits: 4_000 }], seed: each(1..=10))
+  agency.start(0, 2)
+  agency.run(10s)
+  expect agency.groups() == [[1, 2]]
+
+  agency.advisers[0].is_asleep = true
+  agency.run(3s)
+  expect agency.run_and_measure(0, 20s) >= 90
+  agency.run(10s)
+  expect agency.groups() == [[2]]
+}

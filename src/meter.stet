@@ -15,6 +15,7 @@ pub data Reading {
   delivered: Int = first_guess,  // bytes a second, smoothed
   resent: Int = 0,               // likewise
   queue: Duration = 0s,
+  silent_for: Duration = 0s,  // since `queue` was last measured
   longest_queue: Duration = 0s,
   queued_for: Duration = 0s,  // since the queue was last empty
   round_trip: Duration = 0s,  // with no queue
@@ -55,6 +56,7 @@ pub fn Meter.take_reading(edit self, now: Duration) {
     delivered: smoothed(@reading.delivered, @delivered_blocks, elapsed),
     resent: smoothed(@reading.resent, @resent_blocks, elapsed),
     queue,
+    silent_for: if @shortest_queue is none { @reading.silent_for + elapsed } else { 0s },
     longest_queue: max(@reading.longest_queue, queue),
     queued_for: if queue < slight_queue { 0s } else { @reading.queued_for + elapsed },
     round_trip: @round_trip.lowest() else panic("a block was delivered"),

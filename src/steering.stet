@@ -20,6 +20,12 @@ pub fn Wander.pick(edit rng: Rng, now: Duration) -> Wander {
   Wander { percent: rng.between(0, 100), until: now + rng.between(300, 900) * 1ms }
 }
 
+// Leaves out the members that have fallen silent, whose readings are stale, unless all have.
+pub fn still_heard(take members: List<Reading>) -> List<Reading> {
+  heard = members.filter(member => member.silent_for < 1s)
+  if heard.is_empty() { members } else { heard }
+}
+
 pub fn usual_aim(members: [Reading], wander: Wander) -> Duration {
   if needs_draining(members) { draining_aim } else { ceiling(members) * wander.percent / 100 }
 }
