@@ -59,6 +59,11 @@ pub fn Agency.run(edit self, time: Duration) {
   for _ in 0..time / turn { @take_turn() }
 }
 
+// Time passes, but the server gets no turn.
+pub fn Agency.stall(edit self, time: Duration) {
+  for _ in 0..time / turn { @pass_time() }
+}
+
 // How much of a line's capacity is put to use in the next `time`, as a percentage.
 pub fn Agency.run_and_measure(edit self, line: Int, time: Duration) -> Int {
   before = @delivered(line)
@@ -76,14 +81,17 @@ fn Agency.adviser(self, id: DownloadId) -> edit Adviser { @advisers[Int(id) - 1]
 
 fn is_sooner(a: Reply, b: Reply) -> Bool { a.at < b.at }
 
-fn Agency.take_turn(edit self) {
+fn Agency.pass_time(edit self) {
   @now += turn
   for id, group in @dispatcher.groups.by_id {
     edit budget = @budgets.get_or_insert(id, 0)
     rate = group.allowance.rate
     budget = min(budget + rate * turn.micros(), rate * 10_000 + datagram_size * 1_000_000)
   }
+}
 
+fn Agency.take_turn(edit self) {
+  @pass_time()
   while @replies.peek() is some(first) and first.at <= @now {
     reply = @replies.pop(is_sooner) else break
     if @dispatcher.downloads.has(reply.to) {

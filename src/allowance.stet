@@ -12,7 +12,7 @@ pub type Rate = Int where 0 <= it <= max_rate
 pub const block_cost = wire.max_datagram_size * 1_000_000
 
 // Unused credit is kept for this long, which is enough to make up for a late turn.
-const max_burst = 10ms
+pub const max_burst = 10ms
 
 pub spec data Account { earned: Int, blocks: Int }
 

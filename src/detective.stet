@@ -1,6 +1,7 @@
 // Works out the groups. Matching delays make some groups suspects, and a trial with a pause
 // decides. This module only reads the downloads, so it can't disturb their blocks.
 import random { Rng }
+import ./allowance
 import ./download { Download, DownloadId }
 import ./groups { GroupId, Groups }
 import ./likeness
@@ -26,7 +27,8 @@ const unsettled_slots = 1
 type Downloads = Map<DownloadId, Download>
 
 // `suspects` has every member of the groups that take part, including the one that's paused.
-data Trial { pause: Pause, suspects: List<DownloadId> }
+// `stalled` is the sending time that the server lost while the trial's allowances were held.
+data Trial { pause: Pause, suspects: List<DownloadId>, stalled: Duration = 0s }
 
 // What a trial showed of each suspect but the paused one.
 pub data Verdict { pause: Pause, findings: List<(DownloadId, Finding)> }
@@ -59,6 +61,17 @@ pub fn Detective.paused(self, now: Duration) -> Set<DownloadId> {
   Set.of(
     @trials.filter(trial => trial.pause.phase(now) is :pausing).map(trial => trial.pause.paused)
   )
+}
+
+// Notes the time between two of the server's turns. A long gap is like a pause of every download.
+pub fn Detective.note_gap(edit self, from: Duration, to: Duration) {
+  lost = to - from - allowance.max_burst
+  if lost <= 0s { return }
+  for edit trial in @trials {
+    if trial.pause.phase(from).is_held() or trial.pause.phase(to).is_held() {
+      trial.stalled += lost
+    }
+  }
 }
 
 // Regroups by the trials that are over, parts the strays from their groups, and opens new ones.
@@ -120,16 +133,17 @@ fn regroup(verdict: Verdict, edit groups: Groups, now: Duration) {
 
 fn Detective.judge(self, trial: Trial, downloads: Downloads) -> Verdict {
   others = trial.suspects.filter(id => id != trial.pause.paused)
-  Verdict {
-    pause: trial.pause,
-    findings: others.map(id => (id, @finding(trial.pause, id, downloads))),
-  }
+  Verdict { pause: trial.pause, findings: others.map(id => (id, @finding(trial, id, downloads))) }
 }
 
-fn Detective.finding(self, tried: Pause, suspect: DownloadId, downloads: Downloads) -> Finding {
+fn Detective.finding(self, trial: Trial, suspect: DownloadId, downloads: Downloads) -> Finding {
+  tried = trial.pause
   levels = recent_levels(downloads[suspect], tried.end())
   finding = tried.weigh(recent_levels(downloads[tried.paused], tried.end()), suspect, levels)
   :helped(evidence) = finding else return finding
+
+  // A stall of the server shortens every queue, whether or not it's shared.
+  if trial.stalled.micros() > evidence.helped_fall / 3 { return :unclear }
 
   // Trials run side by side, so the suspect may have been helped by another one's pause.
   has_rival = @pauses.any(rival => {

@@ -19,6 +19,7 @@ pub type Dispatcher {
   detective: Detective = Detective(),
   started: Int = 0,
   rng: Rng,
+  last_turn: Duration = 0s,
   steer_at: Duration = 0s,
 }
   // No download is left without a group to send it.
@@ -67,6 +68,8 @@ pub fn Dispatcher.finished(self, now: Duration) -> List<DownloadId> {
 pub fn Dispatcher.adjust(edit self, now: Duration) -> List<Verdict> {
   claim keeps_ledgers(old @downloads, @downloads)
 
+  @detective.note_gap(@last_turn, now)
+  @last_turn = now
   if now < @steer_at { return [] }
   @steer_at = now.round_down(steering_interval) + steering_interval
   verdicts = @detective.review(@downloads, edit @groups, edit @rng, now)
@@ -90,7 +93,7 @@ fn Dispatcher.steer(
 ) -> Rate {
   claim keeps_ledgers(old @downloads, @downloads)
 
-  is_held = phase is some(:holding | :pausing)
+  is_held = phase is some(current) and current.is_held()
   for id in members {
     edit meter = @downloads[id].meter
     if is_held { meter.skip_reading(now) } else { meter.take_reading(now) }

@@ -188,3 +188,12 @@ test "a member that falls silent doesn't hold back the rest of its group" {
   agency.run(10s)
   expect agency.groups() == [[2]]
 }
+
+test "a stall of the server, which empties every queue, isn't taken for the effect of a pause" {
+  var agency = Agency(List.filled(3, Line { kilobits: 8_000 }), seed: each(1..=5))
+  for shop in 0..3 { agency.start(shop, 3) }
+  while agency.dispatcher.paused.is_empty() { agency.run(10ms) }
+  agency.stall(each(40ms, 150ms, 3s, 20s))
+  agency.run_unmixed(30s)
+  expect agency.groups() == [[1, 2, 3], [4, 5, 6], [7, 8, 9]]
+}

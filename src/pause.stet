@@ -25,6 +25,8 @@ pub type Pause { pub readonly paused: DownloadId, from: Int, until: Int }
 
 pub type Phase = filling | holding | pausing | settling | over
 
+pub fn Phase.is_held(self) -> Bool { self is :holding | :pausing }
+
 // The pause is long enough to take about 60 ms off a queue that all the suspects are in.
 pub fn Pause.plan(paused: DownloadId, its_rate: Int, total_rate: Int, now: Duration) -> Pause {
   needed = 60ms * total_rate / max(its_rate, 1)
