@@ -1,4 +1,5 @@
 import ./agency { Agency, Line }
+import ./wire
 
 test "a download fills its line, and keeps the queue short" {
   line = each(
@@ -196,4 +197,38 @@ test "a stall of the server, which empties every queue, isn't taken for the effe
   agency.stall(each(40ms, 150ms, 3s, 20s))
   agency.run_unmixed(30s)
   expect agency.groups() == [[1, 2, 3], [4, 5, 6], [7, 8, 9]]
+}
+
+type Caller = Int where 0 <= it < 4
+
+type Mischief =
+  | forge(Caller, back: u16, sent: u32?, received: u32)
+  | leave(Caller)
+  | join
+  | wait(u8)
+
+test "false acknowledgments and callers that come and go don't harm another shop" (
+  steps: List<Mischief>,
+) {
+  var agency = Agency(List.filled(2, Line { kilobits: 500 }))
+  agency.start(0, 4)
+  agency.start(1, 1, blocks: 400)
+  agency.run(3s)
+  for step in steps.first_items(40) {
+    match step {
+      :forge(caller, back, sent, received) => {
+        id = agency.advisers[caller].id
+        download = agency.dispatcher.downloads.get(id) else continue
+        block = max(download.ledger.first_unsent - 1 - back, 0)
+        ack = wire.Ack { block, sent: sent else wire.stamp(agency.now), received }
+        agency.dispatcher.acknowledge(id, ack, agency.now)
+      }
+      :leave(caller) => agency.dispatcher.end(agency.advisers[caller].id)
+      :join => agency.start(0, 1)
+      :wait(turns) => agency.run(2ms * Int(turns))
+    }
+  }
+
+  agency.run_unmixed(12s)
+  expect agency.advisers[4].received.size == 400
 }

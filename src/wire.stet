@@ -1,4 +1,6 @@
 // The datagrams that callers and the server exchange. PROTOCOL.md has their layout.
+must only panic explicitly
+
 import crc
 import cursor { Cursor }
 

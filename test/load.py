@@ -1,5 +1,5 @@
 #!/usr/bin/env python3
-"""The built server with a large file, and with as many downloads as it allows."""
+"""The built server with a link out of its folder, with a large file, and with as many downloads as it allows."""
 import collections
 import hashlib
 import os
@@ -80,6 +80,16 @@ def fetch_large_file(contents):
     assert harness.read("copy") == contents
 
 
+def try_links_and_pipes():
+    with open("secret", "w") as secret:
+        secret.write("x")
+    os.symlink("../secret", "files/link")
+    os.mkfifo("files/pipe")
+    for name in ["link", "pipe"]:
+        assert harness.start_fetch(name, harness.PORT, "stolen").wait(20) == 1
+    assert not os.path.exists("stolen")
+
+
 def fill_the_server(contents):
     callers = Callers()
     offer = (b"o", struct.pack(">Q", len(contents)) + hashlib.sha256(contents).digest())
@@ -109,6 +119,7 @@ def fill_the_server(contents):
 def main():
     files = {"large": os.urandom(1_000_003) * 200, "small": os.urandom(100_000)}
     with harness.server(files):
+        try_links_and_pipes()
         fetch_large_file(files["large"])
         fill_the_server(files["small"])
 
