@@ -6,6 +6,10 @@
   on the path who forges both the file and its digest.
 - The spec doesn't say where an allowance comes from. The server works it out from the line, and
   the operator can't set it.
+- The spec doesn't say how the support desk signs in. It uses a name and token over plain HTTP, so
+  its port belongs on a trusted network or behind a proxy with TLS.
+- The spec doesn't say how downloads should treat a shop's other traffic. They give way to anything
+  that keeps the line's queue long, down to five blocks (6 kB) a second each.
 
 ## Rules that must always hold
 1. A group's members together are never sent more than the group's allowance.
@@ -14,3 +18,24 @@
 4. Regrouping never loses track of a block that hasn't been acknowledged.
 5. Nobody is left with a damaged or partial file: it's saved only once it has been checked.
 6. Nobody can have the server flood someone else, or read a file outside the served folder.
+
+## Other rules
+- A caller is one download. Nothing is remembered about an address once its download ends, and a
+  download that ends within about five seconds is never grouped.
+- The allowance covers blocks, including repeats, each counted as a full datagram. The one short
+  answer to each request isn't counted.
+- Matching delays alone never group anyone. A pause has to confirm the match, so callers stay apart,
+  each with its own allowance, on a line that has no queue, or that has so many downloads (over
+  about 300) that one pause doesn't show.
+- Two lines can be grouped by coincidence, which has been seen with 500 identical shops. A later
+  comparison or pause parts them.
+- A member keeps its latest evidence, even after the other download that it names has ended.
+- The server takes 2,048 downloads at once, and 1,024 from one IP address. Further callers are told
+  that it's busy, and `fetch` keeps asking for 30 seconds.
+- Each side gives up after 30 seconds of silence. Within that time, `fetch` outlasts a restart of the
+  server, which sends the file again from the start. A later `fetch` doesn't resume an earlier one.
+- To publish a new edition, rename it over the old one, and downloads in progress finish with the
+  old one. If a file is overwritten in place, they fail and save nothing.
+- A file's name may have subfolders, and up to 1,200 bytes. A link that leads out of the served folder
+  is refused.
+- The desk shows the downloads in progress and the last 50 pauses. The server saves nothing.
