@@ -20,6 +20,7 @@ pub fn offset_changes_nothing(blocks: [(Stamp, Stamp)], offset: Stamp) -> Bool {
 
   var clock = CallerClock(), other = CallerClock()
   for (sent, received) in blocks {
+    // The offset is in the first gap too, so it cancels out of every later one.
     invariant other.first_gap == clock.first_gap.map(gap => gap +% offset)
 
     if clock.extra_delay(sent, received) != other.extra_delay(sent, received +% offset) {

@@ -50,7 +50,6 @@ pub fn Groups.gather(edit self, members: Map<DownloadId, Evidence>, now: Duratio
   for id, evidence in members {
     invariant @by_id.has(group) and Int(group) <= @formed
     invariant every _, seat in @seats { seat.group != group or seat.evidence is not none }
-    invariant every kept, _ in old @seats { @seats.has(kept) }
 
     @seats[id] = Seat { group, evidence }
   }

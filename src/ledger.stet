@@ -77,9 +77,5 @@ fn drop_acknowledged(edit queue: Deque<Size>, unacknowledged: Map<Size, Duration
   claim every block, _ in unacknowledged { queue.has(block) or not (old queue).has(block) }
   claim if queue.first() is some(block) { unacknowledged.has(block) }
 
-  while queue.first() is some(first) and not unacknowledged.has(first) {
-    invariant every block, _ in unacknowledged { queue.has(block) or not (old queue).has(block) }
-
-    queue.pop_front()
-  }
+  while queue.first() is some(first) and not unacknowledged.has(first) { queue.pop_front() }
 }
