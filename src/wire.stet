@@ -74,6 +74,8 @@ pub fn FromServer.encode(self, ticket: Ticket) -> List<u8> {
 }
 
 pub fn FromCaller.decode(datagram: [u8]) -> (Ticket, FromCaller) {
+  claim never panics
+
   var fields = cursor.new(checked_contents(datagram))
   kind = fields.u8()
   ticket = Ticket(fields.be64())
@@ -92,6 +94,8 @@ pub fn FromCaller.decode(datagram: [u8]) -> (Ticket, FromCaller) {
 }
 
 pub fn FromServer.decode(datagram: [u8]) -> (Ticket, FromServer) {
+  claim never panics
+
   var fields = cursor.new(checked_contents(datagram))
   kind = fields.u8()
   ticket = Ticket(fields.be64())
