@@ -17,7 +17,24 @@ pub data Line {
   loss: F64 = 0.0,            // in each direction
   jitter: Duration = 1ms,     // after the queue, and for each adviser separately
   free_at: Duration = 0s,
+  reached: Int = 0,  // how many blocks came to it
   dropped: Int = 0,
+}
+
+// Queues a block that comes at `time`. Returns when it has crossed the link, unless it's dropped.
+fn Line.pass(edit self, time: Duration) -> Duration? {
+  @reached += 1
+  if @free_at - time > @buffer {
+    @dropped += 1
+    return none
+  }
+
+  @free_at = max(@free_at, time) + datagram_size * 8 * 1ms / @kilobits
+  @free_at
+}
+
+fn Line.percent_used(self, blocks: Int, time: Duration) -> Int {
+  blocks * datagram_size * 8 * 100 / (@kilobits * time.ms())
 }
 
 pub data Adviser {
@@ -35,6 +52,7 @@ data Reply { at: Duration, to: DownloadId, ack: Ack }
 
 pub type Agency {
   pub lines: List<Line>,
+  pub head_office: Line? = none,  // every block waits in its queue first
   pub advisers: List<Adviser> = [],
   pub dispatcher: Dispatcher,
   pub now: Duration = 0s,
@@ -55,6 +73,24 @@ pub fn Agency.start(edit self, line: Int, count: Int, blocks: Size = 10_000_000)
   }
 }
 
+// Starts `counts[line]` downloads on each line, at random times within a second. The server has
+// been up for a while by then.
+pub fn Agency.start_within_a_second(edit self, counts: [Int]) {
+  @stall(@rng.below(60_000) * 1ms)
+  var starts = List<(Int, Int)>()
+  for line, count in counts {
+    for _ in 0..count { starts.push((@rng.below(1s / turn), line)) }
+  }
+
+  for step in 0..1s / turn {
+    for (at, line) in starts {
+      if at == step { @start(line, 1) }
+    }
+
+    @take_turn()
+  }
+}
+
 pub fn Agency.run(edit self, time: Duration) {
   for _ in 0..time / turn { @take_turn() }
 }
@@ -68,7 +104,7 @@ pub fn Agency.stall(edit self, time: Duration) {
 pub fn Agency.run_and_measure(edit self, line: Int, time: Duration) -> Int {
   before = @delivered(line)
   @run(time)
-  (@delivered(line) - before) * datagram_size * 8 * 100 / (@lines[line].kilobits * time.ms())
+  @lines[line].percent_used(@delivered(line) - before, time)
 }
 
 pub fn Agency.queue(self, line: Int) -> Duration { max(@lines[line].free_at - @now, 0s) }
@@ -118,14 +154,11 @@ fn Agency.carry(edit self, to: DownloadId, block: Size) {
   edit line = @lines[adviser.line]
   adviser.sent += 1
   if @rng.chance(line.loss) { return }
-  if line.free_at - @now > line.buffer {
-    line.dropped += 1
-    return
-  }
-
-  line.free_at = max(line.free_at, @now) + datagram_size * 8 * 1ms / line.kilobits
+  var left = @now
+  if edit @head_office is some(first) { left = first.pass(@now) else return }
+  crossed = line.pass(left) else return
   jitter = @rng.below(line.jitter.micros() + 1) * 1us
-  arrival = max(line.free_at + line.distance + jitter, adviser.last_arrival)
+  arrival = max(crossed + line.distance + jitter, adviser.last_arrival)
   if adviser.is_asleep { return }
   adviser.last_arrival = arrival
   adviser.received.add(block)
@@ -145,4 +178,59 @@ pub fn Agency.has_mixed_group(self) -> Bool {
   @dispatcher.groups.rosters().any((_, members) => {
     members.any(id => @adviser(id).line != @adviser(members[0]).line)
   })
+}
+
+// What became of one shop's downloads over some time. Only new blocks count as use.
+pub data Outcome {
+  percent_used: Int,
+  percent_dropped: F64,
+  fewest_blocks: Int,  // that any of its advisers received
+  most_blocks: Int,
+  mixed_for: Duration,  // how long any of them was grouped with an adviser of a faster shop
+}
+
+pub data Survey {
+  shops: List<Outcome>,
+  head_office_percent_used: Int?,
+  groupings: List<List<List<Int>>>,  // the lines of each group's members, every 100 ms
+}
+
+pub fn Survey.last_grouping(self) -> List<List<Int>> { @groupings[@groupings.size - 1] }
+
+pub fn Agency.survey(edit self, time: Duration) -> Survey {
+  lines_before = @lines
+  blocks_before = @advisers.map(adviser => Int(adviser.received.size))
+  var groupings = List<List<List<Int>>>()
+  for _ in 0..time / 100ms {
+    @run(100ms)
+    groupings.push(@groups().map(group => group.map(id => @advisers[id - 1].line).sorted()))
+  }
+
+  var blocks = List.filled(@lines.size, List<Int>())
+  for at, adviser in @advisers {
+    blocks[adviser.line].push(adviser.received.size - blocks_before[at])
+  }
+
+  shops = List.filled_by(@lines.size, at => {
+    line = @lines[at]
+    dropped = line.dropped - lines_before[at].dropped
+    mixed = groupings.count(groups => groups.any(group => {
+      group.has(at) and group.any(other => @lines[other].kilobits > line.kilobits)
+    }))
+
+    Outcome {
+      percent_used: line.percent_used(blocks[at].sum(), time),
+      percent_dropped: F64(dropped * 100) / F64(line.reached - lines_before[at].reached),
+      fewest_blocks: blocks[at].min() else panic("a shop has advisers"),
+      most_blocks: blocks[at].max() else panic("a shop has advisers"),
+      mixed_for: 100ms * mixed,
+    }
+  })
+
+  all_blocks = blocks.sum(shop => shop.sum())
+  Survey {
+    shops,
+    head_office_percent_used: @head_office.map(line => line.percent_used(all_blocks, time)),
+    groupings,
+  }
 }
