@@ -41,3 +41,14 @@ test "twenty downloads on a slow line become one group, and fill it" {
   expect survey.last_grouping().size == 1
   expect survey.shops[0].percent_used >= 95 and survey.shops[0].percent_dropped < 1.0
 }
+
+test "many downloads slow to what their line carries" {
+  (shop, percent_used) = each(
+    (Shop { kilobits: 2_000, downloads: 40 }, 85),
+    (Shop { kilobits: 2_000, downloads: 60 }, 85),
+    (Shop { kilobits: 64, downloads: 3, buffer: 500ms }, 75),
+  )
+  outcome = survey_minute(none, [shop], each(1..=3)).shops[0]
+  expect outcome.percent_dropped < 3.0
+  expect outcome.percent_used >= percent_used and outcome.fewest_blocks >= 45
+}
