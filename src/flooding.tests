@@ -52,3 +52,54 @@ test "many downloads slow to what their line carries" {
   expect outcome.percent_dropped < 3.0
   expect outcome.percent_used >= percent_used and outcome.fewest_blocks >= 45
 }
+
+table Speed | kilobits: Int {
+  backup    | 64
+  poor      | 256
+  slow      | 500
+  modest    | 1_000
+  fair      | 2_000
+}
+
+table Buffer | time: Duration {
+  usual      | 200ms
+  long       | 500ms
+  bloated    | 3s
+}
+
+table Distance | time: Duration {
+  near         | 2ms
+  usual        | 12ms
+  far          | 80ms
+}
+
+type Percent = Int where 0 <= it <= 100
+
+// `vacancy` is how far the line is from having a download for every two blocks a second it carries.
+data Crowd { speed: Speed, buffer: Buffer, distance: Distance, vacancy: Percent, late: Percent }
+
+test "no line is kept flooded if it carries two blocks a second for each download" (
+  crowd: Crowd,
+  seed: u16,
+) {
+  set_time_limit(120s)
+  block_time = 9800ms / crowd.speed.kilobits
+  downloads = max(500ms / block_time * (100 - crowd.vacancy) / 100, 1)
+  latecomers = (downloads - 1) * crowd.late / 100
+  shop = Shop {
+    kilobits: crowd.speed.kilobits,
+    downloads: downloads - latecomers,
+    buffer: max(crowd.buffer.time, block_time * 3),
+    distance: crowd.distance.time,
+  }
+
+  var agency = start_agency(none, [shop], seed)
+  agency.run(5s)
+  agency.start(0, latecomers)
+  agency.run(19s)
+  outcome = agency.survey(35s).shops[0]
+
+  // A queue that holds only a few blocks also overflows by chance, when several come together.
+  expect outcome.percent_dropped < if shop.buffer / block_time >= 20 { 3.0 } else { 8.0 }
+  expect outcome.percent_used >= 85 and outcome.fewest_blocks >= 35
+}
