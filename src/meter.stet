@@ -19,7 +19,8 @@ pub data Reading {
   longest_queue: Duration = 0s,
   queued_for: Duration = 0s,  // since the queue was last empty
   round_trip: Duration = 0s,  // with no queue
-  is_starting: Bool = true,   // until the download first meets a queue or a loss
+  round_trip_fell_ago: Duration = forever,
+  is_starting: Bool = true,  // until the download first meets a queue or a loss
 }
 
 pub type Meter {
@@ -50,7 +51,9 @@ pub fn Meter.take_reading(edit self, now: Duration) {
   elapsed = now - @since
 
   // Until the first acknowledgment there's nothing to go by.
-  if elapsed <= 0s or @round_trip.lowest() is not some(_) { return }
+  round_trip = @round_trip.lowest() else return
+  if elapsed <= 0s { return }
+  has_fallen = round_trip < @reading.round_trip - slight_queue
   queue = @shortest_queue else @reading.queue
   @reading = Reading {
     delivered: smoothed(@reading.delivered, @delivered_blocks, elapsed),
@@ -59,7 +62,8 @@ pub fn Meter.take_reading(edit self, now: Duration) {
     silent_for: if @shortest_queue is none { @reading.silent_for + elapsed } else { 0s },
     longest_queue: max(@reading.longest_queue, queue),
     queued_for: if queue < slight_queue { 0s } else { @reading.queued_for + elapsed },
-    round_trip: @round_trip.lowest() else panic("a block was delivered"),
+    round_trip,
+    round_trip_fell_ago: if has_fallen { 0s } else { @reading.round_trip_fell_ago + elapsed },
     is_starting: @reading.is_starting and queue < slight_queue * 3 and @resent_blocks == 0,
   }
 

@@ -34,3 +34,10 @@ test "the delivery rate settles on what's acknowledged" {
 
   expect (meter.reading.delivered - 122_500).abs() < 10
 }
+
+test "a download that began behind a queue notices when it goes" {
+  var meter = Meter(0s)
+  expect meter.queue_after(0ms, 180ms, 1s) == 0ms and meter.reading.round_trip_fell_ago > 1h
+  expect meter.queue_after(-20ms, 160ms, 2s) == 0ms and meter.reading.round_trip_fell_ago == 0s
+  expect meter.queue_after(-21ms, 159ms, 3s) == 0ms and meter.reading.round_trip_fell_ago == 1s
+}

@@ -41,8 +41,12 @@ fn ceiling(members: [Reading]) -> Duration {
 // A queue that never empties comes to look like part of the route, and another would be built on
 // top of it. So it's drained every 12 seconds. All the groups on a line last saw it empty at the
 // same time, so they drain it together, even if they aren't yet known to share it.
+//
+// A download that began behind a long queue has taken it for part of the route from the start. That
+// shows when its round trip reaches a new low, and then the draining goes on until the fall stops.
 fn needs_draining(members: [Reading]) -> Bool {
   median(members.map(member => member.queued_for)).seconds() % 12 == 11
+    or median(members.map(member => member.round_trip_fell_ago)) < 1s
 }
 
 // `members` has a reading for each of the group's members.
@@ -89,6 +93,12 @@ test "the allowance is above what's delivered if the queue is short, and below i
   expect next_rate([reading(20ms)], 40ms) == 1_050_612
   expect next_rate([reading(60ms)], 40ms) == 950_612
   expect next_rate([reading(1h)], 40ms) == 500_612
+}
+
+test "a queue is drained for as long as the round trip goes on falling" {
+  falling = Reading { ..reading(0ms), round_trip_fell_ago: 100ms }
+  expect usual_aim([falling], Wander { percent: 100 }) < 0s
+  expect usual_aim([reading(0ms)], Wander { percent: 100 }) > 0s
 }
 
 test "one member can't hold back a group by reporting long delays" {
