@@ -1,15 +1,7 @@
 # Notes
 
 ## Open questions
-- The spec doesn't say who may download. Anyone who can reach the UDP port may fetch any file in
-  the served folder, and nothing is encrypted. The check on a file catches damage, but not someone
-  on the path who forges both the file and its digest.
-- The spec doesn't say where an allowance comes from. The server works it out from the line, and
-  the operator can't set it.
-- The spec doesn't say how the support desk signs in. It uses a name and token over plain HTTP, so
-  its port belongs on a trusted network or behind a proxy with TLS.
-- The spec doesn't say how downloads should treat a shop's other traffic. They give way to anything
-  that keeps the line's queue long, down to five blocks (6 kB) a second each.
+None.
 
 ## Rules that must always hold
 1. A group's members together are never sent more than the group's allowance.
@@ -18,15 +10,26 @@
 4. Regrouping never loses track of a block that hasn't been acknowledged.
 5. Nobody is left with a damaged or partial file: it's saved only once it has been checked.
 6. Nobody can have the server flood someone else, or read a file outside the served folder.
+7. A shop's line isn't kept flooded by our own downloads, whichever groups they're in, provided that
+   it carries two blocks a second for each.
+8. No download is starved: each goes on, and ends with its checked file.
 
 ## Other rules
+- Anyone who can reach the UDP port may fetch any file in the served folder, and nothing is encrypted.
+  The check on a file catches damage, but not someone on the path who forges the file and its digest.
+- The desk signs in over plain HTTP, so its port belongs on a trusted network.
+- Allowances come from the line, and the operator can't set them.
+- Downloads give way to anything that keeps their line's queue long, including a shop's other traffic.
+  Each is still allowed 1.25 blocks (1.5 kB) a second, unless it's paused or has stopped answering.
+- Downloads that get under 7 blocks a second, or under 28 while they lose blocks, halve their speed
+  for one second in every eight.
 - A caller is one download. Nothing is remembered about an address once its download ends, and a
   download that ends within about five seconds is never grouped.
 - The allowance covers blocks, including repeats, each counted as a full datagram. The one short
   answer to each request isn't counted.
 - Matching delays alone never group anyone. A pause has to confirm the match, so callers stay apart,
   each with its own allowance, on a line that has no queue, or that has so many downloads (over
-  about 300) that one pause doesn't show.
+  about 300) that one pause doesn't show. Suspects that average under 7 blocks a second aren't paused.
 - Two lines can be grouped by coincidence, which has been seen with 500 identical shops. A later
   comparison or pause parts them.
 - A member keeps its latest evidence, even after the other download that it names has ended.

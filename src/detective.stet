@@ -6,6 +6,7 @@ import ./download { Download, DownloadId }
 import ./groups { GroupId, Groups }
 import ./likeness
 import ./pause { Evidence, Finding, Pause, Phase }
+import ./steering
 import ./trace { Level }
 
 // A group is compared with the others this often, except while it rests after a trial.
@@ -213,8 +214,11 @@ fn Detective.open_trials(
     if others.is_empty() and not needs_audit { continue }
 
     involved = [at] + others
+    suspects = involved.flat_map(each => profiles[each].members)
+    if steering.are_crowded(suspects.map(id => downloads[id].meter.reading)) { continue }
+
     for each in involved { profiles[each].is_on_trial = true }
-    trial = plan_trial(involved.flat_map(each => profiles[each].members), downloads, edit rng, now)
+    trial = plan_trial(suspects, downloads, edit rng, now)
     @pauses.push(trial.pause)
     @trials.push(trial)
   }

@@ -1,9 +1,9 @@
 // Decides what's sent to whom, and when. It uses no ports, and times count from the server's start.
 import random { Rng }
-import ./allowance { Rate }
 import ./detective { Detective, Verdict }
 import ./download { Download, DownloadId }
 import ./groups { GroupId, Groups }
+import ./meter { Reading }
 import ./pause { Phase }
 import ./steering
 import ./wire { Ack }
@@ -77,7 +77,8 @@ pub fn Dispatcher.adjust(edit self, now: Duration) -> List<Verdict> {
   phases = @detective.phases(now)
   for group, members in @groups.rosters() {
     rate = @steer(group, members, phases.get(members[0]), now)
-    @groups.set_rate(group, rate, now)
+    sending = members.count(id => not @paused.has(id))
+    @groups.set_rate(group, steering.within_limits(rate, sending), now)
   }
 
   verdicts
@@ -90,19 +91,19 @@ fn Dispatcher.steer(
   members: [DownloadId],
   phase: Phase?,
   now: Duration,
-) -> Rate {
+) -> Int {
   claim keeps_ledgers(old @downloads, @downloads)
 
   is_held = phase is some(current) and current.is_held()
+  is_on_break = not is_held and steering.takes_a_break(@readings(members), now)
   for id in members {
     edit meter = @downloads[id].meter
-    if is_held { meter.skip_reading(now) } else { meter.take_reading(now) }
+    if is_held or is_on_break { meter.skip_reading(now) } else { meter.take_reading(now) }
   }
 
-  // A paused download's share goes unused. If the others took it up, the queue wouldn't fall.
-  unpaused = members.filter(id => not @paused.has(id))
-  readings = steering.still_heard(unpaused.map(id => @downloads[id].meter.reading))
+  readings = @readings(members)
   if is_held { return steering.held_rate(readings) }
+  if is_on_break { return steering.break_rate(readings) }
 
   aim = if phase is some(:filling) {
     steering.filling_aim(readings)
@@ -111,6 +112,12 @@ fn Dispatcher.steer(
   }
 
   steering.next_rate(readings, aim)
+}
+
+// A paused download's share goes unused. If the others took it up, the queue wouldn't fall.
+fn Dispatcher.readings(self, members: [DownloadId]) -> List<Reading> {
+  unpaused = members.filter(id => not @paused.has(id))
+  steering.still_heard(unpaused.map(id => @downloads[id].meter.reading))
 }
 
 // Returns the blocks to send now, and charges each to its download's group.

@@ -11,16 +11,33 @@ pub const slight_queue = 4ms
 // The lowest delay is forgotten after one or two of these, in case the route has changed.
 const floor_period = 30s
 
+// A rate is averaged over about this long. One of a few blocks a second needs the longer memory, or
+// it would leap with every block.
+const short_memory = 250ms
+const long_memory = 1s
+
 pub data Reading {
   delivered: Int = first_guess,  // bytes a second, smoothed
   resent: Int = 0,               // likewise
   queue: Duration = 0s,
+
+  // The same three, with the long memory.
+  delivered_lately: Int = first_guess,
+  resent_lately: Int = 0,
+  queue_lately: Duration = 0s,
+
   silent_for: Duration = 0s,  // since `queue` was last measured
   longest_queue: Duration = 0s,
   queued_for: Duration = 0s,  // since the queue was last empty
   round_trip: Duration = 0s,  // with no queue
   round_trip_fell_ago: Duration = forever,
   is_starting: Bool = true,  // until the download first meets a queue or a loss
+}
+
+// Whether the queue has been staying near the longest that it gets, so that any losses are likely
+// to be its overflow.
+pub fn Reading.is_brimming(self) -> Bool {
+  @queue_lately >= max(@longest_queue * 3 / 4, slight_queue)
 }
 
 pub type Meter {
@@ -56,9 +73,12 @@ pub fn Meter.take_reading(edit self, now: Duration) {
   has_fallen = round_trip < @reading.round_trip - slight_queue
   queue = @shortest_queue else @reading.queue
   @reading = Reading {
-    delivered: smoothed(@reading.delivered, @delivered_blocks, elapsed),
-    resent: smoothed(@reading.resent, @resent_blocks, elapsed),
+    delivered: smoothed(@reading.delivered, @delivered_blocks, elapsed, short_memory),
+    resent: smoothed(@reading.resent, @resent_blocks, elapsed, short_memory),
     queue,
+    delivered_lately: smoothed(@reading.delivered_lately, @delivered_blocks, elapsed, long_memory),
+    resent_lately: smoothed(@reading.resent_lately, @resent_blocks, elapsed, long_memory),
+    queue_lately: @reading.queue_lately + (queue - @reading.queue_lately) / 16,
     silent_for: if @shortest_queue is none { @reading.silent_for + elapsed } else { 0s },
     longest_queue: max(@reading.longest_queue, queue),
     queued_for: if queue < slight_queue { 0s } else { @reading.queued_for + elapsed },
@@ -78,9 +98,7 @@ pub fn Meter.skip_reading(edit self, now: Duration) {
   @shortest_queue = none
 }
 
-// Averages a rate over the last 300 ms or so.
-fn smoothed(rate: Int, blocks: Int, elapsed: Duration) -> Int {
-  memory = 250ms
+fn smoothed(rate: Int, blocks: Int, elapsed: Duration, memory: Duration) -> Int {
   (rate * memory.micros() + blocks * wire.max_datagram_size * 1_000_000)
     / (memory + elapsed).micros()
 }

@@ -5,13 +5,24 @@ import ./allowance { Rate }
 import ./meter { Reading }
 import ./wire
 
-// Five blocks a second for each member, so that there are always delays to compare.
-pub const min_rate_each = 5 * wire.max_datagram_size
+const block_a_second = wire.max_datagram_size
+
+// A line that gives each download less than this is crowded.
+const crowded_rate = 7 * block_a_second
+
+// A download is sent this much if its line has room, so that there are delays to compare.
+const comparable_rate = 5 * block_a_second
+
+// It's sent this much whatever its line does. The quarter allows for pauses and losses.
+const min_rate_each = block_a_second * 5 / 4
 
 // This is short enough for the shop's other work to go on beside the downloads.
 const highest_aim = 70ms
 const lowest_ceiling = 12ms
 const draining_aim = -60ms
+
+// This is above the usual aims, so that the faster downloads on a line give way first.
+const crowded_aim = 90ms
 
 // Each group's aim wanders at random, which gives each line rises and falls of its own.
 pub data Wander { percent: Int = 0, until: Duration = 0s }
@@ -35,7 +46,12 @@ pub fn filling_aim(members: [Reading]) -> Duration { ceiling(members) * 7 / 10 }
 
 // A line's buffer may be short, and then aiming far above it would only lose blocks.
 fn ceiling(members: [Reading]) -> Duration {
-  (median(members.map(member => member.longest_queue)) * 5 / 4).clamp(lowest_ceiling, highest_aim)
+  // Once it overflows, the aim stays below the brim, or slow downloads would be squeezed out.
+  overflows =
+    members.any(member => member.is_brimming() and member.resent_lately > block_a_second / 12)
+  percent = if overflows { 90 } else { 125 }
+  longest = median(members.map(member => member.longest_queue))
+  (longest * percent / 100).clamp(lowest_ceiling, highest_aim)
 }
 
 // A queue that never empties comes to look like part of the route, and another would be built on
@@ -50,7 +66,7 @@ fn needs_draining(members: [Reading]) -> Bool {
 }
 
 // `members` has a reading for each of the group's members.
-pub fn next_rate(members: [Reading], aim: Duration) -> Rate {
+pub fn next_rate(members: [Reading], aim: Duration) -> Int {
   require not members.is_empty()
 
   // The median keeps one member's odd delays from steering the others.
@@ -64,29 +80,73 @@ pub fn next_rate(members: [Reading], aim: Duration) -> Rate {
   has_room = queue < meter.slight_queue and aim > queue + meter.slight_queue
   shortfall = if not has_room { aim - queue } else if is_losing { 35ms } else { 90ms }
 
-  // The later its effects are seen, the gentler the steering has to be, or it would swing.
-  response_time = 300ms + round_trip * 2
   is_starting = members.all(member => member.is_starting)
-  per_mille = if is_starting { 2500 } else { max(1000 + shortfall * 1000 / response_time, 500) }
+  per_mille = if is_starting { 2500 } else { growth(shortfall, round_trip) }
 
   // Half a block a second more for each member lets a starved group win its share back.
-  rate = delivered * per_mille / 1000 + members.size * wire.max_datagram_size / 2
-  within_limits(rate, members.size)
+  rate = delivered * per_mille / 1000 + members.size * block_a_second / 2
+  with_least_rates(rate, members)
+}
+
+// What to send for each thousand that are delivered, so as to lengthen the queue by `shortfall`.
+// The later its effects are seen, the gentler the steering has to be, or it would swing.
+fn growth(shortfall: Duration, round_trip: Duration) -> Int {
+  max(1000 + shortfall * 1000 / (300ms + round_trip * 2), 500)
 }
 
 // The rate that should leave the queue as it is. It allows for blocks that are lost on the way.
-pub fn held_rate(members: [Reading]) -> Rate {
-  within_limits(members.sum(member => member.delivered + member.resent), members.size)
+pub fn held_rate(members: [Reading]) -> Int {
+  with_least_rates(members.sum(member => member.delivered + member.resent), members)
 }
 
-fn within_limits(rate: Int, members: Size) -> Rate {
-  Rate(min(max(rate, members * min_rate_each), allowance.max_rate))
+// Raises a rate to the members' least rates. If all of those are below the comparable rate, they
+// replace it, since it then comes from too few blocks to go by.
+fn with_least_rates(rate: Int, members: [Reading]) -> Int {
+  least = members.map(member => least_rate(member))
+  if least.has(comparable_rate) { max(rate, least.sum()) } else { least.sum() }
+}
+
+// The comparable rate, or as much of it as the line carries without a long queue.
+fn least_rate(member: Reading) -> Int {
+  aim = (member.longest_queue * 3 / 5).clamp(lowest_ceiling, crowded_aim)
+
+  // Sending less wouldn't cure the losses of a noisy line.
+  is_noisy = not member.is_brimming() and member.queue_lately < crowded_aim
+  carried = member.delivered_lately + if is_noisy { member.resent_lately } else { 0 }
+  rate = carried * growth(aim - member.queue, member.round_trip) / 1000 + block_a_second / 5
+  rate.clamp(min_rate_each, comparable_rate)
+}
+
+// Whether these are so slow that a pause would show nothing, and a break could be mistaken for one.
+pub fn are_crowded(downloads: [Reading]) -> Bool {
+  downloads.sum(download => download.delivered_lately) < downloads.size * crowded_rate
+}
+
+// Downloads that crowd a line may never have seen its queue empty, so they can't tell how long it
+// is or agree when to drain it. Instead they all take a break together, by the server's clock.
+// Those that take a full queue for none are faster than the rest, and are known by their losses.
+pub fn takes_a_break(members: [Reading], now: Duration) -> Bool {
+  delivered = members.sum(member => member.delivered_lately)
+  is_losing = members.sum(member => member.resent_lately) > delivered / 25
+  is_crowding = is_losing and delivered < members.size * crowded_rate * 4
+  now.seconds() % 8 == 7 and (are_crowded(members) or is_crowding)
+}
+
+pub fn break_rate(members: [Reading]) -> Int { members.sum(member => member.delivered_lately) / 2 }
+
+// Makes a rate into the allowance for this many downloads.
+pub fn within_limits(rate: Int, downloads: Size) -> Rate {
+  // There's always a block a second for each, for far more downloads than the server takes.
+  claim if downloads <= 1_000_000 { result >= downloads * wire.max_datagram_size }
+
+  Rate(min(max(rate, downloads * min_rate_each), allowance.max_rate))
 }
 
 fn median(times: [Duration]) -> Duration { times.sorted()[times.size / 2] }
 
 fn reading(queue: Duration) -> Reading {
-  Reading { delivered: 1_000_000, queue, round_trip: 50ms, is_starting: false }
+  rate = 1_000_000
+  Reading { delivered: rate, delivered_lately: rate, queue, round_trip: 50ms, is_starting: false }
 }
 
 test "the allowance is above what's delivered if the queue is short, and below if it's long" {
@@ -104,4 +164,28 @@ test "a queue is drained for as long as the round trip goes on falling" {
 test "one member can't hold back a group by reporting long delays" {
   honest = next_rate([reading(20ms), reading(20ms), reading(20ms)], 40ms)
   expect next_rate([reading(20ms), reading(20s), reading(20ms)], 40ms) == honest
+}
+
+fn slow_reading(queue: Duration) -> Reading {
+  rate = 3 * block_a_second
+  Reading {
+    ..reading(queue),
+    delivered: rate,
+    delivered_lately: rate,
+    queue_lately: queue,
+    longest_queue: 200ms,
+  }
+}
+
+test "a slow download is steered by its line's queue, down to the least rate" {
+  expect next_rate([slow_reading(20ms)], 40ms) > 3 * block_a_second
+  expect next_rate([slow_reading(150ms)], 40ms) < 3 * block_a_second
+  expect next_rate([Reading { ..slow_reading(1h), delivered_lately: 0 }], 40ms) == min_rate_each
+}
+
+test "a slow download makes up for noise, but not for what a full queue drops" {
+  for (queue, is_made_up) in [(0ms, true), (190ms, false)] {
+    losing = Reading { ..slow_reading(queue), resent_lately: block_a_second }
+    expect (least_rate(losing) > least_rate(slow_reading(queue))) == is_made_up
+  }
 }
