@@ -1,6 +1,6 @@
 // Whatever the groups are, our own downloads mustn't keep a line flooded, leave it idle, or starve
 // each other.
-import ./agency { Agency, Line, Survey }
+import ./agency { Agency, Line, Outcome, Survey }
 
 data Shop { kilobits: Int, downloads: Int, buffer: Duration = 200ms, distance: Duration = 12ms }
 
@@ -51,6 +51,31 @@ test "many downloads slow to what their line carries" {
   outcome = survey_minute(none, [shop], each(1..=3)).shops[0]
   expect outcome.percent_dropped < 3.0
   expect outcome.percent_used >= percent_used and outcome.fewest_blocks >= 45
+}
+
+fn expect_served_by_its_own_line(shop: Outcome) {
+  expect shop.percent_dropped < 3.0 and shop.percent_used >= 80
+  expect shop.fewest_blocks * 2 >= shop.most_blocks
+  expect shop.mixed_for <= 5s
+}
+
+test "a slow shop stays apart from the shops that only head office's line holds back" {
+  set_time_limit(120s)
+  survey = survey_minute(10_000, alike_shops([16_000, 16_000, 1_000], 3), each(1..=5))
+  expect_served_by_its_own_line(survey.shops[2])
+  expect (survey.head_office_percent_used else 0) >= 90
+
+  together =
+    survey.groupings.count(groups => groups.any(group => group.count(line => line < 2) == 6))
+  expect together * 2 > survey.groupings.size
+}
+
+test "two slow shops among six stay apart while head office's line is full" {
+  set_time_limit(120s)
+  shops = alike_shops([16_000, 16_000, 8_000, 8_000, 2_000, 1_000], 4)
+  survey = survey_minute(20_000, shops, each(1..=5))
+  for shop in survey.shops[4..] { expect_served_by_its_own_line(shop) }
+  expect (survey.head_office_percent_used else 0) >= 90
 }
 
 table Speed | kilobits: Int {
