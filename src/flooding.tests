@@ -98,9 +98,21 @@ table Distance | time: Duration {
   far          | 80ms
 }
 
+fn block_time(kilobits: Int) -> Duration { 9800ms / kilobits }
+
+// The line carries two blocks a second for each.
+fn Speed.most_downloads(self) -> Int { 500ms / block_time(@kilobits) }
+
+fn Buffer.on(self, speed: Speed) -> Duration { max(@time, block_time(speed.kilobits) * 3) }
+
+// A queue that holds only a few blocks overflows more often, when several come together.
+fn Shop.drop_limit(self) -> F64 {
+  if @buffer / block_time(@kilobits) >= 20 { 3.0 } else { 8.0 }
+}
+
 type Percent = Int where 0 <= it <= 100
 
-// `vacancy` is how far the line is from having a download for every two blocks a second it carries.
+// `vacancy` is how far the line is from having its most downloads.
 data Crowd { speed: Speed, buffer: Buffer, distance: Distance, vacancy: Percent, late: Percent }
 
 test "no line is kept flooded if it carries two blocks a second for each download" (
@@ -108,13 +120,12 @@ test "no line is kept flooded if it carries two blocks a second for each downloa
   seed: u16,
 ) {
   set_time_limit(120s)
-  block_time = 9800ms / crowd.speed.kilobits
-  downloads = max(500ms / block_time * (100 - crowd.vacancy) / 100, 1)
+  downloads = max(crowd.speed.most_downloads() * (100 - crowd.vacancy) / 100, 1)
   latecomers = (downloads - 1) * crowd.late / 100
   shop = Shop {
     kilobits: crowd.speed.kilobits,
     downloads: downloads - latecomers,
-    buffer: max(crowd.buffer.time, block_time * 3),
+    buffer: crowd.buffer.on(crowd.speed),
     distance: crowd.distance.time,
   }
 
@@ -123,8 +134,36 @@ test "no line is kept flooded if it carries two blocks a second for each downloa
   agency.start(0, latecomers)
   agency.run(19s)
   outcome = agency.survey(35s).shops[0]
-
-  // A queue that holds only a few blocks also overflows by chance, when several come together.
-  expect outcome.percent_dropped < if shop.buffer / block_time >= 20 { 3.0 } else { 8.0 }
+  expect outcome.percent_dropped < shop.drop_limit()
   expect outcome.percent_used >= 85 and outcome.fewest_blocks >= 35
+}
+
+type Advisers = Int where 1 <= it <= 6
+data Branch { speed: Speed, advisers: Advisers, buffer: Buffer, distance: Distance }
+type Branches = List<Branch> where 1 <= it.size <= 3
+
+// A shop with a faster line than head office's keeps that one full.
+test "no line is kept flooded or left idle behind a full head office" (
+  branches: Branches,
+  fast_advisers: Advisers,
+  seed: u16,
+) {
+  set_time_limit(120s)
+  slow_shops = branches.map(branch => Shop {
+    kilobits: branch.speed.kilobits,
+    downloads: min(branch.advisers, branch.speed.most_downloads()),
+    buffer: branch.buffer.on(branch.speed),
+    distance: branch.distance.time,
+  })
+
+  shops = slow_shops + [Shop { kilobits: 16_000, downloads: fast_advisers }]
+  survey = survey_minute(5_000, shops, seed)
+  equal_share = 5_000 / shops.sum(shop => shop.downloads)
+  for at, shop in shops {
+    outcome = survey.shops[at]
+    expect outcome.percent_dropped < shop.drop_limit() and outcome.fewest_blocks >= 45
+    if shop.kilobits < equal_share * shop.downloads { expect outcome.percent_used >= 80 }
+  }
+
+  expect (survey.head_office_percent_used else 0) >= 90
 }
