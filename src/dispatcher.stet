@@ -97,8 +97,11 @@ fn Dispatcher.steer(
   is_held = phase is some(current) and current.is_held()
   is_on_break = not is_held and steering.takes_a_break(@readings(members), now)
   for id in members {
-    edit meter = @downloads[id].meter
+    edit download = @downloads[id]
+    edit meter = download.meter
     if is_held or is_on_break { meter.skip_reading(now) } else { meter.take_reading(now) }
+    limit = steering.member_limit(meter.reading)
+    download.set_limit(if members.size > 1 { limit } else { none }, now)
   }
 
   readings = @readings(members)

@@ -1,4 +1,5 @@
 // One caller's download: which block goes next, and when a block counts as lost.
+import ./allowance { Allowance, Rate }
 import ./caller_clock { CallerClock }
 import ./ledger { Ledger }
 import ./meter { Meter }
@@ -14,6 +15,7 @@ pub type Download {
   pub readonly ledger: Ledger,
   pub meter: Meter,
   pub readonly trace: Trace = Trace(),
+  limit: Allowance? = none,  // on how much of its group's allowance it may take
   clock: CallerClock = CallerClock(),
   round_trip: Duration = 400ms,  // smoothed, and at first a guess
   last_sent: Duration = 0s,
@@ -25,6 +27,15 @@ pub fn Download.new(block_count: Size, now: Duration) -> Download {
   Download { ledger: Ledger(block_count), meter: Meter(now) }
 }
 
+// With none, it may take all that it's offered.
+pub fn Download.set_limit(edit self, rate: Rate?, now: Duration) {
+  @limit = rate.map(new_rate => {
+    var limit = @limit else Allowance(new_rate, now)
+    limit.set_rate(new_rate, now)
+    limit
+  })
+}
+
 // Returns the block to send now, if there is one, and records that it was sent.
 pub fn Download.send_next(edit self, now: Duration) -> Size? {
   claim every block: Size { @ledger.owes(block) == (old @ledger).owes(block) }
@@ -32,11 +43,17 @@ pub fn Download.send_next(edit self, now: Duration) -> Size? {
   // A silent caller gets one block for each timeout, and leaves its share to the rest of its group.
   if @silence(now) > @timeout() and now - @last_sent < @timeout() { return none }
 
+  if edit @limit is some(limit) {
+    limit.earn(now)
+    if not limit.covers_a_block() { return none }
+  }
+
   // A block is lost if one that was sent well after it has arrived, or if it's long overdue.
   reordering = @round_trip / 4 + 5ms
   first_unsent = @ledger.first_unsent
   block = try @ledger.send_next(max(@newest_delivered - reordering, now - @timeout()), now)
   if block < first_unsent { @meter.note_resend() }
+  if edit @limit is some(limit) { limit.charge_a_block() }
   @last_sent = now
   @waiting_since = @waiting_since else now
   block

@@ -27,3 +27,13 @@ test "the round trip is right when the server's stamp wraps around" {
   download.acknowledge(ack(0, sent), sent + 400ms)
   expect download.ledger.is_complete() and download.round_trip == 400ms
 }
+
+test "a download takes no more than its limit, however often it's offered a turn" {
+  var download = Download(10_000, 0s), blocks = 0
+  download.set_limit(10 * wire.max_datagram_size, 0s)
+  for turn in 0..=500 {
+    if download.send_next(2ms * turn) is not none { blocks += 1 }
+  }
+
+  expect blocks == 10
+}

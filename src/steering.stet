@@ -24,6 +24,9 @@ const draining_aim = -60ms
 // This is above the usual aims, so that the faster downloads on a line give way first.
 const crowded_aim = 90ms
 
+// No member takes so much of its group's allowance that its own queue would pass this.
+const member_aim = 120ms
+
 // Each group's aim wanders at random, which gives each line rises and falls of its own.
 pub data Wander { percent: Int = 0, until: Duration = 0s }
 
@@ -92,6 +95,15 @@ pub fn next_rate(members: [Reading], aim: Duration) -> Int {
 // The later its effects are seen, the gentler the steering has to be, or it would swing.
 fn growth(shortfall: Duration, round_trip: Duration) -> Int {
   max(1000 + shortfall * 1000 / (300ms + round_trip * 2), 500)
+}
+
+// The most that one member may take of its group's allowance. A group is only a guess, and an equal
+// share of it may be far more than this member's line carries. If the guess is right, the limit
+// stays ahead of the share.
+pub fn member_limit(member: Reading) -> Rate {
+  delivered = max(member.delivered, member.delivered_lately)
+  rate = delivered * growth(member_aim - member.queue, member.round_trip) / 1000
+  within_limits(rate + 2 * block_a_second, 1)
 }
 
 // The rate that should leave the queue as it is. It allows for blocks that are lost on the way.
@@ -164,6 +176,12 @@ test "a queue is drained for as long as the round trip goes on falling" {
 test "one member can't hold back a group by reporting long delays" {
   honest = next_rate([reading(20ms), reading(20ms), reading(20ms)], 40ms)
   expect next_rate([reading(20ms), reading(20s), reading(20ms)], 40ms) == honest
+}
+
+test "a member's limit is above any rate of a right group, and shortens a long queue of its own" {
+  member = reading(each(0ms, 20ms, 70ms))
+  expect member_limit(member) > next_rate([member], highest_aim)
+  expect member_limit(reading(150ms)) < member.delivered
 }
 
 fn slow_reading(queue: Duration) -> Reading {
