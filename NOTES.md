@@ -30,6 +30,12 @@ None.
 - Matching delays alone never group anyone. A pause has to confirm the match, so callers stay apart,
   each with its own allowance, on a line that has no queue, or that has so many downloads (over
   about 300) that one pause doesn't show. Suspects that average under 7 blocks a second aren't paused.
+- A caller that's held back by its shop's line belongs with that shop, even if it also passes through
+  head office's queue. Shops that only head office's line holds back are one group.
+- A member may take only a little more of its group's allowance than it has been receiving, so a
+  much slower one takes a second or two to reach an equal share.
+- Members leave at once if their delay rises 30 ms above the others', or if they alone lose blocks.
+  For a minute, they don't rejoin while they're much slower, and the desk counts them as unclear.
 - Two lines can be grouped by coincidence, which has been seen with 500 identical shops. A later
   comparison or pause parts them.
 - A member keeps its latest evidence, even after the other download that it names has ended.

@@ -5,6 +5,7 @@ import ./allowance
 import ./download { Download, DownloadId }
 import ./groups { GroupId, Groups }
 import ./likeness
+import ./own_line
 import ./pause { Evidence, Finding, Pause, Phase }
 import ./steering
 import ./trace { Level }
@@ -25,6 +26,9 @@ const match_margin = 15
 // The newest slots aren't compared, since their acknowledgments are still on the way.
 const unsettled_slots = 1
 
+// For this long after a split, a much slower side isn't put back with the faster one.
+const split_memory = 60s
+
 type Downloads = Map<DownloadId, Download>
 
 // `suspects` has every member of the groups that take part, including the one that's paused.
@@ -39,10 +43,20 @@ data Schedule { compare_at: Duration, audit_at: Duration }
 // A group as a review sees it. Its first member's delays stand for all of them.
 data Profile { id: GroupId, members: List<DownloadId>, levels: List<Level?>, is_on_trial: Bool }
 
+// Another download, which is kept in mind for a while.
+data Memory { of: DownloadId, until: Duration }
+
+fn forget_stale(edit memories: Map<DownloadId, Memory>, downloads: Downloads, now: Duration) {
+  memories.retain((id, memory) => {
+    downloads.has(id) and downloads.has(memory.of) and now < memory.until
+  })
+}
+
 pub type Detective {
   trials: List<Trial> = [],
   pauses: List<Pause> = [],  // those of the open trials and the recent ones
   schedules: Map<GroupId, Schedule> = Map(),
+  split_from: Map<DownloadId, Memory> = Map(),  // a member of the other side
 }
 
 pub fn Detective.new() -> Detective { Detective {} }
@@ -88,10 +102,11 @@ pub fn Detective.review(
     each => downloads.has(each.paused) and trace.slot_at(now) < each.end() + pause.weighed_slots
   )
   for edit trial in @trials { trial.suspects.retain(id => downloads.has(id)) }
+  forget_stale(edit @split_from, downloads, now)
 
   var verdicts = List<Verdict>()
   for trial in @trials.filter(each => each.pause.phase(now) is :over) {
-    verdict = @judge(trial, downloads)
+    verdict = @judge(trial, downloads, groups)
     regroup(verdict, edit groups, now)
     verdicts.push(verdict)
     for id in trial.suspects {
@@ -103,6 +118,7 @@ pub fn Detective.review(
   }
 
   @trials.retain(trial => trial.pause.phase(now) is not :over)
+  @split_groups(downloads, edit groups, now)
   @part_strays(downloads, edit groups, now)
   @open_trials(downloads, groups, edit rng, now)
   verdicts
@@ -132,16 +148,32 @@ fn regroup(verdict: Verdict, edit groups: Groups, now: Duration) {
   groups.gather(members, now)
 }
 
-fn Detective.judge(self, trial: Trial, downloads: Downloads) -> Verdict {
+fn Detective.judge(self, trial: Trial, downloads: Downloads, groups: Groups) -> Verdict {
   others = trial.suspects.filter(id => id != trial.pause.paused)
-  Verdict { pause: trial.pause, findings: others.map(id => (id, @finding(trial, id, downloads))) }
+  Verdict {
+    pause: trial.pause,
+    findings: others.map(id => (id, @finding(trial, id, downloads, groups))),
+  }
 }
 
-fn Detective.finding(self, trial: Trial, suspect: DownloadId, downloads: Downloads) -> Finding {
+fn Detective.finding(
+  self,
+  trial: Trial,
+  suspect: DownloadId,
+  downloads: Downloads,
+  groups: Groups,
+) -> Finding {
   tried = trial.pause
   levels = recent_levels(downloads[suspect], tried.end())
   finding = tried.weigh(recent_levels(downloads[tried.paused], tried.end()), suspect, levels)
   :helped(evidence) = finding else return finding
+
+  // It's known to pass through that group's queue, and to have no room for that group's share.
+  if @split_from.get(suspect) is some(memory)
+      and groups.seats[memory.of].group == groups.seats[tried.paused].group
+      and pace(downloads[suspect]) < pace(downloads[tried.paused]) * 3 / 4 {
+    return :unclear
+  }
 
   // A stall of the server shortens every queue, whether or not it's shared.
   if trial.stalled.micros() > evidence.helped_fall / 3 { return :unclear }
@@ -156,6 +188,29 @@ fn Detective.finding(self, trial: Trial, suspect: DownloadId, downloads: Downloa
   })
 
   if has_rival { :unclear } else { finding }
+}
+
+// Moves the members that are held back by a line of their own to a new group. This waits for
+// nothing, not even the end of a trial.
+fn Detective.split_groups(edit self, downloads: Downloads, edit groups: Groups, now: Duration) {
+  for _, members in groups.rosters() {
+    if members.size < 2 { continue }
+    held_back = own_line.held_back(members.map(id => own_line.Member {
+      reading: downloads[id].meter.reading,
+      levels: settled_levels(downloads[id], now),
+    }))
+
+    leaver = members[held_back.find(true) else continue]
+    stayer = members[held_back.find(false) else panic("some member isn't held back")]
+    var leavers = Map<DownloadId, Evidence>()
+    for at, id in members {
+      if held_back[at] { leavers[id] = groups.evidence(id) }
+      other = if held_back[at] { stayer } else { leaver }
+      @split_from[id] = Memory { of: other, until: now + split_memory }
+    }
+
+    if leavers.size > 1 { groups.gather(leavers, now) } else { groups.isolate(leaver, now) }
+  }
 }
 
 // Takes a member out of its group if its delays have gone their own way. This doesn't wait for a
@@ -253,6 +308,8 @@ fn plan_trial(
   at = weighted.find_max_by(rate => rate) else panic("a trial has suspects")
   Trial { pause: Pause.plan(suspects[at], rates[at], rates.sum(), now), suspects }
 }
+
+fn pace(download: Download) -> Int { download.meter.reading.delivered_lately }
 
 fn settled_levels(download: Download, now: Duration) -> List<Level?> {
   recent_levels(download, trace.slot_at(now) - unsettled_slots)

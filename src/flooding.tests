@@ -78,6 +78,12 @@ test "two slow shops among six stay apart while head office's line is full" {
   expect (survey.head_office_percent_used else 0) >= 90
 }
 
+test "a slow shop whose buffer is too short to show a queue is told by its losses" {
+  slow = Shop { kilobits: 1_000, downloads: 3, buffer: 20ms }
+  outcome = survey_minute(10_000, alike_shops([16_000, 16_000], 3) + [slow], each(1..=3)).shops[2]
+  expect outcome.percent_dropped < slow.drop_limit() and outcome.mixed_for <= 5s
+}
+
 table Speed | kilobits: Int {
   backup    | 64
   poor      | 256

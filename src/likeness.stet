@@ -57,6 +57,20 @@ pub fn compare(a: [Level?], b: [Level?]) -> Likeness {
   }
 }
 
+// How far `b` has lately risen above its usual distance from `a`, or fallen below it if negative.
+// It's 0 if there's too little to go by.
+pub fn gain(a: [Level?], b: [Level?]) -> Int {
+  require a.size == b.size
+
+  gaps = List.filled_by(a.size, at => move(a[at], b[at])).filter_map(gap => gap)
+  if gaps.size < min_moves { return 0 }
+  usual = gaps.sorted()[gaps.size / 2]
+
+  // It counts only as far as the last two slots agree.
+  (before, last) = (gaps[gaps.size - 2] - usual, gaps[gaps.size - 1] - usual)
+  before.clamp(min(last, 0), max(last, 0))
+}
+
 fn move(from: Level?, to: Level?) -> Int? { Int(try to) - Int(try from) }
 
 fn square(n: Int) -> i128 { i128(n) * n }

@@ -28,3 +28,16 @@ test "a gap is skipped, but too many gaps say nothing" {
 test "the order of the callers makes no difference" (a: [Level?; 14], b: [Level?; 14]) {
   expect compare(a, b) == compare(b, a)
 }
+
+test "a gain is a late rise or fall of one delay that the other doesn't share" {
+  var parted = levels(1000, shift: 500_000)
+  expect gain(levels(1000), parted) == 0
+
+  // One odd slot isn't enough.
+  parted[11] = Level(560_000)
+  expect gain(levels(1000), parted) == 0
+
+  parted[10] = Level(560_000)
+  expect gain(levels(1000), parted) == 40_000 and gain(parted, levels(1000)) == -40_000
+  expect gain(levels(1000)[6..], parted[6..]) == 0
+}
