@@ -36,6 +36,8 @@ None.
   much slower one takes a second or two to reach an equal share.
 - Members leave at once if their delay rises 30 ms above the others', or if they alone lose blocks.
   For a minute, they don't rejoin while they're much slower, and the desk counts them as unclear.
+- For 45 seconds after being tried with a faster download, a group aims for a queue that's up to 50 ms
+  longer, until it's as fast.
 - Two lines can be grouped by coincidence, which has been seen with 500 identical shops. A later
   comparison or pause parts them.
 - A member keeps its latest evidence, even after the other download that it names has ended.

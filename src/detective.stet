@@ -29,6 +29,9 @@ const unsettled_slots = 1
 // For this long after a split, a much slower side isn't put back with the faster one.
 const split_memory = 60s
 
+// A trial's suspects try to keep up with its paused download for this long.
+const pacesetter_memory = 45s
+
 type Downloads = Map<DownloadId, Download>
 
 // `suspects` has every member of the groups that take part, including the one that's paused.
@@ -57,6 +60,7 @@ pub type Detective {
   pauses: List<Pause> = [],  // those of the open trials and the recent ones
   schedules: Map<GroupId, Schedule> = Map(),
   split_from: Map<DownloadId, Memory> = Map(),  // a member of the other side
+  pacesetters: Map<DownloadId, Memory> = Map(),
 }
 
 pub fn Detective.new() -> Detective { Detective {} }
@@ -76,6 +80,12 @@ pub fn Detective.paused(self, now: Duration) -> Set<DownloadId> {
   Set.of(
     @trials.filter(trial => trial.pause.phase(now) is :pausing).map(trial => trial.pause.paused)
   )
+}
+
+// The rate of the fastest download that these are suspected of sharing a queue with, or else 0.
+pub fn Detective.pacesetter_rate(self, members: [DownloadId], downloads: Downloads) -> Int {
+  members.filter_map(id => @pacesetters.get(id).map(memory => pace(downloads[memory.of]))).max()
+    else 0
 }
 
 // Notes the time between two of the server's turns. A long gap is like a pause of every download.
@@ -103,6 +113,7 @@ pub fn Detective.review(
   )
   for edit trial in @trials { trial.suspects.retain(id => downloads.has(id)) }
   forget_stale(edit @split_from, downloads, now)
+  forget_stale(edit @pacesetters, downloads, now)
 
   var verdicts = List<Verdict>()
   for trial in @trials.filter(each => each.pause.phase(now) is :over) {
@@ -274,8 +285,19 @@ fn Detective.open_trials(
 
     for each in involved { profiles[each].is_on_trial = true }
     trial = plan_trial(suspects, downloads, edit rng, now)
+    @note_pacesetter(trial, downloads, now)
     @pauses.push(trial.pause)
     @trials.push(trial)
+  }
+}
+
+// The paused download is one of the fastest suspects. It doesn't replace a much faster pacesetter.
+fn Detective.note_pacesetter(edit self, trial: Trial, downloads: Downloads, now: Duration) {
+  paused = trial.pause.paused
+  for id in trial.suspects {
+    if pace(downloads[paused]) >= @pacesetter_rate([id], downloads) * 3 / 4 {
+      @pacesetters[id] = Memory { of: paused, until: now + pacesetter_memory }
+    }
   }
 }
 

@@ -114,7 +114,8 @@ fn Dispatcher.steer(
     steering.usual_aim(readings, @groups.wander(group, edit @rng, now))
   }
 
-  steering.next_rate(readings, aim)
+  lift = steering.lift(readings, @detective.pacesetter_rate(members, @downloads))
+  steering.next_rate(readings, aim + lift)
 }
 
 // A paused download's share goes unused. If the others took it up, the queue wouldn't fall.

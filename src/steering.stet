@@ -47,6 +47,20 @@ pub fn usual_aim(members: [Reading], wander: Wander) -> Duration {
 // A long queue that doesn't overflow, so that a pause has something to take away.
 pub fn filling_aim(members: [Reading]) -> Duration { ceiling(members) * 7 / 10 }
 
+// How much higher a group aims while it's slower than a pacesetter that may share a queue with it.
+// Otherwise it would give way to that queue, and leave its own line idle. With the lift it speeds
+// up until it has an equal share, or else a queue of its own, which tells the two apart.
+pub fn lift(members: [Reading], pacesetter_rate: Int) -> Duration {
+  delivered = members.sum(member => member.delivered_lately)
+  equal_share = pacesetter_rate * members.size
+  is_losing = members.sum(member => member.resent_lately) > delivered / 100
+  if delivered >= equal_share or is_losing { return 0s }
+
+  // A short buffer has no room for it.
+  room = (median(members.map(member => member.longest_queue)) - 55ms).clamp(0s, 50ms)
+  min(room * (150 * (equal_share - delivered) / equal_share) / 100, room)
+}
+
 // A line's buffer may be short, and then aiming far above it would only lose blocks.
 fn ceiling(members: [Reading]) -> Duration {
   // Once it overflows, the aim stays below the brim, or slow downloads would be squeezed out.
@@ -182,6 +196,14 @@ test "a member's limit is above any rate of a right group, and shortens a long q
   member = reading(each(0ms, 20ms, 70ms))
   expect member_limit(member) > next_rate([member], highest_aim)
   expect member_limit(reading(150ms)) < member.delivered
+}
+
+test "a group aims higher only while it's slower than its pacesetter, and has a buffer for it" {
+  member = Reading { ..reading(20ms), longest_queue: 200ms }
+  lifts = [0, 1, 2, 10].map(times => lift([member, member], member.delivered * times))
+  expect lifts == [0s, 0s, 37_500us, 50ms]
+  expect lift([Reading { ..member, longest_queue: 50ms }], 10_000_000) == 0s
+  expect lift([Reading { ..member, resent_lately: 50_000 }], 10_000_000) == 0s
 }
 
 fn slow_reading(queue: Duration) -> Reading {
