@@ -107,6 +107,14 @@ test "a latecomer joins its shop's group, whose members get equal shares of a fu
   expect shares[2] - shares[0] <= 1
 }
 
+test "the members' own limits don't upset the equal shares of a slow and distant line" {
+  var agency = Agency([Line { kilobits: 2_000, distance: each(60ms, 150ms) }], seed: each(1..=3))
+  agency.start(0, 12)
+  agency.run(30s)
+  shop = agency.survey(30s).shops[0]
+  expect shop.fewest_blocks * 100 >= shop.most_blocks * 90
+}
+
 test "callers with steady delays stay apart, even on one line" {
   // This line drops what it can't carry at once, so it never has a queue to speak of.
   var agency = Agency(List.filled(2, Line { kilobits: 10_000, buffer: 2ms, jitter: 0ms }))

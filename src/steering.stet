@@ -113,11 +113,12 @@ fn growth(shortfall: Duration, round_trip: Duration) -> Int {
 
 // The most that one member may take of its group's allowance. A group is only a guess, and an equal
 // share of it may be far more than this member's line carries. If the guess is right, the limit
-// stays ahead of the share.
+// stays well ahead of the share, even on a slow or distant line, since a member that isn't ready
+// misses a whole turn.
 pub fn member_limit(member: Reading) -> Rate {
   delivered = max(member.delivered, member.delivered_lately)
-  rate = delivered * growth(member_aim - member.queue, member.round_trip) / 1000
-  within_limits(rate + 2 * block_a_second, 1)
+  rate = delivered * growth(member_aim - member.queue, round_trip: 25ms) / 1000
+  within_limits(rate + 4 * block_a_second, 1)
 }
 
 // The rate that should leave the queue as it is. It allows for blocks that are lost on the way.
