@@ -86,8 +86,7 @@ fn needs_draining(members: [Reading]) -> Bool {
 pub fn next_rate(members: [Reading], aim: Duration) -> Int {
   require not members.is_empty()
 
-  // The median keeps one member's odd delays from steering the others.
-  queue = median(members.map(member => member.queue))
+  queue = shared_queue(members)
   round_trip = median(members.map(member => member.round_trip))
   delivered = members.sum(member => member.delivered)
   is_losing = members.sum(member => member.resent) > delivered / 25
@@ -103,6 +102,13 @@ pub fn next_rate(members: [Reading], aim: Duration) -> Int {
   // Half a block a second more for each member lets a starved group win its share back.
   rate = delivered * per_mille / 1000 + members.size * block_a_second / 2
   with_least_rates(rate, members)
+}
+
+// Members that started behind a long queue read it as shorter than it is, so this goes by the upper
+// quartile. It leaves out the highest, so that one member's odd delays can't steer the others.
+fn shared_queue(members: [Reading]) -> Duration {
+  upper_quartile = min(members.size * 3 / 4, members.size - 2)
+  members.map(member => member.queue).sorted()[max(upper_quartile, members.size / 2)]
 }
 
 // What to send for each thousand that are delivered, so as to lengthen the queue by `shortfall`.
@@ -191,6 +197,11 @@ test "a queue is drained for as long as the round trip goes on falling" {
 test "one member can't hold back a group by reporting long delays" {
   honest = next_rate([reading(20ms), reading(20ms), reading(20ms)], 40ms)
   expect next_rate([reading(20ms), reading(20s), reading(20ms)], 40ms) == honest
+}
+
+test "a group isn't misled by a majority that hasn't seen how long its queue is" {
+  members = List.filled(5, reading(20ms)) + List.filled(3, reading(100ms))
+  expect next_rate(members, 40ms) < members.sum(member => member.delivered)
 }
 
 test "a member's limit is above any rate of a right group, and shortens a long queue of its own" {
