@@ -53,6 +53,21 @@ test "many downloads slow to what their line carries" {
   expect outcome.percent_used >= percent_used and outcome.fewest_blocks >= 45
 }
 
+test "each download is sent a block a second, even if its line carries less" {
+  var agency = start_agency(none, [Shop { kilobits: 128, downloads: 20 }], each(1..=3))
+  agency.run(14s)
+  before = agency.advisers.map(adviser => adviser.sent)
+  agency.run(45s)
+  for at, adviser in agency.advisers { expect adviser.sent - before[at] >= 45 }
+}
+
+test "the downloads on a crowded line all finish" {
+  var agency = Agency([Line { kilobits: 500 }], seed: each(1..=3))
+  agency.start(0, 25, blocks: 60)
+  agency.run(45s)
+  expect agency.dispatcher.downloads.is_empty()
+}
+
 fn expect_served_by_its_own_line(shop: Outcome) {
   expect shop.percent_dropped < 3.0 and shop.percent_used >= 80
   expect shop.fewest_blocks * 2 >= shop.most_blocks
