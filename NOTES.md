@@ -1,7 +1,9 @@
 # Notes
 
 ## Open questions
-None.
+- Must rule 7 hold on a crowded line whose queue holds under about 100 ms? It doesn't fully today
+  (see Limits in README.md). There a download can't tell overflow from a noisy line, and backing off
+  further on losses left some downloads with under a block a second, which breaks rule 8.
 
 ## Rules that must always hold
 1. A group's members together are never sent more than the group's allowance.
