@@ -2,7 +2,7 @@
 // decides. This module only reads the downloads, so it can't disturb their blocks.
 import random { Rng }
 import ./allowance
-import ./download { Download, DownloadId }
+import ./download { Download, DownloadId, Downloads }
 import ./groups { GroupId, Groups }
 import ./likeness
 import ./own_line
@@ -31,8 +31,6 @@ const split_memory = 60s
 
 // A trial's suspects try to keep up with its paused download for this long.
 const pacesetter_memory = 45s
-
-type Downloads = Map<DownloadId, Download>
 
 // `suspects` has every member of the groups that take part, including the one that's paused.
 // `stalled` is the sending time that the server lost while the trial's allowances were held.

@@ -1,7 +1,7 @@
 // Decides what's sent to whom, and when. It uses no ports, and times count from the server's start.
 import random { Rng }
 import ./detective { Detective, Verdict }
-import ./download { Download, DownloadId }
+import ./download { Download, DownloadId, Downloads }
 import ./groups { GroupId, Groups }
 import ./meter { Reading }
 import ./pause { Phase }
@@ -13,7 +13,7 @@ const steering_interval = 100ms
 pub data Parcel { to: DownloadId, block: Size }
 
 pub type Dispatcher {
-  pub readonly downloads: Map<DownloadId, Download> = Map(),
+  pub readonly downloads: Downloads = Map(),
   pub readonly groups: Groups = Groups(),
   pub readonly paused: Set<DownloadId> = Set(),
   detective: Detective = Detective(),
@@ -25,21 +25,37 @@ pub type Dispatcher {
   // No download is left without a group to send it.
   claim every id, _ in @downloads { @groups.seats.has(id) }
 
+  // A new download can't be given the number of one that's in progress.
+  claim every id, _ in @downloads { Int(id) <= @started }
+
+  // A block stays owed until it's acknowledged or its download is ended.
+  claim every method except [acknowledge, end] { owes_the_same(old @downloads, @downloads) }
+
 // Whether `new` has all of the downloads, and each is owed just what it was.
-spec fn owes_the_same(was: Map<DownloadId, Download>, new: Map<DownloadId, Download>) -> Bool {
+spec fn owes_the_same(was: Downloads, new: Downloads) -> Bool {
   every id, download in was {
     new.has(id) and every block: Size { new[id].ledger.owes(block) == download.ledger.owes(block) }
   }
 }
 
 // Whether `new` has all of the downloads, with their ledgers untouched.
-spec fn keeps_ledgers(was: Map<DownloadId, Download>, new: Map<DownloadId, Download>) -> Bool {
+spec fn keeps_ledgers(was: Downloads, new: Downloads) -> Bool {
   every id, download in was { new.has(id) and identical(new[id].ledger, download.ledger) }
+}
+
+// Whether every download but this one is just as it was.
+spec fn changes_only(id: DownloadId, was: Downloads, new: Downloads) -> Bool {
+  every other: DownloadId { other == id or identical(new.get(other), was.get(other)) }
 }
 
 pub fn Dispatcher.new(seed: Int) -> Dispatcher { Dispatcher { rng: random.new(seed) } }
 
 pub fn Dispatcher.start(edit self, block_count: Size, now: Duration) -> DownloadId {
+  claim not (old @downloads).has(result) and changes_only(result, old @downloads, @downloads)
+  claim every block: Size {
+    @downloads[result].ledger.owes(block) == (block < block_count)
+  }
+
   @started += 1
   id = DownloadId(@started)
   @groups.isolate(id, now)
@@ -48,16 +64,29 @@ pub fn Dispatcher.start(edit self, block_count: Size, now: Duration) -> Download
 }
 
 pub fn Dispatcher.end(edit self, id: DownloadId) {
+  claim not @downloads.has(id) and changes_only(id, old @downloads, @downloads)
+
   @downloads.swap_remove(id)
   @groups.remove(id)
 }
 
 pub fn Dispatcher.acknowledge(edit self, id: DownloadId, ack: Ack, now: Duration) {
+  claim changes_only(id, old @downloads, @downloads)
+  claim every block: Size {
+    block == ack.block
+      or @downloads[id].ledger.owes(block) == (old @downloads)[id].ledger.owes(block)
+  }
+
   @downloads[id].acknowledge(ack, now)
 }
 
 // The downloads that are complete, or whose callers have gone.
 pub fn Dispatcher.finished(self, now: Duration) -> List<DownloadId> {
+  claim every id in result { @downloads.has(id) }
+  claim every id, download in @downloads {
+    result.has(id) == (download.ledger.owes_nothing() or download.is_abandoned(now))
+  }
+
   @downloads.filter_map((id, download) => {
     if download.ledger.is_complete() or download.is_abandoned(now) { id } else { none }
   })

@@ -10,6 +10,7 @@ import ./wire { Ack }
 pub const silence_limit = 30s
 
 pub type DownloadId = distinct Int
+pub type Downloads = Map<DownloadId, Download>
 
 pub type Download {
   pub readonly ledger: Ledger,
@@ -24,11 +25,15 @@ pub type Download {
 }
 
 pub fn Download.new(block_count: Size, now: Duration) -> Download {
+  claim every time: Duration { not result.is_abandoned(time) }
+
   Download { ledger: Ledger(block_count), meter: Meter(now) }
 }
 
 // With none, it may take all that it's offered.
 pub fn Download.set_limit(edit self, rate: Rate?, now: Duration) {
+  claim identical(self, Download { ..old self, limit: @limit })
+
   @limit = rate.map(new_rate => {
     var limit = @limit else Allowance(new_rate, now)
     limit.set_rate(new_rate, now)
@@ -39,6 +44,13 @@ pub fn Download.set_limit(edit self, rate: Rate?, now: Duration) {
 // Returns the block to send now, if there is one, and records that it was sent.
 pub fn Download.send_next(edit self, now: Duration) -> Size? {
   claim every block: Size { @ledger.owes(block) == (old @ledger).owes(block) }
+
+  // A caller has 30 seconds to answer a block, and isn't blamed for a time when it's sent nothing.
+  claim every time: Duration {
+    if @is_abandoned(time) and not (old self).is_abandoned(time) {
+      result is not none and time - now >= 30s
+    }
+  }
 
   // A silent caller gets one block for each timeout, and leaves its share to the rest of its group.
   if @silence(now) > @timeout() and now - @last_sent < @timeout() { return none }
@@ -62,6 +74,14 @@ pub fn Download.send_next(edit self, now: Duration) -> Size? {
 pub fn Download.acknowledge(edit self, ack: Ack, now: Duration) {
   claim every block: Size {
     block == ack.block or @ledger.owes(block) == (old @ledger).owes(block)
+  }
+
+  // An answer within 30 seconds clears its block, and shows that the caller is still there. Any
+  // other changes nothing.
+  claim if (old @ledger).awaits(ack.block) and wire.stamp(now) -% ack.sent <= 30_000_000 {
+    not @ledger.owes(ack.block) and every time: Duration { not @is_abandoned(time) }
+  } else {
+    identical(self, old self)
   }
 
   round_trip = Int(wire.stamp(now) -% ack.sent) * 1us

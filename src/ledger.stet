@@ -27,10 +27,15 @@ pub fn Ledger.owes(self, block: Size) -> Bool {
   @first_unsent <= block < @count or @unacknowledged.has(block)
 }
 
+pub spec fn Ledger.owes_nothing(self) -> Bool {
+  every block: Size { not @owes(block) }
+}
+
+// Whether this block has been sent, and not yet acknowledged.
+pub spec fn Ledger.awaits(self, block: Size) -> Bool { block < @first_unsent and @owes(block) }
+
 pub fn Ledger.is_complete(self) -> Bool {
-  claim if result {
-    every block: Size { not @owes(block) }
-  }
+  claim result == @owes_nothing()
 
   @first_unsent == @count and @queue.is_empty()
 }
@@ -64,6 +69,7 @@ pub fn Ledger.send_next(edit self, lost_before: Duration, now: Duration) -> Size
 
 // Returns false, and changes nothing, if the block was never sent or is already acknowledged.
 pub fn Ledger.acknowledge(edit self, block: Size) -> Bool {
+  claim result == (old self).awaits(block)
   claim if result { (old self).owes(block) and not @owes(block) } else { identical(self, old self) }
   claim every other: Size { other == block or @owes(other) == (old self).owes(other) }
 
