@@ -28,6 +28,11 @@ pub type Allowance {
   // A quiet spell can't be saved up for more than 10 ms of sending and one block.
   claim @credit <= @rate * 10_000 + block_cost
 
+// What it will have earned in all by `time`, if its rate isn't changed before then.
+pub spec fn Allowance.earned_by(self, time: Duration) -> Int {
+  @account.earned + @rate * max(time.micros() - @as_of.micros(), 0)
+}
+
 pub fn Allowance.new(rate: Rate, now: Duration) -> Allowance {
   claim result.account.earned == 0 and result.account.blocks == 0
 
@@ -37,11 +42,11 @@ pub fn Allowance.new(rate: Rate, now: Duration) -> Allowance {
 // Adds what has been earned since the last call.
 pub fn Allowance.earn(edit self, now: Duration) {
   claim @as_of == max(now, old @as_of) and @rate == old @rate
-  claim @account.earned == old @account.earned + @rate * (@as_of - old @as_of).micros()
+  claim @account.earned == (old self).earned_by(now)
   claim @account.blocks == old @account.blocks
 
   if now <= @as_of { return }
-  elapsed = (now - @as_of).micros()
+  elapsed = now.micros() - @as_of.micros()
   @credit = Int(min(i128(@credit) + i128(@rate) * elapsed, capacity(@rate)))
   @account = proof_only(Account { ..@account, earned: @account.earned + @rate * elapsed })
   @as_of = now
@@ -50,7 +55,7 @@ pub fn Allowance.earn(edit self, now: Duration) {
 // The time up to now is earned at the old rate.
 pub fn Allowance.set_rate(edit self, rate: Rate, now: Duration) {
   claim @rate == rate and @as_of == max(now, old @as_of)
-  claim @account.earned == old @account.earned + old @rate * (@as_of - old @as_of).micros()
+  claim @account.earned == (old self).earned_by(now)
   claim @account.blocks == old @account.blocks
 
   @earn(now)

@@ -105,6 +105,8 @@ pub fn Detective.review(
   edit rng: Rng,
   now: Duration,
 ) -> List<Verdict> {
+  claim groups.carries_on_from(old groups, now)
+
   @trials.retain(trial => downloads.has(trial.pause.paused))
   @pauses.retain(
     each => downloads.has(each.paused) and trace.slot_at(now) < each.end() + pause.weighed_slots
@@ -115,6 +117,8 @@ pub fn Detective.review(
 
   var verdicts = List<Verdict>()
   for trial in @trials.filter(each => each.pause.phase(now) is :over) {
+    invariant groups.carries_on_from(old groups, now)
+
     verdict = @judge(trial, downloads, groups)
     regroup(verdict, edit groups, now)
     verdicts.push(verdict)
@@ -135,6 +139,8 @@ pub fn Detective.review(
 
 // Forms a group from the paused download and those that the pause helped.
 fn regroup(verdict: Verdict, edit groups: Groups, now: Duration) {
+  claim groups.carries_on_from(old groups, now)
+
   paused = verdict.pause.paused
   var members = Map<DownloadId, Evidence>()
   for (id, finding) in verdict.findings {
@@ -202,7 +208,11 @@ fn Detective.finding(
 // Moves the members that are held back by a line of their own to a new group. This waits for
 // nothing, not even the end of a trial.
 fn Detective.split_groups(edit self, downloads: Downloads, edit groups: Groups, now: Duration) {
+  claim groups.carries_on_from(old groups, now)
+
   for _, members in groups.rosters() {
+    invariant groups.carries_on_from(old groups, now)
+
     if members.size < 2 { continue }
     held_back = own_line.held_back(members.map(id => own_line.Member {
       reading: downloads[id].meter.reading,
@@ -225,8 +235,12 @@ fn Detective.split_groups(edit self, downloads: Downloads, edit groups: Groups, 
 // Takes a member out of its group if its delays have gone their own way. This doesn't wait for a
 // trial, since the group's allowance may be flooding the member's line.
 fn Detective.part_strays(self, downloads: Downloads, edit groups: Groups, now: Duration) {
+  claim groups.carries_on_from(old groups, now)
+
   on_trial = @phases(now)
   for group, members in groups.rosters() {
+    invariant groups.carries_on_from(old groups, now)
+
     is_due = @schedules.get(group) is some(schedule) and now >= schedule.compare_at
     if not is_due or on_trial.has(members[0]) { continue }
 
@@ -236,7 +250,11 @@ fn Detective.part_strays(self, downloads: Downloads, edit groups: Groups, now: D
     if strays.size * 2 > members.size {
       groups.isolate(members[0], now)
     } else {
-      for id in strays { groups.isolate(id, now) }
+      for id in strays {
+        invariant groups.carries_on_from(old groups, now)
+
+        groups.isolate(id, now)
+      }
     }
   }
 }

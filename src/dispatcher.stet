@@ -31,6 +31,14 @@ pub type Dispatcher {
   // A block stays owed until it's acknowledged or its download is ended.
   claim every method except [acknowledge, end] { owes_the_same(old @downloads, @downloads) }
 
+  // A group earns only as time passes, and what it has been charged is never written off.
+  claim every method except [start, adjust, dispatch] {
+    every id, group in @groups.by_id {
+      (old @groups).by_id.get(id) is some(before) and identical(group.allowance, before.allowance)
+    }
+  }
+  claim every method except [dispatch] { @groups.kept_charges(old @groups) }
+
 // Whether `new` has all of the downloads, and each is owed just what it was.
 spec fn owes_the_same(was: Downloads, new: Downloads) -> Bool {
   every id, download in was {
@@ -55,6 +63,8 @@ pub fn Dispatcher.start(edit self, block_count: Size, now: Duration) -> Download
   claim every block: Size {
     @downloads[result].ledger.owes(block) == (block < block_count)
   }
+
+  claim @groups.earned_only_by_time(old @groups, now)
 
   @started += 1
   id = DownloadId(@started)
@@ -96,6 +106,7 @@ pub fn Dispatcher.finished(self, now: Duration) -> List<DownloadId> {
 // turn. Returns the verdicts of the trials that have just ended.
 pub fn Dispatcher.adjust(edit self, now: Duration) -> List<Verdict> {
   claim keeps_ledgers(old @downloads, @downloads)
+  claim @groups.earned_only_by_time(old @groups, now)
 
   @detective.note_gap(@last_turn, now)
   @last_turn = now
@@ -105,6 +116,8 @@ pub fn Dispatcher.adjust(edit self, now: Duration) -> List<Verdict> {
   @paused = @detective.paused(now)
   phases = @detective.phases(now)
   for group, members in @groups.rosters() {
+    invariant @groups.carries_on_from(old @groups, now)
+
     rate = @steer(group, members, phases.get(members[0]), now)
     sending = members.count(id => not @paused.has(id))
     @groups.set_rate(group, steering.within_limits(rate, sending), now)
@@ -122,6 +135,7 @@ fn Dispatcher.steer(
   now: Duration,
 ) -> Int {
   claim keeps_ledgers(old @downloads, @downloads)
+  claim @groups.carries_on_from(old @groups, now)
 
   is_held = phase is some(current) and current.is_held()
   is_on_break = not is_held and steering.takes_a_break(@readings(members), now)
@@ -156,6 +170,7 @@ fn Dispatcher.readings(self, members: [DownloadId]) -> List<Reading> {
 // Returns the blocks to send now, and charges each to its download's group.
 pub fn Dispatcher.dispatch(edit self, now: Duration) -> List<Parcel> {
   claim owes_the_same(old @downloads, @downloads)
+  claim @groups.earned_only_by_time(old @groups, now)
   claim every group: GroupId {
     @groups.charged(group)
       == (old @groups).charged(group) + result.count(parcel => @groups.includes(group, parcel.to))

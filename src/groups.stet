@@ -18,7 +18,9 @@ pub type Groups {
 }
   // Every download has an allowance to be sent from.
   claim every _, seat in @seats { @by_id.has(seat.group) }
-  claim every _, seat in @seats { Int(seat.group) <= @formed }
+
+  // A new group can't take over another's number, and with it its account.
+  claim every id, _ in @by_id { Int(id) <= @formed }
 
   // A download is only ever in company on evidence about itself.
   claim every id, seat in @seats {
@@ -34,7 +36,7 @@ pub fn Groups.new() -> Groups { Groups {} }
 
 // Puts a download in a new group of its own, which is also how each one starts.
 pub fn Groups.isolate(edit self, id: DownloadId, now: Duration) {
-  claim @seats.has(id) and every kept, _ in old @seats { @seats.has(kept) }
+  claim @seats.has(id) and @carries_on_from(old self, now)
 
   group = @form(now)
   @seats[id] = Seat { group }
@@ -44,7 +46,7 @@ pub fn Groups.isolate(edit self, id: DownloadId, now: Duration) {
 // Moves these downloads to one new group. Anyone who's left in their old groups stays there.
 pub fn Groups.gather(edit self, members: Map<DownloadId, Evidence>, now: Duration) {
   require members.all((id, evidence) => evidence.paused == id or evidence.helped == id)
-  claim every id, _ in old @seats { @seats.has(id) }
+  claim @carries_on_from(old self, now)
 
   group = @form(now)
   for id, evidence in members {
@@ -93,10 +95,13 @@ pub fn Groups.wander(edit self, id: GroupId, edit rng: Rng, now: Duration) -> Wa
 }
 
 pub fn Groups.set_rate(edit self, id: GroupId, rate: Rate, now: Duration) {
+  claim @carries_on_from(old self, now)
+
   @by_id[id].allowance.set_rate(rate, now)
 }
 
 pub fn Groups.earn(edit self, now: Duration) {
+  claim @carries_on_from(old self, now)
   claim every id: GroupId { @charged(id) == (old self).charged(id) }
 
   for _, edit group in @by_id { group.allowance.earn(now) }
@@ -109,6 +114,42 @@ pub spec fn Groups.includes(self, group: GroupId, id: DownloadId) -> Bool {
 // How many blocks a group has been charged for.
 pub spec fn Groups.charged(self, id: GroupId) -> Int {
   if @by_id.get(id) is some(group) { group.allowance.account.blocks } else { 0 }
+}
+
+// Whether a change that was made at `now` gave no group anything that time hadn't. Each has earned
+// just what it would have by then at its old rate, and a new one has earned nothing.
+pub spec fn Groups.earned_only_by_time(self, was: Groups, now: Duration) -> Bool {
+  every id, group in @by_id {
+    if was.by_id.get(id) is some(before) {
+      group.allowance.earned_by(now) == before.allowance.earned_by(now)
+        and before.allowance.as_of <= group.allowance.as_of <= max(before.allowance.as_of, now)
+    } else {
+      group.allowance.earned_by(now) == 0 and group.allowance.as_of == now
+    }
+  }
+}
+
+// Whether no group has been charged for a block, or let off one.
+pub spec fn Groups.kept_charges(self, was: Groups) -> Bool {
+  every id, _ in @by_id { @charged(id) == was.charged(id) }
+}
+
+// What holds of any regrouping or steering at `now`, and so of several in a row.
+pub spec fn Groups.carries_on_from(self, was: Groups, now: Duration) -> Bool {
+  opaque
+  @earned_only_by_time(was, now)
+    and @kept_charges(was)
+    and @formed >= was.formed
+    and (every id, _ in was.seats { @seats.has(id) })
+    and every id, _ in @by_id { was.by_id.has(id) or Int(id) > was.formed }
+}
+
+proof fn changes_add_up(first: Groups, second: Groups, third: Groups, now: Duration) {
+  about second.carries_on_from(first, now), third.carries_on_from(second, now)
+
+  require second.carries_on_from(first, now), third.carries_on_from(second, now)
+
+  claim third.carries_on_from(first, now)
 }
 
 // Whether the allowance of this download's group covers another block.
