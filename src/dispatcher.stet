@@ -10,7 +10,8 @@ import ./wire { Ack }
 
 const steering_interval = 100ms
 
-pub data Parcel { to: DownloadId, block: Size }
+// Permission to send one block. Only this module makes one, and it can't be copied.
+pub unique type Parcel { pub readonly to: DownloadId, pub readonly block: Size }
 
 pub type Dispatcher {
   pub readonly downloads: Downloads = Map(),

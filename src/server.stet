@@ -4,7 +4,7 @@ import net
 import tasks
 import ./catalog { Catalog, EditionId }
 import ./detective { Verdict }
-import ./dispatcher { Dispatcher }
+import ./dispatcher { Dispatcher, Parcel }
 import ./download { DownloadId }
 import ./report { Board, Who }
 import ./tokens { Issuer }
@@ -51,9 +51,20 @@ type Server {
   recent_pauses: Deque<report.PauseView> = Deque(),
   report_at: Duration = 0s,
 }
+  claim every method { @started == old @started }
 
 // Serves the files in `root` until it's canceled.
 pub fn run(socket: net.Socket, root: Path) {
+  // Nothing is sent but parcels, and answers to what has just arrived.
+  claim never uses network except [Udp.receive, Server.reply]
+  claim never uses Server.reply except [Server.send_block, Server.handle]
+
+  // The dispatcher is told the real time, which is what its groups earn by.
+  claim before Dispatcher.start(_, _, now) { last Server.now returned time and now == time }
+  claim before Dispatcher.adjust(_, now) { last Server.now returned time and now == time }
+  claim before Dispatcher.dispatch(_, now) { last Server.now returned time and now == time }
+  claim before Dispatcher.finished(_, now) { last Server.now returned time and now == time }
+
   var server = Server {
     socket,
     started: Clock.monotonic(),
@@ -66,13 +77,17 @@ pub fn run(socket: net.Socket, root: Path) {
     server.receive_for_a_turn()
     for id in server.dispatcher.finished(server.now()) { server.end(id) }
     for verdict in server.dispatcher.adjust(server.now()) { server.note(verdict) }
-    server.send_blocks()
+    for parcel in take server.dispatcher.dispatch(server.now()) { server.send_block(take parcel) }
     server.catalog.maintain(server.now())
     server.publish()
   }
 }
 
-fn Server.now(self) -> Duration { Clock.monotonic() - @started }
+fn Server.now(self) -> Duration {
+  claim last Clock.monotonic returned time and result == time - @started
+
+  Clock.monotonic() - @started
+}
 
 fn Server.has_work(self) -> Bool { not @transfers.is_empty() or @catalog.is_preparing() }
 
@@ -99,6 +114,8 @@ fn Server.receive(edit self, limit: Duration) -> Bool {
 }
 
 fn Server.handle(edit self, peer: net.Peer, datagram: [u8]) {
+  claim before Server.reply(_, _, message) { message is not :block(_, _, _) }
+
   (ticket, message) = FromCaller.decode(datagram) catch _ { return }
   caller = Caller { peer, ticket }
   match message {
@@ -143,19 +160,24 @@ fn Server.end(edit self, id: DownloadId) {
   @dispatcher.end(id)
 }
 
-fn Server.send_blocks(edit self) {
-  for parcel in @dispatcher.dispatch(@now()) {
-    // The download has ended if an earlier block of this turn couldn't be read.
-    transfer = @transfers.get(parcel.to) else continue
-    bytes = @catalog.read_block(transfer.edition, parcel.block) catch e {
-      Log.line("couldn't send a file to {transfer.caller.address()}: {e}")
-      @reply(transfer.caller, :refusal(:unreadable))
-      @end(parcel.to)
-      continue
-    }
-
-    @reply(transfer.caller, :block(parcel.block, wire.stamp(@now()), bytes))
+fn Server.send_block(edit self, take parcel: Parcel) {
+  // A parcel pays for one datagram, to its own download's caller.
+  claim Udp.reply.calls.size <= 1
+  claim before Udp.reply(_, _, datagram) { datagram.size <= wire.max_datagram_size }
+  claim before Server.reply(_, caller, message) {
+    (old @transfers).get(parcel.to)?.caller == caller
+      and (message is :refusal(_) or (message is :block(number, _, _) and number == parcel.block))
   }
+
+  // The download has ended if an earlier block of this turn couldn't be read.
+  transfer = @transfers.get(parcel.to) else return
+  bytes = @catalog.read_block(transfer.edition, parcel.block) catch e {
+    Log.line("couldn't send a file to {transfer.caller.address()}: {e}")
+    @reply(transfer.caller, :refusal(:unreadable))
+    return @end(parcel.to)
+  }
+
+  @reply(transfer.caller, :block(parcel.block, wire.stamp(@now()), bytes))
 }
 
 fn Server.who(self, id: DownloadId) -> Who {
