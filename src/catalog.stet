@@ -18,9 +18,18 @@ type Digest = partial(hash: Sha256, done: Size) | whole(offer: Offer, expires: D
 
 type Edition { file: io.File, stat: system.Stat, digest: Digest, readers: Int = 0 }
 
-pub type Catalog { root: Path, editions: Map<EditionId, Edition> = Map(), opened: Int = 0 }
+pub type Catalog {
+  pub readonly root: Path,
+  editions: Map<EditionId, Edition> = Map(),
+  opened: Int = 0,
+}
 
 pub fn Catalog.new(root: Path) -> Catalog { Catalog { root } }
+
+// Whether the path only goes down from the folder, and has the mark that stops a link leading out.
+pub spec fn is_inside(path: Path, folder: Path) -> Bool {
+  any name: Text { system.is_joined_inside(path.bytes, folder.bytes, name) }
+}
 
 // Returns none if the file's digest isn't ready yet.
 pub fn Catalog.look_up(edit self, name: Str, now: Duration) -> (EditionId, Offer)? fails Refusal {

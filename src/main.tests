@@ -60,6 +60,21 @@ test "a request that may be forged gets one reply, which is no larger" {
   })
 }
 
+test "a token starts no download once it has expired, or the server has restarted" {
+  with_server(() => {
+    token = token_of("ann")
+    if each(true, false) {
+      wait(2m)
+    } else {
+      kill()
+      start([])
+    }
+
+    expect send("ann", :request(token, "spain.pdf")) is some(:challenge(_))
+    expect listen("ann", 2s) is none
+  })
+}
+
 fn request(caller: Str, name: Str) -> FromServer? { send(caller, :request(token_of(caller), name)) }
 
 test "a file is offered with its size and digest" {

@@ -1,5 +1,6 @@
 // The server's loop, which connects the socket to the rules.
 import addr
+import io
 import net
 import tasks
 import ./catalog { Catalog, EditionId }
@@ -51,13 +52,26 @@ type Server {
   recent_pauses: Deque<report.PauseView> = Deque(),
   report_at: Duration = 0s,
 }
-  claim every method { @started == old @started }
+  claim every method {
+    @started == old @started and @catalog.root == old @catalog.root
+  }
+
+  // Only `start` chooses where a download's blocks go.
+  claim every method except [start] {
+    Server.start called or every id, transfer in @transfers { (old @transfers).get(id) == transfer }
+  }
 
 // Serves the files in `root` until it's canceled.
 pub fn run(socket: net.Socket, root: Path) {
   // Nothing is sent but parcels, and answers to what has just arrived.
   claim never uses network except [Udp.receive, Server.reply]
   claim never uses Server.reply except [Server.send_block, Server.handle]
+  claim never uses Server.start except [Server.handle]
+  claim never uses Server.handle except [Server.receive]
+
+  // It changes no file, and opens none outside the folder.
+  claim never uses files except [io.open, io.File.stat, io.File.read_exact]
+  claim before io.open(path) { catalog.is_inside(path, root) }
 
   // The dispatcher is told the real time, which is what its groups earn by.
   claim before Dispatcher.start(_, _, now) { last Server.now returned time and now == time }
@@ -100,6 +114,11 @@ fn Server.receive_for_a_turn(edit self) {
 
 // Handles one datagram. Returns false if none came in time.
 fn Server.receive(edit self, limit: Duration) -> Bool {
+  claim Server.handle.calls.size <= 1
+  claim before Server.handle(_, peer, _) {
+    last Udp.receive returned :ok(_, sender) and peer == sender
+  }
+
   var datagram = List<u8>()
   match tasks.limit_waits(
     limit,
@@ -113,8 +132,27 @@ fn Server.receive(edit self, limit: Duration) -> Bool {
   true
 }
 
+// Whether the datagram is a request, whose token was accepted for this sender's address and port.
+spec fn has_shown_its_token(peer: net.Peer) -> Bool {
+  last FromCaller.decode returned (ticket, :request(shown, _))
+    and last Issuer.accepts(_, token, address, _) returned true
+    and token == shown
+    and address == Caller { peer, ticket }.address()
+}
+
 fn Server.handle(edit self, peer: net.Peer, datagram: [u8]) {
   claim before Server.reply(_, _, message) { message is not :block(_, _, _) }
+
+  // A datagram that may be forged gets one reply at most, which is no larger.
+  claim Udp.reply.calls.size <= 1
+  claim before Udp.reply(_, to, reply) {
+    to == peer and (reply.size <= datagram.size or has_shown_its_token(peer))
+  }
+
+  // Blocks go only to an address that's known to have asked for them.
+  claim before Server.start(_, transfer) {
+    transfer.caller.peer == peer and has_shown_its_token(peer)
+  }
 
   (ticket, message) = FromCaller.decode(datagram) catch _ { return }
   caller = Caller { peer, ticket }
@@ -147,6 +185,8 @@ fn Server.has_room_for(self, caller: Caller) -> Bool {
 }
 
 fn Server.start(edit self, transfer: Transfer) {
+  claim every id, each in @transfers { each == transfer or (old @transfers).get(id) == each }
+
   id = @dispatcher.start(wire.block_count(transfer.offer.size), @now())
   @catalog.start_reading(transfer.edition)
   @by_caller[transfer.caller] = id
@@ -204,5 +244,9 @@ fn Server.publish(edit self) {
 
 // A datagram that can't be sent is like one that's lost, and the protocol recovers from those.
 fn Server.reply(self, caller: Caller, message: FromServer) {
+  claim before Udp.reply(_, to, datagram) {
+    to == caller.peer and datagram == message.encode(caller.ticket)
+  }
+
   _ = Udp.reply(@socket, caller.peer, message.encode(caller.ticket))
 }
