@@ -30,25 +30,63 @@ FetchError is Shown {
 
 // Leaves `out` as it was unless the whole file arrives and matches its digest.
 pub fn fetch(server: settings.Peer, name: Str, out: Path) -> Offer {
+  claim never uses files except [io.save_with]
+  claim io.save_with.calls.size <= 1
+  claim if succeeds { io.save_with(path: out) returned _ }
+
   :ok(socket) = Udp.connect(server.host, server.port) else fail FetchError.unreachable
   ticket = Ticket(Random.bytes(8).be64(0) else panic("there are eight bytes"))
   var call = Call { socket, ticket, name, started: Clock.monotonic() }
   offer = call.wait_for_offer()
 
   io.save_with(out, add => {
-    var assembly = Assembly { offer }
-    while not assembly.is_complete() {
-      block = call.wait_for_block(offer)
-      if assembly.accept(block.ack.block, block.bytes) { call.send(:ack(block.ack)) }
-      while assembly.next_in_order() is some(bytes) { add(bytes) }
+    // The old copy is replaced only if this succeeds.
+    claim if succeeds {
+      receive_file(offer: offer) returned _ and receive_file.calls.size == 1
     }
 
-    call.send(:goodbye)
-    if not assembly.matches_digest() { fail FetchError.changed }
+    receive_file(edit call, offer, add)
   })
 
   offer
 }
+
+fn receive_file(edit call: Call, offer: Offer, add: fn([u8]) fails io.Error) {
+  // What's written is just what the assembly hands on, once each and in order.
+  claim before write(bytes, _) {
+    last Assembly.next_in_order(assembly) returned some(next)
+      and bytes == next
+      and write.calls.size + 1 == assembly.next
+  }
+
+  // It succeeds only if all of that was written, and has the offer's size and digest.
+  claim if succeeds {
+    last Assembly.matches_digest(assembly) returned true
+      and write.calls.size == assembly.next
+      and write never failed
+      and assembly.handed_on.size == offer.size
+      and sha256.sha256_of(assembly.handed_on) == offer.digest
+  }
+
+  var assembly = Assembly { offer }
+  while not assembly.is_complete() {
+    invariant write.calls.size == assembly.next and assembly.offer == offer
+
+    block = call.wait_for_block(offer)
+    if assembly.accept(block.ack.block, block.bytes) { call.send(:ack(block.ack)) }
+    while assembly.next_in_order() is some(bytes) {
+      invariant write.calls.size == assembly.next and assembly.offer == offer
+
+      write(bytes, add)
+    }
+  }
+
+  call.send(:goodbye)
+  if not assembly.matches_digest() { fail FetchError.changed }
+}
+
+// A claim can't name a parameter's calls, so `add` is only ever called through this.
+fn write(bytes: [u8], add: fn([u8]) fails io.Error) { add(bytes) }
 
 data Arrival { bytes: List<u8>, ack: Ack }
 type News = offer(Offer) | block(Arrival)
@@ -144,7 +182,14 @@ type Assembly {
   next: Size = 0,
   early: Map<Size, List<u8>> = Map(),
   hash: Sha256 = Sha256(),
+  handed_on: ProofOnly<List<u8>> = proof_only([]),
 }
+  claim @hash.has_input(@handed_on)
+  claim @next <= wire.block_count(@offer.size)
+  claim @handed_on.size == min(@next * wire.block_size, @offer.size)
+  claim every number, bytes in @early {
+    number < wire.block_count(@offer.size) and bytes.size == wire.size_of_block(@offer.size, number)
+  }
 
 // Returns whether the block is now in hand, and so may be acknowledged.
 fn Assembly.accept(edit self, number: Size, take bytes: List<u8>) -> Bool {
@@ -155,12 +200,21 @@ fn Assembly.accept(edit self, number: Size, take bytes: List<u8>) -> Bool {
 }
 
 fn Assembly.next_in_order(edit self) -> List<u8>? {
+  claim @handed_on == old @handed_on + (result else [])
+
   bytes = try @early.swap_remove(@next)
   @hash.add(bytes)
+  proof @hash.add_appends_input(old @hash, @handed_on, bytes)
+  @handed_on = proof_only(@handed_on + bytes)
   @next += 1
   bytes
 }
 
 fn Assembly.is_complete(self) -> Bool { @next == wire.block_count(@offer.size) }
 
-fn Assembly.matches_digest(self) -> Bool { @hash.digest() == @offer.digest }
+fn Assembly.matches_digest(self) -> Bool {
+  claim result == (sha256.sha256_of(@handed_on) == @offer.digest)
+
+  proof @hash.digest_matches_spec(@handed_on)
+  @hash.digest() == @offer.digest
+}

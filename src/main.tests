@@ -235,6 +235,24 @@ test "whatever fails, callers that fetch at once get the whole file or none of i
   })
 }
 
+test "a caller that crashes, loses power or can't write is left with the old copy or the new one" {
+  with_server(() => {
+    host("ann").write_file("copy", "old")
+    fetched = simulate(() => fetch_at("ann", "spain.pdf"))
+    host("ann").power_loss()
+    saved = host("ann").read_file("copy")
+    expect saved == spain or (saved == "old" and fetched.exit_code != 0)
+  })
+}
+
+test "a caller whose disk is full or failing keeps its old copy" {
+  with_server(() => {
+    host("ann").write_file("copy", "old")
+    host("ann").set_disk_fault(each(:full, :error))
+    expect fetch_at("ann", "spain.pdf").exit_code == 1 and host("ann").read_file("copy") == "old"
+  })
+}
+
 fn desk_user(token: Str = desk_token) -> TestClient {
   anonymous().with_header("authorization", "Basic {codec.base64("desk:{token}")}")
 }
