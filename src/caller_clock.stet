@@ -14,6 +14,11 @@ pub fn CallerClock.extra_delay(edit self, sent: Stamp, received: Stamp) -> i32 {
   i32.wrap(gap -% first_gap)
 }
 
+// What this would be if the caller's clock had been ahead by `offset` all along.
+pub fn CallerClock.ahead_by(self, offset: Stamp) -> CallerClock {
+  CallerClock { first_gap: @first_gap.map(gap => gap +% offset) }
+}
+
 // Two callers whose clocks differ by a constant show the same delays, whatever their blocks' times.
 pub fn offset_changes_nothing(blocks: [(Stamp, Stamp)], offset: Stamp) -> Bool {
   claim result

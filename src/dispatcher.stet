@@ -6,7 +6,7 @@ import ./groups { GroupId, Groups }
 import ./meter { Reading }
 import ./pause { Phase }
 import ./steering
-import ./wire { Ack }
+import ./wire { Ack, Stamp }
 
 const steering_interval = 100ms
 
@@ -87,6 +87,10 @@ pub fn Dispatcher.acknowledge(edit self, id: DownloadId, ack: Ack, now: Duration
     block == ack.block
       or @downloads[id].ledger.owes(block) == (old @downloads)[id].ledger.owes(block)
   }
+
+  // The caller's stamp reaches nothing but its download, where `clock_offset_is_ignored` covers it.
+  claim identical(@downloads[id], (old @downloads)[id].acknowledged(ack, now))
+  claim identical(self, Dispatcher { ..old self, downloads: @downloads })
 
   @downloads[id].acknowledge(ack, now)
 }

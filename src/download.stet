@@ -4,7 +4,7 @@ import ./caller_clock { CallerClock }
 import ./ledger { Ledger }
 import ./meter { Meter }
 import ./trace { Trace }
-import ./wire { Ack }
+import ./wire { Ack, Stamp }
 
 // A caller that acknowledges nothing for this long has gone.
 pub const silence_limit = 30s
@@ -26,6 +26,7 @@ pub type Download {
 
 pub fn Download.new(block_count: Size, now: Duration) -> Download {
   claim every time: Duration { not result.is_abandoned(time) }
+  claim every offset: Stamp { identical(result.with_clock_ahead(offset), result) }
 
   Download { ledger: Ledger(block_count), meter: Meter(now) }
 }
@@ -99,3 +100,24 @@ pub fn Download.is_abandoned(self, now: Duration) -> Bool { @silence(now) >= sil
 fn Download.silence(self, now: Duration) -> Duration { now - (@waiting_since else now) }
 
 fn Download.timeout(self) -> Duration { @round_trip * 2 + 200ms }
+
+// Only the private record of the caller's clock differs, and not the ledger, meter, trace or
+// timers.
+pub fn Download.with_clock_ahead(self, offset: Stamp) -> Download {
+  Download { ..self, clock: @clock.ahead_by(offset) }
+}
+
+pub fn Download.acknowledged(self, ack: Ack, now: Duration) -> Download {
+  var download = copy self
+  download.acknowledge(ack, now)
+  download
+}
+
+// If a caller's clock is ahead by a constant, each acknowledgment has just the same effect.
+pub proof fn clock_offset_is_ignored(download: Download, ack: Ack, offset: Stamp, now: Duration) {
+  claim identical(
+    download.with_clock_ahead(offset)
+      .acknowledged(Ack { ..ack, received: ack.received +% offset }, now),
+    download.acknowledged(ack, now).with_clock_ahead(offset),
+  )
+}

@@ -3,6 +3,7 @@ import addr
 import io
 import net
 import tasks
+import ./caller_clock { CallerClock }
 import ./catalog { Catalog, EditionId }
 import ./detective { Verdict }
 import ./dispatcher { Dispatcher, Parcel }
@@ -68,6 +69,9 @@ pub fn run(socket: net.Socket, root: Path) {
   claim never uses Server.reply except [Server.send_block, Server.handle]
   claim never uses Server.start except [Server.handle]
   claim never uses Server.handle except [Server.receive]
+
+  // The record of a caller's clock is read only when it acknowledges a block.
+  claim never uses CallerClock.extra_delay except [Dispatcher.acknowledge]
 
   // It changes no file, and opens none outside the folder.
   claim never uses files except [io.open, io.File.stat, io.File.read_exact]
