@@ -39,6 +39,16 @@ data Trial { pause: Pause, suspects: List<DownloadId>, stalled: Duration = 0s }
 // What a trial showed of each suspect but the paused one.
 pub data Verdict { pause: Pause, findings: List<(DownloadId, Finding)> }
 
+spec fn Verdict.has(self, evidence: Evidence) -> Bool {
+  any entry in @findings { entry.1 == :helped(evidence) }
+}
+
+spec fn Verdict.comes_from(self, downloads: Downloads) -> Bool {
+  every entry in @findings {
+    if entry.1 is :helped(evidence) { evidence.comes_from(downloads) }
+  }
+}
+
 data Schedule { compare_at: Duration, audit_at: Duration }
 
 // A group as a review sees it. Its first member's delays stand for all of them.
@@ -97,6 +107,11 @@ pub fn Detective.note_gap(edit self, from: Duration, to: Duration) {
   }
 }
 
+// Whether a regrouping made up no allowance and no evidence.
+spec fn is_sound_regrouping(was: Groups, new: Groups, downloads: Downloads, now: Duration) -> Bool {
+  new.carries_on_from(was, now) and new.took_evidence_from(was, downloads)
+}
+
 // Regroups by the trials that are over, parts the strays from their groups, and opens new ones.
 pub fn Detective.review(
   edit self,
@@ -105,7 +120,7 @@ pub fn Detective.review(
   edit rng: Rng,
   now: Duration,
 ) -> List<Verdict> {
-  claim groups.carries_on_from(old groups, now)
+  claim is_sound_regrouping(old groups, groups, downloads, now)
 
   @trials.retain(trial => downloads.has(trial.pause.paused))
   @pauses.retain(
@@ -117,7 +132,7 @@ pub fn Detective.review(
 
   var verdicts = List<Verdict>()
   for trial in @trials.filter(each => each.pause.phase(now) is :over) {
-    invariant groups.carries_on_from(old groups, now)
+    invariant is_sound_regrouping(old groups, groups, downloads, now)
 
     verdict = @judge(trial, downloads, groups)
     regroup(verdict, edit groups, now)
@@ -140,10 +155,19 @@ pub fn Detective.review(
 // Forms a group from the paused download and those that the pause helped.
 fn regroup(verdict: Verdict, edit groups: Groups, now: Duration) {
   claim groups.carries_on_from(old groups, now)
+  claim every id, seat in groups.seats {
+    if seat.evidence is some(evidence) {
+      (old groups).seats.get(id)?.evidence == evidence or verdict.has(evidence)
+    }
+  }
 
   paused = verdict.pause.paused
   var members = Map<DownloadId, Evidence>()
   for (id, finding) in verdict.findings {
+    invariant every member, evidence in members {
+      groups.seats.get(member)?.evidence == evidence or verdict.has(evidence)
+    }
+
     match finding {
       :helped(evidence) => {
         members[id] = evidence
@@ -164,6 +188,8 @@ fn regroup(verdict: Verdict, edit groups: Groups, now: Duration) {
 }
 
 fn Detective.judge(self, trial: Trial, downloads: Downloads, groups: Groups) -> Verdict {
+  claim result.comes_from(downloads)
+
   others = trial.suspects.filter(id => id != trial.pause.paused)
   Verdict {
     pause: trial.pause,
@@ -178,9 +204,10 @@ fn Detective.finding(
   downloads: Downloads,
   groups: Groups,
 ) -> Finding {
+  claim if result is :helped(evidence) { evidence.comes_from(downloads) }
+
   tried = trial.pause
-  levels = recent_levels(downloads[suspect], tried.end())
-  finding = tried.weigh(recent_levels(downloads[tried.paused], tried.end()), suspect, levels)
+  finding = tried.effect_on(suspect, downloads)
   :helped(evidence) = finding else return finding
 
   // It's known to pass through that group's queue, and to have no room for that group's share.
@@ -194,6 +221,7 @@ fn Detective.finding(
   if trial.stalled.micros() > evidence.helped_fall / 3 { return :unclear }
 
   // Trials run side by side, so the suspect may have been helped by another one's pause.
+  levels = recent_levels(downloads[suspect], tried.end())
   has_rival = @pauses.any(rival => {
     rival.paused != tried.paused
       and rival.overlaps(tried)
@@ -208,10 +236,10 @@ fn Detective.finding(
 // Moves the members that are held back by a line of their own to a new group. This waits for
 // nothing, not even the end of a trial.
 fn Detective.split_groups(edit self, downloads: Downloads, edit groups: Groups, now: Duration) {
-  claim groups.carries_on_from(old groups, now)
+  claim is_sound_regrouping(old groups, groups, downloads, now)
 
   for _, members in groups.rosters() {
-    invariant groups.carries_on_from(old groups, now)
+    invariant is_sound_regrouping(old groups, groups, downloads, now)
 
     if members.size < 2 { continue }
     held_back = own_line.held_back(members.map(id => own_line.Member {
@@ -223,6 +251,8 @@ fn Detective.split_groups(edit self, downloads: Downloads, edit groups: Groups, 
     stayer = members[held_back.find(false) else panic("some member isn't held back")]
     var leavers = Map<DownloadId, Evidence>()
     for at, id in members {
+      invariant every member, evidence in leavers { groups.seats.get(member)?.evidence == evidence }
+
       if held_back[at] { leavers[id] = groups.evidence(id) }
       other = if held_back[at] { stayer } else { leaver }
       @split_from[id] = Memory { of: other, until: now + split_memory }
@@ -235,11 +265,11 @@ fn Detective.split_groups(edit self, downloads: Downloads, edit groups: Groups, 
 // Takes a member out of its group if its delays have gone their own way. This doesn't wait for a
 // trial, since the group's allowance may be flooding the member's line.
 fn Detective.part_strays(self, downloads: Downloads, edit groups: Groups, now: Duration) {
-  claim groups.carries_on_from(old groups, now)
+  claim is_sound_regrouping(old groups, groups, downloads, now)
 
   on_trial = @phases(now)
   for group, members in groups.rosters() {
-    invariant groups.carries_on_from(old groups, now)
+    invariant is_sound_regrouping(old groups, groups, downloads, now)
 
     is_due = @schedules.get(group) is some(schedule) and now >= schedule.compare_at
     if not is_due or on_trial.has(members[0]) { continue }
@@ -251,7 +281,7 @@ fn Detective.part_strays(self, downloads: Downloads, edit groups: Groups, now: D
       groups.isolate(members[0], now)
     } else {
       for id in strays {
-        invariant groups.carries_on_from(old groups, now)
+        invariant is_sound_regrouping(old groups, groups, downloads, now)
 
         groups.isolate(id, now)
       }

@@ -40,6 +40,9 @@ pub type Dispatcher {
   }
   claim every method except [dispatch] { @groups.kept_charges(old @groups) }
 
+  // New evidence comes from the traces of the two downloads that it names.
+  claim every method { @groups.took_evidence_from(old @groups, old @downloads) }
+
 // Whether `new` has all of the downloads, and each is owed just what it was.
 spec fn owes_the_same(was: Downloads, new: Downloads) -> Bool {
   every id, download in was {

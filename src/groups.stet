@@ -1,7 +1,7 @@
 // Which group each download is in, and each group's allowance.
 import random { Rng }
 import ./allowance { Allowance, Rate }
-import ./download { DownloadId }
+import ./download { DownloadId, Downloads }
 import ./pause { Evidence }
 import ./steering { Wander }
 
@@ -37,6 +37,9 @@ pub fn Groups.new() -> Groups { Groups {} }
 // Puts a download in a new group of its own, which is also how each one starts.
 pub fn Groups.isolate(edit self, id: DownloadId, now: Duration) {
   claim @seats.has(id) and @carries_on_from(old self, now)
+  claim every each, seat in @seats {
+    if each == id { seat.evidence is none } else { (old @seats).get(each) == seat }
+  }
 
   group = @form(now)
   @seats[id] = Seat { group }
@@ -46,6 +49,10 @@ pub fn Groups.isolate(edit self, id: DownloadId, now: Duration) {
 // Moves these downloads to one new group. Anyone who's left in their old groups stays there.
 pub fn Groups.gather(edit self, members: Map<DownloadId, Evidence>, now: Duration) {
   require members.all((id, evidence) => evidence.paused == id or evidence.helped == id)
+  claim every id, seat in @seats {
+    seat.evidence == members.get(id) or (old @seats).get(id) == seat
+  }
+
   claim @carries_on_from(old self, now)
 
   group = @form(now)
@@ -79,6 +86,15 @@ fn Groups.drop_empty(edit self) {
 // Why a download that isn't alone is in its group.
 pub fn Groups.evidence(self, id: DownloadId) -> Evidence {
   @seats[id].evidence else panic("a download that isn't alone has evidence")
+}
+
+// Whether each download's evidence is what it had before, or else comes from these traces.
+pub spec fn Groups.took_evidence_from(self, was: Groups, downloads: Downloads) -> Bool {
+  every id, seat in @seats {
+    if seat.evidence is some(evidence) {
+      was.seats.get(id)?.evidence == evidence or evidence.comes_from(downloads)
+    }
+  }
 }
 
 // The members of each group.

@@ -4,9 +4,9 @@
 // The suspects' queues are filled, and then their allowances are held still from just before the
 // pause until just after it. So the queue that falls stays down, where the paused caller sees it
 // too.
-import ./download { DownloadId }
+import ./download { DownloadId, Downloads }
 import ./likeness
-import ./trace { Level }
+import ./trace { Level, Trace }
 
 // These count slots.
 const filling_slots = 4
@@ -54,24 +54,63 @@ pub fn Pause.length(self) -> Duration { trace.slot_length * (@until - @from) }
 pub type Evidence {
   pub readonly paused: DownloadId,
   pub readonly helped: DownloadId,
-  pub readonly pause: Duration,
+  pub readonly pause: Pause,
   pub readonly match_percent: Int,
   pub readonly paused_fall: Int,  // in microseconds
   pub readonly helped_fall: Int,
 }
+  claim @paused == @pause.paused and @helped != @paused
   claim @match_percent >= 70 and @paused_fall >= 4000 and @helped_fall >= 4000
+
+// Whether neither of these is steady, and they have the match and the falls that the evidence
+// gives.
+spec fn Evidence.describes(self, paused_levels: [Level?], helped_levels: [Level?]) -> Bool {
+  paused_levels.size == weighed_slots
+    and helped_levels.size == weighed_slots
+    and not likeness.is_steady(paused_levels)
+    and not likeness.is_steady(helped_levels)
+    and likeness.compare(paused_levels, helped_levels) == :alike(@match_percent)
+    and @pause.fall(paused_levels) == @paused_fall
+    and @pause.fall(helped_levels) == @helped_fall
+}
+
+// Whether it describes the traces of the two downloads that it names, up to the end of its pause.
+pub spec fn Evidence.comes_from(self, downloads: Downloads) -> Bool {
+  opaque
+  downloads.get(@paused) is some(paused)
+    and downloads.get(@helped) is some(helped)
+    and @describes(@pause.weighed_levels(paused.trace), @pause.weighed_levels(helped.trace))
+}
 
 pub type Finding = helped(Evidence) | not_helped | unclear
 
-// Finds whether the pause helped `other`. The levels are those of the weighed slots.
-pub fn Pause.weigh(self, paused_levels: [Level?], other: DownloadId, levels: [Level?]) -> Finding {
+// Finds whether the pause helped `other`.
+pub fn Pause.effect_on(self, other: DownloadId, downloads: Downloads) -> Finding {
+  claim if result is :helped(evidence) {
+    evidence.pause == self and evidence.helped == other and evidence.comes_from(downloads)
+  }
+
+  @weigh(@weighed_levels(downloads[@paused].trace), other, @weighed_levels(downloads[other].trace))
+}
+
+fn Pause.weighed_levels(self, delays: Trace) -> List<Level?> {
+  delays.levels(@end() - weighed_slots, @end())
+}
+
+// The levels are those of the weighed slots.
+fn Pause.weigh(self, paused_levels: [Level?], other: DownloadId, levels: [Level?]) -> Finding {
   require paused_levels.size == weighed_slots and levels.size == weighed_slots
   claim if likeness.is_steady(paused_levels) or likeness.is_steady(levels) {
     result is not :helped(_)
   }
 
-  claim if result is :helped(evidence) { evidence.paused == @paused and evidence.helped == other }
+  claim if result is :helped(evidence) {
+    evidence.pause == self
+      and evidence.helped == other
+      and evidence.describes(paused_levels, levels)
+  }
 
+  if other == @paused { return :unclear }
   paused_fall = @fall(paused_levels) else return :unclear
   helped_fall = @fall(levels) else return :unclear
 
@@ -89,7 +128,7 @@ pub fn Pause.weigh(self, paused_levels: [Level?], other: DownloadId, levels: [Le
   :helped(Evidence {
     paused: @paused,
     helped: other,
-    pause: @length(),
+    pause: self,
     match_percent,
     paused_fall,
     helped_fall,

@@ -16,6 +16,10 @@ test "a caller whose delay falls with the paused one's was helped" {
     and evidence.match_percent == 99
 }
 
+test "a download is no evidence of sharing a line with itself" {
+  expect pause.weigh(levels(40ms), ann, levels(40ms)) == :unclear
+}
+
 test "a perfect match before the pause isn't enough" {
   expect pause.weigh(levels(40ms), bo, levels(each(0ms, 13ms, -20ms))) == :not_helped
 }

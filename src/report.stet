@@ -91,7 +91,7 @@ fn view_evidence(evidence: Evidence) -> EvidenceView {
   EvidenceView {
     paused: Int(evidence.paused),
     helped: Int(evidence.helped),
-    pause_ms: evidence.pause.ms(),
+    pause_ms: evidence.pause.length().ms(),
     match_percent: evidence.match_percent,
     paused_fall_ms: evidence.paused_fall / 1000,
     helped_fall_ms: evidence.helped_fall / 1000,
