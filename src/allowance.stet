@@ -33,6 +33,11 @@ pub spec fn Allowance.earned_by(self, time: Duration) -> Int {
   @account.earned + @rate * max(time.micros() - @as_of.micros(), 0)
 }
 
+// Whether it will cover a block by `time`, even if it earns only one a second until then.
+pub spec fn Allowance.covers_a_block_by(self, time: Duration) -> Bool {
+  @credit + wire.max_datagram_size * max(time.micros() - @as_of.micros(), 0) >= block_cost
+}
+
 pub fn Allowance.new(rate: Rate, now: Duration) -> Allowance {
   claim result.account.earned == 0 and result.account.blocks == 0
 
@@ -44,6 +49,15 @@ pub fn Allowance.earn(edit self, now: Duration) {
   claim @as_of == max(now, old @as_of) and @rate == old @rate
   claim @account.earned == (old self).earned_by(now)
   claim @account.blocks == old @account.blocks
+
+  // What's earned can be spent.
+  claim @credit
+    == min(old @credit + @account.earned - old @account.earned, @rate * 10_000 + block_cost)
+  claim if @rate >= wire.max_datagram_size {
+    every time: Duration {
+      if (old self).covers_a_block_by(time) { @covers_a_block_by(time) }
+    }
+  }
 
   if now <= @as_of { return }
   elapsed = now.micros() - @as_of.micros()

@@ -40,6 +40,15 @@ pub type Dispatcher {
   }
   claim every method except [dispatch] { @groups.kept_charges(old @groups) }
 
+  // Only `adjust` changes a rate.
+  claim every method except [adjust] {
+    every id, group in @groups.by_id {
+      if (old @groups).by_id.get(id) is some(before) {
+        group.allowance.rate == before.allowance.rate
+      }
+    }
+  }
+
   // New evidence comes from the traces of the two downloads that it names.
   claim every method { @groups.took_evidence_from(old @groups, old @downloads) }
 
@@ -110,11 +119,29 @@ pub fn Dispatcher.finished(self, now: Duration) -> List<DownloadId> {
   })
 }
 
+// Whether a group is allowed a block a second for each member that isn't paused. A million is far
+// more downloads than the server takes.
+spec fn Dispatcher.allows_enough(self, id: GroupId) -> Bool {
+  sending = @groups.members(id).count(member => not @paused.has(member))
+  if @groups.by_id.get(id) is some(group) and sending <= 1_000_000 {
+    group.allowance.rate >= sending * wire.max_datagram_size
+  }
+}
+
 // Brings the groups and their allowances up to date with what has been measured. Call it at every
 // turn. Returns the verdicts of the trials that have just ended.
 pub fn Dispatcher.adjust(edit self, now: Duration) -> List<Verdict> {
   claim keeps_ledgers(old @downloads, @downloads)
   claim @groups.earned_only_by_time(old @groups, now)
+
+  // Every 100 ms, each group is given at least the least allowance. In between, nothing changes.
+  claim if now >= old @steer_at {
+    @steer_at <= now + 100ms and every group: GroupId { @allows_enough(group) }
+  } else {
+    @steer_at == old @steer_at
+      and identical(@groups, old @groups)
+      and identical(@paused, old @paused)
+  }
 
   @detective.note_gap(@last_turn, now)
   @last_turn = now
@@ -123,8 +150,10 @@ pub fn Dispatcher.adjust(edit self, now: Duration) -> List<Verdict> {
   verdicts = @detective.review(@downloads, edit @groups, edit @rng, now)
   @paused = @detective.paused(now)
   phases = @detective.phases(now)
-  for group, members in @groups.rosters() {
+  rosters = @groups.rosters()
+  for group, members in rosters {
     invariant @groups.carries_on_from(old @groups, now)
+    invariant every id: GroupId { _rest.has(id) or @allows_enough(id) }
 
     rate = @steer(group, members, phases.get(members[0]), now)
     sending = members.count(id => not @paused.has(id))

@@ -23,6 +23,13 @@ pub type Download {
   newest_delivered: Duration = 0s,  // when the newest block that's known to have arrived was sent
   waiting_since: Duration? = none,  // when the first block went out after the latest acknowledgment
 }
+  // Its own limit leaves it at least a block a second.
+  claim if @limit is some(limit) { limit.rate >= wire.max_datagram_size }
+
+// Whether its own limit is sure to let a block through by `time`.
+spec fn Download.may_send_by(self, time: Duration) -> Bool {
+  if @limit is some(limit) { limit.covers_a_block_by(time) }
+}
 
 pub fn Download.new(block_count: Size, now: Duration) -> Download {
   claim every time: Duration { not result.is_abandoned(time) }
@@ -33,13 +40,23 @@ pub fn Download.new(block_count: Size, now: Duration) -> Download {
 
 // With none, it may take all that it's offered.
 pub fn Download.set_limit(edit self, rate: Rate?, now: Duration) {
+  proved require if rate is some(each) { each >= wire.max_datagram_size }
   claim identical(self, Download { ..old self, limit: @limit })
+
+  // However often a limit is changed, the next block isn't put off.
+  claim every time: Duration {
+    if old @limit is not none and (old self).may_send_by(time) { @may_send_by(time) }
+  }
 
   @limit = rate.map(new_rate => {
     var limit = @limit else Allowance(new_rate, now)
     limit.set_rate(new_rate, now)
     limit
   })
+}
+
+spec fn Download.wants_a_block(self, now: Duration) -> Bool {
+  @silence(now) <= @timeout() and @ledger.next_block(now - @timeout()) is not none
 }
 
 // Returns the block to send now, if there is one, and records that it was sent.
@@ -51,6 +68,12 @@ pub fn Download.send_next(edit self, now: Duration) -> Size? {
     if @is_abandoned(time) and not (old self).is_abandoned(time) {
       result is not none and time - now >= 30s
     }
+  }
+
+  // A caller that answers is sent any block that's new or overdue, as soon as its limit allows.
+  claim if (old self).may_send_by(now) and (old self).wants_a_block(now) { result is not none }
+  claim every time: Duration {
+    if result is none and (old self).may_send_by(time) { @may_send_by(time) }
   }
 
   // A silent caller gets one block for each timeout, and leaves its share to the rest of its group.

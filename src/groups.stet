@@ -97,8 +97,14 @@ pub spec fn Groups.took_evidence_from(self, was: Groups, downloads: Downloads) -
   }
 }
 
+pub spec fn Groups.members(self, group: GroupId) -> [DownloadId] {
+  @seats.entry_list().filter(entry => entry.value.group == group).map(entry => entry.key)
+}
+
 // The members of each group.
 pub fn Groups.rosters(self) -> Map<GroupId, List<DownloadId>> {
+  claim every group: GroupId { (result.get(group) else []) == @members(group) }
+
   var rosters = Map<GroupId, List<DownloadId>>()
   for id, seat in @seats { rosters.get_or_insert(seat.group, []).push(id) }
   rosters
