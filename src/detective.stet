@@ -64,11 +64,21 @@ fn forget_stale(edit memories: Map<DownloadId, Memory>, downloads: Downloads, no
 }
 
 pub type Detective {
-  trials: List<Trial> = [],
-  pauses: List<Pause> = [],  // those of the open trials and the recent ones
+  trials: Map<DownloadId, Trial> = Map(),  // by the download that each pauses
+  pauses: List<Pause> = [],                // those of the open trials and the recent ones
   schedules: Map<GroupId, Schedule> = Map(),
   split_from: Map<DownloadId, Memory> = Map(),  // a member of the other side
   pacesetters: Map<DownloadId, Memory> = Map(),
+}
+  claim every id, trial in @trials { trial.pause.paused == id }
+
+pub spec fn Detective.pause_of(self, id: DownloadId) -> Pause? { @trials.get(id)?.pause }
+
+// Whether each pause is just as it was planned, or else is still to come.
+spec fn Detective.extends_no_pause(self, was: Detective, now: Duration) -> Bool {
+  every id, trial in @trials {
+    was.pause_of(id) == trial.pause or trial.pause.phase(now) is :filling
+  }
 }
 
 pub fn Detective.new() -> Detective { Detective {} }
@@ -76,7 +86,7 @@ pub fn Detective.new() -> Detective { Detective {} }
 // The phase of the trial that each suspect is in.
 pub fn Detective.phases(self, now: Duration) -> Map<DownloadId, Phase> {
   var phases = Map<DownloadId, Phase>()
-  for trial in @trials {
+  for _, trial in @trials {
     for id in trial.suspects { phases[id] = trial.pause.phase(now) }
   }
 
@@ -85,9 +95,11 @@ pub fn Detective.phases(self, now: Duration) -> Map<DownloadId, Phase> {
 
 // The downloads that are to be sent nothing for now.
 pub fn Detective.paused(self, now: Duration) -> Set<DownloadId> {
-  Set.of(
-    @trials.filter(trial => trial.pause.phase(now) is :pausing).map(trial => trial.pause.paused)
-  )
+  claim every id in result {
+    @pause_of(id) is some(planned) and planned.phase(now) is :pausing
+  }
+
+  Set.of(@trials.keys().filter(id => @trials[id].pause.phase(now) is :pausing))
 }
 
 // The rate of the fastest download that these are suspected of sharing a queue with, or else 0.
@@ -98,9 +110,11 @@ pub fn Detective.pacesetter_rate(self, members: [DownloadId], downloads: Downloa
 
 // Notes the time between two of the server's turns. A long gap is like a pause of every download.
 pub fn Detective.note_gap(edit self, from: Duration, to: Duration) {
+  claim every id: DownloadId { @pause_of(id) == (old self).pause_of(id) }
+
   lost = to - from - allowance.max_burst
   if lost <= 0s { return }
-  for edit trial in @trials {
+  for _, edit trial in @trials {
     if trial.pause.phase(from).is_held() or trial.pause.phase(to).is_held() {
       trial.stalled += lost
     }
@@ -120,20 +134,22 @@ pub fn Detective.review(
   edit rng: Rng,
   now: Duration,
 ) -> List<Verdict> {
+  claim @extends_no_pause(old self, now)
   claim is_sound_regrouping(old groups, groups, downloads, now)
 
-  @trials.retain(trial => downloads.has(trial.pause.paused))
+  @trials.retain((paused, _) => downloads.has(paused))
   @pauses.retain(
     each => downloads.has(each.paused) and trace.slot_at(now) < each.end() + pause.weighed_slots
   )
-  for edit trial in @trials { trial.suspects.retain(id => downloads.has(id)) }
+  for _, edit trial in @trials { trial.suspects.retain(id => downloads.has(id)) }
   forget_stale(edit @split_from, downloads, now)
   forget_stale(edit @pacesetters, downloads, now)
 
   var verdicts = List<Verdict>()
-  for trial in @trials.filter(each => each.pause.phase(now) is :over) {
+  for _, trial in @trials {
     invariant is_sound_regrouping(old groups, groups, downloads, now)
 
+    if trial.pause.phase(now) is not :over { continue }
     verdict = @judge(trial, downloads, groups)
     regroup(verdict, edit groups, now)
     verdicts.push(verdict)
@@ -145,7 +161,7 @@ pub fn Detective.review(
     }
   }
 
-  @trials.retain(trial => trial.pause.phase(now) is not :over)
+  @trials.retain((_, trial) => trial.pause.phase(now) is not :over)
   @split_groups(downloads, edit groups, now)
   @part_strays(downloads, edit groups, now)
   @open_trials(downloads, groups, edit rng, now)
@@ -296,6 +312,8 @@ fn Detective.open_trials(
   edit rng: Rng,
   now: Duration,
 ) {
+  claim @extends_no_pause(old self, now)
+
   @schedules.retain((id, _) => groups.by_id.has(id))
   on_trial = @phases(now)
   var profiles = groups.rosters().map((id, members) => Profile {
@@ -333,7 +351,7 @@ fn Detective.open_trials(
     trial = plan_trial(suspects, downloads, edit rng, now)
     @note_pacesetter(trial, downloads, now)
     @pauses.push(trial.pause)
-    @trials.push(trial)
+    @trials[trial.pause.paused] = trial
   }
 }
 

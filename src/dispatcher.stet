@@ -49,6 +49,16 @@ pub type Dispatcher {
     }
   }
 
+  // The next steering is due by the end of each pause, and nothing else pauses a download.
+  claim every id in @paused {
+    @detective.pause_of(id) is some(planned) and @steer_at.micros() <= planned.resumes_at()
+  }
+  claim every method except [adjust] {
+    identical(@paused, old @paused)
+      and identical(@detective, old @detective)
+      and @steer_at == old @steer_at
+  }
+
   // New evidence comes from the traces of the two downloads that it names.
   claim every method { @groups.took_evidence_from(old @groups, old @downloads) }
 
@@ -128,6 +138,10 @@ spec fn Dispatcher.allows_enough(self, id: GroupId) -> Bool {
   }
 }
 
+spec fn Dispatcher.resumes_at(self, id: DownloadId) -> Int {
+  if @detective.pause_of(id) is some(planned) { planned.resumes_at() } else { 0 }
+}
+
 // Brings the groups and their allowances up to date with what has been measured. Call it at every
 // turn. Returns the verdicts of the trials that have just ended.
 pub fn Dispatcher.adjust(edit self, now: Duration) -> List<Verdict> {
@@ -141,6 +155,16 @@ pub fn Dispatcher.adjust(edit self, now: Duration) -> List<Verdict> {
     @steer_at == old @steer_at
       and identical(@groups, old @groups)
       and identical(@paused, old @paused)
+  }
+
+  // A pause ends within 1.6 seconds. Its end is fixed when it begins, and no turn finds it overdue.
+  claim every id in @paused { now.micros() < @resumes_at(id) }
+  claim every id in @paused {
+    if (old @paused).has(id) {
+      @resumes_at(id) == (old self).resumes_at(id)
+    } else {
+      @resumes_at(id) <= max(now, 0s).micros() + 1_600_000
+    }
   }
 
   @detective.note_gap(@last_turn, now)

@@ -22,6 +22,10 @@ const min_fall = 4000
 
 // The slots in which a download is sent nothing.
 pub type Pause { pub readonly paused: DownloadId, from: Int, until: Int }
+  claim @until - @from <= max_paused_slots
+
+// In microseconds from the server's start.
+pub spec fn Pause.resumes_at(self) -> Int { @until * trace.slot_length.micros() }
 
 pub type Phase = filling | holding | pausing | settling | over
 
