@@ -33,12 +33,12 @@ pub type Dispatcher {
   claim every method except [acknowledge, end] { owes_the_same(old @downloads, @downloads) }
 
   // A group earns only as time passes, and what it has been charged is never written off.
-  claim every method except [start, adjust, dispatch] {
+  claim every method except [start, adjust, dispatch, dispatch_group] {
     every id, group in @groups.by_id {
       (old @groups).by_id.get(id) is some(before) and identical(group.allowance, before.allowance)
     }
   }
-  claim every method except [dispatch] { @groups.kept_charges(old @groups) }
+  claim every method except [dispatch, dispatch_group] { @groups.kept_charges(old @groups) }
 
   // Only `adjust` changes a rate.
   claim every method except [adjust] {
@@ -228,6 +228,10 @@ fn Dispatcher.readings(self, members: [DownloadId]) -> List<Reading> {
   steering.still_heard(unpaused.map(id => @downloads[id].meter.reading))
 }
 
+spec fn Dispatcher.is_waiting(self, id: DownloadId, now: Duration) -> Bool {
+  not @paused.has(id) and @downloads.get(id) is some(download) and download.is_ready(now)
+}
+
 // Returns the blocks to send now, and charges each to its download's group.
 pub fn Dispatcher.dispatch(edit self, now: Duration) -> List<Parcel> {
   claim owes_the_same(old @downloads, @downloads)
@@ -237,20 +241,66 @@ pub fn Dispatcher.dispatch(edit self, now: Duration) -> List<Parcel> {
       == (old @groups).charged(group) + result.count(parcel => @groups.includes(group, parcel.to))
   }
 
+  // A download that's ready for a block waits only if it's paused, or its group's credit is spent.
+  claim every id, _ in @downloads { not (@is_waiting(id, now) and @groups.can_afford(id)) }
+
   var parcels = List<Parcel>()
   @groups.earn(now)
-  for group, members in @groups.rosters() {
-    var passes = 0  // how many members in a row had nothing to send
-    while passes < members.size and @groups.next_in_turn(group, members) is some(id) {
-      if not @paused.has(id) and @downloads[id].send_next(now) is some(block) {
-        @groups.charge(id)
-        parcels.push(Parcel { to: id, block })
-        passes = 0
-      } else {
-        passes += 1
-      }
+  rosters = @groups.rosters()
+  for group, members in rosters {
+    invariant @groups.earned_only_by_time(old @groups, now)
+    invariant every id, seat in @groups.seats {
+      _rest.has(seat.group) or not (@is_waiting(id, now) and @groups.has_credit(seat.group))
     }
+
+    @dispatch_group(group, members, edit parcels, now)
   }
 
   parcels
+}
+
+fn Dispatcher.dispatch_group(
+  edit self,
+  group: GroupId,
+  members: [DownloadId],
+  edit parcels: List<Parcel>,
+  now: Duration,
+) {
+  proved require every id in members { @groups.includes(group, id) }
+  claim if @groups.has_credit(group) {
+    every id in members { not @is_waiting(id, now) }
+  }
+
+  claim every id: DownloadId {
+    members.has(id) or identical(@downloads.get(id), (old @downloads).get(id))
+  }
+
+  claim @groups.spent_only_from(group, old @groups)
+  claim every id: GroupId {
+    @groups.charged(id) - (old @groups).charged(id)
+      == parcels.count(parcel => @groups.includes(id, parcel.to))
+        - (old parcels).count(parcel => @groups.includes(id, parcel.to))
+  }
+
+  var passes = 0  // how many members in a row had nothing to send
+  while passes < members.size and @groups.next_in_turn(group, members) is some(id) {
+    invariant @groups.spent_only_from(group, old @groups)
+    invariant passes == 0 or @groups.turn(group) < members.size
+    invariant every at, member in members {
+      if turns_ago(at, @groups.turn(group), members.size) < passes { not @is_waiting(member, now) }
+    }
+
+    if not @paused.has(id) and @downloads[id].send_next(now) is some(block) {
+      @groups.charge(id)
+      parcels.push(Parcel { to: id, block })
+      passes = 0
+    } else {
+      passes += 1
+    }
+  }
+}
+
+// How long ago the member at `at` had its turn, if the one at `latest` had the last.
+spec fn turns_ago(at: Int, latest: Int, members: Int) -> Int {
+  if at <= latest { latest - at } else { latest - at + members }
 }

@@ -55,8 +55,12 @@ pub fn Download.set_limit(edit self, rate: Rate?, now: Duration) {
   })
 }
 
-spec fn Download.wants_a_block(self, now: Duration) -> Bool {
-  @silence(now) <= @timeout() and @ledger.next_block(now - @timeout()) is not none
+// Whether its caller is answering, its limit allows a block, and it has one that's new or overdue.
+pub spec fn Download.is_ready(self, now: Duration) -> Bool {
+  opaque
+  @may_send_by(now)
+    and @silence(now) <= @timeout()
+    and @ledger.next_block(now - @timeout()) is not none
 }
 
 // Returns the block to send now, if there is one, and records that it was sent.
@@ -71,7 +75,7 @@ pub fn Download.send_next(edit self, now: Duration) -> Size? {
   }
 
   // A caller that answers is sent any block that's new or overdue, as soon as its limit allows.
-  claim if (old self).may_send_by(now) and (old self).wants_a_block(now) { result is not none }
+  claim if result is none { not (old self).is_ready(now) and not @is_ready(now) }
   claim every time: Duration {
     if result is none and (old self).may_send_by(time) { @may_send_by(time) }
   }

@@ -104,6 +104,7 @@ pub spec fn Groups.members(self, group: GroupId) -> [DownloadId] {
 // The members of each group.
 pub fn Groups.rosters(self) -> Map<GroupId, List<DownloadId>> {
   claim every group: GroupId { (result.get(group) else []) == @members(group) }
+  claim every id, seat in @seats { result.get(seat.group) is some(members) and members.has(id) }
 
   var rosters = Map<GroupId, List<DownloadId>>()
   for id, seat in @seats { rosters.get_or_insert(seat.group, []).push(id) }
@@ -179,8 +180,22 @@ pub fn Groups.can_afford(self, id: DownloadId) -> Bool {
   @by_id[@seats[id].group].allowance.covers_a_block()
 }
 
+// Whether no other group has changed at all, and this one has earned nothing.
+pub spec fn Groups.spent_only_from(self, id: GroupId, was: Groups) -> Bool {
+  (every other: GroupId {
+    other == id or identical(@by_id.get(other), was.by_id.get(other))
+  })
+    and if @by_id.get(id) is some(group) {
+      was.by_id.get(id) is some(before)
+        and group.allowance.account.earned == before.allowance.account.earned
+        and group.allowance.rate == before.allowance.rate
+        and group.allowance.as_of == before.allowance.as_of
+    }
+}
+
 pub fn Groups.charge(edit self, id: DownloadId) {
   require @can_afford(id)
+  claim @spent_only_from(@seats[id].group, old self)
   claim every group: GroupId {
     @charged(group) == (old self).charged(group) + if group == @seats[id].group { 1 } else { 0 }
   }
@@ -188,9 +203,21 @@ pub fn Groups.charge(edit self, id: DownloadId) {
   @by_id[@seats[id].group].allowance.charge_a_block()
 }
 
+pub spec fn Groups.has_credit(self, id: GroupId) -> Bool {
+  @by_id.get(id) is some(group) and group.allowance.covers_a_block()
+}
+
+// The position of the member that had the last turn.
+pub spec fn Groups.turn(self, id: GroupId) -> Int { @by_id.get(id)?.turns else 0 }
+
 // The members take turns, so that they share the allowance equally. Returns none if it's used up.
 pub fn Groups.next_in_turn(edit self, id: GroupId, members: [DownloadId]) -> DownloadId? {
   claim every each: GroupId { @charged(each) == (old self).charged(each) }
+  claim @spent_only_from(id, old self)
+  claim (result is not none) == (members.size > 0 and @has_credit(id))
+  claim if result is some(member) {
+    @turn(id) == ((old self).turn(id) + 1) % members.size and member == members[@turn(id)]
+  }
 
   edit group = @by_id[id]
   if members.is_empty() or not group.allowance.covers_a_block() { return none }
