@@ -12,9 +12,15 @@ const digest_step = 1 << 20
 const digest_lifetime = 5m
 const max_unread_editions = 256
 
+// A failed digest is remembered for long enough that the callers who are waiting for it are told.
+const failure_lifetime = 5s
+
 pub type EditionId = distinct Int
 
-type Digest = partial(hash: Sha256, done: Size) | whole(offer: Offer, expires: Duration)
+type Digest =
+  | partial(hash: Sha256, done: Size)
+  | whole(offer: Offer, expires: Duration)
+  | failed(expires: Duration)
 
 type Edition { file: io.File, stat: system.Stat, digest: Digest, readers: Int = 0 }
 
@@ -43,8 +49,11 @@ pub fn Catalog.look_up(edit self, name: Str, now: Duration) -> (EditionId, Offer
     @edition(id).digest_more(now) catch e { fail refusal_for(e) }
   }
 
-  :whole(offer, _) = @edition(id).digest else return none
-  (id, offer)
+  match @edition(id).digest {
+    :partial(_, _) => none
+    :whole(offer, _) => (id, offer)
+    :failed(_) => fail :unreadable
+  }
 }
 
 // An edition stays open from this call until the matching `stop_reading`.
@@ -68,7 +77,7 @@ pub fn Catalog.maintain(edit self, now: Duration) {
   id = unfinished.min_by(each => @edition(each).stat.size) else return
   @edition(id).digest_more(now) catch e {
     Log.line("couldn't work out a digest: {e}")
-    _ = @editions.swap_remove(id)
+    @edition(id).digest = :failed(now + failure_lifetime)
   }
 }
 
@@ -96,7 +105,10 @@ fn Catalog.add(edit self, take edition: Edition) -> EditionId {
 }
 
 fn Edition.has_expired(self, now: Duration) -> Bool {
-  @digest is :whole(_, expires) and now >= expires
+  match @digest {
+    :partial(_, _) => false
+    :whole(_, expires) | :failed(expires) => now >= expires
+  }
 }
 
 // Returns `size` bytes, or as many as the file had left when it was opened.

@@ -20,6 +20,19 @@ test "a large file's digest takes several steps" {
     and offer == Offer { size: contents.size, digest: sha256.sha256(contents) }
 }
 
+test "a large file that can't be read is refused, and not prepared for ever" {
+  var catalog = catalog_with("large", "brochure".repeat(300_000))
+  expect catalog.look_up("large", 0s) is none
+  Disk.read_at.answer_next(:failed(:denied))
+  catalog.maintain(0s)
+  expect catalog.look_up("large", 500ms) fails :unreadable
+
+  // The fault may have passed, so it's tried again later.
+  expect catalog.look_up("large", 5s) is none
+  for _ in 0..3 { catalog.maintain(5s) }
+  expect catalog.look_up("large", 5s) is not none
+}
+
 test "a reader keeps its edition when the file is replaced" {
   var catalog = catalog_with("spain", "summer")
   (first, _) = catalog.look_up("spain", 0s) else panic("a small file is ready at once")
