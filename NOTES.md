@@ -4,6 +4,9 @@
 - Must rule 7 hold on a crowded line whose queue holds under about 100 ms? It doesn't fully today
   (see Limits in README.md). There a download can't tell overflow from a noisy line, and backing off
   further on losses left some downloads with under a block a second, which breaks rule 8.
+- Must it hold on a crowded line that's so slow that its 200 ms queue holds only 3 to 5 blocks? Lines
+  of 160 to 256 kbit/s with as many downloads as the rule allows drop 3 to 6% on average, and up to
+  11% in a bad half minute. The tests keep that from getting worse.
 
 ## Rules that must always hold
 1. A group's members together are never sent more than the group's allowance.

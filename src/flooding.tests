@@ -127,8 +127,24 @@ fn Speed.most_downloads(self) -> Int { 500ms / block_time(@kilobits) }
 fn Buffer.on(self, speed: Speed) -> Duration { max(@time, block_time(speed.kilobits) * 3) }
 
 // A queue that holds only a few blocks overflows more often, when several come together.
+// README.md's Limits has the same figures.
 fn Shop.drop_limit(self) -> F64 {
-  if @buffer / block_time(@kilobits) >= 20 { 3.0 } else { 8.0 }
+  blocks = @buffer / block_time(@kilobits)
+  if blocks >= 20 { 3.0 } else if blocks >= 10 { 4.0 } else { 8.0 }
+}
+
+// These lines fall between the speeds that are drawn below, and are the worst that have been found.
+test "a full line whose queue holds only a few blocks drops no more than README.md says" {
+  set_time_limit(120s)
+  (kilobits, mean_limit, limit) =
+    each((160, 7.0, 11.0), (200, 5.0, 11.0), (256, 4.0, 8.0), (500, 1.0, 4.0))
+  shop = Shop { kilobits, downloads: 500ms / block_time(kilobits) }
+  outcomes = List.filled_by(10, seed => survey_minute(none, [shop], seed).shops[0])
+  expect outcomes.sum(outcome => outcome.percent_dropped) / F64(outcomes.size) < mean_limit
+  for outcome in outcomes {
+    expect outcome.percent_dropped < limit
+    expect outcome.percent_used >= 85 and outcome.fewest_blocks >= 45
+  }
 }
 
 type Percent = Int where 0 <= it <= 100
