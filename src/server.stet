@@ -81,6 +81,10 @@ pub fn run(socket: net.Socket, root: Path) {
   claim before Dispatcher.start(_, _, now) { last Server.now returned time and now == time }
   claim before Dispatcher.adjust(_, now) { last Server.now returned time and now == time }
   claim before Dispatcher.dispatch(_, now) { last Server.now returned time and now == time }
+  claim before Dispatcher.acknowledge(_, _, _, now) {
+    last Server.now returned time and now == time
+  }
+
   claim before Dispatcher.finished(_, now) { last Server.now returned time and now == time }
 
   var server = Server {
@@ -156,6 +160,18 @@ fn Server.handle(edit self, peer: net.Peer, datagram: [u8]) {
   // Blocks go only to an address that's known to have asked for them.
   claim before Server.start(_, transfer) {
     transfer.caller.peer == peer and has_shown_its_token(peer)
+  }
+
+  // A caller can acknowledge or end only its own download, and its stamp is passed on unchanged.
+  claim before Dispatcher.acknowledge(_, id, ack, _) {
+    last FromCaller.decode returned (its_ticket, :ack(received))
+      and ack == received
+      and (old @by_caller).get(Caller { peer, ticket: its_ticket }) == id
+  }
+
+  claim before Server.end(_, id) {
+    last FromCaller.decode returned (its_ticket, :goodbye)
+      and (old @by_caller).get(Caller { peer, ticket: its_ticket }) == id
   }
 
   (ticket, message) = FromCaller.decode(datagram) catch _ { return }
