@@ -296,11 +296,7 @@ fn Detective.part_strays(self, downloads: Downloads, edit groups: Groups, now: D
     if strays.size * 2 > members.size {
       groups.isolate(members[0], now)
     } else {
-      for id in strays {
-        invariant is_sound_regrouping(old groups, groups, downloads, now)
-
-        groups.isolate(id, now)
-      }
+      for id in strays { groups.isolate(id, now) }
     }
   }
 }

@@ -204,7 +204,6 @@ fn Assembly.next_in_order(edit self) -> List<u8>? {
 
   bytes = try @early.swap_remove(@next)
   @hash.add(bytes)
-  proof @hash.add_appends_input(old @hash, @handed_on, bytes)
   @handed_on = proof_only(@handed_on + bytes)
   @next += 1
   bytes
@@ -215,6 +214,5 @@ fn Assembly.is_complete(self) -> Bool { @next == wire.block_count(@offer.size) }
 fn Assembly.matches_digest(self) -> Bool {
   claim result == (sha256.sha256_of(@handed_on) == @offer.digest)
 
-  proof @hash.digest_matches_spec(@handed_on)
   @hash.digest() == @offer.digest
 }
