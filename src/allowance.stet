@@ -72,6 +72,9 @@ pub fn Allowance.set_rate(edit self, rate: Rate, now: Duration) {
   claim @account.earned == (old self).earned_by(now)
   claim @account.blocks == old @account.blocks
 
+  // A new rate doesn't take away what has been saved toward the next block.
+  claim @credit >= min(old @credit + @account.earned - old @account.earned, block_cost)
+
   @earn(now)
   @credit = min(@credit, capacity(rate))
   @rate = rate

@@ -6,7 +6,7 @@ import ./groups { GroupId, Groups }
 import ./meter { Reading }
 import ./pause { Phase }
 import ./steering
-import ./wire { Ack, Stamp }
+import ./wire { Ack }
 
 const steering_interval = 100ms
 
@@ -243,12 +243,14 @@ pub fn Dispatcher.dispatch(edit self, now: Duration) -> List<Parcel> {
 
   // A download that's ready for a block waits only if it's paused, or its group's credit is spent.
   claim every id, _ in @downloads { not (@is_waiting(id, now) and @groups.can_afford(id)) }
+  claim every _, group in @groups.by_id { group.allowance.as_of >= now }
 
   var parcels = List<Parcel>()
   @groups.earn(now)
   rosters = @groups.rosters()
   for group, members in rosters {
     invariant @groups.earned_only_by_time(old @groups, now)
+    invariant every _, each in @groups.by_id { each.allowance.as_of >= now }
     invariant every id, seat in @groups.seats {
       _rest.has(seat.group) or not (@is_waiting(id, now) and @groups.has_credit(seat.group))
     }
@@ -259,6 +261,7 @@ pub fn Dispatcher.dispatch(edit self, now: Duration) -> List<Parcel> {
   parcels
 }
 
+// Offers the members a block in turn, until the credit is spent or none of them takes one.
 fn Dispatcher.dispatch_group(
   edit self,
   group: GroupId,

@@ -42,6 +42,7 @@ pub fn Download.new(block_count: Size, now: Duration) -> Download {
 pub fn Download.set_limit(edit self, rate: Rate?, now: Duration) {
   proved require if rate is some(each) { each >= wire.max_datagram_size }
   claim identical(self, Download { ..old self, limit: @limit })
+  claim @limit?.rate == rate
 
   // However often a limit is changed, the next block isn't put off.
   claim every time: Duration {

@@ -118,12 +118,14 @@ pub fn Groups.wander(edit self, id: GroupId, edit rng: Rng, now: Duration) -> Wa
 }
 
 pub fn Groups.set_rate(edit self, id: GroupId, rate: Rate, now: Duration) {
+  claim @by_id[id].allowance.rate == rate
   claim @carries_on_from(old self, now)
 
   @by_id[id].allowance.set_rate(rate, now)
 }
 
 pub fn Groups.earn(edit self, now: Duration) {
+  claim every _, group in @by_id { group.allowance.as_of >= now }
   claim @carries_on_from(old self, now)
   claim every id: GroupId { @charged(id) == (old self).charged(id) }
 
