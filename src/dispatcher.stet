@@ -181,6 +181,11 @@ pub fn Dispatcher.adjust(edit self, now: Duration) -> List<Verdict> {
 
     rate = @steer(group, members, phases.get(members[0]), now)
     sending = members.count(id => not @paused.has(id))
+
+    // No member is left out of the count.
+    prove members == @groups.members(group)
+    prove sending == @groups.members(group).count(member => not @paused.has(member))
+
     @groups.set_rate(group, steering.within_limits(rate, sending), now)
   }
 

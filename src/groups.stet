@@ -119,6 +119,10 @@ pub fn Groups.wander(edit self, id: GroupId, edit rng: Rng, now: Duration) -> Wa
 
 pub fn Groups.set_rate(edit self, id: GroupId, rate: Rate, now: Duration) {
   claim @by_id[id].allowance.rate == rate
+  claim every other: GroupId {
+    other == id or identical(@by_id.get(other), (old @by_id).get(other))
+  }
+
   claim @carries_on_from(old self, now)
 
   @by_id[id].allowance.set_rate(rate, now)
