@@ -37,7 +37,12 @@ fn Caller.endpoint(self) -> addr.Endpoint {
   @peer.endpoint() else panic("a UDP sender has an address")
 }
 
-fn Caller.address(self) -> Text { "{@endpoint()}" }
+fn Caller.address(self) -> Text {
+  // It's asked of any sender at all, to check the token.
+  claim never panics
+
+  "{@endpoint()}"
+}
 
 // What the socket's side knows of a download.
 data Transfer { caller: Caller, name: Text, edition: EditionId, offer: Offer }

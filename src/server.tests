@@ -25,3 +25,31 @@ test "a request that claims to come from [::]:0 is ignored" {
   server.handle(net.fake_sender([0; 16], 0), FromCaller.request(Token(0), "note").encode(ticket))
   expect Udp.reply never called
 }
+
+type Host = unspecified_v4 | unspecified_v6 | v4([u8; 4]) | v6([u8; 16])
+
+fn Host.at(self, number: u16) -> net.Peer {
+  match self {
+    :unspecified_v4 => net.fake_sender([0; 4], number)
+    :unspecified_v6 => net.fake_sender([0; 16], number)
+    :v4(bytes) => net.fake_sender(bytes, number)
+    :v6(bytes) => net.fake_sender(bytes, number)
+  }
+}
+
+test "whoever it claims to come from, a forged datagram starts nothing and stops nothing" (
+  forgeries: List<(Host, u16, FromCaller)>,
+) {
+  socket = net.listen_udp("::", 8090)
+  var server = server_on(socket)
+  token = server.issuer.issue("10.0.0.1:500", 0s)
+  server.handle(Host.v4([10, 0, 0, 1]).at(500), FromCaller.request(token, "note").encode(ticket))
+  before = server.transfers
+  expect before.size == 1
+
+  for (host, number, message) in forgeries {
+    server.handle(host.at(number), message.encode(Ticket(78)))
+  }
+
+  expect server.transfers == before
+}
