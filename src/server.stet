@@ -31,17 +31,20 @@ SocketFailed is Shown {
 }
 
 // The ticket alone isn't enough to tell downloads apart, since callers choose it.
-data Caller { peer: net.Peer, ticket: Ticket }
+data Caller { peer: net.Peer, endpoint: addr.Endpoint, ticket: Ticket }
 
-fn Caller.endpoint(self) -> addr.Endpoint {
-  @peer.endpoint() else panic("a UDP sender has an address")
+// Returns none for a sender with no address, which is what a forged [::]:0 looks like.
+fn Caller.new(peer: net.Peer, ticket: Ticket) -> Caller? {
+  claim never panics
+
+  Caller { peer, endpoint: try peer.endpoint(), ticket }
 }
 
 fn Caller.address(self) -> Text {
   // It's asked of any sender at all, to check the token.
   claim never panics
 
-  "{@endpoint()}"
+  "{@endpoint}"
 }
 
 // What the socket's side knows of a download.
@@ -150,7 +153,8 @@ spec fn has_shown_its_token(peer: net.Peer) -> Bool {
   last FromCaller.decode returned (ticket, :request(shown, _))
     and last Issuer.accepts(_, token, address, _) returned true
     and token == shown
-    and address == Caller { peer, ticket }.address()
+    and Caller(peer, ticket) is some(caller)
+    and address == caller.address()
 }
 
 fn Server.handle(edit self, peer: net.Peer, datagram: [u8]) {
@@ -171,16 +175,18 @@ fn Server.handle(edit self, peer: net.Peer, datagram: [u8]) {
   claim before Dispatcher.acknowledge(_, id, ack, _) {
     last FromCaller.decode returned (its_ticket, :ack(received))
       and ack == received
-      and (old @by_caller).get(Caller { peer, ticket: its_ticket }) == id
+      and Caller(peer, its_ticket) is some(sender)
+      and (old @by_caller).get(sender) == id
   }
 
   claim before Server.end(_, id) {
     last FromCaller.decode returned (its_ticket, :goodbye)
-      and (old @by_caller).get(Caller { peer, ticket: its_ticket }) == id
+      and Caller(peer, its_ticket) is some(sender)
+      and (old @by_caller).get(sender) == id
   }
 
   (ticket, message) = FromCaller.decode(datagram) catch _ { return }
-  caller = Caller { peer, ticket }
+  caller = Caller(peer, ticket) else return
   match message {
     :request(token, name) => @reply(caller, @answer(caller, token, name))
     :ack(ack) => @dispatcher.acknowledge(@by_caller.get(caller) else return, ack, @now())
@@ -205,7 +211,7 @@ fn Server.answer(edit self, caller: Caller, token: Token, name: Str) -> FromServ
 }
 
 fn Server.has_room_for(self, caller: Caller) -> Bool {
-  neighbors = @by_caller.count((other, _) => other.endpoint().address == caller.endpoint().address)
+  neighbors = @by_caller.count((other, _) => other.endpoint.address == caller.endpoint.address)
   @by_caller.size < max_downloads and neighbors < max_downloads_per_address
 }
 
