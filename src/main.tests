@@ -223,6 +223,16 @@ test "a file that's overwritten or cut short during its download isn't saved" {
   })
 }
 
+test "a file that's still being copied into the folder isn't saved as if it were whole" {
+  with_server(() => {
+    fetched = fetch_during(() => {
+      main_host().edit_disk(disk => disk.files["files/long"].extend("the other half"))
+    })
+
+    expect fetched.exit_code == 1 and host("ann").read_file("copy") is none
+  })
+}
+
 test "whatever fails, callers that fetch at once get the whole file or none of it" {
   with_server(() => {
     machines = ["ann", "bo"]
