@@ -62,6 +62,15 @@ pub fn Catalog.start_reading(edit self, id: EditionId) { @edition(id).readers +=
 pub fn Catalog.stop_reading(edit self, id: EditionId) { @edition(id).readers -= 1 }
 
 pub fn Catalog.read_block(self, id: EditionId, number: Size) -> List<u8> fails io.Error {
+  // Once the block had been read, the file still had the size and time that it was opened with.
+  claim if succeeds {
+    after io.File.read_exact returned _ {
+      last io.File.stat returned seen
+        and seen.size == @edition(id).stat.size
+        and seen.modified == @edition(id).stat.modified
+    }
+  }
+
   @edition(id).read(number * wire.block_size, wire.block_size)
 }
 

@@ -1,4 +1,5 @@
 import system { FakeDisk }
+import tasks
 
 with Fs, Disk, FileInfo, FileControl = FakeDisk.new()
 
@@ -57,4 +58,35 @@ test "files that nobody is reading don't pile up" {
   }
 
   expect catalog.editions.size == max_unread_editions
+}
+
+// Some programs cut a file to nothing and then grow it, and others first give it its full size.
+type Copier = grows | fills
+type Written = Size where 1 <= it < 3600
+
+test "no download ends with a half-written file, if the writing goes on while it lasts" (
+  copier: Copier,
+  written: Written,
+  more: Written,
+  turn: u8,
+) {
+  contents = "x".repeat(3600)
+  var catalog = catalog_with("spain", "")
+  file = io.open_to_write("files/spain")
+  if copier is :fills { file.resize(contents.size) }
+  file.write_at(0, contents[..written])
+  (id, offer) = catalog.look_up("spain", 0s) else panic("a small file is ready at once")
+
+  var received = List<u8>()
+  blocks = wire.block_count(offer.size)
+  for block in 0..blocks {
+    if block == Int(turn) % blocks {
+      _ = tasks.sleep(10ms)
+      file.write_at(written, contents[written..].first_bytes(more))
+    }
+
+    received += catalog.read_block(id, block) catch _ { return }
+  }
+
+  expect sha256.sha256(received) != offer.digest
 }
