@@ -51,7 +51,7 @@
 - Each side gives up after 30 seconds of silence. Within that time, `fetch` outlasts a restart of the
   server, which sends the file again from the start. A later `fetch` doesn't resume an earlier one.
 - To publish a new edition, rename it over the old one, and downloads in progress finish with the
-  old one. If a file is overwritten in place, they fail and save nothing.
+  old one. If a file is written in place, or even touched, they fail and save nothing.
 - If a read fails while a file's digest is being worked out, the file is refused as unreadable for up to
   five seconds, and then tried again for the next caller.
 - A file's name may have subfolders, and up to 1,200 bytes. A link that leads out of the served folder

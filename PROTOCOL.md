@@ -13,7 +13,7 @@ datagram that's damaged or malformed is ignored.
 | server | `p` | preparing | none |
 | server | `o` | offer | the file's size (8), its SHA-256 (32) |
 | server | `b` | block | number (8), stamp (4), bytes (1,200, or fewer in the last block) |
-| server | `r` | refusal | code (1): 1 for no such file, 2 for unreadable, 3 for busy |
+| server | `r` | refusal | code (1): 1 for no such file, 2 for unreadable or changed, 3 for busy |
 
 A stamp is a steady clock's reading in microseconds, modulo 2^32. It may start anywhere.
 

@@ -61,6 +61,8 @@ pub fn Catalog.start_reading(edit self, id: EditionId) { @edition(id).readers +=
 
 pub fn Catalog.stop_reading(edit self, id: EditionId) { @edition(id).readers -= 1 }
 
+// Fails if the file has changed. The digest can't be relied on to show that, since it may be the
+// digest of a file that was only half written.
 pub fn Catalog.read_block(self, id: EditionId, number: Size) -> List<u8> fails io.Error {
   // Once the block had been read, the file still had the size and time that it was opened with.
   claim if succeeds {
@@ -71,7 +73,14 @@ pub fn Catalog.read_block(self, id: EditionId, number: Size) -> List<u8> fails i
     }
   }
 
-  @edition(id).read(number * wire.block_size, wire.block_size)
+  edition = @edition(id)
+  bytes = edition.read(number * wire.block_size, wire.block_size)
+  latest = edition.file.stat()
+  if latest.size != edition.stat.size or latest.modified != edition.stat.modified {
+    fail edition.file.error(:changed)
+  }
+
+  bytes
 }
 
 pub fn Catalog.is_preparing(self) -> Bool {

@@ -85,7 +85,7 @@ test "no download ends with a half-written file, if the writing goes on while it
       file.write_at(written, contents[written..].first_bytes(more))
     }
 
-    received += catalog.read_block(id, block) catch _ { return }
+    received += catalog.read_block(id, block) catch _ { break }
   }
 
   expect sha256.sha256(received) != offer.digest

@@ -27,7 +27,7 @@ pub data Ack { block: Size, sent: Stamp, received: Stamp }
 
 pub table Refusal | code: u8 | message: LogLine {
   not_found       | 1        | "there's no such file"
-  unreadable      | 2        | "the server couldn't read the file"
+  unreadable      | 2        | "the server couldn't read the file, or it has changed"
   busy            | 3        | "the server is busy"
 }
 
