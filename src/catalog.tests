@@ -90,3 +90,12 @@ test "no download ends with a half-written file, if the writing goes on while it
 
   expect sha256.sha256(received) != offer.digest
 }
+
+test "a large file is offered, though many other files are fetched while its caller waits" {
+  var catalog = catalog_with("large", "brochure".repeat(300_000))
+  for name in 0..300 { io.save("files/{name}", "x") }
+  expect catalog.look_up("large", 0s) is none
+  for name in 0..300 { expect catalog.look_up("{name}", 0s) is not none }
+  for _ in 0..3 { catalog.maintain(0s) }
+  expect catalog.look_up("large", 500ms) is not none
+}
