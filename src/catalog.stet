@@ -5,12 +5,15 @@ import sha256 { Sha256 }
 import system
 import ./wire { Offer, Refusal }
 
-// Digests are worked out a little at a time, so that a large file doesn't hold up the pacing.
-const digest_step = 1 << 20
+// Tests use smaller ones.
+data Limits {
+  // Digests are worked out a little at a time, so that a large file doesn't hold up the pacing.
+  digest_step: Size = 1 << 20,
+  max_unread: Size = 256,
+}
 
 // A file can change without its size or time changing, so a digest isn't trusted for ever.
 const digest_lifetime = 5m
-const max_unread_editions = 256
 
 // A failed digest is remembered for long enough that the callers who are waiting for it are told.
 const failure_lifetime = 5s
@@ -26,6 +29,7 @@ type Edition { file: io.File, stat: system.Stat, digest: Digest, readers: Int = 
 
 pub type Catalog {
   pub readonly root: Path,
+  limits: Limits = Limits {},
   editions: Map<EditionId, Edition> = Map(),
   opened: Int = 0,
 }
@@ -45,8 +49,8 @@ pub fn Catalog.look_up(edit self, name: Str, now: Duration) -> (EditionId, Offer
   if stat.kind is not :file { fail :not_found }
 
   id = @find(stat, now) else @add(Edition { file, stat, digest: :partial(Sha256(), 0) })
-  if stat.size <= digest_step {
-    @edition(id).digest_more(now) catch e { fail refusal_for(e) }
+  if stat.size <= @limits.digest_step {
+    @edition(id).digest_more(@limits.digest_step, now) catch e { fail refusal_for(e) }
   }
 
   match @edition(id).digest {
@@ -93,7 +97,7 @@ pub fn Catalog.maintain(edit self, now: Duration) {
 
   unfinished = @editions.keys().filter(id => @edition(id).digest is :partial(_, _))
   id = unfinished.min_by(each => @edition(each).stat.size) else return
-  @edition(id).digest_more(now) catch e {
+  @edition(id).digest_more(@limits.digest_step, now) catch e {
     Log.line("couldn't work out a digest: {e}")
     @edition(id).digest = :failed(now + failure_lifetime)
   }
@@ -113,7 +117,7 @@ fn Catalog.find(self, stat: system.Stat, now: Duration) -> EditionId? {
 
 fn Catalog.add(edit self, take edition: Edition) -> EditionId {
   unread = @editions.keys().filter(id => @edition(id).readers == 0)
-  if unread.size >= max_unread_editions and unread.min_by(id => Int(id)) is some(oldest) {
+  if unread.size >= @limits.max_unread and unread.min_by(id => Int(id)) is some(oldest) {
     _ = @editions.swap_remove(oldest)
   }
 
@@ -134,10 +138,10 @@ fn Edition.read(self, at: Int, size: Int) -> List<u8> fails io.Error {
   @file.read_exact(at, min(size, @stat.size - at)) else fail @file.error(:changed)
 }
 
-fn Edition.digest_more(edit self, now: Duration) fails io.Error {
+fn Edition.digest_more(edit self, step: Size, now: Duration) fails io.Error {
   :partial(hash_so_far, done) = @digest else return
   var hash = copy hash_so_far
-  bytes = @read(done, digest_step)
+  bytes = @read(done, step)
   hash.add(bytes)
   size = done + bytes.size
   @digest = if size < @stat.size {

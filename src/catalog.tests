@@ -57,7 +57,7 @@ test "files that nobody is reading don't pile up" {
     expect catalog.look_up("{name}", 0s) is not none
   }
 
-  expect catalog.editions.size == max_unread_editions
+  expect catalog.editions.size == 256
 }
 
 // Some programs cut a file to nothing and then grow it, and others first give it its full size.
@@ -98,4 +98,30 @@ test "a large file is offered, though many other files are fetched while its cal
   for name in 0..300 { expect catalog.look_up("{name}", 0s) is not none }
   for _ in 0..3 { catalog.maintain(0s) }
   expect catalog.look_up("large", 500ms) is not none
+}
+
+type FileSize = Size where 1 <= it <= 12
+type FileSizes = List<FileSize> where 1 <= it.size <= 8
+
+// A round is half a second. In each, passers-by ask once for files that nobody has asked for yet.
+test "each caller that keeps asking is offered its file, whatever else is asked for" (
+  wanted: FileSizes,
+  passing: FileSizes,
+) {
+  var catalog = Catalog { root: "files", limits: Limits { digest_step: 1, max_unread: 3 } }
+  for caller, size in wanted { Fs.files["files/{caller}"] = List.filled(size, u8(0)) }
+  var waiting = List.filled_by(wanted.size, caller => caller), round = 0
+  while not waiting.is_empty() {
+    // Between them, they get at least half of the steps.
+    expect round <= wanted.sum()
+    now = 500ms * round
+    waiting.retain(caller => catalog.look_up("{caller}", now) is none)
+    for at, size in passing {
+      Fs.files["files/{round}.{at}"] = List.filled(size, u8(0))
+      _ = catalog.look_up("{round}.{at}", now)
+    }
+
+    for _ in 0..2 { catalog.maintain(now) }
+    round += 1
+  }
 }
