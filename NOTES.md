@@ -54,6 +54,8 @@
   old one. If a file is written in place, or even touched, they fail and save nothing.
 - If a read fails while a file's digest is being worked out, the file is refused as unreadable for up to
   five seconds, and then tried again for the next caller.
+- Callers may be waiting for the digests of 2,048 files over 1 MiB. Those who ask for another such file
+  are told that the server is busy.
 - A file's name may have subfolders, and up to 1,200 bytes. A link that leads out of the served folder
   is refused.
 - The desk shows the downloads in progress and the last 50 pauses. The server saves nothing.

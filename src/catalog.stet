@@ -9,7 +9,8 @@ import ./wire { Offer, Refusal }
 data Limits {
   // Digests are worked out a little at a time, so that a large file doesn't hold up the pacing.
   digest_step: Size = 1 << 20,
-  max_unread: Size = 256,
+  max_unread: Size = 256,    // not counting those that are awaited
+  max_awaited: Size = 2048,  // one for each download that the server takes
 }
 
 // A file can change without its size or time changing, so a digest isn't trusted for ever.
@@ -18,6 +19,9 @@ const digest_lifetime = 5m
 // A failed digest is remembered for long enough that the callers who are waiting for it are told.
 const failure_lifetime = 5s
 
+// A caller that's waiting for a digest asks again well within this time.
+const wait_lifetime = 5s
+
 pub type EditionId = distinct Int
 
 type Digest =
@@ -25,13 +29,20 @@ type Digest =
   | whole(offer: Offer, expires: Duration)
   | failed(expires: Duration)
 
-type Edition { file: io.File, stat: system.Stat, digest: Digest, readers: Int = 0 }
+type Edition {
+  file: io.File,
+  stat: system.Stat,
+  digest: Digest,
+  readers: Int = 0,
+  awaited_until: Duration = 0s,
+}
 
 pub type Catalog {
   pub readonly root: Path,
   limits: Limits = Limits {},
   editions: Map<EditionId, Edition> = Map(),
   opened: Int = 0,
+  is_turn_of_oldest: Bool = false,
 }
 
 pub fn Catalog.new(root: Path) -> Catalog { Catalog { root } }
@@ -48,13 +59,16 @@ pub fn Catalog.look_up(edit self, name: Str, now: Duration) -> (EditionId, Offer
   stat = file.stat() catch e { fail refusal_for(e) }
   if stat.kind is not :file { fail :not_found }
 
-  id = @find(stat, now) else @add(Edition { file, stat, digest: :partial(Sha256(), 0) })
+  id = @find(stat, now) else @add(Edition { file, stat, digest: :partial(Sha256(), 0) }, now)
   if stat.size <= @limits.digest_step {
     @edition(id).digest_more(@limits.digest_step, now) catch e { fail refusal_for(e) }
   }
 
   match @edition(id).digest {
-    :partial(_, _) => none
+    :partial(_, _) => {
+      @edition(id).awaited_until = now + wait_lifetime
+      none
+    }
     :whole(offer, _) => (id, offer)
     :failed(_) => fail :unreadable
   }
@@ -91,12 +105,17 @@ pub fn Catalog.is_preparing(self) -> Bool {
   @editions.any((_, edition) => edition.digest is :partial(_, _))
 }
 
-// Works on the unfinished digest of the smallest file, and closes the files that nobody needs.
+// Closes the files that nobody needs, and works on one unfinished digest. The smallest file takes
+// turns with the oldest, so that neither small files nor large ones can hold the others up.
 pub fn Catalog.maintain(edit self, now: Duration) {
   @editions.retain((_, edition) => edition.readers > 0 or not edition.has_expired(now))
 
   unfinished = @editions.keys().filter(id => @edition(id).digest is :partial(_, _))
-  id = unfinished.min_by(each => @edition(each).stat.size) else return
+  id = unfinished.min_by(each => {
+    if @is_turn_of_oldest { Int(each) } else { @edition(each).stat.size }
+  }) else return
+
+  @is_turn_of_oldest = not @is_turn_of_oldest
   @edition(id).digest_more(@limits.digest_step, now) catch e {
     Log.line("couldn't work out a digest: {e}")
     @edition(id).digest = :failed(now + failure_lifetime)
@@ -115,8 +134,14 @@ fn Catalog.find(self, stat: system.Stat, now: Duration) -> EditionId? {
   none
 }
 
-fn Catalog.add(edit self, take edition: Edition) -> EditionId {
-  unread = @editions.keys().filter(id => @edition(id).readers == 0)
+fn Catalog.add(edit self, take edition: Edition, now: Duration) -> EditionId fails Refusal {
+  // No room is made at the cost of a caller who's reading or waiting.
+  claim every id, each in old @editions { @editions.has(id) or not each.is_needed(now) }
+
+  awaited = @editions.count((_, each) => each.readers == 0 and each.is_needed(now))
+  if edition.stat.size > @limits.digest_step and awaited >= @limits.max_awaited { fail :busy }
+
+  unread = @editions.keys().filter(id => not @edition(id).is_needed(now))
   if unread.size >= @limits.max_unread and unread.min_by(id => Int(id)) is some(oldest) {
     _ = @editions.swap_remove(oldest)
   }
@@ -125,6 +150,8 @@ fn Catalog.add(edit self, take edition: Edition) -> EditionId {
   @editions[EditionId(@opened)] = edition
   EditionId(@opened)
 }
+
+fn Edition.is_needed(self, now: Duration) -> Bool { @readers > 0 or now < @awaited_until }
 
 fn Edition.has_expired(self, now: Duration) -> Bool {
   match @digest {

@@ -125,3 +125,14 @@ test "each caller that keeps asking is offered its file, whatever else is asked 
     round += 1
   }
 }
+
+test "only so many digests are awaited at once, which doesn't stop files that need no wait" {
+  var catalog = Catalog { root: "files", limits: Limits { digest_step: 1, max_awaited: 2 } }
+  for name in ["one", "two", "three", "s"] { Fs.files["files/{name}"] = name.bytes }
+  expect catalog.look_up("one", 0s) is none and catalog.look_up("two", 0s) is none
+  expect catalog.look_up("three", 1s) fails :busy
+  expect catalog.look_up("one", 1s) is none and catalog.look_up("s", 1s) is not none
+
+  // The second caller has gone.
+  expect catalog.look_up("three", 5s) is none
+}
