@@ -127,6 +127,20 @@ test "a caller that has gone is given up" {
   })
 }
 
+test "a caller that has slept for 25 seconds is sent what it missed, before it would give up" {
+  with_server(() => {
+    write_file("files/long", brochure(15))
+    expect request("ann", "long") is some(:offer(_))
+    acks = List.filled_by(15, _ => next_block("ann").2)
+
+    // The last block is lost, and so are the repeats that come while it sleeps.
+    wait(25s)
+    while listen("ann", 1ms) is not none {}
+    for ack in acks[..14] { _ = exchange("ann", ack.encode(ticket), 1ms) }
+    expect listen("ann", 30s) is some(:block(14, _, _))
+  })
+}
+
 test "only files inside the folder are offered" {
   with_server(() => {
     for name in [
