@@ -81,6 +81,12 @@ pub fn Download.send_next(edit self, now: Duration) -> Size? {
     if result is none and (old self).may_send_by(time) { @may_send_by(time) }
   }
 
+  // Whatever has been measured, a caller that's owed a block isn't left for over 10 seconds without
+  // one. It gives up after 30.
+  claim if now - old @last_sent >= 10s and (old self).may_send_by(now) {
+    result is not none or (old @ledger).next_block(now - 10s) is none
+  }
+
   // A silent caller gets one block for each timeout, and leaves its share to the rest of its group.
   if @silence(now) > @timeout() and now - @last_sent < @timeout() { return none }
 
