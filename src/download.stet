@@ -9,6 +9,9 @@ import ./wire { Ack, Stamp }
 // A caller that acknowledges nothing for this long has gone.
 pub const silence_limit = 30s
 
+// A caller that has been asleep seems very far away, but still needs a few tries within that limit.
+const max_timeout = 10s
+
 pub type DownloadId = distinct Int
 pub type Downloads = Map<DownloadId, Download>
 
@@ -133,7 +136,7 @@ pub fn Download.is_abandoned(self, now: Duration) -> Bool { @silence(now) >= sil
 
 fn Download.silence(self, now: Duration) -> Duration { now - (@waiting_since else now) }
 
-fn Download.timeout(self) -> Duration { @round_trip * 2 + 200ms }
+fn Download.timeout(self) -> Duration { min(@round_trip * 2 + 200ms, max_timeout) }
 
 // Only the private record of the caller's clock differs, and not the ledger, meter, trace or
 // timers.
