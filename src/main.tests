@@ -296,6 +296,16 @@ test "the desk sees a download while it lasts, and nobody else does" {
     }
 
     _ = send("ann", :goodbye)
-    expect desk_user().get("/groups.json").int_at("groups.size") == 0
+    expect count_groups() == 0
+  })
+}
+
+fn count_groups() -> Int { desk_user().get("/groups.json").int_at("groups.size") }
+
+test "a fetch that can't save its file tells the server to stop sending" {
+  with_server(() => {
+    fetched = host("ann").run_command("fetch spain.pdf --from server:8090 --out nowhere/copy")
+    wait(1s)
+    expect fetched.exit_code == 1 and count_groups() == 0
   })
 }
