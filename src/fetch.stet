@@ -34,6 +34,9 @@ pub fn fetch(server: settings.Peer, name: Str, out: Path) -> Offer {
   claim io.save_with.calls.size <= 1
   claim if succeeds { io.save_with(path: out) returned _ }
 
+  // However it ends, the last thing that it says to the server is goodbye.
+  claim Call.send never called or last Call.send(_, message) returned _ and message is :goodbye
+
   :ok(socket) = Udp.connect(server.host, server.port) else fail FetchError.unreachable
   ticket = Ticket(Random.bytes(8).be64(0) else panic("there are eight bytes"))
   var call = Call { socket, ticket, name, started: Clock.monotonic() }
