@@ -40,6 +40,16 @@ pub fn fetch(server: settings.Peer, name: Str, out: Path) -> Offer {
   :ok(socket) = Udp.connect(server.host, server.port) else fail FetchError.unreachable
   ticket = Ticket(Random.bytes(8).be64(0) else panic("there are eight bytes"))
   var call = Call { socket, ticket, name, started: Clock.monotonic() }
+  offer = save_file(edit call, out) catch e {
+    as_cleanup(() => call.send(:goodbye))
+    fail e
+  }
+
+  call.send(:goodbye)
+  offer
+}
+
+fn save_file(edit call: Call, out: Path) -> Offer {
   offer = call.wait_for_offer()
 
   io.save_with(out, add => {
@@ -84,7 +94,6 @@ fn receive_file(edit call: Call, offer: Offer, add: fn([u8]) fails io.Error) {
     }
   }
 
-  call.send(:goodbye)
   if not assembly.matches_digest() { fail FetchError.changed }
 }
 
