@@ -1,6 +1,7 @@
 // These tests run the real main on a simulated network and clock.
 import sha256
 import tasks
+import unix
 import server/scenarios {
   CommandResult, TestClient, anonymous, checkpoint, heal_network, host, kill, main_host, partition,
   start, wait, send_sigterm, udp_connect_to, write_bytes, write_file,
@@ -307,5 +308,20 @@ test "a fetch that can't save its file tells the server to stop sending" {
     fetched = host("ann").run_command("fetch spain.pdf --from server:8090 --out nowhere/copy")
     wait(1s)
     expect fetched.exit_code == 1 and count_groups() == 0
+  })
+}
+
+test "a fetch that's interrupted leaves no part of the file behind, and says goodbye" {
+  with_server(() => {
+    write_file("files/long", brochure(60))
+    host("ann").write_file("copy", "old")
+    fetching = host("ann").start_command("fetch long --from server:8090 --out copy")
+    wait(300ms)
+    (signal, exit_code) = each((unix.SignalKind.int, 130), (:term, 143), (:hup, 129))
+    fetching.signal(signal)
+    expect fetching.wait_for_exit(1s) == exit_code and not fetching.stderr().contains("the server")
+    expect host("ann").edit_disk(disk => disk.files.keys()) == ["copy"]
+    wait(1s)
+    expect host("ann").read_file("copy") == "old" and count_groups() == 0
   })
 }
