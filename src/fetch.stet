@@ -15,7 +15,7 @@ const ask_again_after = 500ms
 // A block that's further ahead than this is dropped, which bounds the memory for early ones.
 const max_blocks_ahead = 32_768
 
-pub type FetchError = unreachable | no_answer | refused(Refusal) | changed
+pub type FetchError = unreachable | no_answer | refused(Refusal) | changed | interrupted
 
 FetchError is Shown {
   fn text(self) -> LogLine {
@@ -24,6 +24,7 @@ FetchError is Shown {
       :no_answer => "the server didn't answer"
       :refused(refusal) => refusal.message
       :changed => "the file doesn't match its digest, so it may have changed on the server"
+      :interrupted => "the download was interrupted"
     }
   }
 }
@@ -147,7 +148,8 @@ fn Call.wait_for_block(edit self, offer: Offer) -> Arrival {
 
 // Repeats the request whenever the server has been quiet.
 fn Call.wait_for_news(edit self) -> News {
-  while @now() < @give_up_at and not tasks.is_canceled() {
+  while @now() < @give_up_at {
+    if tasks.is_canceled() { fail FetchError.interrupted }
     if @now() >= @ask_at {
       @send(:request(@token, @name))
       @ask_at = @now() + ask_again_after

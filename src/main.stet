@@ -4,6 +4,7 @@ import io
 import net
 import serving
 import settings
+import sockets
 import tasks
 import ./desk
 import ./fetch
@@ -35,8 +36,14 @@ fn main() {
   match cli.read<Command>("shareline") {
     :serve(options) => serve(options)
     :fetch(name, options) => {
-      offer = fetch.fetch(options.from, name, options.out.path())
+      // A signal cancels the fetch, which then removes what it has written.
+      (offer, received) = sockets.until_signal(
+        [:int, :term, :hup],
+        5s,
+        () => fetch.fetch(options.from, name, options.out.path()),
+      )
       Console.print("saved {offer.size} bytes with SHA-256 {codec.hex(offer.digest)}")
+      if received is some(signal) { Signals.exit_with_signal(signal) }
     }
   }
 }
