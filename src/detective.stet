@@ -43,6 +43,12 @@ spec fn Verdict.has(self, evidence: Evidence) -> Bool {
   any entry in @findings { entry.1 == :helped(evidence) }
 }
 
+spec fn Verdict.admits(self, id: DownloadId, was: Groups) -> Bool {
+  id == @pause.paused
+    or (any entry in @findings { entry.0 == id and entry.1 is :helped(_) })
+    or (was.seats.get(id) is some(seat) and was.includes(seat.group, @pause.paused))
+}
+
 spec fn Verdict.comes_from(self, downloads: Downloads) -> Bool {
   every entry in @findings {
     if entry.1 is :helped(evidence) { evidence.comes_from(downloads) }
@@ -177,12 +183,23 @@ fn regroup(verdict: Verdict, edit groups: Groups, now: Duration) {
     }
   }
 
+  // The paused download's group takes in only those it helped, and those it was already with.
+  claim every id, seat in groups.seats {
+    if groups.includes(seat.group, verdict.pause.paused) {
+      verdict.admits(id, old groups)
+    } else {
+      (old groups).seats.get(id) == seat
+    }
+  }
+
   paused = verdict.pause.paused
   var members = Map<DownloadId, Evidence>()
   for (id, finding) in verdict.findings {
     invariant every member, evidence in members {
       groups.seats.get(member)?.evidence == evidence or verdict.has(evidence)
     }
+
+    invariant every member, _ in members { verdict.admits(member, groups) }
 
     match finding {
       :helped(evidence) => {

@@ -53,6 +53,11 @@ pub fn Groups.gather(edit self, members: Map<DownloadId, Evidence>, now: Duratio
     seat.evidence == members.get(id) or (old @seats).get(id) == seat
   }
 
+  claim every id, _ in members { @includes(GroupId(@formed), id) }
+  claim every id, seat in @seats {
+    members.has(id) or ((old @seats).get(id) == seat and Int(seat.group) < @formed)
+  }
+
   claim @carries_on_from(old self, now)
 
   group = @form(now)
