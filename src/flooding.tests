@@ -204,3 +204,8 @@ test "no line is kept flooded or left idle behind a full head office" (
 
   expect (survey.head_office_percent_used else 0) >= 90
 }
+
+test "a download isn't starved by a faster one on a line with next to no queue" {
+  shop = Shop { kilobits: 2_000, downloads: 3, buffer: 2ms }
+  expect survey_minute(none, [shop], each(1..=3)).shops[0].fewest_blocks >= 45
+}
