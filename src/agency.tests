@@ -16,6 +16,7 @@ pub data Line {
   distance: Duration = 15ms,  // one way
   loss: F64 = 0.0,            // in each direction
   jitter: Duration = 1ms,     // after the queue, and for each adviser separately
+  is_policed: Bool = false,   // It drops what a queue would, but delays nothing.
   free_at: Duration = 0s,
   reached: Int = 0,  // how many blocks came to it
   dropped: Int = 0,
@@ -30,7 +31,7 @@ fn Line.pass(edit self, time: Duration) -> Duration? {
   }
 
   @free_at = max(@free_at, time) + datagram_size * 8 * 1ms / @kilobits
-  @free_at
+  if @is_policed { time } else { @free_at }
 }
 
 fn Line.percent_used(self, blocks: Int, time: Duration) -> Int {

@@ -2,13 +2,20 @@
 // each other.
 import ./agency { Agency, Line, Outcome, Survey }
 
-data Shop { kilobits: Int, downloads: Int, buffer: Duration = 200ms, distance: Duration = 12ms }
+data Shop {
+  kilobits: Int,
+  downloads: Int,
+  buffer: Duration = 200ms,
+  distance: Duration = 12ms,
+  is_policed: Bool = false,
+}
 
 fn start_agency(head_office_kilobits: Int?, shops: [Shop], seed: Int) -> Agency {
   lines = shops.map(shop => Line {
     kilobits: shop.kilobits,
     buffer: shop.buffer,
     distance: shop.distance,
+    is_policed: shop.is_policed,
   })
 
   var agency = Agency(lines, seed)
@@ -208,4 +215,19 @@ test "no line is kept flooded or left idle behind a full head office" (
 test "a download isn't starved by a faster one on a line with next to no queue" {
   shop = Shop { kilobits: 2_000, downloads: 3, buffer: 2ms }
   expect survey_minute(none, [shop], each(1..=3)).shops[0].fewest_blocks >= 45
+}
+
+type Kilobits = Int where 500 <= it <= 8_000
+type ShortBuffer = Int where 2 <= it <= 100  // in milliseconds
+
+test "no download is starved on a line that drops blocks with little or no delay to warn of it" (
+  kilobits: Kilobits,
+  downloads: Advisers,
+  buffer: ShortBuffer,
+  is_policed: Bool,
+  seed: u16,
+) {
+  set_time_limit(120s)
+  shop = Shop { kilobits, downloads, buffer: buffer * 1ms, is_policed }
+  expect survey_minute(none, [shop], seed).shops[0].fewest_blocks >= 45
 }
