@@ -263,6 +263,9 @@ pub fn Dispatcher.dispatch(edit self, now: Duration) -> List<Parcel> {
     @dispatch_group(group, members, edit parcels, now)
   }
 
+  // The slowest groups go first. On a line with little or no queue, a block that always followed a
+  // faster group's burst would always be dropped.
+  parcels.sort_by(parcel => @groups.rate_for(parcel.to))
   parcels
 }
 

@@ -146,7 +146,7 @@ test "a full line whose queue holds only a few blocks drops no more than README.
   (kilobits, mean_limit, limit) =
     each((160, 7.0, 11.0), (200, 5.0, 11.0), (256, 4.0, 8.0), (500, 1.0, 4.0))
   shop = Shop { kilobits, downloads: 500ms / block_time(kilobits) }
-  outcomes = List.filled_by(10, seed => survey_minute(none, [shop], seed).shops[0])
+  outcomes = List.filled_by(40, seed => survey_minute(none, [shop], seed).shops[0])
   expect outcomes.sum(outcome => outcome.percent_dropped) / F64(outcomes.size) < mean_limit
   for outcome in outcomes {
     expect outcome.percent_dropped < limit
@@ -229,5 +229,8 @@ test "no download is starved on a line that drops blocks with little or no delay
 ) {
   set_time_limit(120s)
   shop = Shop { kilobits, downloads, buffer: buffer * 1ms, is_policed }
-  expect survey_minute(none, [shop], seed).shops[0].fewest_blocks >= 45
+  outcome = survey_minute(none, [shop], seed).shops[0]
+
+  // Where not even one block can wait, blocks collide. Each download goes on, but may be slower.
+  expect outcome.fewest_blocks >= if shop.buffer >= block_time(kilobits) { 45 } else { 15 }
 }

@@ -186,6 +186,8 @@ proof fn changes_add_up(first: Groups, second: Groups, third: Groups, now: Durat
   claim third.carries_on_from(first, now)
 }
 
+pub fn Groups.rate_for(self, id: DownloadId) -> Rate { @by_id[@seats[id].group].allowance.rate }
+
 // Whether the allowance of this download's group covers another block.
 pub fn Groups.can_afford(self, id: DownloadId) -> Bool {
   @by_id[@seats[id].group].allowance.covers_a_block()
