@@ -34,6 +34,15 @@ test "a large file that can't be read is refused, and not prepared for ever" {
   expect catalog.look_up("large", 5s) is not none
 }
 
+test "a small file is offered again as soon as it can be read" {
+  var catalog = catalog_with("spain", "summer")
+  for _ in 0..2 { Disk.read_at.answer_next(:failed(:denied)) }
+  expect catalog.look_up("spain", 0s) fails :unreadable
+  catalog.maintain(0s)
+  expect catalog.look_up("spain", 0s) fails :unreadable
+  expect catalog.look_up("spain", 0s) succeeds
+}
+
 test "a reader keeps its edition when the file is replaced" {
   var catalog = catalog_with("spain", "summer")
   (first, _) = catalog.look_up("spain", 0s) else panic("a small file is ready at once")
