@@ -52,8 +52,8 @@
   server, which sends the file again from the start. A later `fetch` doesn't resume an earlier one.
 - To publish a new edition, rename it over the old one, and downloads in progress finish with the
   old one. If a file is written in place, or even touched, they fail and save nothing.
-- If a read fails while a file's digest is being worked out, the file is refused as unreadable for up to
-  five seconds, and then tried again for the next caller.
+- If a read fails while the digest of a file over 1 MiB is being worked out, the file is refused as
+  unreadable for up to five seconds, and then tried again for the next caller.
 - Callers may be waiting for the digests of 2,048 files over 1 MiB. Those who ask for another such file
   are told that the server is busy.
 - A file's name may have subfolders, and up to 1,200 bytes. A link that leads out of the served folder

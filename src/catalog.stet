@@ -61,7 +61,10 @@ pub fn Catalog.look_up(edit self, name: Str, now: Duration) -> (EditionId, Offer
 
   id = @find(stat, now) else @add(Edition { file, stat, digest: :partial(Sha256(), 0) }, now)
   if stat.size <= @limits.digest_step {
-    @edition(id).digest_more(@limits.digest_step, now) catch e { fail refusal_for(e) }
+    @edition(id).digest_more(@limits.digest_step, now) catch e {
+      _ = @editions.swap_remove(id)
+      fail refusal_for(e)
+    }
   }
 
   match @edition(id).digest {
