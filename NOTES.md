@@ -1,12 +1,20 @@
 # Notes
 
 ## Open questions
+- Must rules 6 to 8 hold against a caller that lies? They don't today. One that acknowledges blocks
+  which it never got can flood its own line, or head office's, and starve everyone who shares it.
+  Stopping that needs a change of protocol: something unguessable in each block, or a sign-in.
 - Must rule 7 hold on a crowded line whose queue holds under about 100 ms? It doesn't fully today
   (see Limits in README.md). There a download can't tell overflow from a noisy line, and backing off
   further on losses left some downloads with under a block a second, which breaks rule 8.
 - Must it hold on a crowded line that's so slow that its 200 ms queue holds only 3 to 5 blocks? Lines
   of 160 to 256 kbit/s with as many downloads as the rule allows drop 3 to 6% on average, and up to
   11% in a bad half minute. The tests keep that from getting worse.
+- Must it hold on a policed line, for a stream of very small files, or on a crowded line with seconds
+  of buffer? It doesn't today (see Limits in README.md). The first needs backing off on losses, at the
+  cost of noisy lines, and the second a slower start for every download.
+- Should a file be held back until it has been left alone for some seconds? Today it's offered at
+  once, so a half-written file is saved if its writer makes no progress during the whole download.
 
 ## Rules that must always hold
 1. A group's members together are never sent more than the group's allowance.
@@ -50,6 +58,8 @@
   that it's busy, and `fetch` keeps asking for 30 seconds.
 - Each side gives up after 30 seconds of silence. Within that time, `fetch` outlasts a restart of the
   server, which sends the file again from the start. A later `fetch` doesn't resume an earlier one.
+- A `fetch` that's interrupted removes what it has written. One that's killed outright leaves a hidden
+  file beside its output, until the next `fetch` to that name.
 - To publish a new edition, rename it over the old one, and downloads in progress finish with the
   old one. If a file is written in place, or even touched, they fail and save nothing.
 - If a read fails while the digest of a file over 1 MiB is being worked out, the file is refused as
