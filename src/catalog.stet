@@ -86,6 +86,7 @@ pub fn Catalog.stop_reading(edit self, id: EditionId) { @edition(id).readers -= 
 // digest of a file that was only half written.
 pub fn Catalog.read_block(self, id: EditionId, number: Size) -> List<u8> fails io.Error {
   // Once the block had been read, the file still had the size and time that it was opened with.
+  claim if succeeds { io.File.read_exact returned _ }
   claim if succeeds {
     after io.File.read_exact returned _ {
       last io.File.stat returned seen

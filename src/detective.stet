@@ -43,6 +43,7 @@ spec fn Verdict.has(self, evidence: Evidence) -> Bool {
   any entry in @findings { entry.1 == :helped(evidence) }
 }
 
+// Whether this download was paused, was helped, or was already with the paused one.
 spec fn Verdict.admits(self, id: DownloadId, was: Groups) -> Bool {
   id == @pause.paused
     or (any entry in @findings { entry.0 == id and entry.1 is :helped(_) })

@@ -36,6 +36,9 @@ data Caller { peer: net.Peer, endpoint: addr.Endpoint, ticket: Ticket }
 // Returns none for a sender with no address, which is what a forged [::]:0 looks like.
 fn Caller.new(peer: net.Peer, ticket: Ticket) -> Caller? {
   claim never panics
+  claim if result is some(caller) {
+    caller.peer == peer and caller.endpoint == peer.endpoint() and caller.ticket == ticket
+  }
 
   Caller { peer, endpoint: try peer.endpoint(), ticket }
 }
