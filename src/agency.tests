@@ -38,15 +38,36 @@ fn Line.percent_used(self, blocks: Int, time: Duration) -> Int {
   blocks * datagram_size * 8 * 100 / (@kilobits * time.ms())
 }
 
+// How a caller acknowledges its blocks. By default it's honest.
+pub data Conduct {
+  fills_gaps: Bool = false,  // It also acknowledges those it missed, going by the next that it got.
+  hides_delays: Bool = false,
+  copies: Int = 1,  // of each acknowledgment
+}
+
 pub data Adviser {
   id: DownloadId,
   line: Int,
   clock: u32,
   blocks: Size,
+  conduct: Conduct,
   is_asleep: Bool = false,
   sent: Int = 0,
   received: Set<Size> = Set(),
   last_arrival: Duration = 0s,
+  next_expected: Size = 0,
+}
+
+// What it says when a block comes, which an honest caller would answer with just `truth`.
+fn Adviser.answers(edit self, truth: Ack) -> List<Ack> {
+  ack = if @conduct.hides_delays { Ack { ..truth, received: truth.sent } } else { truth }
+  var acks = List.filled(@conduct.copies, ack)
+  if @conduct.fills_gaps {
+    for block in @next_expected..ack.block { acks.grow_by(@conduct.copies, Ack { ..ack, block }) }
+  }
+
+  @next_expected = max(@next_expected, ack.block + 1)
+  acks
 }
 
 data Reply { at: Duration, to: DownloadId, ack: Ack }
@@ -67,10 +88,16 @@ pub fn Agency.new(take lines: List<Line>, seed: Int = 1) -> Agency {
 }
 
 // Starts `count` downloads on a line. Each adviser's clock shows a different time.
-pub fn Agency.start(edit self, line: Int, count: Int, blocks: Size = 10_000_000) {
+pub fn Agency.start(
+  edit self,
+  line: Int,
+  count: Int,
+  blocks: Size = 10_000_000,
+  conduct: Conduct = Conduct {},
+) {
   for _ in 0..count {
     id = @dispatcher.start(blocks, @now)
-    @advisers.push(Adviser { id, line, clock: u32.wrap(@rng.next()), blocks })
+    @advisers.push(Adviser { id, line, clock: u32.wrap(@rng.next()), blocks, conduct })
   }
 }
 
@@ -165,8 +192,10 @@ fn Agency.carry(edit self, to: DownloadId, block: Size) {
   adviser.received.add(block)
   if @rng.chance(line.loss) { return }
 
-  ack = Ack { block, sent: wire.stamp(@now), received: wire.stamp(arrival) +% adviser.clock }
-  @replies.push(Reply { at: arrival + line.distance, to, ack }, is_sooner)
+  truth = Ack { block, sent: wire.stamp(@now), received: wire.stamp(arrival) +% adviser.clock }
+  for ack in adviser.answers(truth) {
+    @replies.push(Reply { at: arrival + line.distance, to, ack }, is_sooner)
+  }
 }
 
 // The numbers of the downloads in each group, in order.

@@ -107,6 +107,25 @@ test "a block is sent until its own caller acknowledges it" {
   })
 }
 
+test "blocks that a caller acknowledges without getting them are still owed" {
+  with_server(() => {
+    write_file("files/long", brochure(10))
+    expect request("ann", "long") is some(:offer(_))
+    :ack(first) = next_block("ann").2 else panic("not an acknowledgment")
+
+    // The other nine are sent, and lost.
+    wait(600ms)
+    while listen("ann", 1ms) is not none {}
+    for block in 0..10 {
+      _ = exchange("ann", FromCaller.ack(wire.Ack { ..first, block }).encode(ticket), 1ms)
+    }
+
+    var owed = Set<Size>()
+    while listen("ann", 5s) is some(:block(block, _, _)) { owed.add(block) }
+    expect owed.keys().sorted() == [1, 2, 3, 4, 5, 6, 7, 8, 9] and count_groups() == 0
+  })
+}
+
 test "a repeated request doesn't start a second download, and a goodbye ends the first" {
   with_server(() => {
     write_file("files/note", "hello")
