@@ -38,11 +38,21 @@ fn Line.percent_used(self, blocks: Int, time: Duration) -> Int {
   blocks * datagram_size * 8 * 100 / (@kilobits * time.ms())
 }
 
+type Tenths = Int where 0 <= it <= 50  // of a second
+type Copies = Int where 1 <= it <= 10
+
 // How a caller acknowledges its blocks. By default it's honest.
 pub data Conduct {
   fills_gaps: Bool = false,  // It also acknowledges those it missed, going by the next that it got.
   hides_delays: Bool = false,
-  copies: Int = 1,  // of each acknowledgment
+  copies: Copies = 1,  // of each acknowledgment
+  redates: Bool = false,  // It says that each block took no time at all.
+  hoards_for: Tenths = 0,  // It saves them up, and sends them all at once.
+}
+
+fn Conduct.answers_at(self, arrival: Duration) -> Duration {
+  period = 100ms * @hoards_for
+  if period == 0s { arrival } else { arrival.round_down(period) + period }
 }
 
 pub data Adviser {
@@ -59,8 +69,10 @@ pub data Adviser {
 }
 
 // What it says when a block comes, which an honest caller would answer with just `truth`.
-fn Adviser.answers(edit self, truth: Ack) -> List<Ack> {
-  ack = if @conduct.hides_delays { Ack { ..truth, received: truth.sent } } else { truth }
+fn Adviser.answers(edit self, truth: Ack, heard_at: Duration) -> List<Ack> {
+  var ack = truth
+  if @conduct.redates { ack.sent = wire.stamp(heard_at) }
+  if @conduct.hides_delays { ack.received = ack.sent }
   var acks = List.filled(@conduct.copies, ack)
   if @conduct.fills_gaps {
     for block in @next_expected..ack.block { acks.grow_by(@conduct.copies, Ack { ..ack, block }) }
@@ -158,9 +170,7 @@ fn Agency.take_turn(edit self) {
   @pass_time()
   while @replies.peek() is some(first) and first.at <= @now {
     reply = @replies.pop(is_sooner) else break
-    if @dispatcher.downloads.has(reply.to) {
-      @dispatcher.acknowledge(reply.to, reply.ack, reply.at)
-    }
+    if @dispatcher.downloads.has(reply.to) { @hear(reply) }
   }
 
   for id in @dispatcher.finished(@now) {
@@ -174,6 +184,19 @@ fn Agency.take_turn(edit self) {
     budget -= datagram_size * 1_000_000
     expect budget >= 0
     @carry(parcel.to, parcel.block)
+  }
+}
+
+// A block counts as delivered only if it was, and only once.
+fn Agency.hear(edit self, reply: Reply) {
+  Reply { at, to, ack } = reply
+  was_owed = @dispatcher.downloads[to].ledger.owes(ack.block)
+  meter = copy @dispatcher.downloads[to].meter
+  @dispatcher.acknowledge(to, ack, at)
+  if was_owed and not @dispatcher.downloads[to].ledger.owes(ack.block) {
+    expect @adviser(to).received.has(ack.block)
+  } else {
+    expect @dispatcher.downloads[to].meter == meter
   }
 }
 
@@ -193,9 +216,8 @@ fn Agency.carry(edit self, to: DownloadId, block: Size) {
   if @rng.chance(line.loss) { return }
 
   truth = Ack { block, sent: wire.stamp(@now), received: wire.stamp(arrival) +% adviser.clock }
-  for ack in adviser.answers(truth) {
-    @replies.push(Reply { at: arrival + line.distance, to, ack }, is_sooner)
-  }
+  at = adviser.conduct.answers_at(arrival) + line.distance
+  for ack in adviser.answers(truth, at) { @replies.push(Reply { at, to, ack }, is_sooner) }
 }
 
 // The numbers of the downloads in each group, in order.

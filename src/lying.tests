@@ -1,17 +1,18 @@
 // Whatever a caller says, what it's sent has to follow what reaches it.
 import ./agency { Agency, Conduct, Line }
+import ./wire
 
 const line = Line { kilobits: 2_000, distance: 12ms }
-const blocks_a_second = 204
 
 // Runs for 45 seconds, in which the last adviser may be sent twice what the line carries. Returns
 // how many blocks each adviser got.
 fn Agency.run_unflooded(edit self) -> List<Int> {
   before = @advisers
   liar = @advisers.size - 1
+  carried = 45s * @lines[0].kilobits / (wire.max_datagram_size * 8 * 1ms)
   for _ in 0..450 {
     @run(100ms)
-    expect @advisers[liar].sent - before[liar].sent <= 2 * blocks_a_second * 45
+    expect @advisers[liar].sent - before[liar].sent <= 2 * carried
   }
 
   List.filled_by(before.size, at => @advisers[at].received.size - before[at].received.size)
@@ -31,4 +32,26 @@ test "nor does it flood its line if it also hides its delays, and says everythin
   agency.start(0, 1, conduct: Conduct { fills_gaps: true, hides_delays: true, copies: 10 })
   agency.run(15s)
   _ = agency.run_unflooded()
+}
+
+type Kilobits = Int where 256 <= it <= 4_000
+type Neighbors = Int where 0 <= it <= 3
+type Buffer = Int where 50 <= it <= 1_000  // in milliseconds
+
+// The agency also checks that no block counts as delivered unless it was.
+test "however a caller lies, it's sent at most twice what its line carries, and starves nobody" (
+  conduct: Conduct,
+  kilobits: Kilobits,
+  buffer: Buffer,
+  is_policed: Bool,
+  neighbors: Neighbors,
+  seed: u16,
+) {
+  set_time_limit(120s)
+  var agency = Agency([Line { ..line, kilobits, buffer: buffer * 1ms, is_policed }], seed)
+  agency.start(0, neighbors)
+  agency.run(10s)
+  agency.start(0, 1, conduct: conduct)
+  agency.run(5s)
+  expect agency.run_unflooded()[..neighbors].all(blocks => blocks >= 45)
 }
