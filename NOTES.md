@@ -1,9 +1,6 @@
 # Notes
 
 ## Open questions
-- Must rules 6 to 8 hold against a caller that lies? They don't today. One that acknowledges blocks
-  which it never got can flood its own line, or head office's, and starve everyone who shares it.
-  Stopping that needs a change of protocol: something unguessable in each block, or a sign-in.
 - Must rule 7 hold on a crowded line whose queue holds under about 100 ms? It doesn't fully today
   (see Limits in README.md). There a download can't tell overflow from a noisy line, and backing off
   further on losses left some downloads with under a block a second, which breaks rule 8.
@@ -22,10 +19,13 @@
 3. A constant difference between callers' clocks changes nothing.
 4. Regrouping never loses track of a block that hasn't been acknowledged.
 5. Nobody is left with a damaged or partial file: it's saved only once it has been checked.
-6. Nobody can have the server flood someone else, or read a file outside the served folder.
+6. Nobody can have the server flood someone else, or read a file outside the served folder. What a
+   caller is sent follows what really reaches it, whatever it says.
 7. A shop's line isn't kept flooded by our own downloads, whichever groups they're in, provided that
    it carries two blocks a second for each.
 8. No download is starved: each goes on, and ends with its checked file.
+9. A block counts as delivered only once, and only if its caller received it, short of a guess that's
+   too unlikely to matter.
 
 ## Other rules
 - Anyone who can reach the UDP port may fetch any file in the served folder, and nothing is encrypted.

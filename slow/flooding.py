@@ -50,7 +50,7 @@ class Line:
         return self.free_at
 
     def percent_used(self, blocks):
-        return blocks * 1225 * 8 / (self.kilobits * 10 * (UNTIL - FROM))
+        return blocks * 1232 * 8 / (self.kilobits * 10 * (UNTIL - FROM))
 
 
 def udp_socket():

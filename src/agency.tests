@@ -4,10 +4,11 @@ import random { Rng }
 import ./dispatcher { Dispatcher }
 import ./download { DownloadId }
 import ./groups { GroupId }
+import ./seal { Seal }
 import ./wire { Ack }
 
 const turn = 2ms
-const datagram_size = 1225
+const datagram_size = 1232
 
 // A first-in, first-out queue in front of a link.
 pub data Line {
@@ -45,8 +46,8 @@ type Copies = Int where 1 <= it <= 10
 pub data Conduct {
   fills_gaps: Bool = false,  // It also acknowledges those it missed, going by the next that it got.
   hides_delays: Bool = false,
-  copies: Copies = 1,  // of each acknowledgment
-  redates: Bool = false,  // It says that each block took no time at all.
+  copies: Copies = 1,      // of each acknowledgment
+  redates: Bool = false,   // It says that each block took no time at all.
   hoards_for: Tenths = 0,  // It saves them up, and sends them all at once.
 }
 
@@ -108,7 +109,7 @@ pub fn Agency.start(
   conduct: Conduct = Conduct {},
 ) {
   for _ in 0..count {
-    id = @dispatcher.start(blocks, @now)
+    id = @dispatcher.start(blocks, Seal(), @now)
     @advisers.push(Adviser { id, line, clock: u32.wrap(@rng.next()), blocks, conduct })
   }
 }
@@ -174,7 +175,7 @@ fn Agency.take_turn(edit self) {
   }
 
   for id in @dispatcher.finished(@now) {
-    expect @adviser(id).is_asleep or @adviser(id).received.size == @adviser(id).blocks
+    expect @adviser(id).received.size == @adviser(id).blocks or @may_be_given_up(@adviser(id))
     @dispatcher.end(id)
   }
 
@@ -185,6 +186,13 @@ fn Agency.take_turn(edit self) {
     expect budget >= 0
     @carry(parcel.to, parcel.block)
   }
+}
+
+// No answer with a changed stamp counts, and a caller that hides its delays can shut others out.
+fn Agency.may_be_given_up(self, adviser: Adviser) -> Bool {
+  adviser.is_asleep
+    or adviser.conduct.redates
+    or @advisers.any(other => other.line == adviser.line and other.conduct.hides_delays)
 }
 
 // A block counts as delivered only if it was, and only once.
@@ -215,7 +223,9 @@ fn Agency.carry(edit self, to: DownloadId, block: Size) {
   adviser.received.add(block)
   if @rng.chance(line.loss) { return }
 
-  truth = Ack { block, sent: wire.stamp(@now), received: wire.stamp(arrival) +% adviser.clock }
+  sent = wire.stamp(@now)
+  receipt = @dispatcher.downloads[to].seal.receipt(block, sent)
+  truth = Ack { block, sent, receipt, received: wire.stamp(arrival) +% adviser.clock }
   at = adviser.conduct.answers_at(arrival) + line.distance
   for ack in adviser.answers(truth, at) { @replies.push(Reply { at, to, ack }, is_sooner) }
 }

@@ -1,4 +1,4 @@
-const hundred_blocks_a_second = 122_500
+const hundred_blocks_a_second = 123_200
 
 fn Allowance.spend_all(edit self, now: Duration) -> Int {
   @earn(now)

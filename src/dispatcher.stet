@@ -5,6 +5,7 @@ import ./download { Download, DownloadId, Downloads }
 import ./groups { GroupId, Groups }
 import ./meter { Reading }
 import ./pause { Phase }
+import ./seal { Seal }
 import ./steering
 import ./wire { Ack }
 
@@ -81,7 +82,7 @@ spec fn changes_only(id: DownloadId, was: Downloads, new: Downloads) -> Bool {
 
 pub fn Dispatcher.new(seed: Int) -> Dispatcher { Dispatcher { rng: random.new(seed) } }
 
-pub fn Dispatcher.start(edit self, block_count: Size, now: Duration) -> DownloadId {
+pub fn Dispatcher.start(edit self, block_count: Size, seal: Seal, now: Duration) -> DownloadId {
   claim not (old @downloads).has(result) and changes_only(result, old @downloads, @downloads)
   claim every block: Size {
     @downloads[result].ledger.owes(block) == (block < block_count)
@@ -92,7 +93,7 @@ pub fn Dispatcher.start(edit self, block_count: Size, now: Duration) -> Download
   @started += 1
   id = DownloadId(@started)
   @groups.isolate(id, now)
-  @downloads[id] = Download(block_count, now)
+  @downloads[id] = Download(block_count, seal, now)
   id
 }
 

@@ -228,7 +228,16 @@ test "false acknowledgments and callers that come and go don't harm another shop
         id = agency.advisers[caller].id
         download = agency.dispatcher.downloads.get(id) else continue
         block = max(download.ledger.first_unsent - 1 - back, 0)
-        ack = wire.Ack { block, sent: sent else wire.stamp(agency.now), received }
+
+        // It even has the right receipt, so that its odd times aren't just ignored.
+        stamp = sent else wire.stamp(agency.now)
+        ack = wire.Ack {
+          block,
+          sent: stamp,
+          receipt: download.seal.receipt(block, stamp),
+          received,
+        }
+
         agency.dispatcher.acknowledge(id, ack, agency.now)
       }
       :leave(caller) => agency.dispatcher.end(agency.advisers[caller].id)

@@ -3,6 +3,7 @@ import ./allowance { Allowance, Rate }
 import ./caller_clock { CallerClock }
 import ./ledger { Ledger }
 import ./meter { Meter }
+import ./seal { Seal }
 import ./trace { Trace }
 import ./wire { Ack, Stamp }
 
@@ -17,6 +18,7 @@ pub type Downloads = Map<DownloadId, Download>
 
 pub type Download {
   pub readonly ledger: Ledger,
+  pub readonly seal: Seal,
   pub meter: Meter,
   pub readonly trace: Trace = Trace(),
   limit: Allowance? = none,  // on how much of its group's allowance it may take
@@ -34,11 +36,11 @@ spec fn Download.may_send_by(self, time: Duration) -> Bool {
   if @limit is some(limit) { limit.covers_a_block_by(time) }
 }
 
-pub fn Download.new(block_count: Size, now: Duration) -> Download {
+pub fn Download.new(block_count: Size, seal: Seal, now: Duration) -> Download {
   claim every time: Duration { not result.is_abandoned(time) }
   claim every offset: Stamp { identical(result.with_clock_ahead(offset), result) }
 
-  Download { ledger: Ledger(block_count), meter: Meter(now) }
+  Download { ledger: Ledger(block_count), seal, meter: Meter(now) }
 }
 
 // With none, it may take all that it's offered.
@@ -114,14 +116,17 @@ pub fn Download.acknowledge(edit self, ack: Ack, now: Duration) {
     block == ack.block or @ledger.owes(block) == (old @ledger).owes(block)
   }
 
-  // An answer within 30 seconds clears its block, and shows that the caller is still there. Any
-  // other changes nothing.
-  claim if (old @ledger).awaits(ack.block) and wire.stamp(now) -% ack.sent <= 30_000_000 {
+  // The first answer within 30 seconds that has the block's receipt clears that block, and shows
+  // that the caller is still there. Any other changes nothing.
+  claim if (old @ledger).awaits(ack.block)
+      and ack.receipt == (old @seal).receipt(ack.block, ack.sent)
+      and wire.stamp(now) -% ack.sent <= 30_000_000 {
     not @ledger.owes(ack.block) and every time: Duration { not @is_abandoned(time) }
   } else {
     identical(self, old self)
   }
 
+  if ack.receipt != @seal.receipt(ack.block, ack.sent) { return }
   round_trip = Int(wire.stamp(now) -% ack.sent) * 1us
   if round_trip > silence_limit or not @ledger.acknowledge(ack.block) { return }
   @waiting_since = none

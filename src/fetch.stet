@@ -164,8 +164,10 @@ fn Call.wait_for_news(edit self) -> News {
       }
       :preparing => @give_up_at = @now() + patience
       :offer(offer) => return :offer(offer)
-      :block(block, sent, bytes) =>
-        return :block(Arrival { bytes, ack: Ack { block, sent, received: wire.stamp(@now()) } })
+      :block(block, sent, receipt, bytes) => {
+        ack = Ack { block, sent, receipt, received: wire.stamp(@now()) }
+        return :block(Arrival { bytes, ack })
+      }
       :refusal(:busy) => {}
       :refusal(refusal) => fail FetchError.refused(refusal)
     }

@@ -126,7 +126,7 @@ table Distance | time: Duration {
   far          | 80ms
 }
 
-fn block_time(kilobits: Int) -> Duration { 9800ms / kilobits }
+fn block_time(kilobits: Int) -> Duration { 9856ms / kilobits }
 
 // The line carries two blocks a second for each.
 fn Speed.most_downloads(self) -> Int { 500ms / block_time(@kilobits) }

@@ -89,8 +89,8 @@ test "a file is offered with its size and digest" {
 
 // Returns the next block's number and text, and the acknowledgment for it.
 fn next_block(caller: Str) -> (Size, Text, FromCaller) {
-  some(:block(block, sent, bytes)) = listen(caller, 2s) else panic("no block came")
-  (block, bytes.utf8_lossy(), :ack(wire.Ack { block, sent, received: 0 }))
+  some(:block(block, sent, receipt, bytes)) = listen(caller, 2s) else panic("no block came")
+  (block, bytes.utf8_lossy(), :ack(wire.Ack { block, sent, receipt, received: 0 }))
 }
 
 test "a block is sent until its own caller acknowledges it" {
@@ -121,8 +121,18 @@ test "blocks that a caller acknowledges without getting them are still owed" {
     }
 
     var owed = Set<Size>()
-    while listen("ann", 5s) is some(:block(block, _, _)) { owed.add(block) }
+    while listen("ann", 5s) is some(:block(block, _, _, _)) { owed.add(block) }
     expect owed.keys().sorted() == [1, 2, 3, 4, 5, 6, 7, 8, 9] and count_groups() == 0
+  })
+}
+
+test "a receipt is no use in another download of the same file" {
+  with_server(() => {
+    write_file("files/note", "hello")
+    for caller in ["ann", "bo"] { expect request(caller, "note") is some(:offer(_)) }
+    _ = next_block("bo")
+    expect send("bo", next_block("ann").2) is none
+    expect next_block("bo").1 == "hello"
   })
 }
 
@@ -142,7 +152,7 @@ test "a caller that has gone is given up" {
     write_file("files/note", "hello")
     expect request("ann", "note") is some(:offer(_))
     var blocks = 0
-    while listen("ann", 5s) is some(:block(_, _, _)) { blocks += 1 }
+    while listen("ann", 5s) is some(:block(_, _, _, _)) { blocks += 1 }
     expect blocks == 30
   })
 }
@@ -157,7 +167,7 @@ test "a caller that has slept for 25 seconds is sent what it missed, before it w
     wait(25s)
     while listen("ann", 1ms) is not none {}
     for ack in acks[..14] { _ = exchange("ann", ack.encode(ticket), 1ms) }
-    expect listen("ann", 30s) is some(:block(14, _, _))
+    expect listen("ann", 30s) is some(:block(14, _, _, _))
   })
 }
 
@@ -175,7 +185,7 @@ test "a datagram that isn't a request gets no reply" {
   with_server(() => {
     expect exchange("ann", "hello") is none
     expect exchange("ann", FromServer.refusal(:busy).encode(ticket)) is none
-    expect send("ann", :ack(wire.Ack { block: 0, sent: 0, received: 0 })) is none
+    expect send("ann", :ack(wire.Ack { block: 0, sent: 0, receipt: 0, received: 0 })) is none
     expect send("ann", :goodbye) is none
   })
 }

@@ -32,7 +32,7 @@ test "the delivery rate settles on what's acknowledged" {
     meter.take_reading(100ms * step)
   }
 
-  expect (meter.reading.delivered - 122_500).abs() < 10
+  expect (meter.reading.delivered - 123_200).abs() < 10
 }
 
 test "a download that began behind a queue notices when it goes" {

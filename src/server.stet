@@ -9,6 +9,7 @@ import ./detective { Verdict }
 import ./dispatcher { Dispatcher, Parcel }
 import ./download { DownloadId }
 import ./report { Board, Who }
+import ./seal { Seal }
 import ./tokens { Issuer }
 import ./wire { FromCaller, FromServer, Offer, Ticket, Token }
 
@@ -84,12 +85,15 @@ pub fn run(socket: net.Socket, root: Path) {
   // The record of a caller's clock is read only when it acknowledges a block.
   claim never uses CallerClock.extra_delay except [Dispatcher.acknowledge]
 
+  // A receipt is worked out only to send it with its block, or to check an acknowledgment.
+  claim never uses Seal.receipt except [Server.send_block, Dispatcher.acknowledge]
+
   // It changes no file, and opens none outside the folder.
   claim never uses files except [io.open, io.File.stat, io.File.read_exact]
   claim before io.open(path) { catalog.is_inside(path, root) }
 
   // The dispatcher is told the real time, which is what its groups earn by.
-  claim before Dispatcher.start(_, _, now) { last Server.now returned time and now == time }
+  claim before Dispatcher.start(_, _, _, now) { last Server.now returned time and now == time }
   claim before Dispatcher.adjust(_, now) { last Server.now returned time and now == time }
   claim before Dispatcher.dispatch(_, now) { last Server.now returned time and now == time }
   claim before Dispatcher.acknowledge(_, _, _, now) {
@@ -161,7 +165,7 @@ spec fn has_shown_its_token(peer: net.Peer) -> Bool {
 }
 
 fn Server.handle(edit self, peer: net.Peer, datagram: [u8]) {
-  claim before Server.reply(_, _, message) { message is not :block(_, _, _) }
+  claim before Server.reply(_, _, message) { message is not :block(_, _, _, _) }
 
   // A datagram that may be forged gets one reply at most, which is no larger.
   claim Udp.reply.calls.size <= 1
@@ -221,7 +225,7 @@ fn Server.has_room_for(self, caller: Caller) -> Bool {
 fn Server.start(edit self, transfer: Transfer) {
   claim every id, each in @transfers { each == transfer or (old @transfers).get(id) == each }
 
-  id = @dispatcher.start(wire.block_count(transfer.offer.size), @now())
+  id = @dispatcher.start(wire.block_count(transfer.offer.size), Seal(), @now())
   @catalog.start_reading(transfer.edition)
   @by_caller[transfer.caller] = id
   @transfers[id] = transfer
@@ -240,7 +244,15 @@ fn Server.send_block(edit self, take parcel: Parcel) {
   claim before Udp.reply(_, _, datagram) { datagram.size <= wire.max_datagram_size }
   claim before Server.reply(_, caller, message) {
     (old @transfers).get(parcel.to)?.caller == caller
-      and (message is :refusal(_) or (message is :block(number, _, _) and number == parcel.block))
+      and (message is :refusal(_)
+        or (message is :block(number, _, _, _) and number == parcel.block))
+  }
+
+  // The only receipt that it gives away is that of the block that it sends.
+  claim before Server.reply(_, _, message) {
+    if message is :block(number, sent, receipt, _) {
+      receipt == (old @dispatcher).downloads[parcel.to].seal.receipt(number, sent)
+    }
   }
 
   // The download has ended if an earlier block of this turn couldn't be read.
@@ -251,7 +263,9 @@ fn Server.send_block(edit self, take parcel: Parcel) {
     return @end(parcel.to)
   }
 
-  @reply(transfer.caller, :block(parcel.block, wire.stamp(@now()), bytes))
+  sent = wire.stamp(@now())
+  receipt = @dispatcher.downloads[parcel.to].seal.receipt(parcel.block, sent)
+  @reply(transfer.caller, :block(parcel.block, sent, receipt, bytes))
 }
 
 fn Server.who(self, id: DownloadId) -> Who {

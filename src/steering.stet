@@ -183,9 +183,9 @@ fn reading(queue: Duration) -> Reading {
 }
 
 test "the allowance is above what's delivered if the queue is short, and below if it's long" {
-  expect next_rate([reading(20ms)], 40ms) == 1_050_612
-  expect next_rate([reading(60ms)], 40ms) == 950_612
-  expect next_rate([reading(1h)], 40ms) == 500_612
+  expect next_rate([reading(20ms)], 40ms) == 1_050_616
+  expect next_rate([reading(60ms)], 40ms) == 950_616
+  expect next_rate([reading(1h)], 40ms) == 500_616
 }
 
 test "a queue is drained for as long as the round trip goes on falling" {

@@ -8,10 +8,12 @@ const period = 1m
 
 pub type Issuer { key: [u8; 16] }
 
-pub fn Issuer.new() -> Issuer {
+pub fn Issuer.new() -> Issuer { Issuer { key: random_key() } }
+
+pub fn random_key() -> [u8; 16] {
   var key = [u8(0); 16]
   for edit byte in key { byte = u8(Random.below(256)) }
-  Issuer { key }
+  key
 }
 
 pub fn Issuer.issue(self, address: Str, now: Duration) -> Token { @token(address, now / period) }

@@ -7,7 +7,7 @@ import cursor { Cursor }
 pub const block_size = 1200
 
 // What a block's datagram holds beside the block. The whole fits any IPv6 path.
-pub const block_overhead = 25
+pub const block_overhead = 32
 pub const max_datagram_size = block_size + block_overhead
 pub const max_name_size = block_size
 
@@ -20,10 +20,13 @@ pub type Token = distinct u64
 // A reading of some clock, in microseconds. It wraps around every 71 minutes.
 pub type Stamp = u32
 
+// Proof that a caller got a block. Seven bytes are all that its datagram has room for.
+pub type Receipt = u64 where it < 1 << 56
+
 pub data Offer { size: Size, digest: [u8; 32] }
 
-// `sent` is the block's own stamp, and `received` is by the caller's clock.
-pub data Ack { block: Size, sent: Stamp, received: Stamp }
+// `sent` and `receipt` came with the block, and `received` is by the caller's clock.
+pub data Ack { block: Size, sent: Stamp, receipt: Receipt, received: Stamp }
 
 pub table Refusal | code: u8 | message: LogLine {
   not_found       | 1        | "there's no such file"
@@ -37,7 +40,7 @@ pub type FromServer =
   | challenge(Token)
   | preparing
   | offer(Offer)
-  | block(number: Size, sent: Stamp, bytes: List<u8>)
+  | block(number: Size, sent: Stamp, receipt: Receipt, bytes: List<u8>)
   | refusal(Refusal)
 
 pub data Malformed {}
@@ -55,9 +58,9 @@ pub fn size_of_block(file_size: Size, number: Size) -> Size {
 
 pub fn FromCaller.encode(self, ticket: Ticket) -> List<u8> {
   match self {
-    :request(token, name) => frame('R', ticket, concat([u64(token).be_bytes(), name]))
-    :ack(Ack { block, sent, received }) =>
-      frame('A', ticket, concat([u64(block).be_bytes(), sent.be_bytes(), received.be_bytes()]))
+    :request(token, name) => frame('Q', ticket, concat([u64(token).be_bytes(), name]))
+    :ack(Ack { block, sent, receipt, received }) =>
+      frame('A', ticket, concat([label(block, sent, receipt), received.be_bytes()]))
     :goodbye => frame('G', ticket, [])
   }
 }
@@ -67,8 +70,8 @@ pub fn FromServer.encode(self, ticket: Ticket) -> List<u8> {
     :challenge(token) => frame('c', ticket, u64(token).be_bytes())
     :preparing => frame('p', ticket, [])
     :offer(Offer { size, digest }) => frame('o', ticket, concat([u64(size).be_bytes(), digest]))
-    :block(number, sent, bytes) =>
-      frame('b', ticket, concat([u64(number).be_bytes(), sent.be_bytes(), bytes]))
+    :block(number, sent, receipt, bytes) =>
+      frame('b', ticket, concat([label(number, sent, receipt), bytes]))
     :refusal(refusal) => frame('r', ticket, [refusal.code])
   }
 }
@@ -80,11 +83,16 @@ pub fn FromCaller.decode(datagram: [u8]) -> (Ticket, FromCaller) {
   kind = fields.u8()
   ticket = Ticket(fields.be64())
   message: FromCaller = match kind {
-    'R' => {
+    'Q' => {
       token = Token(fields.be64())
       :request(token, fields.bytes(fields.remaining()).utf8() else fail Malformed {})
     }
-    'A' => :ack(Ack { block: read_size(edit fields), sent: fields.be32(), received: fields.be32() })
+    'A' => :ack(Ack {
+      block: read_size(edit fields),
+      sent: fields.be32(),
+      receipt: read_receipt(edit fields),
+      received: fields.be32(),
+    })
     'G' => :goodbye
     else => fail Malformed {}
   }
@@ -108,7 +116,12 @@ pub fn FromServer.decode(datagram: [u8]) -> (Ticket, FromServer) {
       for edit byte in digest { byte = fields.u8() }
       :offer(Offer { size, digest })
     }
-    'b' => :block(read_size(edit fields), fields.be32(), fields.bytes(fields.remaining()))
+    'b' => :block(
+      read_size(edit fields),
+      fields.be32(),
+      read_receipt(edit fields),
+      fields.bytes(fields.remaining()),
+    )
     'r' => {
       code = fields.u8()
       :refusal(Refusal.all.first_where(refusal => refusal.code == code) else fail Malformed {})
@@ -118,6 +131,11 @@ pub fn FromServer.decode(datagram: [u8]) -> (Ticket, FromServer) {
 
   if not fields.is_at_end() { fail Malformed {} }
   (ticket, message)
+}
+
+// The fields that a block begins with, and that its acknowledgment repeats.
+fn label(block: Size, sent: Stamp, receipt: Receipt) -> List<u8> {
+  concat([u64(block).be_bytes(), sent.be_bytes(), receipt.be_bytes()[1..]])
 }
 
 fn frame(kind: u8, ticket: Ticket, body: [u8]) -> List<u8> {
@@ -137,3 +155,5 @@ fn checked_contents(datagram: [u8]) -> [u8] {
 }
 
 fn read_size(edit fields: Cursor) -> Size { Size.of(fields.be64()) else fail Malformed {} }
+
+fn read_receipt(edit fields: Cursor) -> Receipt { Receipt(fields.be_uint(7)) }

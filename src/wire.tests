@@ -12,7 +12,7 @@ test "neither side answers its own kind" (ticket: Ticket, call: FromCaller, repl
 }
 
 test "a datagram with a flipped bit, or that's cut short, is rejected" {
-  var datagram = FromServer.block(7, 9, "brochure").encode(Ticket(1))
+  var datagram = FromServer.block(7, 9, 11, "brochure").encode(Ticket(1))
   at = each(0..datagram.size)
   expect FromServer.decode(datagram[..at]) fails
   datagram[at] ^= 4
@@ -25,9 +25,17 @@ test "whatever has a good checksum reads as just what was sent" (kind: u8, body:
   expect (FromServer.decode(datagram).1.encode(Ticket(1)) catch _ { datagram }) == datagram
 }
 
-test "a full block makes the largest datagram" {
-  block = FromServer.block(0, 0, List.filled(block_size, u8(0)))
+test "a full block makes the largest datagram, which fits any IPv6 path" {
+  block = FromServer.block(0, 0, 0, List.filled(block_size, u8(0)))
   expect block.encode(Ticket(1)).size == max_datagram_size
+
+  // A packet may have 1,280 bytes, of which the headers of IPv6 and UDP take 48.
+  expect max_datagram_size <= 1280 - 48
+}
+
+// It can't read the blocks, but would go on waiting for as long as they came.
+test "the request of a fetch from before receipts is rejected" {
+  expect FromCaller.decode(frame('R', Ticket(1), concat([[0; 8], "spain.pdf"]))) fails
 }
 
 expect [0, 1, 1200, 1201].map(size => block_count(size)) == [0, 1, 1, 2]

@@ -51,7 +51,7 @@ class Callers:
         """Returns the kind and the fields of the server's answer to a request."""
         token = bytes(8)
         while True:
-            caller.send(frame(b"R", ticket, token + b"small"))
+            caller.send(frame(b"Q", ticket, token + b"small"))
             deadline = time.monotonic() + 0.5
             while ticket not in self.answers and time.monotonic() < deadline:
                 self.receive()
@@ -68,9 +68,9 @@ class Callers:
             if kind != b"b":
                 self.answers[ticket] = (kind, fields)
             elif self.is_receiving:
-                self.blocks[ticket][fields[:8]] = fields[12:]
+                self.blocks[ticket][fields[:8]] = fields[19:]
                 stamp = struct.pack(">I", (time.monotonic_ns() // 1000 + ticket * 7_777_777) % 2**32)
-                caller.send(frame(b"A", ticket, fields[:12] + stamp))
+                caller.send(frame(b"A", ticket, fields[:19] + stamp))
 
 
 def fetch_large_file(contents):
