@@ -1,5 +1,7 @@
 // These tests run the real main on a simulated network and clock.
+import file_details
 import sha256
+import system { FileTime }
 import tasks
 import unix
 import server/scenarios {
@@ -274,6 +276,79 @@ test "a file that's still being copied into the folder isn't saved as if it were
     })
 
     expect fetched.exit_code == 1 and host("ann").read_file("copy") is none
+  })
+}
+
+// Writes to the server's file in place, as a copy does.
+fn write_piece(name: Str, at: Size, piece: Str) {
+  main_host().run_function(() => io.open_to_write("files/{name}").write_at(at, piece))
+}
+
+test "a brochure that's copied in five pieces reaches every caller whole" {
+  with_server(() => {
+    contents = brochure(417).first_bytes(500_000)
+    starts = [200ms, 1900ms, 4200ms, 8200ms]
+    for at in 0..starts.size { host("shop{at}").write_file("copy", "old") }
+    began = Clock.now()
+    _ = tasks.all(
+      () => for piece in 0..5 {
+        write_piece("new", piece * 100_000, contents[piece * 100_000..][..100_000])
+        wait(2s)
+      },
+      () => tasks.map_index(starts.size, at => {
+        wait(starts[at])
+        expect fetch_at("shop{at}", "new").exit_code == 0
+        expect host("shop{at}").read_file("copy") == contents
+      }),
+      () => {
+        wait(1s)
+        while Clock.now() - began < 12_900ms {
+          expect count_groups() == 0
+          wait(100ms)
+        }
+      },
+    )
+
+    expect Clock.now() - began <= 20s
+  })
+}
+
+test "a fetch waits for as long as the writing goes on" {
+  with_server(() => {
+    write_piece("new", 0, "x")
+    fetching = host("ann").start_command("fetch new --from server:8090 --out copy")
+    for at in 1..40 {
+      wait(4s)
+      write_piece("new", at, "x")
+    }
+
+    expect fetching.wait_for_exit(7s) == 0 and host("ann").read_file("copy") == "x".repeat(40)
+  })
+}
+
+// Writes a file on the server's disk, and dates it this long ago.
+fn write_dated(path: Path, contents: Str, age: Duration) {
+  write_file("{path}", contents)
+  time = FileTime.of(Clock.now() - age)
+  main_host().run_function(() => file_details.set_times(path, time, time))
+}
+
+test "an older file that's renamed into place, or one that's dated ahead, is offered at once" {
+  with_server(() => {
+    write_dated("draft", "hello", 1m)
+    main_host().run_function(() => io.rename("draft", "files/renamed"))
+    write_dated("files/ahead", "hello", -1h)
+    expect request("ann", each("renamed", "ahead")) is some(:offer(_))
+  })
+}
+
+test "an empty file that has just been made is offered after five seconds, and saved empty" {
+  with_server(() => {
+    write_file("files/new", "")
+    fetching = host("ann").start_command("fetch new --from server:8090 --out copy")
+    expect request("bo", "new") == :preparing
+    expect fetching.wait_for_exit(4700ms) is none
+    expect fetching.wait_for_exit(1s) == 0 and host("ann").read_file("copy") == ""
   })
 }
 
