@@ -54,6 +54,14 @@ pub spec fn is_inside(path: Path, folder: Path) -> Bool {
 
 // Returns none if the file's digest isn't ready yet.
 pub fn Catalog.look_up(edit self, name: Str, now: Duration) -> (EditionId, Offer)? fails Refusal {
+  // No file is offered within five seconds of its last change, before or after.
+  claim if succeeds and result is some((id, _)) {
+    last io.File.stat returned seen
+      and @edition(id).stat == seen
+      and last Clock.now returned time
+      and (time.micros() - seen.modified.moment().micros()).abs() > 5_000_000
+  }
+
   path = @root.inside(system.decode_file_name(name.bytes)) else fail :not_found
   file = io.open(path) catch e { fail refusal_for(e) }
   stat = file.stat() catch e { fail refusal_for(e) }

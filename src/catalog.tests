@@ -1,4 +1,5 @@
-import system { FakeDisk }
+import file_details
+import system { FakeDisk, FileTime }
 import tasks
 
 with Fs, Disk, FileInfo, FileControl = FakeDisk.new()
@@ -67,6 +68,31 @@ test "files that nobody is reading don't pile up" {
   }
 
   expect catalog.editions.size == 256
+}
+
+type Age = Int where -8_000 <= it <= 8_000  // in milliseconds
+
+// Its caller asks every half second. A file of more than one byte takes several steps to digest.
+test "a file is offered whenever its digest is ready and it's dated over five seconds from now" (
+  age: Age,
+  size: FileSize,
+) {
+  var catalog = Catalog { root: "files", limits: Limits { digest_step: 1 } }
+  io.make_folders("files")
+  io.save("files/spain", "x".repeat(size))
+  changed = Clock.now() - age * 1ms
+  file_details.set_times("files/spain", FileTime.of(changed), FileTime.of(changed))
+
+  var was_asked_for = false
+  for round in 0..30 {
+    now = 500ms * round
+    is_offered = catalog.look_up("spain", now) is not none
+    is_recent = changed - 5s <= Clock.now() <= changed + 5s
+    expect is_offered == (not is_recent and (size == 1 or was_asked_for))
+    was_asked_for = was_asked_for or not is_recent
+    for _ in 0..size { catalog.maintain(now) }
+    _ = tasks.sleep(500ms)
+  }
 }
 
 // Some programs cut a file to nothing and then grow it, and others first give it its full size.

@@ -202,6 +202,13 @@ fn Server.handle(edit self, peer: net.Peer, datagram: [u8]) {
 }
 
 fn Server.answer(edit self, caller: Caller, token: Token, name: Str) -> FromServer {
+  // A download starts only with what the catalog has just offered.
+  claim before Server.start(_, transfer) {
+    last Catalog.look_up returned some((edition, offer))
+      and transfer.edition == edition
+      and transfer.offer == offer
+  }
+
   now = @now()
   if not @issuer.accepts(token, caller.address(), now) {
     return :challenge(@issuer.issue(caller.address(), now))
