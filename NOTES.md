@@ -10,8 +10,6 @@
 - Must it hold on a policed line, for a stream of very small files, or on a crowded line with seconds
   of buffer? It doesn't today (see Limits in README.md). The first needs backing off on losses, at the
   cost of noisy lines, and the second a slower start for every download.
-- Should a file be held back until it has been left alone for some seconds? Today it's offered at
-  once, so a half-written file is saved if its writer makes no progress during the whole download.
 
 ## Rules that must always hold
 1. A group's members together are never sent more than the group's allowance.
@@ -26,6 +24,7 @@
 8. No download is starved: each goes on, and ends with its checked file.
 9. A block counts as delivered only once, and only if its caller received it, short of a guess that's
    too unlikely to matter.
+10. No file is offered within five seconds of its last change, before or after, by the server's clock.
 
 ## Other rules
 - Anyone who can reach the UDP port may fetch any file in the served folder, and nothing is encrypted.
@@ -60,6 +59,8 @@
   server, which sends the file again from the start. A later `fetch` doesn't resume an earlier one.
 - A `fetch` that's interrupted removes what it has written. One that's killed outright leaves a hidden
   file beside its output, until the next `fetch` to that name.
+- The caller of a file that has just changed is told that it's being prepared, and `fetch` waits for as
+  long as the writing goes on. Renaming a file doesn't count as changing it.
 - To publish a new edition, rename it over the old one, and downloads in progress finish with the
   old one. If a file is written in place, or even touched, they fail and save nothing.
 - If a read fails while the digest of a file over 1 MiB is being worked out, the file is refused as

@@ -25,7 +25,8 @@ Before there were receipts, a request's kind was `R`. That's now ignored, so an 
 1. The caller sends a request with any token, and gets a challenge. It repeats the request with the
    challenge's token, which works from that address and port for one to two minutes.
 2. It goes on repeating the request until it gets an offer or a refusal. The answer is `preparing`
-   while the server works out the file's digest.
+   while the file's time of last change is within five seconds of the server's clock, and then while
+   the server works out its digest.
 3. After an offer the server sends blocks, numbered from 0. The caller acknowledges each one at
    once, even if it's a repeat. The server sends a block again until it's acknowledged. An
    acknowledgment counts only if it has a stamp and receipt that came with that block in the last 30

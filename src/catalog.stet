@@ -13,6 +13,9 @@ data Limits {
   max_awaited: Size = 2048,  // one for each download that the server takes
 }
 
+// A file that's dated within this time of the clock, before or after, may still be being written.
+const settling_time = 5s
+
 // A file can change without its size or time changing, so a digest isn't trusted for ever.
 const digest_lifetime = 5m
 
@@ -52,7 +55,7 @@ pub spec fn is_inside(path: Path, folder: Path) -> Bool {
   any name: Text { system.is_joined_inside(path.bytes, folder.bytes, name) }
 }
 
-// Returns none if the file's digest isn't ready yet.
+// Returns none if the file has only just changed, or its digest isn't ready yet.
 pub fn Catalog.look_up(edit self, name: Str, now: Duration) -> (EditionId, Offer)? fails Refusal {
   // No file is offered within five seconds of its last change, before or after.
   claim if succeeds and result is some((id, _)) {
@@ -66,6 +69,7 @@ pub fn Catalog.look_up(edit self, name: Str, now: Duration) -> (EditionId, Offer
   file = io.open(path) catch e { fail refusal_for(e) }
   stat = file.stat() catch e { fail refusal_for(e) }
   if stat.kind is not :file { fail :not_found }
+  if -settling_time <= Clock.now() - stat.modified.moment() <= settling_time { return none }
 
   id = @find(stat, now) else @add(Edition { file, stat, digest: :partial(Sha256(), 0) }, now)
   if stat.size <= @limits.digest_step {

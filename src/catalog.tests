@@ -4,9 +4,13 @@ import tasks
 
 with Fs, Disk, FileInfo, FileControl = FakeDisk.new()
 
+// Waits until the files that have been written are old enough to be offered.
+fn settle() { _ = tasks.sleep(6s) }
+
 fn catalog_with(name: Str, contents: Str) -> Catalog {
   io.make_folders("files")
   io.save("files/{name}", contents)
+  settle()
   Catalog("files")
 }
 
@@ -50,6 +54,7 @@ test "a reader keeps its edition when the file is replaced" {
   catalog.start_reading(first)
 
   io.save("files/spain", "winter sun")
+  settle()
   (second, _) = catalog.look_up("spain", 1s) else panic("a small file is ready at once")
   expect catalog.read_block(second, 0) == "winter sun"
 
@@ -64,6 +69,7 @@ test "files that nobody is reading don't pile up" {
   var catalog = catalog_with("0", "x")
   for name in 1..=300 {
     io.save("files/{name}", "x")
+    settle()
     expect catalog.look_up("{name}", 0s) is not none
   }
 
@@ -110,6 +116,7 @@ test "no download ends with a half-written file, if the writing goes on while it
   file = io.open_to_write("files/spain")
   if copier is :fills { file.resize(contents.size) }
   file.write_at(0, contents[..written])
+  settle()
   (id, offer) = catalog.look_up("spain", 0s) else panic("a small file is ready at once")
 
   var received = List<u8>()
@@ -129,6 +136,7 @@ test "no download ends with a half-written file, if the writing goes on while it
 test "a large file is offered, though many other files are fetched while its caller waits" {
   var catalog = catalog_with("large", "brochure".repeat(300_000))
   for name in 0..300 { io.save("files/{name}", "x") }
+  settle()
   expect catalog.look_up("large", 0s) is none
   for name in 0..300 { expect catalog.look_up("{name}", 0s) is not none }
   for _ in 0..3 { catalog.maintain(0s) }
@@ -145,6 +153,7 @@ test "each caller that keeps asking is offered its file, whatever else is asked 
 ) {
   var catalog = Catalog { root: "files", limits: Limits { digest_step: 1, max_unread: 3 } }
   for caller, size in wanted { Fs.files["files/{caller}"] = List.filled(size, u8(0)) }
+  settle()  // Files that are put in `files` are all dated at the start of the test.
   var waiting = List.filled_by(wanted.size, caller => caller), round = 0
   while not waiting.is_empty() {
     // Between them, they get at least half of the steps.
@@ -164,6 +173,7 @@ test "each caller that keeps asking is offered its file, whatever else is asked 
 test "only so many digests are awaited at once, which doesn't stop files that need no wait" {
   var catalog = Catalog { root: "files", limits: Limits { digest_step: 1, max_awaited: 2 } }
   for name in ["one", "two", "three", "s"] { Fs.files["files/{name}"] = name.bytes }
+  settle()
   expect catalog.look_up("one", 0s) is none and catalog.look_up("two", 0s) is none
   expect catalog.look_up("three", 1s) fails :busy
   expect catalog.look_up("one", 1s) is none and catalog.look_up("s", 1s) is not none

@@ -29,8 +29,18 @@ fn with_server(scene: fn()) {
       "--desk=127.0.0.1:8090",
     ],
     files: [("files/spain.pdf", spain), ("files/asia/empty.pdf", ""), ("secret", "x")],
-    scene,
+    () => {
+      wait(6s)  // Those files are then old enough to be offered.
+      scene()
+    },
   )
+}
+
+// Writes a file on the server's disk, and dates it this long ago.
+fn write_dated(path: Path, contents: Str, age: Duration = 1h) {
+  write_file("{path}", contents)
+  time = FileTime.of(Clock.now() - age)
+  main_host().run_function(() => file_details.set_times(path, time, time))
 }
 
 // Sends the bytes, unless there are none, and returns the next message that arrives in time.
@@ -97,7 +107,7 @@ fn next_block(caller: Str) -> (Size, Text, FromCaller) {
 
 test "a block is sent until its own caller acknowledges it" {
   with_server(() => {
-    write_file("files/note", "hello")
+    write_dated("files/note", "hello")
     expect request("ann", "note") is some(:offer(_))
     (number, text, ack) = next_block("ann")
     expect number == 0 and text == "hello"
@@ -111,7 +121,7 @@ test "a block is sent until its own caller acknowledges it" {
 
 test "blocks that a caller acknowledges without getting them are still owed" {
   with_server(() => {
-    write_file("files/long", brochure(10))
+    write_dated("files/long", brochure(10))
     expect request("ann", "long") is some(:offer(_))
     :ack(first) = next_block("ann").2 else panic("not an acknowledgment")
 
@@ -130,7 +140,7 @@ test "blocks that a caller acknowledges without getting them are still owed" {
 
 test "a receipt is no use in another download of the same file" {
   with_server(() => {
-    write_file("files/note", "hello")
+    write_dated("files/note", "hello")
     for caller in ["ann", "bo"] { expect request(caller, "note") is some(:offer(_)) }
     _ = next_block("bo")
     expect send("bo", next_block("ann").2) is none
@@ -140,7 +150,7 @@ test "a receipt is no use in another download of the same file" {
 
 test "a repeated request doesn't start a second download, and a goodbye ends the first" {
   with_server(() => {
-    write_file("files/note", "hello")
+    write_dated("files/note", "hello")
     again: FromCaller = :request(token_of("ann"), "note")
     offer = send("ann", again)
     _ = next_block("ann")
@@ -151,7 +161,7 @@ test "a repeated request doesn't start a second download, and a goodbye ends the
 
 test "a caller that has gone is given up" {
   with_server(() => {
-    write_file("files/note", "hello")
+    write_dated("files/note", "hello")
     expect request("ann", "note") is some(:offer(_))
     var blocks = 0
     while listen("ann", 5s) is some(:block(_, _, _, _)) { blocks += 1 }
@@ -161,7 +171,7 @@ test "a caller that has gone is given up" {
 
 test "a caller that has slept for 25 seconds is sent what it missed, before it would give up" {
   with_server(() => {
-    write_file("files/long", brochure(15))
+    write_dated("files/long", brochure(15))
     expect request("ann", "long") is some(:offer(_))
     acks = List.filled_by(15, _ => next_block("ann").2)
 
@@ -234,7 +244,7 @@ test "a fetch that fails says why, and keeps the old copy" {
 
 // Fetches a file of 60 blocks, and calls `meanwhile` partway through.
 fn fetch_during(meanwhile: concurrent fn()) -> CommandResult {
-  write_file("files/long", brochure(60))
+  write_dated("files/long", brochure(60))
   (fetched, _) = tasks.all(
     () => fetch_at("ann", "long"),
     () => {
@@ -326,13 +336,6 @@ test "a fetch waits for as long as the writing goes on" {
   })
 }
 
-// Writes a file on the server's disk, and dates it this long ago.
-fn write_dated(path: Path, contents: Str, age: Duration) {
-  write_file("{path}", contents)
-  time = FileTime.of(Clock.now() - age)
-  main_host().run_function(() => file_details.set_times(path, time, time))
-}
-
 test "an older file that's renamed into place, or one that's dated ahead, is offered at once" {
   with_server(() => {
     write_dated("draft", "hello", 1m)
@@ -417,7 +420,7 @@ test "a fetch that can't save its file tells the server to stop sending" {
 
 test "a fetch that's interrupted leaves no part of the file behind, and says goodbye" {
   with_server(() => {
-    write_file("files/long", brochure(60))
+    write_dated("files/long", brochure(60))
     host("ann").write_file("copy", "old")
     fetching = host("ann").start_command("fetch long --from server:8090 --out copy")
     wait(300ms)

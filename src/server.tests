@@ -10,6 +10,7 @@ const ticket = Ticket(77)
 fn server_on(socket: net.Socket) -> Server {
   io.make_folders("files")
   io.save("files/note", "hello")
+  _ = tasks.sleep(6s)  // It's then old enough to be offered.
   Server {
     socket,
     started: Clock.monotonic(),

@@ -18,6 +18,7 @@ def server(files):
     for name, contents in files.items():
         with open(f"files/{name}", "wb") as file:
             file.write(contents)
+        os.utime(f"files/{name}", (0, 0))  # A file that has just changed isn't offered.
     address = f"127.0.0.1:{PORT}"
     with open("server.log", "w") as log:
         process = subprocess.Popen(
