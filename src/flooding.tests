@@ -8,6 +8,7 @@ data Shop {
   buffer: Duration = 200ms,
   distance: Duration = 12ms,
   is_policed: Bool = false,
+  loss: F64 = 0.0,
 }
 
 fn start_agency(head_office_kilobits: Int?, shops: [Shop], seed: Int) -> Agency {
@@ -16,6 +17,7 @@ fn start_agency(head_office_kilobits: Int?, shops: [Shop], seed: Int) -> Agency 
     buffer: shop.buffer,
     distance: shop.distance,
     is_policed: shop.is_policed,
+    loss: shop.loss,
   })
 
   var agency = Agency(lines, seed)
@@ -233,4 +235,19 @@ test "no download is starved on a line that drops blocks with little or no delay
 
   // Where not even one block can wait, blocks collide. Each download goes on, but may be slower.
   expect outcome.fewest_blocks >= if shop.buffer >= block_time(kilobits) { 45 } else { 15 }
+}
+
+fn expect_within_its_rate(shop: Outcome) {
+  expect shop.percent_dropped < 3.0 and shop.percent_used >= 80 and shop.fewest_blocks >= 45
+}
+
+test "a policed line isn't kept overloaded" {
+  shop = Shop { kilobits: 2_000, downloads: each(1, 3, 6), buffer: 50ms, is_policed: true }
+  expect_within_its_rate(survey_minute(none, [shop], each(1..=5)).shops[0])
+}
+
+test "downloads on a line that loses blocks at random become one group, and fill it" {
+  (loss, percent_used) = each((0.01, 95), (0.03, 94))
+  survey = survey_minute(none, [Shop { kilobits: 4_000, downloads: 3, loss }], each(1..=5))
+  expect survey.last_grouping().size == 1 and survey.shops[0].percent_used >= percent_used
 }
