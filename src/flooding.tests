@@ -251,3 +251,32 @@ test "downloads on a line that loses blocks at random become one group, and fill
   survey = survey_minute(none, [Shop { kilobits: 4_000, downloads: 3, loss }], each(1..=5))
   expect survey.last_grouping().size == 1 and survey.shops[0].percent_used >= percent_used
 }
+
+type BlockRate = Int where 30 <= it <= 150  // for each download, in blocks a second
+type Burst = Int where 50 <= it <= 1_000    // in milliseconds
+
+// Some of the downloads start ten seconds late.
+test "no policed line is kept overloaded if it carries 30 blocks a second for each download" (
+  downloads: Advisers,
+  rate: BlockRate,
+  burst: Burst,
+  distance: Distance,
+  late: Percent,
+  seed: u16,
+) {
+  set_time_limit(120s)
+  latecomers = (downloads - 1) * late / 100
+  shop = Shop {
+    kilobits: downloads * rate * 10,
+    downloads: downloads - latecomers,
+    buffer: burst * 1ms,
+    distance: distance.time,
+    is_policed: true,
+  }
+
+  var agency = start_agency(none, [shop], seed)
+  agency.run(10s)
+  agency.start(0, latecomers)
+  agency.run(15s)
+  expect_within_its_rate(agency.survey(45s).shops[0])
+}
