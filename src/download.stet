@@ -103,8 +103,9 @@ pub fn Download.send_next(edit self, now: Duration) -> Size? {
   // A block is lost if one that was sent well after it has arrived, or if it's long overdue.
   reordering = @round_trip / 4 + 5ms
   first_unsent = @ledger.first_unsent
+  oldest_sent = @ledger.oldest_sent()
   block = try @ledger.send_next(max(@newest_delivered - reordering, now - @timeout()), now)
-  if block < first_unsent { @meter.note_resend() }
+  if block < first_unsent and oldest_sent is some(lost_at) { @meter.note_resend(lost_at) }
   if edit @limit is some(limit) { limit.charge_a_block() }
   @last_sent = now
   @waiting_since = @waiting_since else now

@@ -280,3 +280,65 @@ test "no policed line is kept overloaded if it carries 30 blocks a second for ea
   agency.run(15s)
   expect_within_its_rate(agency.survey(45s).shops[0])
 }
+
+fn policed_line(kilobits: Int, loss: F64 = 0.0) -> Line {
+  Line { kilobits, buffer: 50ms, distance: 12ms, loss, is_policed: true }
+}
+
+test "downloads follow a policed line whose rate changes, or that stops being policed" {
+  var agency = Agency([policed_line(2_000)], seed: each(1..=3))
+  agency.start(0, 3)
+  agency.run(15s)
+  for kilobits in [1_000, 4_000] {
+    agency.lines[0].kilobits = kilobits
+    agency.run(20s)
+    expect_within_its_rate(agency.survey(30s).shops[0])
+  }
+
+  agency.lines[0] = Line { kilobits: 8_000, distance: 12ms }
+  agency.run(40s)
+  expect agency.groups() == [[1, 2, 3]] and agency.run_and_measure(0, 20s) >= 95
+}
+
+test "a policed line that's noisy too is slower, but no more than README.md says" {
+  (loss, percent_used) = each((0.01, 80), (0.03, 70))
+  var agency = Agency([policed_line(2_000, loss)], seed: each(1..=3))
+  agency.start(0, each(1, 3))
+  agency.run(15s)
+  outcome = agency.survey(45s).shops[0]
+  expect outcome.percent_dropped < 5.0 and outcome.percent_used >= percent_used
+}
+
+type PerMille = Int where 0 <= it <= 30
+
+test "a line that loses up to 3% each way at random isn't taken for a policed one" (
+  kilobits: Kilobits,
+  downloads: Advisers,
+  loss: PerMille,
+  distance: Distance,
+  seed: u16,
+) {
+  set_time_limit(120s)
+  shop = Shop { kilobits, downloads, distance: distance.time, loss: F64(loss) / 1000.0 }
+
+  // Slower downloads that lose blocks may take breaks, as if their line were crowded.
+  percent_used = if kilobits >= 500 * downloads { 80 } else { 55 }
+  expect survey_minute(none, [shop], seed).shops[0].percent_used >= percent_used
+}
+
+test "what's lost while a line is cut isn't taken for a policer's work" {
+  var agency = Agency([Line { kilobits: 2_000 }], seed: each(1..=20))
+  agency.start(0, 1)
+  agency.run(10s)
+  agency.advisers[0].is_asleep = true
+  agency.run(8s)
+  agency.advisers[0].is_asleep = false
+  agency.run(15s)
+  expect agency.run_and_measure(0, 5s) >= 90
+}
+
+// With this seed, it's taken for policed for a while.
+test "a noisy line that's mistaken for a policed one is soon at full speed again" {
+  shop = Shop { kilobits: 7_988, downloads: 1, loss: 0.029 }
+  expect survey_minute(none, [shop], 8).shops[0].percent_used >= 85
+}

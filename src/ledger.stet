@@ -54,6 +54,9 @@ pub fn Ledger.next_block(self, lost_before: Duration) -> Size? {
   if @first_unsent < @count and @queue.size < max_queued { @first_unsent } else { none }
 }
 
+// When the block that's first in line to be sent again was last sent.
+pub fn Ledger.oldest_sent(self) -> Duration? { @unacknowledged[try @queue.first()] }
+
 // Returns the same as `next_block`, and records that it was sent.
 pub fn Ledger.send_next(edit self, lost_before: Duration, now: Duration) -> Size? {
   claim result == (old self).next_block(lost_before) and @count == old @count

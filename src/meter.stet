@@ -1,5 +1,6 @@
 // What one download's acknowledgments say about its line: how fast it delivers, and how long its
 // queue is.
+import ./policer { Policing, Watch }
 import ./wire
 
 // With nothing to go by, a line is taken to deliver eight blocks a second.
@@ -32,6 +33,7 @@ pub data Reading {
   round_trip: Duration = 0s,  // with no queue
   round_trip_fell_ago: Duration = forever,
   is_starting: Bool = true,  // until the download first meets a queue or a loss
+  policing: Policing = :unlikely,
 }
 
 // Whether the queue has been staying near the longest that it gets, so that any losses are likely
@@ -44,6 +46,7 @@ pub type Meter {
   pub readonly reading: Reading = Reading {},
   one_way: Floor = Floor {},
   round_trip: Floor = Floor {},
+  watch: Watch,
 
   // These cover the time since the last reading.
   since: Duration,
@@ -52,7 +55,7 @@ pub type Meter {
   shortest_queue: Duration? = none,
 }
 
-pub fn Meter.new(now: Duration) -> Meter { Meter { since: now } }
+pub fn Meter.new(now: Duration) -> Meter { Meter { watch: Watch(now), since: now } }
 
 pub fn Meter.note_delivery(edit self, extra_delay: Duration, round_trip: Duration, now: Duration) {
   // The round trip also counts queues on the way back, and the one-way delay also counts a clock
@@ -62,7 +65,11 @@ pub fn Meter.note_delivery(edit self, extra_delay: Duration, round_trip: Duratio
   @delivered_blocks += 1
 }
 
-pub fn Meter.note_resend(edit self) { @resent_blocks += 1 }
+// `lost_at` is when the copy that was lost was sent.
+pub fn Meter.note_resend(edit self, lost_at: Duration) {
+  @resent_blocks += 1
+  @watch.note_loss(lost_at)
+}
 
 pub fn Meter.take_reading(edit self, now: Duration) {
   elapsed = now - @since
@@ -87,7 +94,20 @@ pub fn Meter.take_reading(edit self, now: Duration) {
     is_starting: @reading.is_starting and queue < slight_queue * 3 and @resent_blocks == 0,
   }
 
+  @review_policing(elapsed, now)
   @skip_reading(now)
+}
+
+fn Meter.review_policing(edit self, elapsed: Duration, now: Duration) {
+  was_policed = @watch.policing is :likely(_)
+  @watch.review(@reading, @delivered_blocks, elapsed, now)
+  @reading.policing = @watch.policing
+
+  // From now on its rate goes by the long memory, which hasn't caught up with how fast it has
+  // grown.
+  if not was_policed and @watch.policing is :likely(_) {
+    @reading.delivered_lately = @reading.delivered
+  }
 }
 
 // Drops what has been noted since the last reading.
@@ -95,6 +115,7 @@ pub fn Meter.skip_reading(edit self, now: Duration) {
   @since = now
   @delivered_blocks = 0
   @resent_blocks = 0
+  @watch.drop_losses()
   @shortest_queue = none
 }
 

@@ -86,13 +86,39 @@ fn needs_draining(members: [Reading]) -> Bool {
 pub fn next_rate(members: [Reading], aim: Duration) -> Int {
   require not members.is_empty()
 
+  with_least_rates(rate_by_losses(members) else rate_by_queue(members, aim), members)
+}
+
+// A policed line has no queue to steer by. Returns none unless the line is one, or may be.
+fn rate_by_losses(members: [Reading]) -> Int? {
+  if members.any(member => member.policing is :unlikely) { return none }
+  policed = members.filter_map(member => policed_rate(member))
+  if policed.size == members.size { return policed.sum() }
+
+  // If the losses are noise, half as much again gets through or makes a queue. A policer drops it.
+  lost = members.sum(member => member.resent_lately)
+  is_losing = lost > members.sum(member => member.delivered_lately) / 50
+  if is_losing { members.sum(member => member.delivered) * 3 / 2 } else { none }
+}
+
+// A policer drops all that's sent above its rate, so this is barely above what's delivered. After
+// five seconds with no loss it grows ever faster, to take up the room that other downloads leave.
+fn policed_rate(member: Reading) -> Int? {
+  :likely(lossless_for) = member.policing else return none
+  per_mille = 1005 + max(lossless_for - 5s, 0s) / 50ms
+
+  // A quarter of a block a second more lets a slow download catch up with the others.
+  member.delivered_lately * per_mille / 1000 + block_a_second / 4
+}
+
+fn rate_by_queue(members: [Reading], aim: Duration) -> Int {
   queue = shared_queue(members)
   round_trip = median(members.map(member => member.round_trip))
   delivered = members.sum(member => member.delivered)
   is_losing = members.sum(member => member.resent) > delivered / 25
 
   // With no queue, there's no telling how much room the line has, so the allowance grows faster.
-  // Losses may be noise or a policer, so they slow that growth without stopping it.
+  // Losses may be noise or an overflow, so they slow that growth without stopping it.
   has_room = queue < meter.slight_queue and aim > queue + meter.slight_queue
   shortfall = if not has_room { aim - queue } else if is_losing { 35ms } else { 90ms }
 
@@ -100,8 +126,7 @@ pub fn next_rate(members: [Reading], aim: Duration) -> Int {
   per_mille = if is_starting { 2500 } else { growth(shortfall, round_trip) }
 
   // Half a block a second more for each member lets a starved group win its share back.
-  rate = delivered * per_mille / 1000 + members.size * block_a_second / 2
-  with_least_rates(rate, members)
+  delivered * per_mille / 1000 + members.size * block_a_second / 2
 }
 
 // Members that started behind a long queue read it as shorter than it is, so this goes by the upper
@@ -158,14 +183,24 @@ pub fn are_crowded(downloads: [Reading]) -> Bool {
 // Downloads that crowd a line may never have seen its queue empty, so they can't tell how long it
 // is or agree when to drain it. Instead they all take a break together, by the server's clock.
 // Those that take a full queue for none are faster than the rest, and are known by their losses.
-pub fn takes_a_break(members: [Reading], now: Duration) -> Bool {
+fn are_crowding(members: [Reading]) -> Bool {
   delivered = members.sum(member => member.delivered_lately)
   is_losing = members.sum(member => member.resent_lately) > delivered / 25
-  is_crowding = is_losing and delivered < members.size * crowded_rate * 4
-  now.seconds() % 8 == 7 and (are_crowded(members) or is_crowding)
+  are_crowded(members) or (is_losing and delivered < members.size * crowded_rate * 4)
 }
 
-pub fn break_rate(members: [Reading]) -> Int { members.sum(member => member.delivered_lately) / 2 }
+pub fn is_break_time(time: Duration) -> Bool { time.seconds() % 8 == 7 }
+
+// Downloads that are steered by their losses take the break too, to see whether those stop.
+pub fn takes_a_break(members: [Reading], now: Duration) -> Bool {
+  is_break_time(now) and (are_crowding(members) or rate_by_losses(members) is not none)
+}
+
+// A policer saves up what's left unused, and a deeper break would make its rate seem higher.
+pub fn break_rate(members: [Reading]) -> Int {
+  delivered = members.sum(member => member.delivered_lately)
+  if are_crowding(members) { delivered / 2 } else { delivered * 4 / 5 }
+}
 
 // Makes a rate into the allowance for this many downloads.
 pub fn within_limits(rate: Int, downloads: Size) -> Rate {
