@@ -342,3 +342,9 @@ test "a noisy line that's mistaken for a policed one is soon at full speed again
   shop = Shop { kilobits: 7_988, downloads: 1, loss: 0.029 }
   expect survey_minute(none, [shop], 8).shops[0].percent_used >= 85
 }
+
+// All are at the least rate, so one whose blocks always come just behind another's loses them all.
+test "no download is given up on a line that carries less than the least rates" {
+  set_time_limit(120s)
+  _ = survey_minute(none, [Shop { kilobits: 128, downloads: 20 }], each(0..20))
+}
