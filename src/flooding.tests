@@ -348,3 +348,16 @@ test "no download is given up on a line that carries less than the least rates" 
   set_time_limit(120s)
   _ = survey_minute(none, [Shop { kilobits: 128, downloads: 20 }], each(0..20))
 }
+
+type SlowKilobits = Int where 128 <= it <= 200
+
+// The agency checks that every download goes on.
+test "no download is given up on an overloaded line, however its speed fits their timing" (
+  kilobits: SlowKilobits,
+  distance: Distance,
+  seed: u16,
+) {
+  set_time_limit(120s)
+  shop = Shop { kilobits, downloads: 20, distance: distance.time }
+  for run in 0..5 { _ = survey_minute(none, [shop], Int(seed) + run) }
+}
