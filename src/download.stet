@@ -25,6 +25,7 @@ pub type Download {
   clock: CallerClock = CallerClock(),
   round_trip: Duration = 400ms,  // smoothed, and at first a guess
   last_sent: Duration = 0s,
+  sendings: Size = 0,
   newest_delivered: Duration = 0s,  // when the newest block that's known to have arrived was sent
   waiting_since: Duration? = none,  // when the first block went out after the latest acknowledgment
 }
@@ -93,7 +94,7 @@ pub fn Download.send_next(edit self, now: Duration) -> Size? {
   }
 
   // A silent caller gets one block for each timeout, and leaves its share to the rest of its group.
-  if @silence(now) > @timeout() and now - @last_sent < @timeout() { return none }
+  if @silence(now) > @timeout() and now - @last_sent < @time_between_tries(now) { return none }
 
   if edit @limit is some(limit) {
     limit.earn(now)
@@ -108,6 +109,7 @@ pub fn Download.send_next(edit self, now: Duration) -> Size? {
   if block < first_unsent and oldest_sent is some(lost_at) { @meter.note_resend(lost_at) }
   if edit @limit is some(limit) { limit.charge_a_block() }
   @last_sent = now
+  @sendings += 1
   @waiting_since = @waiting_since else now
   block
 }
@@ -143,6 +145,14 @@ pub fn Download.is_abandoned(self, now: Duration) -> Bool { @silence(now) >= sil
 fn Download.silence(self, now: Duration) -> Duration { now - (@waiting_since else now) }
 
 fn Download.timeout(self) -> Duration { min(@round_trip * 2 + 200ms, max_timeout) }
+
+// After a long silence it's uneven, and longer than the least rate leaves between blocks. Tries
+// that kept step with a full line, or with another download, could all be dropped.
+fn Download.time_between_tries(self, now: Duration) -> Duration {
+  if @silence(now) < 5s { return @timeout() }
+  wobble = (@sendings % 201 * 124 % 201 - 100) * 1ms  // from -100 to 100 ms, in a scrambled order
+  min(max(@timeout(), 900ms) + wobble, max_timeout)
+}
 
 // Only the private record of the caller's clock differs, and not the ledger, meter, trace or
 // timers.

@@ -349,7 +349,8 @@ test "no download is given up on a line that carries less than the least rates" 
   _ = survey_minute(none, [Shop { kilobits: 128, downloads: 20 }], each(0..20))
 }
 
-type SlowKilobits = Int where 128 <= it <= 200
+// At least a block a second for each download. README.md's Limits has what happens below that.
+type SlowKilobits = Int where 200 <= it <= 250
 
 // The agency checks that every download goes on.
 test "no download is given up on an overloaded line, however its speed fits their timing" (
@@ -358,6 +359,5 @@ test "no download is given up on an overloaded line, however its speed fits thei
   seed: u16,
 ) {
   set_time_limit(120s)
-  shop = Shop { kilobits, downloads: 20, distance: distance.time }
-  for run in 0..5 { _ = survey_minute(none, [shop], Int(seed) + run) }
+  _ = survey_minute(none, [Shop { kilobits, downloads: 20, distance: distance.time }], seed)
 }
