@@ -19,8 +19,9 @@ import harness
 DISTANCE, JITTER = 0.012, 0.001
 FROM, UNTIL = 15, 60
 
-# `least_used` and `most_dropped` are percentages.
-Shop = collections.namedtuple("Shop", "kilobits downloads least_used most_dropped buffer", defaults=(0, 3, 0.2))
+# `least_used` and `most_dropped` are percentages. `loss` is the chance of losing a datagram, each way.
+Shop = collections.namedtuple("Shop", "kilobits downloads least_used most_dropped buffer is_policed loss",
+                              defaults=(0, 3, 0.2, False, 0))
 Case = collections.namedtuple("Case", "head_office shops groups", defaults=(None,))
 
 CASES = {
@@ -32,22 +33,27 @@ CASES = {
     "sixty": Case(100_000, [Shop(2_000, 60, 85)]),
     "backup": Case(100_000, [Shop(64, 3, 75, buffer=0.5)]),
     "twenty": Case(100_000, [Shop(2_000, 20, 95, 1)], groups=1),
+    "policed": Case(100_000, [Shop(2_000, n, 80, buffer=0.05, is_policed=True) for n in (1, 3, 6)]),
+    "noisy": Case(100_000, [Shop(4_000, 3, 95, loss=0.01), Shop(4_000, 3, 93, loss=0.03)], groups=2),
 }
 
 
 class Line:
-    def __init__(self, kilobits, buffer=0.2):
-        self.kilobits, self.buffer, self.free_at = kilobits, buffer, 0.0
+    def __init__(self, kilobits, buffer=0.2, is_policed=False, loss=0):
+        self.kilobits, self.buffer, self.is_policed, self.loss = kilobits, buffer, is_policed, loss
+        self.free_at = 0.0
         self.reached = self.dropped = 0
 
     def cross(self, datagram, now, is_counted):
         """Returns when the datagram has crossed, or None if it's dropped."""
+        if random.random() < self.loss:
+            return None
         self.reached += is_counted
         if self.free_at - now > self.buffer:
             self.dropped += is_counted
             return None
         self.free_at = max(self.free_at, now) + len(datagram) * 8 / (self.kilobits * 1000)
-        return self.free_at
+        return now if self.is_policed else self.free_at
 
     def percent_used(self, blocks):
         return blocks * 1232 * 8 / (self.kilobits * 10 * (UNTIL - FROM))
@@ -71,7 +77,7 @@ class Relay(threading.Thread):
     def __init__(self, case):
         super().__init__(daemon=True)
         self.head_office = Line(case.head_office)
-        self.lines = [Line(shop.kilobits, shop.buffer) for shop in case.shops]
+        self.lines = [Line(shop.kilobits, shop.buffer, shop.is_policed, shop.loss) for shop in case.shops]
         self.routes = [Route(at) for at, shop in enumerate(case.shops) for _ in range(shop.downloads)]
         self.started = time.monotonic()
         self.waiting, self.order = [], itertools.count()
@@ -89,7 +95,7 @@ class Relay(threading.Thread):
                 route, (datagram, sender) = key.data, key.fileobj.recvfrom(2048)
                 if key.fileobj is route.back:
                     self.carry(route, datagram)
-                else:
+                elif random.random() >= self.lines[route.shop].loss:
                     route.caller = sender
                     self.send_at(time.monotonic() + DISTANCE, route.back, datagram, ("127.0.0.1", harness.PORT))
 
