@@ -1,15 +1,9 @@
 # Notes
 
 ## Open questions
-- Must rule 7 hold on a crowded line whose queue holds under about 100 ms? It doesn't fully today
-  (see Limits in README.md). There a download can't tell overflow from a noisy line, and backing off
-  further on losses left some downloads with under a block a second, which breaks rule 8.
-- Must it hold on a crowded line that's so slow that its 200 ms queue holds only 3 to 5 blocks? Lines
-  of 160 to 256 kbit/s with as many downloads as the rule allows drop 3 to 6% on average, and up to
-  11% in a bad half minute. The tests keep that from getting worse.
-- Must it hold on a policed line, for a stream of very small files, or on a crowded line with seconds
-  of buffer? It doesn't today (see Limits in README.md). The first needs backing off on losses, at the
-  cost of noisy lines, and the second a slower start for every download.
+- Must rule 6 hold against a caller that starts many downloads and acknowledges nothing? Each new one
+  is sent about 20 blocks in its first second and then one a second, and an address may have 1,024.
+  Stopping that needs a slower start for everyone, a lower limit for each address, or a sign-in.
 
 ## Rules that must always hold
 1. A group's members together are never sent more than the group's allowance.
@@ -20,7 +14,10 @@
 6. Nobody can have the server flood someone else, or read a file outside the served folder. What a
    caller is sent follows what really reaches it, whatever it says.
 7. A shop's line isn't kept flooded by our own downloads, whichever groups they're in, provided that
-   it carries two blocks a second for each.
+   it carries two blocks a second for each. A policed line has to carry 30 for each, and let a burst
+   of 50 ms through. Once they've settled, it then drops under 3% and is at least 80% used. This isn't
+   promised for downloads that end within about five seconds, or on a crowded line whose queue holds
+   under 100 ms, five blocks or fewer, or more than a second. Rule 8 comes first on all of these.
 8. No download is starved: each goes on, and ends with its checked file.
 9. A block counts as delivered only once, and only if its caller received it, short of a guess that's
    too unlikely to matter.
@@ -35,6 +32,10 @@
   Each is still allowed 1.25 blocks (1.5 kB) a second, unless it's paused or has stopped answering.
 - Downloads that get under 7 blocks a second, or under 28 while they lose blocks, halve their speed
   for one second in every eight.
+- A download that loses over 2% of its blocks, and has met no queue for three seconds, is sent half as
+  much again as it receives, until it meets a queue or is taken to be policed. Those, and policed ones,
+  slow by a fifth for one second in every eight.
+- A caller that has been silent for five seconds is tried about once a second, at uneven times.
 - A caller is one download. Nothing is remembered about an address once its download ends, and a
   download that ends within about five seconds is never grouped.
 - The allowance covers blocks, including repeats, each counted as a full datagram. The one short
@@ -60,7 +61,8 @@
 - A `fetch` that's interrupted removes what it has written. One that's killed outright leaves a hidden
   file beside its output, until the next `fetch` to that name.
 - The caller of a file that has just changed is told that it's being prepared, and `fetch` waits for as
-  long as the writing goes on. Renaming a file doesn't count as changing it.
+  long as the writing goes on. Renaming a file doesn't count as changing it. A caller whose download
+  has begun is given its offer again if it asks, even if the file has changed since.
 - To publish a new edition, rename it over the old one, and downloads in progress finish with the
   old one. If a file is written in place, or even touched, they fail and save nothing.
 - If a read fails while the digest of a file over 1 MiB is being worked out, the file is refused as
