@@ -174,6 +174,7 @@ fn Server.handle(edit self, peer: net.Peer, datagram: [u8]) {
   }
 
   // Blocks go only to an address that's known to have asked for them.
+  claim never uses Server.start except [Server.answer]
   claim before Server.start(_, transfer) {
     transfer.caller.peer == peer and has_shown_its_token(peer)
   }
