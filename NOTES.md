@@ -1,9 +1,9 @@
 # Notes
 
 ## Open questions
-- Must rule 6 hold against a caller that starts many downloads and acknowledges nothing? Each new one
-  is sent about 20 blocks in its first second and then one a second, and an address may have 1,024.
-  Stopping that needs a slower start for everyone, a lower limit for each address, or a sign-in.
+- May `sync`'s FOLDER be a link to a folder, or lie under one? Links to folders aren't followed, but
+  FOLDER follows the rules for a file's name, which allow a link that stays inside. It's refused, since
+  a link could lead to a hidden folder.
 
 ## Rules that must always hold
 1. A group's members together are never sent more than the group's allowance.
@@ -11,8 +11,9 @@
 3. A constant difference between callers' clocks changes nothing.
 4. Regrouping never loses track of a block that hasn't been acknowledged.
 5. Nobody is left with a damaged or partial file: it's saved only once it has been checked.
-6. Nobody can have the server flood someone else, or read a file outside the served folder. What a
-   caller is sent follows what really reaches it, whatever it says.
+6. Nobody can have the server flood someone else, or read a file outside the served folder. What
+   each download is sent follows what really reaches its caller, whatever that says, even about what it
+   already has. This isn't promised for a caller that starts many downloads.
 7. A shop's line isn't kept flooded by our own downloads, whichever groups they're in, provided that
    it carries two blocks a second for each. A policed line has to carry 30 for each, and let a burst
    of 50 ms through. Once they've settled, it then drops under 3% and is at least 80% used. This isn't
@@ -22,9 +23,14 @@
 9. A block counts as delivered only once, and only if its caller received it, short of a guess that's
    too unlikely to matter.
 10. No file is offered within five seconds of its last change, before or after, by the server's clock.
+11. Whatever the server says, a run of `sync` changes nothing outside DIR, and nothing inside but the
+    listed files, their folders and its own hidden files.
+12. A run exits 0 only if every listed file is in DIR, whole and checked.
+13. A run is one download, and every rule above holds for it.
 
 ## Other rules
-- Anyone who can reach the UDP port may fetch any file in the served folder, and nothing is encrypted.
+- Anyone who can reach the UDP port may fetch any file in the served folder and list it, and nothing is
+  encrypted. A hidden file isn't listed, but can be fetched by name.
   The check on a file catches damage, but not someone on the path who forges the file and its digest.
 - The desk signs in over plain HTTP, so its port belongs on a trusted network.
 - Allowances come from the line, and the operator can't set them.
@@ -71,4 +77,18 @@
   are told that the server is busy.
 - A file's name may have subfolders, and up to 1,200 bytes. A link that leads out of the served folder
   is refused.
+- A folder can't be listed in full if a name in it, with FOLDER before it, has over 1,200 bytes. A link
+  that leads nowhere is left out. A link to a hidden file is listed, and saved as a file.
+- A run refuses the whole list, and leaves DIR untouched, if a name in it is hidden, repeated or doesn't
+  lead down from DIR.
+- A run follows no link inside DIR. A file fails if a link or a folder is in its place, a link is on
+  the way to it, or its old copy can't be read. A file that's replaced keeps its permissions.
+- For a run, a file is still changing for as long as it's within five seconds of its last change. One
+  that the server is too busy to open is treated in the same way.
+- A run that's interrupted or gives up reports each file that's left as failed, and keeps their parts.
+  One that settles every file removes every part in DIR. A signal ends it as it does `fetch`.
+- When the server restarts during a run, it lists the folder again. New names are ignored, those that
+  have gone fail, and the run gives up if the folder is now refused.
+- A run that has nothing to be sent for now keeps its speed, and is sent one empty block a second.
+- Control characters in a name are printed as U+FFFD, and saved as they are.
 - The desk shows the downloads in progress and the last 50 pauses. The server saves nothing.
