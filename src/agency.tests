@@ -107,11 +107,20 @@ pub fn Agency.start(
   count: Int,
   blocks: Size = 10_000_000,
   conduct: Conduct = Conduct {},
+  is_open: Bool = false,
 ) {
   for _ in 0..count {
-    id = @dispatcher.start(blocks, Seal(), @now)
+    id = @dispatcher.start(blocks, Seal(), @now, is_open)
     @advisers.push(Adviser { id, line, clock: u32.wrap(@rng.next()), blocks, conduct })
   }
+}
+
+// An open download's adviser asks for more blocks, so that this many are waiting to be sent.
+pub fn Agency.top_up(edit self, adviser: Size, waiting: Size) {
+  id = @advisers[adviser].id
+  more = Size.of(waiting - @dispatcher.downloads[id].ledger.unsent()) else return
+  @dispatcher.extend(id, more)
+  @advisers[adviser].blocks += more
 }
 
 // Starts `counts[line]` downloads on each line, at random times within a second. The server has

@@ -31,7 +31,7 @@ pub type Dispatcher {
   claim every id, _ in @downloads { Int(id) <= @started }
 
   // A block stays owed until it's acknowledged or its download is ended.
-  claim every method except [acknowledge, end] { owes_the_same(old @downloads, @downloads) }
+  claim every method except [extend, acknowledge, end] { owes_the_same(old @downloads, @downloads) }
 
   // A group earns only as time passes, and what it has been charged is never written off.
   claim every method except [start, adjust, dispatch, dispatch_group] {
@@ -82,7 +82,13 @@ spec fn changes_only(id: DownloadId, was: Downloads, new: Downloads) -> Bool {
 
 pub fn Dispatcher.new(seed: Int) -> Dispatcher { Dispatcher { rng: random.new(seed) } }
 
-pub fn Dispatcher.start(edit self, block_count: Size, seal: Seal, now: Duration) -> DownloadId {
+pub fn Dispatcher.start(
+  edit self,
+  block_count: Size,
+  seal: Seal,
+  now: Duration,
+  is_open: Bool = false,
+) -> DownloadId {
   claim not (old @downloads).has(result) and changes_only(result, old @downloads, @downloads)
   claim every block: Size {
     @downloads[result].ledger.owes(block) == (block < block_count)
@@ -93,8 +99,21 @@ pub fn Dispatcher.start(edit self, block_count: Size, seal: Seal, now: Duration)
   @started += 1
   id = DownloadId(@started)
   @groups.isolate(id, now)
-  @downloads[id] = Download(block_count, seal, now)
+  @downloads[id] = Download(block_count, seal, now, is_open)
   id
+}
+
+// Gives an open download more blocks. It's still owed all that it was, and earns nothing by this.
+pub fn Dispatcher.extend(edit self, id: DownloadId, blocks: Size) {
+  claim changes_only(id, old @downloads, @downloads)
+  claim identical(self, Dispatcher { ..old self, downloads: @downloads })
+  claim every block: Size {
+    was = (old @downloads)[id].ledger
+    @downloads[id].ledger.owes(block)
+      == (was.owes(block) or was.count <= block < was.count + blocks)
+  }
+
+  @downloads[id].extend(blocks)
 }
 
 pub fn Dispatcher.end(edit self, id: DownloadId) {
@@ -122,11 +141,13 @@ pub fn Dispatcher.acknowledge(edit self, id: DownloadId, ack: Ack, now: Duration
 pub fn Dispatcher.finished(self, now: Duration) -> List<DownloadId> {
   claim every id in result { @downloads.has(id) }
   claim every id, download in @downloads {
-    result.has(id) == (download.ledger.owes_nothing() or download.is_abandoned(now))
+    result.has(id)
+      == ((not download.is_open and download.ledger.owes_nothing()) or download.is_abandoned(now))
   }
 
   @downloads.filter_map((id, download) => {
-    if download.ledger.is_complete() or download.is_abandoned(now) { id } else { none }
+    is_complete = not download.is_open and download.ledger.is_complete()
+    if is_complete or download.is_abandoned(now) { id } else { none }
   })
 }
 
@@ -205,16 +226,18 @@ fn Dispatcher.steer(
   claim @groups.carries_on_from(old @groups, now)
 
   is_held = phase is some(current) and current.is_held()
-  is_on_break = not is_held and steering.takes_a_break(@readings(members), now)
+  counted = @counted(members)
+  is_on_break = not is_held and steering.takes_a_break(@readings(counted), now)
   for id in members {
     edit download = @downloads[id]
+    is_skipped = is_held or is_on_break or download.is_idle()
     edit meter = download.meter
-    if is_held or is_on_break { meter.skip_reading(now) } else { meter.take_reading(now) }
+    if is_skipped { meter.skip_reading(now) } else { meter.take_reading(now) }
     limit = steering.member_limit(meter.reading)
     download.set_limit(if members.size > 1 { limit } else { none }, now)
   }
 
-  readings = @readings(members)
+  readings = @readings(counted)
   if is_held { return steering.held_rate(readings) }
   if is_on_break { return steering.break_rate(readings) }
 
@@ -228,10 +251,17 @@ fn Dispatcher.steer(
   steering.next_rate(readings, aim + lift)
 }
 
-// A paused download's share goes unused. If the others took it up, the queue wouldn't fall.
-fn Dispatcher.readings(self, members: [DownloadId]) -> List<Reading> {
+// The members that a group's rate goes by. A paused download's share goes unused. If the others
+// took it up, the queue wouldn't fall. An idle one keeps its old reading, which the others can't
+// spend.
+fn Dispatcher.counted(self, members: [DownloadId]) -> List<DownloadId> {
   unpaused = members.filter(id => not @paused.has(id))
-  steering.still_heard(unpaused.map(id => @downloads[id].meter.reading))
+  busy = unpaused.filter(id => not @downloads[id].is_idle())
+  if busy.is_empty() { unpaused } else { busy }
+}
+
+fn Dispatcher.readings(self, members: [DownloadId]) -> List<Reading> {
+  steering.still_heard(members.map(id => @downloads[id].meter.reading))
 }
 
 spec fn Dispatcher.is_waiting(self, id: DownloadId, now: Duration) -> Bool {

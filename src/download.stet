@@ -19,6 +19,7 @@ pub type Downloads = Map<DownloadId, Download>
 pub type Download {
   pub readonly ledger: Ledger,
   pub readonly seal: Seal,
+  pub readonly is_open: Bool,  // It's given more blocks as it goes, and lasts until it's ended.
   pub meter: Meter,
   pub readonly trace: Trace = Trace(),
   limit: Allowance? = none,  // on how much of its group's allowance it may take
@@ -37,11 +38,28 @@ spec fn Download.may_send_by(self, time: Duration) -> Bool {
   if @limit is some(limit) { limit.covers_a_block_by(time) }
 }
 
-pub fn Download.new(block_count: Size, seal: Seal, now: Duration) -> Download {
+pub fn Download.new(
+  block_count: Size,
+  seal: Seal,
+  now: Duration,
+  is_open: Bool = false,
+) -> Download {
   claim every time: Duration { not result.is_abandoned(time) }
   claim every offset: Stamp { identical(result.with_clock_ahead(offset), result) }
 
-  Download { ledger: Ledger(block_count), seal, meter: Meter(now) }
+  Download { ledger: Ledger(block_count), seal, is_open, meter: Meter(now) }
+}
+
+pub fn Download.extend(edit self, blocks: Size) {
+  claim identical(self, Download { ..old self, ledger: @ledger })
+
+  @ledger.extend(blocks)
+}
+
+// Whether it's held back by having nothing to send, so that what it delivers says nothing about its
+// line. One that's losing blocks never is.
+pub fn Download.is_idle(self) -> Bool {
+  @is_open and @ledger.unsent() == 0 and not @meter.has_new_losses()
 }
 
 // With none, it may take all that it's offered.

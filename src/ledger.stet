@@ -23,6 +23,19 @@ pub fn Ledger.new(count: Size) -> Ledger {
   Ledger { count }
 }
 
+// Adds blocks after the last.
+pub fn Ledger.extend(edit self, blocks: Size) {
+  claim @count == old @count + blocks
+  claim every block: Size {
+    @owes(block) == ((old self).owes(block) or old @count <= block < @count)
+  }
+
+  @count += blocks
+}
+
+// How many blocks haven't been sent even once.
+pub fn Ledger.unsent(self) -> Size { @count - @first_unsent }
+
 pub fn Ledger.owes(self, block: Size) -> Bool {
   @first_unsent <= block < @count or @unacknowledged.has(block)
 }

@@ -71,6 +71,9 @@ pub fn Meter.note_resend(edit self, lost_at: Duration) {
   @watch.note_loss(lost_at)
 }
 
+// Whether a block has been sent again since the last reading.
+pub fn Meter.has_new_losses(self) -> Bool { @resent_blocks > 0 }
+
 pub fn Meter.take_reading(edit self, now: Duration) {
   elapsed = now - @since
 
