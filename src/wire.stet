@@ -10,6 +10,7 @@ pub const block_size = 1200
 pub const block_overhead = 32
 pub const max_datagram_size = block_size + block_overhead
 pub const max_name_size = block_size
+pub const max_listed_files = 10_000
 
 // A random number that a caller picks for one download, and that's in all of its datagrams.
 pub type Ticket = distinct u64
@@ -32,6 +33,9 @@ pub table Refusal | code: u8 | message: LogLine {
   not_found       | 1        | "there's no such file"
   unreadable      | 2        | "the server couldn't read the file, or it has changed"
   busy            | 3        | "the server is busy"
+  no_folder       | 4        | "there's no such folder"
+  unlistable      | 5        | "the server couldn't list the whole folder"
+  too_many        | 6        | "the folder has over 10,000 files"
 }
 
 pub type FromCaller = request(token: Token, name: Text) | ack(Ack) | goodbye
