@@ -1,5 +1,6 @@
 // The files on offer. Each is kept open with its digest, so that a download carries on with the
 // edition that it began with when a new one is renamed over it.
+import file_details
 import io
 import sha256 { Sha256 }
 import system
@@ -32,13 +33,15 @@ type Digest =
   | whole(offer: Offer, expires: Duration)
   | failed(expires: Duration)
 
-type Edition {
-  file: io.File,
-  stat: system.Stat,
-  digest: Digest,
-  readers: Int = 0,
-  awaited_until: Duration = 0s,
-}
+// `cp -p` can keep a file's size and date, but not the time when its inode last changed.
+pub data Version { stat: system.Stat, inode_changed: system.FileTime }
+
+// An open file, and what it was like when it was opened.
+pub type Source { file: io.File, version: Version }
+
+pub type Lookup = changing | digesting | ready(EditionId, Offer)
+
+type Edition { source: Source, digest: Digest, readers: Int = 0, awaited_until: Duration = 0s }
 
 pub type Catalog {
   pub readonly root: Path,
@@ -55,23 +58,21 @@ pub spec fn is_inside(path: Path, folder: Path) -> Bool {
   any name: Text { system.is_joined_inside(path.bytes, folder.bytes, name) }
 }
 
-// Returns none if the file has only just changed, or its digest isn't ready yet.
-pub fn Catalog.look_up(edit self, name: Str, now: Duration) -> (EditionId, Offer)? fails Refusal {
+pub fn Catalog.look_up(edit self, name: [u8], now: Duration) -> Lookup fails Refusal {
   // No file is offered within five seconds of its last change, before or after.
-  claim if succeeds and result is some((id, _)) {
+  claim if succeeds and result is :ready(id, _) {
     last io.File.stat returned seen
-      and @edition(id).stat == seen
+      and @version(id).stat == seen
       and last Clock.now returned time
       and (time.micros() - seen.modified.moment().micros()).abs() > 5_000_000
   }
 
-  path = @root.inside(system.decode_file_name(name.bytes)) else fail :not_found
-  file = io.open(path) catch e { fail refusal_for(e) }
-  stat = file.stat() catch e { fail refusal_for(e) }
-  if stat.kind is not :file { fail :not_found }
-  if -settling_time <= Clock.now() - stat.modified.moment() <= settling_time { return none }
+  source = @open(name)
+  version = source.version
+  stat = version.stat
+  if -settling_time <= Clock.now() - stat.modified.moment() <= settling_time { return :changing }
 
-  id = @find(stat, now) else @add(Edition { file, stat, digest: :partial(Sha256(), 0) }, now)
+  id = @find(version, now) else @add(Edition { source, digest: :partial(Sha256(), 0) }, now)
   if stat.size <= @limits.digest_step {
     @edition(id).digest_more(@limits.digest_step, now) catch e {
       _ = @editions.swap_remove(id)
@@ -82,11 +83,31 @@ pub fn Catalog.look_up(edit self, name: Str, now: Duration) -> (EditionId, Offer
   match @edition(id).digest {
     :partial(_, _) => {
       @edition(id).awaited_until = now + wait_lifetime
-      none
+      :digesting
     }
-    :whole(offer, _) => (id, offer)
+    :whole(offer, _) => :ready(id, offer)
     :failed(_) => fail :unreadable
   }
+}
+
+pub fn Catalog.version(self, id: EditionId) -> Version { @edition(id).source.version }
+
+// Opens a file that was offered a while ago. Returns none if it's no longer that version. A run has
+// too many offers to keep all their files open.
+pub fn Catalog.reopen(self, name: [u8], version: Version) -> Source? fails Refusal {
+  claim if succeeds and result is some(source) { source.version == version }
+
+  source = @open(name)
+  if source.version == version { source } else { none }
+}
+
+fn Catalog.open(self, name: [u8]) -> Source fails Refusal {
+  path = @root.inside(system.decode_file_name(name)) else fail :not_found
+  file = io.open(path) catch e { fail refusal_for(e) }
+  stat = file.stat() catch e { fail refusal_for(e) }
+  if stat.kind is not :file { fail :not_found }
+  details = file_details.metadata_of(file) catch e { fail refusal_for(e) }
+  Source { file, version: Version { stat, inode_changed: details.changed } }
 }
 
 // An edition stays open from this call until the matching `stop_reading`.
@@ -94,27 +115,40 @@ pub fn Catalog.start_reading(edit self, id: EditionId) { @edition(id).readers +=
 
 pub fn Catalog.stop_reading(edit self, id: EditionId) { @edition(id).readers -= 1 }
 
-// Fails if the file has changed. The digest can't be relied on to show that, since it may be the
-// digest of a file that was only half written.
 pub fn Catalog.read_block(self, id: EditionId, number: Size) -> List<u8> fails io.Error {
   // Once the block had been read, the file still had the size and time that it was opened with.
   claim if succeeds { io.File.read_exact returned _ }
   claim if succeeds {
-    after io.File.read_exact returned _ {
-      last io.File.stat returned seen
-        and seen.size == @edition(id).stat.size
-        and seen.modified == @edition(id).stat.modified
-    }
+    after io.File.read_exact returned _ { was_last_seen_as(@version(id).stat) }
   }
 
-  edition = @edition(id)
-  bytes = edition.read(number * wire.block_size, wire.block_size)
-  latest = edition.file.stat()
-  if latest.size != edition.stat.size or latest.modified != edition.stat.modified {
-    fail edition.file.error(:changed)
+  @edition(id).source.read_unchanged(number * wire.block_size, wire.block_size)
+}
+
+spec fn was_last_seen_as(stat: system.Stat) -> Bool {
+  last io.File.stat returned seen and seen.size == stat.size and seen.modified == stat.modified
+}
+
+// Fails if the file has changed. The digest can't be relied on to show that, since it may be the
+// digest of a file that was only half written.
+pub fn Source.read_unchanged(self, at: Int, size: Int) -> List<u8> fails io.Error {
+  claim if succeeds { io.File.read_exact returned _ }
+  claim if succeeds {
+    after io.File.read_exact returned _ { was_last_seen_as(@version.stat) }
+  }
+
+  bytes = @read(at, size)
+  latest = @file.stat()
+  if latest.size != @version.stat.size or latest.modified != @version.stat.modified {
+    fail @file.error(:changed)
   }
 
   bytes
+}
+
+// Returns `size` bytes, or as many as the file had left when it was opened.
+fn Source.read(self, at: Int, size: Int) -> List<u8> fails io.Error {
+  @file.read_exact(at, min(size, @version.stat.size - at)) else fail @file.error(:changed)
 }
 
 pub fn Catalog.is_preparing(self) -> Bool {
@@ -128,7 +162,7 @@ pub fn Catalog.maintain(edit self, now: Duration) {
 
   unfinished = @editions.keys().filter(id => @edition(id).digest is :partial(_, _))
   id = unfinished.min_by(each => {
-    if @is_turn_of_oldest { Int(each) } else { @edition(each).stat.size }
+    if @is_turn_of_oldest { Int(each) } else { @edition(each).size() }
   }) else return
 
   @is_turn_of_oldest = not @is_turn_of_oldest
@@ -142,9 +176,9 @@ fn Catalog.edition(self, id: EditionId) -> edit Edition {
   @editions.get(id) else panic("an edition stays open while its id is in use")
 }
 
-fn Catalog.find(self, stat: system.Stat, now: Duration) -> EditionId? {
+fn Catalog.find(self, version: Version, now: Duration) -> EditionId? {
   for id, edition in @editions {
-    if edition.stat == stat and not edition.has_expired(now) { return id }
+    if edition.source.version == version and not edition.has_expired(now) { return id }
   }
 
   none
@@ -155,7 +189,7 @@ fn Catalog.add(edit self, take edition: Edition, now: Duration) -> EditionId fai
   claim every id, each in old @editions { @editions.has(id) or not each.is_needed(now) }
 
   awaited = @editions.count((_, each) => each.readers == 0 and each.is_needed(now))
-  if edition.stat.size > @limits.digest_step and awaited >= @limits.max_awaited { fail :busy }
+  if edition.size() > @limits.digest_step and awaited >= @limits.max_awaited { fail :busy }
 
   unread = @editions.keys().filter(id => not @edition(id).is_needed(now))
   if unread.size >= @limits.max_unread and unread.min_by(id => Int(id)) is some(oldest) {
@@ -176,18 +210,15 @@ fn Edition.has_expired(self, now: Duration) -> Bool {
   }
 }
 
-// Returns `size` bytes, or as many as the file had left when it was opened.
-fn Edition.read(self, at: Int, size: Int) -> List<u8> fails io.Error {
-  @file.read_exact(at, min(size, @stat.size - at)) else fail @file.error(:changed)
-}
+fn Edition.size(self) -> Int { @source.version.stat.size }
 
 fn Edition.digest_more(edit self, step: Size, now: Duration) fails io.Error {
   :partial(hash_so_far, done) = @digest else return
   var hash = copy hash_so_far
-  bytes = @read(done, step)
+  bytes = @source.read(done, step)
   hash.add(bytes)
   size = done + bytes.size
-  @digest = if size < @stat.size {
+  @digest = if size < @size() {
     :partial(hash, size)
   } else {
     :whole(Offer { size, digest: hash.digest() }, now + digest_lifetime)

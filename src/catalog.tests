@@ -18,25 +18,25 @@ test "a large file's digest takes several steps" {
   contents = "brochure".repeat(300_000)
   var catalog = catalog_with("large", contents)
   for _ in 0..3 {
-    expect catalog.look_up("large", 0s) is none and catalog.is_preparing()
+    expect catalog.look_up("large", 0s) is :digesting and catalog.is_preparing()
     catalog.maintain(0s)
   }
 
-  expect catalog.look_up("large", 0s) is some((_, offer))
+  expect catalog.look_up("large", 0s) is :ready(_, offer)
     and offer == Offer { size: contents.size, digest: sha256.sha256(contents) }
 }
 
 test "a large file that can't be read is refused, and not prepared for ever" {
   var catalog = catalog_with("large", "brochure".repeat(300_000))
-  expect catalog.look_up("large", 0s) is none
+  expect catalog.look_up("large", 0s) is :digesting
   Disk.read_at.answer_next(:failed(:denied))
   catalog.maintain(0s)
   expect catalog.look_up("large", 500ms) fails :unreadable
 
   // The fault may have passed, so it's tried again later.
-  expect catalog.look_up("large", 5s) is none
+  expect catalog.look_up("large", 5s) is :digesting
   for _ in 0..3 { catalog.maintain(5s) }
-  expect catalog.look_up("large", 5s) is not none
+  expect catalog.look_up("large", 5s) is :ready(_, _)
 }
 
 test "a small file is offered again as soon as it can be read" {
@@ -50,12 +50,12 @@ test "a small file is offered again as soon as it can be read" {
 
 test "a reader keeps its edition when the file is replaced" {
   var catalog = catalog_with("spain", "summer")
-  (first, _) = catalog.look_up("spain", 0s) else panic("a small file is ready at once")
+  :ready(first, _) = catalog.look_up("spain", 0s) else panic("a small file is ready at once")
   catalog.start_reading(first)
 
   io.save("files/spain", "winter sun")
   settle()
-  (second, _) = catalog.look_up("spain", 1s) else panic("a small file is ready at once")
+  :ready(second, _) = catalog.look_up("spain", 1s) else panic("a small file is ready at once")
   expect catalog.read_block(second, 0) == "winter sun"
 
   catalog.maintain(1h)
@@ -70,7 +70,7 @@ test "files that nobody is reading don't pile up" {
   for name in 1..=300 {
     io.save("files/{name}", "x")
     settle()
-    expect catalog.look_up("{name}", 0s) is not none
+    expect catalog.look_up("{name}", 0s) is :ready(_, _)
   }
 
   expect catalog.editions.size == 256
@@ -92,9 +92,11 @@ test "a file is offered whenever its digest is ready and it's dated over five se
   var was_asked_for = false
   for round in 0..30 {
     now = 500ms * round
-    is_offered = catalog.look_up("spain", now) is not none
+    found = catalog.look_up("spain", now)
+    is_offered = found is :ready(_, _)
     is_recent = changed - 5s <= Clock.now() <= changed + 5s
     expect is_offered == (not is_recent and (size == 1 or was_asked_for))
+    expect (found is :changing) == is_recent
     was_asked_for = was_asked_for or not is_recent
     for _ in 0..size { catalog.maintain(now) }
     _ = tasks.sleep(500ms)
@@ -117,7 +119,7 @@ test "no download ends with a half-written file, if the writing goes on while it
   if copier is :fills { file.resize(contents.size) }
   file.write_at(0, contents[..written])
   settle()
-  (id, offer) = catalog.look_up("spain", 0s) else panic("a small file is ready at once")
+  :ready(id, offer) = catalog.look_up("spain", 0s) else panic("a small file is ready at once")
 
   var received = List<u8>()
   blocks = wire.block_count(offer.size)
@@ -137,10 +139,10 @@ test "a large file is offered, though many other files are fetched while its cal
   var catalog = catalog_with("large", "brochure".repeat(300_000))
   for name in 0..300 { io.save("files/{name}", "x") }
   settle()
-  expect catalog.look_up("large", 0s) is none
-  for name in 0..300 { expect catalog.look_up("{name}", 0s) is not none }
+  expect catalog.look_up("large", 0s) is :digesting
+  for name in 0..300 { expect catalog.look_up("{name}", 0s) is :ready(_, _) }
   for _ in 0..3 { catalog.maintain(0s) }
-  expect catalog.look_up("large", 500ms) is not none
+  expect catalog.look_up("large", 500ms) is :ready(_, _)
 }
 
 type FileSize = Size where 1 <= it <= 12
@@ -159,7 +161,7 @@ test "each caller that keeps asking is offered its file, whatever else is asked 
     // Between them, they get at least half of the steps.
     expect round <= wanted.sum()
     now = 500ms * round
-    waiting.retain(caller => catalog.look_up("{caller}", now) is none)
+    waiting.retain(caller => catalog.look_up("{caller}", now) is not :ready(_, _))
     for at, size in passing {
       Fs.files["files/{round}.{at}"] = List.filled(size, u8(0))
       _ = catalog.look_up("{round}.{at}", now)
@@ -174,10 +176,32 @@ test "only so many digests are awaited at once, which doesn't stop files that ne
   var catalog = Catalog { root: "files", limits: Limits { digest_step: 1, max_awaited: 2 } }
   for name in ["one", "two", "three", "s"] { Fs.files["files/{name}"] = name.bytes }
   settle()
-  expect catalog.look_up("one", 0s) is none and catalog.look_up("two", 0s) is none
+  expect catalog.look_up("one", 0s) is :digesting and catalog.look_up("two", 0s) is :digesting
   expect catalog.look_up("three", 1s) fails :busy
-  expect catalog.look_up("one", 1s) is none and catalog.look_up("s", 1s) is not none
+  expect catalog.look_up("one", 1s) is :digesting and catalog.look_up("s", 1s) is :ready(_, _)
 
   // The second caller has gone.
-  expect catalog.look_up("three", 5s) is none
+  expect catalog.look_up("three", 5s) is :digesting
+}
+
+test "a file is reopened only as it was offered" {
+  var catalog = catalog_with("spain", "summer")
+  :ready(id, _) = catalog.look_up("spain", 0s) else panic("a small file is ready at once")
+  version = catalog.version(id)
+  expect catalog.reopen("spain", version) is some(source) and source.read_unchanged(2, 9) == "mmer"
+
+  io.save("files/spain", "winter")
+  expect catalog.reopen("spain", version) is none
+  io.remove("files/spain")
+  expect catalog.reopen("spain", version) fails :not_found
+}
+
+test "a file that's rewritten with the same size and date gets a new digest" {
+  var catalog = catalog_with("spain", "summer")
+  :ready(id, _) = catalog.look_up("spain", 0s) else panic("a small file is ready at once")
+  date = catalog.version(id).stat.modified
+  io.open_to_write("files/spain").write_at(0, "winter")
+  file_details.set_times("files/spain", date, date)
+  expect catalog.look_up("spain", 1s) is :ready(_, offer)
+    and offer.digest == sha256.sha256("winter")
 }

@@ -1,5 +1,6 @@
 // The server's loop, which connects the socket to the rules.
 import addr
+import file_details
 import io
 import net
 import tasks
@@ -89,7 +90,12 @@ pub fn run(socket: net.Socket, root: Path) {
   claim never uses Seal.receipt except [Server.send_block, Dispatcher.acknowledge]
 
   // It changes no file, and opens none outside the folder.
-  claim never uses files except [io.open, io.File.stat, io.File.read_exact]
+  claim never uses files except [
+    io.open,
+    io.File.stat,
+    file_details.metadata_of,
+    io.File.read_exact,
+  ]
   claim before io.open(path) { catalog.is_inside(path, root) }
 
   // The dispatcher is told the real time, which is what its groups earn by.
@@ -205,7 +211,7 @@ fn Server.handle(edit self, peer: net.Peer, datagram: [u8]) {
 fn Server.answer(edit self, caller: Caller, token: Token, name: Str) -> FromServer {
   // A download starts only with what the catalog has just offered.
   claim before Server.start(_, transfer) {
-    last Catalog.look_up returned some((edition, offer))
+    last Catalog.look_up returned :ready(edition, offer)
       and transfer.edition == edition
       and transfer.offer == offer
   }
@@ -220,7 +226,7 @@ fn Server.answer(edit self, caller: Caller, token: Token, name: Str) -> FromServ
   if not @has_room_for(caller) { return :refusal(:busy) }
 
   found = @catalog.look_up(name, now) catch refusal { return :refusal(refusal) }
-  (edition, offer) = found else return :preparing
+  :ready(edition, offer) = found else return :preparing
   @start(Transfer { caller, name, edition, offer })
   :offer(offer)
 }
