@@ -170,6 +170,7 @@ fn Call.wait_for_news(edit self) -> News {
       }
       :refusal(:busy) => {}
       :refusal(refusal) => fail FetchError.refused(refusal)
+      :heard(_) | :no_such_run => {}  // Those are for runs.
     }
   }
 

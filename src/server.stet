@@ -203,6 +203,7 @@ fn Server.handle(edit self, peer: net.Peer, datagram: [u8]) {
   caller = Caller(peer, ticket) else return
   match message {
     :request(token, name) => @reply(caller, @answer(caller, token, name))
+    :sync(_, _) | :asks(_, _, _) => {}
     :ack(ack) => @dispatcher.acknowledge(@by_caller.get(caller) else return, ack, @now())
     :goodbye => @end(@by_caller.get(caller) else return)
   }

@@ -38,7 +38,38 @@ pub table Refusal | code: u8 | message: LogLine {
   too_many        | 6        | "the folder has over 10,000 files"
 }
 
-pub type FromCaller = request(token: Token, name: Text) | ack(Ack) | goodbye
+// Which of a run's files an ask or an answer is about. The list itself is file 0, and its names are
+// numbered from 1. The caller counts the attempts, so that it can ignore late answers to an old
+// one.
+pub data Tag { file: u16, attempt: u8 }
+
+pub const list_number: u16 = 0
+
+// Some of a file's bytes.
+pub data Span { from: Size, until: Size } where from < until
+
+pub data Ask { tag: Tag, wish: Wish }
+pub type Wish = offer | whole | span(Span) | no_more
+
+// This many fit in a datagram, even if all are for spans.
+pub const max_asks_at_once = 60
+
+// A run's blocks are packed with these.
+pub data Answer { tag: Tag, news: News }
+pub type News = offer(Offer) | piece(at: Size, bytes: Piece) | changing | refusal(Refusal)
+pub type Piece = List<u8> where it.size <= block_size - piece_overhead
+
+pub const piece_overhead = 14
+
+// Only a piece can take more of a block than this.
+pub const largest_notice = 44
+
+pub type FromCaller =
+  | request(token: Token, name: Text)
+  | sync(token: Token, folder: Text)
+  | asks(first: Size, files_done: u16, asks: List<Ask>)
+  | ack(Ack)
+  | goodbye
 
 pub type FromServer =
   | challenge(Token)
@@ -46,6 +77,8 @@ pub type FromServer =
   | offer(Offer)
   | block(number: Size, sent: Stamp, receipt: Receipt, bytes: List<u8>)
   | refusal(Refusal)
+  | heard(asks: Size)
+  | no_such_run
 
 pub data Malformed {}
 
@@ -63,6 +96,12 @@ pub fn size_of_block(file_size: Size, number: Size) -> Size {
 pub fn FromCaller.encode(self, ticket: Ticket) -> List<u8> {
   match self {
     :request(token, name) => frame('Q', ticket, concat([u64(token).be_bytes(), name]))
+    :sync(token, folder) => frame('S', ticket, concat([u64(token).be_bytes(), folder]))
+    :asks(first, files_done, asks) => frame('W', ticket, concat([
+      u64(first).be_bytes(),
+      files_done.be_bytes(),
+      asks.flat_map(ask => ask.encode()),
+    ]))
     :ack(Ack { block, sent, receipt, received }) =>
       frame('A', ticket, concat([label(block, sent, receipt), received.be_bytes()]))
     :goodbye => frame('G', ticket, [])
@@ -73,11 +112,39 @@ pub fn FromServer.encode(self, ticket: Ticket) -> List<u8> {
   match self {
     :challenge(token) => frame('c', ticket, u64(token).be_bytes())
     :preparing => frame('p', ticket, [])
-    :offer(Offer { size, digest }) => frame('o', ticket, concat([u64(size).be_bytes(), digest]))
+    :offer(offer) => frame('o', ticket, offer.encode())
     :block(number, sent, receipt, bytes) =>
       frame('b', ticket, concat([label(number, sent, receipt), bytes]))
     :refusal(refusal) => frame('r', ticket, [refusal.code])
+    :heard(asks) => frame('h', ticket, u64(asks).be_bytes())
+    :no_such_run => frame('n', ticket, [])
   }
+}
+
+fn Offer.encode(self) -> List<u8> { concat([u64(@size).be_bytes(), @digest]) }
+
+fn Ask.encode(self) -> List<u8> {
+  match @wish {
+    :offer => tagged('O', @tag, [])
+    :whole => tagged('W', @tag, [])
+    :span(span) =>
+      tagged('S', @tag, concat([u64(span.from).be_bytes(), u64(span.until).be_bytes()]))
+    :no_more => tagged('N', @tag, [])
+  }
+}
+
+pub fn Answer.encode(self) -> List<u8> {
+  match @news {
+    :offer(offer) => tagged('o', @tag, offer.encode())
+    :piece(at, bytes) =>
+      tagged('p', @tag, concat([u64(at).be_bytes(), u16(bytes.size).be_bytes(), bytes]))
+    :changing => tagged('c', @tag, [])
+    :refusal(refusal) => tagged('r', @tag, [refusal.code])
+  }
+}
+
+fn tagged(kind: u8, tag: Tag, body: [u8]) -> List<u8> {
+  concat([[kind], tag.file.be_bytes(), [tag.attempt], body])
 }
 
 pub fn FromCaller.decode(datagram: [u8]) -> (Ticket, FromCaller) {
@@ -87,10 +154,9 @@ pub fn FromCaller.decode(datagram: [u8]) -> (Ticket, FromCaller) {
   kind = fields.u8()
   ticket = Ticket(fields.be64())
   message: FromCaller = match kind {
-    'Q' => {
-      token = Token(fields.be64())
-      :request(token, fields.bytes(fields.remaining()).utf8() else fail Malformed {})
-    }
+    'Q' => :request(Token(fields.be64()), read_name(edit fields))
+    'S' => :sync(Token(fields.be64()), read_name(edit fields))
+    'W' => :asks(read_size(edit fields), fields.be16(), read_asks(edit fields))
     'A' => :ack(Ack {
       block: read_size(edit fields),
       sent: fields.be32(),
@@ -114,27 +180,64 @@ pub fn FromServer.decode(datagram: [u8]) -> (Ticket, FromServer) {
   message: FromServer = match kind {
     'c' => :challenge(Token(fields.be64()))
     'p' => :preparing
-    'o' => {
-      size = read_size(edit fields)
-      var digest = [u8(0); 32]
-      for edit byte in digest { byte = fields.u8() }
-      :offer(Offer { size, digest })
-    }
+    'o' => :offer(read_offer(edit fields))
     'b' => :block(
       read_size(edit fields),
       fields.be32(),
       read_receipt(edit fields),
       fields.bytes(fields.remaining()),
     )
-    'r' => {
-      code = fields.u8()
-      :refusal(Refusal.all.first_where(refusal => refusal.code == code) else fail Malformed {})
-    }
+    'r' => :refusal(read_refusal(edit fields))
+    'h' => :heard(read_size(edit fields))
+    'n' => :no_such_run
     else => fail Malformed {}
   }
 
   if not fields.is_at_end() { fail Malformed {} }
   (ticket, message)
+}
+
+// The answers in one of a run's blocks, where zeros fill what's left.
+pub fn unpack(block: [u8]) -> List<Answer> {
+  claim never panics
+
+  if block.size != block_size { fail Malformed {} }
+  var fields = cursor.new(block), answers = List<Answer>()
+  while not fields.is_at_end() {
+    kind = fields.u8()
+    if kind == 0 { break }
+    tag = read_tag(edit fields)
+    news: News = match kind {
+      'o' => :offer(read_offer(edit fields))
+      'p' => :piece(read_size(edit fields), read_piece(edit fields))
+      'c' => :changing
+      'r' => :refusal(read_refusal(edit fields))
+      else => fail Malformed {}
+    }
+
+    answers.push(Answer { tag, news })
+  }
+
+  answers
+}
+
+fn read_asks(edit fields: Cursor) -> List<Ask> {
+  var asks = List<Ask>()
+  while not fields.is_at_end() {
+    kind = fields.u8()
+    tag = read_tag(edit fields)
+    wish: Wish = match kind {
+      'O' => :offer
+      'W' => :whole
+      'S' => :span(read_span(edit fields))
+      'N' => :no_more
+      else => fail Malformed {}
+    }
+
+    asks.push(Ask { tag, wish })
+  }
+
+  asks
 }
 
 // The fields that a block begins with, and that its acknowledgment repeats.
@@ -161,3 +264,31 @@ fn checked_contents(datagram: [u8]) -> [u8] {
 fn read_size(edit fields: Cursor) -> Size { Size.of(fields.be64()) else fail Malformed {} }
 
 fn read_receipt(edit fields: Cursor) -> Receipt { Receipt(fields.be_uint(7)) }
+
+fn read_name(edit fields: Cursor) -> Text {
+  fields.bytes(fields.remaining()).utf8() else fail Malformed {}
+}
+
+fn read_offer(edit fields: Cursor) -> Offer {
+  size = read_size(edit fields)
+  var digest = [u8(0); 32]
+  for edit byte in digest { byte = fields.u8() }
+  Offer { size, digest }
+}
+
+fn read_refusal(edit fields: Cursor) -> Refusal {
+  code = fields.u8()
+  Refusal.all.first_where(refusal => refusal.code == code) else fail Malformed {}
+}
+
+fn read_tag(edit fields: Cursor) -> Tag { Tag { file: fields.be16(), attempt: fields.u8() } }
+
+fn read_span(edit fields: Cursor) -> Span {
+  (from, until) = (read_size(edit fields), read_size(edit fields))
+  if from >= until { fail Malformed {} }
+  Span { from, until }
+}
+
+fn read_piece(edit fields: Cursor) -> Piece {
+  Piece.of(copy fields.bytes(fields.be16())) else fail Malformed {}
+}

@@ -33,6 +33,31 @@ test "a full block makes the largest datagram, which fits any IPv6 path" {
   expect max_datagram_size <= 1280 - 48
 }
 
+test "a block's answers read back" (answers: List<Answer>) {
+  var block = List<u8>(), packed = List<Answer>()
+  for answer in answers {
+    bytes = answer.encode()
+    if answer.news is :piece(_, piece) {
+      expect bytes.size == piece.size + piece_overhead
+    } else {
+      expect bytes.size <= largest_notice
+    }
+
+    if block.size + bytes.size > block_size { break }
+    block.extend(bytes)
+    packed.push(answer)
+  }
+
+  block.grow_to(block_size, 0)
+  expect unpack(block) == packed
+}
+
+test "the most asks that are sent at once fit in a datagram" {
+  ask = Ask { tag: Tag { file: 1, attempt: 0 }, wish: :span(Span { from: 0, until: 1 }) }
+  message = FromCaller.asks(0, 0, List.filled(max_asks_at_once, ask))
+  expect message.encode(Ticket(1)).size <= max_datagram_size
+}
+
 // It can't read the blocks, but would go on waiting for as long as they came.
 test "the request of a fetch from before receipts is rejected" {
   expect FromCaller.decode(frame('R', Ticket(1), concat([[0; 8], "spain.pdf"]))) fails
