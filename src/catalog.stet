@@ -37,7 +37,7 @@ type Digest =
 pub data Version { stat: system.Stat, inode_changed: system.FileTime }
 
 // An open file, and what it was like when it was opened.
-pub type Source { file: io.File, version: Version }
+pub type Source { file: io.File, pub readonly version: Version }
 
 pub type Lookup = changing | digesting | ready(EditionId, Offer)
 
