@@ -73,6 +73,40 @@ test "a request that may be forged gets one reply, which is no larger" {
   })
 }
 
+test "a request for a list that may be forged gets one reply, which is no larger" {
+  with_server(() => {
+    token = token_of("ann")
+    for message in [FromCaller.sync(token, ""), :asks(0, 0, []), :asks(0, 0, [list_ask(:offer)])] {
+      reply = send("forger", message) else panic("no reply")
+      expect reply is :challenge(_) | :no_such_run
+      expect reply.encode(ticket).size <= message.encode(ticket).size
+    }
+
+    expect listen("forger", 5s) is none and count_groups() == 0
+  })
+}
+
+fn list_ask(wish: wire.Wish) -> wire.Ask {
+  wire.Ask { tag: wire.Tag { file: 0, attempt: 0 }, wish }
+}
+
+test "a list comes in blocks, which are sent until they're acknowledged or the caller has gone" {
+  with_server(() => {
+    expect send("ann", :sync(token_of("ann"), "")) == :heard(0)
+    expect send("stranger", :asks(0, 0, [list_ask(:offer)])) == :no_such_run
+    asks = FromCaller.asks(0, 0, [list_ask(:whole)]).encode(ticket)
+    expect exchange("ann", asks, 1ms) == :heard(1)
+
+    var lists = 0
+    while listen("ann", 5s) is some(:block(_, _, _, bytes)) {
+      if bytes.contains("asia/empty.pdf\0spain.pdf\0") { lists += 1 }
+    }
+
+    expect 1 < lists <= 30 and count_groups() == 0
+    expect exchange("ann", asks) == :no_such_run
+  })
+}
+
 test "a token starts no download once it has expired, or the server has restarted" {
   with_server(() => {
     token = token_of("ann")

@@ -35,9 +35,9 @@ pub type Run {
   offered: Map<u16, Offered> = Map(),
   notices: Deque<Answer> = Deque(),  // These go ahead of pieces.
   orders: Deque<Order> = Deque(),
-  source: Source? = none,            // for the first order
-  draft: List<u8> = [],              // of the next block
-  blocks: Map<Size, Block> = Map(),  // Each is kept until it's acknowledged.
+  source: Source? = none,                         // for the first order
+  draft: List<u8> = [],                           // of the next block
+  pub readonly blocks: Map<Size, Block> = Map(),  // Each is kept until it's acknowledged.
   blocks_made: Size = 0,
   last_made: Duration,
 }

@@ -10,13 +10,21 @@ import ./detective { Verdict }
 import ./dispatcher { Dispatcher, Parcel }
 import ./download { DownloadId }
 import ./report { Board, Who }
+import ./run { Run }
 import ./seal { Seal }
 import ./tokens { Issuer }
-import ./wire { FromCaller, FromServer, Offer, Ticket, Token }
+import ./wire { Ack, Ask, FromCaller, FromServer, Offer, Ticket, Token }
 
 // The server listens for this long between rounds of its other work.
 const turn = 2ms
 const idle_turn = 10s
+
+// In each turn, all the runs together get about this long for making lists and offers.
+const preparing_time = 1ms
+
+// A run's blocks are made this far ahead of its line, which is more than one turn can send.
+const packed_ahead = 30ms
+const min_blocks_ahead = 8
 
 const report_interval = 500ms
 const pauses_shown = 50
@@ -53,7 +61,8 @@ fn Caller.address(self) -> Text {
 }
 
 // What the socket's side knows of a download.
-data Transfer { caller: Caller, name: Text, edition: EditionId, offer: Offer }
+data Transfer { caller: Caller, name: Text, content: Content }
+type Content = file(EditionId, Offer) | folder
 
 type Server {
   socket: read net.Socket,
@@ -63,6 +72,8 @@ type Server {
   dispatcher: Dispatcher,
   transfers: Map<DownloadId, Transfer> = Map(),
   by_caller: Map<Caller, DownloadId> = Map(),
+  runs: Map<DownloadId, Run> = Map(),  // for the transfers of folders
+  run_turns: Size = 0,
   recent_pauses: Deque<report.PauseView> = Deque(),
   report_at: Duration = 0s,
 }
@@ -95,11 +106,17 @@ pub fn run(socket: net.Socket, root: Path) {
     io.File.stat,
     file_details.metadata_of,
     io.File.read_exact,
+    io.stat,
+    io.Folder.open_to_read,
+    io.Folder.stat,
+    io.Folder.list_names,
   ]
   claim before io.open(path) { catalog.is_inside(path, root) }
+  claim before io.stat(path) { catalog.is_inside(path, root) }
+  claim before io.Folder.open_to_read(path) { path == root }
 
   // The dispatcher is told the real time, which is what its groups earn by.
-  claim before Dispatcher.start(_, _, _, now) { last Server.now returned time and now == time }
+  claim before Dispatcher.start(_, _, _, now, _) { last Server.now returned time and now == time }
   claim before Dispatcher.adjust(_, now) { last Server.now returned time and now == time }
   claim before Dispatcher.dispatch(_, now) { last Server.now returned time and now == time }
   claim before Dispatcher.acknowledge(_, _, _, now) {
@@ -119,6 +136,8 @@ pub fn run(socket: net.Socket, root: Path) {
   while not tasks.is_canceled() {
     server.receive_for_a_turn()
     for id in server.dispatcher.finished(server.now()) { server.end(id) }
+    server.prepare_runs()
+    server.pack_runs()
     for verdict in server.dispatcher.adjust(server.now()) { server.note(verdict) }
     for parcel in take server.dispatcher.dispatch(server.now()) { server.send_block(take parcel) }
     server.catalog.maintain(server.now())
@@ -163,7 +182,7 @@ fn Server.receive(edit self, limit: Duration) -> Bool {
 
 // Whether the datagram is a request, whose token was accepted for this sender's address and port.
 spec fn has_shown_its_token(peer: net.Peer) -> Bool {
-  last FromCaller.decode returned (ticket, :request(shown, _))
+  last FromCaller.decode returned (ticket, :request(shown, _) | :sync(shown, _))
     and last Issuer.accepts(_, token, address, _) returned true
     and token == shown
     and Caller(peer, ticket) is some(caller)
@@ -202,19 +221,21 @@ fn Server.handle(edit self, peer: net.Peer, datagram: [u8]) {
   (ticket, message) = FromCaller.decode(datagram) catch _ { return }
   caller = Caller(peer, ticket) else return
   match message {
-    :request(token, name) => @reply(caller, @answer(caller, token, name))
-    :sync(_, _) | :asks(_, _, _) => {}
-    :ack(ack) => @dispatcher.acknowledge(@by_caller.get(caller) else return, ack, @now())
+    :request(token, name) => @reply(caller, @answer(caller, token, name, is_run: false))
+    :sync(token, folder) => @reply(caller, @answer(caller, token, folder, is_run: true))
+    :asks(first, _, asks) => @reply(caller, @hear(caller, first, asks))
+    :ack(ack) => @acknowledge(@by_caller.get(caller) else return, ack)
     :goodbye => @end(@by_caller.get(caller) else return)
   }
 }
 
-fn Server.answer(edit self, caller: Caller, token: Token, name: Str) -> FromServer {
-  // A download starts only with what the catalog has just offered.
+fn Server.answer(edit self, caller: Caller, token: Token, name: Str, is_run: Bool) -> FromServer {
+  // A file's download starts only with what the catalog has just offered. A run starts with no
+  // file.
   claim before Server.start(_, transfer) {
-    last Catalog.look_up returned :ready(edition, offer)
-      and transfer.edition == edition
-      and transfer.offer == offer
+    transfer.content is :folder
+      or (last Catalog.look_up returned :ready(edition, offer)
+        and transfer.content == :file(edition, offer))
   }
 
   now = @now()
@@ -222,14 +243,36 @@ fn Server.answer(edit self, caller: Caller, token: Token, name: Str) -> FromServ
     return :challenge(@issuer.issue(caller.address(), now))
   }
 
-  // The caller asks again if the offer was lost.
-  if @by_caller.get(caller) is some(id) { return :offer(@transfers[id].offer) }
+  // The caller asks again if the answer was lost.
+  if @by_caller.get(caller) is some(id) { return @welcome(id) }
   if not @has_room_for(caller) { return :refusal(:busy) }
+  if is_run {
+    return @welcome(@start(Transfer { caller, name, content: :folder }))
+  }
 
   found = @catalog.look_up(name, now) catch refusal { return :refusal(refusal) }
   :ready(edition, offer) = found else return :preparing
-  @start(Transfer { caller, name, edition, offer })
-  :offer(offer)
+  @welcome(@start(Transfer { caller, name, content: :file(edition, offer) }))
+}
+
+fn Server.welcome(self, id: DownloadId) -> FromServer {
+  match @transfers[id].content {
+    :file(_, offer) => :offer(offer)
+    :folder => :heard(@runs[id].asks_heard)
+  }
+}
+
+fn Server.hear(edit self, caller: Caller, first: Size, asks: [Ask]) -> FromServer {
+  id = @by_caller.get(caller) else return :no_such_run
+  edit its_run = @runs.get(id) else return :no_such_run
+  its_run.hear(first, asks)
+  :heard(its_run.asks_heard)
+}
+
+fn Server.acknowledge(edit self, id: DownloadId, ack: Ack) {
+  @dispatcher.acknowledge(id, ack, @now())
+  edit its_run = @runs.get(id) else return
+  if not @dispatcher.downloads[id].ledger.owes(ack.block) { its_run.forget_block(ack.block) }
 }
 
 fn Server.has_room_for(self, caller: Caller) -> Bool {
@@ -237,20 +280,49 @@ fn Server.has_room_for(self, caller: Caller) -> Bool {
   @by_caller.size < max_downloads and neighbors < max_downloads_per_address
 }
 
-fn Server.start(edit self, transfer: Transfer) {
+fn Server.start(edit self, transfer: Transfer) -> DownloadId {
   claim every id, each in @transfers { each == transfer or (old @transfers).get(id) == each }
 
-  id = @dispatcher.start(wire.block_count(transfer.offer.size), Seal(), @now())
-  @catalog.start_reading(transfer.edition)
+  blocks = if transfer.content is :file(_, offer) { wire.block_count(offer.size) } else { 0 }
+  id = @dispatcher.start(blocks, Seal(), @now(), is_open: transfer.content is :folder)
+  match transfer.content {
+    :file(edition, _) => @catalog.start_reading(edition)
+    :folder => @runs[id] = Run(@catalog.root, transfer.name, @now())
+  }
+
   @by_caller[transfer.caller] = id
   @transfers[id] = transfer
+  id
 }
 
 fn Server.end(edit self, id: DownloadId) {
   transfer = @transfers.swap_remove(id) else panic("a download ends once")
   @by_caller.swap_remove(transfer.caller)
-  @catalog.stop_reading(transfer.edition)
+  if transfer.content is :file(edition, _) { @catalog.stop_reading(edition) }
+  _ = @runs.swap_remove(id)
   @dispatcher.end(id)
+}
+
+// The runs take turns, and the next round begins about where this one stopped.
+fn Server.prepare_runs(edit self) {
+  ids = @runs.keys()
+  var line = Deque.of(List.filled_by(ids.size, at => ids[(@run_turns + at) % ids.size]))
+  end = @now() + preparing_time
+  while @now() < end and line.pop_front() is some(id) {
+    now = @now()
+    if @runs[id].prepare(edit @catalog, now) { line.push_back(id) }
+    @run_turns += 1
+  }
+}
+
+fn Server.pack_runs(edit self) {
+  now = @now()
+  for id, edit each in @runs {
+    download = @dispatcher.downloads[id]
+    ahead = download.meter.reading.delivered * packed_ahead.ms() / 1000 / wire.max_datagram_size
+    made = each.pack(@catalog, download.ledger.unsent(), ahead + min_blocks_ahead, now)
+    @dispatcher.extend(id, made)
+  }
 }
 
 fn Server.send_block(edit self, take parcel: Parcel) {
@@ -272,7 +344,7 @@ fn Server.send_block(edit self, take parcel: Parcel) {
 
   // The download has ended if an earlier block of this turn couldn't be read.
   transfer = @transfers.get(parcel.to) else return
-  bytes = @catalog.read_block(transfer.edition, parcel.block) catch e {
+  bytes = @read_block(parcel.to, parcel.block) catch e {
     Log.line("couldn't send a file to {transfer.caller.address()}: {e}")
     @reply(transfer.caller, :refusal(:unreadable))
     return @end(parcel.to)
@@ -281,6 +353,13 @@ fn Server.send_block(edit self, take parcel: Parcel) {
   sent = wire.stamp(@now())
   receipt = @dispatcher.downloads[parcel.to].seal.receipt(parcel.block, sent)
   @reply(transfer.caller, :block(parcel.block, sent, receipt, bytes))
+}
+
+fn Server.read_block(self, id: DownloadId, number: Size) -> List<u8> fails io.Error {
+  match @transfers[id].content {
+    :file(edition, _) => @catalog.read_block(edition, number)
+    :folder => @runs[id].block(number)
+  }
 }
 
 fn Server.who(self, id: DownloadId) -> Who {

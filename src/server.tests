@@ -54,3 +54,23 @@ test "whoever it claims to come from, a forged datagram starts nothing and stops
 
   expect server.transfers == before
 }
+
+test "a run keeps a block only until it's acknowledged with its receipt" {
+  socket = net.listen_udp("::", 8090)
+  var server = server_on(socket)
+  ann = Host.v4([10, 0, 0, 1]).at(500)
+  server.handle(ann, FromCaller.sync(server.issuer.issue("10.0.0.1:500", 0s), "").encode(ticket))
+  _ = tasks.sleep(1s)
+  server.pack_runs()
+  _ = server.dispatcher.adjust(1s)
+  [parcel] = server.dispatcher.dispatch(2s)[..] else panic("not one block")
+
+  receipt = server.dispatcher.downloads[parcel.to].seal.receipt(0, 0)
+  for (shown, kept) in [(wire.Receipt(receipt ^ 1), 1), (receipt, 0)] {
+    server.handle(
+      ann,
+      FromCaller.ack(Ack { block: 0, sent: 0, receipt: shown, received: 0 }).encode(ticket),
+    )
+    expect server.runs[parcel.to].blocks.size == kept
+  }
+}
