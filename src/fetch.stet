@@ -1,33 +1,13 @@
 // The caller's side, which downloads one file, checks it and saves it.
 import io
-import net
 import settings
 import sha256 { Sha256 }
 import tasks
-import ./wire { Ack, FromCaller, FromServer, Offer, Refusal, Ticket, Token }
-
-const patience = 30s
-
-// Asking again also picks a download up after the server has restarted, or a router has given this
-// caller a new port.
-const ask_again_after = 500ms
+import ./link { FetchError, Link, ask_again_after, patience }
+import ./wire { Ack, Offer, Token }
 
 // A block that's further ahead than this is dropped, which bounds the memory for early ones.
 const max_blocks_ahead = 32_768
-
-pub type FetchError = unreachable | no_answer | refused(Refusal) | changed | interrupted
-
-FetchError is Shown {
-  fn text(self) -> LogLine {
-    match self {
-      :unreachable => "the server can't be reached"
-      :no_answer => "the server didn't answer"
-      :refused(refusal) => refusal.message
-      :changed => "the file doesn't match its digest, so it may have changed on the server"
-      :interrupted => "the download was interrupted"
-    }
-  }
-}
 
 // Leaves `out` as it was unless the whole file arrives and matches its digest.
 pub fn fetch(server: settings.Peer, name: Str, out: Path) -> Offer {
@@ -36,17 +16,15 @@ pub fn fetch(server: settings.Peer, name: Str, out: Path) -> Offer {
   claim if succeeds { io.save_with(path: out) returned _ }
 
   // However it ends, the last thing that it says to the server is goodbye.
-  claim Call.send never called or last Call.send(_, message) returned _ and message is :goodbye
+  claim Link.send never called or last Link.send(_, message) returned _ and message is :goodbye
 
-  :ok(socket) = Udp.connect(server.host, server.port) else fail FetchError.unreachable
-  ticket = Ticket(Random.bytes(8).be64(0) else panic("there are eight bytes"))
-  var call = Call { socket, ticket, name, started: Clock.monotonic() }
+  var call = Call { link: Link.open(server), name }
   offer = save_file(edit call, out) catch e {
-    as_cleanup(() => call.send(:goodbye))
+    as_cleanup(() => call.link.send(:goodbye))
     fail e
   }
 
-  call.send(:goodbye)
+  call.link.send(:goodbye)
   offer
 }
 
@@ -87,7 +65,7 @@ fn receive_file(edit call: Call, offer: Offer, add: fn([u8]) fails io.Error) {
     invariant write.calls.size == assembly.next and assembly.offer == offer
 
     block = call.wait_for_block(offer)
-    if assembly.accept(block.ack.block, block.bytes) { call.send(:ack(block.ack)) }
+    if assembly.accept(block.ack.block, block.bytes) { call.link.send(:ack(block.ack)) }
     while assembly.next_in_order() is some(bytes) {
       invariant write.calls.size == assembly.next and assembly.offer == offer
 
@@ -104,28 +82,21 @@ fn write(bytes: [u8], add: fn([u8]) fails io.Error) { add(bytes) }
 data Arrival { bytes: List<u8>, ack: Ack }
 type News = offer(Offer) | block(Arrival)
 
-// One download's exchange with the server. Its times count from `started`.
+// One download's exchange with the server.
 type Call {
-  socket: net.Socket,
-  ticket: Ticket,
+  link: Link,
   name: Text,
-  started: MonotonicTime,
   token: Token = Token(0),
   ask_at: Duration = 0s,
   give_up_at: Duration = patience,
   was_busy: Bool = false,
 }
 
-fn Call.now(self) -> Duration { Clock.monotonic() - @started }
-
-// A datagram that can't be sent is like one that's lost, and the protocol recovers from those.
-fn Call.send(self, message: FromCaller) { _ = Udp.write(@socket, message.encode(@ticket)) }
-
 fn Call.wait_for_offer(edit self) -> Offer {
   loop {
     match @wait_for_news() {
       :offer(offer) => {
-        @give_up_at = @now() + patience
+        @give_up_at = @link.now() + patience
         return offer
       }
       :block(_) => {}  // The offer was lost, and the next request will bring it again.
@@ -138,8 +109,8 @@ fn Call.wait_for_block(edit self, offer: Offer) -> Arrival {
     match @wait_for_news() {
       :offer(again) => if again != offer { fail FetchError.changed }
       :block(arrival) => {
-        @ask_at = @now() + ask_again_after
-        @give_up_at = @now() + patience
+        @ask_at = @link.now() + ask_again_after
+        @give_up_at = @link.now() + patience
         return arrival
       }
     }
@@ -148,24 +119,24 @@ fn Call.wait_for_block(edit self, offer: Offer) -> Arrival {
 
 // Repeats the request whenever the server has been quiet.
 fn Call.wait_for_news(edit self) -> News {
-  while @now() < @give_up_at {
+  while @link.now() < @give_up_at {
     if tasks.is_canceled() { fail FetchError.interrupted }
-    if @now() >= @ask_at {
-      @send(:request(@token, @name))
-      @ask_at = @now() + ask_again_after
+    if @link.now() >= @ask_at {
+      @link.send(:request(@token, @name))
+      @ask_at = @link.now() + ask_again_after
     }
 
-    message = @receive(@ask_at - @now()) else continue
+    message = @link.receive(@ask_at - @link.now()) else continue
     @was_busy = message is :refusal(:busy)
     match take message {
       :challenge(token) => {
-        if token != @token { @ask_at = @now() }
+        if token != @token { @ask_at = @link.now() }
         @token = token
       }
-      :preparing => @give_up_at = @now() + patience
+      :preparing => @give_up_at = @link.now() + patience
       :offer(offer) => return :offer(offer)
       :block(block, sent, receipt, bytes) => {
-        ack = Ack { block, sent, receipt, received: wire.stamp(@now()) }
+        ack = Ack { block, sent, receipt, received: wire.stamp(@link.now()) }
         return :block(Arrival { bytes, ack })
       }
       :refusal(:busy) => {}
@@ -175,22 +146,6 @@ fn Call.wait_for_news(edit self) -> News {
   }
 
   fail if @was_busy { FetchError.refused(:busy) } else { FetchError.no_answer }
-}
-
-// Returns none if nothing came in time, or what came isn't for this download.
-fn Call.receive(self, limit: Duration) -> FromServer? {
-  var datagram = List<u8>()
-  match tasks.limit_waits(
-    limit,
-    () => Udp.receive(@socket, edit datagram, wire.max_datagram_size),
-  ) {
-    :ok(_, _) => {}
-    :refused | :timed_out | :canceled => return none
-    :closed | :malformed => fail FetchError.unreachable
-  }
-
-  (ticket, message) = FromServer.decode(datagram) catch _ { return none }
-  if ticket == @ticket { message } else { none }
 }
 
 // Puts blocks back in order, and works out the digest of what it hands on.
