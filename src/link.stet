@@ -56,3 +56,6 @@ pub fn Link.receive(self, limit: Duration) -> FromServer? {
   (ticket, message) = FromServer.decode(datagram) catch _ { return none }
   if ticket == @ticket { message } else { none }
 }
+
+// What's still on its way for the old download is ignored from now on.
+pub fn Link.take_new_ticket(edit self) { @ticket = random_ticket() }
