@@ -1,0 +1,111 @@
+// The folder that a run copies into. Only this module touches it, through an open folder, which
+// follows no link and can't be left.
+import codec
+import file_details
+import io
+import sha256 { Sha256 }
+import tasks
+import ./gaps { Gaps }
+import ./listing { Name }
+import ./wire { Offer }
+
+// Files are checked a little at a time, so that blocks are acknowledged promptly meanwhile.
+const digest_step = 1 << 18
+
+// No listed name is hidden, so none can be one of these.
+const own_prefix = ".shareline-"
+
+pub data InUse {}
+
+InUse is Shown {
+  fn text(self) -> LogLine { "another run is using that folder" }
+}
+
+pub type Mirror { folder: io.Folder, lock: io.Lock }
+
+// Shows that a file is in place, whole and checked. Only this module makes one.
+pub type Checked { pub readonly name: Name, pub readonly was_saved: Bool }
+
+// A file that's on its way, under a hidden name.
+pub type Part { pub readonly name: Name, pub readonly offer: Offer, pub readonly gaps: Gaps }
+
+// Returns none if there's no such folder yet.
+pub fn Mirror.open(path: Path) -> Mirror? {
+  Mirror.lock(io.Folder.open_to_edit(path) catch io.Error { reason: :missing, .. } { return none })
+}
+
+pub fn Mirror.create(path: Path) -> Mirror { Mirror.lock(io.Folder.open_or_create(path)) }
+
+fn Mirror.lock(take folder: io.Folder) -> Mirror {
+  lock = folder.lock(0s) catch io.Error { reason: :busy, .. } { fail InUse {} }
+  Mirror { folder, lock }
+}
+
+// Returns none if the file is missing, or differs from the offer.
+pub fn Mirror.find_unchanged(self, name: Name, offer: Offer) -> Checked? fails io.Error {
+  old_copy = try @old_copy(name)
+  if matches(old_copy, offer) { Checked { name, was_saved: false } } else { none }
+}
+
+fn Mirror.old_copy(self, name: Name) -> io.File? fails io.Error {
+  @folder.open(name) catch io.Error { reason: :missing, .. } { none }
+}
+
+pub fn Mirror.begin(self, name: Name, offer: Offer) -> Part fails io.Error {
+  @discard(name)
+  Part { name, offer, gaps: gaps.all_of(offer.size) }
+}
+
+pub fn Mirror.open_part(self, name: Name) -> io.File fails io.Error {
+  @folder.open_to_write(part_of(name), durable: false)
+}
+
+// `file` is from `open_part`. A piece that goes past the end is ignored.
+pub fn Part.write(edit self, file: io.File, at: Size, bytes: [u8]) fails io.Error {
+  if at > @offer.size - bytes.size { return }
+  file.write_at(at, bytes)
+  @gaps = gaps.filled(@gaps, at, at + bytes.size)
+}
+
+// Puts a whole part in place of the old copy. Returns none if it doesn't match the offer.
+pub fn Mirror.install(self, name: Name, offer: Offer) -> Checked? fails io.Error {
+  part = @folder.open(part_of(name))
+  if not matches(part, offer) { return none }
+  if @old_copy(name) is some(old_copy) and not file_details.copy_permissions(old_copy, part) {
+    fail old_copy.error(:denied)
+  }
+
+  if name.cut_last('/') is (parent, some(_)) { @folder.make_folders(parent) }
+  @folder.rename(part_of(name), name)
+  Checked { name, was_saved: true }
+}
+
+pub fn Mirror.discard(self, name: Name) fails io.Error {
+  @folder.remove(part_of(name), durable: false)
+}
+
+// This includes those of earlier runs, whose files may no longer be listed.
+pub fn Mirror.discard_all(self) fails io.Error {
+  for name in @folder.list_names() {
+    if name.starts_with(own_prefix) and name.ends_with(".part") {
+      @folder.remove(name, durable: false)
+    }
+  }
+
+  @folder.sync()
+}
+
+// The name is hashed, since it may have folders, or be as long as the disk allows.
+fn part_of(name: Name) -> Text { "{own_prefix}{codec.hex(sha256.sha256(name))}.part" }
+
+fn matches(file: io.File, offer: Offer) -> Bool fails io.Error {
+  if file.size() != offer.size { return false }
+  var hash = Sha256(), at = 0, buffer = List.filled(min(digest_step, offer.size + 1), u8(0))
+  loop {
+    count = file.read_at(at, edit buffer)
+    hash.add(buffer[..count])
+    at += count
+    if count < buffer.size { return at == offer.size and hash.digest() == offer.digest }
+    if not tasks.yield_now() { fail file.error(:canceled) }
+  }
+}
