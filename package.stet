@@ -5,4 +5,4 @@ limits src/main.stet
   may listen on $--listen, $--desk
   may read $--root
   may connect to $--from
-  may edit $--out
+  may edit $--out, $--into

@@ -10,12 +10,14 @@ import ./desk
 import ./fetch
 import ./report { Board }
 import ./server
+import ./sync
 import ./wire
 
 // Serves files over UDP, and paces callers that share a line as one sender.
 type Command is cli.Cli =
-  | serve(Serve)                  // run the server
-  | fetch(name: FileName, Fetch)  // download a file, check it and save it
+  | serve(Serve)                   // run the server
+  | fetch(name: FileName, Fetch)   // download a file, check it and save it
+  | sync(folder: FileName?, Sync)  // bring a copy of a folder, or of all that's served, up to date
 
 data Serve {
   listen: net.Address,  // where callers reach the server, over UDP
@@ -31,8 +33,13 @@ data Fetch {
   out: cli.File,        // where to save the file
 }
 
+data Sync {
+  from: settings.Peer,  // the server's HOST:PORT
+  into: cli.File,       // the folder to copy into
+}
+
 // The exit code is 2 for a bad option, and 1 for any other failure.
-fn main() {
+fn main() -> u8 {
   match cli.read<Command>("shareline") {
     :serve(options) => serve(options)
     :fetch(name, options) => {
@@ -45,7 +52,18 @@ fn main() {
       Console.print("saved {offer.size} bytes with SHA-256 {codec.hex(offer.digest)}")
       if received is some(signal) { Signals.exit_with_signal(signal) }
     }
+    :sync(folder, options) => {
+      (is_all_in_place, received) = sockets.until_signal(
+        [:int, :term, :hup],
+        5s,
+        () => sync.sync(options.from, folder, options.into.path()),
+      )
+      if received is some(signal) { Signals.exit_with_signal(signal) }
+      if not is_all_in_place { return 1 }
+    }
   }
+
+  0
 }
 
 fn serve(options: Serve) {

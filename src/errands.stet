@@ -1,0 +1,103 @@
+// What a run does next about each listed file, given the server's answers and the chores' outcomes.
+import io
+import ./chores { Outcome }
+import ./link { FetchError }
+import ./listing { Name }
+import ./mirror { Mirror, Part }
+import ./tally { Tally }
+import ./wire { Answer, Ask, Tag, Wish }
+
+// A part's file is opened for its first piece, so only a few are open at once.
+type Stage = awaiting_offer | with_chores | arriving(part: Part, file: io.File?)
+
+type Errand { attempt: u8 = 0, stage: Stage = :awaiting_offer }
+
+pub type Errands {
+  mirror: read Mirror,
+  pub readonly tally: Tally,
+  by_name: Map<Name, Errand>,  // for the files that aren't settled
+  names: List<Name> = [],      // in the server's list
+  numbers: Map<Name, u16> = Map(),
+  asks: List<Ask> = [],
+}
+
+pub fn Errands.new(mirror: Mirror, names: [Name]) -> Errands {
+  Errands { mirror, tally: Tally(names), by_name: Map.of(names, name => (name, Errand {})) }
+}
+
+pub fn Errands.start(edit self, names: [Name]) {
+  @names = names
+  for at, name in names { @numbers[name] = u16(at + 1) }
+  for name in names { @ask(name, :offer) }
+}
+
+pub fn Errands.take_asks(edit self) -> List<Ask> { replace(edit @asks, []) }
+
+fn Errands.ask(edit self, name: Name, wish: Wish) {
+  @asks.push(Ask { tag: Tag { file: @numbers[name], attempt: @by_name[name].attempt }, wish })
+}
+
+// An answer may come twice, or after its attempt has ended.
+pub fn Errands.hear(edit self, answer: Answer) {
+  name = copy @names.get(Int(answer.tag.file) - 1) else return
+  edit errand = @by_name.get(name) else return
+  if answer.tag.attempt != errand.attempt or errand.stage is :with_chores { return }
+  match answer.news {
+    :offer(offer) => if errand.stage is :awaiting_offer {
+      errand.stage = :with_chores
+      chores.compare(name, offer)
+    }
+    :piece(at, bytes) => @write(name, at, bytes) catch e {
+      @ask(name, :no_more)
+      @abandon_for(name, e)
+    }
+    :changing => @abandon(name, "it's still changing on the server")
+    :refusal(refusal) => @abandon(name, "{refusal.message}")
+  }
+}
+
+fn Errands.write(edit self, name: Name, at: Size, bytes: [u8]) fails io.Error {
+  edit errand = @by_name[name]
+  if edit errand.stage is :arriving(part, opened) {
+    file = opened.take() else @mirror.open_part(name)
+    part.write(file, at, bytes)
+    if not part.gaps.is_empty() {
+      opened = file
+      return
+    }
+
+    file.close()
+    chores.install(part)
+    errand.stage = :with_chores
+  }
+}
+
+pub fn Errands.follow(edit self, outcome: Outcome) {
+  match outcome {
+    :in_place(checked) => {
+      _ = @by_name.swap_remove(checked.name)
+      @tally.note_in_place(checked)
+    }
+    :wanted(part) => {
+      @by_name[part.name].stage = :arriving(part, none)
+      @ask(part.name, :whole)
+    }
+    :mismatched(part) => @abandon(part.name, "{FetchError.changed}")
+    :failed(name, error) => @abandon_for(name, error)
+  }
+}
+
+// Call it once the chores have ended.
+pub fn Errands.give_up(edit self, reason: Str) {
+  while chores.next_outcome() is some(outcome) { @follow(outcome) }
+  for name in @by_name.keys().sorted() { @abandon(name, reason) }
+}
+
+fn Errands.abandon_for(edit self, name: Name, error: io.Error) { @abandon(name, error.unquoted()) }
+
+// Its part goes at once, since it may be what has filled the disk.
+fn Errands.abandon(edit self, name: Name, reason: Str) {
+  _ = @by_name.swap_remove(name)
+  @mirror.discard(name) catch e { Log.line("couldn't remove a part: {e}") }
+  @tally.note_failure(name, reason)
+}

@@ -1,0 +1,66 @@
+// The caller's side of a run, which brings a folder up to date with one of the server's.
+import queue { Queue }
+import settings
+import tasks
+import ./chores { Outcomes, ToCompare, ToInstall }
+import ./errands { Errands }
+import ./link { FetchError }
+import ./listing { Name }
+import ./mirror { Mirror }
+import ./session { Session }
+import ./wire
+
+// It looks for the chores' outcomes at least this often.
+const turn = 5ms
+
+// With no folder, it copies all that the server has. Returns whether every listed file is in place.
+pub fn sync(server: settings.Peer, folder: Str?, into: Path) -> Bool {
+  if folder == "" { fail FetchError.refused(:no_folder) }
+
+  // A folder that's in use is reported at once, but a missing one isn't made until there's a list.
+  existing = Mirror.open(into)
+  var session = Session.open(server, folder else "")
+  is_all_in_place = copy_folder(edit session, existing, into) catch e {
+    as_cleanup(() => session.say_goodbye())
+    fail e
+  }
+
+  as_cleanup(() => session.say_goodbye())
+  is_all_in_place
+}
+
+fn copy_folder(edit session: Session, take existing: Mirror?, into: Path) -> Bool {
+  names = session.fetch_list()
+  mirror = existing else Mirror.create(into)
+  var errands = Errands(mirror, names)
+  room = wire.max_listed_files
+  with ToCompare = Queue.new(room), ToInstall = Queue.new(room), Outcomes = Queue.new(room) {
+    (stopped_for, _) = tasks.all(
+      () => {
+        reason = converse(edit session, edit errands, names)
+        chores.wind_up()
+        reason
+      },
+      () => chores.work(mirror),
+    )
+
+    if stopped_for is some(reason) { errands.give_up(reason) }
+  }
+
+  errands.tally.print_totals()
+  mirror.discard_all()
+  errands.tally.is_all_in_place()
+}
+
+// Goes on until every file is settled, or else returns why it couldn't.
+fn converse(edit session: Session, edit errands: Errands, names: [Name]) -> Text? {
+  errands.start(names)
+  while not errands.tally.unsettled.is_empty() {
+    for ask in errands.take_asks() { session.ask(ask) }
+    session.files_done = u16(errands.tally.settled())
+    for answer in session.listen(turn) catch e { return "{e}" } { errands.hear(answer) }
+    while chores.next_outcome() is some(outcome) { errands.follow(outcome) }
+  }
+
+  none
+}
