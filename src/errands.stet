@@ -5,10 +5,14 @@ import ./link { FetchError }
 import ./listing { Name }
 import ./mirror { Mirror, Part }
 import ./tally { Tally }
-import ./wire { Answer, Ask, Tag, Wish }
+import ./wire { Answer, Ask, Refusal, Tag, Wish }
+
+// A file that's still changing is asked for this often, until this long after the rest are done.
+const retry_interval = 1s
+const grace = 30s
 
 // A part's file is opened for its first piece, so only a few are open at once.
-type Stage = awaiting_offer | with_chores | arriving(part: Part, file: io.File?)
+type Stage = awaiting_offer | resting | with_chores | arriving(part: Part, file: io.File?)
 
 type Errand { attempt: u8 = 0, stage: Stage = :awaiting_offer }
 
@@ -19,6 +23,9 @@ pub type Errands {
   names: List<Name> = [],      // in the server's list
   numbers: Map<Name, u16> = Map(),
   asks: List<Ask> = [],
+  retries: Deque<(Duration, Name)> = Deque(),  // for those that are resting
+  held_up: Set<Name> = Set(),  // those that have had no piece since the server put them off
+  rest_done_at: Duration = 0s,
 }
 
 pub fn Errands.new(mirror: Mirror, names: [Name]) -> Errands {
@@ -31,17 +38,31 @@ pub fn Errands.start(edit self, names: [Name]) {
   for name in names { @ask(name, :offer) }
 }
 
-pub fn Errands.take_asks(edit self) -> List<Ask> { replace(edit @asks, []) }
+// Call it at every turn.
+pub fn Errands.take_asks(edit self, now: Duration) -> List<Ask> {
+  if @by_name.size > @held_up.size { @rest_done_at = now }
+  while @retries.first() is some((due, _)) and due <= now {
+    (_, name) = @retries.pop_front() else break
+    @start_again(name)
+  }
+
+  replace(edit @asks, [])
+}
+
+fn Errands.start_again(edit self, name: Name) {
+  @by_name[name] = Errand { attempt: @by_name[name].attempt +% 1 }
+  @ask(name, :offer)
+}
 
 fn Errands.ask(edit self, name: Name, wish: Wish) {
   @asks.push(Ask { tag: Tag { file: @numbers[name], attempt: @by_name[name].attempt }, wish })
 }
 
 // An answer may come twice, or after its attempt has ended.
-pub fn Errands.hear(edit self, answer: Answer) {
+pub fn Errands.hear(edit self, answer: Answer, now: Duration) {
   name = copy @names.get(Int(answer.tag.file) - 1) else return
   edit errand = @by_name.get(name) else return
-  if answer.tag.attempt != errand.attempt or errand.stage is :with_chores { return }
+  if answer.tag.attempt != errand.attempt or errand.stage is :resting | :with_chores { return }
   match answer.news {
     :offer(offer) => if errand.stage is :awaiting_offer {
       errand.stage = :with_chores
@@ -51,14 +72,23 @@ pub fn Errands.hear(edit self, answer: Answer) {
       @ask(name, :no_more)
       @abandon_for(name, e)
     }
-    :changing => @abandon(name, "it's still changing on the server")
+    :changing => @put_off(name, "it's still changing on the server", now)
+    :refusal(:busy) => @put_off(name, "{Refusal.busy.message}", now)
     :refusal(refusal) => @abandon(name, "{refusal.message}")
   }
+}
+
+fn Errands.put_off(edit self, name: Name, reason: Str, now: Duration) {
+  @held_up.add(name)
+  if now - @rest_done_at >= grace { return @abandon(name, reason) }
+  @by_name[name].stage = :resting
+  @retries.push_back((now + retry_interval, name))
 }
 
 fn Errands.write(edit self, name: Name, at: Size, bytes: [u8]) fails io.Error {
   edit errand = @by_name[name]
   if edit errand.stage is :arriving(part, opened) {
+    @held_up.swap_remove(name)
     file = opened.take() else @mirror.open_part(name)
     part.write(file, at, bytes)
     if not part.gaps.is_empty() {
@@ -75,7 +105,7 @@ fn Errands.write(edit self, name: Name, at: Size, bytes: [u8]) fails io.Error {
 pub fn Errands.follow(edit self, outcome: Outcome) {
   match outcome {
     :in_place(checked) => {
-      _ = @by_name.swap_remove(checked.name)
+      @close(checked.name)
       @tally.note_in_place(checked)
     }
     :wanted(part) => {
@@ -97,7 +127,12 @@ fn Errands.abandon_for(edit self, name: Name, error: io.Error) { @abandon(name, 
 
 // Its part goes at once, since it may be what has filled the disk.
 fn Errands.abandon(edit self, name: Name, reason: Str) {
-  _ = @by_name.swap_remove(name)
+  @close(name)
   @mirror.discard(name) catch e { Log.line("couldn't remove a part: {e}") }
   @tally.note_failure(name, reason)
+}
+
+fn Errands.close(edit self, name: Name) {
+  _ = @by_name.swap_remove(name)
+  @held_up.swap_remove(name)
 }

@@ -56,9 +56,12 @@ fn copy_folder(edit session: Session, take existing: Mirror?, into: Path) -> Boo
 fn converse(edit session: Session, edit errands: Errands, names: [Name]) -> Text? {
   errands.start(names)
   while not errands.tally.unsettled.is_empty() {
-    for ask in errands.take_asks() { session.ask(ask) }
+    for ask in errands.take_asks(session.now()) { session.ask(ask) }
     session.files_done = u16(errands.tally.settled())
-    for answer in session.listen(turn) catch e { return "{e}" } { errands.hear(answer) }
+    for answer in session.listen(turn) catch e { return "{e}" } {
+      errands.hear(answer, session.now())
+    }
+
     while chores.next_outcome() is some(outcome) { errands.follow(outcome) }
   }
 

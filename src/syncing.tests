@@ -136,3 +136,134 @@ test "a file is unchanged if it has the same bytes, whatever the dates" {
     expect copy_of("spain/costa.pdf") == "sun" and copy_of("empty.pdf") == ""
   })
 }
+
+fn write_in_place(name: Str, at: Size, piece: Str) {
+  main_host().run_function(() => io.open_to_write("files/{name}").write_at(at, piece))
+}
+
+// Writes to the file every second, until the time is up or the run has ended.
+fn keep_writing(name: Str, seconds: Int, run: HostProcess) {
+  for second in 0..seconds {
+    write_in_place(name, second, "x")
+    if run.wait_for_exit(1s) is not none { return }
+  }
+}
+
+fn with_obstacles(scene: fn()) {
+  with_server([("a.pdf", "a"), ("b.pdf", "b"), ("c.pdf", "c")], () => {
+    host(ann).write_file("dir/a.pdf", "old")
+    host(ann).write_file("dir/b.pdf/inside", "mine")
+    scene()
+  })
+}
+
+test "a file that's still being written holds up no other, and fails 30 seconds after the rest" {
+  with_obstacles(() => {
+    began = Clock.now()
+    run = start_sync()
+    _ = tasks.all(
+      () => keep_writing("a.pdf", 100, run),
+      () => {
+        wait(2s)
+        expect copy_of("c.pdf") == "c" and run.stdout().contains("saved c.pdf\n")
+        second = start_sync()
+        expect second.wait_for_exit(10ms) == 1 and second.stderr().contains("another run")
+      },
+    )
+
+    expect run.exit_code() == 1 and 30s < Clock.now() - began < 33s
+    expect lines_of(run.stdout()) == [
+      "failed a.pdf: it's still changing on the server",
+      "failed b.pdf: dir/b.pdf: it's a folder",
+      "saved c.pdf",
+      "1 saved, 0 unchanged, 2 failed",
+    ]
+    expect copy_of("a.pdf") == "old" and on_disk() == ["dir/a.pdf", "dir/b.pdf/inside", "dir/c.pdf"]
+  })
+}
+
+test "a file whose writing stops is saved whole" {
+  with_obstacles(() => {
+    run = start_sync()
+    keep_writing("a.pdf", 10, run)
+    expect run.wait_for_exit(6s) == 1 and copy_of("a.pdf") == "x".repeat(10)
+    expect run.stdout().ends_with("saved a.pdf\n2 saved, 0 unchanged, 1 failed\n")
+  })
+}
+
+test "the 30 seconds don't start while other files are being put in place" {
+  with_server([("a.pdf", "a"), ("c.pdf", "c")], () => {
+    host(ann).write_file("dir/a.pdf", "old")
+    host(ann).set_disk_fault(:slow(10s))
+    run = start_sync()
+    keep_writing("a.pdf", 35, run)
+    expect run.wait_for_exit(2m) == 0 and copy_of("a.pdf") == "x".repeat(35)
+  })
+}
+
+// Calls `meanwhile` once the first file has begun to arrive.
+fn sync_during(meanwhile: fn()) -> HostProcess {
+  run = start_sync()
+  while not on_disk().any(name => name.ends_with(".part")) { wait(10ms) }
+  meanwhile()
+  expect run.wait_for_exit(2m) is not none
+  run
+}
+
+test "a file that's replaced after the list is made comes whole, and a new name is left out" {
+  with_server([("1", brochure(100)), ("2", brochure(2))], () => {
+    run = sync_during(() => {
+      age = each(0s, 1m)
+      for name in ["1", "2", "3"] { publish(name, brochure(3, "b"), age) }
+    })
+
+    expect run.exit_code() == 0 and on_disk() == ["dir/1", "dir/2"]
+    expect copy_of("1") == brochure(100) and copy_of("2") == brochure(3, "b")
+  })
+}
+
+test "a file fails if it changes while it's sent, or has vanished, and the run goes on" {
+  with_server([("1", brochure(100)), ("2", "two"), ("3", "three")], () => {
+    for name in ["1", "2"] { host(ann).write_file("dir/{name}", "old") }
+    keeps_its_date = each(true, false)
+    run = sync_during(() => {
+      if keeps_its_date {
+        main_host().edit_disk(disk => disk.files["files/1"] = brochure(100, "b").bytes)
+      } else {
+        write_in_place("1", 0, "b")
+      }
+
+      main_host().run_function(() => io.remove("files/2"))
+    })
+
+    expect run.exit_code() == 1 and run.stdout().contains("failed 2: there's no such file\n")
+    expect run.stdout().ends_with("1 saved, 0 unchanged, 2 failed\n")
+    expect on_disk() == ["dir/1", "dir/2", "dir/3"]
+      and copy_of("1") == "old"
+      and copy_of("2") == "old"
+  })
+}
+
+test "a file fails if it can't be read or saved, and its old copy stays" {
+  with_server([("1", brochure(30)), ("2", brochure(100)), ("3", "three")], () => {
+    host(ann).write_file("dir/2", "old")
+    is_unreadable = each(true, false)
+    run = sync_during(() => {
+      if is_unreadable {
+        main_host().edit_disk(disk => disk.denied = ["files/2"])
+      } else {
+        host(ann).edit_disk(disk => disk.free_bytes = 50_000)
+      }
+    })
+
+    expect run.exit_code() == 1 and run.stdout().ends_with("\n2 saved, 0 unchanged, 1 failed\n")
+    expect on_disk() == ["dir/1", "dir/2", "dir/3"] and copy_of("2") == "old"
+  })
+}
+
+test "a name can't add a line to the output" {
+  with_server([("a\nsaved b", "x")], () => {
+    expect run_sync().stdout == "saved a\u{fffd}saved b\n1 saved, 0 unchanged, 0 failed\n"
+    expect copy_of("a\nsaved b") == "x"
+  })
+}
