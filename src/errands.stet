@@ -11,6 +11,9 @@ import ./wire { Answer, Ask, Refusal, Tag, Wish }
 const retry_interval = 1s
 const grace = 30s
 
+// What the parts lack is recorded whenever this much has arrived, so a kill wastes no more of it.
+const max_unrecorded = 1 << 18
+
 // A part's file is opened for its first piece, so only a few are open at once.
 type Stage = awaiting_offer | resting | with_chores | arriving(part: Part, file: io.File?)
 
@@ -26,6 +29,7 @@ pub type Errands {
   retries: Deque<(Duration, Name)> = Deque(),  // for those that are resting
   held_up: Set<Name> = Set(),  // those that have had no piece since the server put them off
   rest_done_at: Duration = 0s,
+  unrecorded: Map<Name, Size> = Map(),  // how many bytes, for each part that's arriving
 }
 
 pub fn Errands.new(mirror: Mirror, names: [Name]) -> Errands {
@@ -81,6 +85,7 @@ pub fn Errands.hear(edit self, answer: Answer, now: Duration) {
 fn Errands.put_off(edit self, name: Name, reason: Str, now: Duration) {
   @held_up.add(name)
   if now - @rest_done_at >= grace { return @abandon(name, reason) }
+  @record_parts()
   @by_name[name].stage = :resting
   @retries.push_back((now + retry_interval, name))
 }
@@ -93,12 +98,24 @@ fn Errands.write(edit self, name: Name, at: Size, bytes: [u8]) fails io.Error {
     part.write(file, at, bytes)
     if not part.gaps.is_empty() {
       opened = file
+      @unrecorded.get_or_insert(name, 0) += bytes.size
+      if @unrecorded.values().sum() >= max_unrecorded { @record_parts() }
       return
     }
 
     file.close()
+    @mirror.remove_record(name)
+    @unrecorded.swap_remove(name)
     chores.install(part)
     errand.stage = :with_chores
+  }
+}
+
+fn Errands.record_parts(edit self) {
+  for name, _ in replace(edit @unrecorded, Map()) {
+    if @by_name[name].stage is :arriving(part, _) {
+      @mirror.record(part) catch e { Log.line("couldn't record what has arrived: {e}") }
+    }
   }
 }
 
@@ -108,19 +125,34 @@ pub fn Errands.follow(edit self, outcome: Outcome) {
       @close(checked.name)
       @tally.note_in_place(checked)
     }
+    :wanted(part) if part.is_resumed and part.gaps.is_empty() => chores.install(part)
     :wanted(part) => {
       @by_name[part.name].stage = :arriving(part, none)
-      @ask(part.name, :whole)
+      if not part.is_resumed { return @ask(part.name, :whole) }
+      for gap in part.gaps { @ask(part.name, :span(gap)) }
     }
-    :mismatched(part) => @abandon(part.name, "{FetchError.changed}")
+    :mismatched(part) => {
+      if not part.is_resumed { return @abandon(part.name, "{FetchError.changed}") }
+
+      // What an earlier run left was damaged, or of another edition.
+      @mirror.discard(part.name) catch e { return @abandon_for(part.name, e) }
+      @start_again(part.name)
+    }
     :failed(name, error) => @abandon_for(name, error)
   }
 }
 
-// Call it once the chores have ended.
+// Call it once the chores have ended. The parts stay for the next run.
 pub fn Errands.give_up(edit self, reason: Str) {
-  while chores.next_outcome() is some(outcome) { @follow(outcome) }
-  for name in @by_name.keys().sorted() { @abandon(name, reason) }
+  while chores.next_outcome() is some(outcome) {
+    if outcome is not :wanted(_) { @follow(outcome) }
+  }
+
+  @record_parts()
+  for name in @by_name.keys().sorted() {
+    @close(name)
+    @tally.note_failure(name, reason)
+  }
 }
 
 fn Errands.abandon_for(edit self, name: Name, error: io.Error) { @abandon(name, error.unquoted()) }
@@ -135,4 +167,5 @@ fn Errands.abandon(edit self, name: Name, reason: Str) {
 fn Errands.close(edit self, name: Name) {
   _ = @by_name.swap_remove(name)
   @held_up.swap_remove(name)
+  @unrecorded.swap_remove(name)
 }

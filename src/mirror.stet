@@ -1,6 +1,8 @@
 // The folder that a run copies into. Only this module touches it, through an open folder, which
 // follows no link and can't be left.
+import bytes { Bytes }
 import codec
+import cursor
 import file_details
 import io
 import sha256 { Sha256 }
@@ -27,7 +29,16 @@ pub type Mirror { folder: io.Folder, lock: io.Lock }
 pub type Checked { pub readonly name: Name, pub readonly was_saved: Bool }
 
 // A file that's on its way, under a hidden name.
-pub type Part { pub readonly name: Name, pub readonly offer: Offer, pub readonly gaps: Gaps }
+pub type Part {
+  pub readonly name: Name,
+  pub readonly offer: Offer,
+  pub readonly gaps: Gaps,
+  pub readonly is_resumed: Bool = false,
+}
+
+// What a part lacked a moment ago. It's only a hint, since every part is checked once it's whole.
+data Record { offer: Offer, gaps: Gaps }
+Record is Bytes { is_saved = true }
 
 // Returns none if there's no such folder yet.
 pub fn Mirror.open(path: Path) -> Mirror? {
@@ -51,9 +62,45 @@ fn Mirror.old_copy(self, name: Name) -> io.File? fails io.Error {
   @folder.open(name) catch io.Error { reason: :missing, .. } { none }
 }
 
+// Carries on with what has already arrived of this edition, if there's any.
 pub fn Mirror.begin(self, name: Name, offer: Offer) -> Part fails io.Error {
+  if @gaps_left(name, offer) is some(left) {
+    return Part { name, offer, gaps: left, is_resumed: true }
+  }
+
   @discard(name)
   Part { name, offer, gaps: gaps.all_of(offer.size) }
+}
+
+fn Mirror.gaps_left(self, name: Name, offer: Offer) -> Gaps? fails io.Error {
+  stat = try @folder.stat(part_of(name))
+  if stat.kind is not :file or stat.size > offer.size { return none }
+
+  // A whole part has no record.
+  saved = @folder.read(record_of(name)) catch e {
+    return if e.reason is :missing and stat.size == offer.size { [] } else { none }
+  }
+
+  var fields = cursor.new(saved)
+  record = try bytes.try_decode<Record>(fields.length_prefixed() catch _ { return none })
+  fits = record.offer == offer and record.gaps.all(gap => gap.until <= offer.size)
+  if fits { record.gaps } else { none }
+}
+
+// It's one write in place, which is too quick to hold up blocks. So the end of a longer record may
+// be left after it.
+pub fn Mirror.record(self, part: Part) fails io.Error {
+  var saved = List<u8>()
+  cursor.put_length_prefixed(edit saved, bytes.encode(Record {
+    offer: part.offer,
+    gaps: part.gaps,
+  }))
+
+  @folder.open_to_write(record_of(part.name), durable: false).write_at(0, saved)
+}
+
+pub fn Mirror.remove_record(self, name: Name) fails io.Error {
+  @folder.remove(record_of(name), durable: false)
 }
 
 pub fn Mirror.open_part(self, name: Name) -> io.File fails io.Error {
@@ -61,10 +108,10 @@ pub fn Mirror.open_part(self, name: Name) -> io.File fails io.Error {
 }
 
 // `file` is from `open_part`. A piece that goes past the end is ignored.
-pub fn Part.write(edit self, file: io.File, at: Size, bytes: [u8]) fails io.Error {
-  if at > @offer.size - bytes.size { return }
-  file.write_at(at, bytes)
-  @gaps = gaps.filled(@gaps, at, at + bytes.size)
+pub fn Part.write(edit self, file: io.File, at: Size, piece: [u8]) fails io.Error {
+  if at > @offer.size - piece.size { return }
+  file.write_at(at, piece)
+  @gaps = gaps.filled(@gaps, at, at + piece.size)
 }
 
 // Puts a whole part in place of the old copy. Returns none if it doesn't match the offer.
@@ -81,13 +128,14 @@ pub fn Mirror.install(self, name: Name, offer: Offer) -> Checked? fails io.Error
 }
 
 pub fn Mirror.discard(self, name: Name) fails io.Error {
+  @remove_record(name)
   @folder.remove(part_of(name), durable: false)
 }
 
 // This includes those of earlier runs, whose files may no longer be listed.
 pub fn Mirror.discard_all(self) fails io.Error {
   for name in @folder.list_names() {
-    if name.starts_with(own_prefix) and name.ends_with(".part") {
+    if name.starts_with(own_prefix) and (name.ends_with(".part") or name.ends_with(".gaps")) {
       @folder.remove(name, durable: false)
     }
   }
@@ -95,8 +143,12 @@ pub fn Mirror.discard_all(self) fails io.Error {
   @folder.sync()
 }
 
+fn part_of(name: Name) -> Text { own_name(name, "part") }
+
+fn record_of(name: Name) -> Text { own_name(name, "gaps") }
+
 // The name is hashed, since it may have folders, or be as long as the disk allows.
-fn part_of(name: Name) -> Text { "{own_prefix}{codec.hex(sha256.sha256(name))}.part" }
+fn own_name(name: Name, kind: Str) -> Text { "{own_prefix}{codec.hex(sha256.sha256(name))}.{kind}" }
 
 fn matches(file: io.File, offer: Offer) -> Bool fails io.Error {
   if file.size() != offer.size { return false }

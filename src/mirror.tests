@@ -66,3 +66,28 @@ test "only parts are discarded" {
   mirror.discard_all()
   expect io.list_names("dir") == [".profile", ".shareline-notes", "a.part"]
 }
+
+type Place = Size where it < 20
+
+test "a part is resumed with just the gaps that were last recorded" (pieces: List<Place>) {
+  mirror = Mirror.create("dir")
+  offer = offer_of("x".repeat(20))
+  var part = mirror.begin("a", offer)
+  for at in pieces + [0] {
+    part.write(mirror.open_part("a"), at, "x")
+    mirror.record(part)
+  }
+
+  expect mirror.begin("a", offer) == Part { ..part, is_resumed: true }
+  expect not mirror.begin("a", offer_of("y".repeat(20))).is_resumed
+    and io.list_names("dir").is_empty()
+}
+
+test "a part with no record is resumed only if it may be whole" {
+  mirror = Mirror.create("dir")
+  for sent in ["sum", "summer sun", "summer"] {
+    mirror.open_part("a").write_at(0, sent)
+    part = mirror.begin("a", offer_of("summer"))
+    expect part.is_resumed == (sent == "summer") and part.gaps.is_empty() == part.is_resumed
+  }
+}

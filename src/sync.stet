@@ -34,8 +34,10 @@ fn copy_folder(edit session: Session, take existing: Mirror?, into: Path) -> Boo
   mirror = existing else Mirror.create(into)
   var errands = Errands(mirror, names)
   room = wire.max_listed_files
-  with ToCompare = Queue.new(room), ToInstall = Queue.new(room), Outcomes = Queue.new(room) {
-    (stopped_for, _) = tasks.all(
+  stopped_for = with ToCompare = Queue.new(room),
+      ToInstall = Queue.new(room),
+      Outcomes = Queue.new(room) {
+    (ending, _) = tasks.all(
       () => {
         reason = converse(edit session, edit errands, names)
         chores.wind_up()
@@ -44,10 +46,12 @@ fn copy_folder(edit session: Session, take existing: Mirror?, into: Path) -> Boo
       () => chores.work(mirror),
     )
 
-    if stopped_for is some(reason) { errands.give_up(reason) }
+    if ending is some(reason) { errands.give_up(reason) }
+    ending
   }
 
   errands.tally.print_totals()
+  if stopped_for is not none { return false }
   mirror.discard_all()
   errands.tally.is_all_in_place()
 }

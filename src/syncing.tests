@@ -3,7 +3,10 @@ import file_details
 import io
 import system { FileTime }
 import tasks
-import server/scenarios { CommandResult, HostProcess, host, main_host, wait, write_file }
+import unix
+import server/scenarios {
+  CommandResult, HostProcess, heal_network, host, main_host, partition, wait, write_file,
+}
 import ./main as program
 
 with scenarios
@@ -265,5 +268,107 @@ test "a name can't add a line to the output" {
   with_server([("a\nsaved b", "x")], () => {
     expect run_sync().stdout == "saved a\u{fffd}saved b\n1 saved, 0 unchanged, 0 failed\n"
     expect copy_of("a\nsaved b") == "x"
+  })
+}
+
+fn hidden_file(ending: Str) -> Text? { on_disk().first_where(name => name.ends_with(ending)) }
+
+fn size_of_part() -> Int {
+  name = hidden_file(".part") else return 0
+  host(ann).edit_disk(disk => disk.files[name].size)
+}
+
+// The run is replacing an old copy, and the scene begins once half of the new one has arrived.
+fn with_half_a_brochure(scene: fn(HostProcess)) {
+  with_server([("big", brochure(1000))], () => {
+    host(ann).write_file("dir/big", "old")
+    run = start_sync()
+    while size_of_part() < 600_000 { wait(2ms) }
+    scene(run)
+  })
+}
+
+// Spoils the server's file before `until`, unseen. Only a run that has those bytes can then
+// succeed.
+fn spoil_on_server(until: Size) {
+  main_host().edit_disk(disk => for edit byte in disk.files["files/big"][..until] { byte = 0 })
+}
+
+fn expect_brochure(edition: Str) {
+  expect run_sync().stdout == "saved big\n1 saved, 0 unchanged, 0 failed\n"
+  expect copy_of("big") == brochure(1000, edition) and on_disk() == ["dir/big"]
+}
+
+test "after a run is killed or interrupted, the next carries on with its part" {
+  with_half_a_brochure(run => {
+    (signal, exit_code, kept) =
+      each((unix.SignalKind.kill, 137, 500_000), (:int, 130, 600_000), (:term, 143, 600_000))
+    run.signal(signal)
+    expect run.wait_for_exit(1s) == exit_code and copy_of("big") == "old"
+    spoil_on_server(kept)
+    expect_brochure("a")
+  })
+}
+
+test "a run gives up after 30 seconds of silence, and the next carries on with its part" {
+  with_half_a_brochure(run => {
+    partition([host(ann)])
+    expect run.wait_for_exit(29s) is none and run.wait_for_exit(2s) == 1
+    expect run.stdout() == "failed big: the server didn't answer\n0 saved, 0 unchanged, 1 failed\n"
+    heal_network()
+    spoil_on_server(600_000)
+    expect_brochure("a")
+  })
+}
+
+type Damage = changed | cut | grown | removed
+
+test "a damaged part or record is fetched again" {
+  with_half_a_brochure(run => {
+    run.signal(:kill)
+    name = hidden_file(each(".part", ".gaps")) else panic("nothing was kept")
+    damage = each(Damage.all)
+    host(ann).edit_disk(disk => match damage {
+      :changed => disk.files[name][20] ^= 1
+      :cut => disk.files[name].truncate(20)
+      :grown => disk.files[name].grow_by(1_000_000, 1)
+      :removed => disk.files.retain((other, _) => other != name)
+    })
+
+    expect_brochure("a")
+  })
+}
+
+test "a part of another edition isn't used, and one of a withdrawn file is removed" {
+  with_half_a_brochure(run => {
+    run.signal(:kill)
+    if each(true, false) {
+      publish("big", brochure(1000, "b"))
+      expect_brochure("b")
+    } else {
+      main_host().run_function(() => io.remove("files/big"))
+      expect run_sync().exit_code == 0 and on_disk() == ["dir/big"] and copy_of("big") == "old"
+    }
+  })
+}
+
+test "whatever fails, each file is the old copy or the new, and exit 0 means that all are new" {
+  files: [(Str, Text)] = [("a", brochure(2)), ("spain/b", "sun")]
+  with_server(files, () => {
+    host(ann).write_file("dir/a", "old")
+    run = simulate(() => run_sync())
+    host(ann).power_loss()
+    expect copy_of("a") == brochure(2) or (copy_of("a") == "old" and run.exit_code != 0)
+    expect copy_of("spain/b") == "sun" or (copy_of("spain/b") is none and run.exit_code != 0)
+    expect run_sync().exit_code == 0 and on_disk() == ["dir/a", "dir/spain/b"]
+    expect files.all(((name, contents)) => copy_of(name) == contents)
+  })
+}
+
+test "of two runs that start together into one DIR, one saves the files" {
+  with_server([("a", brochure(2))], () => {
+    runs = simulate(only: [], () => tasks.map_index(2, _ => run_sync()))
+    expect runs.count(run => run.stdout.starts_with("saved a\n")) == 1
+    expect copy_of("a") == brochure(2) and on_disk() == ["dir/a"]
   })
 }
