@@ -23,7 +23,7 @@ pub type Errands {
   mirror: read Mirror,
   pub readonly tally: Tally,
   by_name: Map<Name, Errand>,  // for the files that aren't settled
-  names: List<Name> = [],      // in the server's list
+  names: List<Name> = [],      // those of files 1, 2 and so on
   numbers: Map<Name, u16> = Map(),
   asks: List<Ask> = [],
   retries: Deque<(Duration, Name)> = Deque(),  // for those that are resting
@@ -36,10 +36,18 @@ pub fn Errands.new(mirror: Mirror, names: [Name]) -> Errands {
   Errands { mirror, tally: Tally(names), by_name: Map.of(names, name => (name, Errand {})) }
 }
 
-pub fn Errands.start(edit self, names: [Name]) {
-  @names = names
-  for at, name in names { @numbers[name] = u16(at + 1) }
-  for name in names { @ask(name, :offer) }
+// Call it with the list of each session. After a restart, that may have other names.
+pub fn Errands.start(edit self, listed: [Name]) {
+  // A file that has gone is numbered past the list's end, so the server says that it's missing.
+  still_listed = Set.of(listed)
+  @names = listed + @by_name.keys().filter(name => not still_listed.has(name))
+  for at, name in @names { @numbers[name] = u16(at + 1) }
+
+  @record_parts()
+  @asks.clear()
+  for name in @by_name.keys().sorted() {
+    if @by_name[name].stage is :awaiting_offer | :arriving(_, _) { @start_again(name) }
+  }
 }
 
 // Call it at every turn.

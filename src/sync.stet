@@ -7,8 +7,8 @@ import ./errands { Errands }
 import ./link { FetchError }
 import ./listing { Name }
 import ./mirror { Mirror }
-import ./session { Session }
-import ./wire
+import ./session { Forgotten, Session }
+import ./wire { Answer }
 
 // It looks for the chores' outcomes at least this often.
 const turn = 5ms
@@ -51,9 +51,9 @@ fn copy_folder(edit session: Session, take existing: Mirror?, into: Path) -> Boo
   }
 
   errands.tally.print_totals()
-  if stopped_for is not none { return false }
-  mirror.discard_all()
-  errands.tally.is_all_in_place()
+  is_all_in_place = errands.tally.is_all_in_place()
+  if is_all_in_place or stopped_for is none { mirror.discard_all() }
+  is_all_in_place
 }
 
 // Goes on until every file is settled, or else returns why it couldn't.
@@ -62,7 +62,7 @@ fn converse(edit session: Session, edit errands: Errands, names: [Name]) -> Text
   while not errands.tally.unsettled.is_empty() {
     for ask in errands.take_asks(session.now()) { session.ask(ask) }
     session.files_done = u16(errands.tally.settled())
-    for answer in session.listen(turn) catch e { return "{e}" } {
+    for answer in listen(edit session, edit errands) catch e { return "{e}" } {
       errands.hear(answer, session.now())
     }
 
@@ -70,4 +70,11 @@ fn converse(edit session: Session, edit errands: Errands, names: [Name]) -> Text
   }
 
   none
+}
+
+fn listen(edit session: Session, edit errands: Errands) -> List<Answer> {
+  session.listen(turn) catch Forgotten(_) {
+    errands.start(session.fetch_list())
+    []
+  }
 }

@@ -5,7 +5,8 @@ import system { FileTime }
 import tasks
 import unix
 import server/scenarios {
-  CommandResult, HostProcess, heal_network, host, main_host, partition, wait, write_file,
+  CommandResult, HostProcess, heal_network, host, kill, main_host, partition, start, wait,
+  write_file,
 }
 import ./main as program
 
@@ -370,5 +371,60 @@ test "of two runs that start together into one DIR, one saves the files" {
     runs = simulate(only: [], () => tasks.map_index(2, _ => run_sync()))
     expect runs.count(run => run.stdout.starts_with("saved a\n")) == 1
     expect copy_of("a") == brochure(2) and on_disk() == ["dir/a"]
+  })
+}
+
+test "a run outlasts a restart of the server, and isn't sent again what it has" {
+  with_half_a_brochure(run => {
+    partition([host(ann)])
+    kill()
+    wait(each(0s, 20s))
+    start([])
+
+    // The digest has to be worked out before the file is spoiled.
+    expect host("bo").run_command("fetch big --from server:8090 --out copy").exit_code == 0
+    spoil_on_server(600_000)
+    heal_network()
+    expect run.wait_for_exit(1m) == 0 and copy_of("big") == brochure(1000)
+  })
+}
+
+test "a restart of the server doesn't change a run's names" {
+  with_server([("b", brochure(100)), ("c", "gone"), ("d", "kept")], () => {
+    run = sync_during(() => {
+      kill()
+      publish("a", "new")
+      main_host().run_function(() => io.remove("files/c"))
+      start([])
+    })
+
+    expect lines_of(run.stdout())
+      == ["failed c: there's no such file", "saved b", "saved d", "2 saved, 0 unchanged, 1 failed"]
+    expect on_disk() == ["dir/b", "dir/d"]
+      and copy_of("b") == brochure(100)
+      and copy_of("d") == "kept"
+  })
+}
+
+test "a run outlasts a restart at any moment, even while its disk is slow" {
+  files: [(Str, Text)] = [("1", "one"), ("2", brochure(10)), ("3", "three")]
+  with_server(files, () => {
+    host(ann).write_file("dir/3", "three")
+    if each(true, false) { host(ann).set_disk_fault(:slow(1s)) }
+    run = start_sync()
+    wait(each(0..12) * 60ms)
+    kill()
+    start([])
+    expect run.wait_for_exit(1m) == 0 and run.stdout().ends_with("2 saved, 1 unchanged, 0 failed\n")
+    expect files.all(((name, contents)) => copy_of(name) == contents) and on_disk().size == 3
+  })
+}
+
+test "a run that has every byte succeeds, though the server has gone and the disk is slow" {
+  with_server([("a", "sun")], () => {
+    host(ann).write_file("dir/a", "old")
+    host(ann).set_disk_fault(:slow(35s))
+    run = sync_during(() => kill())
+    expect run.exit_code() == 0 and copy_of("a") == "sun"
   })
 }
