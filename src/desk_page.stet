@@ -46,9 +46,15 @@ fn render_group(group: GroupView) -> Html {
 fn render_member(member: MemberView, color: Int) -> Html {
   speed: Text = if member.is_paused { "paused" } else { megabits(member.delivered) }
   evidence = member.evidence.map(each => explain(each)) else "None"
+  sent: Text = if member.who.files is some(files) {
+    "{files.done} of {files.listed.with_noun("file", "files")} done"
+  } else {
+    "{member.percent_sent}%"
+  }
+
   """
     <tr><td class="c{color}">{label(member.who)}</td><td>{member.who.file}</td>
-    <td>{member.percent_sent}%</td><td>{speed}</td><td>{evidence}</td></tr>
+    <td>{sent}</td><td>{speed}</td><td>{evidence}</td></tr>
     """
 }
 

@@ -12,14 +12,20 @@ pub const slots_shown = 30
 pub data Report { groups: List<GroupView> = [], recent_pauses: List<PauseView> = [] }
 pub Report is Json { writes_null = true }
 
-pub data Who { download: Int, address: Text, file: Text }
+// For a run, `file` is the current one, and `files` says how far it has got.
+pub data Who { download: Int, address: Text, file: Text, files: Files? = none }
+
+pub data Files { done: Size, listed: Size }
+
+// After a restart, a caller may have done more than are now listed.
+pub fn Files.new(done: Size, listed: Size) -> Files { Files { done: min(done, listed), listed } }
 
 // Rates are in bytes a second.
 pub data GroupView { allowance: Int, members: List<MemberView> }
 
 pub data MemberView {
   who: Who,
-  percent_sent: Int,
+  percent_sent: Int,  // For a run, it's the share of its files that are done.
   delivered: Int,
   is_paused: Bool,
   delays_ms: List<Int?>,  // for each 200 ms, oldest first, above the lowest of them
@@ -73,13 +79,17 @@ fn view_member(dispatcher: Dispatcher, id: DownloadId, take who: Who, now: Durat
   download = dispatcher.downloads[id]
   levels = download.trace.levels(trace.slot_at(now) - slots_shown, trace.slot_at(now))
   lowest = levels.filter_map(level => level).min()
+  percent_sent = if who.files is some(files) {
+    if files.listed == 0 { 0 } else { files.done * 100 / files.listed }
+  } else if download.ledger.count == 0 {
+    100
+  } else {
+    download.ledger.first_unsent * 100 / download.ledger.count
+  }
+
   MemberView {
     who,
-    percent_sent: if download.ledger.count == 0 {
-      100
-    } else {
-      download.ledger.first_unsent * 100 / download.ledger.count
-    },
+    percent_sent,
     delivered: download.meter.reading.delivered,
     is_paused: dispatcher.paused.has(id),
     delays_ms: levels.map(level => some((Int(try level) - Int(try lowest)) / 1000)),

@@ -40,6 +40,8 @@ pub type Run {
   pub readonly blocks: Map<Size, Block> = Map(),  // Each is kept until it's acknowledged.
   blocks_made: Size = 0,
   last_made: Duration,
+  latest_file: u16 = wire.list_number,  // that's being sent, or else was offered
+  pub files_done: u16 = 0,              // as the caller says, which only the desk is told
 }
 
 pub fn Run.new(root: Path, folder: Str, now: Duration) -> Run {
@@ -77,6 +79,7 @@ pub fn Run.prepare(edit self, edit catalog: Catalog, now: Duration) -> Bool {
   tag = copy @to_offer.first() else return false
   news = (@offer(tag, edit catalog, now) catch refusal { :refusal(refusal) }) else return false
   @to_offer.pop_front()
+  if @orders.is_empty() { @latest_file = tag.file }
   @notices.push_back(Answer { tag, news })
   true
 }
@@ -109,6 +112,13 @@ fn Run.list(self) -> [u8] {
 
 fn Run.names(self) -> [Text] {
   if @listing is :made(names, _) { names } else { [] }
+}
+
+pub fn Run.file_count(self) -> Size { @names().size }
+
+// It's the folder's name until a file's turn comes.
+pub fn Run.current_name(self) -> Text {
+  listing.joined(@folder, @names().get(Int(@latest_file) - 1) else "")
 }
 
 // Where a listed file is in the served folder.
@@ -147,6 +157,7 @@ fn Run.finish_block(edit self, now: Duration) {
 fn Run.next_answer(edit self, catalog: Catalog, room: Int) -> Answer? {
   if @notices.pop_front() is some(notice) { return notice }
   order = try @orders.pop_front()
+  @latest_file = order.tag.file
   news = @next_piece(order, catalog, room - wire.piece_overhead) catch refusal {
     @offered.swap_remove(order.tag.file)
     :refusal(refusal)

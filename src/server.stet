@@ -223,7 +223,7 @@ fn Server.handle(edit self, peer: net.Peer, datagram: [u8]) {
   match message {
     :request(token, name) => @reply(caller, @answer(caller, token, name, is_run: false))
     :sync(token, folder) => @reply(caller, @answer(caller, token, folder, is_run: true))
-    :asks(first, _, asks) => @reply(caller, @hear(caller, first, asks))
+    :asks(first, done, asks) => @reply(caller, @hear(caller, first, done, asks))
     :ack(ack) => @acknowledge(@by_caller.get(caller) else return, ack)
     :goodbye => @end(@by_caller.get(caller) else return)
   }
@@ -262,10 +262,11 @@ fn Server.welcome(self, id: DownloadId) -> FromServer {
   }
 }
 
-fn Server.hear(edit self, caller: Caller, first: Size, asks: [Ask]) -> FromServer {
+fn Server.hear(edit self, caller: Caller, first: Size, files_done: u16, asks: [Ask]) -> FromServer {
   id = @by_caller.get(caller) else return :no_such_run
   edit its_run = @runs.get(id) else return :no_such_run
   its_run.hear(first, asks)
+  its_run.files_done = files_done
   :heard(its_run.asks_heard)
 }
 
@@ -363,7 +364,10 @@ fn Server.read_block(self, id: DownloadId, number: Size) -> List<u8> fails io.Er
 }
 
 fn Server.who(self, id: DownloadId) -> Who {
-  Who { download: Int(id), address: @transfers[id].caller.address(), file: @transfers[id].name }
+  (download, address) = (Int(id), @transfers[id].caller.address())
+  its_run = @runs.get(id) else return Who { download, address, file: @transfers[id].name }
+  files = report.Files(its_run.files_done, its_run.file_count())
+  Who { download, address, file: its_run.current_name(), files }
 }
 
 fn Server.note(edit self, verdict: Verdict) {

@@ -1,23 +1,31 @@
 // These run the real main as a server and as `sync`, on a simulated network and clock.
+import codec
 import file_details
 import io
 import system { FileTime }
 import tasks
 import unix
 import server/scenarios {
-  CommandResult, HostProcess, heal_network, host, kill, main_host, partition, start, wait,
-  write_file,
+  CommandResult, HostProcess, anonymous, becomes_true, heal_network, host, kill, main_host,
+  partition, start, wait, write_file,
 }
 import ./main as program
 
 with scenarios
 
 const ann = "ann"
+const desk_login = "desk:0123456789abcdef0123"
 
 fn with_server(files: [(Str, Text)], scene: fn()) {
   scenarios.run(
     program.main,
-    settings: ["serve", "--listen=0.0.0.0:8090", "--root=files"],
+    settings: [
+      "DESK_TOKENS={desk_login}",
+      "serve",
+      "--listen=0.0.0.0:8090",
+      "--root=files",
+      "--desk=127.0.0.1:8090",
+    ],
     files: [("files/.keep", "")],
     () => {
       for (name, contents) in files { publish(name, contents) }
@@ -426,5 +434,28 @@ test "a run that has every byte succeeds, though the server has gone and the dis
     host(ann).set_disk_fault(:slow(35s))
     run = sync_during(() => kill())
     expect run.exit_code() == 0 and copy_of("a") == "sun"
+  })
+}
+
+test "the desk shows a run once, with its current file and how many are done" {
+  files: [(Str, Text)] = [
+    ("es/1", "one"),
+    ("es/2", "two"),
+    ("es/3", brochure(1500)),
+    ("es/4", "four"),
+  ]
+  with_server(files, () => {
+    desk = anonymous().with_header("authorization", "Basic {codec.base64(desk_login)}")
+    run = start_sync("es")
+    expect becomes_true(3s, () => desk.get("/").contains("2 of 4 files done"))
+    groups = desk.get("/groups.json")
+    expect groups.int_at("groups.size") == 1 and groups.int_at("groups.0.members.size") == 1
+    expect groups.json_at("groups.0.members.0.who.files") == `{"done":2,"listed":4}`
+    expect groups.text_at("groups.0.members.0.who.file") == "es/3"
+    expect groups.int_at("groups.0.members.0.who.download") == 1
+
+    expect run.wait_for_exit(1m) == 0
+    wait(1s)
+    expect desk.get("/groups.json").int_at("groups.size") == 0
   })
 }
