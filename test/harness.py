@@ -4,6 +4,7 @@ import contextlib
 import json
 import os
 import subprocess
+import tempfile
 import urllib.request
 
 PROGRAM = os.environ["PROGRAM"]
@@ -11,14 +12,20 @@ PORT = int(os.environ["PORT"])
 TOKEN = "a-token-for-these-scripts"
 
 
+def publish(name, contents):
+    os.makedirs(os.path.dirname(f"files/{name}"), exist_ok=True)
+    with open("draft", "wb") as file:
+        file.write(contents)
+    os.utime("draft", (0, 0))  # A file that has just changed isn't offered.
+    os.rename("draft", f"files/{name}")
+
+
 @contextlib.contextmanager
 def server(files):
     """Serves `files`, a dict of names and contents, and checks that the server stops cleanly."""
     os.makedirs("files", exist_ok=True)
     for name, contents in files.items():
-        with open(f"files/{name}", "wb") as file:
-            file.write(contents)
-        os.utime(f"files/{name}", (0, 0))  # A file that has just changed isn't offered.
+        publish(name, contents)
     address = f"127.0.0.1:{PORT}"
     with open("server.log", "w") as log:
         process = subprocess.Popen(
@@ -37,6 +44,31 @@ def server(files):
 def start_fetch(name, port, out):
     return subprocess.Popen([PROGRAM, "fetch", name, "--from", f"127.0.0.1:{port}", "--out", out],
                             stdout=subprocess.DEVNULL)
+
+
+def start_sync(folder, port, into):
+    """Its output goes to a file, so that it never waits for a reader. `finish` returns it."""
+    output = tempfile.TemporaryFile(dir=".")
+    run = subprocess.Popen([PROGRAM, "sync", folder, "--from", f"127.0.0.1:{port}", "--into", into],
+                           stdout=output, stderr=subprocess.STDOUT)
+    run.output = output
+    return run
+
+
+def finish(run):
+    """Returns a run's exit code and its last line."""
+    try:
+        code = run.wait(180)
+    finally:
+        run.kill()
+    run.output.seek(0)
+    return code, run.output.read().decode().splitlines()[-1]
+
+
+def tree(folder):
+    """The contents of all the files under a folder, including hidden ones."""
+    return {os.path.relpath(f"{at}/{name}", folder): read(f"{at}/{name}")
+            for at, _, names in os.walk(folder) for name in names}
 
 
 def ask_desk(path):
