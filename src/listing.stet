@@ -37,21 +37,20 @@ pub fn decode(list: [u8]) -> List<Name>? {
 
 // A list is made one name at a time, so that a large folder doesn't hold up the pacing.
 pub type Walk {
-  root: Path,
-  folder: Text,                         // inside `root`, or empty for all of it
+  folder: Text,                         // inside the served folder, or empty for all of it
   pub readonly files: List<Text> = [],  // relative to `folder`
   unvisited: List<Text> = [""],         // likewise, with the next one last
 }
 
-pub fn Walk.new(root: Path, folder: Str) -> Walk { Walk { root, folder } }
+pub fn Walk.new(folder: Str) -> Walk { Walk { folder } }
 
 pub fn Walk.is_complete(self) -> Bool { @unvisited.is_empty() }
 
-pub fn Walk.step(edit self) fails Refusal {
+pub fn Walk.step(edit self, root: Path) fails Refusal {
   name = @unvisited.pop() else return
-  if name.is_empty() and not @has_folder() { fail :no_folder }
+  if name.is_empty() and not @has_folder(root) { fail :no_folder }
 
-  is_file = @visit(name) catch e {
+  is_file = @visit(root, name) catch e {
     Log.line("couldn't list a folder: {e}")
     fail :unlistable
   }
@@ -61,9 +60,9 @@ pub fn Walk.step(edit self) fails Refusal {
   @files.push(name)
 }
 
-fn Walk.has_folder(self) -> Bool fails Refusal {
+fn Walk.has_folder(self, root: Path) -> Bool fails Refusal {
   if not @folder.is_empty() and not is_listable(@folder) { return false }
-  stat = io.Folder.open_to_read(@root).stat(@folder) catch e {
+  stat = io.Folder.open_to_read(root).stat(@folder) catch e {
     return if e.reason is :missing | :link | :invalid { false } else { fail :unlistable }
   }
 
@@ -71,8 +70,8 @@ fn Walk.has_folder(self) -> Bool fails Refusal {
 }
 
 // Returns whether the name is one for the list. If it's a folder's, what's in it is visited next.
-fn Walk.visit(edit self, name: Str) -> Bool fails io.Error {
-  top = io.Folder.open_to_read(@root)
+fn Walk.visit(edit self, root: Path, name: Str) -> Bool fails io.Error {
+  top = io.Folder.open_to_read(root)
   path = joined(@folder, name)
   stat = top.stat(path) else return false  // It has just been removed.
   if stat.kind is :folder {
@@ -81,7 +80,7 @@ fn Walk.visit(edit self, name: Str) -> Bool fails io.Error {
     }
   }
 
-  is_file = stat.kind is :file or (stat.kind is :link and @leads_to_file(path))
+  is_file = stat.kind is :file or (stat.kind is :link and leads_to_file(root, path))
   if is_file and system.raw_name_bytes(path).size > wire.max_name_size {
     fail top.error(path, :invalid)
   }
@@ -90,8 +89,8 @@ fn Walk.visit(edit self, name: Str) -> Bool fails io.Error {
 }
 
 // The runtime denies a link that leads out of the served folder, and a loop of links is invalid.
-fn Walk.leads_to_file(self, link: Str) -> Bool fails io.Error {
-  stat = io.stat(@root.inside(link) else return false) catch e {
+fn leads_to_file(root: Path, link: Str) -> Bool fails io.Error {
+  stat = io.stat(root.inside(link) else return false) catch e {
     return if e.reason is :denied | :invalid { false } else { fail e }
   }
 

@@ -4,8 +4,8 @@ import system { FakeDisk }
 with Fs, Disk, FileInfo, FileControl = FakeDisk.new()
 
 fn list_of(folder: Str) -> List<Text> {
-  var walk = Walk("files", folder)
-  while not walk.is_complete() { walk.step() }
+  var walk = Walk(folder)
+  while not walk.is_complete() { walk.step("files") }
   walk.files
 }
 

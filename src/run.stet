@@ -44,8 +44,8 @@ pub type Run {
   pub files_done: u16 = 0,              // as the caller says, which only the desk is told
 }
 
-pub fn Run.new(root: Path, folder: Str, now: Duration) -> Run {
-  Run { folder, listing: :walking(Walk(root, folder)), last_made: now }
+pub fn Run.new(folder: Str, now: Duration) -> Run {
+  Run { folder, listing: :walking(Walk(folder)), last_made: now }
 }
 
 // `first` is the number of the first ask. Those that are repeats, or come out of turn, are ignored.
@@ -66,7 +66,7 @@ pub fn Run.hear(edit self, first: Size, asks: [Ask]) {
 // Does a little work toward the next offer. Returns false if there's none to do for now.
 pub fn Run.prepare(edit self, edit catalog: Catalog, now: Duration) -> Bool {
   if edit @listing is :walking(walk) {
-    walk.step() catch refusal {
+    walk.step(catalog.root) catch refusal {
       @listing = :refused(refusal)
       return true
     }

@@ -11,7 +11,7 @@ fn Rig.new(files: [Text]) -> Rig {
   io.make_folders("files")
   for at, contents in files { io.save("files/{at + 1}", contents) }
   _ = tasks.sleep(6s)
-  Rig { run: Run("files", "", 0s), catalog: Catalog("files") }
+  Rig { run: Run("", 0s), catalog: Catalog("files") }
 }
 
 fn Rig.ask(edit self, file: Int, wish: wire.Wish) {

@@ -288,7 +288,7 @@ fn Server.start(edit self, transfer: Transfer) -> DownloadId {
   id = @dispatcher.start(blocks, Seal(), @now(), is_open: transfer.content is :folder)
   match transfer.content {
     :file(edition, _) => @catalog.start_reading(edition)
-    :folder => @runs[id] = Run(@catalog.root, transfer.name, @now())
+    :folder => @runs[id] = Run(transfer.name, @now())
   }
 
   @by_caller[transfer.caller] = id
