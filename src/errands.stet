@@ -31,6 +31,7 @@ pub type Errands {
   rest_done_at: Duration = 0s,
   unrecorded: Map<Name, Size> = Map(),  // how many bytes, for each part that's arriving
 }
+  claim every method { @tally.listed == old @tally.listed }
 
 pub fn Errands.new(mirror: Mirror, names: [Name]) -> Errands {
   Errands { mirror, tally: Tally(names), by_name: Map.of(names, name => (name, Errand {})) }

@@ -9,6 +9,10 @@ pub const max_size = wire.max_listed_files * (wire.max_name_size + 1)
 pub type Name = Text where is_listable(it)
 
 pub fn is_listable(name: Str) -> Bool {
+  claim if result {
+    system.is_safe_relative_path(name.bytes) and not name.starts_with(".")
+  }
+
   not name.has(0) and name.split('/').all(part => not part.is_empty() and not part.starts_with("."))
 }
 

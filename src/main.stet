@@ -40,6 +40,8 @@ data Sync {
 
 // The exit code is 2 for a bad option, and 1 for any other failure.
 fn main() -> u8 {
+  claim if succeeds and result == 0 { sync.sync never called or sync.sync returned true }
+
   match cli.read<Command>("shareline") {
     :serve(options) => serve(options)
     :fetch(name, options) => {

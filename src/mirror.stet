@@ -54,8 +54,22 @@ fn Mirror.lock(take folder: io.Folder) -> Mirror {
 
 // Returns none if the file is missing, or differs from the offer.
 pub fn Mirror.find_unchanged(self, name: Name, offer: Offer) -> Checked? fails io.Error {
+  claim never uses files except [files.read]
+  claim if succeeds and result is some(checked) {
+    checked.name == name and not checked.was_saved and has_matched(name, offer)
+  }
+
   old_copy = try @old_copy(name)
   if matches(old_copy, offer) { Checked { name, was_saved: false } } else { none }
+}
+
+// Whether the file at this path has just been opened, and found to match the offer.
+spec fn has_matched(path: Str, offer: Offer) -> Bool {
+  last matches(file, tried) returned true
+    and tried == offer
+    and any io.Folder.open(_, opened) returned its_file {
+      opened == path and its_file.name == file.name
+    }
 }
 
 fn Mirror.old_copy(self, name: Name) -> io.File? fails io.Error {
@@ -116,6 +130,20 @@ pub fn Part.write(edit self, file: io.File, at: Size, piece: [u8]) fails io.Erro
 
 // Puts a whole part in place of the old copy. Returns none if it doesn't match the offer.
 pub fn Mirror.install(self, name: Name, offer: Offer) -> Checked? fails io.Error {
+  // Only this file's own part takes its place, and only once that has been checked.
+  claim before io.Folder.rename(_, from, to, _, _) {
+    to == name and from == part_of(name) and has_matched(from, offer)
+  }
+
+  claim before io.Folder.make_folders(_, parent, _, _) { name.starts_with("{parent}/") }
+  claim before file_details.copy_permissions<io.File, io.File>(_, to, _) {
+    any io.Folder.open(_, opened) returned file { opened == part_of(name) and identical(file, to) }
+  }
+
+  claim if succeeds and result is some(checked) {
+    checked.name == name and checked.was_saved and io.Folder.rename returned _
+  }
+
   part = @folder.open(part_of(name))
   if not matches(part, offer) { return none }
   if @old_copy(name) is some(old_copy) and not file_details.copy_permissions(old_copy, part) {
@@ -143,6 +171,8 @@ pub fn Mirror.discard_all(self) fails io.Error {
   @folder.sync()
 }
 
+pub spec fn is_own(name: Str) -> Bool { name.starts_with(".shareline-") }
+
 fn part_of(name: Name) -> Text { own_name(name, "part") }
 
 fn record_of(name: Name) -> Text { own_name(name, "gaps") }
@@ -151,9 +181,22 @@ fn record_of(name: Name) -> Text { own_name(name, "gaps") }
 fn own_name(name: Name, kind: Str) -> Text { "{own_prefix}{codec.hex(sha256.sha256(name))}.{kind}" }
 
 fn matches(file: io.File, offer: Offer) -> Bool fails io.Error {
+  claim never uses files except [files.read]
+  claim every contents: List<u8> {
+    if succeeds and io.holds(file.name, contents) {
+      result == (contents.size == offer.size and sha256.sha256_of(contents) == offer.digest)
+    }
+  }
+
   if file.size() != offer.size { return false }
   var hash = Sha256(), at = 0, buffer = List.filled(min(digest_step, offer.size + 1), u8(0))
   loop {
+    invariant every contents: List<u8> {
+      if io.holds(file.name, contents) {
+        0 <= at <= contents.size and hash.has_input(contents[..at])
+      }
+    }
+
     count = file.read_at(at, edit buffer)
     hash.add(buffer[..count])
     at += count

@@ -8,24 +8,36 @@ pub type Tally {
   saved: Size = 0,
   unchanged: Size = 0,
   failed: Size = 0,
+  pub readonly listed: ProofOnly<List<Name>>,
+  pub readonly checked: ProofOnly<List<Checked>> = proof_only([]),
+}
+  claim if @failed == 0 {
+    every name in @listed {
+      @unsettled.has(name) or any file in @checked { file.name == name }
+    }
+  }
+
+  claim every method { @listed == old @listed }
+
+pub fn Tally.new(names: [Name]) -> Tally {
+  Tally { unsettled: Set.of(names), listed: proof_only(names) }
 }
 
-pub fn Tally.new(names: [Name]) -> Tally { Tally { unsettled: Set.of(names) } }
-
 pub fn Tally.note_in_place(edit self, file: Checked) {
-  @settle(file.name)
+  settle(edit @unsettled, file.name)
+  @checked = proof_only(@checked + [file])
   if file.was_saved { @saved += 1 } else { @unchanged += 1 }
   print("{if file.was_saved { "saved" } else { "unchanged" }} {file.name}")
 }
 
 pub fn Tally.note_failure(edit self, name: Name, reason: Str) {
-  @settle(name)
+  settle(edit @unsettled, name)
   @failed += 1
   print("failed {name}: {reason}")
 }
 
-fn Tally.settle(edit self, name: Name) {
-  if not @unsettled.swap_remove(name) { panic("a file is settled once") }
+fn settle(edit unsettled: Set<Name>, name: Name) {
+  if not unsettled.swap_remove(name) { panic("a file is settled once") }
 }
 
 pub fn Tally.settled(self) -> Int { @saved + @unchanged + @failed }
