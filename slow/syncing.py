@@ -48,6 +48,13 @@ def leaflets():
     assert took < 55 and [4] in shown and line.dropped < line.sent / 100
 
 
+def crowd():
+    """Fetched one by one, these lost 40%."""
+    line = Line(2_000)
+    sync_together(40, 20, 25_000, line)
+    assert line.dropped < line.sent * 0.08
+
+
 def other_lines():
     """On a far, a noisy and a policed line, a set takes about as long as one file."""
     for kind in [dict(distance=0.15), dict(loss=0.03), dict(buffer=0.05, is_policed=True)]:
@@ -85,6 +92,6 @@ def killed():
         shutil.rmtree("files")
 
 
-CASES = {case.__name__: case for case in [brochures, leaflets, other_lines, killed]}
+CASES = {case.__name__: case for case in [brochures, leaflets, crowd, other_lines, killed]}
 for chosen in sys.argv[1:] or CASES:
     CASES[chosen]()

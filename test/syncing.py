@@ -69,6 +69,9 @@ def kill_a_run():
     print(f"{line.arrived} bytes arrived after the kill")
     assert line.arrived < 4_000_000 and harness.tree("big") == {"brochure": contents}
 
+    line = Line(20_000)
+    assert sync("big", "big", line.port) == (0, "0 saved, 1 unchanged, 0 failed") and line.sent < 20_000
+
 
 with harness.server({}):
     try_links_and_odd_names()
