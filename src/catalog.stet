@@ -58,7 +58,13 @@ pub spec fn is_inside(path: Path, folder: Path) -> Bool {
   any name: Text { system.is_joined_inside(path.bytes, folder.bytes, name) }
 }
 
-pub fn Catalog.look_up(edit self, name: [u8], now: Duration) -> Lookup fails Refusal {
+// A file whose digest isn't ready is kept open for `wait`, within which its caller asks again.
+pub fn Catalog.look_up(
+  edit self,
+  name: [u8],
+  now: Duration,
+  wait: Duration = wait_lifetime,
+) -> Lookup fails Refusal {
   // No file is offered within five seconds of its last change, before or after.
   claim if succeeds and result is :ready(id, _) {
     last io.File.stat returned seen
@@ -82,7 +88,7 @@ pub fn Catalog.look_up(edit self, name: [u8], now: Duration) -> Lookup fails Ref
 
   match @edition(id).digest {
     :partial(_, _) => {
-      @edition(id).awaited_until = now + wait_lifetime
+      @edition(id).awaited_until = max(@edition(id).awaited_until, now + wait)
       :digesting
     }
     :whole(offer, _) => :ready(id, offer)

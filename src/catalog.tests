@@ -205,3 +205,16 @@ test "a file that's rewritten with the same size and date gets a new digest" {
   expect catalog.look_up("spain", 1s) is :ready(_, offer)
     and offer.digest == sha256.sha256("winter")
 }
+
+test "a short wait keeps few files open, and doesn't cut another caller's wait short" {
+  var catalog = Catalog { root: "files", limits: Limits { digest_step: 1, max_unread: 3 } }
+  for name in 0..20 { Fs.files["files/{name}"] = "xx".bytes }
+  settle()
+  expect catalog.look_up("0", 0s) is :digesting
+  for name in 0..20 {
+    now = 200ms * name
+    while catalog.look_up("{name}", now, wait: 100ms) is :digesting { catalog.maintain(now) }
+  }
+
+  expect catalog.editions.size == 4 and catalog.look_up("0", 4s) is :ready(_, _)
+}

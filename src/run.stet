@@ -13,6 +13,9 @@ const max_backlog = 32_768
 // Offers are made only a little ahead of the line, so that they're fresh when they're sent.
 const max_notices = 256
 
+// A run asks for a digest at every turn. With a longer wait, it would hold hundreds of files open.
+const digest_wait = 500ms
+
 // With nothing else to send, an empty block goes this often, so that a caller who has gone is
 // noticed.
 const heartbeat = 1s
@@ -96,7 +99,7 @@ fn Run.offer(edit self, tag: Tag, edit catalog: Catalog, now: Duration) -> News?
     return :offer(Offer { size: @list().size, digest: sha256.sha256(@list()) })
   }
 
-  match catalog.look_up(@path(tag.file), now) {
+  match catalog.look_up(@path(tag.file), now, digest_wait) {
     :changing => :changing
     :digesting => none
     :ready(edition, offer) => {
