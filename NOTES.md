@@ -29,9 +29,9 @@
 13. A run is one download, and every rule above holds for it.
 
 ## Other rules
-- Anyone who can reach the UDP port may fetch any file in the served folder and list it, and nothing is
-  encrypted. A hidden file isn't listed, but can be fetched by name.
-  The check on a file catches damage, but not someone on the path who forges the file and its digest.
+- Anyone who can reach the UDP port may list the served folder and fetch any file in it, even a hidden
+  one, and nothing is encrypted. The check on a file catches damage, but not someone on the path who
+  forges the file and its digest.
 - The desk signs in over plain HTTP, so its port belongs on a trusted network.
 - Allowances come from the line, and the operator can't set them.
 - Downloads give way to anything that keeps their line's queue long, including a shop's other traffic.
@@ -45,7 +45,7 @@
 - A caller is one download. Nothing is remembered about an address once its download ends, and a
   download that ends within about five seconds is never grouped.
 - The allowance covers blocks, including repeats, each counted as a full datagram. The one short
-  answer to each request isn't counted.
+  answer to each request, or to each datagram of a run's asks, isn't counted.
 - Matching delays alone never group anyone. A pause has to confirm the match, so callers stay apart,
   each with its own allowance, on a line that has no queue, or that has so many downloads (over
   about 300) that one pause doesn't show. Suspects that average under 7 blocks a second aren't paused.
@@ -88,7 +88,10 @@
 - A run that's interrupted or gives up reports each file that's left as failed, and keeps their parts.
   One that settles every file removes every part in DIR. A signal ends it as it does `fetch`.
 - When the server restarts during a run, it lists the folder again. New names are ignored, those that
-  have gone fail, and the run gives up if the folder is now refused.
+  have gone fail, and the run gives up if the folder is now refused. The list and the offers don't count
+  toward the 1 MB that may be sent again.
 - A run that has nothing to be sent for now keeps its speed, and is sent one empty block a second.
 - Control characters in a name are printed as U+FFFD, and saved as they are.
+- A run's count of files done, which the desk shows, is its caller's word, and includes those that
+  failed.
 - The desk shows the downloads in progress and the last 50 pauses. The server saves nothing.
