@@ -27,7 +27,8 @@ pub type Errands {
   numbers: Map<Name, u16> = Map(),
   asks: List<Ask> = [],
   retries: Deque<(Duration, Name)> = Deque(),  // for those that are resting
-  held_up: Set<Name> = Set(),  // those that have had no piece since the server put them off
+  held_up: Set<Name> = Set(),  // those that the server has put off, which aren't among the rest
+  released: Set<Name> = Set(),  // those that rejoined the rest when they began to arrive
   rest_done_at: Duration = 0s,
   unrecorded: Map<Name, Size> = Map(),  // how many bytes, for each part that's arriving
 }
@@ -102,7 +103,8 @@ fn Errands.put_off(edit self, name: Name, reason: Str, now: Duration) {
 fn Errands.write(edit self, name: Name, at: Size, bytes: [u8]) fails io.Error {
   edit errand = @by_name[name]
   if edit errand.stage is :arriving(part, opened) {
-    @held_up.swap_remove(name)
+    // It rejoins only once, or a file that kept starting and being put off would never fail.
+    if @held_up.has(name) and @released.add(name) { @held_up.swap_remove(name) }
     file = opened.take() else @mirror.open_part(name)
     part.write(file, at, bytes)
     if not part.gaps.is_empty() {

@@ -122,3 +122,9 @@ test "a file whose bytes don't match its digest isn't saved" {
       and files.is_empty()
   })
 }
+
+test "a file that keeps starting and being put off fails in the end" {
+  sync_with(["good"], [:piece(0, wire.Piece([])), :changing], (run, files) => {
+    expect run.exit_code == 1 and run.stdout.contains("still changing") and files.is_empty()
+  })
+}

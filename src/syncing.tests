@@ -213,6 +213,15 @@ test "the 30 seconds don't start while other files are being put in place" {
   })
 }
 
+test "a file that was waited for counts among the rest once it arrives" {
+  with_server([("a.pdf", "a")], () => {
+    publish("late.pdf", "late", age: 0s)
+    run = start_sync()
+    keep_writing("a.pdf", 29, run)
+    expect run.wait_for_exit(7s) == 0 and copy_of("a.pdf") == "x".repeat(29)
+  })
+}
+
 // Calls `meanwhile` once the first file has begun to arrive.
 fn sync_during(meanwhile: fn()) -> HostProcess {
   run = start_sync()
