@@ -1,5 +1,6 @@
 #!/usr/bin/env python3
 """Real runs of `sync`: with links and odd names, with the most files, and killed partway."""
+import glob
 import os
 import sys
 import time
@@ -56,7 +57,7 @@ def kill_a_run():
     line = Line(20_000, loss=0.01)
     run = harness.start_sync("big", line.port, "big")
     try:
-        while line.arrived < 5_000_000:
+        while sum(map(os.path.getsize, glob.glob("big/.*.part"))) < 5_000_000:
             assert run.poll() is None
             time.sleep(0.002)
     finally:
