@@ -1,9 +1,9 @@
 # Notes
 
 ## Open questions
-- May `sync`'s FOLDER be a link to a folder, or lie under one? Links to folders aren't followed, but
-  FOLDER follows the rules for a file's name, which allow a link that stays inside. It's refused, since
-  a link could lead to a hidden folder.
+- May an urgent download take the whole allowance? The ticket gives it as much as it can use, which
+  would leave the others nothing, and they'd give up after 30 seconds. Rule 8 comes first, so each keeps
+  the least rate of 1.25 blocks a second.
 
 ## Rules that must always hold
 1. A group's members together are never sent more than the group's allowance.
@@ -27,6 +27,8 @@
     listed files, their folders and its own hidden files.
 12. A run exits 0 only if every listed file is in DIR, whole and checked.
 13. A run is one download, and every rule above holds for it.
+14. An urgent download goes ahead only of the members of its own group.
+15. Where no download is urgent, urgency changes nothing.
 
 ## Other rules
 - Anyone who can reach the UDP port may list the served folder and fetch any file in it, even a hidden
@@ -34,6 +36,11 @@
   forges the file and its digest.
 - The desk signs in over plain HTTP, so its port belongs on a trusted network.
 - Allowances come from the line, and the operator can't set them.
+- Anyone who may fetch may use `--urgent`. Within a group, the urgent members share equally as much of
+  the allowance as they can use, and the ordinary ones share what's left equally. When the last urgent
+  one ends or falls silent, the others take up the room again.
+- A download is urgent, or not, from its start to its end, in any group and after a restart of the
+  server. A run never is, and nor is an older `fetch`.
 - Downloads give way to anything that keeps their line's queue long, including a shop's other traffic.
   Each is still allowed 1.25 blocks (1.5 kB) a second, unless it's paused or has stopped answering.
 - Downloads that get under 7 blocks a second, or under 28 while they lose blocks, halve their speed
@@ -77,6 +84,7 @@
   are told that the server is busy.
 - A file's name may have subfolders, and up to 1,200 bytes. A link that leads out of the served folder
   is refused.
+- A FOLDER that's a link to a folder, or lies under one, is refused.
 - A folder can't be listed in full if a name in it, with FOLDER before it, has over 1,200 bytes. A link
   that leads nowhere is left out. A link to a hidden file is listed, and saved as a file.
 - A run refuses the whole list, and leaves DIR untouched, if a name in it is hidden, repeated or doesn't
