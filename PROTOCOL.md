@@ -7,6 +7,7 @@ datagram that's damaged or malformed is ignored.
 | From | Kind | Name | Fields, with their sizes in bytes |
 |-|-|-|-|
 | caller | `Q` | request | token (8), the file's name in UTF-8 (the rest) |
+| caller | `U` | urgent request | the same as a request |
 | caller | `S` | sync | token (8), the folder's name in UTF-8 (the rest, or nothing for the served folder) |
 | caller | `W` | asks | the number of the first ask (8), how many files are done (2), asks (the rest) |
 | caller | `A` | ack | block number (8), the block's stamp (4) and receipt (7), the caller's stamp on receiving it (4) |
@@ -38,6 +39,9 @@ Before there were receipts, a request's kind was `R`. That's now ignored, so an 
    acknowledgment counts only if it has a stamp and receipt that came with that block in the last 30
    seconds, and only the first for each block counts.
 4. The caller says goodbye when it has every block, or gives up.
+
+An urgent fetch sends an urgent request wherever this says request. The one that starts a download
+settles whether it's urgent. A server from before there were urgent requests ignores them.
 
 ## Syncing a folder
 

@@ -52,8 +52,9 @@ fn render_member(member: MemberView, color: Int) -> Html {
     "{member.percent_sent}%"
   }
 
+  mark: Html = if member.urgent { " <strong>urgent</strong>" } else { "" }
   """
-    <tr><td class="c{color}">{label(member.who)}</td><td>{member.who.file}</td>
+    <tr><td class="c{color}">{label(member.who)}{mark}</td><td>{member.who.file}</td>
     <td>{sent}</td><td>{speed}</td><td>{evidence}</td></tr>
     """
 }
@@ -128,6 +129,7 @@ fn megabits(bytes_a_second: Int) -> Text {
 test "the page explains the evidence, breaks the line at a pause, and escapes a file's name" {
   member = MemberView {
     who: Who { download: 4, address: "10.0.0.1:500", file: "<b>.pdf" },
+    urgent: false,
     percent_sent: 50,
     delivered: 125_000,
     is_paused: false,

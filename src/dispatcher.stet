@@ -88,6 +88,7 @@ pub fn Dispatcher.start(
   seal: Seal,
   now: Duration,
   is_open: Bool = false,
+  is_urgent: Bool = false,
 ) -> DownloadId {
   claim not (old @downloads).has(result) and changes_only(result, old @downloads, @downloads)
   claim every block: Size {
@@ -99,7 +100,7 @@ pub fn Dispatcher.start(
   @started += 1
   id = DownloadId(@started)
   @groups.isolate(id, now)
-  @downloads[id] = Download(block_count, seal, now, is_open)
+  @downloads[id] = Download(block_count, seal, now, is_open, is_urgent)
   id
 }
 

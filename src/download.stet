@@ -20,6 +20,7 @@ pub type Download {
   pub readonly ledger: Ledger,
   pub readonly seal: Seal,
   pub readonly is_open: Bool,  // It's given more blocks as it goes, and lasts until it's ended.
+  pub readonly is_urgent: Bool,
   pub meter: Meter,
   pub readonly trace: Trace = Trace(),
   limit: Allowance? = none,  // on how much of its group's allowance it may take
@@ -43,11 +44,12 @@ pub fn Download.new(
   seal: Seal,
   now: Duration,
   is_open: Bool = false,
+  is_urgent: Bool = false,
 ) -> Download {
   claim every time: Duration { not result.is_abandoned(time) }
   claim every offset: Stamp { identical(result.with_clock_ahead(offset), result) }
 
-  Download { ledger: Ledger(block_count), seal, is_open, meter: Meter(now) }
+  Download { ledger: Ledger(block_count), seal, is_open, is_urgent, meter: Meter(now) }
 }
 
 pub fn Download.extend(edit self, blocks: Size) {

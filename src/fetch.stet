@@ -10,7 +10,7 @@ import ./wire { Ack, Offer, Token }
 const max_blocks_ahead = 32_768
 
 // Leaves `out` as it was unless the whole file arrives and matches its digest.
-pub fn fetch(server: settings.Peer, name: Str, out: Path) -> Offer {
+pub fn fetch(server: settings.Peer, name: Str, out: Path, is_urgent: Bool) -> Offer {
   claim never uses files except [io.save_with]
   claim io.save_with.calls.size <= 1
   claim if succeeds { io.save_with(path: out) returned _ }
@@ -18,7 +18,7 @@ pub fn fetch(server: settings.Peer, name: Str, out: Path) -> Offer {
   // However it ends, the last thing that it says to the server is goodbye.
   claim Link.send never called or last Link.send(_, message) returned _ and message is :goodbye
 
-  var call = Call { link: Link.open(server), name }
+  var call = Call { link: Link.open(server), name, is_urgent }
   offer = save_file(edit call, out) catch e {
     as_cleanup(() => call.link.send(:goodbye))
     fail e
@@ -86,6 +86,7 @@ type News = offer(Offer) | block(Arrival)
 type Call {
   link: Link,
   name: Text,
+  is_urgent: Bool,
   token: Token = Token(0),
   ask_at: Duration = 0s,
   give_up_at: Duration = patience,
@@ -122,7 +123,7 @@ fn Call.wait_for_news(edit self) -> News {
   while @link.now() < @give_up_at {
     if tasks.is_canceled() { fail FetchError.interrupted }
     if @link.now() >= @ask_at {
-      @link.send(:request(@token, @name))
+      @link.send(if @is_urgent { :urgent_request(@token, @name) } else { :request(@token, @name) })
       @ask_at = @link.now() + ask_again_after
     }
 

@@ -31,6 +31,7 @@ type FileName = Text where it.size <= wire.max_name_size, "is too long"
 data Fetch {
   from: settings.Peer,  // the server's HOST:PORT
   out: cli.File,        // where to save the file
+  urgent: Bool,         // go ahead of the other downloads that are known to share this line
 }
 
 data Sync {
@@ -49,7 +50,7 @@ fn main() -> u8 {
       (offer, received) = sockets.until_signal(
         [:int, :term, :hup],
         5s,
-        () => fetch.fetch(options.from, name, options.out.path()),
+        () => fetch.fetch(options.from, name, options.out.path(), options.urgent),
       )
       Console.print("saved {offer.size} bytes with SHA-256 {codec.hex(offer.digest)}")
       if received is some(signal) { Signals.exit_with_signal(signal) }

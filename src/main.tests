@@ -466,3 +466,58 @@ test "a fetch that's interrupted leaves no part of the file behind, and says goo
     expect host("ann").read_file("copy") == "old" and count_groups() == 0
   })
 }
+
+test "an urgent request that may be forged gets one reply, which is no larger" {
+  with_server(() => {
+    message: FromCaller = :urgent_request(token_of("ann"), each("", "spain.pdf"))
+    reply = send("forger", message) else panic("no reply")
+    expect reply is :challenge(_) and reply.encode(ticket).size <= message.encode(ticket).size
+    expect listen("forger", 2s) is none and count_groups() == 0
+  })
+}
+
+test "an urgent fetch prints and exits as an ordinary one does" {
+  with_server(() => {
+    (name, exit_code) = each(("spain.pdf", 0), ("mars.pdf", 1))
+    (urgent, ordinary) = (fetch_at("ann", "--urgent {name}"), fetch_at("bo", name))
+    expect urgent.exit_code == exit_code and ordinary.exit_code == exit_code
+    expect urgent.stdout == ordinary.stdout and urgent.stderr == ordinary.stderr
+    expect host("ann").read_file("copy") == host("bo").read_file("copy")
+    expect fetch_at("ann", "{name} --urgent=yes").exit_code == 2
+  })
+}
+
+// Checks how the desk's JSON and its page show the only download.
+fn expect_shown(is_urgent: Bool) {
+  expect count_groups() == 1
+  expect desk_user().get("/groups.json").json_at("groups.0.members.0.urgent") == "{is_urgent}"
+  expect desk_user().get("/").contains("urgent") == is_urgent
+}
+
+test "a download is shown as urgent only if the request that started it was" {
+  with_server(() => {
+    token = token_of("ann")
+    requests = [FromCaller.request(token, "spain.pdf"), :urgent_request(token, "spain.pdf")]
+    first = each(0, 1)
+    for message in [requests[first], requests[1 - first]] {
+      _ = send("ann", message)
+      wait(1s)
+      expect_shown(is_urgent: first == 1)
+    }
+  })
+}
+
+test "a fetch is as urgent after the server restarts as it was before" {
+  with_server(() => {
+    (option, is_urgent) = each(("--urgent", true), ("", false))
+    write_dated("files/long", brochure(600))
+    fetching = host("ann").start_command("fetch long {option} --from server:8090 --out copy")
+    wait(700ms)
+    expect_shown(is_urgent)
+    kill()
+    start([])
+    expect scenarios.becomes_true(5s, () => count_groups() == 1)
+    expect_shown(is_urgent)
+    expect fetching.wait_for_exit(30s) == 0 and host("ann").read_file("copy") == brochure(600)
+  })
+}

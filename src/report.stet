@@ -25,6 +25,7 @@ pub data GroupView { allowance: Int, members: List<MemberView> }
 
 pub data MemberView {
   who: Who,
+  urgent: Bool,
   percent_sent: Int,  // For a run, it's the share of its files that are done.
   delivered: Int,
   is_paused: Bool,
@@ -89,6 +90,7 @@ fn view_member(dispatcher: Dispatcher, id: DownloadId, take who: Who, now: Durat
 
   MemberView {
     who,
+    urgent: download.is_urgent,
     percent_sent,
     delivered: download.meter.reading.delivered,
     is_paused: dispatcher.paused.has(id),

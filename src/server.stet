@@ -61,7 +61,7 @@ fn Caller.address(self) -> Text {
 }
 
 // What the socket's side knows of a download.
-data Transfer { caller: Caller, name: Text, content: Content }
+data Transfer { caller: Caller, name: Text, content: Content, is_urgent: Bool = false }
 type Content = file(EditionId, Offer) | folder
 
 type Server {
@@ -116,7 +116,10 @@ pub fn run(socket: net.Socket, root: Path) {
   claim before io.Folder.open_to_read(path) { path == root }
 
   // The dispatcher is told the real time, which is what its groups earn by.
-  claim before Dispatcher.start(_, _, _, now, _) { last Server.now returned time and now == time }
+  claim before Dispatcher.start(_, _, _, now, _, _) {
+    last Server.now returned time and now == time
+  }
+
   claim before Dispatcher.adjust(_, now) { last Server.now returned time and now == time }
   claim before Dispatcher.dispatch(_, now) { last Server.now returned time and now == time }
   claim before Dispatcher.acknowledge(_, _, _, now) {
@@ -182,7 +185,10 @@ fn Server.receive(edit self, limit: Duration) -> Bool {
 
 // Whether the datagram is a request, whose token was accepted for this sender's address and port.
 spec fn has_shown_its_token(peer: net.Peer) -> Bool {
-  last FromCaller.decode returned (ticket, :request(shown, _) | :sync(shown, _))
+  last FromCaller.decode returned (
+    ticket,
+    :request(shown, _) | :urgent_request(shown, _) | :sync(shown, _),
+  )
     and last Issuer.accepts(_, token, address, _) returned true
     and token == shown
     and Caller(peer, ticket) is some(caller)
@@ -221,15 +227,19 @@ fn Server.handle(edit self, peer: net.Peer, datagram: [u8]) {
   (ticket, message) = FromCaller.decode(datagram) catch _ { return }
   caller = Caller(peer, ticket) else return
   match message {
-    :request(token, name) => @reply(caller, @answer(caller, token, name, is_run: false))
-    :sync(token, folder) => @reply(caller, @answer(caller, token, folder, is_run: true))
+    :request(token, name) => @reply(caller, @answer(caller, token, name, :ordinary))
+    :urgent_request(token, name) => @reply(caller, @answer(caller, token, name, :urgent))
+    :sync(token, folder) => @reply(caller, @answer(caller, token, folder, :run))
     :asks(first, done, asks) => @reply(caller, @hear(caller, first, done, asks))
     :ack(ack) => @acknowledge(@by_caller.get(caller) else return, ack)
     :goodbye => @end(@by_caller.get(caller) else return)
   }
 }
 
-fn Server.answer(edit self, caller: Caller, token: Token, name: Str, is_run: Bool) -> FromServer {
+// The kind of download that a caller asks for.
+type Kind = ordinary | urgent | run
+
+fn Server.answer(edit self, caller: Caller, token: Token, name: Str, kind: Kind) -> FromServer {
   // A file's download starts only with what the catalog has just offered. A run starts with no
   // file.
   claim before Server.start(_, transfer) {
@@ -246,13 +256,18 @@ fn Server.answer(edit self, caller: Caller, token: Token, name: Str, is_run: Boo
   // The caller asks again if the answer was lost.
   if @by_caller.get(caller) is some(id) { return @welcome(id) }
   if not @has_room_for(caller) { return :refusal(:busy) }
-  if is_run {
+  if kind is :run {
     return @welcome(@start(Transfer { caller, name, content: :folder }))
   }
 
   found = @catalog.look_up(name, now) catch refusal { return :refusal(refusal) }
   :ready(edition, offer) = found else return :preparing
-  @welcome(@start(Transfer { caller, name, content: :file(edition, offer) }))
+  @welcome(@start(Transfer {
+    caller,
+    name,
+    content: :file(edition, offer),
+    is_urgent: kind is :urgent,
+  }))
 }
 
 fn Server.welcome(self, id: DownloadId) -> FromServer {
@@ -285,7 +300,13 @@ fn Server.start(edit self, transfer: Transfer) -> DownloadId {
   claim every id, each in @transfers { each == transfer or (old @transfers).get(id) == each }
 
   blocks = if transfer.content is :file(_, offer) { wire.block_count(offer.size) } else { 0 }
-  id = @dispatcher.start(blocks, Seal(), @now(), is_open: transfer.content is :folder)
+  id = @dispatcher.start(
+    blocks,
+    Seal(),
+    @now(),
+    is_open: transfer.content is :folder,
+    is_urgent: transfer.is_urgent,
+  )
   match transfer.content {
     :file(edition, _) => @catalog.start_reading(edition)
     :folder => @runs[id] = Run(transfer.name, @now())

@@ -111,6 +111,13 @@ test "a run saves the listed files, and leaves others alone" {
   })
 }
 
+test "a run can't be urgent" {
+  with_brochures(() => {
+    expect run_sync("--urgent").exit_code == 2
+    expect not host(ann).run_function(() => io.exists("dir"))
+  })
+}
+
 test "a folder that's refused makes no DIR" {
   with_brochures(() => {
     for folder in ["..", "none", ".old", "a.pdf", "''"] {

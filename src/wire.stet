@@ -66,6 +66,7 @@ pub const largest_notice = 44
 
 pub type FromCaller =
   | request(token: Token, name: Text)
+  | urgent_request(token: Token, name: Text)
   | sync(token: Token, folder: Text)
   | asks(first: Size, files_done: u16, asks: List<Ask>)
   | ack(Ack)
@@ -96,6 +97,7 @@ pub fn size_of_block(file_size: Size, number: Size) -> Size {
 pub fn FromCaller.encode(self, ticket: Ticket) -> List<u8> {
   match self {
     :request(token, name) => frame('Q', ticket, concat([u64(token).be_bytes(), name]))
+    :urgent_request(token, name) => frame('U', ticket, concat([u64(token).be_bytes(), name]))
     :sync(token, folder) => frame('S', ticket, concat([u64(token).be_bytes(), folder]))
     :asks(first, files_done, asks) => frame('W', ticket, concat([
       u64(first).be_bytes(),
@@ -155,6 +157,7 @@ pub fn FromCaller.decode(datagram: [u8]) -> (Ticket, FromCaller) {
   ticket = Ticket(fields.be64())
   message: FromCaller = match kind {
     'Q' => :request(Token(fields.be64()), read_name(edit fields))
+    'U' => :urgent_request(Token(fields.be64()), read_name(edit fields))
     'S' => :sync(Token(fields.be64()), read_name(edit fields))
     'W' => :asks(read_size(edit fields), fields.be16(), read_asks(edit fields))
     'A' => :ack(Ack {

@@ -65,3 +65,8 @@ test "the request of a fetch from before receipts is rejected" {
 
 expect [0, 1, 1200, 1201].map(size => block_count(size)) == [0, 1, 1, 2]
 expect size_of_block(2401, 1) == 1200 and size_of_block(2401, 2) == 1
+
+test "the request of a fetch from before `--urgent` is an ordinary one" {
+  expect FromCaller.decode(frame('Q', Ticket(1), concat([[0; 8], "spain.pdf"])))
+    == (Ticket(1), :request(Token(0), "spain.pdf"))
+}
