@@ -108,9 +108,10 @@ pub fn Agency.start(
   blocks: Size = 10_000_000,
   conduct: Conduct = Conduct {},
   is_open: Bool = false,
+  is_urgent: Bool = false,
 ) {
   for _ in 0..count {
-    id = @dispatcher.start(blocks, Seal(), @now, is_open)
+    id = @dispatcher.start(blocks, Seal(), @now, is_open, is_urgent)
     @advisers.push(Adviser { id, line, clock: u32.wrap(@rng.next()), blocks, conduct })
   }
 }

@@ -2,7 +2,7 @@
 import random { Rng }
 import ./detective { Detective, Verdict }
 import ./download { Download, DownloadId, Downloads }
-import ./groups { GroupId, Groups }
+import ./groups { GroupId, Groups, Round }
 import ./meter { Reading }
 import ./pause { Phase }
 import ./seal { Seal }
@@ -301,10 +301,33 @@ pub fn Dispatcher.dispatch(edit self, now: Duration) -> List<Parcel> {
   parcels
 }
 
-// Offers the members a block in turn, until the credit is spent or none of them takes one.
+// Urgent members go first, once every member has had what it needs to keep up the least rate.
 fn Dispatcher.dispatch_group(
   edit self,
   group: GroupId,
+  members: [DownloadId],
+  edit parcels: List<Parcel>,
+  now: Duration,
+) {
+  urgent = members.filter(id => @downloads[id].is_urgent)
+  if not urgent.is_empty() {
+    for id in members {
+      if @downloads[id].is_due(now) and @groups.can_afford(id) {
+        _ = @offer_block(id, edit parcels, now)
+      }
+    }
+
+    @take_turns(group, :urgent, urgent, edit parcels, now)
+  }
+
+  @take_turns(group, :everyone, members, edit parcels, now)
+}
+
+// Offers the members a block in turn, until the credit is spent or none of them takes one.
+fn Dispatcher.take_turns(
+  edit self,
+  group: GroupId,
+  round: Round,
   members: [DownloadId],
   edit parcels: List<Parcel>,
   now: Duration,
@@ -326,21 +349,31 @@ fn Dispatcher.dispatch_group(
   }
 
   var passes = 0  // how many members in a row had nothing to send
-  while passes < members.size and @groups.next_in_turn(group, members) is some(id) {
+  while passes < members.size and @groups.next_in_turn(group, round, members) is some(id) {
     invariant @groups.spent_only_from(group, old @groups)
-    invariant passes == 0 or @groups.turn(group) < members.size
+    invariant passes == 0 or @groups.turn(group, round) < members.size
     invariant every at, member in members {
-      if turns_ago(at, @groups.turn(group), members.size) < passes { not @is_waiting(member, now) }
+      if turns_ago(at, @groups.turn(group, round), members.size) < passes {
+        not @is_waiting(member, now)
+      }
     }
 
-    if not @paused.has(id) and @downloads[id].send_next(now) is some(block) {
-      @groups.charge(id)
-      parcels.push(Parcel { to: id, block })
-      passes = 0
-    } else {
-      passes += 1
-    }
+    if @offer_block(id, edit parcels, now) { passes = 0 } else { passes += 1 }
   }
+}
+
+// Returns whether the download took it.
+fn Dispatcher.offer_block(
+  edit self,
+  id: DownloadId,
+  edit parcels: List<Parcel>,
+  now: Duration,
+) -> Bool {
+  if @paused.has(id) { return false }
+  block = @downloads[id].send_next(now) else return false
+  @groups.charge(id)
+  parcels.push(Parcel { to: id, block })
+  true
 }
 
 // How long ago the member at `at` had its turn, if the one at `latest` had the last.

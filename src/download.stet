@@ -4,6 +4,7 @@ import ./caller_clock { CallerClock }
 import ./ledger { Ledger }
 import ./meter { Meter }
 import ./seal { Seal }
+import ./steering
 import ./trace { Trace }
 import ./wire { Ack, Stamp }
 
@@ -27,6 +28,7 @@ pub type Download {
   clock: CallerClock = CallerClock(),
   round_trip: Duration = 400ms,  // smoothed, and at first a guess
   last_sent: Duration = 0s,
+  due_at: Duration = 0s,  // when it needs its next block, to keep up the least rate
   sendings: Size = 0,
   newest_delivered: Duration = 0s,  // when the newest block that's known to have arrived was sent
   waiting_since: Duration? = none,  // when the first block went out after the latest acknowledgment
@@ -129,6 +131,9 @@ pub fn Download.send_next(edit self, now: Duration) -> Size? {
   if block < first_unsent and oldest_sent is some(lost_at) { @meter.note_resend(lost_at) }
   if edit @limit is some(limit) { limit.charge_a_block() }
   @last_sent = now
+
+  // A block that went late doesn't put off the next, and early ones don't count toward later ones.
+  @due_at = (@due_at + steering.longest_gap).clamp(now + 1us, now + steering.longest_gap)
   @sendings += 1
   @waiting_since = @waiting_since else now
   block
@@ -159,6 +164,9 @@ pub fn Download.acknowledge(edit self, ack: Ack, now: Duration) {
   @meter.note_delivery(Int(extra_delay) * 1us, round_trip, now)
   @trace.record(now - round_trip, extra_delay)
 }
+
+// Whether it would fall below the least rate if it went on waiting.
+pub fn Download.is_due(self, now: Duration) -> Bool { now >= @due_at }
 
 pub fn Download.is_abandoned(self, now: Duration) -> Bool { @silence(now) >= silence_limit }
 

@@ -7,7 +7,14 @@ import ./steering { Wander }
 
 pub type GroupId = distinct Int
 
-pub type Group { pub readonly allowance: Allowance, wander: Wander = Wander {}, turns: Size = 0 }
+// The urgent members take turns among themselves, before all the members do.
+pub type Round = urgent | everyone
+
+pub type Group {
+  pub readonly allowance: Allowance,
+  wander: Wander = Wander {},
+  turns: [Size; 2] = [0; 2],  // for each round
+}
 
 pub data Seat { group: GroupId, evidence: Evidence? = none }
 
@@ -221,19 +228,28 @@ pub spec fn Groups.has_credit(self, id: GroupId) -> Bool {
 }
 
 // The position of the member that had the last turn.
-pub spec fn Groups.turn(self, id: GroupId) -> Int { @by_id.get(id)?.turns else 0 }
+pub spec fn Groups.turn(self, id: GroupId, round: Round) -> Int {
+  if @by_id.get(id) is some(group) { group.turns[Int(round)] } else { 0 }
+}
 
 // The members take turns, so that they share the allowance equally. Returns none if it's used up.
-pub fn Groups.next_in_turn(edit self, id: GroupId, members: [DownloadId]) -> DownloadId? {
+pub fn Groups.next_in_turn(
+  edit self,
+  id: GroupId,
+  round: Round,
+  members: [DownloadId],
+) -> DownloadId? {
   claim every each: GroupId { @charged(each) == (old self).charged(each) }
   claim @spent_only_from(id, old self)
   claim (result is not none) == (members.size > 0 and @has_credit(id))
   claim if result is some(member) {
-    @turn(id) == ((old self).turn(id) + 1) % members.size and member == members[@turn(id)]
+    @turn(id, round) == ((old self).turn(id, round) + 1) % members.size
+      and member == members[@turn(id, round)]
   }
 
   edit group = @by_id[id]
   if members.is_empty() or not group.allowance.covers_a_block() { return none }
-  group.turns = (group.turns + 1) % members.size
-  members[group.turns]
+  edit latest = group.turns[Int(round)]
+  latest = (latest + 1) % members.size
+  members[latest]
 }

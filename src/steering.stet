@@ -15,6 +15,7 @@ const comparable_rate = 5 * block_a_second
 
 // It's sent this much whatever its line does. The quarter allows for pauses and losses.
 const min_rate_each = block_a_second * 5 / 4
+pub const longest_gap = 1s * block_a_second / min_rate_each
 
 // This is short enough for the shop's other work to go on beside the downloads.
 const highest_aim = 70ms

@@ -1,0 +1,80 @@
+// An urgent download goes first in its group, and harms nobody else.
+import ./agency { Agency, Line }
+import ./wire
+
+const line = Line { kilobits: 4_000, distance: 12ms }
+
+fn Agency.run_until_grouped(edit self) {
+  began = @now
+  while @groups().size > 1 {
+    @run(100ms)
+    expect @now - began < 1m
+  }
+}
+
+// A group of ordinary downloads and then urgent ones, which have had time to take their share.
+fn grouped(its_line: Line, ordinary: Int, urgent: Int, seed: Int) -> Agency {
+  var agency = Agency([its_line], seed)
+  agency.start(0, ordinary)
+  agency.start(0, urgent, is_urgent: true)
+  agency.run_until_grouped()
+  agency.run(5s)
+  agency
+}
+
+// How many blocks each adviser receives in the next `time`.
+fn Agency.run_and_count(edit self, time: Duration) -> List<Int> {
+  before = @advisers.map(adviser => Int(adviser.received.size))
+  @run(time)
+  List.filled_by(before.size, at => @advisers[at].received.size - before[at])
+}
+
+fn are_within(percent: Int, counts: [Int]) -> Bool {
+  sorted = counts.sorted()
+  sorted[0] * 100 >= sorted[sorted.size - 1] * (100 - percent)
+}
+
+test "urgent members share nearly all of the allowance, and the others keep the least rate" {
+  var agency = grouped(line, 5, each(1, 3), each(1..=3))
+  blocks = agency.run_and_count(8s)
+  expect blocks[5..].sum() * 100 >= blocks.sum() * 90 and are_within(15, blocks[5..])
+  expect blocks[..5].all(count => count >= 9)
+}
+
+// It may take only a little more than it has been receiving.
+test "the ordinary members share equally what an urgent one can't use yet" {
+  var agency = Agency([line], seed: each(1..=3))
+  agency.start(0, 9)
+  agency.start(0, 1, is_urgent: true)
+  agency.run_until_grouped()
+  agency.run(1s)  // Their own limits hold back those that were slower while they were apart.
+  before = agency.advisers.map(adviser => adviser.sent)
+  expect agency.run_and_measure(0, 1s) >= 90
+  sent = List.filled_by(9, at => agency.advisers[at].sent - before[at]).sorted()
+  expect sent[0] > 20 and are_within(10, sent)
+}
+
+// The ticket's case 4.
+test "downloads that are all urgent become one group, and end together" {
+  var agency = Agency([line], seed: each(1..=3))
+  agency.start(0, 4, blocks: wire.block_count(5_000_000), is_urgent: true)
+  agency.run(35s)
+  expect agency.groups() == [[1, 2, 3, 4]]
+  agency.run(20s)
+  expect agency.dispatcher.downloads.is_empty()
+}
+
+test "an urgent download that's alone in its group is paced as an ordinary one is" {
+  // Callers stay apart on this line, since it has no queue.
+  policed = Line { ..line, buffer: 50ms, is_policed: true }
+  (its_line, neighbors) = each((line, 0), (policed, 2))
+  var agencies = [Agency([its_line]), Agency([its_line])]
+  for at, edit agency in agencies {
+    agency.start(0, neighbors)
+    agency.start(0, 1, is_urgent: at == 0)
+  }
+
+  for _ in 0..30 {
+    expect agencies[0].run_and_count(1s) == agencies[1].run_and_count(1s)
+  }
+}
