@@ -7,6 +7,7 @@ import ./meter { Reading }
 import ./pause { Phase }
 import ./seal { Seal }
 import ./steering
+import ./urgency
 import ./wire { Ack }
 
 const steering_interval = 100ms
@@ -226,6 +227,7 @@ fn Dispatcher.steer(
   claim keeps_ledgers(old @downloads, @downloads)
   claim @groups.carries_on_from(old @groups, now)
 
+  urgency.review(members, edit @downloads)
   is_held = phase is some(current) and current.is_held()
   counted = @counted(members)
   is_on_break = not is_held and steering.takes_a_break(@readings(counted), now)
@@ -262,7 +264,7 @@ fn Dispatcher.counted(self, members: [DownloadId]) -> List<DownloadId> {
 }
 
 fn Dispatcher.readings(self, members: [DownloadId]) -> List<Reading> {
-  steering.still_heard(members.map(id => @downloads[id].meter.reading))
+  steering.still_heard(urgency.readings(members, @downloads))
 }
 
 spec fn Dispatcher.is_waiting(self, id: DownloadId, now: Duration) -> Bool {

@@ -113,6 +113,19 @@ fn Meter.review_policing(edit self, elapsed: Duration, now: Duration) {
   }
 }
 
+// Has a download that was held back look for room as a new one does, but with a guess of at most
+// `rate`.
+pub fn Meter.start_afresh(edit self, rate: Int) {
+  start = max(@reading.delivered, min(rate, first_guess))
+  @reading = Reading {
+    ..@reading,
+    delivered: start,
+    delivered_lately: start,
+    queue: 0s,
+    is_starting: true,
+  }
+}
+
 // Drops what has been noted since the last reading.
 pub fn Meter.skip_reading(edit self, now: Duration) {
   @since = now

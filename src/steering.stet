@@ -8,7 +8,7 @@ import ./wire
 const block_a_second = wire.max_datagram_size
 
 // A line that gives each download less than this is crowded.
-const crowded_rate = 7 * block_a_second
+pub const crowded_rate = 7 * block_a_second
 
 // A download is sent this much if its line has room, so that there are delays to compare.
 const comparable_rate = 5 * block_a_second
@@ -35,9 +35,11 @@ pub fn Wander.pick(edit rng: Rng, now: Duration) -> Wander {
   Wander { percent: rng.between(0, 100), until: now + rng.between(300, 900) * 1ms }
 }
 
+pub fn is_heard(member: Reading) -> Bool { member.silent_for < 1s }
+
 // Leaves out the members that have fallen silent, whose readings are stale, unless all have.
 pub fn still_heard(take members: List<Reading>) -> List<Reading> {
-  heard = members.filter(member => member.silent_for < 1s)
+  heard = members.filter(member => is_heard(member))
   if heard.is_empty() { members } else { heard }
 }
 

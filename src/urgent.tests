@@ -78,3 +78,29 @@ test "an urgent download that's alone in its group is paced as an ordinary one i
     expect agencies[0].run_and_count(1s) == agencies[1].run_and_count(1s)
   }
 }
+
+test "the others soon take up the room when the last urgent member ends or falls silent" {
+  ordinary = each(1, 5, 20)
+  var agency = grouped(line, ordinary, 1, each(1..=3))
+  agency.run(3s)
+  dropped = agency.lines[0].dropped
+  if each(true, false) {
+    agency.dispatcher.end(agency.advisers[ordinary].id)
+  } else {
+    agency.advisers[ordinary].is_asleep = true
+  }
+
+  agency.run(5s)
+  expect agency.run_and_measure(0, 2s) >= 80
+  expect agency.lines[0].dropped - dropped <= 20
+}
+
+test "a line that becomes crowded isn't flooded by members that keep starting afresh" {
+  var agency = grouped(line, 5, 1, each(1..=3))
+  agency.lines[0] = Line { ..agency.lines[0], kilobits: each(128, 160, 256), buffer: 1s }
+  agency.run(15s)
+  outcome = agency.survey(45s).shops[0]
+  expect outcome.percent_dropped < 3.0
+    and outcome.percent_used >= 80
+    and outcome.fewest_blocks >= 45
+}
