@@ -409,7 +409,11 @@ fn plan_trial(
   Trial { pause: Pause.plan(suspects[at], rates[at], rates.sum(), now), suspects }
 }
 
-fn pace(download: Download) -> Int { download.meter.reading.delivered_lately }
+// Urgency is left out of it. A group that tried to have each member keep up with an urgent download
+// would push other groups off a queue that they share.
+fn pace(download: Download) -> Int {
+  download.equal_share else download.meter.reading.delivered_lately
+}
 
 fn settled_levels(download: Download, now: Duration) -> List<Level?> {
   recent_levels(download, trace.slot_at(now) - unsettled_slots)

@@ -23,7 +23,8 @@ pub type Download {
   pub readonly is_open: Bool,  // It's given more blocks as it goes, and lasts until it's ended.
   pub readonly is_urgent: Bool,
   pub meter: Meter,
-  pub equal_share: Int? = none,  // what it would be getting, while an urgent member squeezes it
+  pub equal_share: Int? = none,   // of what its group delivers, while urgent members go first
+  pub is_squeezed: Bool = false,  // They leave it too few blocks to go by.
   pub readonly trace: Trace = Trace(),
   limit: Allowance? = none,  // on how much of its group's allowance it may take
   clock: CallerClock = CallerClock(),
@@ -165,8 +166,6 @@ pub fn Download.acknowledge(edit self, ack: Ack, now: Duration) {
   @meter.note_delivery(Int(extra_delay) * 1us, round_trip, now)
   @trace.record(now - round_trip, extra_delay)
 }
-
-pub fn Download.is_squeezed(self) -> Bool { @equal_share is not none }
 
 // Whether it would fall below the least rate if it went on waiting.
 pub fn Download.is_due(self, now: Duration) -> Bool { now >= @due_at }

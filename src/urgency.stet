@@ -16,23 +16,34 @@ pub fn leader(members: [DownloadId], downloads: Downloads) -> DownloadId? {
     .max_by(id => downloads[id].meter.reading.delivered_lately)
 }
 
-// Notes which members are squeezed. Once no urgent member is left to hear from, they start afresh,
-// or they'd be taken for a crowd and need ten seconds to fill the line.
+// Notes the members' equal share, and who is squeezed. Once no urgent member is left to hear from,
+// the squeezed ones start afresh, or they'd be taken for a crowd and need ten seconds to fill the
+// line.
 pub fn review(members: [DownloadId], edit downloads: Downloads) {
-  has_urgent = members.any(id => is_heard_urgent(downloads[id]))
   leaders_silence = leader(members, downloads).map(id => downloads[id].meter.reading.silent_for)
 
   // What a leader leaves unused as it falls silent mustn't cost the others their fresh start.
   if leaders_silence is some(silence) and silence > 0s { return }
 
-  share = members.sum(id => downloads[id].meter.reading.delivered_lately) / members.size
+  share = equal_share(members, downloads)
   for id in members {
     edit download = downloads[id]
-    if not has_urgent and download.equal_share is some(rate) { download.meter.start_afresh(rate) }
+    if share is none and download.is_squeezed and download.equal_share is some(rate) {
+      download.meter.start_afresh(rate)
+    }
+
     is_slow = download.meter.reading.delivered < steering.crowded_rate
-    is_squeezed = leaders_silence is not none and is_slow and not download.is_urgent
-    download.equal_share = if is_squeezed { share } else { none }
+    download.is_squeezed = leaders_silence is not none and is_slow and not download.is_urgent
+    download.equal_share = share
   }
+}
+
+// What each busy member would get if none were urgent. Returns none if nobody is going first.
+fn equal_share(members: [DownloadId], downloads: Downloads) -> Int? {
+  if not members.any(id => is_heard_urgent(downloads[id])) { return none }
+  if members.all(id => downloads[id].is_urgent) { return none }
+  busy = members.filter(id => downloads[id].is_urgent or not downloads[id].is_idle())
+  busy.sum(id => downloads[id].meter.reading.delivered_lately) / busy.size
 }
 
 // A squeezed member's reading has its own rates, and its leader's view of their line.
@@ -41,7 +52,7 @@ pub fn readings(members: [DownloadId], downloads: Downloads) -> List<Reading> {
   members.map(id => {
     own = downloads[id].meter.reading
     lender = its_leader else return own
-    if not downloads[id].is_squeezed() { return own }
+    if not downloads[id].is_squeezed { return own }
     Reading {
       ..downloads[lender].meter.reading,
       delivered: own.delivered,

@@ -104,3 +104,26 @@ test "a line that becomes crowded isn't flooded by members that keep starting af
     and outcome.percent_used >= 80
     and outcome.fewest_blocks >= 45
 }
+
+test "an urgent member doesn't lengthen its line's queue" {
+  var agency = grouped(line, 5, 1, each(1..=3))
+  for _ in 0..400 {
+    agency.run(100ms)
+    expect agency.queue(0) < 120ms
+  }
+}
+
+test "an urgent download takes nothing from a slow shop behind the same full head office" {
+  set_time_limit(120s)
+  slow = Line { ..line, kilobits: each(1_000, 3_000) }
+  var agency = Agency([Line { ..line, kilobits: 16_000 }, slow], seed: each(1..=3))
+  agency.head_office = Line { kilobits: 10_000 }
+  agency.start(0, 4)
+  agency.start(1, 3)
+  agency.run(20s)
+  agency.start(0, 1, is_urgent: true)
+  agency.run(10s)
+  survey = agency.survey(45s)
+  expect survey.shops[0].most_blocks > 10 * survey.shops[0].fewest_blocks
+  expect survey.shops[1].percent_used >= 80 and survey.shops[1].mixed_for <= 5s
+}
