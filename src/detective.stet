@@ -9,6 +9,7 @@ import ./own_line
 import ./pause { Evidence, Finding, Pause, Phase }
 import ./steering
 import ./trace { Level }
+import ./urgency
 
 // A group is compared with the others this often, except while it rests after a trial.
 const comparison_interval = 1s
@@ -58,7 +59,7 @@ spec fn Verdict.comes_from(self, downloads: Downloads) -> Bool {
 
 data Schedule { compare_at: Duration, audit_at: Duration }
 
-// A group as a review sees it. Its first member's delays stand for all of them.
+// A group as a review sees it. Its first witness's delays stand for all of them.
 data Profile { id: GroupId, members: List<DownloadId>, levels: List<Level?>, is_on_trial: Bool }
 
 // Another download, which is kept in mind for a while.
@@ -272,9 +273,10 @@ fn Detective.finding(
 fn Detective.split_groups(edit self, downloads: Downloads, edit groups: Groups, now: Duration) {
   claim is_sound_regrouping(old groups, groups, downloads, now)
 
-  for _, members in groups.rosters() {
+  for _, roster in groups.rosters() {
     invariant is_sound_regrouping(old groups, groups, downloads, now)
 
+    members = urgency.witnesses(roster, downloads)
     if members.size < 2 { continue }
     held_back = own_line.held_back(members.map(id => own_line.Member {
       reading: downloads[id].meter.reading,
@@ -302,9 +304,10 @@ fn Detective.part_strays(self, downloads: Downloads, edit groups: Groups, now: D
   claim is_sound_regrouping(old groups, groups, downloads, now)
 
   on_trial = @phases(now)
-  for group, members in groups.rosters() {
+  for group, roster in groups.rosters() {
     invariant is_sound_regrouping(old groups, groups, downloads, now)
 
+    members = urgency.witnesses(roster, downloads)
     is_due = @schedules.get(group) is some(schedule) and now >= schedule.compare_at
     if not is_due or on_trial.has(members[0]) { continue }
 
@@ -333,7 +336,7 @@ fn Detective.open_trials(
   var profiles = groups.rosters().map((id, members) => Profile {
     id,
     members,
-    levels: settled_levels(downloads[members[0]], now),
+    levels: settled_levels(downloads[urgency.witnesses(members, downloads)[0]], now),
     is_on_trial: on_trial.has(members[0]),
   })
 
@@ -369,12 +372,19 @@ fn Detective.open_trials(
   }
 }
 
-// The paused download is one of the fastest suspects. It doesn't replace a much faster pacesetter.
+// The paused download is one of the fastest suspects, unless it was picked for going first.
+fn pick_pacesetter(trial: Trial, downloads: Downloads) -> DownloadId {
+  if downloads[trial.pause.paused].equal_share is none { return trial.pause.paused }
+  trial.suspects.max_by(id => pace(downloads[id])) else panic("a trial has suspects")
+}
+
+// A new pacesetter doesn't replace a much faster one.
 fn Detective.note_pacesetter(edit self, trial: Trial, downloads: Downloads, now: Duration) {
-  paused = trial.pause.paused
+  pacesetter = pick_pacesetter(trial, downloads)
+
   for id in trial.suspects {
-    if pace(downloads[paused]) >= @pacesetter_rate([id], downloads) * 3 / 4 {
-      @pacesetters[id] = Memory { of: paused, until: now + pacesetter_memory }
+    if pace(downloads[pacesetter]) >= @pacesetter_rate([id], downloads) * 3 / 4 {
+      @pacesetters[id] = Memory { of: pacesetter, until: now + pacesetter_memory }
     }
   }
 }
@@ -396,7 +406,9 @@ fn suspected_with(profiles: [Profile], at: Int) -> List<Int>? {
 }
 
 // Pauses one of the faster downloads, since their pauses show best. Which one is left to chance, so
-// that an odd one can't spoil every trial.
+// that an odd one can't spoil every trial. A group whose urgent members go first is preferred,
+// since any other pause would take those away from the squeezed ones, which can't show that it
+// helped.
 fn plan_trial(
   take suspects: List<DownloadId>,
   downloads: Downloads,
@@ -404,8 +416,11 @@ fn plan_trial(
   now: Duration,
 ) -> Trial {
   rates = suspects.map(id => downloads[id].meter.reading.delivered)
-  weighted = rates.map(rate => rate * rng.between(75, 100))
-  at = weighted.find_max_by(rate => rate) else panic("a trial has suspects")
+  weighted = List.filled_by(suspects.size, at => {
+    (downloads[suspects[at]].equal_share is not none, rates[at] * rng.between(75, 100))
+  })
+
+  at = weighted.find_max_by(weight => weight) else panic("a trial has suspects")
   Trial { pause: Pause.plan(suspects[at], rates[at], rates.sum(), now), suspects }
 }
 

@@ -234,6 +234,7 @@ fn Dispatcher.steer(
   for id in members {
     edit download = @downloads[id]
     is_skipped = is_held or is_on_break or download.is_idle()
+    download.longest_gap = urgency.longest_gap(phase)
     edit meter = download.meter
     if is_skipped { meter.skip_reading(now) } else { meter.take_reading(now) }
     limit = steering.member_limit(meter.reading)

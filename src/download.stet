@@ -30,6 +30,7 @@ pub type Download {
   clock: CallerClock = CallerClock(),
   round_trip: Duration = 400ms,  // smoothed, and at first a guess
   last_sent: Duration = 0s,
+  pub longest_gap: Duration = steering.longest_gap,  // between its blocks, whoever goes first
   due_at: Duration = 0s,  // when it needs its next block, to keep up the least rate
   sendings: Size = 0,
   newest_delivered: Duration = 0s,  // when the newest block that's known to have arrived was sent
@@ -135,7 +136,7 @@ pub fn Download.send_next(edit self, now: Duration) -> Size? {
   @last_sent = now
 
   // A block that went late doesn't put off the next, and early ones don't count toward later ones.
-  @due_at = (@due_at + steering.longest_gap).clamp(now + 1us, now + steering.longest_gap)
+  @due_at = (@due_at + @longest_gap).clamp(now + 1us, now + @longest_gap)
   @sendings += 1
   @waiting_since = @waiting_since else now
   block

@@ -1,47 +1,56 @@
 // An urgent member squeezes the others in its group down to about a block a second. Their delays
 // and losses are then too few to go by, so it has to stand for them.
-import ./download { Download, DownloadId, Downloads }
+import ./download { DownloadId, Downloads }
 import ./meter { Reading }
+import ./pause { Phase }
 import ./steering
 
-fn is_heard_urgent(download: Download) -> Bool {
-  download.is_urgent and steering.is_heard(download.meter.reading)
+// How long a squeezed member may go without a block. A trial needs one on each side of its pause,
+// to show whether the member is on another line.
+pub fn longest_gap(phase: Phase?) -> Duration {
+  if phase is some(:filling | :holding | :pausing) { 300ms } else { steering.longest_gap }
 }
 
-// The fastest urgent member, unless each is silent or itself too slow to go by.
-pub fn leader(members: [DownloadId], downloads: Downloads) -> DownloadId? {
-  members
-    .filter(id => is_heard_urgent(downloads[id]))
-    .filter(id => not steering.are_crowded([downloads[id].meter.reading]))
-    .max_by(id => downloads[id].meter.reading.delivered_lately)
+// Leaves out those that have fallen silent.
+fn urgent_members(members: [DownloadId], downloads: Downloads) -> List<DownloadId> {
+  members.filter(id => downloads[id].is_urgent and steering.is_heard(downloads[id].meter.reading))
+}
+
+// The fastest urgent member. A crowded group has none, since no pause would ever check it.
+fn leader(members: [DownloadId], downloads: Downloads) -> Reading? {
+  urgent = urgent_members(members, downloads).map(id => downloads[id].meter.reading)
+  fastest = try urgent.max_by(reading => reading.delivered_lately)
+  everyone = members.map(id => downloads[id].meter.reading)
+  if steering.are_crowded([fastest]) or steering.are_crowded(everyone) { none } else { fastest }
 }
 
 // Notes the members' equal share, and who is squeezed. Once no urgent member is left to hear from,
 // the squeezed ones start afresh, or they'd be taken for a crowd and need ten seconds to fill the
 // line.
 pub fn review(members: [DownloadId], edit downloads: Downloads) {
-  leaders_silence = leader(members, downloads).map(id => downloads[id].meter.reading.silent_for)
+  urgent = urgent_members(members, downloads)
 
-  // What a leader leaves unused as it falls silent mustn't cost the others their fresh start.
-  if leaders_silence is some(silence) and silence > 0s { return }
+  // What they leave unused as they fall silent mustn't cost the others their fresh start.
+  if urgent.size > 0 and urgent.all(id => downloads[id].meter.reading.silent_for > 0s) { return }
 
-  share = equal_share(members, downloads)
+  is_led = leader(members, downloads) is not none
+  is_mixed = urgent.size > 0 and members.any(id => not downloads[id].is_urgent)
+  share = if is_mixed { some(equal_share(members, downloads)) } else { none }
   for id in members {
     edit download = downloads[id]
-    if share is none and download.is_squeezed and download.equal_share is some(rate) {
+    if urgent.is_empty() and download.is_squeezed and download.equal_share is some(rate) {
       download.meter.start_afresh(rate)
     }
 
-    is_slow = download.meter.reading.delivered < steering.crowded_rate
-    download.is_squeezed = leaders_silence is not none and is_slow and not download.is_urgent
+    reading = download.meter.reading
+    is_slow = min(reading.delivered, reading.delivered_lately) < steering.crowded_rate
+    download.is_squeezed = is_led and is_slow and not download.is_urgent
     download.equal_share = share
   }
 }
 
-// What each busy member would get if none were urgent. Returns none if nobody is going first.
-fn equal_share(members: [DownloadId], downloads: Downloads) -> Int? {
-  if not members.any(id => is_heard_urgent(downloads[id])) { return none }
-  if members.all(id => downloads[id].is_urgent) { return none }
+// What each busy member would get if none were urgent.
+fn equal_share(members: [DownloadId], downloads: Downloads) -> Int {
   busy = members.filter(id => downloads[id].is_urgent or not downloads[id].is_idle())
   busy.sum(id => downloads[id].meter.reading.delivered_lately) / busy.size
 }
@@ -51,14 +60,20 @@ pub fn readings(members: [DownloadId], downloads: Downloads) -> List<Reading> {
   its_leader = leader(members, downloads)
   members.map(id => {
     own = downloads[id].meter.reading
-    lender = its_leader else return own
+    lent = its_leader else return own
     if not downloads[id].is_squeezed { return own }
     Reading {
-      ..downloads[lender].meter.reading,
+      ..lent,
       delivered: own.delivered,
       resent: own.resent,
       delivered_lately: own.delivered_lately,
       resent_lately: own.resent_lately,
     }
   })
+}
+
+// The members whose delays and losses say which line they're on.
+pub fn witnesses(members: [DownloadId], downloads: Downloads) -> List<DownloadId> {
+  unsqueezed = members.filter(id => not downloads[id].is_squeezed)
+  if unsqueezed.is_empty() { members } else { unsqueezed }
 }

@@ -127,3 +127,32 @@ test "an urgent download takes nothing from a slow shop behind the same full hea
   expect survey.shops[0].most_blocks > 10 * survey.shops[0].fewest_blocks
   expect survey.shops[1].percent_used >= 80 and survey.shops[1].mixed_for <= 5s
 }
+
+test "a group stays whole, and its line full, for as long as an urgent member goes first" {
+  set_time_limit(120s)
+  its_line = each(line, Line { ..line, loss: 0.03 }, Line { ..line, distance: 150ms })
+  var agency = grouped(its_line, 5, 1, each(1..=2))
+  survey = agency.survey(70s)
+  expect survey.groupings.all(groups => groups.size == 1)
+  expect survey.shops[0].percent_used >= 90 and survey.shops[0].fewest_blocks >= 70
+}
+
+test "a latecomer joins a group whose urgent member goes first, and nobody is left behind" {
+  var agency = grouped(line, 5, 1, each(1..=5))
+  agency.start(0, 1, is_urgent: each(true, false))
+  for _ in 0..100 {
+    agency.run(100ms)
+    expect agency.groups()[0].size >= 6
+  }
+
+  expect agency.groups().size == 1
+}
+
+test "a wrong group is parted, though its ordinary members get a block a second" {
+  var agency = grouped(line, 5, 1, each(1..=3))
+  (mover, kilobits) = each((0, 4_000), (2, 300), (5, 300), (5, 50_000))
+  agency.lines.push(Line { kilobits })
+  agency.advisers[mover].line = 1
+  agency.run(30s)
+  expect not agency.has_mixed_group()
+}
