@@ -39,6 +39,11 @@
 - Anyone who may fetch may use `--urgent`. Within a group, the urgent members share equally as much of
   the allowance as they can use, and the ordinary ones share what's left equally. When the last urgent
   one ends or falls silent, the others take up the room again.
+- An ordinary member that's slower than an equal share when it comes behind an urgent one takes turns
+  with it until it has reached that share, in a second or two. That shows whether its own line holds it
+  back. After that it gives way, down to 1.25 blocks a second, or about 3 around a pause.
+- Members that were left under 7 blocks a second start again as new downloads do, once no urgent
+  member is heard. Until then, only a pause can part them from their group.
 - A download is urgent, or not, from its start to its end, in any group and after a restart of the
   server. A run never is, and nor is an older `fetch`.
 - Downloads give way to anything that keeps their line's queue long, including a shop's other traffic.
@@ -63,7 +68,8 @@
 - Members leave at once if their delay rises 30 ms above the others', or if they alone lose blocks.
   For a minute, they don't rejoin while they're much slower, and the desk counts them as unclear.
 - For 45 seconds after being tried with a faster download, a group aims for a queue that's up to 50 ms
-  longer, until it's as fast.
+  longer, until it's as fast. A download in a group with urgent and ordinary members counts as getting
+  an equal share.
 - Two lines can be grouped by coincidence, which has been seen with 500 identical shops. A later
   comparison or pause parts them.
 - A member keeps its latest evidence, even after the other download that it names has ended.

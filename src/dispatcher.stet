@@ -312,15 +312,15 @@ fn Dispatcher.dispatch_group(
   edit parcels: List<Parcel>,
   now: Duration,
 ) {
-  urgent = members.filter(id => @downloads[id].is_urgent)
-  if not urgent.is_empty() {
+  first = members.filter(id => @downloads[id].goes_first())
+  if not first.is_empty() {
     for id in members {
       if @downloads[id].is_due(now) and @groups.can_afford(id) {
         _ = @offer_block(id, edit parcels, now)
       }
     }
 
-    @take_turns(group, :urgent, urgent, edit parcels, now)
+    @take_turns(group, :first, first, edit parcels, now)
   }
 
   @take_turns(group, :everyone, members, edit parcels, now)

@@ -6,6 +6,7 @@ import ./meter { Meter }
 import ./seal { Seal }
 import ./steering
 import ./trace { Trace }
+import ./urgency { Standing }
 import ./wire { Ack, Stamp }
 
 // A caller that acknowledges nothing for this long has gone.
@@ -23,8 +24,8 @@ pub type Download {
   pub readonly is_open: Bool,  // It's given more blocks as it goes, and lasts until it's ended.
   pub readonly is_urgent: Bool,
   pub meter: Meter,
-  pub equal_share: Int? = none,   // of what its group delivers, while urgent members go first
-  pub is_squeezed: Bool = false,  // They leave it too few blocks to go by.
+  pub equal_share: Int? = none,  // of what its group delivers, while urgent members go first
+  pub standing: Standing = :level,
   pub readonly trace: Trace = Trace(),
   limit: Allowance? = none,  // on how much of its group's allowance it may take
   clock: CallerClock = CallerClock(),
@@ -167,6 +168,8 @@ pub fn Download.acknowledge(edit self, ack: Ack, now: Duration) {
   @meter.note_delivery(Int(extra_delay) * 1us, round_trip, now)
   @trace.record(now - round_trip, extra_delay)
 }
+
+pub fn Download.goes_first(self) -> Bool { @is_urgent or @standing is :catching_up }
 
 // Whether it would fall below the least rate if it went on waiting.
 pub fn Download.is_due(self, now: Duration) -> Bool { now >= @due_at }

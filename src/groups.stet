@@ -7,8 +7,8 @@ import ./steering { Wander }
 
 pub type GroupId = distinct Int
 
-// The urgent members take turns among themselves, before all the members do.
-pub type Round = urgent | everyone
+// The members that go first take turns among themselves, before all the members do.
+pub type Round = first | everyone
 
 pub type Group {
   pub readonly allowance: Allowance,

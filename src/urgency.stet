@@ -1,9 +1,13 @@
 // An urgent member squeezes the others in its group down to about a block a second. Their delays
 // and losses are then too few to go by, so it has to stand for them.
-import ./download { DownloadId, Downloads }
+import ./download { Download, DownloadId, Downloads }
 import ./meter { Reading }
 import ./pause { Phase }
 import ./steering
+
+// Where a member stands toward its group's urgent members. It's level if it's one, or there are
+// none.
+pub type Standing = level | catching_up | behind | squeezed
 
 // How long a squeezed member may go without a block. A trial needs one on each side of its pause,
 // to show whether the member is on another line.
@@ -24,7 +28,7 @@ fn leader(members: [DownloadId], downloads: Downloads) -> Reading? {
   if steering.are_crowded([fastest]) or steering.are_crowded(everyone) { none } else { fastest }
 }
 
-// Notes the members' equal share, and who is squeezed. Once no urgent member is left to hear from,
+// Notes the members' equal share, and their standings. Once no urgent member is left to hear from,
 // the squeezed ones start afresh, or they'd be taken for a crowd and need ten seconds to fill the
 // line.
 pub fn review(members: [DownloadId], edit downloads: Downloads) {
@@ -38,15 +42,31 @@ pub fn review(members: [DownloadId], edit downloads: Downloads) {
   share = if is_mixed { some(equal_share(members, downloads)) } else { none }
   for id in members {
     edit download = downloads[id]
-    if urgent.is_empty() and download.is_squeezed and download.equal_share is some(rate) {
+    if urgent.is_empty() and download.standing is :squeezed and download.equal_share is some(rate) {
       download.meter.start_afresh(rate)
     }
 
-    reading = download.meter.reading
-    is_slow = min(reading.delivered, reading.delivered_lately) < steering.crowded_rate
-    download.is_squeezed = is_led and is_slow and not download.is_urgent
+    download.standing = if share is some(rate) {
+      next_standing(download, rate, is_led)
+    } else {
+      :level
+    }
+
     download.equal_share = share
   }
+}
+
+fn next_standing(download: Download, share: Int, is_led: Bool) -> Standing {
+  if download.is_urgent { return :level }
+
+  // A slow shop can match head office's queue. Only an equal share shows that its own line holds it
+  // back, so a slower member is brought up to one before it has to give way.
+  reading = download.meter.reading
+  has_given_way = download.standing is :behind | :squeezed
+  if not has_given_way and reading.delivered_lately < share * 9 / 10 { return :catching_up }
+
+  is_slow = min(reading.delivered, reading.delivered_lately) < steering.crowded_rate
+  if is_led and is_slow { :squeezed } else { :behind }
 }
 
 // What each busy member would get if none were urgent.
@@ -61,7 +81,7 @@ pub fn readings(members: [DownloadId], downloads: Downloads) -> List<Reading> {
   members.map(id => {
     own = downloads[id].meter.reading
     lent = its_leader else return own
-    if not downloads[id].is_squeezed { return own }
+    if downloads[id].standing is not :squeezed { return own }
     Reading {
       ..lent,
       delivered: own.delivered,
@@ -74,6 +94,6 @@ pub fn readings(members: [DownloadId], downloads: Downloads) -> List<Reading> {
 
 // The members whose delays and losses say which line they're on.
 pub fn witnesses(members: [DownloadId], downloads: Downloads) -> List<DownloadId> {
-  unsqueezed = members.filter(id => not downloads[id].is_squeezed)
+  unsqueezed = members.filter(id => downloads[id].standing is not :squeezed)
   if unsqueezed.is_empty() { members } else { unsqueezed }
 }

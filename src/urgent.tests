@@ -47,7 +47,15 @@ test "the ordinary members share equally what an urgent one can't use yet" {
   agency.start(0, 9)
   agency.start(0, 1, is_urgent: true)
   agency.run_until_grouped()
-  agency.run(1s)  // Their own limits hold back those that were slower while they were apart.
+
+  // Those that were slower while they were apart have to catch up first.
+  agency.run(1s)
+  for _ in 0..10 {
+    if agency.dispatcher.downloads.any((_, each) => each.standing is :catching_up) {
+      agency.run(100ms)
+    }
+  }
+
   before = agency.advisers.map(adviser => adviser.sent)
   expect agency.run_and_measure(0, 1s) >= 90
   sent = List.filled_by(9, at => agency.advisers[at].sent - before[at]).sorted()
@@ -113,17 +121,27 @@ test "an urgent member doesn't lengthen its line's queue" {
   }
 }
 
+// With seeds 21 and 58, a pause puts the slow shop in the urgent download's group.
 test "an urgent download takes nothing from a slow shop behind the same full head office" {
   set_time_limit(120s)
-  slow = Line { ..line, kilobits: each(1_000, 3_000) }
-  var agency = Agency([Line { ..line, kilobits: 16_000 }, slow], seed: each(1..=3))
+  (kilobits, seed) = each(
+    (1_000, 1),
+    (1_000, 2),
+    (1_000, 3),
+    (1_000, 21),
+    (3_000, 1),
+    (3_000, 2),
+    (3_000, 3),
+    (3_000, 58),
+  )
+  var agency = Agency([Line { ..line, kilobits: 16_000 }, Line { ..line, kilobits }], seed)
   agency.head_office = Line { kilobits: 10_000 }
   agency.start(0, 4)
   agency.start(1, 3)
   agency.run(20s)
   agency.start(0, 1, is_urgent: true)
   agency.run(10s)
-  survey = agency.survey(45s)
+  survey = agency.survey(60s)
   expect survey.shops[0].most_blocks > 10 * survey.shops[0].fewest_blocks
   expect survey.shops[1].percent_used >= 80 and survey.shops[1].mixed_for <= 5s
 }
