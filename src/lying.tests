@@ -58,3 +58,21 @@ test "however a caller lies, it's sent at most twice what its line carries" (
   // One that hides its delays may keep its line's queue full, as any other traffic can.
   if not conduct.hides_delays { expect received[..neighbors].all(blocks => blocks >= 45) }
 }
+
+// It's honest until it has had time to join its neighbors' group, and to go first.
+test "however an urgent caller lies, it's sent at most twice what its line carries" (
+  conduct: Conduct,
+  kilobits: Kilobits,
+  buffer: Buffer,
+  neighbors: Neighbors,
+  seed: u16,
+) {
+  set_time_limit(120s)
+  var agency = Agency([Line { ..line, kilobits, buffer: buffer * 1ms }], seed)
+  agency.start(0, neighbors)
+  agency.start(0, 1, is_urgent: true)
+  agency.run(15s)
+  agency.advisers[neighbors].conduct = conduct
+  received = agency.run_unflooded()
+  if not conduct.hides_delays { expect received[..neighbors].all(blocks => blocks >= 45) }
+}

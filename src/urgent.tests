@@ -174,3 +174,99 @@ test "a wrong group is parted, though its ordinary members get a block a second"
   agency.run(30s)
   expect not agency.has_mixed_group()
 }
+
+// The ticket's busy shops, at second 20. Each has five advisers who fetch 8 MB, and a little more
+// for a run's framing.
+fn busy_shops(count: Size, seed: Int) -> Agency {
+  var agency = Agency(List.filled(count, line), seed)
+  for shop in 0..count { agency.start(shop, 5, blocks: wire.block_count(8_100_000)) }
+  agency.run(20s)
+  agency
+}
+
+fn Agency.fetch(edit self, bytes: Size, is_urgent: Bool = true) {
+  @start(0, 1, blocks: wire.block_count(bytes), is_urgent: is_urgent)
+}
+
+fn Agency.is_fetching(self, adviser: Size) -> Bool {
+  @dispatcher.downloads.has(@advisers[adviser].id)
+}
+
+// The agency checks that a download which ends has all of its blocks.
+test "in a busy shop an urgent brochure takes under 30 seconds, and an ordinary one over 65" {
+  set_time_limit(120s)
+  (is_urgent, time) = each((true, 30s), (false, 65s))
+  var agency = busy_shops(1, each(1..=3))
+  agency.fetch(6_000_000, is_urgent)
+  agency.run_until_grouped()
+  expect agency.groups() == [[1, 2, 3, 4, 5, 6]]
+  agency.run(20s + time - agency.now)
+  expect agency.is_fetching(5) != is_urgent
+
+  agency.run(110s - agency.now)
+  expect agency.dispatcher.downloads.is_empty()
+  expect agency.lines[0].dropped * 100 < agency.lines[0].reached
+}
+
+test "two urgent brochures in a busy shop share most of its line equally" {
+  var agency = busy_shops(1, each(1..=5))
+  for _ in 0..2 { agency.fetch(4_000_000) }
+  agency.run_until_grouped()
+  agency.run(3s)
+  var blocks = List.filled(7, 0)
+  while agency.is_fetching(5) and agency.is_fetching(6) {
+    for at, count in agency.run_and_count(100ms) { blocks[at] += count }
+  }
+
+  expect blocks[5] > 1_000
+    and are_within(15, blocks[5..])
+    and blocks[5..].sum() * 4 >= blocks.sum() * 3
+}
+
+test "an urgent brochure changes nothing for a busy shop on another line" {
+  set_time_limit(120s)
+  var agency = busy_shops(2, each(1..=3))
+  agency.fetch(6_000_000)
+  other = agency.survey(55s).shops[1]
+  expect not agency.is_fetching(10)
+  expect other.percent_used >= 90 and are_within(15, [other.fewest_blocks, other.most_blocks])
+}
+
+test "a busy shop fills its line again, and finishes, after an urgent fetch is killed" {
+  set_time_limit(120s)
+  var agency = busy_shops(1, each(1..=3))
+  agency.fetch(6_000_000)
+  agency.run_until_grouped()
+  agency.run(5s)
+  agency.advisers[5].is_asleep = true
+  agency.run(9s)
+  expect agency.run_and_measure(0, 1s) >= 80 and agency.run_and_measure(0, 10s) >= 80
+  agency.run(70s)
+  expect agency.dispatcher.downloads.is_empty()
+}
+
+type Kilobits = Int where 500 <= it <= 8_000
+type Buffer = Int where 200 <= it <= 1_000  // in milliseconds
+type Distance = Int where 2 <= it <= 80     // likewise
+type Ordinary = Int where 1 <= it <= 20
+type Urgent = Int where 1 <= it <= 4
+
+test "however many are urgent, no download is starved, and the line is neither flooded nor idle" (
+  kilobits: Kilobits,
+  buffer: Buffer,
+  distance: Distance,
+  ordinary: Ordinary,
+  urgent: Urgent,
+  seed: u16,
+) {
+  set_time_limit(120s)
+  var agency = Agency([Line { kilobits, buffer: buffer * 1ms, distance: distance * 1ms }], seed)
+  agency.start_within_a_second([ordinary])
+  agency.run(5s)
+  agency.start(0, urgent, is_urgent: true)
+  agency.run(19s)
+  outcome = agency.survey(35s).shops[0]
+  expect outcome.percent_dropped < 3.0
+    and outcome.percent_used >= 85
+    and outcome.fewest_blocks >= 35
+}
