@@ -43,7 +43,7 @@
   with it until it has reached that share, in a second or two. That shows whether its own line holds it
   back. After that it gives way, down to 1.25 blocks a second, or about 3 around a pause.
 - Members that were left under 7 blocks a second start again as new downloads do, once no urgent
-  member is heard. Until then, only a pause can part them from their group.
+  member is heard. Their delays are few, so it takes longer to tell that one is on another line.
 - A download is urgent, or not, from its start to its end, in any group and after a restart of the
   server. A run never is, and nor is an older `fetch`.
 - Downloads give way to anything that keeps their line's queue long, including a shop's other traffic.

@@ -171,6 +171,7 @@ pub fn Detective.review(
 
   @trials.retain((_, trial) => trial.pause.phase(now) is not :over)
   @split_groups(downloads, edit groups, now)
+  part_squeezed(downloads, edit groups, now)
   @part_strays(downloads, edit groups, now)
   @open_trials(downloads, groups, edit rng, now)
   verdicts
@@ -295,6 +296,26 @@ fn Detective.split_groups(edit self, downloads: Downloads, edit groups: Groups, 
     }
 
     if leavers.size > 1 { groups.gather(leavers, now) } else { groups.isolate(leaver, now) }
+  }
+}
+
+// Takes a squeezed member out of its group if it isn't in the others' queue. An urgent member's own
+// line would otherwise hold it back. Its delays are so few that it takes a whole trace to tell.
+fn part_squeezed(downloads: Downloads, edit groups: Groups, now: Duration) {
+  claim is_sound_regrouping(old groups, groups, downloads, now)
+
+  (from, until) = (trace.slot_at(now) - trace.kept_slots + 1, trace.slot_at(now) - unsettled_slots)
+  for _, members in groups.rosters() {
+    invariant is_sound_regrouping(old groups, groups, downloads, now)
+
+    squeezed = members.filter(id => downloads[id].standing is :squeezed)
+    if squeezed.is_empty() { continue }
+    first = downloads[urgency.witnesses(members, downloads)[0]].trace.levels(from, until)
+    for id in squeezed {
+      if own_line.queue_apart(first, downloads[id].trace.levels(from, until)) {
+        groups.isolate(id, now)
+      }
+    }
   }
 }
 

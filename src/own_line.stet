@@ -26,6 +26,9 @@ fn queuing_alone(members: [Member]) -> List<Bool> {
   gains.map(gain => most - least >= telling_gain and gain > (least + most) / 2)
 }
 
+// Whether one of these has lately met a queue that the other hasn't.
+pub fn queue_apart(a: [Level?], b: [Level?]) -> Bool { likeness.gain(a, b).abs() >= telling_gain }
+
 // A line with a short buffer, or one that was already full, loses blocks without a longer queue.
 fn losing_alone(members: [Reading]) -> List<Bool> {
   spared = members.filter(member => member.resent_lately <= member.delivered_lately / 200)

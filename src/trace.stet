@@ -2,7 +2,7 @@
 // so the traces of callers behind one queue line up however far away each of them is.
 
 pub const slot_length = 200ms
-const kept_slots = 40
+pub const kept_slots = 40
 
 // A delay in microseconds, above or below that of the download's first block.
 pub type Level = i32

@@ -175,6 +175,15 @@ test "a wrong group is parted, though its ordinary members get a block a second"
   expect not agency.has_mixed_group()
 }
 
+// The line is so slow that a pause of the urgent member seldom shows anything.
+test "members aren't kept waiting behind an urgent one whose queue they aren't in" {
+  var agency = grouped(line, 5, 1, each(1..=8))
+  agency.lines.push(Line { kilobits: 500 })
+  agency.advisers[5].line = 1
+  agency.run(20s)
+  expect not agency.has_mixed_group()
+}
+
 // The ticket's busy shops, at second 20. Each has five advisers who fetch 8 MB, and a little more
 // for a run's framing.
 fn busy_shops(count: Size, seed: Int) -> Agency {
