@@ -34,13 +34,30 @@ pub type Dispatcher {
   // A block stays owed until it's acknowledged or its download is ended.
   claim every method except [extend, acknowledge, end] { owes_the_same(old @downloads, @downloads) }
 
+  // A download is urgent, or not, from its start to its end.
+  claim every method {
+    every id, download in @downloads {
+      if (old @downloads).get(id) is some(before) { download.is_urgent == before.is_urgent }
+    }
+  }
+
   // A group earns only as time passes, and what it has been charged is never written off.
-  claim every method except [start, adjust, dispatch, dispatch_group] {
+  claim every method except [
+    start,
+    adjust,
+    dispatch,
+    dispatch_group,
+    serve_due,
+    take_turns,
+    offer_block,
+  ] {
     every id, group in @groups.by_id {
       (old @groups).by_id.get(id) is some(before) and identical(group.allowance, before.allowance)
     }
   }
-  claim every method except [dispatch, dispatch_group] { @groups.kept_charges(old @groups) }
+  claim every method except [dispatch, dispatch_group, serve_due, take_turns, offer_block] {
+    @groups.kept_charges(old @groups)
+  }
 
   // Only `adjust` changes a rate.
   claim every method except [adjust] {
@@ -96,6 +113,7 @@ pub fn Dispatcher.start(
     @downloads[result].ledger.owes(block) == (block < block_count)
   }
 
+  claim @downloads[result].is_urgent == is_urgent
   claim @groups.earned_only_by_time(old @groups, now)
 
   @started += 1
@@ -272,6 +290,15 @@ spec fn Dispatcher.is_waiting(self, id: DownloadId, now: Duration) -> Bool {
   not @paused.has(id) and @downloads.get(id) is some(download) and download.is_ready(now)
 }
 
+// How many blocks it needs now to keep up the least rate.
+spec fn Dispatcher.blocks_due(self, id: DownloadId, now: Duration) -> Int {
+  if @downloads.get(id) is some(download) and download.is_due(now) { 1 } else { 0 }
+}
+
+spec fn Dispatcher.is_overlooked(self, id: DownloadId, now: Duration) -> Bool {
+  @is_waiting(id, now) and @blocks_due(id, now) > 0
+}
+
 // Returns the blocks to send now, and charges each to its download's group.
 pub fn Dispatcher.dispatch(edit self, now: Duration) -> List<Parcel> {
   claim owes_the_same(old @downloads, @downloads)
@@ -304,6 +331,27 @@ pub fn Dispatcher.dispatch(edit self, now: Duration) -> List<Parcel> {
   parcels
 }
 
+spec fn blocks_for(id: DownloadId, parcels: [Parcel]) -> Int {
+  parcels.count(parcel => parcel.to == id)
+}
+
+// Whether only this group has spent anything since `was`, and it has paid for each new parcel.
+spec fn Dispatcher.paid_for(
+  self,
+  group: GroupId,
+  parcels: [Parcel],
+  was: Dispatcher,
+  earlier: [Parcel],
+) -> Bool {
+  identical(@groups.seats, was.groups.seats)
+    and @groups.spent_only_from(group, was.groups)
+    and every id: GroupId {
+      @groups.charged(id) - was.groups.charged(id)
+        == parcels.count(parcel => @groups.includes(id, parcel.to))
+          - earlier.count(parcel => @groups.includes(id, parcel.to))
+    }
+}
+
 // Urgent members go first, once every member has had what it needs to keep up the least rate.
 fn Dispatcher.dispatch_group(
   edit self,
@@ -312,18 +360,78 @@ fn Dispatcher.dispatch_group(
   edit parcels: List<Parcel>,
   now: Duration,
 ) {
-  first = members.filter(id => @downloads[id].goes_first())
-  if not first.is_empty() {
-    for id in members {
-      if @downloads[id].is_due(now) and @groups.can_afford(id) {
-        _ = @offer_block(id, edit parcels, now)
-      }
-    }
-
-    @take_turns(group, :first, first, edit parcels, now)
+  proved require every id in members { @groups.includes(group, id) }
+  claim if @groups.has_credit(group) {
+    every id in members { not @is_waiting(id, now) }
   }
 
-  @take_turns(group, :everyone, members, edit parcels, now)
+  claim every id: DownloadId {
+    members.has(id) or identical(@downloads.get(id), (old @downloads).get(id))
+  }
+
+  claim @paid_for(group, parcels, old self, old parcels)
+
+  // While an urgent member is left waiting, one that gives way gets only a block that it was due.
+  claim if any id in members { (old @downloads)[id].is_urgent and @is_waiting(id, now) } {
+    every id in members {
+      (old @downloads)[id].goes_first()
+        or blocks_for(id, parcels) - blocks_for(id, old parcels) <= (old self).blocks_due(id, now)
+    }
+  }
+
+  // Urgency starves nobody. While a member that's due is left waiting, nobody gets more than that.
+  claim if (any id in members { (old @downloads)[id].is_urgent })
+      and any id in members { @is_overlooked(id, now) } {
+    every id in members {
+      blocks_for(id, parcels) - blocks_for(id, old parcels) <= (old self).blocks_due(id, now)
+    }
+  }
+
+  first = members.filter(id => @downloads[id].goes_first())
+  if first.is_empty() { return @take_turns(group, :rest, members, edit parcels, now) }
+  rest = members.filter(id => not @downloads[id].goes_first())
+  @serve_due(group, members, edit parcels, now)
+  @take_turns(group, :first, first, edit parcels, now)
+  @take_turns(group, :rest, rest, edit parcels, now)
+}
+
+// Offers one block to each member that's due one, until the credit is spent.
+fn Dispatcher.serve_due(
+  edit self,
+  group: GroupId,
+  members: [DownloadId],
+  edit parcels: List<Parcel>,
+  now: Duration,
+) {
+  proved require every id in members { @groups.includes(group, id) }
+  claim if @groups.has_credit(group) {
+    every id in members { not @is_overlooked(id, now) }
+  }
+
+  claim every id: DownloadId {
+    members.has(id) or identical(@downloads.get(id), (old @downloads).get(id))
+  }
+
+  claim @paid_for(group, parcels, old self, old parcels)
+  claim every id in members {
+    blocks_for(id, parcels) - blocks_for(id, old parcels) <= (old self).blocks_due(id, now)
+  }
+
+  for at, id in members {
+    invariant @paid_for(group, parcels, old self, old parcels)
+    invariant if @groups.has_credit(group) {
+      every member in members[..at] { not @is_overlooked(member, now) }
+    }
+
+    invariant every member in members {
+      blocks_for(member, parcels) - blocks_for(member, old parcels) + @blocks_due(member, now)
+        <= (old self).blocks_due(member, now)
+    }
+
+    if @downloads[id].is_due(now) and @groups.can_afford(id) {
+      _ = @offer_block(id, edit parcels, now)
+    }
+  }
 }
 
 // Offers the members a block in turn, until the credit is spent or none of them takes one.
@@ -344,16 +452,23 @@ fn Dispatcher.take_turns(
     members.has(id) or identical(@downloads.get(id), (old @downloads).get(id))
   }
 
-  claim @groups.spent_only_from(group, old @groups)
-  claim every id: GroupId {
-    @groups.charged(id) - (old @groups).charged(id)
-      == parcels.count(parcel => @groups.includes(id, parcel.to))
-        - (old parcels).count(parcel => @groups.includes(id, parcel.to))
+  claim @paid_for(group, parcels, old self, old parcels)
+  claim every id: DownloadId {
+    members.has(id) or blocks_for(id, parcels) == blocks_for(id, old parcels)
+  }
+
+  claim if not (old @groups).has_credit(group) {
+    not @groups.has_credit(group)
+      and every id: DownloadId { blocks_for(id, parcels) == blocks_for(id, old parcels) }
+  }
+
+  claim every id: DownloadId {
+    if @is_overlooked(id, now) { (old self).is_overlooked(id, now) }
   }
 
   var passes = 0  // how many members in a row had nothing to send
   while passes < members.size and @groups.next_in_turn(group, round, members) is some(id) {
-    invariant @groups.spent_only_from(group, old @groups)
+    invariant @paid_for(group, parcels, old self, old parcels)
     invariant passes == 0 or @groups.turn(group, round) < members.size
     invariant every at, member in members {
       if turns_ago(at, @groups.turn(group, round), members.size) < passes {

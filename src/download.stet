@@ -113,6 +113,9 @@ pub fn Download.send_next(edit self, now: Duration) -> Size? {
     if result is none and (old self).may_send_by(time) { @may_send_by(time) }
   }
 
+  // One block is all that it's due at a time.
+  claim if result is none { @due_at == old @due_at } else { not @is_due(now) }
+
   // Whatever has been measured, a caller that's owed a block isn't left for over 10 seconds without
   // one. It gives up after 30.
   claim if now - old @last_sent >= 10s and (old self).may_send_by(now) {
@@ -137,7 +140,7 @@ pub fn Download.send_next(edit self, now: Duration) -> Size? {
   @last_sent = now
 
   // A block that went late doesn't put off the next, and early ones don't count toward later ones.
-  @due_at = (@due_at + @longest_gap).clamp(now + 1us, now + @longest_gap)
+  @due_at = (@due_at + @longest_gap).clamp(now, now + @longest_gap)
   @sendings += 1
   @waiting_since = @waiting_since else now
   block
@@ -172,7 +175,7 @@ pub fn Download.acknowledge(edit self, ack: Ack, now: Duration) {
 pub fn Download.goes_first(self) -> Bool { @is_urgent or @standing is :catching_up }
 
 // Whether it would fall below the least rate if it went on waiting.
-pub fn Download.is_due(self, now: Duration) -> Bool { now >= @due_at }
+pub fn Download.is_due(self, now: Duration) -> Bool { now > @due_at }
 
 pub fn Download.is_abandoned(self, now: Duration) -> Bool { @silence(now) >= silence_limit }
 

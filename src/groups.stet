@@ -7,8 +7,8 @@ import ./steering { Wander }
 
 pub type GroupId = distinct Int
 
-// The members that go first take turns among themselves, before all the members do.
-pub type Round = first | everyone
+// The members that go first take turns among themselves, and then the rest do.
+pub type Round = first | rest
 
 pub type Group {
   pub readonly allowance: Allowance,
