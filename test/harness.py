@@ -41,8 +41,8 @@ def server(files):
         process.kill()
 
 
-def start_fetch(name, port, out):
-    return subprocess.Popen([PROGRAM, "fetch", name, "--from", f"127.0.0.1:{port}", "--out", out],
+def start_fetch(name, port, out, *options):
+    return subprocess.Popen([PROGRAM, "fetch", name, "--from", f"127.0.0.1:{port}", "--out", out, *options],
                             stdout=subprocess.DEVNULL)
 
 

@@ -1,4 +1,5 @@
 """One emulated line in front of the server, for any number of callers."""
+import collections
 import heapq
 import itertools
 import random
@@ -18,13 +19,15 @@ def udp_socket():
 
 
 class Line(threading.Thread):
-    """Callers use `port`. `sent`, `dropped` and `arrived` count the server's bytes."""
+    """Callers use `port`. `sent`, `dropped` and `arrived` count the server's bytes, and `carried` has
+    those for each caller, by the address that the server sees."""
 
     def __init__(self, kilobits, distance=0.012, buffer=0.2, loss=0, is_policed=False):
         super().__init__(daemon=True)
         self.kilobits, self.distance, self.buffer, self.loss = kilobits, distance, buffer, loss
         self.is_policed = is_policed
         self.sent = self.dropped = self.arrived = 0
+        self.carried = collections.Counter()
         self.front = udp_socket()
         self.port = self.front.getsockname()[1]
         self.start()
@@ -52,5 +55,6 @@ class Line(threading.Thread):
                     continue
                 else:
                     free_at = max(free_at, now) + len(datagram) * 8 / (self.kilobits * 1000)
+                    self.carried["%s:%d" % ready.getsockname()] += len(datagram)
                     leaves, side, to = now if self.is_policed else free_at, self.front, caller_of[ready]
                 heapq.heappush(waiting, (leaves + self.distance, next(order), side, datagram, to))

@@ -1,0 +1,188 @@
+#!/usr/bin/env python3
+"""Real urgent fetches through emulated lines, against the clock. Run it as slow/flooding.py is run."""
+import collections
+import contextlib
+import os
+import shutil
+import sys
+import time
+
+sys.dont_write_bytecode = True
+sys.path.insert(0, os.path.join(os.path.dirname(__file__), "..", "test"))
+import harness
+from shop_line import Line
+
+LINE_RATE = 500_000  # in bytes a second
+SET = {f"{n}.pdf": os.urandom(500_000) for n in range(16)}
+
+
+class Scene:
+    """Its times count from when it was made."""
+
+    def __init__(self, brochure):
+        self.brochure, self.started, self.runs, self.fetches = brochure, time.monotonic(), [], []
+
+    def now(self):
+        return time.monotonic() - self.started
+
+    def sleep_until(self, second):
+        time.sleep(max(second - self.now(), 0))
+
+    def wait_for(self, condition):
+        while not condition():
+            assert self.now() < 150
+            time.sleep(0.1)
+        return self.now()
+
+    def busy_shop(self):
+        line = Line(4_000)
+        for _ in range(5):
+            self.runs.append(harness.start_sync("set", line.port, f"copies/run{len(self.runs)}"))
+        return line
+
+    def fetch(self, line, *options):
+        self.fetches.append(harness.start_fetch("brochure", line.port, f"copies/{len(self.fetches)}", *options))
+
+    def wait_for_fetches(self):
+        ended = self.wait_for(lambda: all(fetch.poll() is not None for fetch in self.fetches))
+        for n, fetch in enumerate(self.fetches):
+            assert fetch.returncode == 0 and harness.read(f"copies/{n}") == self.brochure
+        return ended
+
+    def wait_for_runs(self):
+        ended = self.wait_for(lambda: all(run.poll() is not None for run in self.runs))
+        for n, run in enumerate(self.runs):
+            assert run.returncode == 0 and harness.tree(f"copies/run{n}") == SET
+        return ended
+
+    def measure(self, line, until):
+        """Returns the share of the line that's used from now until then, and each caller's bytes."""
+        began, before = self.now(), collections.Counter(dict(line.carried))
+        ended = self.wait_for(until)
+        carried = collections.Counter(dict(line.carried)) - before
+        return sum(carried.values()) / (ended - began) / LINE_RATE, carried
+
+
+@contextlib.contextmanager
+def scene_with(size):
+    brochure = os.urandom(size)
+    os.makedirs("copies")
+    with harness.server({"brochure": brochure, **{f"set/{name}": each for name, each in SET.items()}}):
+        scene = Scene(brochure)
+        try:
+            yield scene
+        finally:
+            for process in scene.runs + scene.fetches:
+                process.kill()
+                process.wait()
+    shutil.rmtree("copies")
+
+
+def is_shown(ordinary, urgent):
+    expected = [False] * ordinary + [True] * urgent
+    return any([member["urgent"] for member in group["members"]] == expected for group in harness.groups())
+
+
+def urgent_addresses():
+    return [member["who"]["address"] for group in harness.groups() for member in group["members"] if member["urgent"]]
+
+
+def one_urgent():
+    with scene_with(6_000_000) as scene:
+        line = scene.busy_shop()
+        scene.sleep_until(20)
+        scene.fetch(line, "--urgent")
+        scene.wait_for(lambda: is_shown(5, 1))
+        with open("desk.html", "wb") as page:
+            page.write(harness.ask_desk("/"))
+        took, ended = scene.wait_for_fetches() - 20, scene.wait_for_runs()
+        print(f"it took {took:.1f} s, the runs ended at {ended:.1f} s, and {line.dropped} bytes were dropped")
+        assert took < 30 and ended < 110 and line.dropped < line.sent / 100
+
+
+def one_ordinary():
+    with scene_with(6_000_000) as scene:
+        line = scene.busy_shop()
+        scene.sleep_until(20)
+        scene.fetch(line)
+        scene.wait_for(lambda: is_shown(6, 0))
+        took = scene.wait_for_fetches() - 20
+        print(f"an ordinary one took {took:.1f} s")
+        assert took > 65
+
+
+def two_urgent():
+    with scene_with(4_000_000) as scene:
+        line = scene.busy_shop()
+        scene.sleep_until(20)
+        for _ in range(2):
+            scene.fetch(line, "--urgent")
+        scene.sleep_until(scene.wait_for(lambda: is_shown(5, 2)) + 3)
+        addresses = urgent_addresses()
+        _, carried = scene.measure(line, lambda: any(fetch.poll() is not None for fetch in scene.fetches))
+        less, more = sorted(carried[address] for address in addresses)
+        print(f"two got {less} and {more} bytes of {sum(carried.values())}")
+        assert less >= more * 0.85 and less + more >= sum(carried.values()) * 0.75
+        scene.wait_for_fetches()
+
+
+def all_urgent():
+    with scene_with(5_000_000) as scene:
+        line = Line(4_000)
+        for _ in range(4):
+            scene.fetch(line, "--urgent")
+        scene.wait_for(lambda: is_shown(0, 4))
+        first = scene.wait_for(lambda: any(fetch.poll() is not None for fetch in scene.fetches))
+        last = scene.wait_for_fetches()
+        print(f"four ended between {first:.1f} and {last:.1f} s")
+        assert first > 35 and last < 55
+
+
+def second_shop():
+    with scene_with(6_000_000) as scene:
+        line, other = scene.busy_shop(), scene.busy_shop()
+        scene.sleep_until(15)
+
+        def is_over():
+            if scene.now() >= 20 and not scene.fetches:
+                scene.fetch(line, "--urgent")
+            return scene.now() >= 75
+
+        used, carried = scene.measure(other, is_over)
+        print(f"the other line was {used:.1%} used, with shares of {sorted(carried.values())}")
+        assert used >= 0.9 and len(carried) == 5 and min(carried.values()) >= max(carried.values()) * 0.85
+        scene.wait_for_fetches()
+
+
+def killed():
+    with scene_with(6_000_000) as scene:
+        line = scene.busy_shop()
+        scene.sleep_until(20)
+        scene.fetch(line, "--urgent")
+        joined = scene.wait_for(lambda: is_shown(5, 1))
+        scene.sleep_until(joined + 5)
+        scene.fetches[0].kill()
+        scene.sleep_until(joined + 14)
+        used, _ = scene.measure(line, lambda: scene.now() >= joined + 16)
+        print(f"ten seconds after the kill, the line was {used:.1%} used")
+        assert used >= 0.8
+        scene.wait_for_runs()
+
+
+def restart():
+    with contextlib.ExitStack() as stack:
+        brochure = os.urandom(8_000_000)
+        with harness.server({"brochure": brochure}):
+            fetch = harness.start_fetch("brochure", Line(4_000).port, "copy", "--urgent")
+            stack.callback(fetch.kill)
+            time.sleep(5)
+        with harness.server({}):
+            Scene(brochure).wait_for(lambda: is_shown(0, 1))
+            assert fetch.wait(60) == 0 and harness.read("copy") == brochure
+            print("it was urgent again after a restart")
+
+
+CASES = {case.__name__: case
+         for case in [one_urgent, one_ordinary, two_urgent, all_urgent, second_shop, killed, restart]}
+for chosen in sys.argv[1:] or CASES:
+    CASES[chosen]()
