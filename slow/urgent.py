@@ -30,7 +30,7 @@ class Scene:
 
     def wait_for(self, condition):
         while not condition():
-            assert self.now() < 150
+            assert self.now() < 180
             time.sleep(0.1)
         return self.now()
 
@@ -169,6 +169,17 @@ def killed():
         scene.wait_for_runs()
 
 
+def long_urgent():
+    """The runs are squeezed for well over the 30 seconds after which a caller gives up."""
+    with scene_with(30_000_000) as scene:
+        line = scene.busy_shop()
+        scene.sleep_until(60)
+        scene.fetch(line, "--urgent")
+        took = scene.wait_for_fetches() - 60
+        print(f"30 MB took {took:.1f} s, and the runs ended at {scene.wait_for_runs():.1f} s")
+        assert took < 80
+
+
 def restart():
     with contextlib.ExitStack() as stack:
         brochure = os.urandom(8_000_000)
@@ -183,6 +194,6 @@ def restart():
 
 
 CASES = {case.__name__: case
-         for case in [one_urgent, one_ordinary, two_urgent, all_urgent, second_shop, killed, restart]}
+         for case in [one_urgent, one_ordinary, two_urgent, all_urgent, second_shop, killed, long_urgent, restart]}
 for chosen in sys.argv[1:] or CASES:
     CASES[chosen]()
