@@ -92,3 +92,79 @@ These could hurt a user, and each was tried. README.md or NOTES.md already gives
 
 Not tried: a real network, a disk that ignores capitals, a power cut, and unreadable files. For crowds,
 lying callers and the rest of README.md's Limits, the project's own tests were relied on.
+
+## 2027-01-09, second review, at a2748dc
+
+This one looked where the first didn't: at lines that misbehave while nothing is urgent, and at a busy
+server. Three bugs were found, all in pacing. None damaged a file or stopped the server. The first review's
+four are still open, since the code hasn't changed. Everything was seen with the built program, on emulated
+lines of 4 Mbit/s, 12 ms away and with a queue of 200 ms, unless it says otherwise.
+
+### Bugs, worst first
+
+**5. A cut of one or two seconds leaves the line mostly idle for half a minute.**
+- *Input.* One `fetch` or `sync` has filled its line. Drop every datagram for one second, as Wi-Fi can.
+  With test/shop_line.py, fetch 10 MB through `Line(4000)`, and set its `loss` to 1 from second 8 to 9.
+- *Right answer.* It's back to full speed in 6 to 8 seconds, as it is after a cut of 2.5 or 4 seconds. Rule 7
+  has the line at least 80% used, and even a policed line refills in "up to 20 seconds" (README.md).
+- *What it did.* That fetch took 44 to 47 seconds in four tries of four. It takes 22 with no cut, and 32 with
+  a cut of three seconds. In 12 of 18 other tries, with cuts of 1 to 2 seconds on 4 or 20 Mbit/s, it took 27
+  to 44 seconds to use 80% of the line again, and mostly used under 15% meanwhile.
+- With a cut of one second every 16, it takes minutes. 15 MB took 156 and 276 seconds, though the line
+  carries it in about 33. On 20 Mbit/s, 50 MB took 98, 151 and 273 seconds, against 22 with no cuts.
+- Five runs on one line recovered in 4 to 7 seconds.
+
+**6. With 30 ms or more of jitter, an empty line can stay under 80% used for the whole download.**
+- *Input.* One `fetch` of 10 MB. After the queue, each block is delayed by a random time of up to the
+  jitter. Blocks stay in order, as in src/agency.tests. There's no loss and no other traffic.
+- *Right answer.* About 22 seconds. Rule 7 has the line at least 80% used, and neither it nor README.md's
+  Limits make an exception for jitter on a line with a queue.
+- *What it did,* though the line dropped nothing:
+
+  | Jitter | Seconds | Seconds, if blocks may overtake |
+  |-|-|-|
+  | 15 ms | 22 | |
+  | 40 ms | 43 and 46 | 61 and 69 |
+  | 60 ms | 52 and 54 | 139 and 163 |
+  | 100 ms | 173 and 195 | |
+
+  After a minute, a lone fetch used about a third of 20 Mbit/s with 30 ms of jitter, and five used under 60%
+  of 4 Mbit/s with 100 ms. Five did fill it with 40 ms.
+
+**7. A line whose router uses CoDel is kept dropping 6 to 9%.**
+- *Input.* The queue also drops as CoDel does (RFC 8289), with its usual target of 5 ms and interval of
+  100 ms. Start 1, 5 or 20 long fetches, and count the drops from second 10 to second 80.
+- *Right answer.* Under 3% (rule 7). The line isn't crowded or policed, so no exception applies.
+- *What it did.* It dropped 6 to 9% in every ten seconds, with any of those numbers, and didn't settle. On
+  20 Mbit/s it mostly dropped 3 to 6%. The line stayed full. Five callers weren't one group after 80 seconds.
+
+### For the owner to decide
+
+- **A very noisy line nearly stops a download.** With 8% lost each way, 10 MB took 79 and 93 seconds. With
+  10%, it hadn't ended after 450, in two tries. With 5% it's fine. README.md says that a line which loses over
+  one block in seven is taken to be policed, but not what that costs.
+- **A server that may open only 256 files is left busy for five minutes by one run.** With that as its hard
+  limit, a `sync` of 10,000 small files saved 0 in one try and 44 in another. Every `fetch` then failed with
+  "the server is busy" until second 304. A hard limit of 1,024 was enough. README.md gives no minimum.
+- **`sync 2027/` and `sync ./2027` say "there's no such folder",** though `sync 2027` works. So does
+  `sync .`, and `fetch ./2027/a.pdf` says "there's no such file".
+- **The desk shows an idle run at its old speed.** One that waited 30 seconds for a changing file was shown
+  at 2 to 4 Mbit/s, while it was sent a block a second.
+- **Runs that start apart wait for the server to read every file again,** as README.md says. With 1,500
+  unchanged files of 1.6 GB, one run took 7 seconds, and thirty together took 20. Started two seconds apart,
+  they took up to 82.
+
+### Also tried, with nothing wrong
+
+- Cuts of 10 and 25 seconds, a caller or the server stopped for 20, and a line that slows and speeds up.
+- Lines 600 ms away, of 24 kbit/s, with bursts, and policed from afar. One shop's callers at different
+  distances, and callers that keep coming and going.
+- Thin uplinks, with up to 20 runs of 10,000 files. They were slower, but all finished.
+- A caller's port that keeps changing, while datagrams are lost, and repeated up to five seconds late.
+- Every file replaced every 8 to 30 seconds during a run. An urgent fetch into the DIR of a run, and a shop
+  that downloads while thirty runs keep the server reading.
+- `nohup`, a limit on the caller's file size, many spellings of `--root`, `--into` and `--out`, a port that's
+  in use, and the desk with a name that isn't UTF-8.
+
+Not tried: a real network, IPv6, a server with several addresses, a router with a queue for each caller,
+a power cut, and unreadable files. README.md's "What's proved" wasn't checked again.
