@@ -18,6 +18,7 @@ pub data Line {
   loss: F64 = 0.0,            // in each direction
   jitter: Duration = 1ms,     // after the queue, and for each adviser separately
   is_policed: Bool = false,   // It drops what a queue would, but delays nothing.
+  is_cut: Bool = false,       // It drops everything, both ways.
   free_at: Duration = 0s,
   reached: Int = 0,  // how many blocks came to it
   dropped: Int = 0,
@@ -124,6 +125,14 @@ pub fn Agency.top_up(edit self, adviser: Size, waiting: Size) {
   @advisers[adviser].blocks += more
 }
 
+// Starts one fetch on a line of its own. The server has been up for a while by then.
+pub fn lone_fetch(line: Line, bytes: Size, seed: Int) -> Agency {
+  var agency = Agency([line], seed)
+  agency.stall(agency.rng.below(60_000) * 1ms)
+  agency.start(0, 1, blocks: wire.block_count(bytes))
+  agency
+}
+
 // Starts `counts[line]` downloads on each line, at random times within a second. The server has
 // been up for a while by then.
 pub fn Agency.start_within_a_second(edit self, counts: [Int]) {
@@ -144,6 +153,13 @@ pub fn Agency.start_within_a_second(edit self, counts: [Int]) {
 
 pub fn Agency.run(edit self, time: Duration) {
   for _ in 0..time / turn { @take_turn() }
+}
+
+// Runs with a line cut.
+pub fn Agency.cut(edit self, line: Int, time: Duration) {
+  @lines[line].is_cut = true
+  @run(time)
+  @lines[line].is_cut = false
 }
 
 // Time passes, but the server gets no turn.
@@ -181,7 +197,8 @@ fn Agency.take_turn(edit self) {
   @pass_time()
   while @replies.peek() is some(first) and first.at <= @now {
     reply = @replies.pop(is_sooner) else break
-    if @dispatcher.downloads.has(reply.to) { @hear(reply) }
+    is_cut = @lines[@adviser(reply.to).line].is_cut
+    if @dispatcher.downloads.has(reply.to) and not is_cut { @hear(reply) }
   }
 
   for id in @dispatcher.finished(@now) {
@@ -222,7 +239,7 @@ fn Agency.carry(edit self, to: DownloadId, block: Size) {
   edit adviser = @advisers[Int(to) - 1]
   edit line = @lines[adviser.line]
   adviser.sent += 1
-  if @rng.chance(line.loss) { return }
+  if line.is_cut or @rng.chance(line.loss) { return }
   var left = @now
   if edit @head_office is some(first) { left = first.pass(@now) else return }
   crossed = line.pass(left) else return
