@@ -1,5 +1,5 @@
 // A line that's briefly cut is soon in full use again.
-import ./agency { Line, lone_fetch }
+import ./agency { Agency, Line, lone_fetch }
 
 const line = Line { kilobits: 4_000, distance: 12ms }
 
@@ -19,4 +19,56 @@ test "a lone fetch of 15 MB that's cut for one second in every 16 ends by second
   }
 
   expect agency.dispatcher.downloads.is_empty()
+}
+
+table Kind | loss: F64 | buffer: Duration | is_policed: Bool {
+  clean    | 0.0       | 200ms            | false
+  shallow  | 0.0       | 30ms             | false
+  noisy    | 0.02      | 200ms            | false
+  policed  | 0.0       | 50ms             | true
+}
+
+type Downloads = Int where 1 <= it <= 6
+type Kilobits = Int where 500 <= it <= 2_000  // for each download
+type Distance = Int where 2 <= it <= 80       // in milliseconds
+type Start = Int where 3_000 <= it <= 20_000  // likewise
+type Length = Int where 10 <= it <= 3_000     // likewise
+
+test "within ten seconds of any cut of up to three, a line is 80% used, and it isn't flooded" (
+  kind: Kind,
+  downloads: Downloads,
+  kilobits: Kilobits,
+  distance: Distance,
+  start: Start,
+  length: Length,
+  seed: u16,
+) {
+  set_time_limit(120s)
+  its_line = Line {
+    kilobits: kilobits * downloads,
+    buffer: kind.buffer,
+    distance: distance * 1ms,
+    loss: kind.loss,
+    is_policed: kind.is_policed,
+  }
+
+  var agency = Agency([its_line], seed)
+  agency.start_within_a_second([downloads])
+  agency.run(start * 1ms)
+  agency.cut(0, length * 1ms)
+  agency.run(7s)
+  expect agency.run_and_measure(0, 3s) >= 80
+  outcome = agency.survey(15s).shops[0]
+  expect outcome.percent_used >= 80 and outcome.percent_dropped < 3.0
+}
+
+test "a group outlasts a cut, and so does its urgent member's place" {
+  var agency = Agency([line], seed: each(1..=3))
+  agency.start(0, 5)
+  agency.start(0, 1, is_urgent: true)
+  agency.run(20s)
+  agency.cut(0, each(1s, 3s))
+  survey = agency.survey(15s)
+  expect survey.groupings.all(groups => groups.size == 1)
+  expect survey.shops[0].most_blocks > 3 * survey.shops[0].fewest_blocks
 }
