@@ -1,9 +1,7 @@
 # Notes
 
 ## Open questions
-- May an urgent download take the whole allowance? The ticket gives it as much as it can use, which
-  would leave the others nothing, and they'd give up after 30 seconds. Rule 8 comes first, so each keeps
-  the least rate of 1.25 blocks a second.
+None.
 
 ## Rules that must always hold
 1. A group's members together are never sent more than the group's allowance.
@@ -19,6 +17,7 @@
    of 50 ms through. Once they've settled, it then drops under 3% and is at least 80% used. This isn't
    promised for downloads that end within about five seconds, or on a crowded line whose queue holds
    under 100 ms, five blocks or fewer, or more than a second. Rule 8 comes first on all of these.
+   A line is 80% used again within ten seconds of the end of any cut of up to three seconds.
 8. No download is starved: each goes on, and ends with its checked file.
 9. A block counts as delivered only once, and only if its caller received it, short of a guess that's
    too unlikely to matter.
@@ -53,6 +52,8 @@
 - A download that loses over 2% of its blocks, and has met no queue for three seconds, is sent half as
   much again as it receives, until it meets a queue or is taken to be policed. Those, and policed ones,
   slow by a fifth for one second in every eight.
+- A line counts as cut if it loses four or more of a download's blocks in a row, over 20 ms or more. Those
+  losses are ignored, and the download goes on at the speed that it had just before.
 - A caller that has been silent for five seconds is tried about once a second, at uneven times.
 - A caller is one download. Nothing is remembered about an address once its download ends, and a
   download that ends within about five seconds is never grouped.

@@ -47,9 +47,10 @@ type Copies = Int where 1 <= it <= 10
 pub data Conduct {
   fills_gaps: Bool = false,  // It also acknowledges those it missed, going by the next that it got.
   hides_delays: Bool = false,
-  copies: Copies = 1,      // of each acknowledgment
-  redates: Bool = false,   // It says that each block took no time at all.
-  hoards_for: Tenths = 0,  // It saves them up, and sends them all at once.
+  copies: Copies = 1,          // of each acknowledgment
+  redates: Bool = false,       // It says that each block took no time at all.
+  hoards_for: Tenths = 0,      // It saves them up, and sends them all at once.
+  feigns_cuts_of: Tenths = 0,  // It answers for 200 ms, and then ignores its blocks for this long.
 }
 
 fn Conduct.answers_at(self, arrival: Duration) -> Duration {
@@ -71,7 +72,8 @@ pub data Adviser {
 }
 
 // What it says when a block comes, which an honest caller would answer with just `truth`.
-fn Adviser.answers(edit self, truth: Ack, heard_at: Duration) -> List<Ack> {
+fn Adviser.answers(edit self, truth: Ack, arrival: Duration, heard_at: Duration) -> List<Ack> {
+  if arrival % (200ms + 100ms * @conduct.feigns_cuts_of) >= 200ms { return [] }
   var ack = truth
   if @conduct.redates { ack.sent = wire.stamp(heard_at) }
   if @conduct.hides_delays { ack.received = ack.sent }
@@ -215,10 +217,12 @@ fn Agency.take_turn(edit self) {
   }
 }
 
-// No answer with a changed stamp counts, and a caller that hides its delays can shut others out.
+// No answer with a changed stamp counts, one that feigns cuts may ignore every try, and one that
+// hides its delays can shut others out.
 fn Agency.may_be_given_up(self, adviser: Adviser) -> Bool {
   adviser.is_asleep
     or adviser.conduct.redates
+    or adviser.conduct.feigns_cuts_of > 0
     or @advisers.any(other => other.line == adviser.line and other.conduct.hides_delays)
 }
 
@@ -254,7 +258,7 @@ fn Agency.carry(edit self, to: DownloadId, block: Size) {
   receipt = @dispatcher.downloads[to].seal.receipt(block, sent)
   truth = Ack { block, sent, receipt, received: wire.stamp(arrival) +% adviser.clock }
   at = adviser.conduct.answers_at(arrival) + line.distance
-  for ack in adviser.answers(truth, at) { @replies.push(Reply { at, to, ack }, is_sooner) }
+  for ack in adviser.answers(truth, arrival, at) { @replies.push(Reply { at, to, ack }, is_sooner) }
 }
 
 // The numbers of the downloads in each group, in order.

@@ -15,6 +15,10 @@ pub const silence_limit = 30s
 // A caller that has been asleep seems very far away, but still needs a few tries within that limit.
 const max_timeout = 10s
 
+// A line was cut if none of the blocks of this long got through, and they were at least this many.
+const shortest_cut = 20ms
+const fewest_cut_off = 4
+
 pub type DownloadId = distinct Int
 pub type Downloads = Map<DownloadId, Download>
 
@@ -36,6 +40,10 @@ pub type Download {
   sendings: Size = 0,
   newest_delivered: Duration = 0s,  // when the newest block that's known to have arrived was sent
   waiting_since: Duration? = none,  // when the first block went out after the latest acknowledgment
+
+  // When the blocks that have timed out since then were sent. The next acknowledgment shows whether
+  // they were lost in a cut.
+  timed_out: List<Duration> = [],
 }
   // Its own limit leaves it at least a block a second.
   claim if @limit is some(limit) { limit.rate >= wire.max_datagram_size }
@@ -135,7 +143,10 @@ pub fn Download.send_next(edit self, now: Duration) -> Size? {
   first_unsent = @ledger.first_unsent
   oldest_sent = @ledger.oldest_sent()
   block = try @ledger.send_next(max(@newest_delivered - reordering, now - @timeout()), now)
-  if block < first_unsent and oldest_sent is some(lost_at) { @meter.note_resend(lost_at) }
+  if block < first_unsent and oldest_sent is some(lost_at) {
+    if lost_at < @newest_delivered { @meter.note_resend(lost_at) } else { @timed_out.push(lost_at) }
+  }
+
   if edit @limit is some(limit) { limit.charge_a_block() }
   @last_sent = now
 
@@ -164,12 +175,27 @@ pub fn Download.acknowledge(edit self, ack: Ack, now: Duration) {
   if ack.receipt != @seal.receipt(ack.block, ack.sent) { return }
   round_trip = Int(wire.stamp(now) -% ack.sent) * 1us
   if round_trip > silence_limit or not @ledger.acknowledge(ack.block) { return }
+  sent = now - round_trip
+  if @was_cut_until(sent) {
+    // It's one less, since a crowded download's second may have had a block more than its share.
+    blocks = @trace.blocks_in_second_before(@newest_delivered) - 1
+    @meter.note_cut(sent, blocks * wire.max_datagram_size)
+  }
+
+  for lost_at in @timed_out { @meter.note_resend(lost_at) }
+  @timed_out.clear()
   @waiting_since = none
-  @newest_delivered = max(@newest_delivered, now - round_trip)
+  @newest_delivered = max(@newest_delivered, sent)
   @round_trip += (round_trip - @round_trip) / 8
   extra_delay = @clock.extra_delay(ack.sent, ack.received)
   @meter.note_delivery(Int(extra_delay) * 1us, round_trip, now)
-  @trace.record(now - round_trip, extra_delay)
+  @trace.record(sent, extra_delay)
+}
+
+// Whether a block that was sent at this time is the first to get through after a cut.
+fn Download.was_cut_until(self, sent: Duration) -> Bool {
+  sent - @newest_delivered >= shortest_cut
+    and @ledger.unanswered_between(@newest_delivered, sent) + @timed_out.size >= fewest_cut_off
 }
 
 pub fn Download.goes_first(self) -> Bool { @is_urgent or @standing is :catching_up }

@@ -23,6 +23,25 @@ test "a silent caller gets a block a second, and is then given up" {
   expect not download.is_abandoned(29s) and download.is_abandoned(30s)
 }
 
+// It's offered 100 blocks a second. Those that are sent in the cut, from second 5, are lost.
+test "what was lost in a cut isn't counted, and the download goes on from its earlier rate" {
+  cut_until = 5s + each(50ms, 1s, 10s)
+  var download = Download(10_000, Seal(), 0s)
+  for turn in 0..(cut_until + 2s) / 10ms {
+    now = 10ms * turn
+    if download.send_next(now) is some(block) and not (5s <= now < cut_until) {
+      is_back = download.is_abandoned(now + 29s)
+      download.acknowledge(download.ack(block, now), now + 5ms)
+      if is_back {
+        expect download.meter.reading.delivered == 99 * wire.max_datagram_size
+      }
+    }
+
+    if turn % 10 == 9 { download.meter.take_reading(now + 10ms) }
+    expect download.meter.reading.resent == 0 and download.meter.reading.policing is not :likely(_)
+  }
+}
+
 test "the round trip is right when the server's stamp wraps around" {
   sent = (1 << 32) * 1us - 100ms
   var download = Download(1, Seal(), 0s)

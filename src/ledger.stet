@@ -70,6 +70,11 @@ pub fn Ledger.next_block(self, lost_before: Duration) -> Size? {
 // When the block that's first in line to be sent again was last sent.
 pub fn Ledger.oldest_sent(self) -> Duration? { @unacknowledged[try @queue.first()] }
 
+// How many of the unacknowledged blocks were last sent between these times.
+pub fn Ledger.unanswered_between(self, from: Duration, until: Duration) -> Size {
+  @unacknowledged.count((_, sent) => from < sent < until)
+}
+
 // Returns the same as `next_block`, and records that it was sent.
 pub fn Ledger.send_next(edit self, lost_before: Duration, now: Duration) -> Size? {
   claim result == (old self).next_block(lost_before) and @count == old @count

@@ -34,6 +34,14 @@ test "nor does it flood its line if it also hides its delays, and says everythin
   _ = agency.run_unflooded()
 }
 
+test "a caller that saves up its answers isn't paid for them twice, as if its line had been cut" {
+  var agency = Agency([Line { ..line, kilobits: 256, buffer: 1s }])
+  conduct = Conduct { hides_delays: true, hoards_for: each(3, 10, 20), feigns_cuts_of: each(0, 2) }
+  agency.start(0, 1, conduct: conduct)
+  agency.run(5s)
+  _ = agency.run_unflooded()
+}
+
 type Kilobits = Int where 256 <= it <= 4_000
 type Neighbors = Int where 0 <= it <= 3
 type Buffer = Int where 50 <= it <= 1_000  // in milliseconds

@@ -46,7 +46,9 @@ pub type Meter {
   pub readonly reading: Reading = Reading {},
   one_way: Floor = Floor {},
   round_trip: Floor = Floor {},
-  watch: Watch,
+  watch: Watch = Watch(),
+  cut_until: Duration = 0s,  // when the first block that got through the latest cut was sent
+  rate_before_cut: Int = 0,
 
   // These cover the time since the last reading.
   since: Duration,
@@ -55,20 +57,41 @@ pub type Meter {
   shortest_queue: Duration? = none,
 }
 
-pub fn Meter.new(now: Duration) -> Meter { Meter { watch: Watch(now), since: now } }
+pub fn Meter.new(now: Duration) -> Meter { Meter { since: now } }
 
 pub fn Meter.note_delivery(edit self, extra_delay: Duration, round_trip: Duration, now: Duration) {
   // The round trip also counts queues on the way back, and the one-way delay also counts a clock
   // that drifts or jumps. A queue on the way out shows in both.
   queue = min(@one_way.excess(extra_delay, now), @round_trip.excess(round_trip, now))
   @shortest_queue = min(@shortest_queue else queue, queue)
-  @delivered_blocks += 1
+
+  // Otherwise a caller could be paid twice for the time before a cut, by answering late.
+  if now - round_trip >= @cut_until { @delivered_blocks += 1 }
 }
 
 // `lost_at` is when the copy that was lost was sent.
 pub fn Meter.note_resend(edit self, lost_at: Duration) {
+  if lost_at < @cut_until { return }
   @resent_blocks += 1
   @watch.note_loss(lost_at)
+}
+
+// What was lost in a cut says nothing about the line, and nor does how little was delivered. So the
+// download goes on from `rate`, which its line delivered just before.
+pub fn Meter.note_cut(edit self, until: Duration, rate: Int) {
+  // A caller that feigned cuts would otherwise never stop starting.
+  if @cut_until > 0s { @reading.is_starting = false }
+  @cut_until = until
+
+  // One that had hardly begun starts again. A crowd's first overflow is seldom so long a silence.
+  starts_again = @reading.is_starting and @reading.silent_for > 500ms
+  @rate_before_cut = if starts_again { max(rate, first_guess) } else { rate }
+  @keep_rate_before_cut()
+}
+
+fn Meter.keep_rate_before_cut(edit self) {
+  @reading.delivered = max(@reading.delivered, @rate_before_cut)
+  @reading.delivered_lately = max(@reading.delivered_lately, @rate_before_cut)
 }
 
 // Whether a block has been sent again since the last reading.
@@ -97,13 +120,15 @@ pub fn Meter.take_reading(edit self, now: Duration) {
     is_starting: @reading.is_starting and queue < slight_queue * 3 and @resent_blocks == 0,
   }
 
-  @review_policing(elapsed, now)
+  // The first block after a cut takes a round trip to be answered, and the rest take another.
+  if now < @cut_until + round_trip * 2 + short_memory { @keep_rate_before_cut() }
+  @review_policing(elapsed)
   @skip_reading(now)
 }
 
-fn Meter.review_policing(edit self, elapsed: Duration, now: Duration) {
+fn Meter.review_policing(edit self, elapsed: Duration) {
   was_policed = @watch.policing is :likely(_)
-  @watch.review(@reading, @delivered_blocks, elapsed, now)
+  @watch.review(@reading, @delivered_blocks, elapsed)
   @reading.policing = @watch.policing
 
   // From now on its rate goes by the long memory, which hasn't caught up with how fast it has

@@ -12,9 +12,6 @@ const queue_memory = 3s
 const weight_of_a_loss = 6
 const enough_evidence = 36
 
-// A line that has delivered nothing for this long is cut, and its losses show nothing.
-const cut_after = 2s
-
 // It takes this long for every download on a line to have slowed for a break.
 const start_of_break = 200ms
 
@@ -27,14 +24,12 @@ pub type Watch {
   pub readonly policing: Policing = :possible,
   evidence: Int = 0,
   queued_ago: Duration = forever,
-  since: Duration,  // A block that was sent before this doesn't count.
-  lost: Int = 0,    // since the last reading
+  lost: Int = 0,  // since the last reading
 }
 
-pub fn Watch.new(now: Duration) -> Watch { Watch { since: now } }
+pub fn Watch.new() -> Watch { Watch {} }
 
 pub fn Watch.note_loss(edit self, sent: Duration) {
-  if sent < @since { return }
   @lost += 1
 
   // A block that's lost even in a break shows that there's noise, so the line is tried afresh.
@@ -46,12 +41,7 @@ pub fn Watch.note_loss(edit self, sent: Duration) {
 pub fn Watch.drop_losses(edit self) { @lost = 0 }
 
 // Call it with each new reading. `delivered` counts the blocks since the one before.
-pub fn Watch.review(edit self, reading: Reading, delivered: Int, elapsed: Duration, now: Duration) {
-  if reading.silent_for >= cut_after {
-    self = Watch { policing: :unlikely, queued_ago: 0s, since: now }
-    return
-  }
-
+pub fn Watch.review(edit self, reading: Reading, delivered: Int, elapsed: Duration) {
   has_queue = reading.queue_lately >= meter.slight_queue
   @queued_ago = if reading.queue >= telling_queue { 0s } else { @queued_ago + elapsed }
   is_possible = not has_queue and @queued_ago >= queue_memory

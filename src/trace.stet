@@ -30,6 +30,12 @@ pub fn Trace.levels(self, from: Int, until: Int) -> List<Level?> {
   List.filled_by(until - from, offset => @level(from + offset))
 }
 
+// How many of the blocks that were sent in about the second before `time` were acknowledged.
+pub fn Trace.blocks_in_second_before(self, time: Duration) -> Int {
+  (from, until) = (slot_at(time - 1s), slot_at(time))
+  @slots.sum(slot => if from <= slot.number < until { slot.blocks } else { 0 })
+}
+
 fn Trace.level(self, number: Int) -> Level? {
   slot = @slots[number.floor_mod(kept_slots)]
   if slot.number == number and slot.blocks > 0 { Level(slot.total / slot.blocks) } else { none }
