@@ -184,7 +184,8 @@ fn Agency.delivered(self, line: Int) -> Int {
 
 fn Agency.adviser(self, id: DownloadId) -> edit Adviser { @advisers[Int(id) - 1] }
 
-fn is_sooner(a: Reply, b: Reply) -> Bool { a.at < b.at }
+// Answers to blocks that arrive together stay in order.
+fn is_sooner(a: Reply, b: Reply) -> Bool { (a.at, a.ack.sent) < (b.at, b.ack.sent) }
 
 fn Agency.pass_time(edit self) {
   @now += turn

@@ -1,0 +1,30 @@
+// Jitter that keeps blocks in order doesn't leave a line idle.
+import ./agency { Agency, Line, lone_fetch }
+
+fn jittery(jitter: Duration, kilobits: Int = 4_000) -> Line {
+  Line { kilobits, distance: 12ms, jitter }
+}
+
+test "a lone fetch of 10 MB ends by second 30, with 30 or 40 ms of jitter" {
+  var agency = lone_fetch(jittery(each(30ms, 40ms)), 10_000_000, each(1..=5))
+  agency.run(30s)
+  expect agency.dispatcher.downloads.is_empty()
+  expect agency.lines[0].dropped * 100 <= agency.lines[0].reached
+}
+
+test "a lone fetch fills 20 Mbit/s with 30 ms of jitter" {
+  set_time_limit(120s)
+  var agency = lone_fetch(jittery(30ms, 20_000), 500_000_000, each(1..=2))
+  agency.run(20s)
+  outcome = agency.survey(50s).shops[0]
+  expect outcome.percent_used >= 80 and outcome.percent_dropped <= 1.0
+}
+
+test "two shops with 40 ms of jitter are never grouped together" {
+  var agency = Agency(List.filled(2, jittery(40ms)), seed: each(1..=5))
+  for shop in 0..2 { agency.start(shop, 3) }
+  for _ in 0..600 {
+    agency.run(100ms)
+    expect not agency.has_mixed_group()
+  }
+}
