@@ -28,3 +28,27 @@ test "two shops with 40 ms of jitter are never grouped together" {
     expect not agency.has_mixed_group()
   }
 }
+
+type Kilobits = Int where 500 <= it <= 16_000
+type Jitter = Int where 0 <= it <= 40       // in milliseconds
+type Distance = Int where 2 <= it <= 80     // likewise
+type Buffer = Int where 100 <= it <= 1_000  // likewise
+type Downloads = Int where 1 <= it <= 6
+
+// Small numbers are drawn most often, so the speed and the jitter count down from their highest.
+test "a line with up to 40 ms of jitter is neither idle nor flooded" (
+  slower_by: Kilobits,
+  steadier_by: Jitter,
+  distance: Distance,
+  buffer: Buffer,
+  downloads: Downloads,
+  seed: u16,
+) {
+  set_time_limit(120s)
+  line = jittery((40 - steadier_by) * 1ms, 16_500 - slower_by)
+  var agency = Agency([Line { ..line, distance: distance * 1ms, buffer: buffer * 1ms }], seed)
+  agency.start_within_a_second([downloads])
+  agency.run(14s)
+  outcome = agency.survey(20s).shops[0]
+  expect outcome.percent_used >= 80 and outcome.percent_dropped < 3.0
+}
