@@ -85,7 +85,11 @@ pub fn Meter.note_cut(edit self, until: Duration, rate: Int) {
 
   // One that had hardly begun starts again. A crowd's first overflow is seldom so long a silence.
   starts_again = @reading.is_starting and @reading.silent_for > 500ms
-  @rate_before_cut = if starts_again { max(rate, first_guess) } else { rate }
+
+  // A crowded line that was already losing blocks has more likely overflowed than been cut.
+  was_overflowing = rate < first_guess and @reading.resent_lately > @reading.delivered_lately / 25
+  earlier = if was_overflowing { 0 } else { rate }
+  @rate_before_cut = if starts_again { max(rate, first_guess) } else { earlier }
   @keep_rate_before_cut()
 }
 
