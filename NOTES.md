@@ -17,7 +17,9 @@ None.
    of 50 ms through. Once they've settled, it then drops under 3% and is at least 80% used. This isn't
    promised for downloads that end within about five seconds, or on a crowded line whose queue holds
    under 100 ms, five blocks or fewer, or more than a second. Rule 8 comes first on all of these.
-   A line is 80% used again within ten seconds of the end of any cut of up to three seconds.
+   A line is 80% used again within ten seconds of the end of any cut of up to three seconds. It may
+   have up to 40 ms of jitter, if it keeps its blocks in order. With more, or with blocks that overtake,
+   it may be less used.
 8. No download is starved: each goes on, and ends with its checked file.
 9. A block counts as delivered only once, and only if its caller received it, short of a guess that's
    too unlikely to matter.

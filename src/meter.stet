@@ -1,5 +1,6 @@
 // What one download's acknowledgments say about its line: how fast it delivers, and how long its
 // queue is.
+import ./jitter { Batch }
 import ./policer { Policing, Watch }
 import ./wire
 
@@ -32,7 +33,7 @@ pub data Reading {
   queued_for: Duration = 0s,  // since the queue was last empty
   round_trip: Duration = 0s,  // with no queue
   round_trip_fell_ago: Duration = forever,
-  is_starting: Bool = true,  // until the download first meets a queue or a loss
+  is_starting: Bool = true,  // until the download meets a queue or a loss
   policing: Policing = :unlikely,
 }
 
@@ -46,7 +47,11 @@ pub type Meter {
   pub readonly reading: Reading = Reading {},
   one_way: Floor = Floor {},
   round_trip: Floor = Floor {},
+  slowest: Floor = Floor {},  // of each batch's longest delay
+  batch: Batch = Batch(),
+  jittery_queue: Duration? = none,  // what the last full batch showed, if it was jittery
   watch: Watch = Watch(),
+  has_started: Bool = false,
   cut_until: Duration = 0s,  // when the first block that got through the latest cut was sent
   rate_before_cut: Int = 0,
 
@@ -64,6 +69,7 @@ pub fn Meter.note_delivery(edit self, extra_delay: Duration, round_trip: Duratio
   // that drifts or jumps. A queue on the way out shows in both.
   queue = min(@one_way.excess(extra_delay, now), @round_trip.excess(round_trip, now))
   @shortest_queue = min(@shortest_queue else queue, queue)
+  @batch.add(now - round_trip, extra_delay)
 
   // Otherwise a caller could be paid twice for the time before a cut, by answering late.
   if now - round_trip >= @cut_until { @delivered_blocks += 1 }
@@ -80,11 +86,11 @@ pub fn Meter.note_resend(edit self, lost_at: Duration) {
 // download goes on from `rate`, which its line delivered just before.
 pub fn Meter.note_cut(edit self, until: Duration, rate: Int) {
   // A caller that feigned cuts would otherwise never stop starting.
-  if @cut_until > 0s { @reading.is_starting = false }
+  if @cut_until > 0s { @has_started = true }
   @cut_until = until
 
   // One that had hardly begun starts again. A crowd's first overflow is seldom so long a silence.
-  starts_again = @reading.is_starting and @reading.silent_for > 500ms
+  starts_again = not @has_started and @reading.silent_for > 500ms
 
   // A crowded line that was already losing blocks has more likely overflowed than been cut.
   was_overflowing = rate < first_guess and @reading.resent_lately > @reading.delivered_lately / 25
@@ -108,7 +114,11 @@ pub fn Meter.take_reading(edit self, now: Duration) {
   round_trip = @round_trip.lowest() else return
   if elapsed <= 0s { return }
   has_fallen = round_trip < @reading.round_trip - slight_queue
-  queue = @shortest_queue else @reading.queue
+  queue = @queue_less_jitter(now) else @reading.queue
+
+  // A short queue only holds up the start until it's gone, since it may be jitter.
+  starting_queue = if @reading.is_starting { slight_queue * 3 } else { slight_queue }
+  if queue >= jitter.most or @resent_blocks > 0 { @has_started = true }
   @reading = Reading {
     delivered: smoothed(@reading.delivered, @delivered_blocks, elapsed, short_memory),
     resent: smoothed(@reading.resent, @resent_blocks, elapsed, short_memory),
@@ -121,13 +131,27 @@ pub fn Meter.take_reading(edit self, now: Duration) {
     queued_for: if queue < slight_queue { 0s } else { @reading.queued_for + elapsed },
     round_trip,
     round_trip_fell_ago: if has_fallen { 0s } else { @reading.round_trip_fell_ago + elapsed },
-    is_starting: @reading.is_starting and queue < slight_queue * 3 and @resent_blocks == 0,
+    is_starting: not @has_started and queue < starting_queue,
   }
 
   // The first block after a cut takes a round trip to be answered, and the rest take another.
   if now < @cut_until + round_trip * 2 + short_memory { @keep_rate_before_cut() }
   @review_policing(elapsed)
   @skip_reading(now)
+}
+
+// Returns none if nothing has been delivered since the last reading.
+fn Meter.queue_less_jitter(edit self, now: Duration) -> Duration? {
+  shortest = try @shortest_queue
+  longest = @batch.longest else return shortest
+  if @batch.is_full() {
+    queue = @slowest.excess(longest, now)
+    @jittery_queue = if @batch.is_jittery() { queue } else { none }
+    @batch = Batch()
+  }
+
+  earlier = @jittery_queue else return shortest
+  max(earlier, longest - (@slowest.lowest() else longest)).clamp(shortest - jitter.most, shortest)
 }
 
 fn Meter.review_policing(edit self, elapsed: Duration) {
@@ -146,6 +170,7 @@ fn Meter.review_policing(edit self, elapsed: Duration) {
 // `rate`.
 pub fn Meter.start_afresh(edit self, rate: Int) {
   start = max(@reading.delivered, min(rate, first_guess))
+  @has_started = false
   @reading = Reading {
     ..@reading,
     delivered: start,

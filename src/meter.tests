@@ -41,3 +41,38 @@ test "a download that began behind a queue notices when it goes" {
   expect meter.queue_after(-20ms, 160ms, 2s) == 0ms and meter.reading.round_trip_fell_ago == 0s
   expect meter.queue_after(-21ms, 159ms, 3s) == 0ms and meter.reading.round_trip_fell_ago == 1s
 }
+
+test "a short queue holds up a download's start, and a long one ends it" {
+  var meter = Meter(0s)
+  is_starting = [0ms, 25ms, 0ms, 40ms, 0ms].map(queue => {
+    _ = meter.queue_after(queue, 30ms + queue, meter.since + 1s)
+    meter.reading.is_starting
+  })
+
+  expect is_starting == [true, false, true, false, false]
+}
+
+// Returns the queue that's read after 40 blocks, sent 2 ms apart. Every `nth` is `late`, and holds
+// up those behind it.
+fn Meter.queue_after_batch(edit self, delay: Duration, late: Duration, nth: Int) -> Duration {
+  for block in 0..40 {
+    one_way = delay + max(late - 2ms * (block % nth), 0s)
+    @note_delivery(one_way, 30ms + one_way, @since + 2ms * block + 30ms + one_way)
+  }
+
+  @take_reading(@since + 500ms)
+  @reading.queue
+}
+
+test "blocks that jitter holds up aren't taken for a queue, but a queue still shows behind it" {
+  var meter = Meter(0s)
+  expect meter.queue_after_batch(0ms, 30ms, 20) == 0ms
+  expect meter.queue_after_batch(0ms, 30ms, 4) == 0ms  // None of these took under 24 ms.
+  expect meter.queue_after_batch(50ms, 30ms, 4) == 50ms
+}
+
+test "a delay with no jitter in it is a queue, however jittery the line was" {
+  var meter = Meter(0s)
+  expect meter.queue_after_batch(0ms, 30ms, 20) == 0ms
+  expect meter.queue_after_batch(25ms, 0ms, 1) == 25ms
+}
