@@ -19,6 +19,7 @@ pub data Line {
   jitter: Duration = 1ms,     // after the queue, and for each adviser separately
   is_policed: Bool = false,   // It drops what a queue would, but delays nothing.
   is_cut: Bool = false,       // It drops everything, both ways.
+  codel: CoDel? = none,
   free_at: Duration = 0s,
   reached: Int = 0,  // how many blocks came to it
   dropped: Int = 0,
@@ -27,17 +28,57 @@ pub data Line {
 // Queues a block that comes at `time`. Returns when it has crossed the link, unless it's dropped.
 fn Line.pass(edit self, time: Duration) -> Duration? {
   @reached += 1
-  if @free_at - time > @buffer {
+  if @free_at - time > @buffer or @sheds(time) {
     @dropped += 1
     return none
   }
 
-  @free_at = max(@free_at, time) + datagram_size * 8 * 1ms / @kilobits
+  @free_at = max(@free_at, time) + @block_time()
   if @is_policed { time } else { @free_at }
+}
+
+fn Line.block_time(self) -> Duration { datagram_size * 8 * 1ms / @kilobits }
+
+// Whether CoDel will drop a block that comes at `time`, when its turn comes. It leaves alone a queue
+// of one block.
+fn Line.sheds(edit self, time: Duration) -> Bool {
+  wait = max(@free_at - time, 0s)
+  is_above_target = wait >= 5ms and wait > @block_time()
+  edit codel = @codel else return false
+  codel.drops(is_above_target, time + wait)
 }
 
 fn Line.percent_used(self, blocks: Int, time: Duration) -> Int {
   blocks * datagram_size * 8 * 100 / (@kilobits * time.ms())
+}
+
+// As in RFC 8289, with an interval of 100 ms.
+pub data CoDel {
+  above_since: Duration? = none,
+  is_dropping: Bool = false,
+  drop_at: Duration = 0s,
+  count: Int = 0,
+  first_count: Int = 0,
+}
+
+fn CoDel.drops(edit self, is_above_target: Bool, now: Duration) -> Bool {
+  @above_since = if is_above_target { @above_since else now } else { none }
+  if now - (@above_since else now) < 100ms {
+    @is_dropping = false
+    return false
+  }
+
+  if @is_dropping {
+    if now < @drop_at { return false }
+    @count += 1
+  } else {
+    recent = @count - @first_count
+    @count = if recent > 1 and now - @drop_at < 1600ms { recent } else { 1 }
+    (@is_dropping, @first_count, @drop_at) = (true, @count, now)
+  }
+
+  @drop_at += 100s / (@count * 1_000_000).isqrt()
+  true
 }
 
 type Tenths = Int where 0 <= it <= 50  // of a second
