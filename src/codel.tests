@@ -11,3 +11,34 @@ test "a line with CoDel drops under 3%, and is at least 80% used" {
   outcome = agency.survey(60s).shops[0]
   expect outcome.percent_dropped < 3.0 and outcome.percent_used >= 80
 }
+
+type Downloads = Int where 1 <= it <= 12
+type BlockRate = Int where 20 <= it <= 150  // for each download, in blocks a second
+type Distance = Int where 2 <= it <= 80     // in milliseconds
+type Buffer = Int where 200 <= it <= 1_000  // likewise
+type Percent = Int where 0 <= it <= 100
+
+// Some of the downloads start ten seconds late, and those may be urgent.
+test "no line with CoDel is kept flooded or idle if it carries 20 blocks a second for each" (
+  downloads: Downloads,
+  rate: BlockRate,
+  distance: Distance,
+  buffer: Buffer,
+  late: Percent,
+  is_urgent: Bool,
+  seed: u16,
+) {
+  set_time_limit(120s)
+  kilobits = max(downloads * rate * 10, 400)  // Rule 7 asks for that much.
+  var agency =
+    Agency([Line { ..line, kilobits, distance: distance * 1ms, buffer: buffer * 1ms }], seed)
+  latecomers = (downloads - 1) * late / 100
+  agency.start_within_a_second([downloads - latecomers])
+  agency.run(10s)
+  agency.start(0, latecomers, is_urgent: is_urgent)
+  agency.run(20s)
+  outcome = agency.survey(45s).shops[0]
+  expect outcome.percent_dropped < 3.0
+    and outcome.percent_used >= 80
+    and outcome.fewest_blocks >= 45
+}
