@@ -55,7 +55,8 @@ None.
   much again as it receives, until it meets a queue or is taken to be policed. Those, and policed ones,
   slow by a fifth for one second in every eight.
 - A line counts as cut if it loses four or more of a download's blocks in a row, over 20 ms or more. Those
-  losses are ignored, and the download goes on at the speed that it had just before.
+  losses are ignored, and the download goes on at the speed that it had just before. That isn't so for
+  one that was getting under 8 blocks a second, unless it was still starting.
 - A caller that has been silent for five seconds is tried about once a second, at uneven times.
 - A caller is one download. Nothing is remembered about an address once its download ends, and a
   download that ends within about five seconds is never grouped.

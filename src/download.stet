@@ -177,8 +177,7 @@ pub fn Download.acknowledge(edit self, ack: Ack, now: Duration) {
   if round_trip > silence_limit or not @ledger.acknowledge(ack.block) { return }
   sent = now - round_trip
   if @was_cut_until(sent) {
-    // It's one less, since a crowded download's second may have had a block more than its share.
-    blocks = @trace.blocks_in_second_before(@newest_delivered) - 1
+    blocks = @trace.blocks_in_second_before(@newest_delivered)
     @meter.note_cut(sent, blocks * wire.max_datagram_size)
   }
 

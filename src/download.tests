@@ -33,7 +33,7 @@ test "what was lost in a cut isn't counted, and the download goes on from its ea
       is_back = download.is_abandoned(now + 29s)
       download.acknowledge(download.ack(block, now), now + 5ms)
       if is_back {
-        expect download.meter.reading.delivered == 99 * wire.max_datagram_size
+        expect download.meter.reading.delivered == 100 * wire.max_datagram_size
       }
     }
 

@@ -85,17 +85,14 @@ pub fn Meter.note_resend(edit self, lost_at: Duration) {
 // What was lost in a cut says nothing about the line, and nor does how little was delivered. So the
 // download goes on from `rate`, which its line delivered just before.
 pub fn Meter.note_cut(edit self, until: Duration, rate: Int) {
+  // A crowded download loses runs of blocks anyway, and has little speed to win back.
+  had_hardly_begun = not @has_started and @reading.silent_for > 0s
+  if rate < first_guess and not had_hardly_begun { return }
+
   // A caller that feigned cuts would otherwise never stop starting.
   if @cut_until > 0s { @has_started = true }
   @cut_until = until
-
-  // One that had hardly begun starts again. A crowd's first overflow is seldom so long a silence.
-  starts_again = not @has_started and @reading.silent_for > 500ms
-
-  // A crowded line that was already losing blocks has more likely overflowed than been cut.
-  was_overflowing = rate < first_guess and @reading.resent_lately > @reading.delivered_lately / 25
-  earlier = if was_overflowing { 0 } else { rate }
-  @rate_before_cut = if starts_again { max(rate, first_guess) } else { earlier }
+  @rate_before_cut = max(rate, first_guess)
   @keep_rate_before_cut()
 }
 
