@@ -1,7 +1,10 @@
 # Notes
 
 ## Open questions
-None.
+- The ticket holds any line with CoDel that isn't crowded to under 3%. That's met from 20 blocks a second
+  for each download, as in all its cases. From 7 to 20, a download loses too few blocks to tell CoDel from
+  noise, and the line drops up to 9%. Guessing CoDel there slowed noisy lines by up to a third, which the
+  ticket also rules out, so rule 7 leaves those lines out. Is that the right side to err on?
 
 ## Rules that must always hold
 1. A group's members together are never sent more than the group's allowance.
@@ -19,7 +22,8 @@ None.
    under 100 ms, five blocks or fewer, or more than a second. Rule 8 comes first on all of these.
    A line is 80% used again within ten seconds of the end of any cut of up to three seconds. It may
    have up to 40 ms of jitter, if it keeps its blocks in order. With more, or with blocks that overtake,
-   it may be less used.
+   it may be less used. Its router may use CoDel, if it carries 400 kbit/s, and 20 blocks a second
+   for each download.
 8. No download is starved: each goes on, and ends with its checked file.
 9. A block counts as delivered only once, and only if its caller received it, short of a guess that's
    too unlikely to matter.
@@ -54,6 +58,8 @@ None.
 - A download that loses over 2% of its blocks, and has met no queue for three seconds, is sent half as
   much again as it receives, until it meets a queue or is taken to be policed. Those, and policed ones,
   slow by a fifth for one second in every eight.
+- A download that loses blocks only while its line's queue has stood for 100 ms, and isn't full, takes the
+  router to use CoDel. It then counts each 1% that it loses as 50 ms of queue.
 - A line counts as cut if it loses four or more of a download's blocks in a row, over 20 ms or more. Those
   losses are ignored, and the download goes on at the speed that it had just before. That isn't so for
   one that was getting under 8 blocks a second, unless it was still starting.

@@ -39,8 +39,8 @@ fn Line.pass(edit self, time: Duration) -> Duration? {
 
 fn Line.block_time(self) -> Duration { datagram_size * 8 * 1ms / @kilobits }
 
-// Whether CoDel will drop a block that comes at `time`, when its turn comes. It leaves alone a queue
-// of one block.
+// Whether CoDel will drop a block that comes at `time`, when its turn comes. It leaves alone a
+// queue of one block.
 fn Line.sheds(edit self, time: Duration) -> Bool {
   wait = max(@free_at - time, 0s)
   is_above_target = wait >= 5ms and wait > @block_time()

@@ -12,6 +12,15 @@ test "a line with CoDel drops under 3%, and is at least 80% used" {
   expect outcome.percent_dropped < 3.0 and outcome.percent_used >= 80
 }
 
+test "a line with CoDel is soon in use again after it has slowed to a fifth, and overflowed" {
+  var agency = Agency([Line { ..line, kilobits: 20_000 }], seed: each(1..=3))
+  agency.start(0, 1)
+  agency.run(10s)
+  agency.lines[0].kilobits = 4_000
+  agency.run(5s)
+  expect agency.run_and_measure(0, 10s) >= 80
+}
+
 type Downloads = Int where 1 <= it <= 12
 type BlockRate = Int where 20 <= it <= 150  // for each download, in blocks a second
 type Distance = Int where 2 <= it <= 80     // in milliseconds

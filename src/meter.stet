@@ -2,6 +2,7 @@
 // queue is.
 import ./jitter { Batch }
 import ./policer { Policing, Watch }
+import ./shedding { Losses }
 import ./wire
 
 // With nothing to go by, a line is taken to deliver eight blocks a second.
@@ -35,6 +36,7 @@ pub data Reading {
   round_trip_fell_ago: Duration = forever,
   is_starting: Bool = true,  // until the download meets a queue or a loss
   policing: Policing = :unlikely,
+  shed_per_million: Int = 0,  // of its blocks lately, that a router dropped to keep its queue short
 }
 
 // Whether the queue has been staying near the longest that it gets, so that any losses are likely
@@ -51,6 +53,8 @@ pub type Meter {
   batch: Batch = Batch(),
   jittery_queue: Duration? = none,  // what the last full batch showed, if it was jittery
   watch: Watch = Watch(),
+  losses: Losses = Losses(),
+  full_until: Duration = 0s,  // when the latest block that met a nearly full queue was sent
   has_started: Bool = false,
   cut_until: Duration = 0s,  // when the first block that got through the latest cut was sent
   rate_before_cut: Int = 0,
@@ -59,6 +63,7 @@ pub type Meter {
   since: Duration,
   delivered_blocks: Int = 0,
   resent_blocks: Int = 0,
+  shed_blocks: Int = 0,
   shortest_queue: Duration? = none,
 }
 
@@ -70,6 +75,8 @@ pub fn Meter.note_delivery(edit self, extra_delay: Duration, round_trip: Duratio
   queue = min(@one_way.excess(extra_delay, now), @round_trip.excess(round_trip, now))
   @shortest_queue = min(@shortest_queue else queue, queue)
   @batch.add(now - round_trip, extra_delay)
+  @losses.note_delivery(now - round_trip, is_queued: queue >= slight_queue)
+  if queue > @reading.longest_queue * 3 / 4 { @full_until = now - round_trip }
 
   // Otherwise a caller could be paid twice for the time before a cut, by answering late.
   if now - round_trip >= @cut_until { @delivered_blocks += 1 }
@@ -80,6 +87,11 @@ pub fn Meter.note_resend(edit self, lost_at: Duration) {
   if lost_at < @cut_until { return }
   @resent_blocks += 1
   @watch.note_loss(lost_at)
+
+  // What a full queue drops is neither shed nor noise.
+  if lost_at < @full_until { return }
+  @losses.note_loss(lost_at)
+  if @losses.are_shed() { @shed_blocks += 1 }
 }
 
 // What was lost in a cut says nothing about the line, and nor does how little was delivered. So the
@@ -111,6 +123,7 @@ pub fn Meter.take_reading(edit self, now: Duration) {
   round_trip = @round_trip.lowest() else return
   if elapsed <= 0s { return }
   has_fallen = round_trip < @reading.round_trip - slight_queue
+  if has_fallen { @losses.forget_noise() }
   queue = @queue_less_jitter(now) else @reading.queue
 
   // A short queue only holds up the start until it's gone, since it may be jitter.
@@ -129,6 +142,7 @@ pub fn Meter.take_reading(edit self, now: Duration) {
     round_trip,
     round_trip_fell_ago: if has_fallen { 0s } else { @reading.round_trip_fell_ago + elapsed },
     is_starting: not @has_started and queue < starting_queue,
+    shed_per_million: @shed_per_million(elapsed),
   }
 
   // The first block after a cut takes a round trip to be answered, and the rest take another.
@@ -149,6 +163,13 @@ fn Meter.queue_less_jitter(edit self, now: Duration) -> Duration? {
 
   earlier = @jittery_queue else return shortest
   max(earlier, longest - (@slowest.lowest() else longest)).clamp(shortest - jitter.most, shortest)
+}
+
+// The share is what's smoothed, so that it fades even while the download slows.
+fn Meter.shed_per_million(self, elapsed: Duration) -> Int {
+  delivered = max(@reading.delivered_lately, first_guess)
+  added = smoothed(0, @shed_blocks, elapsed, long_memory) * 1_000_000 / delivered
+  smoothed(@reading.shed_per_million, 0, elapsed, long_memory) + added
 }
 
 fn Meter.review_policing(edit self, elapsed: Duration) {
@@ -182,6 +203,7 @@ pub fn Meter.skip_reading(edit self, now: Duration) {
   @since = now
   @delivered_blocks = 0
   @resent_blocks = 0
+  @shed_blocks = 0
   @watch.drop_losses()
   @shortest_queue = none
 }

@@ -126,10 +126,16 @@ fn rate_by_queue(members: [Reading], aim: Duration) -> Int {
   shortfall = if not has_room { aim - queue } else if is_losing { 35ms } else { 90ms }
 
   is_starting = members.all(member => member.is_starting)
-  per_mille = if is_starting { 2500 } else { growth(shortfall, round_trip) }
+  per_mille = if is_starting { 2500 } else { growth(shortfall - shed_queue(members), round_trip) }
 
   // Half a block a second more for each member lets a starved group win its share back.
   delivered * per_mille / 1000 + members.size * block_a_second / 2
+}
+
+// A router that sheds blocks never lets its queue reach the aim, and drops ever more instead. So
+// each 1% that it drops counts as 50 ms of queue.
+fn shed_queue(members: [Reading]) -> Duration {
+  5us * members.sum(member => member.shed_per_million) / members.size
 }
 
 // Members that started behind a long queue read it as shorter than it is, so this goes by the upper
