@@ -254,6 +254,64 @@ test "a busy shop fills its line again, and finishes, after an urgent fetch is k
   expect agency.dispatcher.downloads.is_empty()
 }
 
+// What followed when an urgent fetch came to the first of two shops, in turns of 100 ms.
+data Aftermath {
+  turns: Int = 0,
+  whole_turns: Int = 0,  // in which the first shop was all in one group
+  urgent_blocks: Int = 0,
+  outside_turns: Int = 0,  // for each of the second shop's advisers that was outside that group
+  outside_blocks: Int = 0,
+}
+
+// Adds the urgent fetch, and watches from five seconds after it joins its shop until `end`.
+fn Agency.fetch_and_watch(edit self, bytes: Size, end: Duration) -> Aftermath {
+  @fetch(bytes)
+  urgent = @advisers.size - 1
+  while not @is_with_its_shop(urgent) {
+    @run(100ms)
+    expect @now + 15s < end
+  }
+
+  @run(5s)
+  var seen = Aftermath {}
+  while @now < end and @is_fetching(urgent) {
+    seen.turns += 1
+    if @is_with_its_shop(urgent) { seen.whole_turns += 1 }
+    outsiders = @outsiders(urgent).filter(at => @advisers[at].line == 1)
+    blocks = @run_and_count(100ms)
+    seen.urgent_blocks += blocks[urgent]
+    seen.outside_turns += outsiders.size
+    seen.outside_blocks += outsiders.sum(at => blocks[at])
+  }
+
+  seen
+}
+
+// The advisers who are still fetching, and aren't in this one's group.
+fn Agency.outsiders(self, adviser: Size) -> List<Int> {
+  seats = @dispatcher.groups.seats
+  group = seats[@advisers[adviser].id].group
+  List
+    .filled_by(@advisers.size, at => Int(at))
+    .filter(at => seats.get(@advisers[at].id) is some(seat) and seat.group != group)
+}
+
+fn Agency.is_with_its_shop(self, adviser: Size) -> Bool {
+  @outsiders(adviser).all(at => @advisers[at].line != @advisers[adviser].line)
+}
+
+test "behind a full head office, an urgent fetch goes first in its shop, which stays one group" {
+  set_time_limit(120s)
+  var agency = Agency([line, line], seed: each(1..=5))
+  agency.head_office = Line { kilobits: 6_000 }
+  for shop in 0..2 { agency.start(shop, 5, blocks: wire.block_count(10_100_000)) }
+  agency.run(30s)
+  seen = agency.fetch_and_watch(30_000_000, end: 100s)
+  expect seen.whole_turns * 100 >= seen.turns * 90
+  expect seen.urgent_blocks * 10 >= seen.turns * 250
+  expect seen.outside_blocks * 10 >= seen.outside_turns * 35
+}
+
 type Kilobits = Int where 500 <= it <= 8_000
 type Buffer = Int where 200 <= it <= 1_000  // in milliseconds
 type Distance = Int where 2 <= it <= 80     // likewise
