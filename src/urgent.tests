@@ -337,3 +337,27 @@ test "however many are urgent, no download is starved, and the line is neither f
     and outcome.percent_used >= 85
     and outcome.fewest_blocks >= 35
 }
+
+type HeadOffice = Int where 3_000 <= it <= 7_000  // in kilobits
+type Advisers = Int where 2 <= it <= 8
+
+// Either line may be the one that holds the urgent fetch back, or each in turn.
+test "whatever head office carries, an urgent fetch neither breaks up its shop nor robs another" (
+  kilobits: HeadOffice,
+  distance: Distance,
+  neighbors: Advisers,
+  strangers: Advisers,
+  seed: u16,
+) {
+  set_time_limit(120s)
+  var agency = Agency(List.filled(2, Line { ..line, distance: distance * 1ms }), seed)
+  agency.head_office = Line { kilobits }
+  agency.start_within_a_second([neighbors, strangers])
+  agency.run(15s)
+  seen = agency.fetch_and_watch(100_000_000, end: agency.now + 70s)
+  expect seen.whole_turns * 100 >= seen.turns * 85
+
+  // Outside its group, they get at least half of what its shop's line leaves of head office's.
+  left = min(kilobits - line.kilobits, line.kilobits) * 1000 / (8 * wire.max_datagram_size)
+  expect seen.outside_blocks * 10 * strangers * 2 >= seen.outside_turns * left
+}
