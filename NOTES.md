@@ -77,6 +77,8 @@
   much slower one takes a second or two to reach an equal share.
 - Members leave at once if their delay rises 30 ms above the others', or if they alone lose blocks.
   For a minute, they don't rejoin while they're much slower, and the desk counts them as unclear.
+- When a group with an urgent member splits, those under 7 blocks a second go or stay with that member.
+  For a minute, the other side doesn't rejoin while it goes ahead of anyone.
 - For 45 seconds after being tried with a faster download, a group aims for a queue that's up to 50 ms
   longer, until it's as fast. A download in a group with urgent and ordinary members counts as getting
   an equal share.

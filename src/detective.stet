@@ -27,7 +27,7 @@ const match_margin = 15
 // The newest slots aren't compared, since their acknowledgments are still on the way.
 const unsettled_slots = 1
 
-// For this long after a split, a much slower side isn't put back with the faster one.
+// For this long after a split, its sides aren't put back together if they'd only split again.
 const split_memory = 60s
 
 // A trial's suspects try to keep up with its paused download for this long.
@@ -246,11 +246,14 @@ fn Detective.finding(
   finding = tried.effect_on(suspect, downloads)
   :helped(evidence) = finding else return finding
 
-  // It's known to pass through that group's queue, and to have no room for that group's share.
   if @split_from.get(suspect) is some(memory)
-      and groups.seats[memory.of].group == groups.seats[tried.paused].group
-      and pace(downloads[suspect]) < pace(downloads[tried.paused]) * 3 / 4 {
-    return :unclear
+      and groups.seats[memory.of].group == groups.seats[tried.paused].group {
+    // It's known to pass through that group's queue, and to have no room for that group's share.
+    if pace(downloads[suspect]) < pace(downloads[tried.paused]) * 3 / 4 { return :unclear }
+
+    // An urgent member would be given the suspect's share, which one side's line had no room for.
+    other = downloads[memory.of]
+    if other.is_urgent and other.equal_share is not none { return :unclear }
   }
 
   // A stall of the server shortens every queue, whether or not it's shared.
@@ -270,7 +273,7 @@ fn Detective.finding(
 }
 
 // Moves the members that are held back by a line of their own to a new group. This waits for
-// nothing, not even the end of a trial.
+// nothing, not even the end of a trial. The squeezed ones go or stay with the first witness.
 fn Detective.split_groups(edit self, downloads: Downloads, edit groups: Groups, now: Duration) {
   claim is_sound_regrouping(old groups, groups, downloads, now)
 
@@ -287,11 +290,12 @@ fn Detective.split_groups(edit self, downloads: Downloads, edit groups: Groups, 
     leaver = members[held_back.find(true) else continue]
     stayer = members[held_back.find(false) else panic("some member isn't held back")]
     var leavers = Map<DownloadId, Evidence>()
-    for at, id in members {
+    for id in roster {
       invariant every member, evidence in leavers { groups.seats.get(member)?.evidence == evidence }
 
-      if held_back[at] { leavers[id] = groups.evidence(id) }
-      other = if held_back[at] { stayer } else { leaver }
+      is_leaving = held_back[members.find(id) else 0]
+      if is_leaving { leavers[id] = groups.evidence(id) }
+      other = if is_leaving { stayer } else { leaver }
       @split_from[id] = Memory { of: other, until: now + split_memory }
     }
 

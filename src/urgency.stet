@@ -92,8 +92,11 @@ pub fn readings(members: [DownloadId], downloads: Downloads) -> List<Reading> {
   })
 }
 
-// The members whose delays and losses say which line they're on.
+// The members whose delays and losses say which line they're on. The others are compared with the
+// first, and it stands for the squeezed ones. So it's an urgent one if there is any, since the rest
+// have ever fewer delays, and may be another shop's.
 pub fn witnesses(members: [DownloadId], downloads: Downloads) -> List<DownloadId> {
-  unsqueezed = members.filter(id => downloads[id].standing is not :squeezed)
-  if unsqueezed.is_empty() { members } else { unsqueezed }
+  urgent = urgent_members(members, downloads)
+  others = members.filter(id => not urgent.has(id) and downloads[id].standing is not :squeezed)
+  if urgent.is_empty() and others.is_empty() { members } else { urgent + others }
 }
