@@ -131,6 +131,45 @@ test "a folder that's refused makes no DIR" {
   })
 }
 
+// The served folder has one brochure, and a link to its folder.
+fn with_one_year(scene: fn()) {
+  with_server([("2027/spain.pdf", "sun")], () => {
+    main_host().run_function(() => file_details.make_symlink("2027", "files/now"))
+    scene()
+  })
+}
+
+test "a leading ./ and a folder's last slashes make no difference, and . is all that's served" {
+  with_one_year(() => {
+    for at, (folder, name) in [
+      ("2027/", "spain.pdf"),
+      ("2027//", "spain.pdf"),
+      ("./2027", "spain.pdf"),
+      (".", "2027/spain.pdf"),
+      ("./", "2027/spain.pdf"),
+    ] {
+      run = run_sync(folder, into: "dir{at}")
+      expect run.exit_code == 0 and run.stdout == "saved {name}\n1 saved, 0 unchanged, 0 failed\n"
+      expect host(ann).read_file("dir{at}/{name}") == "sun"
+    }
+
+    expect host(ann).run_command("fetch ./2027/spain.pdf --from server:8090 --out copy").exit_code
+      == 0
+    expect host(ann).read_file("copy") == "sun"
+  })
+}
+
+test "a folder that begins with a slash, goes up or is a link is refused, however it's written" {
+  with_one_year(() => {
+    for folder in ["/", "//", "/.", "/2027", ".//2027", "2027/..", "./../", "now/", "./now"] {
+      run = run_sync(folder)
+      expect run.exit_code == 1 and run.stderr.contains("there's no such folder")
+    }
+
+    expect not host(ann).run_function(() => io.exists("dir"))
+  })
+}
+
 test "an empty folder is copied as an empty DIR" {
   with_server([], () => {
     run = run_sync()
