@@ -170,6 +170,22 @@ test "a folder that begins with a slash, goes up or is a link is refused, howeve
   })
 }
 
+type Repeats = Int where 0 <= it <= 3
+
+test "a run does the same with any number of ./ before its folder, and of slashes after it" (
+  dots: Repeats,
+  slashes: Repeats,
+) {
+  with_brochures(() => {
+    for at, folder in ["spain", ".", "..", "none", ".old", "a.pdf", "es", "spain/.."] {
+      plain = run_sync(folder, into: "plain{at}")
+      dressed = run_sync("{"./".repeat(dots)}{folder}{"/".repeat(slashes)}", into: "dressed{at}")
+      expect dressed.exit_code == plain.exit_code and dressed.stderr == plain.stderr
+      expect lines_of(dressed.stdout) == lines_of(plain.stdout)
+    }
+  })
+}
+
 test "an empty folder is copied as an empty DIR" {
   with_server([], () => {
     run = run_sync()
