@@ -100,8 +100,10 @@
   unreadable for up to five seconds, and then tried again for the next caller.
 - Callers may be waiting for the digests of 2,048 files over 1 MiB. Those who ask for another such file
   are told that the server is busy.
-- A file's name may have subfolders, and up to 1,200 bytes. A link that leads out of the served folder
-  is refused.
+- A file's name may have subfolders, and up to 1,200 bytes as it's typed. A link that leads out of the
+  served folder is refused.
+- It's the server that takes off a leading `./` and a FOLDER's last slashes, so older callers may use them
+  too, and the desk shows the name without them.
 - A FOLDER that's a link to a folder, or lies under one, is refused.
 - A folder can't be listed in full if a name in it, with FOLDER before it, has over 1,200 bytes. A link
   that leads nowhere is left out. A link to a hidden file is listed, and saved as a file.

@@ -12,6 +12,7 @@ import ./download { DownloadId }
 import ./report { Board, Who }
 import ./run { Run }
 import ./seal { Seal }
+import ./spelling
 import ./tokens { Issuer }
 import ./wire { Ack, Ask, FromCaller, FromServer, Offer, Ticket, Token }
 
@@ -239,7 +240,7 @@ fn Server.handle(edit self, peer: net.Peer, datagram: [u8]) {
 // The kind of download that a caller asks for.
 type Kind = ordinary | urgent | run
 
-fn Server.answer(edit self, caller: Caller, token: Token, name: Str, kind: Kind) -> FromServer {
+fn Server.answer(edit self, caller: Caller, token: Token, asked: Str, kind: Kind) -> FromServer {
   // A file's download starts only with what the catalog has just offered. A run starts with no
   // file.
   claim before Server.start(_, transfer) {
@@ -257,9 +258,14 @@ fn Server.answer(edit self, caller: Caller, token: Token, name: Str, kind: Kind)
   if @by_caller.get(caller) is some(id) { return @welcome(id) }
   if not @has_room_for(caller) { return :refusal(:busy) }
   if kind is :run {
-    return @welcome(@start(Transfer { caller, name, content: :folder }))
+    return @welcome(@start(Transfer {
+      caller,
+      name: spelling.plain_folder(asked),
+      content: :folder,
+    }))
   }
 
+  name = spelling.plain_name(asked)
   found = @catalog.look_up(name, now) catch refusal { return :refusal(refusal) }
   :ready(edition, offer) = found else return :preparing
   @welcome(@start(Transfer {
