@@ -181,7 +181,7 @@ pub fn Download.acknowledge(edit self, ack: Ack, now: Duration) {
     @meter.note_cut(sent, blocks * wire.max_datagram_size)
   }
 
-  for lost_at in @timed_out { @meter.note_resend(lost_at) }
+  @meter.note_resends(@timed_out)
   @timed_out.clear()
   @waiting_since = none
   @newest_delivered = max(@newest_delivered, sent)

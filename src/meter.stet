@@ -94,6 +94,10 @@ pub fn Meter.note_resend(edit self, lost_at: Duration) {
   if @losses.are_shed() { @shed_blocks += 1 }
 }
 
+pub fn Meter.note_resends(edit self, times: [Duration]) {
+  for lost_at in times { @note_resend(lost_at) }
+}
+
 // What was lost in a cut says nothing about the line, and nor does how little was delivered. So the
 // download goes on from `rate`, which its line delivered just before.
 pub fn Meter.note_cut(edit self, until: Duration, rate: Int) {
