@@ -1,6 +1,6 @@
 // Whatever the groups are, our own downloads mustn't keep a line flooded, leave it idle, or starve
 // each other.
-import ./agency { Agency, Line, Outcome, Survey }
+import ./agency { Agency, Line, Outcome, Survey, lone_fetch }
 
 data Shop {
   kilobits: Int,
@@ -250,6 +250,13 @@ test "downloads on a line that loses blocks at random become one group, and fill
   (loss, percent_used) = each((0.01, 95), (0.03, 94))
   survey = survey_minute(none, [Shop { kilobits: 4_000, downloads: 3, loss }], each(1..=5))
   expect survey.last_grouping().size == 1 and survey.shops[0].percent_used >= percent_used
+}
+
+test "a lone fetch of 10 MB ends by second 35 on a line that loses 5% each way" {
+  line = Line { kilobits: 4_000, distance: 12ms, loss: 0.05 }
+  var agency = lone_fetch(line, 10_000_000, each(1..=5))
+  agency.run(35s)
+  expect agency.dispatcher.downloads.is_empty()
 }
 
 type BlockRate = Int where 30 <= it <= 150  // for each download, in blocks a second

@@ -18,14 +18,54 @@ def udp_socket():
     return result
 
 
+class HeadOffice:
+    """A queue that the server's datagrams wait in before they come to any of several lines."""
+
+    def __init__(self, kilobits, buffer=0.2):
+        self.kilobits, self.buffer, self.free_at, self.lock = kilobits, buffer, 0.0, threading.Lock()
+
+    def cross(self, datagram, now):
+        """Returns when it has crossed, or None if it's dropped."""
+        with self.lock:
+            if self.free_at - now > self.buffer:
+                return None
+            self.free_at = max(self.free_at, now) + len(datagram) * 8 / (self.kilobits * 1000)
+            return self.free_at
+
+
+class CoDel:
+    """As in RFC 8289, with a target of 5 ms and an interval of 100 ms."""
+
+    def __init__(self):
+        self.above_since, self.is_dropping, self.drop_at, self.count, self.first_count = None, False, 0.0, 0, 0
+
+    def drops(self, wait, now):
+        self.above_since = (self.above_since or now) if wait >= 0.005 else None
+        if now - (self.above_since or now) < 0.1:
+            self.is_dropping = False
+            return False
+        if not self.is_dropping:
+            recent = self.count - self.first_count
+            self.count = recent if recent > 1 and now - self.drop_at < 1.6 else 1
+            self.is_dropping, self.first_count, self.drop_at = True, self.count, now
+        elif now < self.drop_at:
+            return False
+        else:
+            self.count += 1
+        self.drop_at += 0.1 / self.count ** 0.5
+        return True
+
+
 class Line(threading.Thread):
     """Callers use `port`. `sent`, `dropped` and `arrived` count the server's bytes, and `carried` has
-    those for each caller, by the address that the server sees."""
+    those for each caller, by the address that the server sees. Jitter keeps each caller's in order."""
 
-    def __init__(self, kilobits, distance=0.012, buffer=0.2, loss=0, is_policed=False):
+    def __init__(self, kilobits, distance=0.012, buffer=0.2, loss=0, is_policed=False,
+                 jitter=0, codel=None, head_office=None):
         super().__init__(daemon=True)
         self.kilobits, self.distance, self.buffer, self.loss = kilobits, distance, buffer, loss
-        self.is_policed = is_policed
+        self.is_policed, self.jitter, self.codel, self.head_office = is_policed, jitter, codel, head_office
+        self.last_left = collections.defaultdict(float)
         self.sent = self.dropped = self.arrived = 0
         self.carried = collections.Counter()
         self.front = udp_socket()
@@ -50,11 +90,14 @@ class Line(threading.Thread):
                         back_of[sender] = udp_socket()
                         caller_of[back_of[sender]] = sender
                     leaves, side, to = now, back_of[sender], ("127.0.0.1", harness.PORT)
-                elif free_at - now > self.buffer:
+                elif self.head_office and not (now := self.head_office.cross(datagram, now)):
+                    continue
+                elif free_at - now > self.buffer or (self.codel and self.codel.drops(free_at - now, max(free_at, now))):
                     self.dropped += len(datagram)
                     continue
                 else:
                     free_at = max(free_at, now) + len(datagram) * 8 / (self.kilobits * 1000)
                     self.carried["%s:%d" % ready.getsockname()] += len(datagram)
                     leaves, side, to = now if self.is_policed else free_at, self.front, caller_of[ready]
+                    leaves = self.last_left[to] = max(leaves + random.uniform(0, self.jitter), self.last_left[to])
                 heapq.heappush(waiting, (leaves + self.distance, next(order), side, datagram, to))

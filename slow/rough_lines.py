@@ -1,0 +1,195 @@
+#!/usr/bin/env python3
+"""Real callers on lines with cuts, jitter, CoDel, noise or a full head office, against the clock. Run it
+as slow/flooding.py is run."""
+import collections
+import contextlib
+import os
+import shutil
+import sys
+import time
+
+sys.dont_write_bytecode = True
+sys.path.insert(0, os.path.join(os.path.dirname(__file__), "..", "test"))
+import harness
+from shop_line import CoDel, HeadOffice, Line
+
+BLOCK = 1232  # the size of its datagram
+FILES = {"10": os.urandom(10_000_000), "one/15": os.urandom(15_000_000), "30": os.urandom(30_000_000),
+         "long": bytes(200_000_000), **{f"set/{n}.pdf": os.urandom(500_000) for n in range(20)}}
+
+
+class Scene:
+    """Its times count from when it was made."""
+
+    def __init__(self):
+        self.started, self.callers, self.copies, self.ended = time.monotonic(), [], [], {}
+
+    def now(self):
+        return time.monotonic() - self.started
+
+    def fetch(self, name, line, *options):
+        out = f"copies/{len(self.callers)}"
+        self.callers.append(harness.start_fetch(name, line.port, out, *options))
+        self.copies.append({out: name})
+
+    def sync(self, folder, line):
+        into = f"copies/{len(self.callers)}"
+        self.callers.append(harness.start_sync(folder, line.port, into))
+        self.copies.append({into + name[len(folder):]: name for name in FILES if name.startswith(f"{folder}/")})
+
+    def run_until(self, second):
+        """Returns early if every caller has ended. Each that ends must have the right bytes."""
+        while self.now() < second and len(self.ended) < len(self.callers):
+            time.sleep(0.01)
+            for at, caller in enumerate(self.callers):
+                if at not in self.ended and caller.poll() is not None:
+                    self.ended[at] = self.now()
+                    assert caller.returncode == 0
+                    assert all(harness.read(out) == FILES[name] for out, name in self.copies[at].items())
+
+    def expect_ends_by(self, second):
+        self.run_until(second)
+        print("they ended at", *(f"{self.ended.get(at, float('inf')):.1f}" for at in range(len(self.callers))))
+        assert len(self.ended) == len(self.callers)
+
+    def measure(self, lines, start, end):
+        """Returns the percentage of each line that's used, and of what it's sent that it drops."""
+        self.run_until(start)
+        before = [(line.arrived, line.dropped, line.sent) for line in lines]
+        self.run_until(end)
+        outcomes = [((line.arrived - arrived) * 0.8 / (end - start) / line.kilobits,
+                     (line.dropped - dropped) * 100 / (line.sent - sent))
+                    for line, (arrived, dropped, sent) in zip(lines, before)]
+        print(*(f"{used:.0f}% used and {dropped:.1f}% dropped" for used, dropped in outcomes), sep=", ")
+        return outcomes
+
+
+def shop_groups(lines):
+    """For each group, the address of each member and the position of its line."""
+    line_of = {address: at for at, line in enumerate(lines) for address in list(line.carried)}
+    return [{member["who"]["address"]: line_of.get(member["who"]["address"]) for member in group["members"]}
+            for group in harness.groups()]
+
+
+def one_cut(scene):
+    lengths = [0.5, 1, 1.5, 2, 3] * 3
+    lines = [Line(4_000) for _ in lengths]
+    for line in lines:
+        scene.fetch("10", line)
+    scene.run_until(8)
+    for line in lines:
+        line.loss = 1
+    for length, at in sorted(zip(lengths, range(len(lines)))):
+        scene.run_until(8 + length)
+        lines[at].loss = 0
+    scene.expect_ends_by(35)
+
+
+def many_cuts(scene):
+    lines = [Line(4_000) for _ in range(6)]
+    for line in lines[:3]:
+        scene.fetch("one/15", line)
+    for line in lines[3:]:
+        scene.sync("one", line)
+    for start in range(8, 90, 16):
+        for second, loss in [(start, 1), (start + 1, 0)]:
+            scene.run_until(second)
+            for line in lines:
+                line.loss = loss
+    scene.expect_ends_by(90)
+
+
+def jitter(scene):
+    lines = [Line(4_000, jitter=most) for most in [0.03, 0.04] * 3]
+    for line in lines:
+        scene.fetch("10", line)
+    scene.expect_ends_by(30)
+    assert all(line.dropped <= line.sent / 100 for line in lines)
+
+
+def fast_jitter(scene):
+    line = Line(20_000, jitter=0.03)
+    scene.fetch("long", line)
+    [(used, dropped)] = scene.measure([line], 20, 70)
+    assert used >= 80 and dropped <= 1
+
+
+def jittery_shops(scene):
+    lines = [Line(4_000, jitter=0.04) for _ in range(2)]
+    for line in lines * 3:
+        scene.fetch("long", line)
+    while scene.now() < 60:
+        scene.run_until(scene.now() + 0.25)
+        assert all(len(set(group.values()) - {None}) <= 1 for group in shop_groups(lines))
+    print("no group had callers of both shops")
+
+
+def head_office(scene):
+    shared = HeadOffice(6_000)
+    ours, theirs = lines = [Line(4_000, head_office=shared) for _ in range(2)]
+    for line in lines * 5:
+        scene.sync("set", line)
+    scene.run_until(30)
+    neighbors = set(ours.carried)
+    scene.fetch("30", ours, "--urgent")
+    scene.run_until(31)
+    [urgent] = set(ours.carried) - neighbors
+
+    def its_group():
+        return next((set(group) for group in shop_groups(lines) if urgent in group), set())
+
+    while not neighbors < its_group():
+        assert scene.now() < 60
+        scene.run_until(scene.now() + 0.25)
+    scene.run_until(scene.now() + 5)
+
+    began, first, wholes, outside_bytes, outside_time = scene.now(), ours.carried[urgent], [], 0, 0
+    while scene.now() < 100 and (group := its_group()):
+        wholes.append(neighbors < group)
+        since, before = scene.now(), collections.Counter(dict(theirs.carried))
+        scene.run_until(since + 0.25)
+        for address in set(before) - group:
+            outside_bytes += theirs.carried[address] - before[address]
+            outside_time += scene.now() - since
+    whole = 100 * sum(wholes) / len(wholes)
+    rate = (ours.carried[urgent] - first) / BLOCK / (scene.now() - began)
+    outside_rate = outside_bytes / BLOCK / max(outside_time, 1)
+    print(f"the shop was whole for {whole:.0f}% of the time, the urgent fetch had {rate:.0f} blocks a second, "
+          f"and the other shop {outside_rate:.0f} each")
+    assert whole >= 90 and rate >= 250 and outside_bytes / BLOCK >= 35 * outside_time
+
+
+def codel(scene):
+    lines = [Line(4_000, codel=CoDel()) for _ in range(3)]
+    for line, count in zip(lines, [1, 5, 20]):
+        for _ in range(count):
+            scene.fetch("long", line)
+    assert all(used >= 80 and dropped < 3 for used, dropped in scene.measure(lines, 20, 80))
+
+
+def noise(scene):
+    for _ in range(6):
+        scene.fetch("10", Line(4_000, loss=0.05))
+    scene.expect_ends_by(35)
+
+
+@contextlib.contextmanager
+def new_scene():
+    os.makedirs("copies")
+    with harness.server(FILES):
+        scene = Scene()
+        try:
+            yield scene
+        finally:
+            for caller in scene.callers:
+                caller.kill()
+                caller.wait()
+            shutil.rmtree("copies")
+
+
+CASES = {case.__name__: case
+         for case in [one_cut, many_cuts, jitter, fast_jitter, jittery_shops, head_office, codel, noise]}
+for chosen in sys.argv[1:] or CASES:
+    print(f"{chosen}: ", end="", flush=True)
+    with new_scene() as its_scene:
+        CASES[chosen](its_scene)
