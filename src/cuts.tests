@@ -21,6 +21,16 @@ test "a lone fetch of 15 MB that's cut for one second in every 16 ends by second
   expect agency.dispatcher.downloads.is_empty()
 }
 
+// A caller whose offer was lost looks the same, since it ignores its blocks until it has asked
+// again.
+test "a lone fetch of 10 MB whose first blocks are cut off ends by second 35, even with noise" {
+  (time, loss) = each((1s, 0.0), (3s, 0.0), (500ms, 0.05))
+  var agency = lone_fetch(Line { ..line, loss }, 10_000_000, each(1..=5))
+  agency.cut(0, time)
+  agency.run(35s - time)
+  expect agency.dispatcher.downloads.is_empty()
+}
+
 table Kind | loss: F64 | buffer: Duration | is_policed: Bool {
   clean    | 0.0       | 200ms            | false
   shallow  | 0.0       | 100ms            | false
