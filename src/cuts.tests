@@ -74,6 +74,24 @@ test "within ten seconds of any cut of up to three, a line is 80% used, and it i
   expect outcome.percent_used >= 80 and outcome.percent_dropped < 3.0
 }
 
+type EarlyStart = Int where 0 <= it <= 1_000  // in milliseconds
+
+test "a cut in a download's first second holds it up for under 20 seconds more" (
+  distance: Distance,
+  start: EarlyStart,
+  length: Length,
+  seed: u16,
+) {
+  var agency = lone_fetch(Line { ..line, distance: distance * 1ms }, 10_000_000, seed)
+  agency.run(start * 1ms)
+  agency.cut(0, length * 1ms)
+
+  // The line needs 20.5 seconds to carry it. An early loss ends the fast start, which costs a
+  // distant line up to 16 more.
+  agency.run(40s)
+  expect agency.dispatcher.downloads.is_empty()
+}
+
 test "a crowded line is soon in use again too" {
   var agency = Agency([Line { ..line, kilobits: 500 }], seed: each(1..=3))
   agency.start_within_a_second([each(10, 25)])
