@@ -20,10 +20,10 @@
    of 50 ms through. Once they've settled, it then drops under 3% and is at least 80% used. This isn't
    promised for downloads that end within about five seconds, or on a crowded line whose queue holds
    under 100 ms, five blocks or fewer, or more than a second. Rule 8 comes first on all of these.
-   A line is 80% used again within ten seconds of the end of any cut of up to three seconds. It may
-   have up to 40 ms of jitter, if it keeps its blocks in order. With more, or with blocks that overtake,
-   it may be less used. Its router may use CoDel, if it carries 400 kbit/s, and 20 blocks a second
-   for each download.
+   A line that was in use is 80% used again within ten seconds of the end of any cut of up to three
+   seconds. It may have up to 40 ms of jitter, if it keeps its blocks in order. With more, or with blocks
+   that overtake, it may be less used. Its router may use CoDel, if it carries 400 kbit/s, and 20 blocks
+   a second for each download.
 8. No download is starved: each goes on, and ends with its checked file.
 9. A block counts as delivered only once, and only if its caller received it, short of a guess that's
    too unlikely to matter.
@@ -62,7 +62,8 @@
   router to use CoDel. It then counts each 1% that it loses as 50 ms of queue.
 - A line counts as cut if it loses four or more of a download's blocks in a row, over 20 ms or more. Those
   losses are ignored, and the download goes on at the speed that it had just before. That isn't so for
-  one that was getting under 8 blocks a second, unless it was still starting.
+  one that was getting under 8 blocks a second, unless it was still starting, but even then they're no
+  sign of a policer if its round trip is under 200 ms.
 - A caller that has been silent for five seconds is tried about once a second, at uneven times.
 - A caller is one download. Nothing is remembered about an address once its download ends, and a
   download that ends within about five seconds is never grouped.

@@ -178,7 +178,7 @@ pub fn Download.acknowledge(edit self, ack: Ack, now: Duration) {
   sent = now - round_trip
   if @was_cut_until(sent) {
     blocks = @trace.blocks_in_second_before(@newest_delivered)
-    @meter.note_cut(sent, blocks * wire.max_datagram_size)
+    @meter.note_cut(sent, round_trip, blocks * wire.max_datagram_size)
   }
 
   @meter.note_resends(@timed_out)

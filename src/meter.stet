@@ -100,7 +100,9 @@ pub fn Meter.note_resends(edit self, times: [Duration]) {
 
 // What was lost in a cut says nothing about the line, and nor does how little was delivered. So the
 // download goes on from `rate`, which its line delivered just before.
-pub fn Meter.note_cut(edit self, until: Duration, rate: Int) {
+pub fn Meter.note_cut(edit self, until: Duration, round_trip: Duration, rate: Int) {
+  @watch.note_cut(until, round_trip)
+
   // A crowded download loses runs of blocks anyway, and has little speed to win back.
   had_hardly_begun = not @has_started and @reading.silent_for > 0s
   if rate < first_guess and not had_hardly_begun { return }

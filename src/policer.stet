@@ -18,6 +18,10 @@ const start_of_break = 200ms
 // A policer that has dropped nothing for this long, while the rate grew, has gone.
 const policer_memory = 30s
 
+// A download that began behind a full queue sees none, and loses runs of blocks as if it were cut.
+// It does well to slow down, so a round trip this long is taken for such a queue.
+const full_queue = 200ms
+
 pub type Policing = unlikely | possible | likely(lossless_for: Duration)
 
 pub type Watch {
@@ -25,11 +29,20 @@ pub type Watch {
   evidence: Int = 0,
   queued_ago: Duration = forever,
   lost: Int = 0,  // since the last reading
+  cut_until: Duration = 0s,
 }
 
 pub fn Watch.new() -> Watch { Watch {} }
 
+// However slow a download is, a cut is no sign of a policer. Nor are the first blocks of a caller
+// whose offer was lost, which look the same. `round_trip` is that of the first block to get
+// through.
+pub fn Watch.note_cut(edit self, until: Duration, round_trip: Duration) {
+  if round_trip < full_queue { @cut_until = until }
+}
+
 pub fn Watch.note_loss(edit self, sent: Duration) {
+  if sent < @cut_until { return }
   @lost += 1
 
   // A block that's lost even in a break shows that there's noise, so the line is tried afresh.
