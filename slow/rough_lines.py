@@ -72,16 +72,16 @@ def shop_groups(lines):
 
 
 def one_cut(scene):
-    lengths = [0.5, 1, 1.5, 2, 3] * 3
+    lengths = [0.5, 1, 1.5, 2, 3]
     lines = [Line(4_000) for _ in lengths]
     for line in lines:
         scene.fetch("10", line)
     scene.run_until(8)
     for line in lines:
         line.loss = 1
-    for length, at in sorted(zip(lengths, range(len(lines)))):
+    for length, line in zip(lengths, lines):
         scene.run_until(8 + length)
-        lines[at].loss = 0
+        line.loss = 0
     scene.expect_ends_by(35)
 
 
@@ -189,7 +189,7 @@ def new_scene():
 
 CASES = {case.__name__: case
          for case in [one_cut, many_cuts, jitter, fast_jitter, jittery_shops, head_office, codel, noise]}
-for chosen in sys.argv[1:] or CASES:
+for chosen in sys.argv[1:] or ["one_cut", "one_cut", *CASES]:
     print(f"{chosen}: ", end="", flush=True)
     with new_scene() as its_scene:
         CASES[chosen](its_scene)
