@@ -20,6 +20,7 @@ pub data Line {
   is_policed: Bool = false,   // It drops what a queue would, but delays nothing.
   is_cut: Bool = false,       // It drops everything, both ways.
   codel: CoDel? = none,
+  budget: Budget? = none,  // It's policed at intervals, and has no queue.
   free_at: Duration = 0s,
   reached: Int = 0,  // how many blocks came to it
   dropped: Int = 0,
@@ -28,6 +29,12 @@ pub data Line {
 // Queues a block that comes at `time`. Returns when it has crossed the link, unless it's dropped.
 fn Line.pass(edit self, time: Duration) -> Duration? {
   @reached += 1
+  if edit @budget is some(budget) {
+    if budget.spend(@kilobits, time) { return time }
+    @dropped += 1
+    return none
+  }
+
   if @free_at - time > @buffer or @sheds(time) {
     @dropped += 1
     return none
@@ -50,6 +57,21 @@ fn Line.sheds(edit self, time: Duration) -> Bool {
 
 fn Line.percent_used(self, blocks: Int, time: Duration) -> Int {
   blocks * datagram_size * 8 * 100 / (@kilobits * time.ms())
+}
+
+// At the start of each interval, it's set to what the line carries in one. What was left is lost.
+pub data Budget { interval: Duration, renewed_at: Duration, bytes: Int = 0 }
+
+// Takes off a block that comes at `time`. Returns false if too little is left.
+fn Budget.spend(edit self, kilobits: Int, time: Duration) -> Bool {
+  if time - @renewed_at >= @interval {
+    @renewed_at += (time - @renewed_at).round_down(@interval)
+    @bytes = kilobits * @interval.ms() / 8
+  }
+
+  if @bytes < datagram_size { return false }
+  @bytes -= datagram_size
+  true
 }
 
 // As in RFC 8289, with an interval of 100 ms.

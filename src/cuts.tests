@@ -21,6 +21,15 @@ test "a lone fetch of 15 MB that's cut for one second in every 16 ends by second
   expect agency.dispatcher.downloads.is_empty()
 }
 
+test "a lone fetch of 15 MB that's cut for one second in every 8 ends by second 55" {
+  var agency = lone_fetch(line, 15_000_000, each(1..=3))
+  for second in 0..55 {
+    if second > 0 and second % 8 == 0 { agency.cut(0, 1s) } else { agency.run(1s) }
+  }
+
+  expect agency.dispatcher.downloads.is_empty()
+}
+
 // A caller whose offer was lost looks the same, since it ignores its blocks until it has asked
 // again.
 test "a lone fetch of 10 MB whose first blocks are cut off ends by second 35, even with noise" {

@@ -1,0 +1,57 @@
+// A line whose policer tops up its budget at intervals isn't kept flooded.
+import ./agency { Agency, Budget, Line }
+import ./wire
+
+// Its intervals don't keep step with the server's clock.
+fn policed_every(interval: Duration, seed: Int, kilobits: Int = 2_000) -> Line {
+  budget = Budget { interval, renewed_at: -interval - 173ms * seed }
+  Line { kilobits, distance: 12ms, budget }
+}
+
+fn start_together(line: Line, downloads: Int, seed: Int, blocks: Size = 10_000_000) -> Agency {
+  var agency = Agency([line], seed)
+  agency.stall(1300ms * seed)
+  agency.start(0, downloads, blocks)
+  agency
+}
+
+fn Agency.expect_served_well(edit self, time: Duration) {
+  outcome = @survey(time).shops[0]
+  expect outcome.percent_dropped < 3.0 and outcome.percent_used >= 80
+  expect outcome.fewest_blocks >= time.seconds()
+}
+
+test "a line that's policed at intervals of 50 ms to a second is served well" {
+  set_time_limit(120s)
+  (interval, seed) = (each(50ms, 100ms, 125ms, 250ms, 500ms, 1s), each(1..=2))
+  var agency = start_together(policed_every(interval, seed), each(1, 3, 6), seed)
+  agency.run(20s)
+  agency.expect_served_well(50s)
+}
+
+test "so is a faster one" {
+  set_time_limit(120s)
+  (kilobits, downloads) = each((4_000, 1), (8_000, 5))
+  seed = each(1..=2)
+  var agency = start_together(policed_every(125ms, seed, kilobits), downloads, seed)
+  agency.run(20s)
+  agency.expect_served_well(50s)
+}
+
+test "three downloads of 5 MB on such a line all end by second 80" {
+  seed = each(1..=5)
+  var agency = start_together(policed_every(125ms, seed), 3, seed, wire.block_count(5_000_000))
+  agency.run(20s)
+  agency.expect_served_well(30s)
+  agency.run(30s)
+  expect agency.dispatcher.downloads.is_empty()
+}
+
+test "such a line is served well after a cut too" {
+  seed = each(1..=3)
+  var agency = start_together(policed_every(125ms, seed), each(1, 3), seed)
+  agency.run(30s)
+  agency.cut(0, 1s)
+  agency.run(19s)
+  agency.expect_served_well(40s)
+}
