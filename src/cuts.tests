@@ -83,6 +83,31 @@ test "within ten seconds of any cut of up to three, a line is 80% used, and it i
   expect outcome.percent_used >= 80 and outcome.percent_dropped < 3.0
 }
 
+type Period = Int where 5_000 <= it <= 8_000  // in milliseconds
+
+test "a line whose cuts come five seconds or more apart is never taken for policed" (
+  downloads: Downloads,
+  distance: Distance,
+  length: Length,
+  period: Period,
+  seed: u16,
+) {
+  set_time_limit(120s)
+  var agency = Agency([Line { ..line, distance: distance * 1ms }], seed)
+  agency.start_within_a_second([downloads])
+  agency.run(7s)
+  for _ in 0..5 {
+    agency.cut(0, length * 1ms)
+    agency.run((period - length) * 1ms)
+    for _, download in agency.dispatcher.downloads {
+      expect download.meter.reading.policing is not :likely(_)
+    }
+  }
+
+  agency.run(5s)
+  expect agency.run_and_measure(0, 5s) >= 80
+}
+
 type EarlyStart = Int where 0 <= it <= 1_000  // in milliseconds
 
 test "a cut in a download's first second holds it up for under 20 seconds more" (

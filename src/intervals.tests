@@ -55,3 +55,61 @@ test "such a line is served well after a cut too" {
   agency.run(19s)
   agency.expect_served_well(40s)
 }
+
+type Downloads = Int where 1 <= it <= 6
+type BlockRate = Int where 30 <= it <= 150   // for each download, in blocks a second
+type Interval = Int where 50 <= it <= 1_000  // in milliseconds
+type Distance = Int where 2 <= it <= 80      // likewise
+
+// Small numbers are drawn most often, so the interval may count down from its highest.
+data Shop {
+  downloads: Downloads,
+  rate: BlockRate,
+  interval: Interval,
+  counts_down: Bool,
+  distance: Distance,
+}
+
+// Its budget covers a whole number of blocks, since what's left over can't be used.
+fn Shop.line(self, seed: Int) -> Line {
+  interval = if @counts_down { 1_050 - @interval } else { Int(@interval) }
+  blocks = (@downloads * @rate * interval).ceil_div(1_000)
+  kilobits = (blocks * wire.max_datagram_size * 8).ceil_div(interval)
+  Line { ..policed_every(interval * 1ms, seed, kilobits), distance: @distance * 1ms }
+}
+
+type Percent = Int where 0 <= it <= 100
+
+// Some of the downloads start ten seconds late.
+test "whatever its interval, a line that carries 30 blocks a second for each is served well" (
+  shop: Shop,
+  late: Percent,
+  seed: u16,
+) {
+  set_time_limit(120s)
+  latecomers = (shop.downloads - 1) * late / 100
+  var agency = Agency([shop.line(seed)], seed)
+  agency.start_within_a_second([shop.downloads - latecomers])
+  agency.run(10s)
+  agency.start(0, latecomers)
+  agency.run(20s)
+  agency.expect_served_well(40s)
+}
+
+type Start = Int where 20_000 <= it <= 30_000  // in milliseconds
+type Length = Int where 10 <= it <= 3_000      // likewise
+
+test "whatever its interval, a line is 80% used within ten seconds of a cut, and served well" (
+  shop: Shop,
+  start: Start,
+  length: Length,
+  seed: u16,
+) {
+  set_time_limit(120s)
+  var agency = Agency([shop.line(seed)], seed)
+  agency.start_within_a_second([shop.downloads])
+  agency.run(start * 1ms)
+  agency.cut(0, length * 1ms)
+  expect List.filled_by(10, _ => agency.run_and_measure(0, 1s)).any(percent => percent >= 80)
+  agency.expect_served_well(40s)
+}
