@@ -3,6 +3,7 @@ import ./allowance { Allowance, Rate }
 import ./caller_clock { CallerClock }
 import ./ledger { Ledger }
 import ./meter { Meter }
+import ./outage { Outage }
 import ./seal { Seal }
 import ./steering
 import ./trace { Trace }
@@ -14,10 +15,6 @@ pub const silence_limit = 30s
 
 // A caller that has been asleep seems very far away, but still needs a few tries within that limit.
 const max_timeout = 10s
-
-// A line was cut if none of the blocks of this long got through, and they were at least this many.
-const shortest_cut = 20ms
-const fewest_cut_off = 4
 
 pub type DownloadId = distinct Int
 pub type Downloads = Map<DownloadId, Download>
@@ -42,7 +39,7 @@ pub type Download {
   waiting_since: Duration? = none,  // when the first block went out after the latest acknowledgment
 
   // When the blocks that have timed out since then were sent. The next acknowledgment shows whether
-  // they were lost in a cut.
+  // they were lost in an outage.
   timed_out: List<Duration> = [],
 }
   // Its own limit leaves it at least a block a second.
@@ -176,9 +173,9 @@ pub fn Download.acknowledge(edit self, ack: Ack, now: Duration) {
   round_trip = Int(wire.stamp(now) -% ack.sent) * 1us
   if round_trip > silence_limit or not @ledger.acknowledge(ack.block) { return }
   sent = now - round_trip
-  if @was_cut_until(sent) {
+  if @outage_until(sent) is some(ended) {
     blocks = @trace.blocks_in_second_before(@newest_delivered)
-    @meter.note_cut(sent, round_trip, blocks * wire.max_datagram_size)
+    @meter.note_outage(ended, round_trip, blocks * wire.max_datagram_size)
   }
 
   @meter.note_resends(@timed_out)
@@ -191,10 +188,12 @@ pub fn Download.acknowledge(edit self, ack: Ack, now: Duration) {
   @trace.record(sent, extra_delay)
 }
 
-// Whether a block that was sent at this time is the first to get through after a cut.
-fn Download.was_cut_until(self, sent: Duration) -> Bool {
-  sent - @newest_delivered >= shortest_cut
-    and @ledger.unanswered_between(@newest_delivered, sent) + @timed_out.size >= fewest_cut_off
+// The outage that a block has ended by getting through, if any. `sent` is when it was sent.
+fn Download.outage_until(self, sent: Duration) -> Outage? {
+  if sent - @newest_delivered < outage.shortest { return none }
+  lost = @ledger.unanswered_between(@newest_delivered, sent) + @timed_out
+  if lost.size < outage.fewest_blocks { return none }
+  Outage { from: @newest_delivered, last_lost: try lost.max(), until: sent }
 }
 
 pub fn Download.goes_first(self) -> Bool { @is_urgent or @standing is :catching_up }

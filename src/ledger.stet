@@ -70,9 +70,9 @@ pub fn Ledger.next_block(self, lost_before: Duration) -> Size? {
 // When the block that's first in line to be sent again was last sent.
 pub fn Ledger.oldest_sent(self) -> Duration? { @unacknowledged[try @queue.first()] }
 
-// How many of the unacknowledged blocks were last sent between these times.
-pub fn Ledger.unanswered_between(self, from: Duration, until: Duration) -> Size {
-  @unacknowledged.count((_, sent) => from < sent < until)
+// When each unacknowledged block was last sent, for those that were between these times.
+pub fn Ledger.unanswered_between(self, from: Duration, until: Duration) -> List<Duration> {
+  @unacknowledged.filter_map((_, sent) => if from < sent < until { sent } else { none })
 }
 
 // Returns the same as `next_block`, and records that it was sent.

@@ -1,6 +1,7 @@
 // What one download's acknowledgments say about its line: how fast it delivers, and how long its
 // queue is.
 import ./jitter { Batch }
+import ./outage { Outage, Series }
 import ./policer { Policing, Watch }
 import ./shedding { Losses }
 import ./wire
@@ -57,7 +58,11 @@ pub type Meter {
   full_until: Duration = 0s,  // when the latest block that met a nearly full queue was sent
   has_started: Bool = false,
   cut_until: Duration = 0s,  // when the first block that got through the latest cut was sent
-  rate_before_cut: Int = 0,
+  outages: Series = Series(),
+
+  // The rate that the download last went on from after an outage, and when that ended.
+  resumed_rate: Int = 0,
+  resumed_at: Duration = 0s,
 
   // These cover the time since the last reading.
   since: Duration,
@@ -74,6 +79,7 @@ pub fn Meter.note_delivery(edit self, extra_delay: Duration, round_trip: Duratio
   // that drifts or jumps. A queue on the way out shows in both.
   queue = min(@one_way.excess(extra_delay, now), @round_trip.excess(round_trip, now))
   @shortest_queue = min(@shortest_queue else queue, queue)
+  @outages.note_delivery(now - round_trip)
   @batch.add(now - round_trip, extra_delay)
   @losses.note_delivery(now - round_trip, is_queued: queue >= slight_queue)
   if queue > @reading.longest_queue * 3 / 4 { @full_until = now - round_trip }
@@ -98,10 +104,24 @@ pub fn Meter.note_resends(edit self, times: [Duration]) {
   for lost_at in times { @note_resend(lost_at) }
 }
 
+// `round_trip` is that of the first block to get through, and `rate` is what the line delivered
+// just before.
+pub fn Meter.note_outage(edit self, outage: Outage, round_trip: Duration, rate: Int) {
+  interval_rate = @outages.rate_through(outage, least: short_memory)
+  is_policed = @outages.add(outage, @watch.policing, now: outage.until + round_trip)
+  if not is_policed { return @note_cut(outage, round_trip, rate) }
+
+  // A policer's losses count. The smoothed rates swing widely within a long interval, so the
+  // download goes on from what a whole one delivered.
+  @resumed_rate = interval_rate else return
+  @resumed_at = outage.until
+  @reading = Reading { ..@reading, delivered: @resumed_rate, delivered_lately: @resumed_rate }
+}
+
 // What was lost in a cut says nothing about the line, and nor does how little was delivered. So the
 // download goes on from `rate`, which its line delivered just before.
-pub fn Meter.note_cut(edit self, until: Duration, round_trip: Duration, rate: Int) {
-  @watch.note_cut(until, round_trip)
+fn Meter.note_cut(edit self, cut: Outage, round_trip: Duration, rate: Int) {
+  @watch.note_cut(cut, round_trip)
 
   // A crowded download loses runs of blocks anyway, and has little speed to win back.
   had_hardly_begun = not @has_started and @reading.silent_for > 0s
@@ -109,14 +129,14 @@ pub fn Meter.note_cut(edit self, until: Duration, round_trip: Duration, rate: In
 
   // A caller that feigned cuts would otherwise never stop starting.
   if @cut_until > 0s { @has_started = true }
-  @cut_until = until
-  @rate_before_cut = max(rate, first_guess)
-  @keep_rate_before_cut()
+  @cut_until = cut.until
+  (@resumed_at, @resumed_rate) = (cut.until, max(rate, first_guess))
+  @keep_resumed_rate()
 }
 
-fn Meter.keep_rate_before_cut(edit self) {
-  @reading.delivered = max(@reading.delivered, @rate_before_cut)
-  @reading.delivered_lately = max(@reading.delivered_lately, @rate_before_cut)
+fn Meter.keep_resumed_rate(edit self) {
+  @reading.delivered = max(@reading.delivered, @resumed_rate)
+  @reading.delivered_lately = max(@reading.delivered_lately, @resumed_rate)
 }
 
 // Whether a block has been sent again since the last reading.
@@ -151,8 +171,8 @@ pub fn Meter.take_reading(edit self, now: Duration) {
     shed_per_million: @shed_per_million(elapsed),
   }
 
-  // The first block after a cut takes a round trip to be answered, and the rest take another.
-  if now < @cut_until + round_trip * 2 + short_memory { @keep_rate_before_cut() }
+  // The first block after an outage takes a round trip to be answered, and the rest take another.
+  if now < @resumed_at + round_trip * 2 + short_memory { @keep_resumed_rate() }
   @review_policing(elapsed)
   @skip_reading(now)
 }

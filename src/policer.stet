@@ -1,6 +1,7 @@
 // Tells a policed line from a noisy one. Both lose blocks without delaying them, and about as many.
 // But a policer drops more when more is sent, and drops nothing while the downloads take a break.
 import ./meter { Reading }
+import ./outage { Outage }
 import ./steering
 
 // A line that has lately shown this much of a queue is left to be steered by it.
@@ -37,8 +38,14 @@ pub fn Watch.new() -> Watch { Watch {} }
 // However slow a download is, a cut is no sign of a policer. Nor are the first blocks of a caller
 // whose offer was lost, which look the same. `round_trip` is that of the first block to get
 // through.
-pub fn Watch.note_cut(edit self, until: Duration, round_trip: Duration) {
-  if round_trip < full_queue { @cut_until = until }
+pub fn Watch.note_cut(edit self, cut: Outage, round_trip: Duration) {
+  if round_trip < full_queue { @cut_until = cut.until }
+
+  // A short one may be the first sign that a growing rate has passed a policer's budget, so the
+  // growth starts over.
+  if cut.length() < outage.longest_overrun and @policing is :likely(lossless_for) {
+    @policing = :likely(min(lossless_for, steering.policed_wait))
+  }
 }
 
 pub fn Watch.note_loss(edit self, sent: Duration) {

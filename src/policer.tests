@@ -29,3 +29,10 @@ test "a line stops being taken for policed if it queues, or loses a block in a b
   each(watch.see_a_second(8s, 0, queue: 20ms), watch.note_loss(7500ms))
   expect watch.policing is not :likely(_)
 }
+
+test "a short outage stops a policed download's growth, but a long cut doesn't" {
+  (length, lossless_for) = each((50ms, 5s), (1s, 9s))
+  var watch = Watch { policing: :likely(9s) }
+  watch.note_cut(Outage { from: 20s, last_lost: 20s + length, until: 20_005ms + length }, 30ms)
+  expect watch.policing == :likely(lossless_for)
+}

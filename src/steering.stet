@@ -28,6 +28,9 @@ const crowded_aim = 90ms
 // No member takes so much of its group's allowance that its own queue would pass this.
 const member_aim = 120ms
 
+// A policed download's rate grows once it has lost nothing for this long.
+pub const policed_wait = 5s
+
 // Each group's aim wanders at random, which gives each line rises and falls of its own.
 pub data Wander { percent: Int = 0, until: Duration = 0s }
 
@@ -105,10 +108,10 @@ fn rate_by_losses(members: [Reading]) -> Int? {
 }
 
 // A policer drops all that's sent above its rate, so this is barely above what's delivered. After
-// five seconds with no loss it grows ever faster, to take up the room that other downloads leave.
+// a time with no loss it grows ever faster, to take up the room that other downloads leave.
 fn policed_rate(member: Reading) -> Int? {
   :likely(lossless_for) = member.policing else return none
-  per_mille = 1005 + max(lossless_for - 5s, 0s) / 50ms
+  per_mille = 1005 + max(lossless_for - policed_wait, 0s) / 50ms
 
   // A quarter of a block a second more lets a slow download catch up with the others.
   member.delivered_lately * per_mille / 1000 + block_a_second / 4
