@@ -1,6 +1,6 @@
 #!/usr/bin/env python3
-"""Real callers on lines with cuts, jitter, CoDel, noise or a full head office, against the clock. Run it
-as slow/flooding.py is run."""
+"""Real callers on lines with cuts, jitter, CoDel, noise, a full head office or a policer that's topped up at
+intervals, against the clock. Run it as slow/flooding.py is run."""
 import collections
 import contextlib
 import os
@@ -11,11 +11,12 @@ import time
 sys.dont_write_bytecode = True
 sys.path.insert(0, os.path.join(os.path.dirname(__file__), "..", "test"))
 import harness
-from shop_line import CoDel, HeadOffice, Line
+from shop_line import Budget, CoDel, HeadOffice, Line
 
 BLOCK = 1232  # the size of its datagram
 FILES = {"10": os.urandom(10_000_000), "one/15": os.urandom(15_000_000), "30": os.urandom(30_000_000),
-         "long": bytes(200_000_000), **{f"set/{n}.pdf": os.urandom(500_000) for n in range(20)}}
+         "long": bytes(200_000_000), **{f"set/{n}.pdf": os.urandom(500_000) for n in range(20)},
+         **{f"small/{n}.pdf": os.urandom(250_000) for n in range(20)}}
 
 
 class Scene:
@@ -99,6 +100,66 @@ def many_cuts(scene):
     scene.expect_ends_by(90)
 
 
+def frequent_cuts(scene):
+    lines = [Line(4_000) for _ in range(3)]
+    for line in lines:
+        scene.fetch("one/15", line)
+    for start in range(8, 55, 8):
+        for second, loss in [(start, 1), (start + 1, 0)]:
+            scene.run_until(second)
+            for line in lines:
+                line.loss = loss
+    scene.expect_ends_by(55)
+
+
+def policed_every(interval, kilobits=2_000):
+    return Line(kilobits, jitter=0.001, budget=Budget(interval))
+
+
+def start_policed(scene, shops):
+    """Each shop is its interval, its kilobits and how many long fetches it has. Returns their lines."""
+    lines = [policed_every(interval, kilobits) for interval, kilobits, _ in shops]
+    for line, (_, _, count) in zip(lines, shops):
+        for _ in range(count):
+            scene.fetch("long", line)
+    return lines
+
+
+def expect_served_well(scene, lines, start, end):
+    assert all(used >= 80 and dropped < 3 for used, dropped in scene.measure(lines, start, end))
+
+
+def short_intervals(scene):
+    shops = [(interval, 2_000, count) for interval in [0.05, 0.1, 0.125] for count in [1, 3]]
+    expect_served_well(scene, start_policed(scene, [*shops, (0.125, 2_000, 6)]), 20, 70)
+
+
+def long_intervals(scene):
+    shops = [(interval, 2_000, count) for interval in [0.25, 0.5, 1] for count in [1, 3]]
+    expect_served_well(scene, start_policed(scene, [*shops, (0.5, 2_000, 6)]), 20, 70)
+
+
+def fast_intervals(scene):
+    expect_served_well(scene, start_policed(scene, [(0.125, 4_000, 1), (0.125, 8_000, 5)]), 20, 70)
+
+
+def policed_runs(scene):
+    lines = [policed_every(0.125) for _ in range(3)]
+    for line in lines * 3:
+        scene.sync("small", line)
+    expect_served_well(scene, lines, 20, 50)
+    scene.expect_ends_by(80)
+
+
+def policed_cut(scene):
+    lines = start_policed(scene, [(0.125, 2_000, 1), (0.125, 2_000, 3)])
+    for second, loss in [(30, 1), (31, 0)]:
+        scene.run_until(second)
+        for line in lines:
+            line.loss = loss
+    expect_served_well(scene, lines, 50, 90)
+
+
 def jitter(scene):
     lines = [Line(4_000, jitter=most) for most in [0.03, 0.04] * 3]
     for line in lines:
@@ -164,7 +225,7 @@ def codel(scene):
     for line, count in zip(lines, [1, 5, 20]):
         for _ in range(count):
             scene.fetch("long", line)
-    assert all(used >= 80 and dropped < 3 for used, dropped in scene.measure(lines, 20, 80))
+    expect_served_well(scene, lines, 20, 80)
 
 
 def noise(scene):
@@ -188,7 +249,8 @@ def new_scene():
 
 
 CASES = {case.__name__: case
-         for case in [one_cut, many_cuts, jitter, fast_jitter, jittery_shops, head_office, codel, noise]}
+         for case in [one_cut, many_cuts, frequent_cuts, short_intervals, long_intervals, fast_intervals,
+                      policed_runs, policed_cut, jitter, fast_jitter, jittery_shops, head_office, codel, noise]}
 for chosen in sys.argv[1:] or ["one_cut", "one_cut", *CASES]:
     print(f"{chosen}: ", end="", flush=True)
     with new_scene() as its_scene:

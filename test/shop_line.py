@@ -56,21 +56,42 @@ class CoDel:
         return True
 
 
+class Budget:
+    """A policer that's topped up at intervals. What was left of the last one is lost."""
+
+    def __init__(self, interval):
+        self.interval, self.offset, self.number, self.bytes = interval, random.uniform(0, interval), None, 0
+
+    def spend(self, datagram, kilobits, now):
+        if (number := (now + self.offset) // self.interval) != self.number:
+            self.number, self.bytes = number, kilobits * 125 * self.interval
+        if self.bytes < len(datagram):
+            return False
+        self.bytes -= len(datagram)
+        return True
+
+
 class Line(threading.Thread):
     """Callers use `port`. `sent`, `dropped` and `arrived` count the server's bytes, and `carried` has
     those for each caller, by the address that the server sees. Jitter keeps each caller's in order."""
 
     def __init__(self, kilobits, distance=0.012, buffer=0.2, loss=0, is_policed=False,
-                 jitter=0, codel=None, head_office=None):
+                 jitter=0, codel=None, head_office=None, budget=None):
         super().__init__(daemon=True)
         self.kilobits, self.distance, self.buffer, self.loss = kilobits, distance, buffer, loss
         self.is_policed, self.jitter, self.codel, self.head_office = is_policed, jitter, codel, head_office
+        self.budget = budget
         self.last_left = collections.defaultdict(float)
         self.sent = self.dropped = self.arrived = 0
         self.carried = collections.Counter()
         self.front = udp_socket()
         self.port = self.front.getsockname()[1]
         self.start()
+
+    def drops(self, datagram, now, free_at):
+        if self.budget:
+            return not self.budget.spend(datagram, self.kilobits, now)
+        return free_at - now > self.buffer or (self.codel and self.codel.drops(free_at - now, max(free_at, now)))
 
     def run(self):
         back_of, caller_of, waiting, order, free_at = {}, {}, [], itertools.count(), 0.0
@@ -92,12 +113,12 @@ class Line(threading.Thread):
                     leaves, side, to = now, back_of[sender], ("127.0.0.1", harness.PORT)
                 elif self.head_office and not (now := self.head_office.cross(datagram, now)):
                     continue
-                elif free_at - now > self.buffer or (self.codel and self.codel.drops(free_at - now, max(free_at, now))):
+                elif self.drops(datagram, now, free_at):
                     self.dropped += len(datagram)
                     continue
                 else:
                     free_at = max(free_at, now) + len(datagram) * 8 / (self.kilobits * 1000)
                     self.carried["%s:%d" % ready.getsockname()] += len(datagram)
-                    leaves, side, to = now if self.is_policed else free_at, self.front, caller_of[ready]
+                    leaves, side, to = now if self.is_policed or self.budget else free_at, self.front, caller_of[ready]
                     leaves = self.last_left[to] = max(leaves + random.uniform(0, self.jitter), self.last_left[to])
                 heapq.heappush(waiting, (leaves + self.distance, next(order), side, datagram, to))
