@@ -1,10 +1,9 @@
 # Notes
 
 ## Open questions
-- The ticket holds any line with CoDel that isn't crowded to under 3%. That's met from 20 blocks a second
-  for each download, as in all its cases. From 7 to 20, a download loses too few blocks to tell CoDel from
-  noise, and the line drops up to 9%. Guessing CoDel there slowed noisy lines by up to a third, which the
-  ticket also rules out, so rule 7 leaves those lines out. Is that the right side to err on?
+- A policer that's topped up at intervals loses what's left of each budget, and a small budget may leave
+  over a fifth. At 400 kbit/s and 70 ms it covers 2.8 blocks, so no pacing can use over 70% of the line.
+  Rule 7 therefore counts what such a line carries in whole blocks. Is that what the ticket means?
 
 ## Rules that must always hold
 1. A group's members together are never sent more than the group's allowance.
@@ -17,11 +16,16 @@
    already has. This isn't promised for a caller that starts many downloads.
 7. A shop's line isn't kept flooded by our own downloads, whichever groups they're in, provided that
    it carries two blocks a second for each. A policed line has to carry 30 for each, and let a burst
-   of 50 ms through. Once they've settled, it then drops under 3% and is at least 80% used. This isn't
-   promised for downloads that end within about five seconds, or on a crowded line whose queue holds
-   under 100 ms, five blocks or fewer, or more than a second. Rule 8 comes first on all of these.
+   of 50 ms through. Its budget may be topped up continuously, or at any interval from 50 ms to a second,
+   and then it carries the whole blocks that each budget covers.
+   Once they've settled, it then drops under 3% and is at least 80% used. This isn't promised for
+   downloads that end within about five seconds, or on a crowded line whose queue holds under 100 ms,
+   five blocks or fewer, or more than a second. Rule 8 comes first on all of these.
    A line that was in use is 80% used again within ten seconds of the end of any cut of up to three
-   seconds. It may have up to 40 ms of jitter, if it keeps its blocks in order. With more, or with blocks
+   seconds. But where cuts that come under five seconds apart can't be told from a policer that's topped
+   up at intervals, the line may be taken for policed. A cut in a download's first second may cost what
+   README.md says.
+   A line may have up to 40 ms of jitter, if it keeps its blocks in order. With more, or with blocks
    that overtake, it may be less used. Its router may use CoDel, if it carries 400 kbit/s, and 20 blocks
    a second for each download.
 8. No download is starved: each goes on, and ends with its checked file.
@@ -64,6 +68,11 @@
   losses are ignored, and the download goes on at the speed that it had just before. That isn't so for
   one that was getting under 8 blocks a second, unless it was still starting, but even then they're no
   sign of a policer if its round trip is under 200 ms.
+- A run of losses that's over within 1.1 seconds of the end of the last is a policer's, and not a cut. On
+  a line that has lately shown a queue, it takes a third in a row. Its losses count, and if the two were
+  250 ms or more apart, the download goes on at what the line delivered from one to the other.
+- On a line that's taken to be policed, a run of losses is still a cut if it lasts over 250 ms and over
+  twice as long as the last. A cut of under 250 ms makes a download that was speeding up do so gently again.
 - A caller that has been silent for five seconds is tried about once a second, at uneven times.
 - A caller is one download. Nothing is remembered about an address once its download ends, and a
   download that ends within about five seconds is never grouped.
