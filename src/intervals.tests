@@ -99,7 +99,7 @@ test "whatever its interval, a line that carries 30 blocks a second for each is 
 type Start = Int where 20_000 <= it <= 30_000  // in milliseconds
 type Length = Int where 10 <= it <= 3_000      // likewise
 
-test "whatever its interval, a line is 80% used within ten seconds of a cut, and served well" (
+test "whatever its interval, a line is 80% used within ten seconds of a cut, and settles again" (
   shop: Shop,
   start: Start,
   length: Length,
@@ -111,5 +111,17 @@ test "whatever its interval, a line is 80% used within ten seconds of a cut, and
   agency.run(start * 1ms)
   agency.cut(0, length * 1ms)
   expect List.filled_by(10, _ => agency.run_and_measure(0, 1s)).any(percent => percent >= 80)
+  agency.run(9s)
+  agency.expect_served_well(40s)
+}
+
+// It loses too few blocks to count as a cut, and does so in a break, so it's taken for noise.
+test "a line that's tried afresh after a very short cut settles again" {
+  shop = Shop { downloads: 2, rate: 30, interval: 1_000, counts_down: false, distance: 23 }
+  var agency = Agency([shop.line(10)], seed: 10)
+  agency.start_within_a_second([2])
+  agency.run(20s)
+  agency.cut(0, 26ms)
+  expect agency.survey(19s).shops[0].percent_used >= 80
   agency.expect_served_well(40s)
 }
