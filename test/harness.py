@@ -56,13 +56,13 @@ def start_sync(folder, port, into):
 
 
 def finish(run):
-    """Returns a run's exit code and its last line."""
+    """Returns a run's exit code and its last line, but for the indented trace that a development build adds."""
     try:
         code = run.wait(180)
     finally:
         run.kill()
     run.output.seek(0)
-    return code, run.output.read().decode().splitlines()[-1]
+    return code, [line for line in run.output.read().decode().splitlines() if not line.startswith("  ")][-1]
 
 
 def tree(folder):
