@@ -244,6 +244,28 @@ test "the server stops when it's told to" {
   })
 }
 
+// Runs a `serve` that's expected not to start.
+fn try_to_serve(options: Str, check: fn(CommandResult)) {
+  scenarios.run(main, autostart: false, files: [("files/spain.pdf", spain)], () => {
+    check(scenarios.run_command("serve --listen 0.0.0.0:8090 {options}"))
+  })
+}
+
+test "the server doesn't start unless its root is a folder" {
+  (root, reason) =
+    each(("nowhere", "no such file or folder"), ("files/spain.pdf", "it isn't a folder"))
+  try_to_serve("--root {root}", served => {
+    expect served.exit_code == 1 and served.stderr.contains(reason)
+    expect not (served.stdout + served.stderr).contains("serving files")
+  })
+}
+
+test "the server doesn't start with a desk that has no tokens" {
+  try_to_serve("--root files --desk 127.0.0.1:8090", served => {
+    expect served.exit_code == 2 and served.stderr.contains("DESK_TOKENS")
+  })
+}
+
 fn fetch_at(machine: Str, name: Str) -> CommandResult {
   host(machine).run_command("fetch {name} --from server:8090 --out copy")
 }
@@ -419,8 +441,8 @@ test "a caller whose disk is full or failing keeps its old copy" {
   })
 }
 
-fn desk_user(token: Str = desk_token) -> TestClient {
-  anonymous().with_header("authorization", "Basic {codec.base64("desk:{token}")}")
+fn desk_user(name: Str = "desk", token: Str = desk_token) -> TestClient {
+  anonymous().with_header("authorization", "Basic {codec.base64("{name}:{token}")}")
 }
 
 test "the desk sees a download while it lasts, and nobody else does" {
@@ -439,6 +461,16 @@ test "the desk sees a download while it lasts, and nobody else does" {
 
     _ = send("ann", :goodbye)
     expect count_groups() == 0
+  })
+}
+
+test "each name at the desk signs in with its own token, and not with another's" {
+  with_server(() => {
+    (one, two) = ("0123456789abcdef0123", "fedcba98765432100123")
+    start(["DESK_TOKENS=one:{one},two:{two}"])
+    for (name, token, status) in [("one", one, 200), ("two", two, 200), ("one", two, 401)] {
+      expect desk_user(name, token).get("/groups.json").status() == status
+    }
   })
 }
 

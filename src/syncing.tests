@@ -111,6 +111,14 @@ test "a run saves the listed files, and leaves others alone" {
   })
 }
 
+test "a hidden file can be fetched, though a run doesn't list it" {
+  with_server([(".draft.pdf", "hush")], () => {
+    expect host(ann).run_command("fetch .draft.pdf --from server:8090 --out copy").exit_code == 0
+    expect host(ann).read_file("copy") == "hush"
+    expect run_sync().stdout == "0 saved, 0 unchanged, 0 failed\n"
+  })
+}
+
 test "a run can't be urgent" {
   with_brochures(() => {
     expect run_sync("--urgent").exit_code == 2

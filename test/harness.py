@@ -46,6 +46,12 @@ def start_fetch(name, port, out, *options):
                             stdout=subprocess.DEVNULL)
 
 
+def call(*arguments):
+    """Runs `fetch` or `sync` to its end, with no line in the way. Returns the finished process."""
+    return subprocess.run([PROGRAM, *arguments, "--from", f"127.0.0.1:{PORT}"],
+                          capture_output=True, text=True, timeout=60)
+
+
 def start_sync(folder, port, into):
     """Its output goes to a file, so that it never waits for a reader. `finish` returns it."""
     output = tempfile.TemporaryFile(dir=".")

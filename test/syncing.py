@@ -14,6 +14,27 @@ def sync(folder, into, port=harness.PORT):
     return harness.finish(harness.start_sync(folder, port, into))
 
 
+def expect_fetch_fails(name, reason):
+    with open("old-copy", "wb") as old:
+        old.write(b"old")
+    fetch = harness.call("fetch", name, "--out", "old-copy")
+    assert fetch.returncode == 1 and reason in fetch.stderr and harness.read("old-copy") == b"old"
+
+
+def try_a_link_that_leaves_and_comes_back():
+    """It syncs all that's served, so it has to come first."""
+    harness.publish("2027/spain.pdf", b"sun")
+    os.symlink("../files/2027/spain.pdf", "files/latest.pdf")
+    run = harness.call("sync", "--into", "all")
+    assert (run.returncode, run.stdout) == (0, "saved 2027/spain.pdf\n1 saved, 0 unchanged, 0 failed\n")
+    expect_fetch_fails("latest.pdf", "the server couldn't read the file, or it has changed")
+
+
+def fetch_a_name_that_is_not_utf8():
+    harness.publish("caf\udce9.pdf", b"coffee")
+    expect_fetch_fails("caf\udce9.pdf", "there's no such file")
+
+
 def try_links_and_odd_names():
     expected = {name: os.urandom(10) for name in ["a.pdf", "caf\udce9.pdf", "x" * 255, "deep/er/b.pdf"]}
     for name, contents in expected.items():
@@ -75,6 +96,8 @@ def kill_a_run():
 
 
 with harness.server({}):
+    try_a_link_that_leaves_and_comes_back()
+    fetch_a_name_that_is_not_utf8()
     try_links_and_odd_names()
     try_the_most_files()
     kill_a_run()
