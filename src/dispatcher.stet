@@ -3,8 +3,8 @@ import random { Rng }
 import ./detective { Detective, Verdict }
 import ./download { Download, DownloadId, Downloads }
 import ./groups { GroupId, Groups, Round }
-import ./meter { Reading }
 import ./pause { Phase }
+import ./reading { Reading }
 import ./seal { Seal }
 import ./steering
 import ./urgency

@@ -1,56 +1,17 @@
 // What one download's acknowledgments say about its line: how fast it delivers, and how long its
 // queue is.
+import ./floor { Floor }
 import ./jitter { Batch }
 import ./outage { Outage, Series }
-import ./policer { Policing, Watch }
+import ./policer { Watch }
+import ./reading { Reading, first_guess, long_memory, short_memory, slight_queue, smoothed }
 import ./shedding { Losses }
-import ./wire
-
-// With nothing to go by, a line is taken to deliver eight blocks a second.
-const first_guess = 8 * wire.max_datagram_size
-
-// A queue that's shorter than this can't be told from none.
-pub const slight_queue = 4ms
-
-// The lowest delay is forgotten after one or two of these, in case the route has changed.
-const floor_period = 30s
-
-// A rate is averaged over about this long. One of a few blocks a second needs the longer memory, or
-// it would leap with every block.
-const short_memory = 250ms
-const long_memory = 1s
-
-pub data Reading {
-  delivered: Int = first_guess,  // bytes a second, smoothed
-  resent: Int = 0,               // likewise
-  queue: Duration = 0s,
-
-  // The same three, with the long memory.
-  delivered_lately: Int = first_guess,
-  resent_lately: Int = 0,
-  queue_lately: Duration = 0s,
-
-  silent_for: Duration = 0s,  // since `queue` was last measured
-  longest_queue: Duration = 0s,
-  queued_for: Duration = 0s,  // since the queue was last empty
-  round_trip: Duration = 0s,  // with no queue
-  round_trip_fell_ago: Duration = forever,
-  is_starting: Bool = true,  // until the download meets a queue or a loss
-  policing: Policing = :unlikely,
-  shed_per_million: Int = 0,  // of its blocks lately, that a router dropped to keep its queue short
-}
-
-// Whether the queue has been staying near the longest that it gets, so that any losses are likely
-// to be its overflow.
-pub fn Reading.is_brimming(self) -> Bool {
-  @queue_lately >= max(@longest_queue * 3 / 4, slight_queue)
-}
 
 pub type Meter {
   pub readonly reading: Reading = Reading {},
-  one_way: Floor = Floor {},
-  round_trip: Floor = Floor {},
-  slowest: Floor = Floor {},  // of each batch's longest delay
+  one_way: Floor = Floor(),
+  round_trip: Floor = Floor(),
+  slowest: Floor = Floor(),  // of each batch's longest delay
   batch: Batch = Batch(),
   jittery_queue: Duration? = none,  // what the last full batch showed, if it was jittery
   watch: Watch = Watch(),
@@ -232,28 +193,4 @@ pub fn Meter.skip_reading(edit self, now: Duration) {
   @shed_blocks = 0
   @watch.drop_losses()
   @shortest_queue = none
-}
-
-fn smoothed(rate: Int, blocks: Int, elapsed: Duration, memory: Duration) -> Int {
-  (rate * memory.micros() + blocks * wire.max_datagram_size * 1_000_000)
-    / (memory + elapsed).micros()
-}
-
-// The lowest delay of this period and the one before, which is taken to be that of an empty queue.
-type Floor { period: Int = 0, current: Duration? = none, previous: Duration? = none }
-
-// Records a delay, and returns how far it is above the floor.
-fn Floor.excess(edit self, delay: Duration, now: Duration) -> Duration {
-  if now / floor_period != @period {
-    self = Floor { period: now / floor_period, previous: @current }
-  }
-
-  lowest = min(@current else delay, delay)
-  @current = lowest
-  delay - min(lowest, @previous else lowest)
-}
-
-fn Floor.lowest(self) -> Duration? {
-  current = try @current
-  min(current, @previous else current)
 }

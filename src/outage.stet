@@ -1,6 +1,6 @@
 // Tells a cut from a policer that tops up its budget at intervals. Both drop every block for a
 // while, but a policer that's sent too much does so again in its next interval.
-import ./policer { Policing }
+import ./reading { Policing }
 import ./wire
 
 // It's an outage if none of the blocks of this long got through, and they were at least this many.

@@ -2,7 +2,7 @@
 // the group's queue, such as head office's, so that their delays match and its pauses help them.
 // But given an equal share, they queue or lose blocks where the others don't.
 import ./likeness
-import ./meter { Reading }
+import ./reading { Reading }
 import ./trace { Level }
 import ./wire
 

@@ -1,11 +1,11 @@
 // Tells a policed line from a noisy one. Both lose blocks without delaying them, and about as many.
 // But a policer drops more when more is sent, and drops nothing while the downloads take a break.
-import ./meter { Reading }
 import ./outage { Outage }
+import ./reading { Policing, Reading, slight_queue }
 import ./steering
 
 // A line that has lately shown this much of a queue is left to be steered by it.
-const telling_queue = meter.slight_queue * 2
+const telling_queue = slight_queue * 2
 const queue_memory = 3s
 
 // Each lost block adds this much evidence, and each delivered one takes 1 away. So it mounts only
@@ -22,8 +22,6 @@ const policer_memory = 30s
 // A download that began behind a full queue sees none, and loses runs of blocks as if it were cut.
 // It does well to slow down, so a round trip this long is taken for such a queue.
 const full_queue = 200ms
-
-pub type Policing = unlikely | possible | likely(lossless_for: Duration)
 
 pub type Watch {
   pub readonly policing: Policing = :possible,
@@ -62,7 +60,7 @@ pub fn Watch.drop_losses(edit self) { @lost = 0 }
 
 // Call it with each new reading. `delivered` counts the blocks since the one before.
 pub fn Watch.review(edit self, reading: Reading, delivered: Int, elapsed: Duration) {
-  has_queue = reading.queue_lately >= meter.slight_queue
+  has_queue = reading.queue_lately >= slight_queue
   @queued_ago = if reading.queue >= telling_queue { 0s } else { @queued_ago + elapsed }
   is_possible = not has_queue and @queued_ago >= queue_memory
   @evidence = if is_possible { max(@evidence + @lost * weight_of_a_loss - delivered, 0) } else { 0 }

@@ -2,7 +2,7 @@
 // and sending a little less shortens it, so the allowance steers the queue toward an aim.
 import random { Rng }
 import ./allowance { Rate }
-import ./meter { Reading }
+import ./reading { Reading, slight_queue }
 import ./wire
 
 const block_a_second = wire.max_datagram_size
@@ -125,7 +125,7 @@ fn rate_by_queue(members: [Reading], aim: Duration) -> Int {
 
   // With no queue, there's no telling how much room the line has, so the allowance grows faster.
   // Losses may be noise or an overflow, so they slow that growth without stopping it.
-  has_room = queue < meter.slight_queue and aim > queue + meter.slight_queue
+  has_room = queue < slight_queue and aim > queue + slight_queue
   shortfall = if not has_room { aim - queue } else if is_losing { 35ms } else { 90ms }
 
   is_starting = members.all(member => member.is_starting)

@@ -1,8 +1,8 @@
 // An urgent member squeezes the others in its group down to about a block a second. Their delays
 // and losses are then too few to go by, so it has to stand for them.
 import ./download { Download, DownloadId, Downloads }
-import ./meter { Reading }
 import ./pause { Phase }
+import ./reading { Reading }
 import ./steering
 
 // Where a member stands toward its group's urgent members. It's level if it's one, or there are
