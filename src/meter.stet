@@ -1,7 +1,7 @@
 // What one download's acknowledgments say about its line: how fast it delivers, and how long its
 // queue is.
 import ./floor { Floor }
-import ./jitter { Batch }
+import ./jitter { Filter }
 import ./outage { Outage, Series }
 import ./policer { Watch }
 import ./reading { Reading, first_guess, long_memory, short_memory, slight_queue, smoothed }
@@ -11,12 +11,9 @@ pub type Meter {
   pub readonly reading: Reading = Reading {},
   one_way: Floor = Floor(),
   round_trip: Floor = Floor(),
-  slowest: Floor = Floor(),  // of each batch's longest delay
-  batch: Batch = Batch(),
-  jittery_queue: Duration? = none,  // what the last full batch showed, if it was jittery
+  jitter: Filter = Filter(),
   watch: Watch = Watch(),
   losses: Losses = Losses(),
-  full_until: Duration = 0s,  // when the latest block that met a nearly full queue was sent
   has_started: Bool = false,
   cut_until: Duration = 0s,  // when the first block that got through the latest cut was sent
   outages: Series = Series(),
@@ -29,7 +26,6 @@ pub type Meter {
   since: Duration,
   delivered_blocks: Int = 0,
   resent_blocks: Int = 0,
-  shed_blocks: Int = 0,
   shortest_queue: Duration? = none,
 }
 
@@ -40,13 +36,14 @@ pub fn Meter.note_delivery(edit self, extra_delay: Duration, round_trip: Duratio
   // that drifts or jumps. A queue on the way out shows in both.
   queue = min(@one_way.excess(extra_delay, now), @round_trip.excess(round_trip, now))
   @shortest_queue = min(@shortest_queue else queue, queue)
-  @outages.note_delivery(now - round_trip)
-  @batch.add(now - round_trip, extra_delay)
-  @losses.note_delivery(now - round_trip, is_queued: queue >= slight_queue)
-  if queue > @reading.longest_queue * 3 / 4 { @full_until = now - round_trip }
+
+  sent = now - round_trip
+  @outages.note_delivery(sent)
+  @jitter.note_delivery(sent, extra_delay)
+  @losses.note_delivery(sent, queue, @reading.longest_queue)
 
   // Otherwise a caller could be paid twice for the time before a cut, by answering late.
-  if now - round_trip >= @cut_until { @delivered_blocks += 1 }
+  if sent >= @cut_until { @delivered_blocks += 1 }
 }
 
 // `lost_at` is when the copy that was lost was sent.
@@ -54,11 +51,7 @@ pub fn Meter.note_resend(edit self, lost_at: Duration) {
   if lost_at < @cut_until { return }
   @resent_blocks += 1
   @watch.note_loss(lost_at)
-
-  // What a full queue drops is neither shed nor noise.
-  if lost_at < @full_until { return }
   @losses.note_loss(lost_at)
-  if @losses.are_shed() { @shed_blocks += 1 }
 }
 
 pub fn Meter.note_resends(edit self, times: [Duration]) {
@@ -111,7 +104,11 @@ pub fn Meter.take_reading(edit self, now: Duration) {
   if elapsed <= 0s { return }
   has_fallen = round_trip < @reading.round_trip - slight_queue
   if has_fallen { @losses.forget_noise() }
-  queue = @queue_less_jitter(now) else @reading.queue
+  queue = if @shortest_queue is some(shortest) {
+    @jitter.queue_less_jitter(shortest, now)
+  } else {
+    @reading.queue
+  }
 
   // A short queue only holds up the start until it's gone, since it may be jitter.
   starting_queue = if @reading.is_starting { slight_queue * 3 } else { slight_queue }
@@ -129,34 +126,13 @@ pub fn Meter.take_reading(edit self, now: Duration) {
     round_trip,
     round_trip_fell_ago: if has_fallen { 0s } else { @reading.round_trip_fell_ago + elapsed },
     is_starting: not @has_started and queue < starting_queue,
-    shed_per_million: @shed_per_million(elapsed),
+    shed_per_million: @losses.shed_per_million(@reading, elapsed),
   }
 
   // The first block after an outage takes a round trip to be answered, and the rest take another.
   if now < @resumed_at + round_trip * 2 + short_memory { @keep_resumed_rate() }
   @review_policing(elapsed)
   @skip_reading(now)
-}
-
-// Returns none if nothing has been delivered since the last reading.
-fn Meter.queue_less_jitter(edit self, now: Duration) -> Duration? {
-  shortest = try @shortest_queue
-  longest = @batch.longest else return shortest
-  if @batch.is_full() {
-    queue = @slowest.excess(longest, now)
-    @jittery_queue = if @batch.is_jittery() { queue } else { none }
-    @batch = Batch()
-  }
-
-  earlier = @jittery_queue else return shortest
-  max(earlier, longest - (@slowest.lowest() else longest)).clamp(shortest - jitter.most, shortest)
-}
-
-// The share is what's smoothed, so that it fades even while the download slows.
-fn Meter.shed_per_million(self, elapsed: Duration) -> Int {
-  delivered = max(@reading.delivered_lately, first_guess)
-  added = smoothed(0, @shed_blocks, elapsed, long_memory) * 1_000_000 / delivered
-  smoothed(@reading.shed_per_million, 0, elapsed, long_memory) + added
 }
 
 fn Meter.review_policing(edit self, elapsed: Duration) {
@@ -190,7 +166,7 @@ pub fn Meter.skip_reading(edit self, now: Duration) {
   @since = now
   @delivered_blocks = 0
   @resent_blocks = 0
-  @shed_blocks = 0
   @watch.drop_losses()
+  @losses.drop_shed()
   @shortest_queue = none
 }

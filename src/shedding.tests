@@ -1,3 +1,8 @@
+// Its queue is never near full.
+fn Losses.see_a_block(edit self, sent: Duration, is_queued: Bool) {
+  @note_delivery(sent, if is_queued { 10ms } else { 0s }, longest_queue: 200ms)
+}
+
 // Two seconds of blocks, 10 ms apart, whose queue stands in the second. One in ten of those is
 // lost, and so is one in ten of the others if the line is noisy.
 fn Losses.see_a_queue_come(edit self, from: Duration, is_noisy: Bool) {
@@ -6,7 +11,7 @@ fn Losses.see_a_queue_come(edit self, from: Duration, is_noisy: Bool) {
     if block % 10 == 5 and (is_noisy or block > 110) {
       @note_loss(sent)
     } else {
-      @note_delivery(sent, is_queued: block > 100)
+      @see_a_block(sent, is_queued: block > 100)
     }
   }
 }
@@ -22,7 +27,7 @@ test "losses are taken to be shed only while they keep to a standing queue" {
 test "a slow download's noise isn't taken to be shed, though its blocks are far apart" {
   var losses = Losses()
   for block in 1..=500 {
-    losses.note_delivery(400ms * block, is_queued: block % 50 >= 25)
+    losses.see_a_block(400ms * block, is_queued: block % 50 >= 25)
     if block % 4 == 0 { losses.note_loss(400ms * block - 200ms) }
     expect not losses.are_shed()
   }
