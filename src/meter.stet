@@ -1,5 +1,6 @@
 // What one download's acknowledgments say about its line: how fast it delivers, and how long its
 // queue is.
+import ./fast_start { FastStart }
 import ./floor { Floor }
 import ./jitter { Filter }
 import ./outage { Outage, Series }
@@ -14,7 +15,7 @@ pub type Meter {
   jitter: Filter = Filter(),
   watch: Watch = Watch(),
   losses: Losses = Losses(),
-  has_started: Bool = false,
+  fast_start: FastStart = :under_way,
   cut_until: Duration = 0s,  // when the first block that got through the latest cut was sent
   outages: Series = Series(),
 
@@ -78,11 +79,11 @@ fn Meter.note_cut(edit self, cut: Outage, round_trip: Duration, rate: Int) {
   @watch.note_cut(cut, round_trip)
 
   // A crowded download loses runs of blocks anyway, and has little speed to win back.
-  had_hardly_begun = not @has_started and @reading.silent_for > 0s
+  had_hardly_begun = @fast_start is not :over and @reading.silent_for > 0s
   if rate < first_guess and not had_hardly_begun { return }
 
   // A caller that feigned cuts would otherwise never stop starting.
-  if @cut_until > 0s { @has_started = true }
+  if @cut_until > 0s { @fast_start = :over }
   @cut_until = cut.until
   (@resumed_at, @resumed_rate) = (cut.until, max(rate, first_guess))
   @keep_resumed_rate()
@@ -110,9 +111,7 @@ pub fn Meter.take_reading(edit self, now: Duration) {
     @reading.queue
   }
 
-  // A short queue only holds up the start until it's gone, since it may be jitter.
-  starting_queue = if @reading.is_starting { slight_queue * 3 } else { slight_queue }
-  if queue >= jitter.most or @resent_blocks > 0 { @has_started = true }
+  @fast_start = @fast_start.next(queue, @has_new_losses())
   @reading = Reading {
     delivered: smoothed(@reading.delivered, @delivered_blocks, elapsed, short_memory),
     resent: smoothed(@reading.resent, @resent_blocks, elapsed, short_memory),
@@ -125,7 +124,7 @@ pub fn Meter.take_reading(edit self, now: Duration) {
     queued_for: if queue < slight_queue { 0s } else { @reading.queued_for + elapsed },
     round_trip,
     round_trip_fell_ago: if has_fallen { 0s } else { @reading.round_trip_fell_ago + elapsed },
-    is_starting: not @has_started and queue < starting_queue,
+    is_starting: @fast_start is :under_way,
     shed_per_million: @losses.shed_per_million(@reading, elapsed),
   }
 
@@ -151,7 +150,7 @@ fn Meter.review_policing(edit self, elapsed: Duration) {
 // `rate`.
 pub fn Meter.start_afresh(edit self, rate: Int) {
   start = max(@reading.delivered, min(rate, first_guess))
-  @has_started = false
+  @fast_start = :under_way
   @reading = Reading {
     ..@reading,
     delivered: start,

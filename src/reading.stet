@@ -30,7 +30,7 @@ pub data Reading {
   queued_for: Duration = 0s,  // since the queue was last empty
   round_trip: Duration = 0s,  // with no queue
   round_trip_fell_ago: Duration = forever,
-  is_starting: Bool = true,  // until the download meets a queue or a loss
+  is_starting: Bool = true,  // whether its fast start is under way
   policing: Policing = :unlikely,
   shed_per_million: Int = 0,  // of its blocks lately, that a router dropped to keep its queue short
 }
