@@ -3,7 +3,7 @@ import ./allowance { Allowance, Rate }
 import ./caller_clock { CallerClock }
 import ./ledger { Ledger }
 import ./meter { Meter }
-import ./outage { Outage }
+import ./outage
 import ./seal { Seal }
 import ./steering
 import ./trace { Trace }
@@ -173,7 +173,7 @@ pub fn Download.acknowledge(edit self, ack: Ack, now: Duration) {
   round_trip = Int(wire.stamp(now) -% ack.sent) * 1us
   if round_trip > silence_limit or not @ledger.acknowledge(ack.block) { return }
   sent = now - round_trip
-  if @outage_until(sent) is some(ended) {
+  if outage.find(@newest_delivered, sent, @ledger, @timed_out) is some(ended) {
     blocks = @trace.blocks_in_second_before(@newest_delivered)
     @meter.note_outage(ended, round_trip, blocks * wire.max_datagram_size)
   }
@@ -186,14 +186,6 @@ pub fn Download.acknowledge(edit self, ack: Ack, now: Duration) {
   extra_delay = @clock.extra_delay(ack.sent, ack.received)
   @meter.note_delivery(Int(extra_delay) * 1us, round_trip, now)
   @trace.record(sent, extra_delay)
-}
-
-// The outage that a block has ended by getting through, if any. `sent` is when it was sent.
-fn Download.outage_until(self, sent: Duration) -> Outage? {
-  if sent - @newest_delivered < outage.shortest { return none }
-  lost = @ledger.unanswered_between(@newest_delivered, sent) + @timed_out
-  if lost.size < outage.fewest_blocks { return none }
-  Outage { from: @newest_delivered, last_lost: try lost.max(), until: sent }
 }
 
 pub fn Download.goes_first(self) -> Bool { @is_urgent or @standing is :catching_up }

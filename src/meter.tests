@@ -45,7 +45,7 @@ test "a download that began behind a queue notices when it goes" {
 test "a short queue holds up a download's start, and a long one ends it" {
   var meter = Meter(0s)
   is_starting = [0ms, 25ms, 0ms, 40ms, 0ms].map(queue => {
-    _ = meter.queue_after(queue, 30ms + queue, meter.since + 1s)
+    _ = meter.queue_after(queue, 30ms + queue, meter.period.since + 1s)
     meter.reading.is_starting
   })
 
@@ -57,10 +57,10 @@ test "a short queue holds up a download's start, and a long one ends it" {
 fn Meter.queue_after_batch(edit self, delay: Duration, late: Duration, nth: Int) -> Duration {
   for block in 0..40 {
     one_way = delay + max(late - 2ms * (block % nth), 0s)
-    @note_delivery(one_way, 30ms + one_way, @since + 2ms * block + 30ms + one_way)
+    @note_delivery(one_way, 30ms + one_way, @period.since + 2ms * block + 30ms + one_way)
   }
 
-  @take_reading(@since + 500ms)
+  @take_reading(@period.since + 500ms)
   @reading.queue
 }
 

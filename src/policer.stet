@@ -1,6 +1,5 @@
 // Tells a policed line from a noisy one. Both lose blocks without delaying them, and about as many.
 // But a policer drops more when more is sent, and drops nothing while the downloads take a break.
-import ./outage { Outage }
 import ./reading { Policing, Reading, slight_queue }
 import ./steering
 
@@ -19,35 +18,23 @@ const start_of_break = 200ms
 // A policer that has dropped nothing for this long, while the rate grew, has gone.
 const policer_memory = 30s
 
-// A download that began behind a full queue sees none, and loses runs of blocks as if it were cut.
-// It does well to slow down, so a round trip this long is taken for such a queue.
-const full_queue = 200ms
-
 pub type Watch {
   pub readonly policing: Policing = :possible,
   evidence: Int = 0,
   queued_ago: Duration = forever,
   lost: Int = 0,  // since the last reading
-  cut_until: Duration = 0s,
 }
 
 pub fn Watch.new() -> Watch { Watch {} }
 
-// However slow a download is, a cut is no sign of a policer. Nor are the first blocks of a caller
-// whose offer was lost, which look the same. `round_trip` is that of the first block to get
-// through.
-pub fn Watch.note_cut(edit self, cut: Outage, round_trip: Duration) {
-  if round_trip < full_queue { @cut_until = cut.until }
-
-  // A short one may be the first sign that a growing rate has passed a policer's budget, so the
-  // growth starts over.
-  if cut.length() < outage.longest_overrun and @policing is :likely(lossless_for) {
+// A policed download that was speeding up does so gently again.
+pub fn Watch.restart_growth(edit self) {
+  if @policing is :likely(lossless_for) {
     @policing = :likely(min(lossless_for, steering.policed_wait))
   }
 }
 
 pub fn Watch.note_loss(edit self, sent: Duration) {
-  if sent < @cut_until { return }
   @lost += 1
 
   // A block that's lost even in a break shows that there's noise, so the line is tried afresh.

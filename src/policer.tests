@@ -1,3 +1,6 @@
+import ./fast_start { FastStart }
+import ./outage { Outage, Outages }
+
 // Ten readings, with 100 blocks sent in all. The first is taken at `from`.
 fn Watch.see_a_second(edit self, from: Duration, lost: Int, queue: Duration = 0s) {
   for step in 0..10 {
@@ -33,6 +36,8 @@ test "a line stops being taken for policed if it queues, or loses a block in a b
 test "a short outage stops a policed download's growth, but a long cut doesn't" {
   (length, lossless_for) = each((50ms, 5s), (1s, 9s))
   var watch = Watch { policing: :likely(9s) }
-  watch.note_cut(Outage { from: 20s, last_lost: 20s + length, until: 20_005ms + length }, 30ms)
+  var outages = Outages(), reading = Reading {}, fast_start = FastStart.over
+  cut = Outage { from: 20s, last_lost: 20s + length, until: 20_005ms + length }
+  outages.add(cut, 30ms, 100_000, edit reading, edit watch, edit fast_start)
   expect watch.policing == :likely(lossless_for)
 }
