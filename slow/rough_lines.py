@@ -2,15 +2,12 @@
 """Real callers on lines with cuts, jitter, CoDel, noise, a full head office or a policer that's topped up at
 intervals, against the clock. Run it as slow/flooding.py is run."""
 import collections
-import contextlib
 import os
-import shutil
 import sys
-import time
 
 sys.dont_write_bytecode = True
 sys.path.insert(0, os.path.join(os.path.dirname(__file__), "..", "test"))
-import harness
+from scene import new_scene, shop_groups
 from shop_line import Budget, CoDel, HeadOffice, Line
 
 BLOCK = 1232  # the size of its datagram
@@ -19,57 +16,29 @@ FILES = {"10": os.urandom(10_000_000), "one/15": os.urandom(15_000_000), "30": o
          **{f"small/{n}.pdf": os.urandom(250_000) for n in range(20)}}
 
 
-class Scene:
-    """Its times count from when it was made."""
-
-    def __init__(self):
-        self.started, self.callers, self.copies, self.ended = time.monotonic(), [], [], {}
-
-    def now(self):
-        return time.monotonic() - self.started
-
-    def fetch(self, name, line, *options):
-        out = f"copies/{len(self.callers)}"
-        self.callers.append(harness.start_fetch(name, line.port, out, *options))
-        self.copies.append({out: name})
-
-    def sync(self, folder, line):
-        into = f"copies/{len(self.callers)}"
-        self.callers.append(harness.start_sync(folder, line.port, into))
-        self.copies.append({into + name[len(folder):]: name for name in FILES if name.startswith(f"{folder}/")})
-
-    def run_until(self, second):
-        """Returns early if every caller has ended. Each that ends must have the right bytes."""
-        while self.now() < second and len(self.ended) < len(self.callers):
-            time.sleep(0.01)
-            for at, caller in enumerate(self.callers):
-                if at not in self.ended and caller.poll() is not None:
-                    self.ended[at] = self.now()
-                    assert caller.returncode == 0
-                    assert all(harness.read(out) == FILES[name] for out, name in self.copies[at].items())
-
-    def expect_ends_by(self, second):
-        self.run_until(second)
-        print("they ended at", *(f"{self.ended.get(at, float('inf')):.1f}" for at in range(len(self.callers))))
-        assert len(self.ended) == len(self.callers)
-
-    def measure(self, lines, start, end):
-        """Returns the percentage of each line that's used, and of what it's sent that it drops."""
-        self.run_until(start)
-        before = [(line.arrived, line.dropped, line.sent) for line in lines]
-        self.run_until(end)
-        outcomes = [((line.arrived - arrived) * 0.8 / (end - start) / line.kilobits,
-                     (line.dropped - dropped) * 100 / (line.sent - sent))
-                    for line, (arrived, dropped, sent) in zip(lines, before)]
-        print(*(f"{used:.0f}% used and {dropped:.1f}% dropped" for used, dropped in outcomes), sep=", ")
-        return outcomes
+def expect_ends_by(scene, second):
+    scene.run_until(second)
+    print("they ended at", *(f"{caller.ended or float('inf'):.1f}" for caller in scene.callers))
+    assert all(caller.ended for caller in scene.callers)
 
 
-def shop_groups(lines):
-    """For each group, the address of each member and the position of its line."""
-    line_of = {address: at for at, line in enumerate(lines) for address in list(line.carried)}
-    return [{member["who"]["address"]: line_of.get(member["who"]["address"]) for member in group["members"]}
-            for group in harness.groups()]
+def measure(scene, lines, start, end):
+    """Returns the percentage of each line that's used, and of what it's sent that it drops."""
+    scene.run_until(start)
+    before = [(line.arrived, line.dropped, line.sent) for line in lines]
+    scene.run_until(end)
+    outcomes = [((line.arrived - arrived) * 0.8 / (end - start) / line.kilobits,
+                 (line.dropped - dropped) * 100 / (line.sent - sent))
+                for line, (arrived, dropped, sent) in zip(lines, before)]
+    print(*(f"{used:.0f}% used and {dropped:.1f}% dropped" for used, dropped in outcomes), sep=", ")
+    return outcomes
+
+
+def cut_for_a_second(scene, lines, starts):
+    for start in starts:
+        scene.run_until(start)
+        for line in lines:
+            line.cut(1)
 
 
 def one_cut(scene):
@@ -78,12 +47,9 @@ def one_cut(scene):
     for line in lines:
         scene.fetch("10", line)
     scene.run_until(8)
-    for line in lines:
-        line.loss = 1
     for length, line in zip(lengths, lines):
-        scene.run_until(8 + length)
-        line.loss = 0
-    scene.expect_ends_by(35)
+        line.cut(length)
+    expect_ends_by(scene, 35)
 
 
 def many_cuts(scene):
@@ -92,24 +58,16 @@ def many_cuts(scene):
         scene.fetch("one/15", line)
     for line in lines[3:]:
         scene.sync("one", line)
-    for start in range(8, 90, 16):
-        for second, loss in [(start, 1), (start + 1, 0)]:
-            scene.run_until(second)
-            for line in lines:
-                line.loss = loss
-    scene.expect_ends_by(90)
+    cut_for_a_second(scene, lines, range(8, 90, 16))
+    expect_ends_by(scene, 90)
 
 
 def frequent_cuts(scene):
     lines = [Line(4_000) for _ in range(3)]
     for line in lines:
         scene.fetch("one/15", line)
-    for start in range(8, 55, 8):
-        for second, loss in [(start, 1), (start + 1, 0)]:
-            scene.run_until(second)
-            for line in lines:
-                line.loss = loss
-    scene.expect_ends_by(55)
+    cut_for_a_second(scene, lines, range(8, 55, 8))
+    expect_ends_by(scene, 55)
 
 
 def policed_every(interval, kilobits=2_000):
@@ -126,7 +84,7 @@ def start_policed(scene, shops):
 
 
 def expect_served_well(scene, lines, start, end):
-    assert all(used >= 80 and dropped < 3 for used, dropped in scene.measure(lines, start, end))
+    assert all(used >= 80 and dropped < 3 for used, dropped in measure(scene, lines, start, end))
 
 
 def short_intervals(scene):
@@ -148,15 +106,12 @@ def policed_runs(scene):
     for line in lines * 3:
         scene.sync("small", line)
     expect_served_well(scene, lines, 20, 50)
-    scene.expect_ends_by(80)
+    expect_ends_by(scene, 80)
 
 
 def policed_cut(scene):
     lines = start_policed(scene, [(0.125, 2_000, 1), (0.125, 2_000, 3)])
-    for second, loss in [(30, 1), (31, 0)]:
-        scene.run_until(second)
-        for line in lines:
-            line.loss = loss
+    cut_for_a_second(scene, lines, [30])
     expect_served_well(scene, lines, 50, 90)
 
 
@@ -164,14 +119,14 @@ def jitter(scene):
     lines = [Line(4_000, jitter=most) for most in [0.03, 0.04] * 3]
     for line in lines:
         scene.fetch("10", line)
-    scene.expect_ends_by(30)
+    expect_ends_by(scene, 30)
     assert all(line.dropped <= line.sent / 100 for line in lines)
 
 
 def fast_jitter(scene):
     line = Line(20_000, jitter=0.03)
     scene.fetch("long", line)
-    [(used, dropped)] = scene.measure([line], 20, 70)
+    [(used, dropped)] = measure(scene, [line], 20, 70)
     assert used >= 80 and dropped <= 1
 
 
@@ -231,21 +186,7 @@ def codel(scene):
 def noise(scene):
     for _ in range(6):
         scene.fetch("10", Line(4_000, loss=0.05))
-    scene.expect_ends_by(35)
-
-
-@contextlib.contextmanager
-def new_scene():
-    os.makedirs("copies")
-    with harness.server(FILES):
-        scene = Scene()
-        try:
-            yield scene
-        finally:
-            for caller in scene.callers:
-                caller.kill()
-                caller.wait()
-            shutil.rmtree("copies")
+    expect_ends_by(scene, 35)
 
 
 CASES = {case.__name__: case
@@ -253,5 +194,5 @@ CASES = {case.__name__: case
                       policed_runs, policed_cut, jitter, fast_jitter, jittery_shops, head_office, codel, noise]}
 for chosen in sys.argv[1:] or ["one_cut", "one_cut", *CASES]:
     print(f"{chosen}: ", end="", flush=True)
-    with new_scene() as its_scene:
+    with new_scene(FILES) as its_scene:
         CASES[chosen](its_scene)

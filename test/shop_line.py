@@ -80,13 +80,17 @@ class Line(threading.Thread):
         super().__init__(daemon=True)
         self.kilobits, self.distance, self.buffer, self.loss = kilobits, distance, buffer, loss
         self.is_policed, self.jitter, self.codel, self.head_office = is_policed, jitter, codel, head_office
-        self.budget = budget
+        self.budget, self.cut_until = budget, 0.0
         self.last_left = collections.defaultdict(float)
         self.sent = self.dropped = self.arrived = 0
         self.carried = collections.Counter()
         self.front = udp_socket()
         self.port = self.front.getsockname()[1]
         self.start()
+
+    def cut(self, seconds):
+        """Drops everything, both ways, for this long from now."""
+        self.cut_until = time.monotonic() + seconds
 
     def drops(self, datagram, now, free_at):
         if self.budget:
@@ -104,7 +108,7 @@ class Line(threading.Thread):
             for ready in select.select([self.front, *caller_of], [], [], timeout)[0]:
                 (datagram, sender), now = ready.recvfrom(2048), time.monotonic()
                 self.sent += len(datagram) * (ready is not self.front)
-                if random.random() < self.loss:
+                if now < self.cut_until or random.random() < self.loss:
                     continue
                 if ready is self.front:
                     if sender not in back_of:
