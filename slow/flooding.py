@@ -2,21 +2,15 @@
 """Real callers fetch through emulated lines, which mustn't be flooded or left idle. Each case takes a
 minute. Run it in an empty folder, with PROGRAM and PORT set, and name cases to run only those."""
 import collections
-import heapq
-import itertools
 import os
 import random
-import selectors
-import socket
 import sys
-import threading
-import time
 
 sys.dont_write_bytecode = True
 sys.path.insert(0, os.path.join(os.path.dirname(__file__), "..", "test"))
-import harness
+from scene import new_scene, shop_groups
+from shop_line import HeadOffice, Line
 
-DISTANCE, JITTER = 0.012, 0.001
 FROM, UNTIL = 15, 60
 
 # `least_used` and `most_dropped` are percentages. `loss` is the chance of losing a datagram, each way.
@@ -38,125 +32,59 @@ CASES = {
 }
 
 
-class Line:
-    def __init__(self, kilobits, buffer=0.2, is_policed=False, loss=0):
-        self.kilobits, self.buffer, self.is_policed, self.loss = kilobits, buffer, is_policed, loss
-        self.free_at = 0.0
-        self.reached = self.dropped = 0
-
-    def cross(self, datagram, now, is_counted):
-        """Returns when the datagram has crossed, or None if it's dropped."""
-        if random.random() < self.loss:
-            return None
-        self.reached += is_counted
-        if self.free_at - now > self.buffer:
-            self.dropped += is_counted
-            return None
-        self.free_at = max(self.free_at, now) + len(datagram) * 8 / (self.kilobits * 1000)
-        return now if self.is_policed else self.free_at
-
-    def percent_used(self, blocks):
-        return blocks * 1232 * 8 / (self.kilobits * 10 * (UNTIL - FROM))
+def percent_used(line, blocks):
+    return blocks * 1232 * 8 / (line.kilobits * 10 * (UNTIL - FROM))
 
 
-def udp_socket():
-    result = socket.socket(socket.AF_INET, socket.SOCK_DGRAM)
-    result.bind(("127.0.0.1", 0))
-    return result
+def totals(line):
+    """The bytes that it has dropped and carried so far, and how many different blocks each caller has had."""
+    blocks = collections.Counter({address: len(numbers) for address, numbers in dict(line.blocks).items()})
+    return line.dropped, sum(dict(line.carried).values()), blocks
 
 
-class Route:
-    """One download's way through the relay."""
-
-    def __init__(self, shop):
-        self.shop, self.front, self.back = shop, udp_socket(), udp_socket()
-        self.caller, self.last_arrival, self.seen, self.new_blocks = None, 0.0, set(), 0
+def outcome(before, after):
+    """Between two totals, the percentage that a line dropped, and each caller's new blocks."""
+    dropped, carried = after[0] - before[0], after[1] - before[1]
+    return 100 * dropped / (dropped + carried), [count - before[2][address] for address, count in after[2].items()]
 
 
-class Relay(threading.Thread):
-    def __init__(self, case):
-        super().__init__(daemon=True)
-        self.head_office = Line(case.head_office)
-        self.lines = [Line(shop.kilobits, shop.buffer, shop.is_policed, shop.loss) for shop in case.shops]
-        self.routes = [Route(at) for at, shop in enumerate(case.shops) for _ in range(shop.downloads)]
-        self.started = time.monotonic()
-        self.waiting, self.order = [], itertools.count()
+def watch(scene, shops, lines):
+    """Starts the downloads within a second. Returns each line's outcome, and the shops of each group's
+    members over time."""
+    for start, at in sorted((random.random(), at) for at, shop in enumerate(shops) for _ in range(shop.downloads)):
+        scene.run_until(start)
+        scene.fetch("brochure", lines[at])
+    scene.run_until(FROM)
 
-    def run(self):
-        selector = selectors.SelectSelector()
-        for route in self.routes:
-            for side in (route.front, route.back):
-                selector.register(side, selectors.EVENT_READ, route)
-        while time.monotonic() < self.started + UNTIL:
-            while self.waiting and self.waiting[0][0] <= time.monotonic():
-                _, _, side, datagram, to = heapq.heappop(self.waiting)
-                side.sendto(datagram, to)
-            for key, _ in selector.select(self.waiting[0][0] - time.monotonic() if self.waiting else 0.1):
-                route, (datagram, sender) = key.data, key.fileobj.recvfrom(2048)
-                if key.fileobj is route.back:
-                    self.carry(route, datagram)
-                elif random.random() >= self.lines[route.shop].loss:
-                    route.caller = sender
-                    self.send_at(time.monotonic() + DISTANCE, route.back, datagram, ("127.0.0.1", harness.PORT))
-
-    def send_at(self, when, side, datagram, to):
-        heapq.heappush(self.waiting, (when, next(self.order), side, datagram, to))
-
-    def carry(self, route, datagram):
-        when, is_block = time.monotonic(), datagram[:1] == b"b"
-        is_counted = is_block and when >= self.started + FROM
-        for line in (self.head_office, self.lines[route.shop]):
-            when = line.cross(datagram, when, is_counted)
-            if when is None:
-                return
-        if is_block and datagram[9:17] not in route.seen:
-            route.seen.add(datagram[9:17])
-            route.new_blocks += is_counted
-        route.last_arrival = max(route.last_arrival, when + DISTANCE + random.uniform(0, JITTER))
-        self.send_at(route.last_arrival, route.front, datagram, route.caller)
-
-
-def watch(relay):
-    """Starts the downloads within a second. Returns the shops of each group's members, over time."""
-    shop_at = {route.back.getsockname()[1]: route.shop for route in relay.routes}
-    fetches, groupings = [], []
-    try:
-        for start, n in sorted((random.random(), n) for n in range(len(relay.routes))):
-            time.sleep(max(relay.started + start - time.monotonic(), 0))
-            fetches.append(harness.start_fetch("brochure", relay.routes[n].front.getsockname()[1], f"copy-{n}"))
-        time.sleep(relay.started + FROM - time.monotonic())
-        while relay.is_alive():
-            groupings.append([[shop_at[int(member["who"]["address"].split(":")[-1])] for member in group["members"]]
-                              for group in harness.groups()])
-            time.sleep(0.5)
-        assert all(fetch.poll() is None for fetch in fetches)
-    finally:
-        for fetch in fetches:
-            fetch.terminate()
-            fetch.wait()
-    return groupings
+    before, groupings = [totals(line) for line in lines], []
+    while scene.now() < UNTIL:
+        groupings.append([list(group.values()) for group in shop_groups(lines)])
+        scene.run_until(min(scene.now() + 0.5, UNTIL))
+        assert not any(fetch.ended for fetch in scene.callers)
+    return [outcome(first, totals(line)) for first, line in zip(before, lines)], groupings
 
 
 def run(name, case):
-    with harness.server({"brochure": bytes(50_000_000)}):
-        relay = Relay(case)
-        relay.start()
-        groupings = watch(relay)
+    head_office = HeadOffice(case.head_office)
+    lines = [Line(shop.kilobits, buffer=shop.buffer, loss=shop.loss, is_policed=shop.is_policed, jitter=0.001,
+                  head_office=head_office) for shop in case.shops]
+    with new_scene({"brochure": bytes(50_000_000)}) as scene:
+        outcomes, groupings = watch(scene, case.shops, lines)
 
     is_head_office_full = case.head_office < sum(shop.kilobits for shop in case.shops)
-    for at, (shop, line) in enumerate(zip(case.shops, relay.lines)):
-        blocks = [route.new_blocks for route in relay.routes if route.shop == at]
-        used, dropped = line.percent_used(sum(blocks)), 100 * line.dropped / line.reached
+    for at, (shop, line, (dropped, blocks)) in enumerate(zip(case.shops, lines, outcomes)):
+        used = percent_used(line, sum(blocks))
         mixed = sum(any(at in group and len(set(group)) > 1 for group in groups) for groups in groupings)
         mixed_for = mixed / len(groupings) * (UNTIL - FROM)
         print(f"{name}, shop {at}: {used:.0f}% used, {dropped:.1f}% dropped, {min(blocks)} to {max(blocks)} "
               f"blocks each, with other shops for {mixed_for:.1f} s", flush=True)
-        assert used >= shop.least_used and dropped < shop.most_dropped and min(blocks) >= 45
+        assert used >= shop.least_used and dropped < shop.most_dropped
+        assert len(blocks) == shop.downloads and min(blocks) >= 45
         if is_head_office_full and shop.least_used:
             assert min(blocks) * 2 >= max(blocks) and mixed_for <= 5
 
     if is_head_office_full:
-        assert relay.head_office.percent_used(sum(route.new_blocks for route in relay.routes)) >= 90
+        assert percent_used(head_office, sum(sum(blocks) for _, blocks in outcomes)) >= 90
         fast = sum(shop.downloads for shop in case.shops if not shop.least_used)
         assert sum(len(groups[0]) >= fast for groups in groupings) * 2 > len(groupings)
     assert case.groups in (None, len(groupings[-1]))

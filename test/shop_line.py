@@ -72,8 +72,9 @@ class Budget:
 
 
 class Line(threading.Thread):
-    """Callers use `port`. `sent`, `dropped` and `arrived` count the server's bytes, and `carried` has
-    those for each caller, by the address that the server sees. Jitter keeps each caller's in order."""
+    """Callers use `port`. `sent`, `dropped` and `arrived` count the server's bytes. `carried` has those for
+    each caller, and `blocks` the numbers of its blocks, by the address that the server sees. Jitter keeps
+    each caller's datagrams in order."""
 
     def __init__(self, kilobits, distance=0.012, buffer=0.2, loss=0, is_policed=False,
                  jitter=0, codel=None, head_office=None, budget=None):
@@ -83,7 +84,7 @@ class Line(threading.Thread):
         self.budget, self.cut_until = budget, 0.0
         self.last_left = collections.defaultdict(float)
         self.sent = self.dropped = self.arrived = 0
-        self.carried = collections.Counter()
+        self.carried, self.blocks = collections.Counter(), collections.defaultdict(set)
         self.front = udp_socket()
         self.port = self.front.getsockname()[1]
         self.start()
@@ -96,6 +97,11 @@ class Line(threading.Thread):
         if self.budget:
             return not self.budget.spend(datagram, self.kilobits, now)
         return free_at - now > self.buffer or (self.codel and self.codel.drops(free_at - now, max(free_at, now)))
+
+    def note_carried(self, address, datagram):
+        self.carried[address] += len(datagram)
+        if datagram[:1] == b"b":
+            self.blocks[address].add(datagram[9:17])
 
     def run(self):
         back_of, caller_of, waiting, order, free_at = {}, {}, [], itertools.count(), 0.0
@@ -122,7 +128,7 @@ class Line(threading.Thread):
                     continue
                 else:
                     free_at = max(free_at, now) + len(datagram) * 8 / (self.kilobits * 1000)
-                    self.carried["%s:%d" % ready.getsockname()] += len(datagram)
+                    self.note_carried("%s:%d" % ready.getsockname(), datagram)
                     leaves, side, to = now if self.is_policed or self.budget else free_at, self.front, caller_of[ready]
                     leaves = self.last_left[to] = max(leaves + random.uniform(0, self.jitter), self.last_left[to])
                 heapq.heappush(waiting, (leaves + self.distance, next(order), side, datagram, to))
