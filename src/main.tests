@@ -1,46 +1,27 @@
 // These tests run the real main on a simulated network and clock.
-import file_details
 import sha256
-import system { FileTime }
 import tasks
 import unix
 import server/scenarios {
-  CommandResult, TestClient, anonymous, checkpoint, heal_network, host, kill, main_host, partition,
-  start, wait, send_sigterm, udp_connect_to, write_bytes, write_file,
+  CommandResult, anonymous, checkpoint, heal_network, host, kill, main_host, partition, start, wait,
+  send_sigterm, udp_connect_to, write_bytes, write_file,
 }
+import ./scenes { brochure, desk_user, publish, with_server, write_in_place }
 import ./wire { FromCaller, FromServer, Ticket, Token }
 
 with scenarios
 
 const ticket = Ticket(77)
-const desk_token = "0123456789abcdef0123"
 
 // This is two full blocks and a short one.
 const spain: Text = "{"a".repeat(1200)}{"b".repeat(1200)}end"
 
-fn with_server(scene: fn()) {
-  scenarios.run(
-    main,
-    settings: [
-      "DESK_TOKENS=desk:{desk_token}",
-      "serve",
-      "--listen=0.0.0.0:8090",
-      "--root=files",
-      "--desk=127.0.0.1:8090",
-    ],
-    files: [("files/spain.pdf", spain), ("files/asia/empty.pdf", ""), ("secret", "x")],
-    () => {
-      wait(6s)  // Those files are then old enough to be offered.
-      scene()
-    },
-  )
-}
-
-// Writes a file on the server's disk, and dates it this long ago.
-fn write_dated(path: Path, contents: Str, age: Duration = 1h) {
-  write_file("{path}", contents)
-  time = FileTime.of(Clock.now() - age)
-  main_host().run_function(() => file_details.set_times(path, time, time))
+// The server also has an empty file, and a secret outside its folder.
+fn with_spain(scene: fn()) {
+  with_server([("spain.pdf", spain), ("asia/empty.pdf", "")], () => {
+    write_file("secret", "x")
+    scene()
+  })
 }
 
 // Sends the bytes, unless there are none, and returns the next message that arrives in time.
@@ -63,7 +44,7 @@ fn token_of(caller: Str) -> Token {
 }
 
 test "a request that may be forged gets one reply, which is no larger" {
-  with_server(() => {
+  with_spain(() => {
     token = token_of("ann")
     expect FromServer.challenge(token).encode(ticket).size
       <= FromCaller.request(token, "").encode(ticket).size
@@ -74,7 +55,7 @@ test "a request that may be forged gets one reply, which is no larger" {
 }
 
 test "a request for a list that may be forged gets one reply, which is no larger" {
-  with_server(() => {
+  with_spain(() => {
     token = token_of("ann")
     for message in [FromCaller.sync(token, ""), :asks(0, 0, []), :asks(0, 0, [list_ask(:offer)])] {
       reply = send("forger", message) else panic("no reply")
@@ -91,7 +72,7 @@ fn list_ask(wish: wire.Wish) -> wire.Ask {
 }
 
 test "a list comes in blocks, which are sent until they're acknowledged or the caller has gone" {
-  with_server(() => {
+  with_spain(() => {
     expect send("ann", :sync(token_of("ann"), "")) == :heard(0)
     expect send("stranger", :asks(0, 0, [list_ask(:offer)])) == :no_such_run
     asks = FromCaller.asks(0, 0, [list_ask(:whole)]).encode(ticket)
@@ -108,7 +89,7 @@ test "a list comes in blocks, which are sent until they're acknowledged or the c
 }
 
 test "a token starts no download once it has expired, or the server has restarted" {
-  with_server(() => {
+  with_spain(() => {
     token = token_of("ann")
     if each(true, false) {
       wait(2m)
@@ -125,7 +106,7 @@ test "a token starts no download once it has expired, or the server has restarte
 fn request(caller: Str, name: Str) -> FromServer? { send(caller, :request(token_of(caller), name)) }
 
 test "a file is offered with its size and digest" {
-  with_server(() => {
+  with_spain(() => {
     expect request("ann", "spain.pdf")
       == :offer(wire.Offer { size: 2403, digest: sha256.sha256(spain) })
     expect request("bo", "asia/empty.pdf")
@@ -140,8 +121,8 @@ fn next_block(caller: Str) -> (Size, Text, FromCaller) {
 }
 
 test "a block is sent until its own caller acknowledges it" {
-  with_server(() => {
-    write_dated("files/note", "hello")
+  with_spain(() => {
+    publish("note", "hello")
     expect request("ann", "note") is some(:offer(_))
     (number, text, ack) = next_block("ann")
     expect number == 0 and text == "hello"
@@ -154,8 +135,8 @@ test "a block is sent until its own caller acknowledges it" {
 }
 
 test "blocks that a caller acknowledges without getting them are still owed" {
-  with_server(() => {
-    write_dated("files/long", brochure(10))
+  with_spain(() => {
+    publish("long", brochure(10))
     expect request("ann", "long") is some(:offer(_))
     :ack(first) = next_block("ann").2 else panic("not an acknowledgment")
 
@@ -173,8 +154,8 @@ test "blocks that a caller acknowledges without getting them are still owed" {
 }
 
 test "a receipt is no use in another download of the same file" {
-  with_server(() => {
-    write_dated("files/note", "hello")
+  with_spain(() => {
+    publish("note", "hello")
     for caller in ["ann", "bo"] { expect request(caller, "note") is some(:offer(_)) }
     _ = next_block("bo")
     expect send("bo", next_block("ann").2) is none
@@ -183,8 +164,8 @@ test "a receipt is no use in another download of the same file" {
 }
 
 test "a repeated request doesn't start a second download, and a goodbye ends the first" {
-  with_server(() => {
-    write_dated("files/note", "hello")
+  with_spain(() => {
+    publish("note", "hello")
     again: FromCaller = :request(token_of("ann"), "note")
     offer = send("ann", again)
     _ = next_block("ann")
@@ -194,8 +175,8 @@ test "a repeated request doesn't start a second download, and a goodbye ends the
 }
 
 test "a caller that has gone is given up" {
-  with_server(() => {
-    write_dated("files/note", "hello")
+  with_spain(() => {
+    publish("note", "hello")
     expect request("ann", "note") is some(:offer(_))
     var blocks = 0
     while listen("ann", 5s) is some(:block(_, _, _, _)) { blocks += 1 }
@@ -204,8 +185,8 @@ test "a caller that has gone is given up" {
 }
 
 test "a caller that has slept for 25 seconds is sent what it missed, before it would give up" {
-  with_server(() => {
-    write_dated("files/long", brochure(15))
+  with_spain(() => {
+    publish("long", brochure(15))
     expect request("ann", "long") is some(:offer(_))
     acks = List.filled_by(15, _ => next_block("ann").2)
 
@@ -218,7 +199,7 @@ test "a caller that has slept for 25 seconds is sent what it missed, before it w
 }
 
 test "only files inside the folder are offered" {
-  with_server(() => {
+  with_spain(() => {
     for name in [
       "../secret", "/secret", "asia/../../secret", "asia", "", ".", "spain.pdf/x", "a\0",
     ] {
@@ -228,7 +209,7 @@ test "only files inside the folder are offered" {
 }
 
 test "a datagram that isn't a request gets no reply" {
-  with_server(() => {
+  with_spain(() => {
     expect exchange("ann", "hello") is none
     expect exchange("ann", FromServer.refusal(:busy).encode(ticket)) is none
     expect send("ann", :ack(wire.Ack { block: 0, sent: 0, receipt: 0, received: 0 })) is none
@@ -237,7 +218,7 @@ test "a datagram that isn't a request gets no reply" {
 }
 
 test "the server stops when it's told to" {
-  with_server(() => {
+  with_spain(() => {
     since = checkpoint()
     send_sigterm()
     expect since.exit_codes() == [0]
@@ -270,13 +251,8 @@ fn fetch_at(machine: Str, name: Str) -> CommandResult {
   host(machine).run_command("fetch {name} --from server:8090 --out copy")
 }
 
-// Every block of this is different.
-fn brochure(blocks: Int) -> Text {
-  List.filled_by(blocks, block => "{block.zero_pad(6)}".repeat(200)).join("")
-}
-
 test "a file is fetched, checked and saved" {
-  with_server(() => {
+  with_spain(() => {
     expect fetch_at("ann", "spain.pdf").exit_code == 0 and host("ann").read_file("copy") == spain
     expect fetch_at("ann", "asia/empty.pdf").stdout
       == "saved 0 bytes with SHA-256 e3b0c44298fc1c149afbf4c8996fb92427ae41e4649b934ca495991b7852b855\n"
@@ -285,7 +261,7 @@ test "a file is fetched, checked and saved" {
 }
 
 test "a fetch that fails says why, and keeps the old copy" {
-  with_server(() => {
+  with_spain(() => {
     host("ann").write_file("copy", "old")
     missing = fetch_at("ann", "mars.pdf")
     expect missing.exit_code == 1 and missing.stderr.contains("there's no such file")
@@ -300,7 +276,7 @@ test "a fetch that fails says why, and keeps the old copy" {
 
 // Fetches a file of 60 blocks, and calls `meanwhile` partway through.
 fn fetch_during(meanwhile: concurrent fn()) -> CommandResult {
-  write_dated("files/long", brochure(60))
+  publish("long", brochure(60))
   (fetched, _) = tasks.all(
     () => fetch_at("ann", "long"),
     () => {
@@ -312,7 +288,7 @@ fn fetch_during(meanwhile: concurrent fn()) -> CommandResult {
 }
 
 test "a download outlasts a restart of the server, or a cut in the line" {
-  with_server(() => {
+  with_spain(() => {
     restarts = each(true, false)
     fetched = fetch_during(() => {
       if restarts { kill() } else { partition([host("ann")]) }
@@ -325,7 +301,7 @@ test "a download outlasts a restart of the server, or a cut in the line" {
 }
 
 test "a file that's overwritten or cut short during its download isn't saved" {
-  with_server(() => {
+  with_spain(() => {
     (contents, reason) =
       each(("x".repeat(72_000), "doesn't match its digest"), ("x", "couldn't read"))
     fetched =
@@ -336,7 +312,7 @@ test "a file that's overwritten or cut short during its download isn't saved" {
 }
 
 test "a file that's still being copied into the folder isn't saved as if it were whole" {
-  with_server(() => {
+  with_spain(() => {
     fetched = fetch_during(() => {
       main_host().edit_disk(disk => disk.files["files/long"].extend("the other half"))
     })
@@ -345,20 +321,15 @@ test "a file that's still being copied into the folder isn't saved as if it were
   })
 }
 
-// Writes to the server's file in place, as a copy does.
-fn write_piece(name: Str, at: Size, piece: Str) {
-  main_host().run_function(() => io.open_to_write("files/{name}").write_at(at, piece))
-}
-
 test "a brochure that's copied in five pieces reaches every caller whole" {
-  with_server(() => {
+  with_spain(() => {
     contents = brochure(417).first_bytes(500_000)
     starts = [200ms, 1900ms, 4200ms, 8200ms]
     for at in 0..starts.size { host("shop{at}").write_file("copy", "old") }
     began = Clock.now()
     _ = tasks.all(
       () => for piece in 0..5 {
-        write_piece("new", piece * 100_000, contents[piece * 100_000..][..100_000])
+        write_in_place("new", piece * 100_000, contents[piece * 100_000..][..100_000])
         wait(2s)
       },
       () => tasks.map_index(starts.size, at => {
@@ -380,12 +351,12 @@ test "a brochure that's copied in five pieces reaches every caller whole" {
 }
 
 test "a fetch waits for as long as the writing goes on" {
-  with_server(() => {
-    write_piece("new", 0, "x")
+  with_spain(() => {
+    write_in_place("new", 0, "x")
     fetching = host("ann").start_command("fetch new --from server:8090 --out copy")
     for at in 1..40 {
       wait(4s)
-      write_piece("new", at, "x")
+      write_in_place("new", at, "x")
     }
 
     expect fetching.wait_for_exit(7s) == 0 and host("ann").read_file("copy") == "x".repeat(40)
@@ -393,16 +364,15 @@ test "a fetch waits for as long as the writing goes on" {
 }
 
 test "an older file that's renamed into place, or one that's dated ahead, is offered at once" {
-  with_server(() => {
-    write_dated("draft", "hello", 1m)
-    main_host().run_function(() => io.rename("draft", "files/renamed"))
-    write_dated("files/ahead", "hello", -1h)
+  with_spain(() => {
+    publish("renamed", "hello", 1m)
+    publish("ahead", "hello", -1h)
     expect request("ann", each("renamed", "ahead")) is some(:offer(_))
   })
 }
 
 test "an empty file that has just been made is offered after five seconds, and saved empty" {
-  with_server(() => {
+  with_spain(() => {
     write_file("files/new", "")
     fetching = host("ann").start_command("fetch new --from server:8090 --out copy")
     expect request("bo", "new") == :preparing
@@ -412,7 +382,7 @@ test "an empty file that has just been made is offered after five seconds, and s
 }
 
 test "whatever fails, callers that fetch at once get the whole file or none of it" {
-  with_server(() => {
+  with_spain(() => {
     machines = ["ann", "bo"]
     results = simulate(() => tasks.map(machines, machine => fetch_at(machine, "spain.pdf")))
     for at, machine in machines {
@@ -424,7 +394,7 @@ test "whatever fails, callers that fetch at once get the whole file or none of i
 }
 
 test "a caller that crashes, loses power or can't write is left with the old copy or the new one" {
-  with_server(() => {
+  with_spain(() => {
     host("ann").write_file("copy", "old")
     fetched = simulate(() => fetch_at("ann", "spain.pdf"))
     host("ann").power_loss()
@@ -434,19 +404,15 @@ test "a caller that crashes, loses power or can't write is left with the old cop
 }
 
 test "a caller whose disk is full or failing keeps its old copy" {
-  with_server(() => {
+  with_spain(() => {
     host("ann").write_file("copy", "old")
     host("ann").set_disk_fault(each(:full, :error))
     expect fetch_at("ann", "spain.pdf").exit_code == 1 and host("ann").read_file("copy") == "old"
   })
 }
 
-fn desk_user(name: Str = "desk", token: Str = desk_token) -> TestClient {
-  anonymous().with_header("authorization", "Basic {codec.base64("{name}:{token}")}")
-}
-
 test "the desk sees a download while it lasts, and nobody else does" {
-  with_server(() => {
+  with_spain(() => {
     expect request("ann", "spain.pdf") is some(:offer(_))
     wait(1s)
     groups = desk_user().get("/groups.json")
@@ -465,7 +431,7 @@ test "the desk sees a download while it lasts, and nobody else does" {
 }
 
 test "each name at the desk signs in with its own token, and not with another's" {
-  with_server(() => {
+  with_spain(() => {
     (one, two) = ("0123456789abcdef0123", "fedcba98765432100123")
     start(["DESK_TOKENS=one:{one},two:{two}"])
     for (name, token, status) in [("one", one, 200), ("two", two, 200), ("one", two, 401)] {
@@ -477,7 +443,7 @@ test "each name at the desk signs in with its own token, and not with another's"
 fn count_groups() -> Int { desk_user().get("/groups.json").int_at("groups.size") }
 
 test "a fetch that can't save its file tells the server to stop sending" {
-  with_server(() => {
+  with_spain(() => {
     fetched = host("ann").run_command("fetch spain.pdf --from server:8090 --out nowhere/copy")
     wait(1s)
     expect fetched.exit_code == 1 and count_groups() == 0
@@ -485,8 +451,8 @@ test "a fetch that can't save its file tells the server to stop sending" {
 }
 
 test "a fetch that's interrupted leaves no part of the file behind, and says goodbye" {
-  with_server(() => {
-    write_dated("files/long", brochure(60))
+  with_spain(() => {
+    publish("long", brochure(60))
     host("ann").write_file("copy", "old")
     fetching = host("ann").start_command("fetch long --from server:8090 --out copy")
     wait(300ms)
@@ -500,7 +466,7 @@ test "a fetch that's interrupted leaves no part of the file behind, and says goo
 }
 
 test "an urgent request that may be forged gets one reply, which is no larger" {
-  with_server(() => {
+  with_spain(() => {
     message: FromCaller = :urgent_request(token_of("ann"), each("", "spain.pdf"))
     reply = send("forger", message) else panic("no reply")
     expect reply is :challenge(_) and reply.encode(ticket).size <= message.encode(ticket).size
@@ -509,7 +475,7 @@ test "an urgent request that may be forged gets one reply, which is no larger" {
 }
 
 test "an urgent fetch prints and exits as an ordinary one does" {
-  with_server(() => {
+  with_spain(() => {
     (name, exit_code) = each(("spain.pdf", 0), ("mars.pdf", 1))
     (urgent, ordinary) = (fetch_at("ann", "--urgent {name}"), fetch_at("bo", name))
     expect urgent.exit_code == exit_code and ordinary.exit_code == exit_code
@@ -527,7 +493,7 @@ fn expect_shown(is_urgent: Bool) {
 }
 
 test "a download is shown as urgent only if the request that started it was" {
-  with_server(() => {
+  with_spain(() => {
     token = token_of("ann")
     requests = [FromCaller.request(token, "spain.pdf"), :urgent_request(token, "spain.pdf")]
     first = each(0, 1)
@@ -540,9 +506,9 @@ test "a download is shown as urgent only if the request that started it was" {
 }
 
 test "a fetch is as urgent after the server restarts as it was before" {
-  with_server(() => {
+  with_spain(() => {
     (option, is_urgent) = each(("--urgent", true), ("", false))
-    write_dated("files/long", brochure(600))
+    publish("long", brochure(600))
     fetching = host("ann").start_command("fetch long {option} --from server:8090 --out copy")
     wait(700ms)
     expect_shown(is_urgent)

@@ -2,7 +2,7 @@
 import cli
 import io
 import server/scenarios { CommandResult, host, kill, start, wait, write_file }
-import ./main as program
+import ./scenes { with_server }
 
 with scenarios
 
@@ -16,22 +16,14 @@ fn print_list() -> u8 {
   0
 }
 
-fn with_server(scene: fn()) {
-  scenarios.run(
-    program.main,
-    settings: ["serve", "--listen=0.0.0.0:8090", "--root=files"],
-    files: [("files/a", "")],
-    other_programs: _ => print_list(),
-    scene,
-  )
-}
+fn with_lister(scene: fn()) { with_server([], other_programs: _ => print_list(), scene) }
 
 fn list_of(folder: Str) -> CommandResult {
   host("ann").run_command("--from server:8090 --folder {folder}", program: "list")
 }
 
 test "a list of many blocks arrives whole, even if the server restarts meanwhile" {
-  with_server(() => {
+  with_lister(() => {
     names = List.filled_by(300, number => "{"x".repeat(200)}{number.zero_pad(3)}")
     for name in names { write_file("files/long/{name}", "") }
     restart_at = each(50ms, 400ms, 1m)
@@ -49,7 +41,7 @@ test "a list of many blocks arrives whole, even if the server restarts meanwhile
 }
 
 test "a session fails if the folder is refused, or the server is silent for 30 seconds" {
-  with_server(() => {
+  with_lister(() => {
     expect list_of("none").stderr.contains("there's no such folder")
     kill()
     began = Clock.now()

@@ -1,50 +1,17 @@
 // These run the real main as a server and as `sync`, on a simulated network and clock.
-import codec
 import file_details
 import io
-import system { FileTime }
 import tasks
 import unix
 import server/scenarios {
-  CommandResult, HostProcess, anonymous, becomes_true, heal_network, host, kill, main_host,
-  partition, start, wait, write_file,
+  CommandResult, HostProcess, becomes_true, heal_network, host, kill, main_host, partition, start,
+  wait, write_file,
 }
-import ./main as program
+import ./scenes { brochure, desk_user, publish, with_server, write_in_place }
 
 with scenarios
 
 const ann = "ann"
-const desk_login = "desk:0123456789abcdef0123"
-
-fn with_server(files: [(Str, Text)], scene: fn()) {
-  scenarios.run(
-    program.main,
-    settings: [
-      "DESK_TOKENS={desk_login}",
-      "serve",
-      "--listen=0.0.0.0:8090",
-      "--root=files",
-      "--desk=127.0.0.1:8090",
-    ],
-    files: [("files/.keep", "")],
-    () => {
-      for (name, contents) in files { publish(name, contents) }
-      scene()
-    },
-  )
-}
-
-// Renames a file into the served folder, dated this long ago.
-fn publish(name: Str, contents: Str, age: Duration = 1m) {
-  write_file("draft", contents)
-  time = FileTime.of(Clock.now() - age)
-  main_host().run_function(() => {
-    file_details.set_times("draft", time, time)
-    top = io.Folder.open_to_edit(".")
-    top.make_folders("files/{name}".cut_last('/').0)
-    top.rename("draft", "files/{name}")
-  })
-}
 
 fn start_sync(folder: Str = "", into: Str = "dir") -> HostProcess {
   host(ann).start_command("sync {folder} --from server:8090 --into {into}")
@@ -64,11 +31,6 @@ fn lines_of(stdout: Str) -> List<Text> {
 fn on_disk() -> List<Text> { host(ann).edit_disk(disk => disk.files.keys().sorted()) }
 
 fn copy_of(name: Str) -> Text? { host(ann).read_file("dir/{name}") }
-
-// Every block of this is different.
-fn brochure(blocks: Int, edition: Str = "a") -> Text {
-  List.filled_by(blocks, block => "{edition}{block.zero_pad(5)}".repeat(200)).join("")
-}
 
 fn with_brochures(scene: fn()) {
   files: [(Str, Text)] = [
@@ -205,7 +167,7 @@ test "an empty folder is copied as an empty DIR" {
 test "a file is unchanged if it has the same bytes, whatever the dates" {
   with_brochures(() => {
     expect run_sync().exit_code == 0
-    publish("a.pdf", brochure(50), age: 1h)
+    publish("a.pdf", brochure(50), age: 2h)
     main_host().run_function(() => io.remove("files/empty.pdf"))
     host(ann).edit_disk(disk => disk.files["dir/spain/costa.pdf"][0] = 'f')
     before = host(ann).run_function(() => io.stat("dir/a.pdf"))
@@ -217,10 +179,6 @@ test "a file is unchanged if it has the same bytes, whatever the dates" {
     expect host(ann).run_function(() => io.stat("dir/a.pdf")) == before
     expect copy_of("spain/costa.pdf") == "sun" and copy_of("empty.pdf") == ""
   })
-}
-
-fn write_in_place(name: Str, at: Size, piece: Str) {
-  main_host().run_function(() => io.open_to_write("files/{name}").write_at(at, piece))
 }
 
 // Writes to the file every second, until the time is up or the run has ended.
@@ -524,7 +482,7 @@ test "the desk shows a run once, with its current file and how many are done" {
     ("es/4", "four"),
   ]
   with_server(files, () => {
-    desk = anonymous().with_header("authorization", "Basic {codec.base64(desk_login)}")
+    desk = desk_user()
     run = start_sync("es")
     expect becomes_true(3s, () => desk.get("/").contains("2 of 4 files done"))
     groups = desk.get("/groups.json")
