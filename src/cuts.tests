@@ -1,11 +1,10 @@
 // A line that's briefly cut is soon in full use again.
 import ./agency { Agency, Line, lone_fetch }
-
-const line = Line { kilobits: 4_000, distance: 12ms }
+import ./lines { CutLength, Distance, Downloads, usual_line }
 
 test "a lone fetch of 10 MB that meets one cut ends by second 35" {
   time = each(500ms, 1s, 1500ms, 2s, 3s)
-  var agency = lone_fetch(line, 10_000_000, each(1..=5))
+  var agency = lone_fetch(usual_line, 10_000_000, each(1..=5))
   agency.run(8s)
   agency.cut(0, time)
   agency.run(27s - time)
@@ -13,7 +12,7 @@ test "a lone fetch of 10 MB that meets one cut ends by second 35" {
 }
 
 test "a lone fetch of 15 MB that's cut for one second in every 16 ends by second 90" {
-  var agency = lone_fetch(line, 15_000_000, each(1..=3))
+  var agency = lone_fetch(usual_line, 15_000_000, each(1..=3))
   for second in 0..90 {
     if second % 16 == 8 { agency.cut(0, 1s) } else { agency.run(1s) }
   }
@@ -22,7 +21,7 @@ test "a lone fetch of 15 MB that's cut for one second in every 16 ends by second
 }
 
 test "a lone fetch of 15 MB that's cut for one second in every 8 ends by second 55" {
-  var agency = lone_fetch(line, 15_000_000, each(1..=3))
+  var agency = lone_fetch(usual_line, 15_000_000, each(1..=3))
   for second in 0..55 {
     if second > 0 and second % 8 == 0 { agency.cut(0, 1s) } else { agency.run(1s) }
   }
@@ -34,7 +33,7 @@ test "a lone fetch of 15 MB that's cut for one second in every 8 ends by second 
 // again.
 test "a lone fetch of 10 MB whose first blocks are cut off ends by second 35, even with noise" {
   (time, loss) = each((1s, 0.0), (3s, 0.0), (500ms, 0.05))
-  var agency = lone_fetch(Line { ..line, loss }, 10_000_000, each(1..=5))
+  var agency = lone_fetch(Line { ..usual_line, loss }, 10_000_000, each(1..=5))
   agency.cut(0, time)
   agency.run(35s - time)
   expect agency.dispatcher.downloads.is_empty()
@@ -47,11 +46,8 @@ table Kind | loss: F64 | buffer: Duration | is_policed: Bool {
   policed  | 0.0       | 50ms             | true
 }
 
-type Downloads = Int where 1 <= it <= 6
 type Kilobits = Int where 500 <= it <= 2_000  // for each download
-type Distance = Int where 2 <= it <= 80       // in milliseconds
-type Start = Int where 1_000 <= it <= 20_000  // likewise
-type Length = Int where 10 <= it <= 3_000     // likewise
+type Start = Int where 1_000 <= it <= 20_000  // in milliseconds
 
 test "within ten seconds of any cut of up to three, a line is 80% used, and it isn't flooded" (
   kind: Kind,
@@ -59,7 +55,7 @@ test "within ten seconds of any cut of up to three, a line is 80% used, and it i
   kilobits: Kilobits,
   distance: Distance,
   start: Start,
-  length: Length,
+  length: CutLength,
   seed: u16,
 ) {
   set_time_limit(120s)
@@ -88,12 +84,12 @@ type Period = Int where 5_000 <= it <= 8_000  // in milliseconds
 test "a line whose cuts come five seconds or more apart is never taken for policed" (
   downloads: Downloads,
   distance: Distance,
-  length: Length,
+  length: CutLength,
   period: Period,
   seed: u16,
 ) {
   set_time_limit(120s)
-  var agency = Agency([Line { ..line, distance: distance * 1ms }], seed)
+  var agency = Agency([Line { ..usual_line, distance: distance * 1ms }], seed)
   agency.start_within_a_second([downloads])
   agency.run(7s)
   for _ in 0..5 {
@@ -113,10 +109,10 @@ type EarlyStart = Int where 0 <= it <= 1_000  // in milliseconds
 test "a cut in a download's first second holds it up for under 20 seconds more" (
   distance: Distance,
   start: EarlyStart,
-  length: Length,
+  length: CutLength,
   seed: u16,
 ) {
-  var agency = lone_fetch(Line { ..line, distance: distance * 1ms }, 10_000_000, seed)
+  var agency = lone_fetch(Line { ..usual_line, distance: distance * 1ms }, 10_000_000, seed)
   agency.run(start * 1ms)
   agency.cut(0, length * 1ms)
 
@@ -127,7 +123,7 @@ test "a cut in a download's first second holds it up for under 20 seconds more" 
 }
 
 test "a crowded line is soon in use again too" {
-  var agency = Agency([Line { ..line, kilobits: 500 }], seed: each(1..=3))
+  var agency = Agency([Line { ..usual_line, kilobits: 500 }], seed: each(1..=3))
   agency.start_within_a_second([each(10, 25)])
   agency.run(20s)
   agency.cut(0, 3s)
@@ -137,7 +133,7 @@ test "a crowded line is soon in use again too" {
 }
 
 test "a group outlasts a cut, and so does its urgent member's place" {
-  var agency = Agency([line], seed: each(1..=3))
+  var agency = Agency([usual_line], seed: each(1..=3))
   agency.start(0, 5)
   agency.start(0, 1, is_urgent: true)
   agency.run(20s)

@@ -1,8 +1,7 @@
 // A run is an open download, which at times has nothing to send.
 import ./agency { Agency, Line }
+import ./lines { usual_line }
 import ./wire
-
-const line = Line { kilobits: 4_000, distance: 12ms }
 
 // The first `busy` advisers always have blocks waiting. The rest are sent one a second, as a run
 // is.
@@ -19,7 +18,7 @@ fn Agency.run_with(edit self, busy: Size, time: Duration) {
 fn Agency.received(self) -> Int { @advisers.sum(adviser => Int(adviser.received.size)) }
 
 test "an open download lasts, and keeps its speed, while it has nothing to send" {
-  var agency = Agency([line], seed: each(1..=3))
+  var agency = Agency([usual_line], seed: each(1..=3))
   agency.start(0, 1, blocks: 0, is_open: true)
   agency.run_with(1, 5s)
   agency.run_with(0, 40s)
@@ -31,7 +30,7 @@ test "an open download lasts, and keeps its speed, while it has nothing to send"
 }
 
 test "an idle member stays in its group, and the others don't flood the line with its share" {
-  var agency = Agency([line], seed: each(1..=3))
+  var agency = Agency([usual_line], seed: each(1..=3))
   agency.start(0, 4, blocks: 0, is_open: true)
   agency.run_with(4, 15s)
   expect agency.groups() == [[1, 2, 3, 4]]
@@ -44,7 +43,7 @@ test "an idle member stays in its group, and the others don't flood the line wit
 }
 
 test "an idle download whose caller has gone is given up" {
-  var agency = Agency([line])
+  var agency = Agency([usual_line])
   agency.start(0, 1, blocks: 0, is_open: true)
   agency.run_with(1, 2s)
   agency.run_with(0, 2s)
@@ -64,7 +63,7 @@ test "however a caller times its asking, it's sent at most twice what its line c
   is_policed: Bool,
   seed: u16,
 ) {
-  var agency = Agency([Line { ..line, kilobits: 10_000, is_policed }], seed)
+  var agency = Agency([Line { ..usual_line, kilobits: 10_000, is_policed }], seed)
   agency.start(0, 1, blocks: 0, is_open: true)
   agency.run_with(1, 3s)
   agency.run_with(0, 2s)

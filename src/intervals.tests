@@ -1,11 +1,12 @@
 // A line whose policer tops up its budget at intervals isn't kept flooded.
 import ./agency { Agency, Budget, Line }
+import ./lines { CutLength, Distance, Downloads, Percent, usual_line }
 import ./wire
 
 // Its intervals don't keep step with the server's clock.
 fn policed_every(interval: Duration, seed: Int, kilobits: Int = 2_000) -> Line {
   budget = Budget { interval, renewed_at: -interval - 173ms * seed }
-  Line { kilobits, distance: 12ms, budget }
+  Line { ..usual_line, kilobits, budget }
 }
 
 fn start_together(line: Line, downloads: Int, seed: Int, blocks: Size = 10_000_000) -> Agency {
@@ -56,10 +57,8 @@ test "such a line is served well after a cut too" {
   agency.expect_served_well(40s)
 }
 
-type Downloads = Int where 1 <= it <= 6
 type BlockRate = Int where 30 <= it <= 150   // for each download, in blocks a second
 type Interval = Int where 50 <= it <= 1_000  // in milliseconds
-type Distance = Int where 2 <= it <= 80      // likewise
 
 // Small numbers are drawn most often, so the interval may count down from its highest.
 data Shop {
@@ -78,8 +77,6 @@ fn Shop.line(self, seed: Int) -> Line {
   Line { ..policed_every(interval * 1ms, seed, kilobits), distance: @distance * 1ms }
 }
 
-type Percent = Int where 0 <= it <= 100
-
 // Some of the downloads start ten seconds late.
 test "whatever its interval, a line that carries 30 blocks a second for each is served well" (
   shop: Shop,
@@ -97,12 +94,11 @@ test "whatever its interval, a line that carries 30 blocks a second for each is 
 }
 
 type Start = Int where 20_000 <= it <= 30_000  // in milliseconds
-type Length = Int where 10 <= it <= 3_000      // likewise
 
 test "whatever its interval, a line is 80% used within ten seconds of a cut, and settles again" (
   shop: Shop,
   start: Start,
-  length: Length,
+  length: CutLength,
   seed: u16,
 ) {
   set_time_limit(120s)

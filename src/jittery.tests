@@ -1,8 +1,9 @@
 // Jitter that keeps blocks in order doesn't leave a line idle.
 import ./agency { Agency, Line, lone_fetch }
+import ./lines { Distance, Downloads, usual_line }
 
 fn jittery(jitter: Duration, kilobits: Int = 4_000) -> Line {
-  Line { kilobits, distance: 12ms, jitter }
+  Line { ..usual_line, kilobits, jitter }
 }
 
 test "a lone fetch of 10 MB ends by second 30, with 30 or 40 ms of jitter" {
@@ -31,9 +32,7 @@ test "two shops with 40 ms of jitter are never grouped together" {
 
 type Kilobits = Int where 500 <= it <= 16_000
 type Jitter = Int where 0 <= it <= 40       // in milliseconds
-type Distance = Int where 2 <= it <= 80     // likewise
 type Buffer = Int where 100 <= it <= 1_000  // likewise
-type Downloads = Int where 1 <= it <= 6
 
 // Small numbers are drawn most often, so the speed and the jitter count down from their highest.
 test "a line with up to 40 ms of jitter is neither idle nor flooded" (

@@ -1,8 +1,9 @@
 // Whatever a caller says, what it's sent has to follow what reaches it.
 import ./agency { Agency, Conduct, Line }
+import ./lines { usual_line }
 import ./wire
 
-const line = Line { kilobits: 2_000, distance: 12ms }
+const slow_line = Line { ..usual_line, kilobits: 2_000 }
 
 // Runs for 45 seconds, in which the last adviser may be sent twice what the line carries. Returns
 // how many blocks each adviser got.
@@ -19,7 +20,7 @@ fn Agency.run_unflooded(edit self) -> List<Int> {
 }
 
 test "a caller that acknowledges blocks it missed doesn't flood the line, or starve the others" {
-  var agency = Agency([Line { ..line, buffer: each(200ms, 20ms) }], seed: each(1..=3))
+  var agency = Agency([Line { ..slow_line, buffer: each(200ms, 20ms) }], seed: each(1..=3))
   agency.start(0, 2)
   agency.run(10s)
   agency.start(0, 1, conduct: Conduct { fills_gaps: true })
@@ -28,14 +29,14 @@ test "a caller that acknowledges blocks it missed doesn't flood the line, or sta
 }
 
 test "nor does it flood its line if it also hides its delays, and says everything ten times" {
-  var agency = Agency([line], seed: each(1..=3))
+  var agency = Agency([slow_line], seed: each(1..=3))
   agency.start(0, 1, conduct: Conduct { fills_gaps: true, hides_delays: true, copies: 10 })
   agency.run(15s)
   _ = agency.run_unflooded()
 }
 
 test "a caller that saves up its answers isn't paid for them twice, as if its line had been cut" {
-  var agency = Agency([Line { ..line, kilobits: 256, buffer: 1s }])
+  var agency = Agency([Line { ..slow_line, kilobits: 256, buffer: 1s }])
   conduct = Conduct { hides_delays: true, hoards_for: each(3, 10, 20), feigns_cuts_of: each(0, 2) }
   agency.start(0, 1, conduct: conduct)
   agency.run(5s)
@@ -56,7 +57,7 @@ test "however a caller lies, it's sent at most twice what its line carries" (
   seed: u16,
 ) {
   set_time_limit(120s)
-  var agency = Agency([Line { ..line, kilobits, buffer: buffer * 1ms, is_policed }], seed)
+  var agency = Agency([Line { ..slow_line, kilobits, buffer: buffer * 1ms, is_policed }], seed)
   agency.start(0, neighbors)
   agency.run(10s)
   agency.start(0, 1, conduct: conduct)
@@ -76,7 +77,7 @@ test "however an urgent caller lies, it's sent at most twice what its line carri
   seed: u16,
 ) {
   set_time_limit(120s)
-  var agency = Agency([Line { ..line, kilobits, buffer: buffer * 1ms }], seed)
+  var agency = Agency([Line { ..slow_line, kilobits, buffer: buffer * 1ms }], seed)
   agency.start(0, neighbors)
   agency.start(0, 1, is_urgent: true)
   agency.run(15s)

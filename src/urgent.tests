@@ -1,8 +1,7 @@
 // An urgent download goes first in its group, and harms nobody else.
 import ./agency { Agency, Line }
+import ./lines { Distance, usual_line }
 import ./wire
-
-const line = Line { kilobits: 4_000, distance: 12ms }
 
 fn Agency.run_until_grouped(edit self) {
   began = @now
@@ -35,7 +34,7 @@ fn are_within(percent: Int, counts: [Int]) -> Bool {
 }
 
 test "urgent members share nearly all of the allowance, and the others keep the least rate" {
-  var agency = grouped(line, 5, each(1, 3), each(1..=3))
+  var agency = grouped(usual_line, 5, each(1, 3), each(1..=3))
   blocks = agency.run_and_count(8s)
   expect blocks[5..].sum() * 100 >= blocks.sum() * 90 and are_within(15, blocks[5..])
   expect blocks[..5].all(count => count >= 9)
@@ -43,7 +42,7 @@ test "urgent members share nearly all of the allowance, and the others keep the 
 
 // It may take only a little more than it has been receiving.
 test "the ordinary members share equally what an urgent one can't use yet" {
-  var agency = Agency([line], seed: each(1..=3))
+  var agency = Agency([usual_line], seed: each(1..=3))
   agency.start(0, 9)
   agency.start(0, 1, is_urgent: true)
   agency.run_until_grouped()
@@ -62,9 +61,8 @@ test "the ordinary members share equally what an urgent one can't use yet" {
   expect sent[0] > 20 and are_within(10, sent)
 }
 
-// The ticket's case 4.
 test "downloads that are all urgent become one group, and end together" {
-  var agency = Agency([line], seed: each(1..=3))
+  var agency = Agency([usual_line], seed: each(1..=3))
   agency.start(0, 4, blocks: wire.block_count(5_000_000), is_urgent: true)
   agency.run(35s)
   expect agency.groups() == [[1, 2, 3, 4]]
@@ -74,8 +72,8 @@ test "downloads that are all urgent become one group, and end together" {
 
 test "an urgent download that's alone in its group is paced as an ordinary one is" {
   // Callers stay apart on this line, since it has no queue.
-  policed = Line { ..line, buffer: 50ms, is_policed: true }
-  (its_line, neighbors) = each((line, 0), (policed, 2))
+  policed = Line { ..usual_line, buffer: 50ms, is_policed: true }
+  (its_line, neighbors) = each((usual_line, 0), (policed, 2))
   var agencies = [Agency([its_line]), Agency([its_line])]
   for at, edit agency in agencies {
     agency.start(0, neighbors)
@@ -89,7 +87,7 @@ test "an urgent download that's alone in its group is paced as an ordinary one i
 
 test "the others soon take up the room when the last urgent member ends or falls silent" {
   ordinary = each(1, 5, 20)
-  var agency = grouped(line, ordinary, 1, each(1..=3))
+  var agency = grouped(usual_line, ordinary, 1, each(1..=3))
   agency.run(3s)
   dropped = agency.lines[0].dropped
   if each(true, false) {
@@ -104,7 +102,7 @@ test "the others soon take up the room when the last urgent member ends or falls
 }
 
 test "a line that becomes crowded isn't flooded by members that keep starting afresh" {
-  var agency = grouped(line, 5, 1, each(1..=3))
+  var agency = grouped(usual_line, 5, 1, each(1..=3))
   agency.lines[0] = Line { ..agency.lines[0], kilobits: each(128, 160, 256), buffer: 1s }
   agency.run(15s)
   outcome = agency.survey(45s).shops[0]
@@ -114,7 +112,7 @@ test "a line that becomes crowded isn't flooded by members that keep starting af
 }
 
 test "an urgent member doesn't lengthen its line's queue" {
-  var agency = grouped(line, 5, 1, each(1..=3))
+  var agency = grouped(usual_line, 5, 1, each(1..=3))
   for _ in 0..400 {
     agency.run(100ms)
     expect agency.queue(0) < 120ms
@@ -134,7 +132,8 @@ test "an urgent download takes nothing from a slow shop behind the same full hea
     (3_000, 3),
     (3_000, 58),
   )
-  var agency = Agency([Line { ..line, kilobits: 16_000 }, Line { ..line, kilobits }], seed)
+  var agency =
+    Agency([Line { ..usual_line, kilobits: 16_000 }, Line { ..usual_line, kilobits }], seed)
   agency.head_office = Line { kilobits: 10_000 }
   agency.start(0, 4)
   agency.start(1, 3)
@@ -148,7 +147,8 @@ test "an urgent download takes nothing from a slow shop behind the same full hea
 
 test "a group stays whole, and its line full, for as long as an urgent member goes first" {
   set_time_limit(120s)
-  its_line = each(line, Line { ..line, loss: 0.03 }, Line { ..line, distance: 150ms })
+  its_line =
+    each(usual_line, Line { ..usual_line, loss: 0.03 }, Line { ..usual_line, distance: 150ms })
   var agency = grouped(its_line, 5, 1, each(1..=2))
   survey = agency.survey(70s)
   expect survey.groupings.all(groups => groups.size == 1)
@@ -156,7 +156,7 @@ test "a group stays whole, and its line full, for as long as an urgent member go
 }
 
 test "a latecomer joins a group whose urgent member goes first, and nobody is left behind" {
-  var agency = grouped(line, 5, 1, each(1..=5))
+  var agency = grouped(usual_line, 5, 1, each(1..=5))
   agency.start(0, 1, is_urgent: each(true, false))
   for _ in 0..100 {
     agency.run(100ms)
@@ -167,7 +167,7 @@ test "a latecomer joins a group whose urgent member goes first, and nobody is le
 }
 
 test "a wrong group is parted, though its ordinary members get a block a second" {
-  var agency = grouped(line, 5, 1, each(1..=3))
+  var agency = grouped(usual_line, 5, 1, each(1..=3))
   (mover, kilobits) = each((0, 4_000), (2, 300), (5, 300), (5, 50_000))
   agency.lines.push(Line { kilobits })
   agency.advisers[mover].line = 1
@@ -177,17 +177,17 @@ test "a wrong group is parted, though its ordinary members get a block a second"
 
 // The line is so slow that a pause of the urgent member seldom shows anything.
 test "members aren't kept waiting behind an urgent one whose queue they aren't in" {
-  var agency = grouped(line, 5, 1, each(1..=8))
+  var agency = grouped(usual_line, 5, 1, each(1..=8))
   agency.lines.push(Line { kilobits: 500 })
   agency.advisers[5].line = 1
   agency.run(20s)
   expect not agency.has_mixed_group()
 }
 
-// The ticket's busy shops, at second 20. Each has five advisers who fetch 8 MB, and a little more
-// for a run's framing.
+// Shops that have been busy for 20 seconds. Each has five advisers who fetch 8 MB, and a little
+// more for a run's framing.
 fn busy_shops(count: Size, seed: Int) -> Agency {
-  var agency = Agency(List.filled(count, line), seed)
+  var agency = Agency(List.filled(count, usual_line), seed)
   for shop in 0..count { agency.start(shop, 5, blocks: wire.block_count(8_100_000)) }
   agency.run(20s)
   agency
@@ -302,7 +302,7 @@ fn Agency.is_with_its_shop(self, adviser: Size) -> Bool {
 
 test "behind a full head office, an urgent fetch goes first in its shop, which stays one group" {
   set_time_limit(120s)
-  var agency = Agency([line, line], seed: each(1..=5))
+  var agency = Agency([usual_line, usual_line], seed: each(1..=5))
   agency.head_office = Line { kilobits: 6_000 }
   for shop in 0..2 { agency.start(shop, 5, blocks: wire.block_count(10_100_000)) }
   agency.run(30s)
@@ -314,7 +314,6 @@ test "behind a full head office, an urgent fetch goes first in its shop, which s
 
 type Kilobits = Int where 500 <= it <= 8_000
 type Buffer = Int where 200 <= it <= 1_000  // in milliseconds
-type Distance = Int where 2 <= it <= 80     // likewise
 type Ordinary = Int where 1 <= it <= 20
 type Urgent = Int where 1 <= it <= 4
 
@@ -350,7 +349,7 @@ test "whatever head office carries, an urgent fetch neither breaks up its shop n
   seed: u16,
 ) {
   set_time_limit(120s)
-  var agency = Agency(List.filled(2, Line { ..line, distance: distance * 1ms }), seed)
+  var agency = Agency(List.filled(2, Line { ..usual_line, distance: distance * 1ms }), seed)
   agency.head_office = Line { kilobits }
   agency.start_within_a_second([neighbors, strangers])
   agency.run(15s)
@@ -358,6 +357,7 @@ test "whatever head office carries, an urgent fetch neither breaks up its shop n
   expect seen.whole_turns * 100 >= seen.turns * 85
 
   // Outside its group, they get at least half of what its shop's line leaves of head office's.
-  left = min(kilobits - line.kilobits, line.kilobits) * 1000 / (8 * wire.max_datagram_size)
+  left =
+    min(kilobits - usual_line.kilobits, usual_line.kilobits) * 1000 / (8 * wire.max_datagram_size)
   expect seen.outside_blocks * 10 * strangers * 2 >= seen.outside_turns * left
 }
