@@ -253,7 +253,7 @@ fn Detective.finding(
 
     // An urgent member would be given the suspect's share, which one side's line had no room for.
     other = downloads[memory.of]
-    if other.is_urgent and other.equal_share is not none { return :unclear }
+    if other.is_urgent and other.is_among_urgent_and_ordinary() { return :unclear }
   }
 
   // A stall of the server shortens every queue, whether or not it's shared.
@@ -399,7 +399,7 @@ fn Detective.open_trials(
 
 // The paused download is one of the fastest suspects, unless it was picked for going first.
 fn pick_pacesetter(trial: Trial, downloads: Downloads) -> DownloadId {
-  if downloads[trial.pause.paused].equal_share is none { return trial.pause.paused }
+  if not downloads[trial.pause.paused].is_among_urgent_and_ordinary() { return trial.pause.paused }
   trial.suspects.max_by(id => pace(downloads[id])) else panic("a trial has suspects")
 }
 
@@ -442,7 +442,7 @@ fn plan_trial(
 ) -> Trial {
   rates = suspects.map(id => downloads[id].meter.reading.delivered)
   weighted = List.filled_by(suspects.size, at => {
-    (downloads[suspects[at]].equal_share is not none, rates[at] * rng.between(75, 100))
+    (downloads[suspects[at]].is_among_urgent_and_ordinary(), rates[at] * rng.between(75, 100))
   })
 
   at = weighted.find_max_by(weight => weight) else panic("a trial has suspects")

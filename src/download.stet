@@ -188,6 +188,10 @@ pub fn Download.acknowledge(edit self, ack: Ack, now: Duration) {
   @trace.record(sent, extra_delay)
 }
 
+// Whether its group has both ordinary members and urgent ones that are still heard. Shares are then
+// unequal, and only then does `urgency.review` note what an equal one would be.
+pub fn Download.is_among_urgent_and_ordinary(self) -> Bool { @equal_share is not none }
+
 pub fn Download.goes_first(self) -> Bool { @is_urgent or @standing is :catching_up }
 
 // Whether it would fall below the least rate if it went on waiting.
