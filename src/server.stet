@@ -62,8 +62,10 @@ fn Caller.address(self) -> Text {
 }
 
 // What the socket's side knows of a download.
-data Transfer { caller: Caller, name: Text, content: Content, is_urgent: Bool = false }
-type Content = file(EditionId, Offer) | folder
+data Transfer { caller: Caller, name: Text, content: Content }
+
+// A folder is sent by a run, which can't be urgent.
+type Content = file(edition: EditionId, offer: Offer, is_urgent: Bool) | folder
 
 type Server {
   socket: read net.Socket,
@@ -206,7 +208,7 @@ fn Server.handle(edit self, peer: net.Peer, datagram: [u8]) {
   }
 
   // Blocks go only to an address that's known to have asked for them.
-  claim never uses Server.start except [Server.answer]
+  claim never uses Server.start except [Server.answer_fetch, Server.answer_sync]
   claim before Server.start(_, transfer) {
     transfer.caller.peer == peer and has_shown_its_token(peer)
   }
@@ -228,57 +230,64 @@ fn Server.handle(edit self, peer: net.Peer, datagram: [u8]) {
   (ticket, message) = FromCaller.decode(datagram) catch _ { return }
   caller = Caller(peer, ticket) else return
   match message {
-    :request(token, name) => @reply(caller, @answer(caller, token, name, :ordinary))
-    :urgent_request(token, name) => @reply(caller, @answer(caller, token, name, :urgent))
-    :sync(token, folder) => @reply(caller, @answer(caller, token, folder, :run))
+    :request(token, name) => @reply(caller, @answer_fetch(caller, token, name, is_urgent: false))
+    :urgent_request(token, name) =>
+      @reply(caller, @answer_fetch(caller, token, name, is_urgent: true))
+    :sync(token, folder) => @reply(caller, @answer_sync(caller, token, folder))
     :asks(first, done, asks) => @reply(caller, @hear(caller, first, done, asks))
     :ack(ack) => @acknowledge(@by_caller.get(caller) else return, ack)
     :goodbye => @end(@by_caller.get(caller) else return)
   }
 }
 
-// The kind of download that a caller asks for.
-type Kind = ordinary | urgent | run
-
-fn Server.answer(edit self, caller: Caller, token: Token, asked: Str, kind: Kind) -> FromServer {
-  // A file's download starts only with what the catalog has just offered. A run starts with no
-  // file.
+fn Server.answer_fetch(
+  edit self,
+  caller: Caller,
+  token: Token,
+  asked: Str,
+  is_urgent: Bool,
+) -> FromServer {
+  // A file's download starts only with what the catalog has just offered.
   claim before Server.start(_, transfer) {
-    transfer.content is :folder
-      or (last Catalog.look_up returned :ready(edition, offer)
-        and transfer.content == :file(edition, offer))
+    last Catalog.look_up returned :ready(edition, offer)
+      and transfer.content == :file(edition, offer, is_urgent)
   }
 
   now = @now()
+  if @answer_without_starting(caller, token, now) is some(answer) { return answer }
+  name = spelling.plain_name(asked)
+  found = @catalog.look_up(name, now) catch refusal { return :refusal(refusal) }
+  :ready(edition, offer) = found else return :preparing
+  @welcome(@start(Transfer { caller, name, content: :file(edition, offer, is_urgent) }))
+}
+
+fn Server.answer_sync(edit self, caller: Caller, token: Token, asked: Str) -> FromServer {
+  // A run starts with no file.
+  claim before Server.start(_, transfer) { transfer.content is :folder }
+
+  if @answer_without_starting(caller, token, @now()) is some(answer) { return answer }
+  @welcome(@start(Transfer { caller, name: spelling.plain_folder(asked), content: :folder }))
+}
+
+// Returns none if the caller may start a new download.
+fn Server.answer_without_starting(
+  self,
+  caller: Caller,
+  token: Token,
+  now: Duration,
+) -> FromServer? {
   if not @issuer.accepts(token, caller.address(), now) {
     return :challenge(@issuer.issue(caller.address(), now))
   }
 
   // The caller asks again if the answer was lost.
   if @by_caller.get(caller) is some(id) { return @welcome(id) }
-  if not @has_room_for(caller) { return :refusal(:busy) }
-  if kind is :run {
-    return @welcome(@start(Transfer {
-      caller,
-      name: spelling.plain_folder(asked),
-      content: :folder,
-    }))
-  }
-
-  name = spelling.plain_name(asked)
-  found = @catalog.look_up(name, now) catch refusal { return :refusal(refusal) }
-  :ready(edition, offer) = found else return :preparing
-  @welcome(@start(Transfer {
-    caller,
-    name,
-    content: :file(edition, offer),
-    is_urgent: kind is :urgent,
-  }))
+  if @has_room_for(caller) { none } else { :refusal(:busy) }
 }
 
 fn Server.welcome(self, id: DownloadId) -> FromServer {
   match @transfers[id].content {
-    :file(_, offer) => :offer(offer)
+    :file(_, offer, _) => :offer(offer)
     :folder => :heard(@runs[id].asks_heard)
   }
 }
@@ -305,16 +314,14 @@ fn Server.has_room_for(self, caller: Caller) -> Bool {
 fn Server.start(edit self, transfer: Transfer) -> DownloadId {
   claim every id, each in @transfers { each == transfer or (old @transfers).get(id) == each }
 
-  blocks = if transfer.content is :file(_, offer) { wire.block_count(offer.size) } else { 0 }
-  id = @dispatcher.start(
-    blocks,
-    Seal(),
-    @now(),
-    is_open: transfer.content is :folder,
-    is_urgent: transfer.is_urgent,
-  )
+  id = match transfer.content {
+    :file(_, offer, is_urgent) =>
+      @dispatcher.start(wire.block_count(offer.size), Seal(), @now(), is_urgent: is_urgent)
+    :folder => @dispatcher.start(0, Seal(), @now(), is_open: true)
+  }
+
   match transfer.content {
-    :file(edition, _) => @catalog.start_reading(edition)
+    :file(edition, _, _) => @catalog.start_reading(edition)
     :folder => @runs[id] = Run(transfer.name, @now())
   }
 
@@ -326,7 +333,7 @@ fn Server.start(edit self, transfer: Transfer) -> DownloadId {
 fn Server.end(edit self, id: DownloadId) {
   transfer = @transfers.swap_remove(id) else panic("a download ends once")
   @by_caller.swap_remove(transfer.caller)
-  if transfer.content is :file(edition, _) { @catalog.stop_reading(edition) }
+  if transfer.content is :file(edition, _, _) { @catalog.stop_reading(edition) }
   _ = @runs.swap_remove(id)
   @dispatcher.end(id)
 }
@@ -385,7 +392,7 @@ fn Server.send_block(edit self, take parcel: Parcel) {
 
 fn Server.read_block(self, id: DownloadId, number: Size) -> List<u8> fails io.Error {
   match @transfers[id].content {
-    :file(edition, _) => @catalog.read_block(edition, number)
+    :file(edition, _, _) => @catalog.read_block(edition, number)
     :folder => @runs[id].block(number)
   }
 }
