@@ -10,15 +10,15 @@ import ./wire { Offer }
 // Each spends most of its time waiting for a sync, and the disk can do those together.
 const installers = 16
 
-pub data Offered { name: Name, offer: Offer }
+pub data Comparison { name: Name, offer: Offer }
 pub type Outcome = in_place(Checked) | wanted(Part) | mismatched(Part) | failed(Name, io.Error)
 
 // A file is in at most one of these at a time.
-pub shared port ToCompare = Queue<Offered> { handle }
+pub shared port ToCompare = Queue<Comparison> { handle }
 pub shared port ToInstall = Queue<Part> { handle }
 pub shared port Outcomes = Queue<Outcome> { handle }
 
-fn to_compare(take call: queue.Request<Offered>) -> queue.Response<Offered> {
+fn to_compare(take call: queue.Request<Comparison>) -> queue.Response<Comparison> {
   ToCompare.handle(call)
 }
 
@@ -27,7 +27,7 @@ fn to_install(take call: queue.Request<Part>) -> queue.Response<Part> { ToInstal
 fn outcomes(take call: queue.Request<Outcome>) -> queue.Response<Outcome> { Outcomes.handle(call) }
 
 pub fn compare(name: Name, offer: Offer) {
-  expect_room(queue.try_put(to_compare, Offered { name, offer }))
+  expect_room(queue.try_put(to_compare, Comparison { name, offer }))
 }
 
 pub fn install(take part: Part) { expect_room(queue.try_put(to_install, part)) }
@@ -46,7 +46,7 @@ pub fn wind_up() {
 // Works until it's wound up or canceled.
 pub fn work(mirror: Mirror) {
   _ = tasks.all(
-    () => while queue.pop(to_compare) is :ok(Offered { name, offer }) {
+    () => while queue.pop(to_compare) is :ok(Comparison { name, offer }) {
       report(name, () => {
         if mirror.find_unchanged(name, offer) is some(checked) { return :in_place(checked) }
         :wanted(mirror.begin(name, offer))

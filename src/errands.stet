@@ -1,7 +1,7 @@
 // What a run does next about each listed file, given the server's answers and the chores' outcomes.
 import io
 import ./chores { Outcome }
-import ./link { FetchError }
+import ./link { CallError }
 import ./listing { Name }
 import ./mirror { Mirror, Part }
 import ./tally { Tally }
@@ -143,7 +143,7 @@ pub fn Errands.follow(edit self, outcome: Outcome) {
       for gap in part.gaps { @ask(part.name, :span(gap)) }
     }
     :mismatched(part) => {
-      if not part.is_resumed { return @abandon(part.name, "{FetchError.changed}") }
+      if not part.is_resumed { return @abandon(part.name, "{CallError.changed}") }
 
       // What an earlier run left was damaged, or of another edition.
       @mirror.discard(part.name) catch e { return @abandon_for(part.name, e) }

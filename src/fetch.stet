@@ -3,7 +3,7 @@ import io
 import settings
 import sha256 { Sha256 }
 import tasks
-import ./link { FetchError, Link, ask_again_after, patience }
+import ./link { CallError, Link, ask_again_after, patience }
 import ./wire { Ack, Offer, Token }
 
 // A block that's further ahead than this is dropped, which bounds the memory for early ones.
@@ -73,7 +73,7 @@ fn receive_file(edit call: Call, offer: Offer, add: fn([u8]) fails io.Error) {
     }
   }
 
-  if not assembly.matches_digest() { fail FetchError.changed }
+  if not assembly.matches_digest() { fail CallError.changed }
 }
 
 // A claim can't name a parameter's calls, so `add` is only ever called through this.
@@ -108,7 +108,7 @@ fn Call.wait_for_offer(edit self) -> Offer {
 fn Call.wait_for_block(edit self, offer: Offer) -> Arrival {
   loop {
     match @wait_for_news() {
-      :offer(again) => if again != offer { fail FetchError.changed }
+      :offer(again) => if again != offer { fail CallError.changed }
       :block(arrival) => {
         @ask_at = @link.now() + ask_again_after
         @give_up_at = @link.now() + patience
@@ -121,7 +121,7 @@ fn Call.wait_for_block(edit self, offer: Offer) -> Arrival {
 // Repeats the request whenever the server has been quiet.
 fn Call.wait_for_news(edit self) -> News {
   while @link.now() < @give_up_at {
-    if tasks.is_canceled() { fail FetchError.interrupted }
+    if tasks.is_canceled() { fail CallError.interrupted }
     if @link.now() >= @ask_at {
       @link.send(if @is_urgent { :urgent_request(@token, @name) } else { :request(@token, @name) })
       @ask_at = @link.now() + ask_again_after
@@ -141,12 +141,12 @@ fn Call.wait_for_news(edit self) -> News {
         return :block(Arrival { bytes, ack })
       }
       :refusal(:busy) => {}
-      :refusal(refusal) => fail FetchError.refused(refusal)
+      :refusal(refusal) => fail CallError.refused(refusal)
       :heard(_) | :no_such_run => {}  // Those are for runs.
     }
   }
 
-  fail if @was_busy { FetchError.refused(:busy) } else { FetchError.no_answer }
+  fail if @was_busy { CallError.refused(:busy) } else { CallError.no_answer }
 }
 
 // Puts blocks back in order, and works out the digest of what it hands on.

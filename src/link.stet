@@ -10,9 +10,9 @@ pub const patience = 30s
 // caller a new port.
 pub const ask_again_after = 500ms
 
-pub type FetchError = unreachable | no_answer | refused(Refusal) | changed | interrupted
+pub type CallError = unreachable | no_answer | refused(Refusal) | changed | interrupted
 
-pub FetchError is Shown {
+pub CallError is Shown {
   fn text(self) -> LogLine {
     match self {
       :unreachable => "the server can't be reached"
@@ -28,7 +28,7 @@ pub FetchError is Shown {
 pub type Link { socket: net.Socket, ticket: Ticket, started: MonotonicTime }
 
 pub fn Link.open(server: settings.Peer) -> Link {
-  :ok(socket) = Udp.connect(server.host, server.port) else fail FetchError.unreachable
+  :ok(socket) = Udp.connect(server.host, server.port) else fail CallError.unreachable
   Link { socket, ticket: random_ticket(), started: Clock.monotonic() }
 }
 
@@ -50,7 +50,7 @@ pub fn Link.receive(self, limit: Duration) -> FromServer? {
   ) {
     :ok(_, _) => {}
     :refused | :timed_out | :canceled => return none
-    :closed | :malformed => fail FetchError.unreachable
+    :closed | :malformed => fail CallError.unreachable
   }
 
   (ticket, message) = FromServer.decode(datagram) catch _ { return none }

@@ -3,7 +3,7 @@ import settings
 import sha256
 import tasks
 import ./gaps
-import ./link { FetchError, Link, ask_again_after, patience }
+import ./link { CallError, Link, ask_again_after, patience }
 import ./listing { Name }
 import ./wire { Ack, Answer, Ask, Offer, Tag, Token }
 
@@ -54,10 +54,10 @@ pub fn Session.ask(edit self, ask: Ask) { @unheard.push_back(ask) }
 
 // Returns the answers in the next block, or none at all if something else comes, or nothing in
 // time.
-pub fn Session.listen(edit self, limit: Duration) -> List<Answer> fails FetchError | Forgotten {
-  if not tasks.yield_now() { fail FetchError.interrupted }
+pub fn Session.listen(edit self, limit: Duration) -> List<Answer> fails CallError | Forgotten {
+  if not tasks.yield_now() { fail CallError.interrupted }
   if @now() >= @give_up_at {
-    fail if @was_busy { FetchError.refused(:busy) } else { FetchError.no_answer }
+    fail if @was_busy { CallError.refused(:busy) } else { CallError.no_answer }
   }
 
   @speak()
@@ -84,7 +84,7 @@ pub fn Session.listen(edit self, limit: Duration) -> List<Answer> fails FetchErr
       fail Forgotten {}
     }
     :refusal(:busy) | :preparing | :offer(_) => {}
-    :refusal(refusal) => fail FetchError.refused(refusal)
+    :refusal(refusal) => fail CallError.refused(refusal)
   }
 
   []
@@ -128,7 +128,7 @@ fn Session.note_heard(edit self, count: Size) {
 }
 
 // Call it whenever the session has just started. The names are those of files 1, 2 and so on.
-pub fn Session.fetch_list(edit self) -> List<Name> fails FetchError | BadList {
+pub fn Session.fetch_list(edit self) -> List<Name> fails CallError | BadList {
   loop {
     list = @receive_list() catch Forgotten(_) { continue }
     return listing.decode(list) else fail BadList {}
@@ -165,7 +165,7 @@ fn Session.wait_for_list_offer(edit self) -> Offer {
   loop {
     for answer in @listen(forever) {
       if answer.news is :offer(offer) { return offer }
-      if answer.news is :refusal(refusal) { fail FetchError.refused(refusal) }
+      if answer.news is :refusal(refusal) { fail CallError.refused(refusal) }
     }
   }
 }

@@ -6,7 +6,7 @@ import settings
 import tasks
 import ./chores { Outcomes, ToCompare, ToInstall }
 import ./errands { Errands }
-import ./link { FetchError }
+import ./link { CallError }
 import ./listing { Name }
 import ./mirror { Mirror }
 import ./session { Forgotten, Session }
@@ -51,7 +51,7 @@ pub fn sync(server: settings.Peer, folder: Str?, into: Path) -> Bool {
 
   claim if succeeds and result { copy_folder returned true }
 
-  if folder == "" { fail FetchError.refused(:no_folder) }
+  if folder == "" { fail CallError.refused(:no_folder) }
 
   // A folder that's in use is reported at once, but a missing one isn't made until there's a list.
   existing = Mirror.open(into)
