@@ -3,8 +3,8 @@ import io
 import settings
 import sha256 { Sha256 }
 import tasks
-import ./link { CallError, Link, ask_again_after, patience }
-import ./wire { Ack, Offer, Token }
+import ./link { Arrival, CallError, Link, Reply, ask_again_after }
+import ./wire { Offer }
 
 // A block that's further ahead than this is dropped, which bounds the memory for early ones.
 const max_blocks_ahead = 32_768
@@ -79,74 +79,43 @@ fn receive_file(edit call: Call, offer: Offer, add: fn([u8]) fails io.Error) {
 // A claim can't name a parameter's calls, so `add` is only ever called through this.
 fn write(bytes: [u8], add: fn([u8]) fails io.Error) { add(bytes) }
 
-data Arrival { bytes: List<u8>, ack: Ack }
-type News = offer(Offer) | block(Arrival)
-
 // One download's exchange with the server.
-type Call {
-  link: Link,
-  name: Text,
-  is_urgent: Bool,
-  token: Token = Token(0),
-  ask_at: Duration = 0s,
-  give_up_at: Duration = patience,
-  was_busy: Bool = false,
-}
+type Call { link: Link, name: Text, is_urgent: Bool, ask_at: Duration = 0s }
 
+// A block that comes first means that the offer was lost, and the next request will bring it again.
 fn Call.wait_for_offer(edit self) -> Offer {
   loop {
-    match @wait_for_news() {
-      :offer(offer) => {
-        @give_up_at = @link.now() + patience
-        return offer
-      }
-      :block(_) => {}  // The offer was lost, and the next request will bring it again.
-    }
+    some(:offer(offer)) = @listen() else continue
+    @link.renew_patience()
+    return offer
   }
 }
 
 fn Call.wait_for_block(edit self, offer: Offer) -> Arrival {
   loop {
-    match @wait_for_news() {
-      :offer(again) => if again != offer { fail CallError.changed }
-      :block(arrival) => {
-        @ask_at = @link.now() + ask_again_after
-        @give_up_at = @link.now() + patience
-        return arrival
-      }
-    }
+    reply = @listen() else continue
+    if reply is :offer(again) and again != offer { fail CallError.changed }
+    :block(arrival) = take reply else continue
+    @ask_at = @link.now() + ask_again_after
+    @link.renew_patience()
+    return arrival
   }
 }
 
-// Repeats the request whenever the server has been quiet.
-fn Call.wait_for_news(edit self) -> News {
-  while @link.now() < @give_up_at {
-    if tasks.is_canceled() { fail CallError.interrupted }
-    if @link.now() >= @ask_at {
-      @link.send(if @is_urgent { :urgent_request(@token, @name) } else { :request(@token, @name) })
-      @ask_at = @link.now() + ask_again_after
-    }
-
-    message = @link.receive(@ask_at - @link.now()) else continue
-    @was_busy = message is :refusal(:busy)
-    match take message {
-      :challenge(token) => {
-        if token != @token { @ask_at = @link.now() }
-        @token = token
-      }
-      :preparing => @give_up_at = @link.now() + patience
-      :offer(offer) => return :offer(offer)
-      :block(block, sent, receipt, bytes) => {
-        ack = Ack { block, sent, receipt, received: wire.stamp(@link.now()) }
-        return :block(Arrival { bytes, ack })
-      }
-      :refusal(:busy) => {}
-      :refusal(refusal) => fail CallError.refused(refusal)
-      :heard(_) | :no_such_run => {}  // Those are for runs.
-    }
+// Returns the next reply, if one comes. It repeats the request whenever the server has been quiet.
+fn Call.listen(edit self) -> Reply? {
+  @link.check_patience()
+  if tasks.is_canceled() { fail CallError.interrupted }
+  if @link.now() >= @ask_at {
+    token = @link.token
+    @link.send(if @is_urgent { :urgent_request(token, @name) } else { :request(token, @name) })
+    @ask_at = @link.now() + ask_again_after
   }
 
-  fail if @was_busy { CallError.refused(:busy) } else { CallError.no_answer }
+  reply = try @link.receive(@ask_at - @link.now())
+  if reply is :new_token { @ask_at = @link.now() }
+  if reply is :preparing { @link.renew_patience() }
+  reply
 }
 
 // Puts blocks back in order, and works out the digest of what it hands on.

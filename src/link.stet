@@ -1,10 +1,11 @@
-// A caller's socket and clock, and the ways that calling the server can fail.
+// What `fetch` and `sync` both do to call the server: the socket and the clock, the token, and when
+// to give up.
 import net
 import settings
 import tasks
-import ./wire { FromCaller, FromServer, Refusal, Ticket }
+import ./wire { Ack, FromCaller, FromServer, Offer, Refusal, Ticket, Token }
 
-pub const patience = 30s
+const patience = 30s
 
 // Asking again also picks a download up after the server has restarted, or a router has given this
 // caller a new port.
@@ -24,8 +25,21 @@ pub CallError is Shown {
   }
 }
 
+// A block, and what to send back if it's accepted.
+pub data Arrival { bytes: List<u8>, ack: Ack }
+
+// What's left for a caller to act on. After `new_token`, it has to ask again.
+pub type Reply = new_token | preparing | offer(Offer) | block(Arrival) | heard(Size) | no_such_run
+
 // Its times count from `started`.
-pub type Link { socket: net.Socket, ticket: Ticket, started: MonotonicTime }
+pub type Link {
+  socket: net.Socket,
+  ticket: Ticket,
+  started: MonotonicTime,
+  pub readonly token: Token = Token(0),
+  give_up_at: Duration = patience,
+  was_busy: Bool = false,  // by the server's latest message
+}
 
 pub fn Link.open(server: settings.Peer) -> Link {
   :ok(socket) = Udp.connect(server.host, server.port) else fail CallError.unreachable
@@ -41,8 +55,41 @@ pub fn Link.now(self) -> Duration { Clock.monotonic() - @started }
 // A datagram that can't be sent is like one that's lost, and the protocol recovers from those.
 pub fn Link.send(self, message: FromCaller) { _ = Udp.write(@socket, message.encode(@ticket)) }
 
+// Call it whenever the server has made progress.
+pub fn Link.renew_patience(edit self) { @give_up_at = @now() + patience }
+
+// Fails if it's time to give up.
+pub fn Link.check_patience(self) {
+  if @now() < @give_up_at { return }
+  fail if @was_busy { CallError.refused(:busy) } else { CallError.no_answer }
+}
+
+// Returns none if nothing came in time that the caller needs to act on. Fails if the server
+// refuses, unless it's only busy.
+pub fn Link.receive(edit self, limit: Duration) -> Reply? {
+  message = try @next_message(limit)
+  @was_busy = message is :refusal(:busy)
+  match take message {
+    :challenge(token) => {
+      if token == @token { return none }
+      @token = token
+      :new_token
+    }
+    :refusal(:busy) => none
+    :refusal(refusal) => fail CallError.refused(refusal)
+    :block(block, sent, receipt, bytes) => {
+      ack = Ack { block, sent, receipt, received: wire.stamp(@now()) }
+      :block(Arrival { bytes, ack })
+    }
+    :preparing => :preparing
+    :offer(offer) => :offer(offer)
+    :heard(asks) => :heard(asks)
+    :no_such_run => :no_such_run
+  }
+}
+
 // Returns none if nothing came in time, or what came isn't for this download.
-pub fn Link.receive(self, limit: Duration) -> FromServer? {
+fn Link.next_message(self, limit: Duration) -> FromServer? {
   var datagram = List<u8>()
   match tasks.limit_waits(
     limit,

@@ -3,9 +3,9 @@ import settings
 import sha256
 import tasks
 import ./gaps
-import ./link { CallError, Link, ask_again_after, patience }
+import ./link { CallError, Link, ask_again_after }
 import ./listing { Name }
-import ./wire { Ack, Answer, Ask, Offer, Tag, Token }
+import ./wire { Answer, Ask, Offer, Tag }
 
 // How many asks may be on their way. A long list then takes few round trips, and the
 // acknowledgments don't queue behind it on the way up.
@@ -33,13 +33,10 @@ pub type Session {
   link: Link,
   folder: Text,  // or empty for the whole served folder
   pub files_done: u16 = 0,
-  token: Token = Token(0),
   heard: Size? = none,  // how many asks the server has taken, once it has started the run
   unheard: Deque<Ask> = Deque(),
   on_their_way: Size = 0,  // of those
   repeat_at: Duration = 0s,
-  give_up_at: Duration = patience,
-  was_busy: Bool = false,
 }
 
 pub fn Session.open(server: settings.Peer, folder: Str) -> Session {
@@ -56,26 +53,18 @@ pub fn Session.ask(edit self, ask: Ask) { @unheard.push_back(ask) }
 // time.
 pub fn Session.listen(edit self, limit: Duration) -> List<Answer> fails CallError | Forgotten {
   if not tasks.yield_now() { fail CallError.interrupted }
-  if @now() >= @give_up_at {
-    fail if @was_busy { CallError.refused(:busy) } else { CallError.no_answer }
-  }
-
+  @link.check_patience()
   @speak()
-  message = @link.receive(min(limit, @repeat_at - @now())) else return []
-  @was_busy = message is :refusal(:busy)
-  match message {
-    :challenge(token) => {
-      if token != @token { @repeat_at = @now() }
-      @token = token
-    }
+  reply = @link.receive(min(limit, @repeat_at - @now())) else return []
+  match reply {
+    :new_token => @repeat_at = @now()
     :heard(count) => @note_heard(count)
-    :block(block, sent, receipt, bytes) => {
-      received = wire.stamp(@now())
-      answers = wire.unpack(bytes) catch _ { return [] }
-      @link.send(:ack(Ack { block, sent, receipt, received }))
+    :block(arrival) => {
+      answers = wire.unpack(arrival.bytes) catch _ { return [] }
+      @link.send(:ack(arrival.ack))
 
       // Only a block counts, since a line may carry short datagrams and drop all the long ones.
-      @give_up_at = @now() + patience
+      @link.renew_patience()
       return answers
     }
     :no_such_run => {
@@ -83,8 +72,7 @@ pub fn Session.listen(edit self, limit: Duration) -> List<Answer> fails CallErro
       (@heard, @unheard, @on_their_way, @repeat_at) = (none, Deque(), 0, @now())
       fail Forgotten {}
     }
-    :refusal(:busy) | :preparing | :offer(_) => {}
-    :refusal(refusal) => fail CallError.refused(refusal)
+    :preparing | :offer(_) => {}  // Those are for a fetch.
   }
 
   []
@@ -106,7 +94,7 @@ fn Session.speak(edit self) {
 
 fn Session.send_more(edit self) {
   if @on_their_way == 0 { @put_off_repeat() }
-  heard = @heard else return @link.send(:sync(@token, @folder))
+  heard = @heard else return @link.send(:sync(@link.token, @folder))
   count = min(@unheard.size - @on_their_way, wire.max_asks_at_once)
   asks = List.filled_by(count, at => @unheard[@on_their_way + at])
   @link.send(:asks(heard + @on_their_way, @files_done, asks))
