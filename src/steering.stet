@@ -31,6 +31,29 @@ const member_aim = 120ms
 // A policed download's rate grows once it has lost nothing for this long.
 pub const policed_wait = 5s
 
+// What counts as losing blocks depends on what's to be done about it.
+table Loss | percent: Int {
+  // It rules out a lift, which is only worth having while it costs no blocks.
+  slight   | 1
+
+  // It has a line with no queue tried for a policer. That has to be found before it drops the 3%
+  // that's allowed, but a line drops about 1% even once it has been.
+  telling  | 2
+
+  // It slows a download, so it's above what a line that loses 1% each way shows.
+  heavy    | 4
+}
+
+// Whether over that much was sent again, by the long memory.
+fn are_losing(members: [Reading], loss: Loss) -> Bool {
+  loss.is_passed(
+    members.sum(member => member.resent_lately),
+    members.sum(member => member.delivered_lately),
+  )
+}
+
+fn Loss.is_passed(self, resent: Int, delivered: Int) -> Bool { resent > delivered * @percent / 100 }
+
 // Each group's aim wanders at random, which gives each line rises and falls of its own.
 pub data Wander { percent: Int = 0, until: Duration = 0s }
 
@@ -59,8 +82,7 @@ pub fn filling_aim(members: [Reading]) -> Duration { ceiling(members) * 7 / 10 }
 pub fn lift(members: [Reading], pacesetter_rate: Int) -> Duration {
   delivered = members.sum(member => member.delivered_lately)
   equal_share = pacesetter_rate * members.size
-  is_losing = members.sum(member => member.resent_lately) > delivered / 100
-  if delivered >= equal_share or is_losing { return 0s }
+  if delivered >= equal_share or are_losing(members, :slight) { return 0s }
 
   // A short buffer has no room for it.
   room = (median(members.map(member => member.longest_queue)) - 55ms).clamp(0s, 50ms)
@@ -102,9 +124,8 @@ fn rate_by_losses(members: [Reading]) -> Int? {
   if policed.size == members.size { return policed.sum() }
 
   // If the losses are noise, half as much again gets through or makes a queue. A policer drops it.
-  lost = members.sum(member => member.resent_lately)
-  is_losing = lost > members.sum(member => member.delivered_lately) / 50
-  if is_losing { members.sum(member => member.delivered) * 3 / 2 } else { none }
+  if not are_losing(members, :telling) { return none }
+  members.sum(member => member.delivered) * 3 / 2
 }
 
 // A policer drops all that's sent above its rate, so this is barely above what's delivered. After
@@ -121,7 +142,9 @@ fn rate_by_queue(members: [Reading], aim: Duration) -> Int {
   queue = shared_queue(members)
   round_trip = median(members.map(member => member.round_trip))
   delivered = members.sum(member => member.delivered)
-  is_losing = members.sum(member => member.resent) > delivered / 25
+
+  // The allowance follows the short memory here, so its losses do too.
+  is_losing = Loss.heavy.is_passed(members.sum(member => member.resent), delivered)
 
   // With no queue, there's no telling how much room the line has, so the allowance grows faster.
   // Losses may be noise or an overflow, so they slow that growth without stopping it.
@@ -197,8 +220,8 @@ pub fn are_crowded(downloads: [Reading]) -> Bool {
 // Those that take a full queue for none are faster than the rest, and are known by their losses.
 fn are_crowding(members: [Reading]) -> Bool {
   delivered = members.sum(member => member.delivered_lately)
-  is_losing = members.sum(member => member.resent_lately) > delivered / 25
-  are_crowded(members) or (is_losing and delivered < members.size * crowded_rate * 4)
+  are_crowded(members)
+    or (are_losing(members, :heavy) and delivered < members.size * crowded_rate * 4)
 }
 
 pub fn is_break_time(time: Duration) -> Bool { time.seconds() % 8 == 7 }
