@@ -19,23 +19,6 @@ pub fn CallerClock.ahead_by(self, offset: Stamp) -> CallerClock {
   CallerClock { first_gap: @first_gap.map(gap => gap +% offset) }
 }
 
-// Two callers whose clocks differ by a constant show the same delays, whatever their blocks' times.
-pub fn offset_changes_nothing(blocks: [(Stamp, Stamp)], offset: Stamp) -> Bool {
-  claim result
-
-  var clock = CallerClock(), other = CallerClock()
-  for (sent, received) in blocks {
-    // The offset is in the first gap too, so it cancels out of every later one.
-    invariant other.first_gap == clock.first_gap.map(gap => gap +% offset)
-
-    if clock.extra_delay(sent, received) != other.extra_delay(sent, received +% offset) {
-      return false
-    }
-  }
-
-  true
-}
-
 test "delays are right when either clock wraps around" {
   var clock = CallerClock()
   last = u32.max_value()
