@@ -31,7 +31,7 @@
    - A line with more jitter, or with blocks that overtake each other, may be less used.
    - Where cuts that come under five seconds apart can't be told from a policer that's topped up at
      intervals, the line may be taken for policed.
-   - A cut in a download's first second may cost what README.md says.
+   - A cut in a download's first second may cost what LIMITS.md says.
 8. No download is starved: each goes on, and ends with its checked file.
 9. What each download is sent follows what really reaches its caller, whatever that caller says, even
    about what it already has. So a block counts as delivered only once, and only if its caller received

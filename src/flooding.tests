@@ -126,14 +126,14 @@ fn Speed.most_downloads(self) -> Int { 500ms / block_time(@kilobits) }
 fn Buffer.on(self, speed: Speed) -> Duration { max(@time, block_time(speed.kilobits) * 3) }
 
 // A queue that holds only a few blocks overflows more often, when several come together.
-// README.md's Limits has the same figures.
+// LIMITS.md has the same figures.
 fn Line.drop_limit(self) -> F64 {
   blocks = @buffer / block_time(@kilobits)
   if blocks >= 20 { 3.0 } else if blocks >= 10 { 4.0 } else { 8.0 }
 }
 
 // These lines fall between the speeds that are drawn below, and are the worst that have been found.
-test "a full line whose queue holds only a few blocks drops no more than README.md says" {
+test "a full line whose queue holds only a few blocks drops no more than LIMITS.md says" {
   set_time_limit(120s)
   (kilobits, mean_limit, limit) =
     each((160, 7.0, 11.0), (200, 5.0, 11.0), (256, 4.0, 8.0), (500, 1.0, 4.0))
@@ -295,7 +295,7 @@ test "downloads follow a policed line whose rate changes, or that stops being po
   expect agency.groups() == [[1, 2, 3]] and agency.run_and_measure(0, 20s) >= 95
 }
 
-test "a policed line that's noisy too is slower, but no more than README.md says" {
+test "a policed line that's noisy too is slower, but no more than LIMITS.md says" {
   (loss, percent_used) = each((0.01, 80), (0.03, 70))
   var agency = Agency([policed_line(2_000, loss)], seed: each(1..=3))
   agency.start(0, each(1, 3))
@@ -344,7 +344,7 @@ test "no download is given up on a line that carries less than the least rates" 
   _ = survey_minute(none, [Shop { line: line_of(128), downloads: 20 }], each(0..20))
 }
 
-// At least a block a second for each download. README.md's Limits has what happens below that.
+// At least a block a second for each download. LIMITS.md has what happens below that.
 type SlowKilobits = Int where 200 <= it <= 250
 
 // The agency checks that every download goes on.
