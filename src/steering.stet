@@ -33,14 +33,14 @@ pub const policed_wait = 5s
 
 // What counts as losing blocks depends on what's to be done about it.
 table Loss | percent: Int {
-  // It rules out a lift, which is only worth having while it costs no blocks.
+  // This much rules out a lift, which is only worth having while it costs no blocks.
   slight   | 1
 
-  // It has a line with no queue tried for a policer. That has to be found before it drops the 3%
-  // that's allowed, but a line drops about 1% even once it has been.
+  // With this much and no queue, a line is tried for a policer. It's under the 3% that a line may
+  // drop, and over the 1% that a policed one drops even when it's paced well.
   telling  | 2
 
-  // It slows a download, so it's above what a line that loses 1% each way shows.
+  // This much slows a download, so it's over what a line that loses 1% each way would show.
   heavy    | 4
 }
 
